@@ -1,0 +1,36 @@
+// Measuring and tidying outlines, where a rounding error does no harm.
+import ./vec { Vec }
+
+// It's positive if the corners run clockwise.
+fn signed_area(corners: [Vec]) -> F64 {
+  var doubled = 0.0
+  for i, corner in corners { doubled += corner.cross(corners[(i + 1) % corners.size]) }
+  doubled / 2.0
+}
+
+pub fn area(corners: [Vec]) -> F64 { signed_area(corners).abs() }
+
+pub fn perimeter(corners: [Vec]) -> F64 {
+  var total = 0.0
+  for i, corner in corners { total += corner.distance_to(corners[(i + 1) % corners.size]) }
+  total
+}
+
+// Drops the corners of a line that it can lose without moving by more than `tolerance`.
+pub fn simplified(line: [Vec], tolerance: F64) -> List<Vec> {
+  if line.size <= 2 { return line }
+  (first, last) = (line[0], line[line.size - 1])
+  var farthest = 0, stray = tolerance
+  for i in 1..line.size - 1 {
+    distance = line[i].distance_to(line[i].nearest_between(first, last))
+    if distance > stray { (farthest, stray) = (i, distance) }
+  }
+
+  if farthest == 0 { return [first, last] }
+  simplified(line[..farthest + 1], tolerance) + simplified(line[farthest..], tolerance)[1..]
+}
+
+const triangle = [Vec(0.0, 0.0), Vec(0.0, 3.0), Vec(4.0, 0.0)]
+
+expect area(triangle) == 6.0 and perimeter(triangle) == 12.0
+expect simplified(triangle, 2.9).size == 3 and simplified(triangle, 3.1).size == 2
