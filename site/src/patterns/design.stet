@@ -1,0 +1,157 @@
+// What the jeweler wants to make, as the measurements that she takes.
+import json { Json }
+import math { pi }
+import ./measure { Measure, Refusal }
+
+pub table Kind | title: Str {
+  collet       | "Tapered collet"
+  bezel        | "Straight bezel"
+  band         | "Ring band"
+  cuff         | "Cuff"
+}
+
+pub Kind is Json
+
+// A stone's outline, seen from above.
+pub table Cut | title: Str {
+  round       | "Round"
+  oval        | "Oval"
+  cushion     | "Cushion"
+  freeform    | "Freeform"
+}
+
+pub Cut is Json
+
+// A collet's curve depends on the stone's shape, so a girth alone is only enough for a bezel.
+pub table cuts_for(kind: Kind) -> List<Cut> {
+  :collet        => [:round, :oval, :cushion]
+  :bezel         => [:round, :oval, :cushion, :freeform]
+  :band or :cuff => []
+}
+
+table stone_measures(cut: Cut) -> List<Measure> {
+  :round    => [:stone_diameter]
+  :oval     => [:stone_length, :stone_width]
+  :cushion  => [:stone_length, :stone_width, :corner]
+  :freeform => [:girth]
+}
+
+// US sizes count up from this inside diameter, in steps of 0.032 inches.
+const us_size_zero = 11.63
+const us_size_step = 0.8128
+
+// A measure that isn't in `sizes` has its usual value.
+pub data Design is Json { kind: Kind, cut: Cut = :oval, sizes: Map<Measure, F64> = Map() }
+
+pub fn Design.title(self) -> Text {
+  if @has_stone() { "{@cut.title} {@kind.name}" } else { @kind.title }
+}
+
+pub fn Design.has_stone(self) -> Bool { @kind is :collet | :bezel }
+
+// The measures that decide the piece's shape.
+fn Design.measures(self) -> List<Measure> {
+  match @kind {
+    :collet => stone_measures(@cut) + [:height, :taper, :lip]
+    :bezel => stone_measures(@cut) + [:height, :ease]
+    :band => [:finger, :band_width]
+    :cuff => [:wrist_width, :wrist_depth, :middle_width, :end_width, :opening]
+  }
+}
+
+// The measures to ask for. A finger can be given in any of three ways.
+pub fn Design.fields(self) -> List<Measure> {
+  if @kind == :band { [:finger, :finger_girth, :us_size, :band_width] } else { @measures() }
+}
+
+fn Design.stored(self, measure: Measure) -> F64 { @sizes.get(measure) else measure.usual }
+
+pub fn Design.size(self, measure: Measure) -> F64 {
+  match measure {
+    :finger_girth => @stored(:finger) * pi
+    :us_size => (@stored(:finger) - us_size_zero) / us_size_step
+    else => @stored(measure)
+  }
+}
+
+// How far the wall leans from upright. A taper is the cone's whole angle, as on a collet block.
+pub fn Design.lean(self) -> F64 {
+  if @kind == :collet { (@size(:taper) / 2.0).to_radians() } else { 0.0 }
+}
+
+// How far the inside of a setting stands out from its stone, at this depth below the rim.
+pub fn Design.clearance(self, depth: F64) -> F64 {
+  if @kind == :collet { (@size(:lip) - depth) * @lean().tan() } else { @size(:ease) / 2.0 }
+}
+
+// The stone's length and width. A freeform stone is taken as the circle that has its girth.
+pub fn Design.stone_size(self) -> (F64, F64) {
+  match @cut {
+    :round => (@size(:stone_diameter), @size(:stone_diameter))
+    :oval | :cushion => (@size(:stone_length), @size(:stone_width))
+    :freeform => (@size(:girth) / pi, @size(:girth) / pi)
+  }
+}
+
+fn Design.tightest_radius(self) -> F64 {
+  (length, width) = @stone_size()
+  if @cut == :cushion {
+    @size(:corner)
+  } else {
+    min(length, width).powi(2) / max(length, width) / 2.0
+  }
+}
+
+// Why the piece couldn't be formed, if it couldn't.
+pub fn Design.refusal(self) -> Refusal? {
+  for measure in @measures() {
+    if not measure.allows(@size(measure)) { return measure.refusal() }
+  }
+
+  Refusal { reason: try @conflict() }
+}
+
+fn Design.conflict(self) -> Text? {
+  (length, width) = @stone_size()
+  if @has_stone() and @cut == :cushion and @size(:corner) > min(length, width) / 2.0 {
+    return "The corner radius can't be more than half of the stone's shorter side."
+  }
+
+  match @kind {
+    :collet if @cut == :freeform => "A collet needs a round, oval or cushion stone."
+    :collet if @size(:lip) >= @size(:height) => "The lip has to be shorter than the whole wall."
+    :collet if -@clearance(@size(:height)) >= @tightest_radius() =>
+      "The wall would pinch shut at the stone's tightest curve. Try less taper or a lower wall."
+    :cuff if @size(:opening) >= @size(:wrist_width) =>
+      "The opening has to be narrower than the inside width."
+    else => none
+  }
+}
+
+pub fn Design.resized(self, measure: Measure, value: F64) -> Design {
+  measure.check(value)
+  var changed = self
+  match measure {
+    :finger_girth => changed.sizes[:finger] = value / pi
+    :us_size => changed.sizes[:finger] = us_size_zero + value * us_size_step
+    else => changed.sizes[measure] = value
+  }
+
+  if changed.refusal() is some(refusal) { fail refusal }
+  changed
+}
+
+// The new cut's fields are hidden until it's chosen, so they mustn't stand in its way. If they
+// don't suit the wall, it starts as a circle round the old stone, which always does.
+pub fn Design.recut(self, cut: Cut) -> Design {
+  var changed = Design { ..self, cut }
+  if changed.refusal() is none { return changed }
+
+  across =
+    max(@stone_size().0, @stone_size().1).clamp(Measure.stone_length.low, Measure.stone_length.high)
+  for measure in stone_measures(cut) {
+    changed.sizes[measure] = if measure == :corner { across / 2.0 } else { across }
+  }
+
+  changed
+}

@@ -1,0 +1,52 @@
+pub type Percent = Int where 0 <= it <= 100
+
+pub fn design(kind: Kind, cut: Cut, sizes: [(Measure, F64)]) -> Design {
+  Design { kind, cut, sizes: Map.of(sizes, size => size) }
+}
+
+// Sets each field in turn to some share of its range, and skips the entries that are refused.
+pub fn entered(kind: Kind, cut: Cut, shares: [Percent; 6]) -> Design {
+  var made = Design { kind, cut: if cuts_for(kind).has(cut) { cut } else { :oval } }
+  for i, measure in made.fields() {
+    value = measure.low + (measure.high - measure.low) * F64(shares[i]) / 100.0
+    made = made.resized(measure, value) catch Refusal(_) { continue }
+  }
+
+  made
+}
+
+test "a finger can be given as a diameter, a circumference or a US size" {
+  band = Design { kind: :band }
+  expect band.resized(:us_size, 10.0).size(:finger).is_near(19.76, 0.005)
+  expect band.resized(:finger_girth, 60.0).size(:finger).is_near(19.1, 0.005)
+  expect band.resized(:finger, 16.51).size(:us_size).is_near(6.0, 0.005)
+  expect band.resized(:finger, 16.51).size(:finger_girth).is_near(51.87, 0.005)
+}
+
+test "a number outside its limits is refused" {
+  expect Design { kind: :band }.resized(:finger, each(9.99, 30.01, F64.nan())) fails Refusal {
+    reason: "Inside diameter has to be from 10 to 30 mm.",
+  }
+}
+
+test "a collet is refused once its wall would pinch shut" {
+  // At 60°, a 4 mm cone comes to a point 3.46 mm below the girdle.
+  cone =
+    design(:collet, :round, [(:stone_diameter, 4.0), (:taper, 60.0), (:lip, 0.5), (:height, 2.0)])
+  expect cone.resized(:height, 3.9).size(:height) == 3.9
+  expect cone.resized(:height, 4.0) fails Refusal { .. }
+}
+
+test "measurements that contradict each other are refused" {
+  expect Design { kind: :bezel, cut: :cushion }.resized(:corner, 4.6) fails Refusal { .. }
+  expect Design { kind: :collet }.resized(:height, 2.0).resized(:lip, 2.0) fails Refusal { .. }
+  expect Design { kind: :cuff }.resized(:opening, 40.0).resized(:wrist_width, 40.0) fails Refusal {
+    ..,
+  }
+}
+
+test "a setting can always be given another cut" (kind: Kind, cut: Cut, shares: [Percent; 6]) {
+  for other in cuts_for(kind) {
+    expect entered(kind, cut, shares).recut(other).refusal() is none
+  }
+}
