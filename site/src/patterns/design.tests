@@ -1,19 +1,4 @@
-pub type Percent = Int where 0 <= it <= 100
-
-pub fn design(kind: Kind, cut: Cut, sizes: [(Measure, F64)]) -> Design {
-  Design { kind, cut, sizes: Map.of(sizes, size => size) }
-}
-
-// Sets each field in turn to some share of its range, and skips the entries that are refused.
-pub fn entered(kind: Kind, cut: Cut, shares: [Percent; 6]) -> Design {
-  var made = Design { kind, cut: if cuts_for(kind).has(cut) { cut } else { :oval } }
-  for i, measure in made.fields() {
-    value = measure.low + (measure.high - measure.low) * F64(shares[i]) / 100.0
-    made = made.resized(measure, value) catch Refusal(_) { continue }
-  }
-
-  made
-}
+import ./examples { Percent, designed, entered }
 
 test "a finger can be given as a diameter, a circumference or a US size" {
   band = Design { kind: :band }
@@ -32,7 +17,7 @@ test "a number outside its limits is refused" {
 test "a collet is refused once its wall would pinch shut" {
   // At 60°, a 4 mm cone comes to a point 3.46 mm below the girdle.
   cone =
-    design(:collet, :round, [(:stone_diameter, 4.0), (:taper, 60.0), (:lip, 0.5), (:height, 2.0)])
+    designed(:collet, :round, [(:stone_diameter, 4.0), (:taper, 60.0), (:lip, 0.5), (:height, 2.0)])
   expect cone.resized(:height, 3.9).size(:height) == 3.9
   expect cone.resized(:height, 4.0) fails Refusal { .. }
 }

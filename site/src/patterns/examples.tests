@@ -1,0 +1,20 @@
+// Designs for the other tests to use.
+import ./design { Cut, Design, Kind, cuts_for }
+import ./measure { Measure, Refusal }
+
+pub type Percent = Int where 0 <= it <= 100
+
+pub fn designed(kind: Kind, cut: Cut, sizes: [(Measure, F64)]) -> Design {
+  Design { kind, cut, sizes: Map.of(sizes, size => size) }
+}
+
+// Sets each field in turn to some share of its range, and skips the entries that are refused.
+pub fn entered(kind: Kind, cut: Cut, shares: [Percent; 6]) -> Design {
+  var made = Design { kind, cut: if cuts_for(kind).has(cut) { cut } else { :oval } }
+  for i, measure in made.fields() {
+    value = measure.low + (measure.high - measure.low) * F64(shares[i]) / 100.0
+    made = made.resized(measure, value) catch Refusal(_) { continue }
+  }
+
+  made
+}

@@ -1,0 +1,49 @@
+// A wall that's been unrolled, which is the shape to saw out.
+import ../geometry/polygon
+import ../geometry/vec { Bounds, Vec }
+import ./design { Design }
+import ./wall { Wall }
+
+// Both edges run from left to right, and the origin is the middle of the metal.
+pub data Pattern { top: List<Vec>, bottom: List<Vec>, has_seam: Bool }
+
+// Corners that matter less than this many millimeters are dropped, so a strip has just four.
+const tolerance = 0.002
+
+pub fn unroll(design: Design, thickness: F64) -> Pattern {
+  wall = Wall(design, thickness)
+  bend = wall.lean.sin()
+  middle = wall.curve.pose(wall.curve.length() / 2.0, bend)
+  origin = middle.inward((wall.ribs[0].top + wall.ribs[0].bottom) / 2.0)
+
+  var top = List<Vec>(), bottom = List<Vec>()
+  for rib in wall.ribs {
+    pose = wall.curve.pose(rib.along, bend)
+    top.push((pose.inward(rib.top) - origin).turned(-middle.heading))
+    bottom.push((pose.inward(rib.bottom) - origin).turned(-middle.heading))
+  }
+
+  Pattern {
+    top: polygon.simplified(top, tolerance),
+    bottom: polygon.simplified(bottom, tolerance),
+    has_seam: wall.has_seam,
+  }
+}
+
+// The corners run clockwise.
+pub fn Pattern.outline(self) -> List<Vec> { @top + @bottom.reversed() }
+pub fn Pattern.bounds(self) -> Bounds { Bounds.around(@outline()) }
+
+// Half a diamond at each end. They make a whole one when the seam is closed, and they're nearer the
+// top so that they also show which way up the piece goes.
+pub fn Pattern.seam_marks(self) -> List<List<Vec>> {
+  if not @has_seam { return [] }
+  left = half_diamond(@top[0], @bottom[0], -1.0)
+  [left, half_diamond(@top[@top.size - 1], @bottom[@bottom.size - 1], 1.0)]
+}
+
+fn half_diamond(top: Vec, bottom: Vec, side: F64) -> List<Vec> {
+  center = top + (bottom - top) * 0.4
+  down = (bottom - top) * min(0.3, 1.0 / top.distance_to(bottom))
+  [center - down, center + Vec(-down.y, down.x) * side, center + down]
+}

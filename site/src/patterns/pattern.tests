@@ -1,0 +1,113 @@
+// These tests measure the flat pattern, and work out by their own formulas what it would form.
+import math { pi, tau }
+import ./design { Cut, Kind }
+import ./examples { Percent, entered }
+import ../geometry/shape { Shape, is_simple }
+
+type Tenths = Int where 1 <= it <= 30
+
+fn run_of(line: [Vec]) -> F64 {
+  polygon.perimeter(line) - line[0].distance_to(line[line.size - 1])
+}
+
+// The length of an ellipse that's missing `skipped` radians at each end, as many short chords.
+fn ellipse_run(across: F64, deep: F64, skipped: F64 = 0.0) -> F64 {
+  run_of(List.filled_by(2001, i => {
+    angle = skipped + (tau - 2.0 * skipped) * F64(i) / 2000.0
+    Vec(across / 2.0 * angle.sin(), deep / 2.0 * angle.cos())
+  }))
+}
+
+fn girth_of(stone: Design) -> F64 {
+  (length, width) = (stone.size(:stone_length), stone.size(:stone_width))
+  match stone.cut {
+    :round => pi * stone.size(:stone_diameter)
+    :oval => ellipse_run(length, width)
+    :cushion => 2.0 * (length + width) - (8.0 - tau) * stone.size(:corner)
+    :freeform => stone.size(:girth)
+  }
+}
+
+test "a size 7 band in 1 mm sheet is a strip of 57.55 mm" {
+  strip = unroll(Design { kind: :band }.resized(:us_size, 7.0), 1.0)
+  expect strip.outline().size == 4
+  expect strip.bounds().width().is_near(57.55, 0.005) and strip.bounds().height().is_near(4.0, 1e-9)
+}
+
+test "a band rolls up to the diameter that was asked for" (shares: [Percent; 6], tenths: Tenths) {
+  (band, thickness) = (entered(:band, :oval, shares), F64(tenths) / 10.0)
+  strip = unroll(band, thickness).bounds()
+  expect (strip.width() / pi - thickness).is_near(band.size(:finger), 1e-6)
+  expect strip.height().is_near(band.size(:band_width), 1e-6)
+}
+
+test "a bezel wraps its stone with the ease to spare" (
+  cut: Cut,
+  shares: [Percent; 6],
+  tenths: Tenths,
+) {
+  (bezel, thickness) = (entered(:bezel, cut, shares), F64(tenths) / 10.0)
+  strip = unroll(bezel, thickness).bounds()
+  expect (strip.width() - pi * (thickness + bezel.size(:ease))).is_near(girth_of(bezel), 0.005)
+  expect strip.height().is_near(bezel.size(:height), 1e-6)
+}
+
+test "a collet closes into a cone that meets its stone at the lip" (
+  cut: Cut,
+  shares: [Percent; 6],
+  tenths: Tenths,
+) {
+  (collet, thickness) = (entered(:collet, cut, shares), F64(tenths) / 10.0)
+  fan = unroll(collet, thickness)
+  slope = fan.top[0].distance_to(fan.bottom[0])
+  inset = (run_of(fan.top) - run_of(fan.bottom)) / tau
+  lean = (collet.size(:taper) / 2.0).to_radians()
+  expect inset.is_near(collet.size(:height) * lean.tan(), 0.01)
+  expect slope.is_near(inset.hypot(collet.size(:height)), 0.01)
+
+  inside_rim = run_of(fan.top) - pi * thickness * lean.cos()
+  expect (inside_rim - tau * collet.size(:lip) * lean.tan()).is_near(girth_of(collet), 0.02)
+}
+
+test "a round collet is the sector that compasses would draw" {
+  // A 60° cone unrolls to half a ring, whose outer radius is the cone's diameter at mid-thickness.
+  cone = Design { kind: :collet, cut: :round }.resized(:taper, 60.0).resized(:lip, 0.0)
+  fan = unroll(cone, 1.0)
+  center = (fan.top[0] + fan.top[fan.top.size - 1]) / 2.0
+  expect fan.top.all(spot => spot.distance_to(center).is_near(8.866, 0.001))
+  expect fan.bottom.all(spot => spot.distance_to(center).is_near(8.866 - 4.619, 0.001))
+}
+
+test "a cuff is as long as its oval, less the opening" (shares: [Percent; 6], tenths: Tenths) {
+  (cuff, thickness) = (entered(:cuff, :oval, shares), F64(tenths) / 10.0)
+  (across, deep) = (cuff.size(:wrist_width), cuff.size(:wrist_depth))
+  skipped = (cuff.size(:opening) / across).asin()
+  turn = tau - 2.0 * (deep / across * skipped.tan()).atan()
+  length = ellipse_run(across, deep, skipped) + thickness / 2.0 * turn
+  expect unroll(cuff, thickness).bounds().width().is_near(length, 0.005)
+
+  curve = Wall(cuff, thickness).curve
+  tips = [0.0, length].map(along => curve.pose(along).inward(thickness / 2.0))
+  expect tips[0].distance_to(tips[1]).is_near(cuff.size(:opening), 0.1)
+}
+
+test "every pattern is one outline, with matching marks on it" (
+  kind: Kind,
+  cut: Cut,
+  shares: [Percent; 6],
+  tenths: Tenths,
+) {
+  pattern = unroll(entered(kind, cut, shares), F64(tenths) / 10.0)
+  expect is_simple(pattern.outline().map(spot => spot.point()))
+
+  [left, right] = pattern.seam_marks() else {
+    expect kind == :cuff
+    return
+  }
+
+  for i in 0..3 {
+    expect Vec(-left[i].x, left[i].y).distance_to(right[i]) < 1e-6
+  }
+
+  expect Shape.through(pattern.outline()).contains(left[1].point())
+}

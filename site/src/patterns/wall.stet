@@ -1,0 +1,74 @@
+// Collets, bezels, bands and cuffs are all the same thing: a wall of sheet that follows a curve,
+// and leans in by the same angle all the way round. Such a wall unrolls without stretching.
+import math { pi }
+import ./curve { Curve }
+import ./design { Design }
+
+// A line across the wall. `top` and `bottom` are measured down the slope from the curve.
+pub data Rib { along: F64, top: F64, bottom: F64 }
+
+// Bending stretches a sheet's outside and squeezes its inside, so `curve` runs through the middle
+// of its thickness, which keeps its length.
+pub data Wall { curve: Curve, lean: F64, thickness: F64, ribs: List<Rib>, has_seam: Bool }
+
+pub fn Wall.new(design: Design, thickness: F64) -> Wall {
+  lean = design.lean()
+  curve = inside_rim(design).grown(thickness / 2.0 * lean.cos())
+  ribs = match design.kind {
+    :collet | :bezel => even_ribs(curve, design.size(:height) / lean.cos())
+    :band => even_ribs(curve, design.size(:band_width))
+    :cuff => cuff_ribs(curve.length(), design.size(:middle_width), design.size(:end_width))
+  }
+
+  Wall { curve, lean, thickness, ribs, has_seam: design.kind != :cuff }
+}
+
+fn inside_rim(design: Design) -> Curve {
+  match design.kind {
+    :collet | :bezel => girdle(design).grown(design.clearance(0.0))
+    :band => Curve.oval(design.size(:finger), design.size(:finger))
+    :cuff => Curve.oval(design.size(:wrist_width), design.size(:wrist_depth), design.size(:opening))
+  }
+}
+
+// The line round the widest part of a setting's stone.
+pub fn girdle(design: Design) -> Curve {
+  (length, width) = design.stone_size()
+  if design.cut == :cushion {
+    Curve.cushion(length, width, design.size(:corner))
+  } else {
+    Curve.oval(length, width)
+  }
+}
+
+fn even_ribs(curve: Curve, slope: F64) -> List<Rib> {
+  curve.stations().map(along => Rib { along, top: 0.0, bottom: slope })
+}
+
+const ribs_in_a_tip = 12
+const ribs_in_a_side = 36
+const largest_tip_radius = 6.0
+
+// A cuff's width follows a parabola from its middle to its ends, whose corners are rounded so that
+// they can't scratch.
+fn cuff_ribs(length: F64, middle_width: F64, end_width: F64) -> List<Rib> {
+  radius = min(0.45 * min(middle_width, end_width), largest_tip_radius)
+  tip = List.filled_by(ribs_in_a_tip, i => {
+    angle = pi / 2.0 * F64(i) / F64(ribs_in_a_tip)
+    centered_rib(radius * (1.0 - angle.cos()), end_width - 2.0 * radius * (1.0 - angle.sin()))
+  })
+
+  side = List.filled_by(ribs_in_a_side, i => {
+    share = F64(i) / F64(ribs_in_a_side)
+    width = middle_width + (end_width - middle_width) * (1.0 - share).powi(2)
+    centered_rib(radius + (length / 2.0 - radius) * share, width)
+  })
+
+  half = tip + side
+  mirrored = half.reversed().map(rib => Rib { ..rib, along: length - rib.along })
+  half + [centered_rib(length / 2.0, middle_width)] + mirrored
+}
+
+fn centered_rib(along: F64, width: F64) -> Rib {
+  Rib { along, top: -width / 2.0, bottom: width / 2.0 }
+}
