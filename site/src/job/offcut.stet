@@ -1,0 +1,79 @@
+// The scrap of sheet that the jeweler has.
+import json { Json }
+import math { pi, tau }
+import ../geometry/point { Point }
+import ../geometry/region
+import ../geometry/shape { Shape, is_simple }
+import ../geometry/vec { Vec }
+import ../patterns/measure { Measure, Refusal, brief }
+
+pub type Outline = List<Point> where is_simple(it), "must not cross itself"
+type Diameter = F64 where Measure.hole.allows(it)
+
+// A hole may overlap another, or the offcut's edge, where it takes a bite out.
+pub type Hole = round(center: Point, diameter: Diameter) | sawn(corners: Outline)
+pub Hole is Json
+
+pub data Offcut is Json { outline: Outline, holes: List<Hole> = [] } where fits_on_paper(outline)
+
+// A template is one sheet of A4 or Letter, and is turned if it has to be.
+fn fits_on_paper(corners: [Point]) -> Bool {
+  bounds = Shape(corners).bounds()
+  (long, short) = (max(bounds.width(), bounds.height()), min(bounds.width(), bounds.height()))
+  long.round_to(3) <= Measure.sheet_width.high and short.round_to(3) <= Measure.sheet_height.high
+}
+
+fn outline_through(spots: [Vec]) -> Outline {
+  if spots.size < 3 {
+    fail Refusal { reason: "An outline needs at least three corners." }
+  }
+
+  Outline.of(spots.map(spot => spot.point()))
+    else fail Refusal { reason: "An outline can't cross or touch itself." }
+}
+
+pub fn Hole.punched(center: Vec, diameter: F64) -> Hole {
+  Measure.hole.check(diameter)
+  :round(center.point(), diameter)
+}
+
+pub fn Hole.through(corners: [Vec]) -> Hole { :sawn(outline_through(corners)) }
+
+const sides_of_a_circle = 64
+
+// A round hole is taken as a polygon just outside its circle, so any error is on the safe side.
+pub fn Hole.shape(self) -> Shape {
+  match self {
+    :sawn(corners) => Shape(corners)
+    :round(center, diameter) => {
+      sides = F64(sides_of_a_circle)
+      radius = diameter / 2.0 / (pi / sides).cos()
+      Shape.through(
+        List.filled_by(
+          sides_of_a_circle,
+          i => Vec.at(center) + Vec.toward(tau * (F64(i) + 0.5) / sides) * radius,
+        )
+      )
+    }
+  }
+}
+
+pub fn Offcut.new(corners: [Vec], take holes: List<Hole> = []) -> Offcut {
+  outline = outline_through(corners)
+  if not fits_on_paper(outline) {
+    most = "{brief(Measure.sheet_width.high)} × {brief(Measure.sheet_height.high)} mm"
+    fail Refusal { reason: "An offcut can be up to {most}, so that it prints on one page." }
+  }
+
+  Offcut { outline, holes }
+}
+
+pub fn Offcut.rectangle(width: F64, height: F64) -> Offcut {
+  Offcut([Vec(0.0, 0.0), Vec(width, 0.0), Vec(width, height), Vec(0.0, height)])
+}
+
+pub fn Offcut.shape(self) -> Shape { Shape(@outline) }
+pub fn Offcut.hole_shapes(self) -> List<Shape> { @holes.map(hole => hole.shape()) }
+
+// In square millimeters.
+pub fn Offcut.area(self) -> F64 { region.area(@shape(), @hole_shapes()) }
