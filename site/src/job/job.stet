@@ -1,0 +1,81 @@
+// A job is all that the jeweler has entered: a sheet, an offcut of it, and the pieces to saw.
+import json { Json }
+import ../geometry/point { Point }
+import ../geometry/shape { Shape }
+import ../geometry/vec { Vec, microns }
+import ../patterns/design { Design }
+import ../patterns/measure { Measure }
+import ../patterns/pattern { Pattern, unroll }
+import ./layout { Layout, Margin }
+import ./offcut { Offcut }
+
+pub table Alloy | title: Str         | grams_per_cc: F64 {
+  sterling      | "Sterling silver"  | 10.36
+  fine          | "Fine silver"      | 10.49
+  argentium     | "Argentium silver" | 10.3
+}
+
+pub Alloy is Json
+
+pub data Sheet is Json {
+  alloy: Alloy = :sterling,
+  thickness: F64 = 0.8,
+  kerf: F64 = 0.3,
+  filing: F64 = 0.3,
+}
+  where Measure.thickness.allows(thickness)
+    and Measure.kerf.allows(kerf)
+    and Measure.filing.allows(filing)
+
+pub fn Sheet.margin(self) -> Margin { microns(@kerf + @filing) }
+
+// Where a pattern's middle lies on the bench, and how far it's turned clockwise.
+pub data Placement is Json { at: Point, degrees: F64 = 0.0 }
+
+pub fn Placement.new(at: Vec, degrees: F64 = 0.0) -> Placement {
+  Placement { at: at.point(), degrees: degrees.floor_mod(360.0) }
+}
+
+pub fn Placement.place(self, spot: Vec) -> Vec { Vec.at(@at) + spot.turned(@degrees.to_radians()) }
+
+pub fn Placement.shape_of(self, outline: [Vec]) -> Shape {
+  Shape.through(outline.map(spot => @place(spot)))
+}
+
+pub const most_pieces = 12
+pub type PieceId = Int where 0 <= it < most_pieces
+
+pub data Piece is Json { key id: PieceId, design: Design, placement: Placement }
+  where design.refusal() is none
+
+pub fn letter(id: PieceId) -> Text { "{Char(u8(65 + id))}" }
+pub fn Piece.letter(self) -> Text { letter(@id) }
+
+pub data Job is Json { sheet: Sheet = Sheet {}, offcut: Offcut, pieces: List<Piece> = [] }
+
+pub fn Job.index_of(self, id: PieceId) -> Int? { @pieces.find_where(piece => piece.id == id) }
+
+// The first letter that no piece has.
+pub fn Job.free_id(self) -> PieceId? {
+  for id in 0..most_pieces {
+    if @index_of(id) is none { return id }
+  }
+
+  none
+}
+
+pub fn Job.patterns(self) -> List<Pattern> {
+  @pieces.map(piece => unroll(piece.design, @sheet.thickness))
+}
+
+// The caller passes the job's patterns, so that a drag doesn't unroll them all at every step.
+pub fn Job.layout(self, patterns: [Pattern]) -> Layout {
+  require patterns.size == @pieces.size
+
+  Layout {
+    metal: @offcut.shape(),
+    holes: @offcut.hole_shapes(),
+    margin: @sheet.margin(),
+    pieces: List.filled_by(@pieces.size, i => @pieces[i].placement.shape_of(patterns[i].outline())),
+  }
+}

@@ -1,0 +1,43 @@
+import ./layout { Trouble }
+import ./offcut { Hole }
+
+// Each band is a strip of 56.86 by 4 mm with a margin of 0.6 mm, on an offcut of 80 by 50 mm.
+fn troubles(placements: [Placement], holes: [Hole] = []) -> List<Trouble?> {
+  job = Job {
+    offcut: Offcut { ..Offcut.rectangle(80.0, 50.0), holes },
+    pieces: List.filled_by(placements.size, id => Piece {
+      id,
+      design: Design { kind: :band },
+      placement: placements[id],
+    }),
+  }
+
+  job.layout(job.patterns()).verdict().troubles
+}
+
+fn at(x: F64, y: F64, degrees: F64 = 0.0) -> Placement { Placement(Vec(x, y), degrees) }
+
+test "a margin may reach the edge, but not pass it by a micron" {
+  expect troubles([at(40.0, 2.6)]) == [none]
+  expect troubles([at(40.0, 2.599)]) == [:off_the_metal]
+}
+
+test "a piece that's turned or moved off the metal doesn't fit" {
+  expect troubles([at(40.0, 25.0, 45.0)]) == [none]
+  expect troubles([at(40.0, 25.0, 90.0)]) == [:off_the_metal]
+  expect troubles([at(40.0, 90.0)]) == [:off_the_metal]
+}
+
+test "two margins may touch, but not overlap" {
+  expect troubles([at(40.0, 10.0), at(40.0, 15.2)]) == [none, none]
+  expect troubles([at(40.0, 10.0), at(40.0, 15.199), at(40.0, 30.0)])
+    == [:crowds(1), :crowds(0), none]
+  expect troubles([at(40.0, 10.0), at(40.0, 10.0)]) == [:crowds(1), :crowds(0)]
+}
+
+test "a hole spoils a piece from inside it, from round it, or from its margin" {
+  middle = [at(40.0, 25.0)]
+  expect troubles(middle, [Hole.punched(Vec(40.0, 25.0), each(1.0, 70.0))]) == [:over_a_hole]
+  expect troubles(middle, [Hole.punched(Vec(40.0, 30.599), 6.0)]) == [:over_a_hole]
+  expect troubles(middle, [Hole.punched(Vec(40.0, 30.6), 6.0)]) == [none]
+}

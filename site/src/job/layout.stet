@@ -1,0 +1,87 @@
+// The rule that says when a layout is ready to saw.
+import ../geometry/segment { Segment }
+import ../geometry/segment_proofs { Pair, clear_segments_are_nowhere_too_close, is_too_close }
+import ../geometry/shape { Shape }
+
+// The width of metal round each piece that the saw and the file turn to dust, in microns.
+pub type Margin = Int where 1 <= it <= 5000
+
+// A neighbor is given by its position among the layout's pieces.
+pub type Trouble = off_the_metal | over_a_hole | crowds(neighbor: Int)
+
+pub data Layout { metal: Shape, holes: List<Shape>, margin: Margin, pieces: List<Shape> }
+
+// Each piece has a margin of its own, so two pieces have to be two margins apart.
+spec fn fits(layout: Layout, index: Int) -> Bool {
+  piece = layout.pieces[index]
+  piece.is_within(layout.metal, layout.margin)
+    and (every hole in layout.holes { piece.is_apart_from(hole, layout.margin) })
+    and every i, other in layout.pieces {
+      i == index or piece.is_apart_from(other, 2 * layout.margin)
+    }
+}
+
+pub fn Layout.trouble(self, index: Int) -> Trouble? {
+  require 0 <= index < @pieces.size
+  claim (result is none) == fits(self, index)
+  claim if result is some(:crowds(other)) { 0 <= other < @pieces.size and other != index }
+
+  piece = @pieces[index]
+  if not piece.is_within(@metal, @margin) { return :off_the_metal }
+  if @holes.any(hole => not piece.is_apart_from(hole, @margin)) { return :over_a_hole }
+  for i, other in @pieces {
+    if i != index and not piece.is_apart_from(other, 2 * @margin) { return :crowds(i) }
+  }
+
+  none
+}
+
+// What's wrong with each piece, if anything.
+pub type Verdict { pub readonly troubles: List<Trouble?> }
+
+pub fn Verdict.is_ready(self) -> Bool { @troubles.all(trouble => trouble is none) }
+
+pub fn Layout.verdict(self) -> Verdict {
+  claim result.troubles.size == @pieces.size
+  claim every i, trouble in result.troubles { (trouble is none) == fits(self, i) }
+  claim result.is_ready() == every i in 0..@pieces.size { fits(self, i) }
+
+  Verdict { troubles: List.filled_by(@pieces.size, i => @trouble(i)) }
+}
+
+// The harm to rule out is a saw that runs out of metal, or into another piece. These two say that
+// it can't, at any point along any edge of a layout that's called ready.
+pub proof fn the_saw_stays_on_metal(
+  layout: Layout,
+  index: Int,
+  cut: Segment,
+  brink: Shape,
+  edge: Segment,
+  pair: Pair,
+) {
+  require layout.verdict().is_ready(), 0 <= index < layout.pieces.size
+  require layout.pieces[index].edges.has(cut)
+  require brink == layout.metal or layout.holes.has(brink), brink.edges.has(edge)
+  claim not is_too_close(cut, edge, layout.margin, pair)
+
+  prove fits(layout, index)
+
+  clear_segments_are_nowhere_too_close(cut, edge, layout.margin, pair)
+}
+
+pub proof fn margins_never_overlap(
+  layout: Layout,
+  one: Int,
+  other: Int,
+  ours: Segment,
+  theirs: Segment,
+  pair: Pair,
+) {
+  require layout.verdict().is_ready(), 0 <= one < other < layout.pieces.size
+  require layout.pieces[one].edges.has(ours), layout.pieces[other].edges.has(theirs)
+  claim not is_too_close(ours, theirs, 2 * layout.margin, pair)
+
+  prove fits(layout, one)
+
+  clear_segments_are_nowhere_too_close(ours, theirs, 2 * layout.margin, pair)
+}
