@@ -16,6 +16,26 @@ pub fn perimeter(corners: [Vec]) -> F64 {
   total
 }
 
+const sharpest_facet = 0.3
+
+// An outline that's at least `distance` outside a clockwise one, with its corners rounded.
+pub fn grown(corners: [Vec], distance: F64) -> List<Vec> {
+  var outline = List<Vec>()
+  for i, corner in corners {
+    before = corner - corners[(i + corners.size - 1) % corners.size]
+    after = corners[(i + 1) % corners.size] - corner
+    turn = before.cross(after).atan2(before.dot(after))
+    facets = (turn / sharpest_facet).ceil().to_int_clamped(1, 99)
+    step = turn / F64(facets)
+    for facet in 0..facets {
+      outward = Vec(before.y, -before.x).angle() + step * (F64(facet) + 0.5)
+      outline.push(corner + Vec.toward(outward) * (distance / (step / 2.0).cos()))
+    }
+  }
+
+  outline
+}
+
 // Drops the corners of a line that it can lose without moving by more than `tolerance`.
 pub fn simplified(line: [Vec], tolerance: F64) -> List<Vec> {
   if line.size <= 2 { return line }
@@ -33,4 +53,5 @@ pub fn simplified(line: [Vec], tolerance: F64) -> List<Vec> {
 const triangle = [Vec(0.0, 0.0), Vec(0.0, 3.0), Vec(4.0, 0.0)]
 
 expect area(triangle) == 6.0 and perimeter(triangle) == 12.0
+expect area(grown(triangle.reversed(), 1.0)).is_near(6.0 + 12.0 + 3.14, 0.03)
 expect simplified(triangle, 2.9).size == 3 and simplified(triangle, 3.1).size == 2

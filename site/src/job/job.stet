@@ -64,9 +64,8 @@ pub fn Job.free_id(self) -> PieceId? {
   none
 }
 
-pub fn Job.patterns(self) -> List<Pattern> {
-  @pieces.map(piece => unroll(piece.design, @sheet.thickness))
-}
+pub fn Job.pattern(self, index: Int) -> Pattern { unroll(@pieces[index].design, @sheet.thickness) }
+pub fn Job.patterns(self) -> List<Pattern> { List.filled_by(@pieces.size, i => @pattern(i)) }
 
 // The caller passes the job's patterns, so that a drag doesn't unroll them all at every step.
 pub fn Job.layout(self, patterns: [Pattern]) -> Layout {

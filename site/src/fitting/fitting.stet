@@ -1,0 +1,135 @@
+// Finds places for pieces. It only proposes them: what fits is still for job/layout.stet to say.
+import ../geometry/polygon
+import ../geometry/segment { dot }
+import ../geometry/shape { Shape }
+import ../geometry/vec { Bounds, Vec, mm }
+import ../job/job { Job, Placement }
+import ./room { Room, Stencil }
+
+// This much is added to each margin, in millimeters, so that rounding can't spoil a place.
+const slack = 0.02
+
+// Each try packs the pieces away from one of these directions.
+const pushes = [
+  Vec(1.0, 0.2), Vec(0.1, 1.0), Vec(1.0, 1.0), Vec(1.0, -0.2), Vec(0.1, -1.0), Vec(1.0, -1.0),
+]
+
+// A piece with its margin, and its stencil at each angle that's worth trying.
+data Blank { index: Int, outline: List<Vec>, stencils: List<(F64, Stencil)> }
+
+data Attempt { placed: List<(Int, Placement)> = [], missed: List<Int> = [], spread: F64 = 0.0 }
+
+// Lays out every piece afresh. Those that find no room are set down below the offcut.
+pub fn fit_all(job: Job) -> Job {
+  room = Room(job.offcut.shape(), job.offcut.hole_shapes())
+  var blanks = List.filled_by(job.pieces.size, index => blank_for(job, index, room))
+  blanks.sort_by(blank => -Bounds.around(blank.outline).width())
+
+  var attempts = List<Attempt>()
+  for _ in 0..4 {
+    round = pushes.map(push => attempt(room, blanks, push))
+    missed = best_of(round).missed
+    attempts += round
+    if missed.is_empty() { break }
+
+    // Whatever missed out gets first pick next time.
+    blanks.sort_by(blank => not missed.has(blank.index))
+  }
+
+  best = best_of(attempts)
+  var fitted = job
+  for (index, placement) in best.placed { fitted.pieces[index].placement = placement }
+  for i, index in best.missed {
+    fitted.pieces[index].placement = aside(fitted, index, best.missed[i..])
+  }
+
+  fitted
+}
+
+// A place for one piece that leaves the others where they are.
+pub fn place_for(job: Job, index: Int) -> Placement {
+  var room = Room(job.offcut.shape(), job.offcut.hole_shapes())
+  for i, piece in job.pieces {
+    if i != index { room.use_up(piece.placement.shape_of(with_margin(job, i))) }
+  }
+
+  best_place(room, blank_for(job, index, room), pushes[0]) else aside(job, index, [index])
+}
+
+fn with_margin(job: Job, index: Int) -> List<Vec> {
+  polygon.grown(job.pattern(index).outline(), mm(job.sheet.margin()) + slack)
+}
+
+fn blank_for(job: Job, index: Int, room: Room) -> Blank {
+  outline = with_margin(job, index)
+  stencils = angles(job.offcut.shape())
+    .map(degrees => (degrees, room.stencil(Placement(Vec {}, degrees).shape_of(outline))))
+  Blank { index, outline, stencils }
+}
+
+// Every 15°, and both ways along each of the offcut's longest edges.
+fn angles(metal: Shape) -> List<F64> {
+  var found = List.filled_by(24, i => 15.0 * F64(i))
+  var longest = metal.edges.sorted_by(edge => -dot(edge, edge))
+  longest.truncate(5)
+  for edge in longest {
+    for flip in [0.0, 180.0] {
+      along = Vec(mm(edge.dx()), mm(edge.dy())).angle().to_degrees()
+      degrees = (along + flip).floor_mod(360.0).round_to(1)
+      if not found.has(degrees) { found.push(degrees) }
+    }
+  }
+
+  found
+}
+
+fn attempt(take room: Room, blanks: [Blank], push: Vec) -> Attempt {
+  var outcome = Attempt {}, corners = List<Vec>()
+  for blank in blanks {
+    placement = best_place(room, blank, push) else {
+      outcome.missed.push(blank.index)
+      continue
+    }
+
+    shape = placement.shape_of(blank.outline)
+    room.use_up(shape)
+    corners += shape.corners()
+    outcome.placed.push((blank.index, placement))
+    used = Bounds.around(corners)
+    outcome.spread = used.width() * used.height()
+  }
+
+  outcome
+}
+
+// Pieces that huddle together leave a more useful leftover.
+fn best_of(attempts: [Attempt]) -> Attempt {
+  attempts.min_by(it => (it.missed.size, it.spread)) else panic("there's always an attempt")
+}
+
+fn best_place(room: Room, blank: Blank, push: Vec) -> Placement? {
+  var best: Placement? = none, least = F64.infinity()
+  for (degrees, stencil) in blank.stencils {
+    way = push.turned(-degrees.to_radians())
+    jut = blank.outline.map(spot => spot.dot(way)).max() else 0.0
+    for shift in room.openings(stencil) {
+      reach = shift.dot(push) + jut
+      if reach < least - slack { (best, least) = (Placement(shift, degrees), reach) }
+    }
+  }
+
+  best
+}
+
+// A place below the offcut, and below every piece but those that are still `waiting` for one.
+fn aside(job: Job, index: Int, waiting: [Int]) -> Placement {
+  metal = job.offcut.shape().bounds()
+  var floor = metal.high.y
+  for i, piece in job.pieces {
+    if not waiting.has(i) {
+      floor = max(floor, piece.placement.shape_of(with_margin(job, i)).bounds().high.y)
+    }
+  }
+
+  Placement(Vec(metal.center().x, floor + 2.0 - Bounds.around(with_margin(job, index)).low.y))
+}
