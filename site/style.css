@@ -86,6 +86,20 @@ main { max-width: 76rem; margin: 0 auto; padding: 0 1.5rem 4rem }
 .piece-bar [role=tablist] { flex: 1; min-width: 0 }
 .piece-panel { display: grid; grid-template-columns: 16rem 4fr 5fr; gap: 1.25rem; margin: 0; padding: 0 }
 
+/* Drawings and their annotations */
+
+figure { margin: 0; min-width: 0 }
+figure > svg { display: block; width: 100%; overflow: visible; font: 13px var(--font-sans) }
+figcaption.kicker { color: var(--ink) }
+.piece-panel figure { padding-left: 1.25rem; border-left: 1px solid var(--hairline) }
+svg text { fill: var(--ink) }
+svg .title { font-weight: 700 }
+svg .detail { fill: var(--soft-ink) }
+.hairline { fill: none; stroke: var(--ink); stroke-width: 0.7; vector-effect: non-scaling-stroke }
+.blank { fill: var(--jewelry-tint); stroke: var(--jewelry); stroke-width: 1.3; stroke-linejoin: round; vector-effect: non-scaling-stroke }
+.seam-mark { fill: var(--ink) }
+.allowance { fill: var(--jewelry); opacity: 0.4 }
+
 @media screen and (max-width: 62rem) {
   .piece-panel { grid-template-columns: 4fr 5fr }
   .piece-panel .fields { grid-column: 1 / -1; grid-template-columns: repeat(auto-fill, minmax(6.8rem, 1fr)) }

@@ -2,10 +2,18 @@
 import ../geometry/polygon
 import ../geometry/vec { Bounds, Vec }
 import ./design { Design }
-import ./wall { Wall }
+import ./wall { Wall, inside_rim }
 
 // Both edges run from left to right, and the origin is the middle of the metal.
-pub data Pattern { top: List<Vec>, bottom: List<Vec>, has_seam: Bool }
+pub data Pattern {
+  top: List<Vec>,
+  bottom: List<Vec>,
+  has_seam: Bool,
+  top_length: F64,
+  bottom_length: F64,
+  width: F64,      // This is measured across the middle.
+  allowance: F64,  // This much of each length is there because the sheet is thick.
+}
 
 // Corners that matter less than this many millimeters are dropped, so a strip has just four.
 const tolerance = 0.002
@@ -14,7 +22,8 @@ pub fn unroll(design: Design, thickness: F64) -> Pattern {
   wall = Wall(design, thickness)
   bend = wall.lean.sin()
   middle = wall.curve.pose(wall.curve.length() / 2.0, bend)
-  origin = middle.inward((wall.ribs[0].top + wall.ribs[0].bottom) / 2.0)
+  middle_rib = wall.ribs[wall.ribs.size / 2]
+  origin = middle.inward((middle_rib.top + middle_rib.bottom) / 2.0)
 
   var top = List<Vec>(), bottom = List<Vec>()
   for rib in wall.ribs {
@@ -27,6 +36,10 @@ pub fn unroll(design: Design, thickness: F64) -> Pattern {
     top: polygon.simplified(top, tolerance),
     bottom: polygon.simplified(bottom, tolerance),
     has_seam: wall.has_seam,
+    top_length: wall.curve.length(),
+    bottom_length: wall.curve.grown(-middle_rib.bottom * bend).length(),
+    width: middle_rib.bottom - middle_rib.top,
+    allowance: wall.curve.length() - inside_rim(design).length(),
   }
 }
 

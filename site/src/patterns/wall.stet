@@ -23,7 +23,7 @@ pub fn Wall.new(design: Design, thickness: F64) -> Wall {
   Wall { curve, lean, thickness, ribs, has_seam: design.kind != :cuff }
 }
 
-fn inside_rim(design: Design) -> Curve {
+pub fn inside_rim(design: Design) -> Curve {
   match design.kind {
     :collet | :bezel => girdle(design).grown(design.clearance(0.0))
     :band => Curve.oval(design.size(:finger), design.size(:finger))

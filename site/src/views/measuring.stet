@@ -8,6 +8,7 @@ import ../patterns/measure { Measure }
 import ../state/notices { refuse }
 import ../state/studio
 import ./field { Field }
+import ./pattern_figure { PatternFigure }
 
 table advice(kind: Kind) -> Str {
   :collet => "Taper is the cone's whole angle, as stamped on a collet block: usually 17° or 28°."
@@ -38,6 +39,7 @@ pub view Measuring() {
     </div>
     <tabs.Panel id="pieces" class="piece-panel">
       <PieceFields key={piece.id} piece={piece}/>
+      <PatternFigure piece={piece} pattern={studio.patterns[index]}/>
     </tabs.Panel>
   } else {
     <div class="empty">

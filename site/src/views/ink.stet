@@ -1,0 +1,60 @@
+// The lines and labels that every drawing shares.
+import ../geometry/vec { Bounds, Vec }
+import ../patterns/pattern { Pattern }
+
+pub fn line_path(spots: [Vec]) -> Text {
+  "M" + spots.map(spot => "{spot.x.round_to(3)} {spot.y.round_to(3)}").join("L")
+}
+
+pub fn outline_path(corners: [Vec]) -> Text { line_path(corners) + "Z" }
+
+// Enlarges a drawing to fill a box in a figure.
+pub data Framing { scale: F64, shift: Vec }
+
+pub fn Framing.new(subject: Bounds, box: Bounds) -> Framing {
+  scale = min(box.width() / subject.width(), box.height() / subject.height())
+  Framing { scale, shift: box.center() - subject.center() * scale }
+}
+
+pub fn Framing.show(self, spot: Vec) -> Vec { spot * @scale + @shift }
+pub fn Framing.transform(self) -> Text { "translate({@shift.x} {@shift.y}) scale({@scale})" }
+
+// A pattern in its own millimeters.
+pub view Blank(pattern: Pattern) {
+  <path class="blank" d={outline_path(pattern.outline())}/>
+  for i, mark in pattern.seam_marks() key i { <path class="seam-mark" d={outline_path(mark)}/> }
+}
+
+// A label of two lines at `from`, with a fine line to each thing that it names.
+pub view Leader(from: Vec, to: [Vec], title: Str, detail: Str) {
+  live is_above = to.all(target => from.y < target.y)
+  live elbow = from + Vec(0.0, if @is_above { 8.0 } else { -8.0 })
+
+  <g class="leader">
+    for i, target in to key i {
+      <path class="hairline" d={line_path([from, @elbow, target])}/>
+      <circle cx={target.x} cy={target.y} r="1.8"/>
+    }
+    <text y={from.y} text-anchor="middle">
+      <tspan class="title" x={from.x} dy={if @is_above { "-1.65em" } else { "1.1em" }}>
+        "{title} "
+      </tspan>
+      <tspan class="detail" x={from.x} dy="1.2em">{detail}</tspan>
+    </text>
+  </g>
+}
+
+// A measuring line with an arrowhead at each end.
+pub view Arrows(from: Vec, to: Vec) {
+  live way = Vec.toward((to - from).angle()) * min(5.0, from.distance_to(to) / 3.0)
+  live (one, other) = (@way.turned(0.45), @way.turned(-0.45))
+
+  <path
+    class="hairline"
+    d={
+      line_path([from, to])
+        + line_path([from + @one, from, from + @other])
+        + line_path([to - @one, to, to - @other])
+    }
+  />
+}
