@@ -20,7 +20,7 @@
   --radius: 3px;
 }
 
-html, body { background: var(--paper); color: var(--ink) }
+html, body, .light { background: var(--paper); color: var(--ink) }
 main { max-width: 76rem; margin: 0 auto; padding: 0 1.5rem 4rem }
 
 /* The masthead and the numbered steps */
@@ -40,7 +40,7 @@ main { max-width: 76rem; margin: 0 auto; padding: 0 1.5rem 4rem }
 .job-bar .kicker { margin-right: auto }
 
 .masthead { padding: 1.6rem 0 1.3rem; text-align: center }
-.masthead h1 { font: 700 clamp(2rem, 5vw, 3.4rem) / 1.05 var(--font-serif); letter-spacing: -0.02em }
+.masthead h1 { margin: 0; font: 700 clamp(2rem, 5vw, 3.4rem) / 1.05 var(--font-serif); letter-spacing: -0.02em }
 .masthead p { max-width: 40rem; margin: 0.6rem auto 0; font: italic 1.2rem / 1.35 var(--font-serif); color: var(--soft-ink) }
 
 .step {
@@ -97,6 +97,9 @@ svg .title { font-weight: 700 }
 svg .detail { fill: var(--soft-ink) }
 .hairline { fill: none; stroke: var(--ink); stroke-width: 0.7; vector-effect: non-scaling-stroke }
 .blank { fill: var(--jewelry-tint); stroke: var(--jewelry); stroke-width: 1.3; stroke-linejoin: round; vector-effect: non-scaling-stroke }
+.face path { stroke-linecap: round; stroke-linejoin: round; vector-effect: non-scaling-stroke }
+.face path:first-child { fill: currentColor; stroke: currentColor; stroke-width: 0.6 }
+.face .hairline { stroke-width: 1 }
 .seam-mark { fill: var(--ink) }
 .allowance { fill: var(--jewelry); opacity: 0.4 }
 

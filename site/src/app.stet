@@ -10,7 +10,7 @@ view Page() {
       <Step
         number={1}
         title="Measure, and unroll"
-        summary="Bent sheet stretches outside and crowds inside. Only the middle keeps its length, so that is where each pattern is measured."
+        summary="Bent sheet stretches outside and crowds inside. Only its middle keeps its length, so patterns are measured there."
       >
         <Measuring/>
       </Step>

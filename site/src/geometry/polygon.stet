@@ -8,6 +8,7 @@ fn signed_area(corners: [Vec]) -> F64 {
   doubled / 2.0
 }
 
+pub fn is_clockwise(corners: [Vec]) -> Bool { signed_area(corners) > 0.0 }
 pub fn area(corners: [Vec]) -> F64 { signed_area(corners).abs() }
 
 pub fn perimeter(corners: [Vec]) -> F64 {

@@ -40,7 +40,7 @@ pub fn Curve.cushion(across: F64, deep: F64, radius: F64) -> Curve {
   half_side = Stretch { length: across / 2.0 - radius, turn: 0.0 }
   end = Stretch { length: deep - 2.0 * radius, turn: 0.0 }
   half_lap = [half_side] + corner + [end] + corner + [half_side]
-  Curve { stretches: half_lap + half_lap }
+  Curve { stretches: (half_lap + half_lap).filter(it => it.length > 0.0 or it.turn > 0.0) }
 }
 
 // The curve that runs this far outside this one.

@@ -2,7 +2,7 @@
 import ../geometry/polygon
 import ../geometry/vec { Bounds, Vec }
 import ./design { Design }
-import ./wall { Wall, inside_rim }
+import ./wall { Wall, inside_rim, seam_mark }
 
 // Both edges run from left to right, and the origin is the middle of the metal.
 pub data Pattern {
@@ -47,8 +47,7 @@ pub fn unroll(design: Design, thickness: F64) -> Pattern {
 pub fn Pattern.outline(self) -> List<Vec> { @top + @bottom.reversed() }
 pub fn Pattern.bounds(self) -> Bounds { Bounds.around(@outline()) }
 
-// Half a diamond at each end. They make a whole one when the seam is closed, and they're nearer the
-// top so that they also show which way up the piece goes.
+// Half a diamond at each end. They make a whole one when the seam is closed.
 pub fn Pattern.seam_marks(self) -> List<List<Vec>> {
   if not @has_seam { return [] }
   left = half_diamond(@top[0], @bottom[0], -1.0)
@@ -56,7 +55,8 @@ pub fn Pattern.seam_marks(self) -> List<List<Vec>> {
 }
 
 fn half_diamond(top: Vec, bottom: Vec, side: F64) -> List<Vec> {
-  center = top + (bottom - top) * 0.4
-  down = (bottom - top) * min(0.3, 1.0 / top.distance_to(bottom))
+  (depth, size) = seam_mark(top.distance_to(bottom))
+  way = Vec.toward((bottom - top).angle())
+  (center, down) = (top + way * depth, way * size)
   [center - down, center + Vec(-down.y, down.x) * side, center + down]
 }

@@ -23,6 +23,12 @@ pub fn Wall.new(design: Design, thickness: F64) -> Wall {
   Wall { curve, lean, thickness, ribs, has_seam: design.kind != :cuff }
 }
 
+// How far down the seam the middle of its mark is, and how far the mark reaches from there. It's
+// nearer the top, so that it also shows which way up the piece goes.
+pub fn seam_mark(seam_length: F64) -> (F64, F64) {
+  (0.4 * seam_length, min(0.3 * seam_length, 1.0))
+}
+
 pub fn inside_rim(design: Design) -> Curve {
   match design.kind {
     :collet | :bezel => girdle(design).grown(design.clearance(0.0))

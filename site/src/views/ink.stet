@@ -35,12 +35,14 @@ pub view Leader(from: Vec, to: [Vec], title: Str, detail: Str) {
       <path class="hairline" d={line_path([from, @elbow, target])}/>
       <circle cx={target.x} cy={target.y} r="1.8"/>
     }
-    <text y={from.y} text-anchor="middle">
-      <tspan class="title" x={from.x} dy={if @is_above { "-1.65em" } else { "1.1em" }}>
-        "{title} "
-      </tspan>
-      <tspan class="detail" x={from.x} dy="1.2em">{detail}</tspan>
-    </text>
+    <g transform="translate({from.x} {from.y})" text-anchor="middle">
+      <text class="title" dy={if @is_above { "-1.65em" } else { "1.1em" }}>
+        {title}
+      </text>
+      <text class="detail" dy={if @is_above { "-0.45em" } else { "2.3em" }}>
+        {detail}
+      </text>
+    </g>
   </g>
 }
 

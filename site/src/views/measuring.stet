@@ -9,6 +9,7 @@ import ../state/notices { refuse }
 import ../state/studio
 import ./field { Field }
 import ./pattern_figure { PatternFigure }
+import ./sketch_figure { SketchFigure }
 
 table advice(kind: Kind) -> Str {
   :collet => "Taper is the cone's whole angle, as stamped on a collet block: usually 17° or 28°."
@@ -39,6 +40,7 @@ pub view Measuring() {
     </div>
     <tabs.Panel id="pieces" class="piece-panel">
       <PieceFields key={piece.id} piece={piece}/>
+      <SketchFigure design={piece.design} thickness={studio.job.sheet.thickness}/>
       <PatternFigure piece={piece} pattern={studio.patterns[index]}/>
     </tabs.Panel>
   } else {

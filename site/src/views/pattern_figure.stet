@@ -5,7 +5,7 @@ import ../patterns/measure { brief }
 import ../patterns/pattern { Pattern }
 import ./ink { Arrows, Blank, Framing, Leader, line_path }
 
-const stage = Bounds { low: Vec(20.0, 84.0), high: Vec(470.0, 236.0) }
+const stage = Bounds { low: Vec(20.0, 84.0), high: Vec(470.0, 280.0) }
 
 pub view PatternFigure(piece: Piece, pattern: Pattern) {
   live framing = Framing(pattern.bounds(), stage)
@@ -15,7 +15,7 @@ pub view PatternFigure(piece: Piece, pattern: Pattern) {
 
   <figure class="unrolled">
     <figcaption class="kicker">"Unrolled"</figcaption>
-    <svg viewBox="0 0 490 320" role="group" aria-label="The flat pattern">
+    <svg viewBox="0 0 490 365" role="group" aria-label="The flat pattern">
       <g transform={@framing.transform()}>
         <Blank pattern={pattern}/>
         <rect
@@ -39,19 +39,19 @@ pub view PatternFigure(piece: Piece, pattern: Pattern) {
       />
       if @marks is [left, right] {
         <Leader
-          from={Vec(65.0, 274.0)}
+          from={Vec(65.0, 322.0)}
           to={[left]}
           title="This seam mark…"
           detail="is nearer the top"
         />
         <Leader
-          from={Vec(425.0, 274.0)}
+          from={Vec(425.0, 322.0)}
           to={[right]}
           title="…meets this one"
           detail="in a diamond"
         />
       } else {
-        <Leader from={Vec(65.0, 274.0)} to={[@tip]} title="No seam" detail="tips are rounded"/>
+        <Leader from={Vec(65.0, 322.0)} to={[@tip]} title="No seam" detail="tips are rounded"/>
       }
     </svg>
   </figure>
@@ -82,7 +82,7 @@ view FanSizes(pattern: Pattern, framing: Framing) {
     detail="along the curve"
   />
   <Leader
-    from={Vec(245.0, 274.0)}
+    from={Vec(245.0, 322.0)}
     to={[framing.show(Vec(0.0, pattern.width / 2.0))]}
     title="Base, {brief(pattern.bottom_length)} mm"
     detail="along the curve"
