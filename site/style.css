@@ -103,7 +103,38 @@ svg .detail { fill: var(--soft-ink) }
 .seam-mark { fill: var(--ink) }
 .allowance { fill: var(--jewelry); opacity: 0.4 }
 
+/* The bench */
+
+.workbench { display: grid; grid-template-columns: minmax(0, 1fr) 16.5rem; gap: 1.5rem }
+.workbench aside { display: grid; gap: 0.9rem; align-content: start }
+.workbench aside .fields { padding-top: 0.7rem; border-top: 1px solid var(--hairline); row-gap: 0.5rem }
+.workbench h3, .note { margin: 0 }
+.bench-frame { position: relative; border: 1px solid var(--ink); background: #fffefb }
+#bench { display: block; width: 100%; font: 13px var(--font-sans); user-select: none; touch-action: none }
+#bench .leader text { paint-order: stroke; stroke: #fffefb; stroke-width: 4; stroke-linejoin: round }
+.graph { fill: none; stroke: #e2dccd }
+.metal path { stroke: #4b5157; stroke-width: 2.2; vector-effect: non-scaling-stroke }
+.margin { fill: none; stroke: var(--dust); stroke-linejoin: round }
+.laid.chosen .blank { stroke-width: 2.2; fill: #b4d5e2 }
+.laid.troubled { opacity: 0.82 }
+.laid.troubled .blank { fill: #f6d5cf; stroke: var(--trouble) }
+.laid.troubled .margin { stroke: #e0857a }
+.badge-disc { fill: var(--jewelry) }
+svg .badge-letter { fill: white; font-size: 11px; font-weight: 700; text-anchor: middle }
+.tag.troubled .badge-disc, .tag.troubled .detail { fill: var(--trouble) }
+
+/* Its height is fixed, so that the controls below it stay put while a piece is dragged. */
+.verdict { min-height: 5.6rem; padding-top: 0.5rem; border-top: 4px solid; color: var(--soft-ink) }
+.verdict.ready { color: var(--ready) }
+.verdict.troubled { color: var(--trouble) }
+.verdict h3 { display: flex; align-items: center; gap: 0.4rem; font: 700 1.4rem var(--font-serif) }
+.verdict p { margin: 0.2rem 0 0; color: var(--ink); line-height: 1.35 }
+.swatch { display: inline-block; width: 0.8em; height: 0.8em; margin-right: 0.4em; background: var(--fate) }
+.dust { --fate: var(--dust) }
+
 @media screen and (max-width: 62rem) {
+  .workbench { grid-template-columns: minmax(0, 1fr) }
+  .workbench aside { grid-template-columns: repeat(auto-fit, minmax(16rem, 1fr)); align-items: start }
   .piece-panel { grid-template-columns: 4fr 5fr }
   .piece-panel .fields { grid-column: 1 / -1; grid-template-columns: repeat(auto-fill, minmax(6.8rem, 1fr)) }
 }

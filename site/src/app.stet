@@ -1,4 +1,5 @@
 import widgets/toasts
+import ./views/arranging { Arranging }
 import ./views/job_bar { JobBar }
 import ./views/measuring { Measuring }
 
@@ -13,6 +14,13 @@ view Page() {
         summary="Bent sheet stretches outside and crowds inside. Only its middle keeps its length, so patterns are measured there."
       >
         <Measuring/>
+      </Step>
+      <Step
+        number={2}
+        title="Fit them on your offcut"
+        summary="Draw the scrap as it really is, old holes and all. Then slide and turn the patterns until each one has room."
+      >
+        <Arranging/>
       </Step>
     </main>
     <toasts.ToastList/>

@@ -50,4 +50,9 @@ pub fn Bounds.around(spots: [Vec]) -> Bounds {
 pub fn Bounds.width(self) -> F64 { @high.x - @low.x }
 pub fn Bounds.height(self) -> F64 { @high.y - @low.y }
 pub fn Bounds.center(self) -> Vec { (@low + @high) / 2.0 }
+
+pub fn Bounds.holds(self, spot: Vec) -> Bool {
+  @low.x <= spot.x <= @high.x and @low.y <= spot.y <= @high.y
+}
+
 pub fn Bounds.padded(self, room: F64) -> Bounds { Bounds { low: @low - room, high: @high + room } }

@@ -26,6 +26,10 @@ live designs = @job.pieces.map(piece => piece.design)
 live thickness = @job.sheet.thickness
 pub live patterns = @designs.map(design => unroll(design, @thickness))
 
+pub live layout = @job.layout(@patterns)
+pub live verdict = @layout.verdict()
+pub live can_saw = @verdict.is_ready() and not @job.pieces.is_empty()
+
 // Makes this the job, as one step that can be undone.
 pub fn commit(next: Job) {
   if next == @saved.value { return }

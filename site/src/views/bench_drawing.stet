@@ -1,0 +1,111 @@
+// The offcut with the patterns on it. Its coordinates are millimeters.
+import ../bench/labels { label_places }
+import ../geometry/shape { Shape }
+import ../geometry/vec { Bounds, Vec, mm }
+import ../job/job { Piece, Placement }
+import ../patterns/pattern { Pattern }
+import ../state/studio
+import ../state/viewport
+import ./ink { Blank, Leader, outline_path }
+import ./wording { fit_of }
+
+pub view BenchDrawing() {
+  live frame = viewport.camera.bounds()
+
+  <svg
+    id="bench"
+    viewBox="{@frame.low.x} {@frame.low.y} {@frame.width()} {@frame.height()}"
+    role="group"
+    aria-label="The offcut, with the patterns on it"
+  >
+    <GraphPaper frame={@frame}/>
+    <Metal metal={studio.layout.metal} holes={studio.layout.holes}/>
+    for i, piece in studio.job.pieces {
+      <g
+        class="laid"
+        class.troubled={studio.verdict.troubles[i] is not none}
+        class.chosen={studio.chosen == i}
+      >
+        <LaidPiece piece={piece} pattern={studio.patterns[i]} margin={mm(studio.layout.margin)}/>
+      </g>
+    }
+    // Annotations are laid out in pixels, so that they keep their size at any zoom.
+    <g transform="scale({viewport.pixel})">
+      <PieceLabels frame={@frame}/>
+    </g>
+  </svg>
+}
+
+view GraphPaper(frame: Bounds) {
+  <pattern id="graph" width="10" height="10" patternUnits="userSpaceOnUse">
+    <path class="graph" d="M0 0H10V10H0Z" stroke-width={viewport.pixel}/>
+    <path class="graph" d="M5 0V10M0 5H10" stroke-width={viewport.pixel * 0.35}/>
+  </pattern>
+  <rect
+    x={frame.low.x}
+    y={frame.low.y}
+    width={frame.width()}
+    height={frame.height()}
+    fill="url(#graph)"
+  />
+}
+
+// The mask also trims the holes' edges, wherever they overlap or pass beyond the outline.
+view Metal(metal: Shape, holes: [Shape]) {
+  live outline = outline_path(metal.corners())
+  live cutouts = holes.map(hole => outline_path(hole.corners()))
+
+  <linearGradient id="silver" x2="1" y2="1">
+    <stop offset="0" stop-color="#b9bfc5"/>
+    <stop offset="0.4" stop-color="#dde0e3"/>
+    <stop offset="1" stop-color="#b0b7be"/>
+  </linearGradient>
+  <mask id="solid">
+    <path d={@outline} fill="white"/>
+    for i, cutout in @cutouts key i { <path d={cutout} fill="black"/> }
+  </mask>
+  <g class="metal" mask="url(#solid)">
+    <path class="outline" d={@outline} fill="url(#silver)"/>
+    for i, cutout in @cutouts key i { <path class="hole" d={cutout} fill="none"/> }
+  </g>
+}
+
+pub fn transform_for(placement: Placement) -> Text {
+  "translate({mm(placement.at.x)} {mm(placement.at.y)}) rotate({placement.degrees})"
+}
+
+view LaidPiece(piece: Piece, pattern: Pattern, margin: F64) {
+  <g transform={transform_for(piece.placement)}>
+    <path class="margin" d={outline_path(pattern.outline())} stroke-width={2.0 * margin}/>
+    <Blank pattern={pattern}/>
+  </g>
+}
+
+const label_width = 135.0
+
+view PieceLabels(frame: Bounds) {
+  live targets = studio.job.pieces.map(piece => Vec.at(piece.placement.at) / viewport.pixel)
+  live inset = Bounds {
+    low: frame.low / viewport.pixel + Vec(4.0, 42.0),
+    high: frame.high / viewport.pixel - Vec(50.0, 42.0),
+  }
+
+  live places = label_places(@targets, @inset, label_width)
+  live has_room = F64(max(3, @targets.size.ceil_div(2))) * label_width <= @inset.width()
+
+  for i, piece in studio.job.pieces {
+    (target, trouble) = (@targets[i], studio.verdict.troubles[i])
+    <g class="tag" class.troubled={trouble is not none}>
+      if @has_room and @inset.holds(target) {
+        <Leader
+          from={@places[i]}
+          to={[target]}
+          title={piece.design.title()}
+          detail={fit_of(trouble, studio.job)}
+        />
+      }
+      <circle class="badge-disc" cx={target.x} cy={target.y} r="8"/>
+      <text class="badge-letter" x={target.x} y={target.y} dy="0.36em">{piece.letter()}</text>
+    </g>
+  }
+}
