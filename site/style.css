@@ -62,6 +62,8 @@ main { max-width: 76rem; margin: 0 auto; padding: 0 1.5rem 4rem }
 /* Fields */
 
 .fields { display: grid; grid-template-columns: 1fr 1fr; gap: 0.7rem 0.75rem; align-content: start }
+.fields.thirds { grid-template-columns: repeat(3, 1fr); column-gap: 0.4rem }
+.thirds .input { gap: 0.1rem; padding-inline: 0.4rem }
 .fields > :not(.field) { grid-column: 1 / -1 }
 .fields > button { justify-self: start }
 .field { display: grid; gap: 0.2rem; min-width: 0; align-content: start }
@@ -119,6 +121,11 @@ svg .detail { fill: var(--soft-ink) }
 .laid.troubled { opacity: 0.82 }
 .laid.troubled .blank { fill: #f6d5cf; stroke: var(--trouble) }
 .laid.troubled .margin { stroke: #e0857a }
+.laid, .turner { cursor: grab }
+.tag, .tether { pointer-events: none }
+.tether { stroke: var(--jewelry); stroke-dasharray: 2 3 }
+.handle { fill: white; stroke: var(--jewelry); stroke-width: 1.5 }
+.turner path { fill: none; stroke: var(--jewelry); stroke-width: 1.5; stroke-linecap: round }
 .badge-disc { fill: var(--jewelry) }
 svg .badge-letter { fill: white; font-size: 11px; font-weight: 700; text-anchor: middle }
 .tag.troubled .badge-disc, .tag.troubled .detail { fill: var(--trouble) }

@@ -1,10 +1,17 @@
+import widgets/shortcuts
 import widgets/toasts
 import ./views/arranging { Arranging }
 import ./views/job_bar { JobBar }
+import ./views/keys
 import ./views/measuring { Measuring }
 
 view Page() {
-  <div class="light">
+  var listener = shortcuts.Listener()
+
+  <div
+    class="light"
+    on.keydown={if @listener.press(event, keys.everywhere) is some(action) { keys.run(action) }}
+  >
     <main>
       <JobBar/>
       <Masthead/>

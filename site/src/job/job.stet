@@ -32,9 +32,19 @@ pub fn Sheet.margin(self) -> Margin { microns(@kerf + @filing) }
 // Where a pattern's middle lies on the bench, and how far it's turned clockwise.
 pub data Placement is Json { at: Point, degrees: F64 = 0.0 }
 
-pub fn Placement.new(at: Vec, degrees: F64 = 0.0) -> Placement {
-  Placement { at: at.point(), degrees: degrees.floor_mod(360.0) }
+// The nearest spot whose position could be typed in.
+pub fn on_the_bench(spot: Vec) -> Vec {
+  Vec(
+    spot.x.clamp(Measure.across.low, Measure.across.high),
+    spot.y.clamp(Measure.down.low, Measure.down.high),
+  )
 }
+
+pub fn Placement.new(at: Vec, degrees: F64 = 0.0) -> Placement {
+  Placement { at: on_the_bench(at).point(), degrees: degrees.floor_mod(360.0) }
+}
+
+pub fn Placement.slid(self, step: Vec) -> Placement { Placement(Vec.at(@at) + step, @degrees) }
 
 pub fn Placement.place(self, spot: Vec) -> Vec { Vec.at(@at) + spot.turned(@degrees.to_radians()) }
 

@@ -1,20 +1,26 @@
 // The job on the bench, which is saved at every change, and all that follows from it.
 import storage
 import extra/undo
+import ../bench/drag { Drag, Grip }
 import ../fitting/fitting { place_for }
 import ../geometry/vec { Vec }
 import ../job/job { Job, Piece, PieceId, Placement, Sheet }
 import ../job/samples { Sample }
 import ../patterns/design { Design, Kind }
 import ../patterns/pattern { unroll }
+import ./viewport
 
 var history = undo.History<Job>.new(max_steps: 200)
 var chosen_id: PieceId = 0
 
-// Undo mustn't erase what another tab has done.
-live saved = storage.slot("job", Sample.suite.job(), on.outside_change: @history.clear())
+// A drag shows its job as it goes, and only saves that when it ends.
+var drag: Drag? = none
+var dragged: Job? = none
 
-pub live job = @saved.value
+live saved = storage.slot("job", Sample.suite.job(), on.outside_change: follow_other_tab())
+
+pub live job = @dragged else @saved.value
+pub live is_dragging = @drag is not none
 pub live can_undo = @history.can_undo()
 pub live can_redo = @history.can_redo()
 
@@ -30,19 +36,34 @@ pub live layout = @job.layout(@patterns)
 pub live verdict = @layout.verdict()
 pub live can_saw = @verdict.is_ready() and not @job.pieces.is_empty()
 
+// Neither Undo nor the end of a drag may erase what another tab has done.
+fn follow_other_tab() {
+  @history.clear()
+  cancel_drag()
+}
+
 // Makes this the job, as one step that can be undone.
-pub fn commit(next: Job) {
+pub fn commit(take next: Job) {
+  cancel_drag()
   if next == @saved.value { return }
   @history.record(@saved.value)
   @saved.set(next)
 }
 
+// A change that may put things out of view.
+pub fn commit_and_show(next: Job) {
+  commit(next)
+  viewport.show_all()
+}
+
 pub fn step_back() {
+  if @is_dragging { return cancel_drag() }
   var restored = copy @saved.value
   if @history.undo(edit restored) { @saved.set(restored) }
 }
 
 pub fn step_forward() {
+  cancel_drag()
   var restored = copy @saved.value
   if @history.redo(edit restored) { @saved.set(restored) }
 }
@@ -57,7 +78,7 @@ pub fn add_piece(kind: Kind) {
   last = next.pieces.size - 1
   next.pieces[last].placement = place_for(next, last)
   next.pieces.sort_by(piece => piece.id)
-  commit(next)
+  commit_and_show(next)
   choose(id)
 }
 
@@ -72,3 +93,18 @@ pub fn redesign_chosen(design: Design) {
   next.pieces[@chosen else return].design = design
   commit(next)
 }
+
+pub fn place_chosen(placement: Placement) {
+  var next = copy @job
+  next.pieces[@chosen else return].placement = placement
+  commit(next)
+}
+
+pub fn begin_drag(grip: Grip, from: Vec) { @drag = Drag { grip, from, before: @job } }
+
+pub fn drag_to(spot: Vec, snaps: Bool) {
+  if @drag is some(drag) { @dragged = drag.outcome(spot, snaps) }
+}
+
+pub fn end_drag() { commit(@job) }
+pub fn cancel_drag() { (@drag, @dragged) = (none, none) }

@@ -1,5 +1,7 @@
 // How the bench is being looked at.
-import ../bench/camera { Camera }
+import extra/gestures
+import ../bench/camera { Camera, middle }
+import ../geometry/vec { Vec }
 import ./studio
 
 var window_width = Window.size().0
@@ -11,7 +13,9 @@ task follow_window {
   }
 }
 
-pub live camera = Camera.showing(studio.layout)
+// The camera shows everything until the bench is touched. From then on it mustn't move by itself.
+var held: Camera? = none
+pub live camera = @held else Camera.showing(studio.layout)
 
 // About how wide the bench is on the screen, in pixels. It only sets the size of labels and
 // handles.
@@ -19,3 +23,17 @@ pub live frame_width = F64((@window_width - 32).clamp(280, 880))
 
 // The millimeters in one such pixel.
 pub live pixel = @camera.width / @frame_width
+
+pub fn hold_still() { @held = @camera }
+pub fn show_all() { @held = none }
+
+pub fn spot_under(event: PointerEvent) -> Vec {
+  @camera.spot_at(Vec(event.x, event.y) / event.width)
+}
+
+pub fn follow(motion: gestures.Motion, width: F64) {
+  @held =
+    @camera.moved(Vec(motion.x, motion.y) / width, Vec(motion.dx, motion.dy) / width, motion.scale)
+}
+
+pub fn zoom(factor: F64) { @held = @camera.moved(middle, Vec {}, factor) }

@@ -1,19 +1,34 @@
 // Step 2: the offcut, and where the patterns lie on it.
 import icons { Icon }
+import extra/zoomable/buttons { Buttons }
+import ../bench/camera { narrowest }
 import ../job/job { Sheet }
 import ../patterns/measure { brief }
 import ../state/studio
+import ../state/viewport
 import ./bench_drawing { BenchDrawing }
 import ./field { Field }
+import ./tool_fields { PlacementFields }
 import ./wording { explanation, headline }
 
 pub view Arranging() {
   <div class="workbench">
     <figure>
-      <div class="bench-frame"><BenchDrawing/></div>
+      <div class="bench-frame">
+        <BenchDrawing/>
+        <Buttons
+          can_zoom_in={viewport.camera.width > narrowest}
+          can_zoom_out={true}
+          on.zoom={if value == 0.0 { viewport.show_all() } else { viewport.zoom(value.sqrt()) }}
+        />
+      </div>
+      <figcaption class="note" id="bench-hint">
+        "Drag a pattern to slide it, or its round handle to turn it. Large squares are 10 mm."
+      </figcaption>
     </figure>
     <aside>
       <Readiness/>
+      <PlacementFields/>
       <MarginFields sheet={studio.job.sheet}/>
     </aside>
   </div>

@@ -1,9 +1,7 @@
 import test_tabs { css, open_tab }
-import ./visits { enter, open_blank }
+import ./visits { enter, open_blank, verdict }
 
 with test_tabs
-
-const verdict = css(".verdict > *")
 
 test "the verdict follows the margin" {
   tab = open_tab("/")

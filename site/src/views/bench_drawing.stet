@@ -1,22 +1,43 @@
 // The offcut with the patterns on it. Its coordinates are millimeters.
+import extra/gestures
+import widgets/shortcuts
 import ../bench/labels { label_places }
 import ../geometry/shape { Shape }
 import ../geometry/vec { Bounds, Vec, mm }
 import ../job/job { Piece, Placement }
 import ../patterns/pattern { Pattern }
+import ../state/hands
 import ../state/studio
 import ../state/viewport
+import ./handles { TurningHandle }
 import ./ink { Blank, Leader, outline_path }
+import ./keys
 import ./wording { fit_of }
 
 pub view BenchDrawing() {
   live frame = viewport.camera.bounds()
+  var listener = shortcuts.Listener()
+
+  // The wheel by itself is left to scroll the page.
+  fn turn_wheel(wheel: PointerEvent) {
+    if not wheel.ctrl and not wheel.meta { return }
+    wheel.prevent_default()
+    viewport.follow(gestures.wheel(wheel), wheel.width)
+  }
 
   <svg
     id="bench"
     viewBox="{@frame.low.x} {@frame.low.y} {@frame.width()} {@frame.height()}"
     role="group"
     aria-label="The offcut, with the patterns on it"
+    aria-describedby="bench-hint"
+    tabindex="0"
+    on.pointerdown={hands.press(event)}
+    on.pointermove={hands.move(event)}
+    on.pointerup={hands.lift(event)}
+    on.pointercancel={hands.cancel(event)}
+    on.wheel={turn_wheel(event)}
+    on.keydown={if @listener.press(event, keys.on_the_bench()) is some(action) { keys.run(action) }}
   >
     <GraphPaper frame={@frame}/>
     <Metal metal={studio.layout.metal} holes={studio.layout.holes}/>
@@ -31,6 +52,7 @@ pub view BenchDrawing() {
     }
     // Annotations are laid out in pixels, so that they keep their size at any zoom.
     <g transform="scale({viewport.pixel})">
+      <TurningHandle/>
       <PieceLabels frame={@frame}/>
     </g>
   </svg>

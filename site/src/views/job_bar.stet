@@ -9,7 +9,9 @@ pub view JobBar() {
     <menus.Menu class="ghost small">
       view label() { "New job" <Icon name={icons.chevron_down}/> }
       for sample in Sample.all {
-        <menus.MenuItem on.click={studio.commit(sample.job())}>{sample.title}</menus.MenuItem>
+        <menus.MenuItem on.click={studio.commit_and_show(sample.job())}>
+          {sample.title}
+        </menus.MenuItem>
       }
     </menus.Menu>
     <button

@@ -1,5 +1,5 @@
 // Ways to open the page, which the page tests share.
-import test_tabs { BrowserTab, open_tab }
+import test_tabs { BrowserTab, css, open_tab }
 
 // A bare offcut of 80 by 50 mm, in 0.8 mm sterling, with a margin of 0.6 mm.
 pub fn open_blank() -> BrowserTab {
@@ -12,4 +12,35 @@ pub fn open_blank() -> BrowserTab {
 pub fn enter(tab: BrowserTab, field: Str, text: Str) {
   tab.type(field, text)
   tab.press("enter")
+}
+
+// Its coordinates are millimeters.
+pub const bench = css("#bench")
+pub const verdict = css(".verdict > *")
+
+// The bare offcut, with a strip of 56.86 by 4 mm across its middle.
+pub fn open_with_band() -> BrowserTab {
+  tab = open_blank()
+  tab.click("Ring band")
+  place(tab, "40", "25")
+  tab
+}
+
+pub fn place(tab: BrowserTab, across: Str, down: Str) {
+  enter(tab, "Turn", "0")
+  enter(tab, "Across", across)
+  enter(tab, "Down", down)
+}
+
+// Presses at the first spot and moves through the rest, without letting go.
+pub fn hold(tab: BrowserTab, spots: [(F64, F64)]) {
+  for i, (x, y) in spots {
+    tab.point_at(bench, x, y)
+    if i == 0 { tab.pointer_down() }
+  }
+}
+
+pub fn drag(tab: BrowserTab, spots: [(F64, F64)]) {
+  hold(tab, spots)
+  tab.pointer_up()
 }

@@ -1,0 +1,45 @@
+// What a press takes hold of, and what dragging it does to the job.
+import ../geometry/shape { Shape }
+import ../geometry/vec { Vec }
+import ../job/job { Job, Placement }
+import ../patterns/pattern { Pattern }
+
+pub type Grip = slide(piece: Int) | turn(piece: Int)
+
+// Every step of a drag starts again from the job as it was, so no rounding builds up.
+pub data Drag { grip: Grip, from: Vec, before: Job }
+
+pub fn Drag.outcome(self, to: Vec, snaps: Bool) -> Job {
+  var job = @before
+  match @grip {
+    :slide(piece) => job.pieces[piece].placement = job.pieces[piece].placement.slid(to - @from)
+    :turn(piece) =>
+      job.pieces[piece].placement = swung(job.pieces[piece].placement, @from, to, snaps)
+  }
+
+  job
+}
+
+fn swung(placement: Placement, from: Vec, to: Vec, snaps: Bool) -> Placement {
+  center = Vec.at(placement.at)
+  degrees = placement.degrees + ((to - center).angle() - (from - center).angle()).to_degrees()
+  step = if snaps { 15.0 } else { 0.5 }
+  Placement(center, (degrees / step).round() * step)
+}
+
+// The handle that turns a piece stands off its right-hand end.
+pub fn turning_handle(placement: Placement, pattern: Pattern, pixel: F64) -> Vec {
+  placement.place(Vec(pattern.bounds().high.x + 22.0 * pixel, 0.0))
+}
+
+// The topmost shape under the spot, or failing that, one whose edge is within reach.
+pub fn shape_at(shapes: [Shape], spot: Vec, reach: F64) -> Int? {
+  if shapes.find_last_where(shape => shape.contains(spot.point())) is some(found) { return found }
+  shapes.find_last_where(shape => edge_at(shape, spot, reach) is not none)
+}
+
+fn edge_at(shape: Shape, spot: Vec, reach: F64) -> Int? {
+  shape.edges.find_where(
+    edge => spot.distance_to(spot.nearest_between(Vec.at(edge.from), Vec.at(edge.to))) <= reach
+  )
+}

@@ -1,0 +1,49 @@
+// The keyboard's shortcuts.
+import widgets/shortcuts { Command }
+import ../geometry/vec { Vec }
+import ../job/job { Placement }
+import ../state/studio
+
+pub type Action = undo | redo | let_go | nudge(step: Vec, degrees: F64) | remove
+
+// These work anywhere on the page.
+pub const everywhere: List<Command<Action>> = [
+  Command { id: :undo, label: "Undo", keys: "mod+z" },
+  Command { id: :redo, label: "Redo", keys: "mod+shift+z" },
+]
+
+// These work while the bench has the focus.
+pub fn on_the_bench() -> List<Command<Action>> {
+  var commands: List<Command<Action>> = [
+    Command { id: :let_go, label: "Cancel", keys: "escape" },
+    Command { id: :remove, label: "Remove", keys: "delete" },
+    Command { id: :remove, label: "Remove", keys: "backspace" },
+    Command { id: :nudge(Vec {}, -1.0), label: "Turn left", keys: "[" },
+    Command { id: :nudge(Vec {}, 1.0), label: "Turn right", keys: "]" },
+  ]
+  arrows = [
+    ("left", Vec(-1.0, 0.0)), ("right", Vec(1.0, 0.0)), ("up", Vec(0.0, -1.0)),
+    ("down", Vec(0.0, 1.0)),
+  ]
+  for (arrow, way) in arrows {
+    commands.push(Command { id: :nudge(way / 10.0, 0.0), label: "Nudge {arrow}", keys: "{arrow}" })
+    commands.push(Command { id: :nudge(way, 0.0), label: "Slide {arrow}", keys: "shift+{arrow}" })
+  }
+
+  commands
+}
+
+pub fn run(action: Action) {
+  match action {
+    :undo => studio.step_back()
+    :redo => studio.step_forward()
+    :let_go => studio.cancel_drag()
+    :remove => studio.remove_chosen()
+    :nudge(step, degrees) => nudge(step, degrees)
+  }
+}
+
+fn nudge(step: Vec, degrees: F64) {
+  placement = studio.job.pieces[studio.chosen else return].placement
+  studio.place_chosen(Placement(Vec.at(placement.at) + step, placement.degrees + degrees))
+}
