@@ -4,6 +4,7 @@ import extra/zoomable/buttons { Buttons }
 import ../bench/camera { narrowest }
 import ../job/job { Sheet }
 import ../patterns/measure { brief }
+import ../state/fitter
 import ../state/studio
 import ../state/viewport
 import ./bench_drawing { BenchDrawing }
@@ -28,6 +29,13 @@ pub view Arranging() {
     </figure>
     <aside>
       <Readiness/>
+      <button
+        disabled={studio.job.pieces.is_empty()}
+        aria-busy={fitter.fit.running}
+        on.click={fitter.fit()}
+      >
+        <Icon name={icons.puzzle}/>"Fit them for me"
+      </button>
       <PlacementFields/>
       <MarginFields sheet={studio.job.sheet}/>
     </aside>

@@ -1,0 +1,32 @@
+import worker
+import widgets/toasts
+import ../fitting/fitting { fit_all }
+import ../job/job { Job }
+import ./studio
+
+fn misfits(job: Job) -> Int {
+  job.layout(job.patterns()).verdict().troubles.count(it => it is not none)
+}
+
+pub action fit() {
+  skip if running
+
+  before = studio.job
+  fitted = await worker.run(() => fit_all(before)) else fit_all(before)
+  if studio.job != before {
+    return toasts.show("The job changed while it was being fitted, so nothing was moved.")
+  }
+
+  left_out = misfits(fitted)
+  if left_out > misfits(before) {
+    return toasts.show("Your layout beats any that was found, so it stays.")
+  }
+
+  studio.commit_and_show(fitted)
+  if left_out > 0 {
+    toasts.show(
+      "No room was found for {left_out.with_noun("piece", "pieces")}. Look below the offcut.",
+      kind: :warning,
+    )
+  }
+}
