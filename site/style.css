@@ -62,8 +62,6 @@ main { max-width: 76rem; margin: 0 auto; padding: 0 1.5rem 4rem }
 /* Fields */
 
 .fields { display: grid; grid-template-columns: 1fr 1fr; gap: 0.7rem 0.75rem; align-content: start }
-.fields.thirds { grid-template-columns: repeat(3, 1fr); column-gap: 0.4rem }
-.thirds .input { gap: 0.1rem; padding-inline: 0.4rem }
 .fields > :not(.field) { grid-column: 1 / -1 }
 .fields > button { justify-self: start }
 .field { display: grid; gap: 0.2rem; min-width: 0; align-content: start }
@@ -113,14 +111,23 @@ svg .detail { fill: var(--soft-ink) }
 .workbench h3, .note { margin: 0 }
 .bench-frame { position: relative; border: 1px solid var(--ink); background: #fffefb }
 #bench { display: block; width: 100%; font: 13px var(--font-sans); user-select: none; touch-action: none }
-#bench .leader text { paint-order: stroke; stroke: #fffefb; stroke-width: 4; stroke-linejoin: round }
+#bench .leader text, .length { paint-order: stroke; stroke: #fffefb; stroke-width: 4; stroke-linejoin: round }
 .graph { fill: none; stroke: #e2dccd }
 .metal path { stroke: #4b5157; stroke-width: 2.2; vector-effect: non-scaling-stroke }
 .margin { fill: none; stroke: var(--dust); stroke-linejoin: round }
-.laid.chosen .blank { stroke-width: 2.2; fill: #b4d5e2 }
+.laid .blank { stroke-width: 0.8 }
+.laid.chosen .blank { stroke-width: 1.4; fill: #b4d5e2 }
 .laid.troubled { opacity: 0.82 }
 .laid.troubled .blank { fill: #f6d5cf; stroke: var(--trouble) }
 .laid.troubled .margin { stroke: #e0857a }
+.tool-bar { flex-wrap: wrap; margin-bottom: 0.5rem }
+#bench-hint { min-height: 2.9em; margin-top: 0.4rem }
+#bench:not(.tool-arrange) { cursor: crosshair }
+#bench:not(.tool-arrange) .laid { opacity: 0.4; pointer-events: none }
+#bench.tool-outline :is(.laid, .metal) { opacity: 0.12 }
+.trail { fill: #c5cacf66; stroke: var(--ink); stroke-width: 1.5; stroke-linejoin: round }
+.tool-sawn_hole .trail { fill: #fffefbaa }
+.length { font-size: 11px; text-anchor: middle; pointer-events: none }
 .laid, .turner { cursor: grab }
 .tag, .tether { pointer-events: none }
 .tether { stroke: var(--jewelry); stroke-dasharray: 2 3 }

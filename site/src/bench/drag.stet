@@ -27,6 +27,12 @@ fn swung(placement: Placement, from: Vec, to: Vec, snaps: Bool) -> Placement {
   Placement(center, (degrees / step).round() * step)
 }
 
+// The nearest tenth of a millimeter, or the nearest whole one.
+pub fn snapped(spot: Vec, is_coarse: Bool) -> Vec {
+  places = if is_coarse { 0 } else { 1 }
+  Vec(spot.x.round_to(places), spot.y.round_to(places))
+}
+
 // The handle that turns a piece stands off its right-hand end.
 pub fn turning_handle(placement: Placement, pattern: Pattern, pixel: F64) -> Vec {
   placement.place(Vec(pattern.bounds().high.x + 22.0 * pixel, 0.0))

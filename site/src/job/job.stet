@@ -7,7 +7,7 @@ import ../patterns/design { Design }
 import ../patterns/measure { Measure }
 import ../patterns/pattern { Pattern, unroll }
 import ./layout { Layout, Margin }
-import ./offcut { Offcut }
+import ./offcut { Hole, Offcut }
 
 pub table Alloy | title: Str         | grams_per_cc: F64 {
   sterling      | "Sterling silver"  | 10.36
@@ -72,6 +72,11 @@ pub fn Job.free_id(self) -> PieceId? {
   }
 
   none
+}
+
+pub fn Job.with_hole(take self, take hole: Hole) -> Job {
+  @offcut.holes.push(hole)
+  self
 }
 
 pub fn Job.pattern(self, index: Int) -> Pattern { unroll(@pieces[index].design, @sheet.thickness) }

@@ -1,8 +1,9 @@
 // Turns presses and moves on the bench into changes to the job.
 import extra/gestures
-import ../bench/drag { Grip, shape_at, turning_handle }
+import ../bench/drag { Grip, shape_at, snapped, turning_handle }
 import ../geometry/vec { Vec }
 import ./studio
+import ./tools
 import ./viewport
 
 var pointers = gestures.Pointers.new()
@@ -19,13 +20,21 @@ pub fn press(event: PointerEvent) {
   if @pointers.count() > 1 { return interrupt() }
 
   spot = viewport.spot_under(event)
-  if take_piece(spot, reach(event)) is some(grip) { studio.begin_drag(grip, spot) }
+  match tools.tool {
+    :arrange => if take_piece(spot, reach(event)) is some(grip) { studio.begin_drag(grip, spot) }
+    :outline | :sawn_hole => tools.extend_stroke(snapped(spot, event.shift))
+  }
 }
 
 pub fn move(event: PointerEvent) {
+  spot = viewport.spot_under(event)
+  if tools.tool.draws and not event.touch { tools.aim_at(snapped(spot, event.shift)) }
+
   motion = @pointers.move(event) else return
   if studio.is_dragging {
-    studio.drag_to(viewport.spot_under(event), event.shift)
+    studio.drag_to(spot, event.shift)
+  } else if not tools.trail.stroke.is_empty() {
+    tools.extend_stroke(snapped(spot, event.shift))
   } else {
     viewport.follow(motion, event.width)
   }
@@ -34,6 +43,7 @@ pub fn move(event: PointerEvent) {
 pub fn lift(event: PointerEvent) {
   @pointers.lift(event)
   studio.end_drag()
+  tools.end_stroke(reach(event))
 }
 
 pub fn cancel(event: PointerEvent) {
@@ -41,7 +51,10 @@ pub fn cancel(event: PointerEvent) {
   interrupt()
 }
 
-fn interrupt() { studio.cancel_drag() }
+fn interrupt() {
+  studio.cancel_drag()
+  tools.drop_stroke()
+}
 
 fn take_piece(spot: Vec, within: F64) -> Grip? {
   chosen = try studio.chosen

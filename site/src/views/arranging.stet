@@ -6,15 +6,18 @@ import ../job/job { Sheet }
 import ../patterns/measure { brief }
 import ../state/fitter
 import ../state/studio
+import ../state/tools
 import ../state/viewport
 import ./bench_drawing { BenchDrawing }
 import ./field { Field }
-import ./tool_fields { PlacementFields }
+import ./tool_bar { ToolBar, hint_for }
+import ./tool_fields { ToolFields }
 import ./wording { explanation, headline }
 
 pub view Arranging() {
   <div class="workbench">
     <figure>
+      <ToolBar/>
       <div class="bench-frame">
         <BenchDrawing/>
         <Buttons
@@ -24,7 +27,7 @@ pub view Arranging() {
         />
       </div>
       <figcaption class="note" id="bench-hint">
-        "Drag a pattern to slide it, or its round handle to turn it. Large squares are 10 mm."
+        "{hint_for(tools.tool)} Large squares are 10 mm."
       </figcaption>
     </figure>
     <aside>
@@ -36,7 +39,7 @@ pub view Arranging() {
       >
         <Icon name={icons.puzzle}/>"Fit them for me"
       </button>
-      <PlacementFields/>
+      <ToolFields/>
       <MarginFields sheet={studio.job.sheet}/>
     </aside>
   </div>

@@ -1,15 +1,16 @@
 // The offcut with the patterns on it. Its coordinates are millimeters.
 import extra/gestures
 import widgets/shortcuts
-import ../bench/labels { label_places }
 import ../geometry/shape { Shape }
 import ../geometry/vec { Bounds, Vec, mm }
 import ../job/job { Piece, Placement }
 import ../patterns/pattern { Pattern }
 import ../state/hands
 import ../state/studio
+import ../state/tools
 import ../state/viewport
-import ./handles { TurningHandle }
+import ./bench_labels { OverallSize, PieceLabels }
+import ./handles { TrailInProgress, TurningHandle }
 import ./ink { Blank, Leader, outline_path }
 import ./keys
 import ./wording { fit_of }
@@ -27,6 +28,7 @@ pub view BenchDrawing() {
 
   <svg
     id="bench"
+    class="tool-{tools.tool.name}"
     viewBox="{@frame.low.x} {@frame.low.y} {@frame.width()} {@frame.height()}"
     role="group"
     aria-label="The offcut, with the patterns on it"
@@ -36,6 +38,7 @@ pub view BenchDrawing() {
     on.pointermove={hands.move(event)}
     on.pointerup={hands.lift(event)}
     on.pointercancel={hands.cancel(event)}
+    on.pointerleave={tools.aim_at(none)}
     on.wheel={turn_wheel(event)}
     on.keydown={if @listener.press(event, keys.on_the_bench()) is some(action) { keys.run(action) }}
   >
@@ -52,8 +55,14 @@ pub view BenchDrawing() {
     }
     // Annotations are laid out in pixels, so that they keep their size at any zoom.
     <g transform="scale({viewport.pixel})">
-      <TurningHandle/>
-      <PieceLabels frame={@frame}/>
+      match tools.tool {
+        :arrange => {
+          <OverallSize metal={studio.layout.metal.bounds()}/>
+          <TurningHandle/>
+          <PieceLabels frame={@frame}/>
+        }
+        :outline | :sawn_hole => <TrailInProgress/>
+      }
     </g>
   </svg>
 }
@@ -101,33 +110,4 @@ view LaidPiece(piece: Piece, pattern: Pattern, margin: F64) {
     <path class="margin" d={outline_path(pattern.outline())} stroke-width={2.0 * margin}/>
     <Blank pattern={pattern}/>
   </g>
-}
-
-const label_width = 135.0
-
-view PieceLabels(frame: Bounds) {
-  live targets = studio.job.pieces.map(piece => Vec.at(piece.placement.at) / viewport.pixel)
-  live inset = Bounds {
-    low: frame.low / viewport.pixel + Vec(4.0, 42.0),
-    high: frame.high / viewport.pixel - Vec(50.0, 42.0),
-  }
-
-  live places = label_places(@targets, @inset, label_width)
-  live has_room = F64(max(3, @targets.size.ceil_div(2))) * label_width <= @inset.width()
-
-  for i, piece in studio.job.pieces {
-    (target, trouble) = (@targets[i], studio.verdict.troubles[i])
-    <g class="tag" class.troubled={trouble is not none}>
-      if @has_room and @inset.holds(target) {
-        <Leader
-          from={@places[i]}
-          to={[target]}
-          title={piece.design.title()}
-          detail={fit_of(trouble, studio.job)}
-        />
-      }
-      <circle class="badge-disc" cx={target.x} cy={target.y} r="8"/>
-      <text class="badge-letter" x={target.x} y={target.y} dy="0.36em">{piece.letter()}</text>
-    </g>
-  }
 }

@@ -1,9 +1,11 @@
 // The things on the bench that can be taken hold of. Their coordinates are pixels.
 import ../bench/drag { turning_handle }
 import ../geometry/vec { Vec }
+import ../patterns/measure { brief }
 import ../state/studio
 import ../state/viewport
 import ./ink { line_path }
+import ../state/tools
 
 pub view TurningHandle() {
   chosen = studio.chosen else return
@@ -15,4 +17,31 @@ pub view TurningHandle() {
     <circle class="handle" r="10"/>
     <path d="M4.6 2A5 5 0 1 1 4.4-2.4M4.9-5.8V-2H1.1"/>
   </g>
+}
+
+pub view TrailInProgress() {
+  live spots = tools.trail.corners + tools.trail.stroke
+  live measured = tools.trail.corners
+    + if tools.aim is some(aim) and tools.trail.stroke.is_empty() { [aim] } else { [] }
+
+  start = (@spots.first() else return) / viewport.pixel
+
+  <path
+    class="trail"
+    d={line_path((@measured + tools.trail.stroke).map(spot => spot / viewport.pixel))}
+  />
+  <EdgeLengths line={@measured}/>
+  <circle class="handle" cx={start.x} cy={start.y} r="7"/>
+}
+
+// Edges that are too short for a label go without.
+view EdgeLengths(line: [Vec]) {
+  for i in 1..line.size {
+    (from, to) = (line[i - 1], line[i])
+    if from.distance_to(to) < 44.0 * viewport.pixel { continue }
+    place = (from + to) / 2.0 / viewport.pixel + Vec(0.0, -19.0).turned((to - from).angle())
+    <text class="length" x={place.x} y={place.y} dy="0.35em">
+      {brief(from.distance_to(to).round_to(1))}
+    </text>
+  }
 }

@@ -3,8 +3,9 @@ import widgets/shortcuts { Command }
 import ../geometry/vec { Vec }
 import ../job/job { Placement }
 import ../state/studio
+import ../state/tools
 
-pub type Action = undo | redo | let_go | nudge(step: Vec, degrees: F64) | remove
+pub type Action = undo | redo | let_go | finish | nudge(step: Vec, degrees: F64) | remove
 
 // These work anywhere on the page.
 pub const everywhere: List<Command<Action>> = [
@@ -16,6 +17,7 @@ pub const everywhere: List<Command<Action>> = [
 pub fn on_the_bench() -> List<Command<Action>> {
   var commands: List<Command<Action>> = [
     Command { id: :let_go, label: "Cancel", keys: "escape" },
+    Command { id: :finish, label: "Finish the outline", keys: "enter" },
     Command { id: :remove, label: "Remove", keys: "delete" },
     Command { id: :remove, label: "Remove", keys: "backspace" },
     Command { id: :nudge(Vec {}, -1.0), label: "Turn left", keys: "[" },
@@ -35,11 +37,13 @@ pub fn on_the_bench() -> List<Command<Action>> {
 
 pub fn run(action: Action) {
   match action {
+    :undo | :remove if not tools.trail.corners.is_empty() => tools.drop_corner()
     :undo => studio.step_back()
     :redo => studio.step_forward()
-    :let_go => studio.cancel_drag()
-    :remove => studio.remove_chosen()
-    :nudge(step, degrees) => nudge(step, degrees)
+    :let_go => if studio.is_dragging { studio.cancel_drag() } else { tools.take_up(:arrange) }
+    :finish => tools.finish_trail()
+    :remove => if tools.tool == :arrange { studio.remove_chosen() }
+    :nudge(step, degrees) => if tools.tool == :arrange { nudge(step, degrees) }
   }
 }
 

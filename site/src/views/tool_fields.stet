@@ -1,15 +1,30 @@
 // The numbers behind whatever is chosen on the bench, for placing it exactly.
 import ../geometry/vec { Vec }
 import ../job/job { Placement }
+import ../job/offcut { Offcut }
+import ../patterns/measure { Measure }
+import ../state/notices { refuse }
 import ../state/studio
+import ../state/tools
 import ./field { Field }
 
-pub view PlacementFields() {
+pub view ToolFields() {
+  match tools.tool {
+    :arrange => <PlacementFields/>
+    :outline => {
+      <TrailButtons/>
+      <RectangleFields/>
+    }
+    :sawn_hole => <TrailButtons/>
+  }
+}
+
+view PlacementFields() {
   chosen = studio.chosen else return
   piece = studio.job.pieces[chosen]
   (at, degrees) = (Vec.at(piece.placement.at), piece.placement.degrees)
 
-  <div class="fields thirds" key={piece.id}>
+  <div class="fields" key={piece.id}>
     <h3 class="kicker">"{piece.letter()} · {piece.design.title()}"</h3>
     <PositionFields at={at} on.move={studio.place_chosen(Placement(value, degrees))}/>
     <Field measure={:turn} amount={degrees} on.enter={studio.place_chosen(Placement(at, value))}/>
@@ -19,4 +34,35 @@ pub view PlacementFields() {
 view PositionFields(at: Vec, on.move: Vec) {
   <Field measure={:across} amount={at.x} on.enter={on.move(Vec(value, at.y))}/>
   <Field measure={:down} amount={at.y} on.enter={on.move(Vec(at.x, value))}/>
+}
+
+view TrailButtons() {
+  live count = tools.trail.corners.size
+
+  <div class="fields">
+    <h3 class="kicker">"{@count.with_noun("corner", "corners")} drawn"</h3>
+    <div class="row">
+      <button class="small" disabled={@count < 3} on.click={tools.finish_trail()}>"Finish"</button>
+      <button class="small" disabled={@count == 0} on.click={tools.drop_corner()}>
+        "Back one"
+      </button>
+      <button class="ghost small" on.click={tools.take_up(:arrange)}>"Cancel"</button>
+    </div>
+  </div>
+}
+
+view RectangleFields() {
+  var width = Measure.sheet_width.usual
+  var height = Measure.sheet_height.usual
+
+  fn use_rectangle() {
+    tools.use_offcut(Offcut.rectangle(@width, @height)) catch refusal { refuse(refusal) }
+  }
+
+  <div class="fields">
+    <h3 class="kicker">"Or start from a rectangle"</h3>
+    <Field measure={:sheet_width} amount={@width} on.enter={@width = value}/>
+    <Field measure={:sheet_height} amount={@height} on.enter={@height = value}/>
+    <button class="small" on.click={use_rectangle()}>"Use this rectangle"</button>
+  </div>
 }

@@ -44,3 +44,9 @@ pub fn drag(tab: BrowserTab, spots: [(F64, F64)]) {
   hold(tab, spots)
   tab.pointer_up()
 }
+
+pub fn click_each(tab: BrowserTab, spots: [(F64, F64)]) {
+  for spot in spots { drag(tab, [spot]) }
+}
+
+pub fn drawn_outline(tab: BrowserTab) -> Text? { tab.attribute(css("#bench .outline"), "d") }

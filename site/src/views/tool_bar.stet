@@ -1,0 +1,26 @@
+import icons { Icon }
+import ../state/tools { Tool }
+
+pub view ToolBar() {
+  <div class="segmented tool-bar" role="group" aria-label="Tools">
+    for tool in Tool.all {
+      <button
+        aria-pressed={tool == tools.tool}
+        on.click={if tool != tools.tool { tools.take_up(tool) }}
+      >
+        match tool {
+          :arrange => <Icon name={icons.move}/>
+          :outline => <Icon name={icons.pencil}/>
+          :sawn_hole => <Icon name={icons.pentagon}/>
+        }
+        {tool.title}
+      </button>
+    }
+  </div>
+}
+
+pub table hint_for(tool: Tool) -> Str {
+  :arrange   => "Drag a pattern to slide it, or its round handle to turn it. The arrow keys nudge it, and [ and ] turn it."
+  :outline   => "Click each corner of a new offcut, or drag to trace a curve. Come back to the start to finish. Shift snaps to whole millimeters."
+  :sawn_hole => "Click or trace round an old hole, and come back to the start. It may overlap the edge."
+}
