@@ -132,6 +132,7 @@ svg .detail { fill: var(--soft-ink) }
 .tag, .tether { pointer-events: none }
 .tether { stroke: var(--jewelry); stroke-dasharray: 2 3 }
 .handle { fill: white; stroke: var(--jewelry); stroke-width: 1.5 }
+.midpoint, .picked { fill: var(--jewelry); stroke: white }
 .turner path { fill: none; stroke: var(--jewelry); stroke-width: 1.5; stroke-linecap: round }
 .badge-disc { fill: var(--jewelry) }
 svg .badge-letter { fill: white; font-size: 11px; font-weight: 700; text-anchor: middle }

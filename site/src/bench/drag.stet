@@ -2,9 +2,16 @@
 import ../geometry/shape { Shape }
 import ../geometry/vec { Vec }
 import ../job/job { Job, Placement }
+import ../job/offcut { Hole, Offcut }
 import ../patterns/pattern { Pattern }
+import ./parts { Part, Rim, corners_of, midpoints, rims, with_new_corner }
 
-pub type Grip = slide(piece: Int) | turn(piece: Int)
+pub type Grip =
+  | slide(piece: Int)
+  | turn(piece: Int)
+  | move(Part)
+  | split(rim: Rim, index: Int)
+  | punch
 
 // Every step of a drag starts again from the job as it was, so no rounding builds up.
 pub data Drag { grip: Grip, from: Vec, before: Job }
@@ -15,6 +22,15 @@ pub fn Drag.outcome(self, to: Vec, snaps: Bool) -> Job {
     :slide(piece) => job.pieces[piece].placement = job.pieces[piece].placement.slid(to - @from)
     :turn(piece) =>
       job.pieces[piece].placement = swung(job.pieces[piece].placement, @from, to, snaps)
+    :move(part) => {
+      start = part.position(job.offcut) else panic("the grip was taken on this very job")
+      job.offcut = part.moved(job.offcut, snapped(start + to - @from, snaps))
+    }
+    :split(rim, index) => job.offcut = with_new_corner(job.offcut, rim, index, snapped(to, snaps))
+    :punch => {
+      diameter = (2.0 * @from.distance_to(to)).round_to(if snaps { 0 } else { 1 })
+      job.offcut.holes.push(Hole.punched(@from, diameter))
+    }
   }
 
   job
@@ -48,4 +64,25 @@ fn edge_at(shape: Shape, spot: Vec, reach: F64) -> Int? {
   shape.edges.find_where(
     edge => spot.distance_to(spot.nearest_between(Vec.at(edge.from), Vec.at(edge.to))) <= reach
   )
+}
+
+// The nearest corner or midpoint that's within reach, or else the hole under the spot.
+pub fn grip_on(offcut: Offcut, spot: Vec, reach: F64, pixel: F64) -> Grip? {
+  var handles = List<(F64, Grip)>()
+  for rim in rims(offcut) {
+    corners = corners_of(offcut, rim)
+    for i, corner in corners {
+      handles.push((corner.distance_to(spot), :move(:corner(rim, i))))
+    }
+
+    for (i, middle) in midpoints(corners, pixel) {
+      handles.push((middle.distance_to(spot), :split(rim, i)))
+    }
+  }
+
+  if handles.min_by(handle => handle.0) is some((distance, grip)) and distance <= reach {
+    return grip
+  }
+
+  :move(:hole(try shape_at(offcut.hole_shapes(), spot, reach)))
 }

@@ -1,7 +1,8 @@
 // Turns presses and moves on the bench into changes to the job.
 import extra/gestures
-import ../bench/drag { Grip, shape_at, snapped, turning_handle }
+import ../bench/drag { Grip, grip_on, shape_at, snapped, turning_handle }
 import ../geometry/vec { Vec }
+import ../patterns/measure { Measure }
 import ./studio
 import ./tools
 import ./viewport
@@ -22,6 +23,8 @@ pub fn press(event: PointerEvent) {
   spot = viewport.spot_under(event)
   match tools.tool {
     :arrange => if take_piece(spot, reach(event)) is some(grip) { studio.begin_drag(grip, spot) }
+    :reshape => take_part(spot, reach(event))
+    :round_hole => punch(spot, event.shift)
     :outline | :sawn_hole => tools.extend_stroke(snapped(spot, event.shift))
   }
 }
@@ -65,4 +68,26 @@ fn take_piece(spot: Vec, within: F64) -> Grip? {
   piece = try shape_at(studio.layout.pieces, spot, within)
   studio.choose(studio.job.pieces[piece].id)
   :slide(piece)
+}
+
+fn take_part(spot: Vec, within: F64) {
+  grip = grip_on(studio.job.offcut, spot, within, viewport.pixel) else return tools.pick(none)
+  studio.begin_drag(grip, spot)
+  if grip is :move(part) { tools.pick(part) }
+  if grip is :split(rim, index) {
+    studio.drag_to(spot, false)
+    tools.pick(:corner(rim, index))
+  }
+}
+
+// A press on a hole that's already there takes hold of it, and doesn't make a second.
+fn punch(spot: Vec, snaps: Bool) {
+  if shape_at(studio.layout.holes, spot, 0.0) is some(hole) {
+    tools.pick(:hole(hole))
+    return studio.begin_drag(:move(:hole(hole)), spot)
+  }
+
+  tools.pick(:hole(studio.job.offcut.holes.size))
+  studio.begin_drag(:punch, snapped(spot, snaps))
+  studio.drag_to(snapped(spot, snaps) + Vec(Measure.hole.usual / 2.0, 0.0), snaps)
 }

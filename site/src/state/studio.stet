@@ -7,6 +7,7 @@ import ../geometry/vec { Vec }
 import ../job/job { Job, Piece, PieceId, Placement, Sheet }
 import ../job/samples { Sample }
 import ../patterns/design { Design, Kind }
+import ../patterns/measure { Refusal }
 import ../patterns/pattern { unroll }
 import ./viewport
 
@@ -102,8 +103,11 @@ pub fn place_chosen(placement: Placement) {
 
 pub fn begin_drag(grip: Grip, from: Vec) { @drag = Drag { grip, from, before: @job } }
 
+// A corner that's dragged somewhere it can't go stays at the last place where it could.
 pub fn drag_to(spot: Vec, snaps: Bool) {
-  if @drag is some(drag) { @dragged = drag.outcome(spot, snaps) }
+  if @drag is some(drag) {
+    @dragged = drag.outcome(spot, snaps) catch Refusal(_) { return }
+  }
 }
 
 pub fn end_drag() { commit(@job) }

@@ -1,4 +1,5 @@
-// The tool in hand, and the outline that it's drawing.
+// The tool in hand, and what it's drawing or has picked.
+import ../bench/parts { Part }
 import ../bench/trail { Trail }
 import ../geometry/vec { Vec }
 import ../job/job { Job }
@@ -9,6 +10,8 @@ import ./studio
 pub table Tool | title: Str      | draws: Bool {
   arrange      | "Move patterns" | false
   outline      | "Draw offcut"   | true
+  reshape      | "Reshape"       | false
+  round_hole   | "Round hole"    | false
   sawn_hole    | "Sawn hole"     | true
 }
 
@@ -18,8 +21,16 @@ pub var trail = Trail {}
 // Where the next corner would go.
 pub var aim: Vec? = none
 
+var last_picked: Part? = none
+
+pub live picked: Part? = if @last_picked?.position(studio.job.offcut) is none {
+  none
+} else {
+  @last_picked
+}
+
 pub fn take_up(next: Tool) {
-  (@tool, @trail, @aim) = (next, Trail {}, none)
+  (@tool, @trail, @aim, @last_picked) = (next, Trail {}, none, none)
   studio.cancel_drag()
 }
 
@@ -50,3 +61,24 @@ fn use_trail(take corners: List<Vec>) {
   studio.commit(studio.job.with_hole(Hole.through(corners)))
   take_up(:arrange)
 }
+
+pub fn pick(part: Part?) { @last_picked = part }
+
+pub fn move_picked(to: Vec) {
+  part = @picked else return
+  reshape(part.moved(studio.job.offcut, to)) catch refusal { refuse(refusal) }
+}
+
+pub fn remove_picked() {
+  part = @picked else return
+  reshape(part.removed(studio.job.offcut)) catch refusal { return refuse(refusal) }
+  pick(none)
+}
+
+pub fn replace_hole(index: Int, hole: Hole) {
+  var offcut = copy studio.job.offcut
+  offcut.holes[index] = hole
+  reshape(offcut)
+}
+
+fn reshape(offcut: Offcut) { studio.commit(Job { ..studio.job, offcut }) }

@@ -58,3 +58,50 @@ test "a rectangle takes the size that was just typed" {
   tab.click("Use this rectangle")
   expect drawn_outline(tab) == "M0 0L120 0L120 32.5L0 32.5Z"
 }
+
+test "corners are dragged, added, typed and removed" {
+  tab = open_blank()
+  tab.click("Reshape")
+  drag(tab, [(80.0, 50.0), (70.0, 45.0)])
+  drag(tab, [(40.0, 0.0), (40.0, 10.0)])
+  enter(tab, "Across", "33")
+  expect drawn_outline(tab) == "M0 0L33 10L80 0L70 45L0 50Z"
+  tab.press_in(bench, "delete")
+  tab.press("delete")
+  expect drawn_outline(tab) == "M0 0L80 0L70 45L0 50Z"
+}
+
+test "a corner can't be dragged across an edge, and a triangle can't lose one" {
+  tab = open_blank()
+  tab.click("Reshape")
+  drag(tab, [(80.0, 50.0), (40.0, 10.0), (40.0, -5.0)])
+  expect drawn_outline(tab) == "M0 0L80 0L40 10L0 50Z"
+  tab.click("Remove corner")
+  click_each(tab, [(0.0, 0.0)])
+  tab.click("Remove corner")
+  expect tab.is_visible("An outline needs at least three corners.")
+  expect drawn_outline(tab) == "M0 0L80 0L0 50Z"
+}
+
+test "a round hole is dragged out, resized, moved and removed" {
+  tab = open_with_band()
+  tab.click("Round hole")
+  drag(tab, [(40.0, 15.0), (43.0, 19.0)])
+  expect tab.value("Hole diameter") == "10" and tab.texts(verdict)[0] == "Ready to saw"
+  enter(tab, "Hole diameter", "14.9")
+  expect tab.texts(verdict)[0] == "Not ready"
+  drag(tab, [(42.0, 15.0), (42.0, 12.0)])
+  expect tab.value("Down") == "12" and tab.texts(verdict)[0] == "Ready to saw"
+  expect tab.count(css("#bench .hole")) == 1
+  tab.click("Remove hole")
+  expect tab.count(css("#bench .hole")) == 0
+}
+
+test "undoing a new hole takes its fields away" {
+  tab = open_blank()
+  tab.click("Round hole")
+  click_each(tab, [(40.0, 15.0)])
+  expect tab.value("Hole diameter") == "6"
+  tab.click("Undo")
+  expect not tab.is_visible("Hole diameter")
+}

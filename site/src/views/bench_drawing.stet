@@ -10,7 +10,7 @@ import ../state/studio
 import ../state/tools
 import ../state/viewport
 import ./bench_labels { OverallSize, PieceLabels }
-import ./handles { TrailInProgress, TurningHandle }
+import ./handles { CornerHandles, PickedMark, TrailInProgress, TurningHandle }
 import ./ink { Blank, Leader, outline_path }
 import ./keys
 import ./wording { fit_of }
@@ -61,6 +61,11 @@ pub view BenchDrawing() {
           <TurningHandle/>
           <PieceLabels frame={@frame}/>
         }
+        :reshape => {
+          <CornerHandles/>
+          <PickedMark/>
+        }
+        :round_hole => <PickedMark/>
         :outline | :sawn_hole => <TrailInProgress/>
       }
     </g>

@@ -1,5 +1,7 @@
 // The things on the bench that can be taken hold of. Their coordinates are pixels.
 import ../bench/drag { turning_handle }
+import ../bench/parts { corners_of, midpoints, rims }
+import ../geometry/polygon { is_clockwise }
 import ../geometry/vec { Vec }
 import ../patterns/measure { brief }
 import ../state/studio
@@ -44,4 +46,28 @@ view EdgeLengths(line: [Vec]) {
       {brief(from.distance_to(to).round_to(1))}
     </text>
   }
+}
+
+pub view CornerHandles() {
+  for i, rim in rims(studio.job.offcut) key i {
+    corners = corners_of(studio.job.offcut, rim)
+    if rim == :edge {
+      // Lengths go on the left of each edge, which is the outside if the corners run clockwise.
+      lap = corners + [corners[0]]
+      <EdgeLengths line={if is_clockwise(corners) { lap } else { lap.reversed() }}/>
+    }
+    for j, (_, middle) in midpoints(corners, viewport.pixel) key j {
+      <circle class="midpoint" cx={middle.x / viewport.pixel} cy={middle.y / viewport.pixel} r="3"/>
+    }
+    for j, corner in corners key j {
+      <circle class="handle" cx={corner.x / viewport.pixel} cy={corner.y / viewport.pixel} r="4.5"/>
+    }
+  }
+}
+
+pub view PickedMark() {
+  part = tools.picked else return
+  at = (part.position(studio.job.offcut) else return) / viewport.pixel
+
+  <circle class="picked" cx={at.x} cy={at.y} r="6"/>
 }

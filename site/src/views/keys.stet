@@ -42,12 +42,14 @@ pub fn run(action: Action) {
     :redo => studio.step_forward()
     :let_go => if studio.is_dragging { studio.cancel_drag() } else { tools.take_up(:arrange) }
     :finish => tools.finish_trail()
-    :remove => if tools.tool == :arrange { studio.remove_chosen() }
-    :nudge(step, degrees) => if tools.tool == :arrange { nudge(step, degrees) }
+    :remove => if tools.tool == :arrange { studio.remove_chosen() } else { tools.remove_picked() }
+    :nudge(step, degrees) => nudge(step, degrees)
   }
 }
 
 fn nudge(step: Vec, degrees: F64) {
+  if tools.picked?.position(studio.job.offcut) is some(at) { tools.move_picked(at + step) }
+  if tools.tool != :arrange { return }
   placement = studio.job.pieces[studio.chosen else return].placement
   studio.place_chosen(Placement(Vec.at(placement.at) + step, placement.degrees + degrees))
 }

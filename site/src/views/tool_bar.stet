@@ -11,6 +11,8 @@ pub view ToolBar() {
         match tool {
           :arrange => <Icon name={icons.move}/>
           :outline => <Icon name={icons.pencil}/>
+          :reshape => <Icon name={icons.spline}/>
+          :round_hole => <Icon name={icons.circle}/>
           :sawn_hole => <Icon name={icons.pentagon}/>
         }
         {tool.title}
@@ -20,7 +22,9 @@ pub view ToolBar() {
 }
 
 pub table hint_for(tool: Tool) -> Str {
-  :arrange   => "Drag a pattern to slide it, or its round handle to turn it. The arrow keys nudge it, and [ and ] turn it."
-  :outline   => "Click each corner of a new offcut, or drag to trace a curve. Come back to the start to finish. Shift snaps to whole millimeters."
-  :sawn_hole => "Click or trace round an old hole, and come back to the start. It may overlap the edge."
+  :arrange    => "Drag a pattern to slide it, or its round handle to turn it. The arrow keys nudge it, and [ and ] turn it."
+  :outline    => "Click each corner of a new offcut, or drag to trace a curve. Come back to the start to finish. Shift snaps to whole millimeters."
+  :reshape    => "Drag a corner or a hole, or click one to type its position. Pull the dot in the middle of an edge to add a corner."
+  :round_hole => "Click where an old hole is, or drag out from its center. One on the edge takes a bite."
+  :sawn_hole  => "Click or trace round an old hole, and come back to the start. It may overlap the edge."
 }

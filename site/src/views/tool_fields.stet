@@ -1,4 +1,6 @@
 // The numbers behind whatever is chosen on the bench, for placing it exactly.
+import icons { Icon }
+import ../bench/parts { Part }
 import ../geometry/vec { Vec }
 import ../job/job { Placement }
 import ../job/offcut { Offcut }
@@ -15,6 +17,7 @@ pub view ToolFields() {
       <TrailButtons/>
       <RectangleFields/>
     }
+    :reshape | :round_hole => if tools.picked is some(part) { <PartFields part={part}/> }
     :sawn_hole => <TrailButtons/>
   }
 }
@@ -64,5 +67,25 @@ view RectangleFields() {
     <Field measure={:sheet_width} amount={@width} on.enter={@width = value}/>
     <Field measure={:sheet_height} amount={@height} on.enter={@height = value}/>
     <button class="small" on.click={use_rectangle()}>"Use this rectangle"</button>
+  </div>
+}
+
+view PartFields(part: Part) {
+  at = part.position(studio.job.offcut) else return
+  noun = if part is :hole(_) { "hole" } else { "corner" }
+
+  <div class="fields">
+    <h3 class="kicker">"This {noun}"</h3>
+    <PositionFields at={at} on.move={tools.move_picked(value)}/>
+    if part is :hole(index) and studio.job.offcut.holes[index] is :round(center, diameter) {
+      <Field
+        measure={:hole}
+        amount={diameter}
+        on.enter={tools.replace_hole(index, :round(center, value))}
+      />
+    }
+    <button class="ghost small" on.click={tools.remove_picked()}>
+      <Icon name={icons.trash_2}/>"Remove {noun}"
+    </button>
   </div>
 }
