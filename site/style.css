@@ -144,11 +144,26 @@ svg .badge-letter { fill: white; font-size: 11px; font-weight: 700; text-anchor:
 .verdict.troubled { color: var(--trouble) }
 .verdict h3 { display: flex; align-items: center; gap: 0.4rem; font: 700 1.4rem var(--font-serif) }
 .verdict p { margin: 0.2rem 0 0; color: var(--ink); line-height: 1.35 }
+
+/* The weights */
+
+.weighing { display: grid; grid-template-columns: minmax(0, 3fr) minmax(0, 2fr); gap: 3rem; align-items: start }
+.fate-jewelry { --fate: var(--jewelry) }
+.fate-dust { --fate: var(--dust) }
+.fate-leftover { --fate: var(--leftover) }
 .swatch { display: inline-block; width: 0.8em; height: 0.8em; margin-right: 0.4em; background: var(--fate) }
-.dust { --fate: var(--dust) }
+.waffle rect { fill: var(--fate) }
+.waffle circle { r: 2.6px; stroke: white }
+.sum { display: flex; justify-content: space-between; margin: 0 0 0.5rem; font: 700 clamp(0.95rem, 2.6vw, 1.9rem) var(--font-serif) }
+.sum > div { display: grid; flex: auto; grid-template-columns: 1fr auto; white-space: nowrap }
+.sum > div:first-child { flex: none }
+.sum > div + div::before { content: "+"; grid-area: 2 / 1; text-align: center; font-weight: 400; color: var(--soft-ink) }
+.sum > div:nth-child(2)::before { content: "=" }
+.sum dt { grid-area: 1 / 2; font: 600 0.78rem var(--font-sans); color: var(--ink) }
+.sum dd { grid-area: 2 / 2; margin: 0 }
 
 @media screen and (max-width: 62rem) {
-  .workbench { grid-template-columns: minmax(0, 1fr) }
+  .workbench, .weighing { grid-template-columns: minmax(0, 1fr); gap: 1rem }
   .workbench aside { grid-template-columns: repeat(auto-fit, minmax(16rem, 1fr)); align-items: start }
   .piece-panel { grid-template-columns: 4fr 5fr }
   .piece-panel .fields { grid-column: 1 / -1; grid-template-columns: repeat(auto-fill, minmax(6.8rem, 1fr)) }

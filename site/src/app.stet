@@ -4,6 +4,7 @@ import ./views/arranging { Arranging }
 import ./views/job_bar { JobBar }
 import ./views/keys
 import ./views/measuring { Measuring }
+import ./views/weighing { Weighing }
 
 view Page() {
   var listener = shortcuts.Listener()
@@ -28,6 +29,13 @@ view Page() {
         summary="Draw the scrap as it really is, old holes and all. Then slide and turn the patterns until each one has room."
       >
         <Arranging/>
+      </Step>
+      <Step
+        number={3}
+        title="See where the silver goes"
+        summary="All of the offcut ends up in one of three places. Weights are worked out from its area, thickness and alloy."
+      >
+        <Weighing/>
       </Step>
     </main>
     <toasts.ToastList/>

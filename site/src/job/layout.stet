@@ -39,6 +39,7 @@ pub fn Layout.trouble(self, index: Int) -> Trouble? {
 // What's wrong with each piece, if anything.
 pub type Verdict { pub readonly troubles: List<Trouble?> }
 
+pub fn Verdict.misfits(self) -> Int { @troubles.count(trouble => trouble is not none) }
 pub fn Verdict.is_ready(self) -> Bool { @troubles.all(trouble => trouble is none) }
 
 pub fn Layout.verdict(self) -> Verdict {

@@ -4,9 +4,7 @@ import ../fitting/fitting { fit_all }
 import ../job/job { Job }
 import ./studio
 
-fn misfits(job: Job) -> Int {
-  job.layout(job.patterns()).verdict().troubles.count(it => it is not none)
-}
+fn misfits(job: Job) -> Int { job.layout(job.patterns()).verdict().misfits() }
 
 pub action fit() {
   skip if running

@@ -6,6 +6,7 @@ import ../fitting/fitting { place_for }
 import ../geometry/vec { Vec }
 import ../job/job { Job, Piece, PieceId, Placement, Sheet }
 import ../job/samples { Sample }
+import ../job/weights { weigh }
 import ../patterns/design { Design, Kind }
 import ../patterns/measure { Refusal }
 import ../patterns/pattern { unroll }
@@ -36,6 +37,12 @@ pub live patterns = @designs.map(design => unroll(design, @thickness))
 pub live layout = @job.layout(@patterns)
 pub live verdict = @layout.verdict()
 pub live can_saw = @verdict.is_ready() and not @job.pieces.is_empty()
+
+// Only the pieces that fit are sawn. The offcut isn't measured again unless it changes.
+live offcut = @job.offcut
+live offcut_area = @offcut.area()
+live sawn = List.filled_by(@patterns.size, i => i).filter(i => @verdict.troubles[i] is none)
+pub live weights = weigh(@offcut_area, @sawn.map(i => @patterns[i]), @job.sheet)
 
 // Neither Undo nor the end of a drag may erase what another tab has done.
 fn follow_other_tab() {

@@ -78,7 +78,7 @@ view MarginFields(sheet: Sheet) {
       on.enter={studio.set_sheet(Sheet { ..sheet, filing: value })}
     />
     <p class="note">
-      <span class="swatch dust"></span>
+      <span class="swatch fate-dust"></span>
       "The saw and the file take {brief(sheet.kerf + sheet.filing)} mm from all round each piece."
     </p>
   </div>

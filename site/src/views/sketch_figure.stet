@@ -1,10 +1,10 @@
 // The formed piece, annotated with the measurements that were asked for.
-import math
 import ../geometry/vec { Bounds, Vec }
 import ../patterns/design { Design }
 import ../patterns/measure { brief }
 import ../patterns/sketch { Face, Sketch }
 import ./ink { Framing, Leader, line_path, outline_path }
+import ./wording { stone_size, wrist_size }
 
 const stage = Bounds { low: Vec(65.0, 62.0), high: Vec(325.0, 306.0) }
 
@@ -33,7 +33,7 @@ pub view SketchFigure(design: Design, thickness: F64) {
         <Leader
           from={Vec(68.0, 46.0)}
           to={[stone]}
-          title={across(design, 0.0)}
+          title={stone_size(design, 0.0)}
           detail="{design.cut.name} stone"
         />
       }
@@ -72,24 +72,12 @@ view Faces(faces: [Face], hue: Int, saturation: Int, darkest: F64) {
 
 fn bounds_of(faces: [Face]) -> Bounds { Bounds.around(faces.flat_map(face => face.corners)) }
 
-// The size of an outline that stands this far out from the stone.
-fn across(design: Design, clearance: F64) -> Text {
-  (length, width) =
-    (design.stone_size().0 + 2.0 * clearance, design.stone_size().1 + 2.0 * clearance)
-  match design.cut {
-    :round => "{brief(length)} mm"
-    :oval | :cushion => "{brief(length)} × {brief(width)} mm"
-    :freeform => "{brief(length * math.pi)} mm round"
-  }
-}
-
 fn inside_label(design: Design) -> (Text, Text) {
   match design.kind {
-    :collet => (across(design, design.clearance(0.0)), "inside the rim")
-    :bezel => (across(design, design.clearance(0.0)), "inside, with ease")
+    :collet => (stone_size(design, design.clearance(0.0)), "inside the rim")
+    :bezel => (stone_size(design, design.clearance(0.0)), "inside, with ease")
     :band => ("{brief(design.size(:finger))} mm", "across the inside")
-    :cuff =>
-      ("{brief(design.size(:wrist_width))} × {brief(design.size(:wrist_depth))} mm", "inside")
+    :cuff => (wrist_size(design), "inside")
   }
 }
 

@@ -1,6 +1,32 @@
-// What the page says about how pieces fit.
+// What the page says about pieces, and how they fit.
+import math
 import ../job/job { Job }
 import ../job/layout { Trouble, Verdict }
+import ../patterns/design { Design }
+import ../patterns/measure { brief }
+
+// The size of an outline that stands this far out from the stone.
+pub fn stone_size(design: Design, clearance: F64) -> Text {
+  (length, width) =
+    (design.stone_size().0 + 2.0 * clearance, design.stone_size().1 + 2.0 * clearance)
+  match design.cut {
+    :round => "{brief(length)} mm"
+    :oval | :cushion => "{brief(length)} × {brief(width)} mm"
+    :freeform => "{brief(length * math.pi)} mm girth"
+  }
+}
+
+pub fn wrist_size(design: Design) -> Text {
+  "{brief(design.size(:wrist_width))} × {brief(design.size(:wrist_depth))} mm"
+}
+
+pub fn made_for(design: Design) -> Text {
+  match design.kind {
+    :collet | :bezel => "stone, {stone_size(design, 0.0)}"
+    :band => "finger, {brief(design.size(:finger))} mm"
+    :cuff => "wrist, {wrist_size(design)}"
+  }
+}
 
 pub fn fit_of(trouble: Trouble?, job: Job) -> Text {
   match trouble {
@@ -20,7 +46,7 @@ pub fn explanation(verdict: Verdict, job: Job) -> Text {
   if job.pieces.is_empty() { return "Add a piece in step 1." }
   first = verdict.troubles.find_where(trouble => trouble is not none)
     else return "Every piece and its margin lies wholly on metal, clear of the others."
-  others = verdict.troubles.count(trouble => trouble is not none) - 1
+  others = verdict.misfits() - 1
   rest = if others == 0 {
     ""
   } else {

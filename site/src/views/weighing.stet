@@ -1,0 +1,133 @@
+// Step 3: how much of the offcut becomes jewelry, dust and leftover.
+import fields
+import extra/data_table
+import ../geometry/vec { Vec }
+import ../job/weights { Fate, Weights, piece_weight }
+import ../state/studio
+import ./ink { Leader }
+import ./wording { fit_of, made_for }
+
+pub view Weighing() {
+  live misfits = studio.verdict.misfits()
+
+  <div class="weighing">
+    <figure>
+      <Sum weights={studio.weights}/>
+      <Waffle weights={studio.weights}/>
+      <figcaption class="note">
+        "Each square is one percent of the offcut."
+        if @misfits > 0 {
+          " {@misfits.with_noun("piece doesn't", "pieces don't")} fit yet, and that silver counts as leftover."
+        }
+      </figcaption>
+    </figure>
+    <PieceTable/>
+  </div>
+}
+
+view Sum(weights: Weights) {
+  <dl class="sum">
+    <div><dt>"The offcut"</dt><dd>"{weights.offcut} g"</dd></div>
+    for fate in Fate.all {
+      <div class="fate-{fate.name}">
+        <dt><span class="swatch"></span>{fate.title}</dt>
+        <dd>"{weights.of_fate(fate)} g"</dd>
+      </div>
+    }
+  </dl>
+}
+
+const square = 32.0
+const waffle_top = 58.0
+
+// The squares fill twenty columns of five, from the left.
+fn corner_of(index: Int) -> Vec {
+  Vec(F64(index / 5) * square, waffle_top + F64(index % 5) * square)
+}
+
+table remark(fate: Fate) -> Str {
+  :jewelry  => "ends up being worn"
+  :dust     => "falls from saw and file"
+  :leftover => "goes back in the scrap box"
+}
+
+view Waffle(weights: Weights) {
+  live squares = Fate.all.flat_map(fate => List.filled(weights.percent(fate), fate))
+
+  <svg
+    class="waffle"
+    viewBox="0 0 637 275"
+    role="group"
+    aria-label="The offcut's weight, in a hundred squares"
+  >
+    for i, fate in @squares key i {
+      <rect
+        class="fate-{fate.name}"
+        x={corner_of(i).x}
+        y={corner_of(i).y}
+        width={square - 3.0}
+        height={square - 3.0}
+      />
+    }
+    for fate in Fate.all {
+      first = @squares.find(fate) else continue
+      target = corner_of(first + weights.percent(fate) / 2) + (square - 3.0) / 2.0
+      <Leader
+        from={label_place(fate, target)}
+        to={[target]}
+        title="{weights.percent(fate)}% {fate.name}"
+        detail={remark(fate)}
+      />
+    }
+  </svg>
+}
+
+// Each label has a stretch of its own, so that none can run into another.
+fn label_place(fate: Fate, target: Vec) -> Vec {
+  match fate {
+    :jewelry => Vec(target.x.clamp(100.0, 200.0), waffle_top - 14.0)
+    :dust => Vec(target.x.clamp(110.0, 527.0), waffle_top + 5.0 * square + 11.0)
+    :leftover => Vec(target.x.clamp(430.0, 510.0), waffle_top - 14.0)
+  }
+}
+
+data Entry { letter: Text, piece: Text, purpose: Text, weight: Text }
+Entry is fields.Fields
+
+fn entry(index: Int) -> Entry {
+  (piece, trouble) = (studio.job.pieces[index], studio.verdict.troubles[index])
+  weight = if trouble is none {
+    "{piece_weight(studio.patterns[index], studio.job.sheet)} g"
+  } else {
+    fit_of(trouble, studio.job)
+  }
+
+  Entry {
+    letter: piece.letter(),
+    piece: piece.design.title(),
+    purpose: made_for(piece.design),
+    weight,
+  }
+}
+
+view PieceTable() {
+  live columns = [
+    data_table.column("piece", "Piece", sortable: false),
+    data_table.column("purpose", "To fit", sortable: false),
+    data_table.column("weight", "Weight", sortable: false, numeric: true),
+  ]
+  live entries = List.filled_by(studio.job.pieces.size, i => entry(i))
+  live table = data_table.table(@entries, it => it.letter, @columns)
+
+  <data_table.Table
+    table={@table}
+    label="The jewelry, piece by piece"
+    empty="There are no pieces yet."
+    cards={false}
+  >
+    view cell(row, field) {
+      if field == "piece" { <b class="letter">{row.letter}</b> " " }
+      "{@table.cell_text(row, field)}"
+    }
+  </data_table.Table>
+}
