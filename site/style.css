@@ -162,8 +162,35 @@ svg .badge-letter { fill: white; font-size: 11px; font-weight: 700; text-anchor:
 .sum dt { grid-area: 1 / 2; font: 600 0.78rem var(--font-sans); color: var(--ink) }
 .sum dd { grid-area: 2 / 2; margin: 0 }
 
+/* The template. Inside its drawing, a px is one unit of the viewBox, which is a millimeter. */
+
+.printing { display: grid; grid-template-columns: minmax(0, 202mm) minmax(16rem, 1fr); gap: 2.5rem; align-items: start }
+.printing aside { display: grid; gap: 1rem; max-width: 26rem }
+.printing ol { display: grid; gap: 0.4rem; margin: 0; padding-left: 1.2rem; font: 1rem / 1.35 var(--font-serif) }
+.paper { overflow-x: auto; padding: 10mm; background: white; box-shadow: 0 0 0 1px var(--hairline), 0 6px 18px #0000001a }
+.template { width: 182mm; color: black; font: 9pt / 1.35 var(--font-sans); --ink: black }
+.template h3 { margin: 0; font: 700 12pt / 1.2 var(--font-serif) }
+.template p { margin: 0 0 2mm }
+.template .stop { font-weight: 700; color: var(--trouble) }
+.template svg { display: block; max-width: none; font-size: 2.5px }
+.template ul { margin: 3mm 0 0; padding: 0; list-style: none }
+.template li { margin: 0 }
+.template .blank, .ruler, .brink { fill: none; stroke: black; stroke-width: 0.1; vector-effect: none }
+.template .blank { fill: white }
+.brink { stroke-width: 0.2; stroke-dasharray: 1.2 0.7 }
+.saw-lane, .file-lane { fill: none; stroke: #999; stroke-linejoin: round }
+.file-lane { stroke: white }
+
+@page { margin: 10mm }
+
+@media print {
+  html, body, .light { background: white }
+  main > :not(:has(.template)), .step > hgroup, .printing aside, .toasts { display: none }
+  main, .step:has(.template), .printing, .paper { display: block; margin: 0; padding: 0; border: 0; box-shadow: none; overflow: visible }
+}
+
 @media screen and (max-width: 62rem) {
-  .workbench, .weighing { grid-template-columns: minmax(0, 1fr); gap: 1rem }
+  .workbench, .weighing, .printing { grid-template-columns: minmax(0, 1fr); gap: 1rem }
   .workbench aside { grid-template-columns: repeat(auto-fit, minmax(16rem, 1fr)); align-items: start }
   .piece-panel { grid-template-columns: 4fr 5fr }
   .piece-panel .fields { grid-column: 1 / -1; grid-template-columns: repeat(auto-fill, minmax(6.8rem, 1fr)) }

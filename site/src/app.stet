@@ -4,6 +4,7 @@ import ./views/arranging { Arranging }
 import ./views/job_bar { JobBar }
 import ./views/keys
 import ./views/measuring { Measuring }
+import ./views/printing { Printing }
 import ./views/weighing { Weighing }
 
 view Page() {
@@ -36,6 +37,13 @@ view Page() {
         summary="All of the offcut ends up in one of three places. Weights are worked out from its area, thickness and alloy."
       >
         <Weighing/>
+      </Step>
+      <Step
+        number={4}
+        title="Print, glue and saw"
+        summary="The template prints at true size on one sheet of A4 or Letter."
+      >
+        <Printing/>
       </Step>
     </main>
     <toasts.ToastList/>

@@ -11,7 +11,7 @@ import ../state/tools
 import ../state/viewport
 import ./bench_labels { OverallSize, PieceLabels }
 import ./handles { CornerHandles, PickedMark, TrailInProgress, TurningHandle }
-import ./ink { Blank, Leader, outline_path }
+import ./ink { Blank, Leader, outline_path, transform_for }
 import ./keys
 import ./wording { fit_of }
 
@@ -104,10 +104,6 @@ view Metal(metal: Shape, holes: [Shape]) {
     <path class="outline" d={@outline} fill="url(#silver)"/>
     for i, cutout in @cutouts key i { <path class="hole" d={cutout} fill="none"/> }
   </g>
-}
-
-pub fn transform_for(placement: Placement) -> Text {
-  "translate({mm(placement.at.x)} {mm(placement.at.y)}) rotate({placement.degrees})"
 }
 
 view LaidPiece(piece: Piece, pattern: Pattern, margin: F64) {

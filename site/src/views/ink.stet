@@ -1,5 +1,6 @@
 // The lines and labels that every drawing shares.
-import ../geometry/vec { Bounds, Vec }
+import ../geometry/vec { Bounds, Vec, mm }
+import ../job/job { Placement }
 import ../patterns/pattern { Pattern }
 
 pub fn line_path(spots: [Vec]) -> Text {
@@ -7,6 +8,10 @@ pub fn line_path(spots: [Vec]) -> Text {
 }
 
 pub fn outline_path(corners: [Vec]) -> Text { line_path(corners) + "Z" }
+
+pub fn transform_for(placement: Placement) -> Text {
+  "translate({mm(placement.at.x)} {mm(placement.at.y)}) rotate({placement.degrees})"
+}
 
 // Enlarges a drawing to fill a box in a figure.
 pub data Framing { scale: F64, shift: Vec }
