@@ -109,8 +109,10 @@ svg .detail { fill: var(--soft-ink) }
 .workbench aside { display: grid; gap: 0.9rem; align-content: start }
 .workbench aside .fields { padding-top: 0.7rem; border-top: 1px solid var(--hairline); row-gap: 0.5rem }
 .workbench h3, .note { margin: 0 }
-.bench-frame { position: relative; border: 1px solid var(--ink); background: #fffefb }
-#bench { display: block; width: 100%; font: 13px var(--font-sans); user-select: none; touch-action: none }
+.underlay { position: absolute; max-width: none; opacity: 0.75 }
+.bench-frame { position: relative; overflow: hidden; border: 1px solid var(--ink); background: #fffefb }
+.bench-frame:has(#bench:focus-visible) { outline: 2px solid var(--jewelry) }
+#bench { position: relative; outline: none; display: block; width: 100%; font: 13px var(--font-sans); user-select: none; touch-action: none }
 #bench .leader text, .length { paint-order: stroke; stroke: #fffefb; stroke-width: 4; stroke-linejoin: round }
 .graph { fill: none; stroke: #e2dccd }
 .metal path { stroke: #4b5157; stroke-width: 2.2; vector-effect: non-scaling-stroke }
@@ -121,10 +123,12 @@ svg .detail { fill: var(--soft-ink) }
 .laid.troubled .blank { fill: #f6d5cf; stroke: var(--trouble) }
 .laid.troubled .margin { stroke: #e0857a }
 .tool-bar { flex-wrap: wrap; margin-bottom: 0.5rem }
-#bench-hint { min-height: 2.9em; margin-top: 0.4rem }
+#bench-hint { margin-bottom: 0.5rem }
 #bench:not(.tool-arrange) { cursor: crosshair }
 #bench:not(.tool-arrange) .laid { opacity: 0.4; pointer-events: none }
 #bench.tool-outline :is(.laid, .metal) { opacity: 0.12 }
+.underlay + #bench:not(.tool-arrange) .metal { fill-opacity: 0.25 }
+.underlay + #bench:is(.tool-outline, .tool-photo) :is(.laid, .metal) { opacity: 0 }
 .trail { fill: #c5cacf66; stroke: var(--ink); stroke-width: 1.5; stroke-linejoin: round }
 .tool-sawn_hole .trail { fill: #fffefbaa }
 .length { font-size: 11px; text-anchor: middle; pointer-events: none }

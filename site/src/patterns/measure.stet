@@ -26,6 +26,7 @@ pub table Measure | label: Str         | unit: Str | low: F64 | high: F64 | usua
   sheet_width     | "Width"            | "mm"      | 5.0      | 210.0     | 80.0
   sheet_height    | "Height"           | "mm"      | 5.0      | 160.0     | 50.0
   hole            | "Hole diameter"    | "mm"      | 0.5      | 100.0     | 6.0
+  distance        | "Real distance"    | "mm"      | 1.0      | 300.0     | 50.0
   across          | "Across"           | "mm"      | -500.0   | 500.0     | 0.0
   down            | "Down"             | "mm"      | -500.0   | 500.0     | 0.0
   turn            | "Turn"             | "°"       | -360.0   | 360.0     | 0.0

@@ -5,6 +5,7 @@ import ../geometry/vec { Vec }
 import ../patterns/measure { Measure }
 import ./studio
 import ./tools
+import ./tracing
 import ./viewport
 
 var pointers = gestures.Pointers.new()
@@ -25,6 +26,7 @@ pub fn press(event: PointerEvent) {
     :arrange => if take_piece(spot, reach(event)) is some(grip) { studio.begin_drag(grip, spot) }
     :reshape => take_part(spot, reach(event))
     :round_hole => punch(spot, event.shift)
+    :photo => {}
     :outline | :sawn_hole => tools.extend_stroke(snapped(spot, event.shift))
   }
 }
@@ -44,7 +46,8 @@ pub fn move(event: PointerEvent) {
 }
 
 pub fn lift(event: PointerEvent) {
-  @pointers.lift(event)
+  is_tap = @pointers.lift(event)
+  if is_tap and tools.tool == :photo { tracing.mark(viewport.spot_under(event), reach(event)) }
   studio.end_drag()
   tools.end_stroke(reach(event))
 }

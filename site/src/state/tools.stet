@@ -13,6 +13,7 @@ pub table Tool | title: Str      | draws: Bool {
   reshape      | "Reshape"       | false
   round_hole   | "Round hole"    | false
   sawn_hole    | "Sawn hole"     | true
+  photo        | "Photo"         | false
 }
 
 pub var tool = Tool.arrange

@@ -10,6 +10,7 @@ import ../state/tools
 import ../state/viewport
 import ./bench_drawing { BenchDrawing }
 import ./field { Field }
+import ./photo { Underlay }
 import ./tool_bar { ToolBar, hint_for }
 import ./tool_fields { ToolFields }
 import ./wording { explanation, headline }
@@ -18,7 +19,9 @@ pub view Arranging() {
   <div class="workbench">
     <figure>
       <ToolBar/>
+      <p class="note" id="bench-hint">{hint_for(tools.tool)}</p>
       <div class="bench-frame">
+        <Underlay/>
         <BenchDrawing/>
         <Buttons
           can_zoom_in={viewport.camera.width > narrowest}
@@ -26,8 +29,8 @@ pub view Arranging() {
           on.zoom={if value == 0.0 { viewport.show_all() } else { viewport.zoom(value.sqrt()) }}
         />
       </div>
-      <figcaption class="note" id="bench-hint">
-        "{hint_for(tools.tool)} Large squares are 10 mm."
+      <figcaption class="note">
+        "Large squares are 10 mm. Pinch, or scroll with Ctrl held, to zoom."
       </figcaption>
     </figure>
     <aside>

@@ -13,6 +13,7 @@ import ./bench_labels { OverallSize, PieceLabels }
 import ./handles { CornerHandles, PickedMark, TrailInProgress, TurningHandle }
 import ./ink { Blank, Leader, outline_path, transform_for }
 import ./keys
+import ./photo { ScaleMarks }
 import ./wording { fit_of }
 
 pub view BenchDrawing() {
@@ -67,6 +68,7 @@ pub view BenchDrawing() {
         }
         :round_hole => <PickedMark/>
         :outline | :sawn_hole => <TrailInProgress/>
+        :photo => <ScaleMarks/>
       }
     </g>
   </svg>

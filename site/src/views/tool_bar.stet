@@ -14,6 +14,7 @@ pub view ToolBar() {
           :reshape => <Icon name={icons.spline}/>
           :round_hole => <Icon name={icons.circle}/>
           :sawn_hole => <Icon name={icons.pentagon}/>
+          :photo => <Icon name={icons.camera}/>
         }
         {tool.title}
       </button>
@@ -27,4 +28,5 @@ pub table hint_for(tool: Tool) -> Str {
   :reshape    => "Drag a corner or a hole, or click one to type its position. Pull the dot in the middle of an edge to add a corner."
   :round_hole => "Click where an old hole is, or drag out from its center. One on the edge takes a bite."
   :sawn_hole  => "Click or trace round an old hole, and come back to the start. It may overlap the edge."
+  :photo      => "Photograph the offcut beside a ruler, from straight above. Click two of the ruler's marks, type their real distance, and trace."
 }

@@ -9,6 +9,7 @@ import ../state/notices { refuse }
 import ../state/studio
 import ../state/tools
 import ./field { Field }
+import ./photo { PhotoFields }
 
 pub view ToolFields() {
   match tools.tool {
@@ -19,6 +20,7 @@ pub view ToolFields() {
     }
     :reshape | :round_hole => if tools.picked is some(part) { <PartFields part={part}/> }
     :sawn_hole => <TrailButtons/>
+    :photo => <PhotoFields/>
   }
 }
 
