@@ -111,3 +111,11 @@ test "every pattern is one outline, with matching marks on it" (
 
   expect Shape.through(pattern.outline()).contains(left[1].point())
 }
+
+test "a tapered cuff runs into its rounded tips without a notch" {
+  cuff = unroll(Design { kind: :cuff }.resized(:middle_width, 30.0), 0.8)
+  expect cuff.bounds().height().is_near(30.0, 1e-6)
+  for i in 2..cuff.top.size {
+    expect (cuff.top[i - 1] - cuff.top[i - 2]).cross(cuff.top[i] - cuff.top[i - 1]) > 0.0
+  }
+}

@@ -59,22 +59,15 @@ const largest_tip_radius = 6.0
 // they can't scratch.
 fn cuff_ribs(length: F64, middle_width: F64, end_width: F64) -> List<Rib> {
   radius = min(0.45 * min(middle_width, end_width), largest_tip_radius)
-  tip = List.filled_by(ribs_in_a_tip, i => {
-    angle = pi / 2.0 * F64(i) / F64(ribs_in_a_tip)
-    centered_rib(radius * (1.0 - angle.cos()), end_width - 2.0 * radius * (1.0 - angle.sin()))
-  })
-
-  side = List.filled_by(ribs_in_a_side, i => {
-    share = F64(i) / F64(ribs_in_a_side)
-    width = middle_width + (end_width - middle_width) * (1.0 - share).powi(2)
-    centered_rib(radius + (length / 2.0 - radius) * share, width)
-  })
-
+  tip = List.filled_by(ribs_in_a_tip, i => radius * (1.0 - (pi / 2.0 * F64(i) / F64(ribs_in_a_tip)).cos()))
+  side = List.filled_by(ribs_in_a_side, i => radius + (length / 2.0 - radius) * F64(i) / F64(ribs_in_a_side))
   half = tip + side
-  mirrored = half.reversed().map(rib => Rib { ..rib, along: length - rib.along })
-  half + [centered_rib(length / 2.0, middle_width)] + mirrored
-}
+  stations = half + [length / 2.0] + half.reversed().map(along => length - along)
 
-fn centered_rib(along: F64, width: F64) -> Rib {
-  Rib { along, top: -width / 2.0, bottom: width / 2.0 }
+  stations.map(along => {
+    from_tip = min(along, length - along)
+    width = middle_width + (end_width - middle_width) * (1.0 - 2.0 * from_tip / length).powi(2)
+    rounding = radius - (radius * radius - max(0.0, radius - from_tip).powi(2)).sqrt()
+    Rib { along, top: rounding - width / 2.0, bottom: width / 2.0 - rounding }
+  })
 }
