@@ -1,11 +1,20 @@
 // Step 4: the template, and how to use it.
 import icons { Icon }
+import widgets/toasts
 import ../geometry/vec { Vec }
 import ../job/job { Sheet }
+import ../job/leftover { leftover }
 import ../patterns/measure { brief }
+import ../state/notices { refuse }
 import ../state/studio
+import ../state/tools
 import ./ink { Leader }
 import ./template { Template }
+
+fn keep_leftover() {
+  tools.start_job(leftover(studio.job)) catch refusal { return refuse(refusal) }
+  toasts.show("The pieces are now old holes in the offcut. Undo brings them back.")
+}
 
 pub view Printing() {
   <div class="printing">
@@ -26,6 +35,9 @@ pub view Printing() {
         <li><b>"Saw."</b>" Keep the blade in the gray lane, then file back to the black line."</li>
         <li><b>"Form."</b>" Bend each piece until its two seam marks make a diamond."</li>
       </ol>
+      <button disabled={not studio.can_saw} on.click={keep_leftover()}>
+        <Icon name={icons.recycle}/>"All sawn? Start again from the leftover"
+      </button>
     </aside>
   </div>
 }
