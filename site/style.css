@@ -83,14 +83,15 @@ main { max-width: 76rem; margin: 0 auto; padding: 0 1.5rem 4rem }
   font: 700 0.7rem / 1 var(--font-sans);
 }
 .piece-bar { display: flex; align-items: center; gap: 1rem }
-.piece-bar [role=tablist] { flex: 1; min-width: 0 }
+.piece-bar [role=tablist] { flex: 1; flex-wrap: wrap; row-gap: 0; min-width: 0 }
 .piece-panel { display: grid; grid-template-columns: 16rem 4fr 5fr; gap: 1.25rem; margin: 0; padding: 0 }
 
 /* Drawings and their annotations */
 
 figure { margin: 0; min-width: 0 }
 figure > svg { display: block; width: 100%; overflow: visible; font: 13px var(--font-sans) }
-figcaption.kicker { color: var(--ink) }
+figcaption.kicker { margin-bottom: 0.3rem; color: var(--ink) }
+figcaption.note { margin-top: 0.35rem }
 .piece-panel figure { padding-left: 1.25rem; border-left: 1px solid var(--hairline) }
 svg text { fill: var(--ink) }
 svg .title { font-weight: 700 }
@@ -152,6 +153,7 @@ svg .badge-letter { fill: white; font-size: 11px; font-weight: 700; text-anchor:
 /* The weights */
 
 .weighing { display: grid; grid-template-columns: minmax(0, 3fr) minmax(0, 2fr); gap: 3rem; align-items: start }
+.weighing table { --background: var(--paper); --row-background: var(--paper) }
 .fate-jewelry { --fate: var(--jewelry) }
 .fate-dust { --fate: var(--dust) }
 .fate-leftover { --fate: var(--leftover) }
@@ -179,8 +181,9 @@ svg .badge-letter { fill: white; font-size: 11px; font-weight: 700; text-anchor:
 .template svg { display: block; max-width: none; font-size: 2.5px }
 .template ul { margin: 3mm 0 0; padding: 0; list-style: none }
 .template li { margin: 0 }
-.template .blank, .ruler, .brink { fill: none; stroke: black; stroke-width: 0.1; vector-effect: none }
+.template .blank, .ruler, .brink { fill: none; stroke: black; stroke-width: 0.14; vector-effect: none }
 .template .blank { fill: white }
+.old-hole { fill: #eee }
 .brink { stroke-width: 0.2; stroke-dasharray: 1.2 0.7 }
 .saw-lane, .file-lane { fill: none; stroke: #999; stroke-linejoin: round }
 .file-lane { stroke: white }
@@ -202,6 +205,14 @@ svg .badge-letter { fill: white; font-size: 11px; font-weight: 700; text-anchor:
 
 @media screen and (max-width: 44rem) {
   main { padding-inline: 1rem }
+  .piece-bar { flex-wrap: wrap; gap: 0.5rem }
+  .piece-bar [role=tablist] { flex-basis: 100% }
+  .piece-panel figure { padding: 0.6rem 0 0; border-left: 0; border-top: 1px solid var(--hairline) }
+  .tool-bar { display: grid; grid-template-columns: 1fr 1fr; grid-auto-flow: row; width: 100% }
+  .unrolled > svg { font-size: 16px }
+  figure > .waffle { margin-block: 1rem; font-size: 20px }
+  .paper { padding: 4mm }
+  .template { zoom: 0.47 }
   .step, .piece-panel { grid-template-columns: minmax(0, 1fr) }
   .step > .sheet-fields { grid-column: 1; grid-template-columns: 1fr 1fr }
 }

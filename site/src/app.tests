@@ -1,4 +1,4 @@
-import test_tabs { open_blank_tab, open_tab, role }
+import test_tabs { css, open_blank_tab, open_tab, role }
 import ./views/visits { open_blank }
 
 with test_tabs
@@ -39,4 +39,25 @@ test "work goes on when the browser can't save it" {
   tab.set_storage_full(true)
   tab.click("Cuff")
   expect tab.texts(role(:tab)) == ["A Cuff"]
+}
+
+test "the page fits a phone and a tablet" {
+  tab = open_tab("/")
+  tab.resize(each(360, 800), 800)
+  expect not tab.overflows_horizontally(css("html"))
+}
+
+test "there's room for twelve pieces" {
+  tab = open_tab("/")
+  for _ in 4..12 {
+    tab.click("Add a piece")
+    tab.click("Straight bezel")
+  }
+
+  expect tab.texts(role(:tab))[11] == "L Oval bezel" and tab.is_disabled("No more pieces")
+}
+
+test "nothing that's done at random breaks the page" {
+  set_time_limit(120s)
+  open_tab("/").run_random_steps(80)
 }

@@ -1,5 +1,6 @@
 import ../patterns/design { Cut, Design, Kind }
 import ../patterns/examples { Percent, designed, entered }
+import ../patterns/measure { Measure }
 import ./job { Piece, Sheet }
 import ./offcut { Offcut }
 import ./samples { Sample }
@@ -34,7 +35,7 @@ test "a piece's hole takes in its margin" (
 }
 
 test "so does that of a collet whose arch is narrower than the margin" {
-  sizes: List<(measure.Measure, F64)> = [
+  sizes: List<(Measure, F64)> = [
     (:stone_diameter, 3.0), (:corner, 1.3), (:taper, 60.0), (:height, 2.7),
   ]
   expect hole_covers_margin(

@@ -7,13 +7,14 @@ import ../state/viewport
 import ./ink { Arrows, Leader }
 import ./wording { fit_of }
 
-const label_width = 135.0
+const label_width = 124.0
+const zoom_buttons_width = 118.0
 
 pub view PieceLabels(frame: Bounds) {
   live targets = studio.job.pieces.map(piece => Vec.at(piece.placement.at) / viewport.pixel)
   live inset = Bounds {
     low: frame.low / viewport.pixel + Vec(4.0, 42.0),
-    high: frame.high / viewport.pixel - Vec(50.0, 42.0),
+    high: frame.high / viewport.pixel - Vec(zoom_buttons_width, 42.0),
   }
 
   live places = label_places(@targets, @inset, label_width)

@@ -64,7 +64,7 @@ view Drawing() {
       <clipPath id="on-metal"><path d={@outline}/></clipPath>
       <path class="brink edge" d={@outline}/>
       for i, hole in studio.layout.holes key i {
-        <path class="brink" d={outline_path(hole.corners())} clip-path="url(#on-metal)"/>
+        <path class="brink old-hole" d={outline_path(hole.corners())} clip-path="url(#on-metal)"/>
       }
       for i, piece in studio.job.pieces {
         <SawLines piece={piece} pattern={studio.patterns[i]} sheet={studio.job.sheet}/>

@@ -37,12 +37,22 @@ view Sum(weights: Weights) {
   </dl>
 }
 
-const square = 32.0
+const side = 29.0
+const pitch = 32.0
 const waffle_top = 58.0
 
-// The squares fill twenty columns of five, from the left.
+// The squares snake through twenty columns of five, so that each color is one unbroken patch.
 fn corner_of(index: Int) -> Vec {
-  Vec(F64(index / 5) * square, waffle_top + F64(index % 5) * square)
+  column = index / 5
+  row = if column % 2 == 0 { index % 5 } else { 4 - index % 5 }
+  Vec(F64(column) * pitch, waffle_top + F64(row) * pitch)
+}
+
+// The middle of whichever of these squares is nearest to the label.
+fn nearest_square(first: Int, count: Int, label: Vec) -> Vec {
+  middles = List.filled_by(count, i => corner_of(first + i) + side / 2.0)
+  middles.min_by(middle => middle.distance_to(label))
+    else panic("only a fate with squares is labeled")
 }
 
 table remark(fate: Fate) -> Str {
@@ -65,15 +75,16 @@ view Waffle(weights: Weights) {
         class="fate-{fate.name}"
         x={corner_of(i).x}
         y={corner_of(i).y}
-        width={square - 3.0}
-        height={square - 3.0}
+        width={side}
+        height={side}
       />
     }
     for fate in Fate.all {
       first = @squares.find(fate) else continue
-      target = corner_of(first + weights.percent(fate) / 2) + (square - 3.0) / 2.0
+      place = label_place(fate, corner_of(first + weights.percent(fate) / 2))
+      target = nearest_square(first, weights.percent(fate), place)
       <Leader
-        from={label_place(fate, target)}
+        from={place}
         to={[target]}
         title="{weights.percent(fate)}% {fate.name}"
         detail={remark(fate)}
@@ -83,11 +94,12 @@ view Waffle(weights: Weights) {
 }
 
 // Each label has a stretch of its own, so that none can run into another.
-fn label_place(fate: Fate, target: Vec) -> Vec {
+fn label_place(fate: Fate, corner: Vec) -> Vec {
+  x = corner.x + side / 2.0
   match fate {
-    :jewelry => Vec(target.x.clamp(100.0, 200.0), waffle_top - 14.0)
-    :dust => Vec(target.x.clamp(110.0, 527.0), waffle_top + 5.0 * square + 11.0)
-    :leftover => Vec(target.x.clamp(430.0, 510.0), waffle_top - 14.0)
+    :jewelry => Vec(x.clamp(110.0, 206.0), waffle_top - 14.0)
+    :dust => Vec(x.clamp(110.0, 527.0), waffle_top + 5.0 * pitch + 11.0)
+    :leftover => Vec(x.clamp(430.0, 494.0), waffle_top - 14.0)
   }
 }
 
