@@ -34,6 +34,16 @@ test "a saved job that's damaged gives way to the sample" {
   expect tab.texts(role(:tab)) == sample_tabs
 }
 
+test "so does one with two pieces of one letter, or a piece that can't be formed" {
+  tab = open_tab("/")
+  tab.click("Remove piece A")
+  saved = tab.stored(:local, "job") else panic("a change is saved at once")
+  (sound, damaged) = each((`"id":2`, `"id":1`), ("17.32", "-4"))
+  tab.store(:local, "job", saved.replace(sound, damaged))
+  tab.reload()
+  expect tab.texts(role(:tab)) == sample_tabs
+}
+
 test "work goes on when the browser can't save it" {
   tab = open_blank()
   tab.set_storage_full(true)

@@ -62,6 +62,7 @@ pub fn letter(id: PieceId) -> Text { "{Char(u8(65 + id))}" }
 pub fn Piece.letter(self) -> Text { letter(@id) }
 
 pub data Job is Json { sheet: Sheet = Sheet {}, offcut: Offcut, pieces: List<Piece> = [] }
+  where Set.of(pieces.map(piece => piece.id)).size == pieces.size
 
 pub fn Job.index_of(self, id: PieceId) -> Int? { @pieces.find_where(piece => piece.id == id) }
 

@@ -59,8 +59,14 @@ const largest_tip_radius = 6.0
 // they can't scratch.
 fn cuff_ribs(length: F64, middle_width: F64, end_width: F64) -> List<Rib> {
   radius = min(0.45 * min(middle_width, end_width), largest_tip_radius)
-  tip = List.filled_by(ribs_in_a_tip, i => radius * (1.0 - (pi / 2.0 * F64(i) / F64(ribs_in_a_tip)).cos()))
-  side = List.filled_by(ribs_in_a_side, i => radius + (length / 2.0 - radius) * F64(i) / F64(ribs_in_a_side))
+  tip = List.filled_by(
+    ribs_in_a_tip,
+    i => radius * (1.0 - (pi / 2.0 * F64(i) / F64(ribs_in_a_tip)).cos()),
+  )
+  side = List.filled_by(
+    ribs_in_a_side,
+    i => radius + (length / 2.0 - radius) * F64(i) / F64(ribs_in_a_side),
+  )
   half = tip + side
   stations = half + [length / 2.0] + half.reversed().map(along => length - along)
 
