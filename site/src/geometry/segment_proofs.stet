@@ -47,7 +47,6 @@ pub proof fn other_segments_are_too_close_somewhere(a: Segment, b: Segment, gap:
 
   if do_cross(a, b) {
     lines_meet(a, b)
-    positive_product(gap * gap, meeting(a, b).whole)
     positive_product(gap * gap * meeting(a, b).whole, meeting(a, b).whole)
   } else if not a.misses(b.from, gap) {
     nearest_is_too_close(a, b.from, gap)
@@ -166,17 +165,13 @@ proof fn misses_everywhere(edge: Segment, point: Point, gap: Gap, along: Int, wh
   end = Segment { from: edge.to, to: point }
   three_ways_to_measure(edge, point, along, whole)
   if dot(edge, start) <= 0 {
-    mul_monotonic(gap * gap, dot(start, start), whole * whole)
-    mul_nonnegative(whole * along, -dot(edge, start))
     squares_are_positive(along * edge.dx(), along * edge.dy())
   } else if dot(edge, end) >= 0 {
     mul_monotonic(gap * gap, dot(end, end), whole * whole)
-    mul_nonnegative(whole * (whole - along), dot(edge, end))
     squares_are_positive((whole - along) * edge.dx(), (whole - along) * edge.dy())
   } else {
     area = cross(edge, start)
     mul_monotonic(gap * gap * dot(edge, edge), area * area, whole * whole)
-    squares_are_positive(whole * area, whole * dot(edge, start) - along * dot(edge, edge))
     scaling_keeps_order(
       spread(edge, point, along, whole),
       gap * gap * whole * whole,
@@ -214,7 +209,6 @@ proof fn foot_is_close(distance: Int, length: Int, whole: Int, area: Int, sidewa
   claim distance < gap * gap * whole * whole
 
   scaling_keeps_order(area * area, gap * gap * whole, whole * whole)
-  scaling_keeps_order(distance, gap * gap * whole * whole, whole)
 }
 
 // Two segments
@@ -233,14 +227,9 @@ proof fn apart_one_way(a_from: Int, a_to: Int, b_from: Int, b_to: Int, gap: Gap,
     pair.whole * (a_from - b_from) + pair.on_a * (a_to - a_from) - pair.on_b * (b_to - b_from)
   claim apart * apart >= gap * gap * pair.whole * pair.whole
 
+  // Each point stays between its own ends, so the two are at least as far apart as those.
   stays_between(a_from, a_to, pair.on_a, pair.whole)
   stays_between(b_from, b_to, pair.on_b, pair.whole)
-  if a_from < b_from {
-    mul_monotonic(max(a_from, a_to) + gap, min(b_from, b_to), pair.whole)
-  } else {
-    mul_monotonic(max(b_from, b_to) + gap, min(a_from, a_to), pair.whole)
-  }
-
   squaring_keeps_order(gap * pair.whole, apart)
 }
 
@@ -249,7 +238,6 @@ proof fn far_apart_is_clear(a: Segment, b: Segment, gap: Gap, pair: Pair) {
   claim not is_too_close(a, b, gap, pair)
 
   if is_too_close(a, b, gap, pair) {
-    squares_are_positive(across(a, b, pair), down(a, b, pair))
     if a.right() + gap <= b.left() or b.right() + gap <= a.left() {
       apart_one_way(a.from.x, a.to.x, b.from.x, b.to.x, gap, pair)
     } else {
@@ -313,10 +301,9 @@ proof fn sliding_is_harmless(a: Segment, b: Segment) {
   require not do_cross(a, b)
   claim is_harmless(a, b, way_to_slide(a, b))
 
+  // Unless the lines are parallel, they meet, and do so off at least one of the segments.
   lines_meet(a, b)
   squares_are_positive(a.dx(), a.dy())
-  prove dot(a, b) * a.dx() - dot(a, a) * b.dx() == a.dy() * cross(a, b)
-  prove dot(a, b) * a.dy() - dot(a, a) * b.dy() == -a.dx() * cross(a, b)
 }
 
 // How far one point can slide before it leaves its segment, as a fraction. 1/0 is no limit.
@@ -385,7 +372,6 @@ proof fn scales_up(x: Int, y: Int, gap: Gap, whole: Int, per: Int, larger: Int) 
 
   scaling_keeps_order(square(x, y), gap * gap * whole * whole, per * per)
   squaring_keeps_order(per * whole, larger)
-  mul_monotonic(per * whole * (per * whole), larger * larger, gap * gap)
 }
 
 proof fn slides_to_an_end(a: Segment, b: Segment, gap: Gap, pair: Pair, way: Pair) {

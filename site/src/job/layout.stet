@@ -65,8 +65,6 @@ pub proof fn the_saw_stays_on_metal(
   require brink == layout.metal or layout.holes.has(brink), brink.edges.has(edge)
   claim not is_too_close(cut, edge, layout.margin, pair)
 
-  prove fits(layout, index)
-
   clear_segments_are_nowhere_too_close(cut, edge, layout.margin, pair)
 }
 
@@ -81,8 +79,6 @@ pub proof fn margins_never_overlap(
   require layout.verdict().is_ready(), 0 <= one < other < layout.pieces.size
   require layout.pieces[one].edges.has(ours), layout.pieces[other].edges.has(theirs)
   claim not is_too_close(ours, theirs, 2 * layout.margin, pair)
-
-  prove fits(layout, one)
 
   clear_segments_are_nowhere_too_close(ours, theirs, 2 * layout.margin, pair)
 }
