@@ -34,3 +34,14 @@ test "a change that's made during a fit isn't lost" {
   wait(1s)
   expect tab.value("Band width") == "6" and tab.has_text(css(".toast"), "nothing was moved")
 }
+
+test "a layout that's tighter than the fitter can manage is left alone" {
+  tab = open_with_band()
+  tab.click("Draw offcut")
+  enter(tab, "Height", "5.2")
+  tab.click("Use this rectangle")
+  enter(tab, "Down", "2.6")
+  tab.click("Fit them for me")
+  wait(1s)
+  expect tab.texts(verdict)[0] == "Ready to saw" and tab.has_text(css(".toast"), "so it stays")
+}

@@ -1,4 +1,4 @@
-import test_tabs { css }
+import test_tabs { css, open_tab }
 import ./visits { enter, open_blank }
 
 with test_tabs
@@ -26,4 +26,12 @@ test "a cuff has no seam marks" {
   tab = open_blank()
   tab.click("Cuff")
   expect tab.count(css(".unrolled .seam-mark")) == 0 and tab.has_text(css(".unrolled"), "No seam")
+}
+
+test "each tab shows its own pattern" {
+  tab = open_tab("/")
+  tab.click("B Ring band")
+  expect tab.texts(css(".unrolled .title"))[0] == "56.93 × 4 mm"
+  tab.click("C Cushion bezel")
+  expect tab.texts(css(".unrolled .title"))[0] == "41.54 × 3.5 mm"
 }

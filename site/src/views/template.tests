@@ -1,5 +1,5 @@
 import test_tabs { BrowserTab, css, open_tab }
-import ./visits { enter, open_blank, open_with_band, place }
+import ./visits { click_each, enter, open_blank, open_with_band, place }
 
 with test_tabs
 
@@ -66,4 +66,17 @@ test "a layout that isn't ready has no Print button, and says so on paper" {
   expect tab.is_disabled("Print the template")
   expect tab.texts(css(".template p")) == ["Not ready. With its margin, A runs off the metal."]
   expect open_blank().is_disabled("Print the template")
+}
+
+test "a turned piece is printed the same way round as it was checked" {
+  // Turned clockwise, the band's right end dips. The other way, it would run into this hole.
+  tab = open_with_band()
+  enter(tab, "Turn", "30")
+  tab.click("Round hole")
+  click_each(tab, [(57.0, 15.0)])
+  expect tab.is_enabled("Print the template")
+
+  // Each mark is 1 mm deep, so their boxes start 55.86 mm apart along the band.
+  marks = tab.bounding_boxes(css(".template .seam-mark"))
+  expect ((marks[1].y - marks[0].y) / pixels_per_mm).is_near(55.86 / 2.0, 0.01)
 }

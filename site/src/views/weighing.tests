@@ -41,3 +41,13 @@ test "a bare offcut is all leftover" {
   tab = open_blank()
   expect squares(tab) == [0, 0, 100] and tab.is_visible("There are no pieces yet.")
 }
+
+test "each piece has its own weight, and they add up to the jewelry" {
+  // The bezel is a strip of 35.98 by 4 mm.
+  tab = open_with_band()
+  tab.click("Add a piece")
+  tab.click("Straight bezel")
+  expect tab.texts(css("tbody tr"))
+    == ["A Ring band finger, 17.3 mm 1.89 g", "B Oval bezel stone, 12 × 9 mm 1.19 g"]
+  expect tab.texts(figures)[1] == "3.08 g"
+}
