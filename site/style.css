@@ -82,6 +82,7 @@ main { max-width: 76rem; margin: 0 auto; padding: 0 1.5rem 4rem }
   color: white;
   font: 700 0.7rem / 1 var(--font-sans);
 }
+.empty p { max-width: none; margin-bottom: 0.6rem }
 .piece-bar { display: flex; align-items: center; gap: 1rem }
 .piece-bar [role=tablist] { flex: 1; flex-wrap: wrap; row-gap: 0; min-width: 0 }
 .piece-panel { display: grid; grid-template-columns: 16rem 4fr 5fr; gap: 1.25rem; margin: 0; padding: 0 }
