@@ -1,3 +1,5 @@
+import ../geometry/mazes { Growth, Maze, Stroke }
+
 type Small = Int where -3 <= it <= 12
 type Side = Int where 1 <= it <= 9
 
@@ -19,6 +21,27 @@ test "metal that two holes cover is taken away once" (holes: [(Small, Small, Sid
 
   sawn = holes.map(((x, y, side)) => Hole.through(sheared_square(x, y, side)))
   expect Offcut(sheared_square(0, 0, 10), sawn).area().is_near(F64(cells), 1e-9)
+}
+
+fn sheared_maze(maze: Maze, stroke: Stroke) -> List<Vec> {
+  maze.drawn(stroke).map(((x, y)) => Vec(F64(x), F64(y) + F64(x) / 2.0))
+}
+
+test "a maze with another sawn out of it has the area of the squares that are left" (
+  growths: [Growth; 2],
+  strokes: [Stroke; 2],
+) {
+  (metal, hole) = (Maze(growths[0]), Maze(growths[1]))
+  offcut = Offcut(sheared_maze(metal, strokes[0]), [Hole.through(sheared_maze(hole, strokes[1]))])
+  expect offcut.area().is_near(F64(metal.squares.count(it => not hole.squares.has(it))), 1e-9)
+}
+
+test "a round hole's polygon takes in its circle, to the micron" (tenths: u16, x: i16, y: i16) {
+  (center, diameter) = (Vec.at(Point { x, y }), 0.5 + F64(tenths % 996) / 10.0)
+  for edge in Hole.punched(center, diameter).shape().edges {
+    nearest = center.nearest_between(Vec.at(edge.from), Vec.at(edge.to))
+    expect center.distance_to(nearest).is_near(diameter / 2.0, 0.001)
+  }
 }
 
 test "a round hole on the edge takes only half of its circle" {
