@@ -1,10 +1,13 @@
 // Closed outlines, and exact tests of how two of them lie.
 import ./point { Coordinate, Gap, Point }
 import ./segment { Segment, are_clear, are_far_apart, cross }
+import ./spot { at, is_inside, is_right_of }
 import ./vec { Bounds, Vec }
 
 pub type Shape { pub readonly edges: List<Segment>, diagonal: Segment }
   claim @edges.size > 0
+  claim every i in 1..@edges.size { @edges[i - 1].to == @edges[i].from }
+  claim @edges[@edges.size - 1].to == @edges[0].from
   claim every edge in @edges { is_boxed(edge, @diagonal) }
 
 // Whether the edge lies in the upright box that has this diagonal.
@@ -43,7 +46,7 @@ pub fn Shape.new(corners: [Point]) -> Shape {
   Shape { edges, diagonal }
 }
 
-pub fn Shape.through(spots: [Vec]) -> Shape { Shape(spots.map(spot => spot.point())) }
+pub fn Shape.through(corners: [Vec]) -> Shape { Shape(corners.map(corner => corner.point())) }
 pub fn Shape.corners(self) -> List<Vec> { @edges.map(edge => Vec.at(edge.from)) }
 pub fn Shape.first_corner(self) -> Point { @edges[0].from }
 
@@ -53,10 +56,14 @@ pub fn Shape.bounds(self) -> Bounds {
 
 // A point is inside if a line from it to the right crosses the outline an odd number of times.
 pub fn Shape.contains(self, point: Point) -> Bool {
+  claim result == is_inside(self, at(point))
+
   @edges.count(edge => passes_right_of(edge, point)) % 2 == 1
 }
 
 fn passes_right_of(edge: Segment, point: Point) -> Bool {
+  claim result == is_right_of(edge, at(point))
+
   if (edge.from.y > point.y) == (edge.to.y > point.y) { return false }
   side = cross(edge, Segment { from: edge.from, to: point })
   if edge.dy() > 0 { side > 0 } else { side < 0 }
