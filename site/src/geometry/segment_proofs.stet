@@ -1,4 +1,4 @@
-// `are_clear` looks only at a few points. The two public theorems here show that it answers for
+// `are_clear` looks only at a few points. The first two theorems here show that it answers for
 // all of them: it's true exactly when no point of one segment is too close to a point of the other.
 import ./point { Gap, Point }
 import ./segment { Segment, are_clear, are_far_apart, cross, do_cross, dot, ends_miss, meeting }
@@ -61,7 +61,7 @@ pub proof fn other_segments_are_too_close_somewhere(a: Segment, b: Segment, gap:
   at_an_end(a, b, culprit(a, b, gap))
 }
 
-spec fn culprit(a: Segment, b: Segment, gap: Gap) -> Pair {
+pub spec fn culprit(a: Segment, b: Segment, gap: Gap) -> Pair {
   if do_cross(a, b) { return meeting_pair(a, b) }
   if not a.misses(b.from, gap) {
     (on_a, whole) = nearest(a, b.from)
@@ -89,7 +89,7 @@ proof fn positive_product(a: Int, b: Int) {
   claim a * b > 0
 }
 
-proof fn scaling_keeps_order(a: Int, b: Int, factor: Int) {
+pub proof fn scaling_keeps_order(a: Int, b: Int, factor: Int) {
   require factor > 0
   claim (a < b) == (a * factor < b * factor)
 }
@@ -99,7 +99,7 @@ proof fn squares_are_positive(x: Int, y: Int) {
   claim (square(x, y) == 0) == (x == 0 and y == 0)
 }
 
-proof fn squaring_keeps_order(low: Int, high: Int) {
+pub proof fn squaring_keeps_order(low: Int, high: Int) {
   claim if 0 <= low and (low <= high or low <= -high) { low * low <= high * high }
 }
 

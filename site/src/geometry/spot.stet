@@ -18,7 +18,10 @@ pub spec fn blend(a: Spot, of_a: Int, b: Spot, of_b: Int) -> Spot {
 pub spec fn across(a: Spot, b: Spot) -> Int { b.x * a.per - a.x * b.per }
 pub spec fn down(a: Spot, b: Spot) -> Int { b.y * a.per - a.y * b.per }
 
-pub spec fn is_shorter(x: Int, y: Int, length: Int) -> Bool { x * x + y * y < length * length }
+pub spec fn is_shorter(x: Int, y: Int, length: Int) -> Bool {
+  opaque
+  x * x + y * y < length * length
+}
 
 pub spec fn are_closer(a: Spot, b: Spot, distance: Int) -> Bool {
   is_shorter(across(a, b), down(a, b), distance * a.per * b.per)
