@@ -60,3 +60,22 @@ pub spec fn is_right_of(edge: Segment, spot: Spot) -> Bool {
 pub spec fn is_inside(shape: Shape, spot: Spot) -> Bool {
   shape.edges.count(edge => is_right_of(edge, spot)) % 2 == 1
 }
+
+pub spec fn is_well_inside(shape: Shape, spot: Spot) -> Bool {
+  is_inside(shape, spot) and not is_on_outline(shape, spot)
+}
+
+pub spec fn is_outside(shape: Shape, spot: Spot) -> Bool {
+  not is_inside(shape, spot) and not is_on_outline(shape, spot)
+}
+
+pub spec fn is_in_margin(shape: Shape, margin: Int, spot: Spot) -> Bool {
+  any near: Spot {
+    is_on_outline(shape, near) and are_closer(near, spot, margin)
+  }
+}
+
+// Whether sawing out this shape, with this margin round it, uses up the spot.
+pub spec fn takes(shape: Shape, margin: Int, spot: Spot) -> Bool {
+  spot.per > 0 and (is_inside(shape, spot) or is_in_margin(shape, margin, spot))
+}
