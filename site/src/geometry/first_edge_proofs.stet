@@ -123,11 +123,16 @@ proof fn passes_no_edge(first: Segment, edge: Segment, spot: Spot) {
   stays_level(spot, end, rise(first), at(edge.to))
   if (down(spot, at(edge.from)) > 0) != (down(spot, at(edge.to)) > 0) {
     if side(edge, end) == 0 { level_and_in_line_is_on(edge, end) }
-    prove lead(edge, end) == lead(edge, spot) * rise(first) - lead(first, spot) * rise(edge)
+    closes_the_lead(edge, spot, end, lead(first, spot), rise(first))
     sign_of_product(spot.per, edge.dy())
     sign_of_product(lead(edge, spot), rise(first))
     sign_of_product(lead(first, spot), rise(edge))
   }
+}
+
+proof fn closes_the_lead(edge: Segment, spot: Spot, end: Spot, step: Int, factor: Int) {
+  require end == Spot { x: factor * spot.x + step, y: factor * spot.y, per: factor * spot.per }
+  claim lead(edge, end) == lead(edge, spot) * factor - step * rise(edge)
 }
 
 proof fn stays_level(spot: Spot, end: Spot, factor: Int, corner: Spot) {

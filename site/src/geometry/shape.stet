@@ -81,6 +81,7 @@ pub fn outlines_are_clear(a: Shape, b: Shape, gap: Gap) -> Bool {
 }
 
 // Outlines that never meet can't be partly inside each other, so one corner answers for the rest.
+// shape_proofs.stet proves that.
 pub fn Shape.is_within(self, outer: Shape, gap: Gap) -> Bool {
   outer.contains(@first_corner()) and outlines_are_clear(self, outer, gap)
 }

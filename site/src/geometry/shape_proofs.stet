@@ -11,7 +11,7 @@ import ./segment { Segment, are_clear }
 import ./shape { Shape, outlines_are_clear }
 import ./spot {
   Spot, across, are_closer, at, down, is_in_margin, is_inside, is_on, is_on_outline, is_outside,
-  is_right_of, is_well_inside, takes,
+  is_right_of, is_well_inside, keeps_out_of, keeps_within, share_nothing, takes,
 }
 import ./spot_proofs {
   a_walk_falls_short, clear_edges_have_no_close_spots, close_spots, is_close_to_itself, midway,
@@ -19,9 +19,7 @@ import ./spot_proofs {
 }
 
 pub proof fn within_means_every_spot(piece: Shape, outer: Shape, margin: Gap) {
-  claim piece.is_within(outer, margin) == every spot: Spot {
-    if takes(piece, margin, spot) { is_well_inside(outer, spot) }
-  }
+  claim piece.is_within(outer, margin) == keeps_within(piece, outer, margin)
 
   if piece.is_within(outer, margin) {
     only_one_is_inside(piece, outer, margin)
@@ -39,9 +37,7 @@ pub proof fn within_means_every_spot(piece: Shape, outer: Shape, margin: Gap) {
 }
 
 pub proof fn apart_means_every_spot(piece: Shape, hole: Shape, margin: Gap) {
-  claim piece.is_apart_from(hole, margin) == every spot: Spot {
-    if takes(piece, margin, spot) { is_outside(hole, spot) }
-  }
+  claim piece.is_apart_from(hole, margin) == keeps_out_of(piece, hole, margin)
 
   if piece.is_apart_from(hole, margin) {
     prove every spot: Spot {
@@ -61,9 +57,7 @@ pub proof fn apart_means_every_spot(piece: Shape, hole: Shape, margin: Gap) {
 
 pub proof fn two_margins_apart_means_no_shared_spot(a: Shape, b: Shape, margin: Gap, gap: Gap) {
   require gap == 2 * margin
-  claim a.is_apart_from(b, gap) == every spot: Spot {
-    if takes(a, margin, spot) { not takes(b, margin, spot) }
-  }
+  claim a.is_apart_from(b, gap) == share_nothing(a, b, margin)
 
   if a.is_apart_from(b, gap) {
     clear_both_ways(a, b, gap)

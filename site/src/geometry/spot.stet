@@ -79,3 +79,21 @@ pub spec fn is_in_margin(shape: Shape, margin: Int, spot: Spot) -> Bool {
 pub spec fn takes(shape: Shape, margin: Int, spot: Spot) -> Bool {
   spot.per > 0 and (is_inside(shape, spot) or is_in_margin(shape, margin, spot))
 }
+
+pub spec fn keeps_within(piece: Shape, outer: Shape, margin: Int) -> Bool {
+  every spot: Spot {
+    if takes(piece, margin, spot) { is_well_inside(outer, spot) }
+  }
+}
+
+pub spec fn keeps_out_of(piece: Shape, hole: Shape, margin: Int) -> Bool {
+  every spot: Spot {
+    if takes(piece, margin, spot) { is_outside(hole, spot) }
+  }
+}
+
+pub spec fn share_nothing(a: Shape, b: Shape, margin: Int) -> Bool {
+  every spot: Spot {
+    if takes(a, margin, spot) { not takes(b, margin, spot) }
+  }
+}

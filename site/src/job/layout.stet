@@ -2,6 +2,10 @@
 import ../geometry/segment { Segment }
 import ../geometry/segment_proofs { Pair, clear_segments_are_nowhere_too_close, is_too_close }
 import ../geometry/shape { Shape }
+import ../geometry/shape_proofs {
+  apart_means_every_spot, two_margins_apart_means_no_shared_spot, within_means_every_spot,
+}
+import ../geometry/spot { Spot, is_outside, is_well_inside, keeps_out_of, share_nothing, takes }
 
 // The width of metal round each piece that the saw and the file turn to dust, in microns.
 pub type Margin = Int where 1 <= it <= 5000
@@ -11,8 +15,23 @@ pub type Trouble = off_the_metal | over_a_hole | crowds(neighbor: Int)
 
 pub data Layout { metal: Shape, holes: List<Shape>, margin: Margin, pieces: List<Shape> }
 
+spec fn is_metal(layout: Layout, spot: Spot) -> Bool {
+  is_well_inside(layout.metal, spot) and every hole in layout.holes { is_outside(hole, spot) }
+}
+
+// The rule as the brief gives it: the piece, with its margin, lies wholly on metal and clear of its
+// neighbors.
+pub spec fn fits(layout: Layout, index: Int) -> Bool {
+  every spot: Spot {
+    if takes(layout.pieces[index], layout.margin, spot) {
+      is_metal(layout, spot)
+        and every i, other in layout.pieces { i == index or not takes(other, layout.margin, spot) }
+    }
+  }
+}
+
 // Each piece has a margin of its own, so two pieces have to be two margins apart.
-spec fn fits(layout: Layout, index: Int) -> Bool {
+spec fn passes_the_checks(layout: Layout, index: Int) -> Bool {
   piece = layout.pieces[index]
   piece.is_within(layout.metal, layout.margin)
     and (every hole in layout.holes { piece.is_apart_from(hole, layout.margin) })
@@ -21,11 +40,31 @@ spec fn fits(layout: Layout, index: Int) -> Bool {
     }
 }
 
+proof fn the_checks_are_the_rule(layout: Layout, index: Int) {
+  require 0 <= index < layout.pieces.size
+  claim passes_the_checks(layout, index) == fits(layout, index)
+
+  (piece, margin) = (layout.pieces[index], layout.margin)
+  within_means_every_spot(piece, layout.metal, margin)
+  prove every hole in layout.holes {
+    piece.is_apart_from(hole, margin) == keeps_out_of(piece, hole, margin)
+  } by {
+    apart_means_every_spot(piece, hole, margin)
+  }
+
+  prove every other in layout.pieces {
+    piece.is_apart_from(other, 2 * margin) == share_nothing(piece, other, margin)
+  } by {
+    two_margins_apart_means_no_shared_spot(piece, other, margin, 2 * margin)
+  }
+}
+
 pub fn Layout.trouble(self, index: Int) -> Trouble? {
   require 0 <= index < @pieces.size
   claim (result is none) == fits(self, index)
   claim if result is some(:crowds(other)) { 0 <= other < @pieces.size and other != index }
 
+  proof the_checks_are_the_rule(self, index)
   piece = @pieces[index]
   if not piece.is_within(@metal, @margin) { return :off_the_metal }
   if @holes.any(hole => not piece.is_apart_from(hole, @margin)) { return :over_a_hole }
@@ -65,6 +104,7 @@ pub proof fn the_saw_stays_on_metal(
   require brink == layout.metal or layout.holes.has(brink), brink.edges.has(edge)
   claim not is_too_close(cut, edge, layout.margin, pair)
 
+  the_checks_are_the_rule(layout, index)
   clear_segments_are_nowhere_too_close(cut, edge, layout.margin, pair)
 }
 
@@ -80,5 +120,6 @@ pub proof fn margins_never_overlap(
   require layout.pieces[one].edges.has(ours), layout.pieces[other].edges.has(theirs)
   claim not is_too_close(ours, theirs, 2 * layout.margin, pair)
 
+  the_checks_are_the_rule(layout, one)
   clear_segments_are_nowhere_too_close(ours, theirs, 2 * layout.margin, pair)
 }
