@@ -27,7 +27,12 @@ pub fn Vec.nearest_between(self, from: Vec, to: Vec) -> Vec {
 }
 
 // The nearest point of the grid.
-pub fn Vec.point(self) -> Point { Point { x: microns(@x), y: microns(@y) } }
+pub fn Vec.point(self) -> Point {
+  claim if @x.abs() <= 1999.0 { (F64(result.x) - 1000.0 * @x).abs() <= 0.500001 }
+  claim if @y.abs() <= 1999.0 { (F64(result.y) - 1000.0 * @y).abs() <= 0.500001 }
+
+  Point { x: microns(@x), y: microns(@y) }
+}
 
 pub fn mm(microns: Int) -> F64 { F64(microns) / 1000.0 }
 pub fn microns(mm: F64) -> Int { (mm * 1000.0).round().to_int_clamped(-reach, reach) }

@@ -49,6 +49,8 @@ pub fn Placement.slid(self, step: Vec) -> Placement { Placement(Vec.at(@at) + st
 pub fn Placement.place(self, spot: Vec) -> Vec { Vec.at(@at) + spot.turned(@degrees.to_radians()) }
 
 pub fn Placement.shape_of(self, outline: [Vec]) -> Shape {
+  claim is_laid_out(result, outline, self)
+
   Shape.through(outline.map(spot => @place(spot)))
 }
 
@@ -81,11 +83,40 @@ pub fn Job.with_hole(take self, take hole: Hole) -> Job {
 }
 
 pub fn Job.pattern(self, index: Int) -> Pattern { unroll(@pieces[index].design, @sheet.thickness) }
-pub fn Job.patterns(self) -> List<Pattern> { List.filled_by(@pieces.size, i => @pattern(i)) }
+
+pub fn Job.patterns(self) -> List<Pattern> {
+  claim result.size == @pieces.size
+  claim every i, piece in @pieces { identical(result[i], unroll(piece.design, @sheet.thickness)) }
+
+  List.filled_by(@pieces.size, i => @pattern(i))
+}
+
+spec fn has_corners(shape: Shape, corners: [Point]) -> Bool {
+  shape.edges.size == corners.size and every i, corner in corners { shape.edges[i].from == corner }
+}
+
+spec fn is_laid_out(shape: Shape, outline: [Vec], placement: Placement) -> Bool {
+  shape.edges.size == outline.size
+    and every i, corner in outline { shape.edges[i].from == placement.place(corner).point() }
+}
 
 // The caller passes the job's patterns, so that a drag doesn't unroll them all at every step.
 pub fn Job.layout(self, patterns: [Pattern]) -> Layout {
   require patterns.size == @pieces.size
+  claim has_corners(result.metal, @offcut.outline)
+  claim result.holes.size == @offcut.holes.size
+  claim every i, hole in @offcut.holes {
+    match hole {
+      :sawn(corners) => has_corners(result.holes[i], corners)
+      :round(_, _) => result.holes[i] == hole.shape()
+    }
+  }
+
+  claim (F64(result.margin) - 1000.0 * (@sheet.kerf + @sheet.filing)).abs() <= 0.500001
+  claim result.pieces.size == @pieces.size
+  claim every i, piece in @pieces {
+    is_laid_out(result.pieces[i], patterns[i].outline(), piece.placement)
+  }
 
   Layout {
     metal: @offcut.shape(),

@@ -41,3 +41,18 @@ test "a hole spoils a piece from inside it, from round it, or from its margin" {
   expect troubles(middle, [Hole.punched(Vec(40.0, 30.599), 6.0)]) == [:over_a_hole]
   expect troubles(middle, [Hole.punched(Vec(40.0, 30.6), 6.0)]) == [none]
 }
+
+test "a placed pattern keeps its size, and is turned clockwise about its middle" (
+  x: i8,
+  y: i8,
+  degrees: i16,
+) {
+  // With y pointing down, a clock's hand goes from pointing right to pointing down.
+  (middle, angle) = (Vec(F64(x), F64(y)), F64(degrees).to_radians())
+  (along, below) = (Vec(angle.cos(), angle.sin()), Vec(-angle.sin(), angle.cos()))
+  flag = [Vec {}, Vec(90.0, 0.0), Vec(0.0, 30.0)]
+  placed = at(middle.x, middle.y, F64(degrees)).shape_of(flag).corners()
+  for i, wanted in [middle, middle + along * 90.0, middle + below * 30.0] {
+    expect placed[i].distance_to(wanted) < 0.001
+  }
+}
