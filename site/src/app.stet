@@ -1,11 +1,17 @@
 import widgets/shortcuts
 import widgets/toasts
+import ./job/job { Job }
+import ./job/leftover { leftover }
 import ./views/arranging { Arranging }
 import ./views/job_bar { JobBar }
 import ./views/keys
 import ./views/measuring { Measuring }
 import ./views/printing { Printing }
 import ./views/weighing { Weighing }
+
+// Whichever button or key leads to them, these two are only for a job that's ready to saw.
+claim before Window.print() { Job.can_be_sawn(_) returned true }
+claim before leftover(sawn) { Job.can_be_sawn(sawn) returned true }
 
 view Page() {
   var listener = shortcuts.Listener()

@@ -6,7 +6,7 @@ import ../geometry/vec { Vec, microns }
 import ../patterns/design { Design }
 import ../patterns/measure { Measure }
 import ../patterns/pattern { Pattern, unroll }
-import ./layout { Layout, Margin }
+import ./layout { Layout, Margin, fits }
 import ./offcut { Hole, Offcut }
 
 pub table Alloy | title: Str         | grams_per_cc: F64 {
@@ -124,4 +124,12 @@ pub fn Job.layout(self, patterns: [Pattern]) -> Layout {
     margin: @sheet.margin(),
     pieces: List.filled_by(@pieces.size, i => @pieces[i].placement.shape_of(patterns[i].outline())),
   }
+}
+
+// This works everything out afresh, so it doesn't rest on anything that the page has kept.
+pub fn Job.can_be_sawn(self) -> Bool {
+  spec laid_out = @layout(@patterns())
+  claim result == (@pieces.size > 0 and every i in 0..@pieces.size { fits(laid_out, i) })
+
+  @layout(@patterns()).verdict().can_be_sawn()
 }

@@ -80,6 +80,7 @@ pub type Verdict { pub readonly troubles: List<Trouble?> }
 
 pub fn Verdict.misfits(self) -> Int { @troubles.count(trouble => trouble is not none) }
 pub fn Verdict.is_ready(self) -> Bool { @troubles.all(trouble => trouble is none) }
+pub fn Verdict.can_be_sawn(self) -> Bool { @is_ready() and not @troubles.is_empty() }
 
 pub fn Layout.verdict(self) -> Verdict {
   claim result.troubles.size == @pieces.size

@@ -36,7 +36,11 @@ pub live patterns = @designs.map(design => unroll(design, @thickness))
 
 pub live layout = @job.layout(@patterns)
 pub live verdict = @layout.verdict()
-pub live can_saw = @verdict.is_ready() and not @job.pieces.is_empty()
+pub live can_saw = @verdict.can_be_sawn()
+
+// What's kept between changes is what the job would give afresh.
+tested claim @patterns == @job.patterns()
+tested claim @can_saw == @job.can_be_sawn()
 
 // Only the pieces that fit are sawn. The offcut isn't measured again unless it changes.
 live offcut = @job.offcut

@@ -11,7 +11,13 @@ import ../state/tools
 import ./ink { Leader }
 import ./template { Template }
 
+// No claim can see that a button is disabled, so each of these two asks for itself.
+fn print_template() {
+  if studio.job.can_be_sawn() { Window.print() }
+}
+
 fn keep_leftover() {
+  if not studio.job.can_be_sawn() { return }
   tools.start_job(leftover(studio.job)) catch refusal { return refuse(refusal) }
   toasts.show("The pieces are now old holes in the offcut. Undo brings them back.")
 }
@@ -20,7 +26,7 @@ pub view Printing() {
   <div class="printing">
     <div class="paper" tabindex="0" role="group" aria-label="Preview"><Template/></div>
     <aside>
-      <button class="primary" disabled={not studio.can_saw} on.click={Window.print()}>
+      <button class="primary" disabled={not studio.can_saw} on.click={print_template()}>
         <Icon name={icons.printer}/>"Print the template"
       </button>
       if not studio.can_saw {

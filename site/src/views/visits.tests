@@ -1,5 +1,15 @@
 // Ways to open the page, which the page tests share.
-import test_tabs { BrowserTab, css, open_tab }
+import json
+import test_tabs { BrowserTab, css, open_blank_tab, open_tab }
+import ../job/job { Job }
+
+// As if this job had been saved on an earlier visit.
+pub fn open_with(job: Job) -> BrowserTab {
+  tab = open_blank_tab()
+  tab.store(:local, "job", json.encode(job))
+  tab.visit("/")
+  tab
+}
 
 // A bare offcut of 80 by 50 mm, in 0.8 mm sterling, with a margin of 0.6 mm.
 pub fn open_blank() -> BrowserTab {
