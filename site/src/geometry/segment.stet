@@ -11,6 +11,8 @@ pub fn Segment.left(self) -> Int { min(@from.x, @to.x) }
 pub fn Segment.right(self) -> Int { max(@from.x, @to.x) }
 pub fn Segment.top(self) -> Int { min(@from.y, @to.y) }
 pub fn Segment.bottom(self) -> Int { max(@from.y, @to.y) }
+pub fn Segment.width(self) -> Int { @right() - @left() }
+pub fn Segment.height(self) -> Int { @bottom() - @top() }
 
 pub fn dot(a: Segment, b: Segment) -> Int { a.dx() * b.dx() + a.dy() * b.dy() }
 pub fn cross(a: Segment, b: Segment) -> Int { a.dx() * b.dy() - a.dy() * b.dx() }

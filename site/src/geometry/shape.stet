@@ -50,6 +50,9 @@ pub fn Shape.through(corners: [Vec]) -> Shape { Shape(corners.map(corner => corn
 pub fn Shape.corners(self) -> List<Vec> { @edges.map(edge => Vec.at(edge.from)) }
 pub fn Shape.first_corner(self) -> Point { @edges[0].from }
 
+// A diagonal of the upright box round the shape.
+pub fn Shape.box(self) -> Segment { @diagonal }
+
 pub fn Shape.bounds(self) -> Bounds {
   Bounds.around([Vec.at(@diagonal.from), Vec.at(@diagonal.to)])
 }

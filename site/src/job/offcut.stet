@@ -4,7 +4,7 @@ import math { pi, tau }
 import ../geometry/point { Point }
 import ../geometry/region
 import ../geometry/shape { Shape, is_simple }
-import ../geometry/vec { Vec }
+import ../geometry/vec { Vec, microns }
 import ../patterns/measure { Measure, Refusal, brief }
 
 pub type Outline = List<Point> where is_simple(it), "must not cross itself"
@@ -16,11 +16,13 @@ pub Hole is Json
 
 pub data Offcut is Json { outline: Outline, holes: List<Hole> = [] } where fits_on_paper(outline)
 
+const long_side = microns(Measure.sheet_width.high)
+pub const short_side = microns(Measure.sheet_height.high)
+
 // A template is one sheet of A4 or Letter, and is turned if it has to be.
 fn fits_on_paper(corners: [Point]) -> Bool {
-  bounds = Shape(corners).bounds()
-  (long, short) = (max(bounds.width(), bounds.height()), min(bounds.width(), bounds.height()))
-  long.round_to(3) <= Measure.sheet_width.high and short.round_to(3) <= Measure.sheet_height.high
+  box = Shape(corners).box()
+  max(box.width(), box.height()) <= long_side and min(box.width(), box.height()) <= short_side
 }
 
 fn outline_through(spots: [Vec]) -> Outline {

@@ -65,3 +65,11 @@ test "an offcut has to fit on a page, one way or the other" {
   expect Offcut.rectangle(210.1, 20.0) fails Refusal { .. }
   expect Offcut.rectangle(161.0, 161.0) fails Refusal { .. }
 }
+
+test "the limits are exact to the micron, wherever the offcut is drawn" (x: i16, y: i16) {
+  origin = Vec(F64(x), F64(y)) / 100.0
+  (width, height, fits) =
+    each((160.0, 210.0, true), (160.001, 210.0, false), (210.001, 160.0, false))
+  corners = [origin, origin + Vec(width, 0.0), origin + Vec(0.0, height)]
+  if fits { expect Offcut(corners) succeeds } else { expect Offcut(corners) fails Refusal { .. } }
+}

@@ -43,7 +43,7 @@ tested claim @patterns == @job.patterns()
 tested claim @can_saw == @job.can_be_sawn()
 
 // Only the pieces that fit are sawn. The offcut isn't measured again unless it changes.
-live offcut = @job.offcut
+pub live offcut = @job.offcut
 live offcut_area = @offcut.area()
 live sawn = List.filled_by(@patterns.size, i => i).filter(i => @verdict.troubles[i] is none)
 pub live weights = weigh(@offcut_area, @sawn.map(i => @patterns[i]), @job.sheet)

@@ -1,15 +1,13 @@
 // The sheet that's printed. Its drawing has one unit to the millimeter, and is never scaled to fit.
-import ../geometry/vec { Vec }
+import ../geometry/vec { Vec, mm }
 import ../job/job { Piece, Sheet }
-import ../patterns/measure { Measure, brief }
+import ../job/paper { Paper, paper_width }
+import ../patterns/measure { brief }
 import ../patterns/pattern { Pattern }
 import ../state/studio
 import ./ink { Blank, line_path, outline_path, transform_for }
 import ./wording { explanation, headline, made_for }
 
-// This fits A4 and Letter, inside margins of 10 mm.
-const paper_width = 182.0
-const ruler_room = 16.0
 const mm_per_inch = 25.4
 
 pub view Template() {
@@ -43,24 +41,25 @@ fn blank_size(pattern: Pattern) -> Text {
   if top == bottom { "{top} × {width}" } else { "rim {top}, base {bottom}, side {width}" }
 }
 
+fn matrix(paper: Paper) -> Text {
+  Paper { across, down, origin, .. } = paper
+  "matrix({across.x} {across.y} {down.x} {down.y} {mm(origin.x)} {mm(origin.y)})"
+}
+
 view Drawing() {
-  live metal = studio.layout.metal.bounds()
-  live is_turned = @metal.width() > Measure.sheet_height.high
-  live depth = if @is_turned { @metal.width() } else { @metal.height() }
-  live height = (max(ruler_room + @depth, 52.0) + 2.0).ceil()
-  live middle = "translate({(paper_width + ruler_room) / 2.0} {ruler_room + @depth / 2.0})"
-  live centering = "translate({-@metal.center().x} {-@metal.center().y})"
+  live paper = Paper(studio.offcut)
+  live (width, height) = (mm(paper_width), mm(@paper.height))
   live outline = outline_path(studio.layout.metal.corners())
 
   <svg
-    width="{paper_width}mm"
+    width="{@width}mm"
     height="{@height}mm"
-    viewBox="0 0 {paper_width} {@height}"
+    viewBox="0 0 {@width} {@height}"
     role="img"
     aria-label="The offcut and its patterns at true size, with rulers"
   >
-    <g transform="translate(1 1)"><Rulers/></g>
-    <g transform="{@middle} rotate({if @is_turned { 90 } else { 0 }}) {@centering}">
+    <g class="rulers" transform="translate(1 1)"><Rulers/></g>
+    <g transform={matrix(@paper)}>
       <clipPath id="on-metal"><path d={@outline}/></clipPath>
       <path class="brink edge" d={@outline}/>
       for i, hole in studio.layout.holes key i {

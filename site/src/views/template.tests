@@ -1,5 +1,9 @@
 import test_tabs { BrowserTab, css, open_tab }
-import ./visits { click_each, enter, open_blank, open_with_band, place }
+import ../geometry/vec { Bounds }
+import ../job/job { Job, Placement }
+import ../job/offcut { Hole, Offcut }
+import ../patterns/design { Design, Kind }
+import ./visits { click_each, enter, open_blank, open_with, open_with_band, place }
 
 with test_tabs
 
@@ -79,4 +83,103 @@ test "a turned piece is printed the same way round as it was checked" {
   // Each mark is 1 mm deep, so their boxes start 55.86 mm apart along the band.
   marks = tab.bounding_boxes(css(".template .seam-mark"))
   expect ((marks[1].y - marks[0].y) / pixels_per_mm).is_near(55.86 / 2.0, 0.01)
+}
+
+// No two sides of this offcut are alike, so a mirror or a wrong turn would show.
+fn lopsided_job(origin: Vec, width: F64, height: F64) -> Job {
+  corners = [Vec(0.0, 9.0), Vec(width, 0.0), Vec(width - 20.0, height), Vec(5.0, height - 12.0)]
+  holes = [
+    Hole.punched(origin + Vec(30.0, 110.0), 14.0),
+    Hole.through([Vec(110.0, 20.0), Vec(135.0, 24.0), Vec(112.0, 33.0)].map(it => origin + it)),
+  ]
+  laid = [(Kind.band, Vec(45.0, 40.0), 25.0), (Kind.collet, Vec(95.0, 100.0), 290.0)]
+  pieces = List.filled_by(laid.size, id => Piece {
+    id,
+    design: Design { kind: laid[id].0 },
+    placement: Placement(origin + laid[id].1, laid[id].2),
+  })
+
+  Job { offcut: Offcut(corners.map(it => origin + it), holes), pieces }
+}
+
+// Where things are on the paper, in millimeters.
+fn printed(tab: BrowserTab, selector: Str) -> List<Bounds> {
+  tab.bounding_boxes(css(".template {selector}")).map(box => Bounds {
+    low: Vec(box.x, box.y) / pixels_per_mm,
+    high: Vec(box.x + box.width, box.y + box.height) / pixels_per_mm,
+  })
+}
+
+// A browser measures a turned path by turning the upright box round it.
+fn placed_box(outline: [Vec], placement: Placement) -> List<Vec> {
+  Bounds { low, high } = Bounds.around(outline)
+  [low, Vec(high.x, low.y), high, Vec(low.x, high.y)].map(corner => placement.place(corner))
+}
+
+// The offcut's top left corner is the paper's too, or after a quarter turn clockwise, its top
+// right.
+fn are_in_place(
+  found: [Bounds],
+  outlines: [List<Vec>],
+  metal: Bounds,
+  edge: Bounds,
+  is_turned: Bool,
+) -> Bool {
+  if found.size != outlines.size { return false }
+  for i, outline in outlines {
+    wanted = Bounds.around(outline.map(corner => {
+      step = corner - metal.low
+      if is_turned { Vec(edge.high.x - step.y, edge.low.y + step.x) } else { edge.low + step }
+    }))
+
+    if found[i].low.distance_to(wanted.low) > 0.01 { return false }
+    if found[i].high.distance_to(wanted.high) > 0.01 { return false }
+  }
+
+  true
+}
+
+test "turned or not, everything is printed where it was checked, and clear of the rulers" {
+  set_time_limit(120s)
+
+  // In floats, 260.1 - 100.1 is a little over 160.
+  (width, height, is_turned) =
+    each((210.0, 160.0, true), (160.001, 140.0, true), (160.0, 210.0, false))
+  job = lopsided_job(each(Vec(-70.0, 33.0), Vec(100.1, -200.0)), width, height)
+  tab = open_with(job)
+  expect tab.is_enabled("Print the template")
+  tab.set_printing(true)
+
+  (edge, drawing) = (printed(tab, ".edge")[0], printed(tab, "svg")[0])
+  expect drawing.holds(edge.low) and drawing.holds(edge.high)
+  for ruler in printed(tab, ".ruler") + printed(tab, ".rulers text") {
+    expect drawing.holds(ruler.low) and drawing.holds(ruler.high)
+    expect ruler.high.x < edge.low.x or ruler.high.y < edge.low.y
+  }
+
+  layout = job.layout(job.patterns())
+  var pieces = List<List<Vec>>(), marks = List<List<Vec>>()
+  for i, piece in job.pieces {
+    pieces.push(placed_box(job.pattern(i).outline(), piece.placement))
+    marks += job.pattern(i).seam_marks().map(mark => placed_box(mark, piece.placement))
+  }
+
+  drawn: List<(Text, List<List<Vec>>)> = [
+    (".edge", [layout.metal.corners()]),
+    (".old-hole", layout.holes.map(hole => hole.corners())),
+    (".blank", pieces),
+    (".saw-lane", pieces),
+    (".file-lane", pieces),
+    (".seam-mark", marks),
+  ]
+  for (selector, outlines) in drawn {
+    expect are_in_place(printed(tab, selector), outlines, layout.metal.bounds(), edge, is_turned)
+  }
+}
+
+test "a hole that bites the edge is trimmed to the metal, so it can't cover a ruler" {
+  job = Job { offcut: Offcut.rectangle(200.0, 50.0) }.with_hole(Hole.punched(Vec {}, 100.0))
+  tab = open_with(job)
+  expect tab.attribute(css(".template .old-hole"), "clip-path") == "url(#on-metal)"
+  expect tab.count(css("#on-metal > [d='M0 0L200 0L200 50L0 50Z']")) == 1
 }
