@@ -37,6 +37,36 @@ pub fn grown(corners: [Vec], distance: F64) -> List<Vec> {
   outline
 }
 
+// A grown outline loops over itself in any hollow that's tighter than the distance. This cuts off
+// each loop where it crosses. The first corner mustn't be in one.
+pub fn without_loops(corners: [Vec]) -> List<Vec> {
+  var kept: List<Vec> = [corners[0]], next = 1
+  while next < corners.size {
+    from = kept[kept.size - 1]
+    var to = corners[next]
+    next += 1
+
+    // Each crossing shortens the edge, so it ends at the nearest one.
+    for later in next + 1..corners.size {
+      to = crossing(from, to, corners[later - 1], corners[later]) else continue
+      next = later
+    }
+
+    kept.push(to)
+  }
+
+  kept
+}
+
+// Where the line from `a` to `b` crosses the one from `c` to `d`.
+fn crossing(a: Vec, b: Vec, c: Vec, d: Vec) -> Vec? {
+  if max(a.x, b.x) < min(c.x, d.x) or max(c.x, d.x) < min(a.x, b.x) { return none }
+  whole = (b - a).cross(d - c)
+  if whole == 0.0 { return none }
+  (on_ours, on_theirs) = ((c - a).cross(d - c) / whole, (c - a).cross(b - a) / whole)
+  if 0.0 <= on_ours <= 1.0 and 0.0 <= on_theirs <= 1.0 { a + (b - a) * on_ours } else { none }
+}
+
 // Drops the corners of a line that it can lose without moving by more than `tolerance`.
 pub fn simplified(line: [Vec], tolerance: F64) -> List<Vec> {
   if line.size <= 2 { return line }

@@ -1,6 +1,5 @@
 // Where an offcut's silver goes. Weights are whole hundredths of a gram, as on a jeweler's scale,
 // so the figures that are shown are the very ones that add up.
-import math { pi }
 import ../geometry/polygon
 import ../geometry/vec { mm }
 import ../patterns/pattern { Pattern }
@@ -45,9 +44,9 @@ pub fn piece_weight(pattern: Pattern, sheet: Sheet) -> Grams {
   weight_of(polygon.area(pattern.outline()), sheet)
 }
 
-// A margin is a strip along each edge and a wedge at each corner, and the wedges make one circle.
+// It's measured from the very hole that the next job's offcut gets.
 fn margin_area(pattern: Pattern, margin: F64) -> F64 {
-  polygon.perimeter(pattern.outline()) * margin + pi * margin * margin
+  polygon.area(pattern.hole_left(margin)) - polygon.area(pattern.outline())
 }
 
 pub fn weigh(offcut_area: F64, sawn: [Pattern], sheet: Sheet) -> Weights {

@@ -1,4 +1,6 @@
-import ../patterns/design { Design }
+import math { pi }
+import ../patterns/design { Cut, Design, Kind }
+import ../patterns/examples { Percent, entered, share_of }
 import ../patterns/pattern { unroll }
 
 test "a band from a card of sterling weighs what it does by hand" {
@@ -7,6 +9,24 @@ test "a band from a card of sterling weighs what it does by hand" {
   expect [weights.offcut, weights.jewelry, weights.dust, weights.leftover]
     == [33.15, 1.89, 0.61, 30.65]
   expect Fate.all.map(fate => weights.percent(fate)) == [6, 2, 92]
+}
+
+test "a margin is a strip along each edge and a circle's worth of corners, less any overlap" (
+  kind: Kind,
+  cut: Cut,
+  shares: [Percent; 6],
+  filing: Percent,
+) {
+  (pattern, margin) = (unroll(entered(kind, cut, shares), 0.8), 0.3 + share_of(:filing, filing))
+  perimeter = polygon.perimeter(pattern.outline())
+  excess = margin_area(pattern, margin) - perimeter * margin - pi * margin * margin
+
+  // The hole's edge is simplified by 0.002 mm, and its corners have facets.
+  slack = 0.002 * perimeter + 0.03 * margin * margin
+  expect excess <= slack
+
+  // Only a collet has a hollow that's tight enough for its margin to overlap itself.
+  expect -excess <= slack + if kind == :collet { 0.5 * margin * margin } else { 0.0 }
 }
 
 test "with nothing sawn, it's all left over" {

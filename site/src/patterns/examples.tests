@@ -8,12 +8,15 @@ pub fn designed(kind: Kind, cut: Cut, sizes: [(Measure, F64)]) -> Design {
   Design { kind, cut, sizes: Map.of(sizes, size => size) }
 }
 
+pub fn share_of(measure: Measure, share: Percent) -> F64 {
+  min(measure.low + (measure.high - measure.low) * F64(share) / 100.0, measure.high)
+}
+
 // Sets each field in turn to some share of its range, and skips the entries that are refused.
 pub fn entered(kind: Kind, cut: Cut, shares: [Percent; 6]) -> Design {
   var made = Design { kind, cut: if cuts_for(kind).has(cut) { cut } else { :oval } }
   for i, measure in made.fields() {
-    value = measure.low + (measure.high - measure.low) * F64(shares[i]) / 100.0
-    made = made.resized(measure, value) catch Refusal(_) { continue }
+    made = made.resized(measure, share_of(measure, shares[i])) catch Refusal(_) { continue }
   }
 
   made

@@ -47,6 +47,11 @@ pub fn unroll(design: Design, thickness: F64) -> Pattern {
 pub fn Pattern.outline(self) -> List<Vec> { @top + @bottom.reversed() }
 pub fn Pattern.bounds(self) -> Bounds { Bounds.around(@outline()) }
 
+// The hole that's left once the pattern has been sawn out, with this margin all round it.
+pub fn Pattern.hole_left(self, margin: F64) -> List<Vec> {
+  polygon.simplified(polygon.without_loops(polygon.grown(@outline(), margin)), tolerance)
+}
+
 // Half a diamond at each end. They make a whole one when the seam is closed.
 pub fn Pattern.seam_marks(self) -> List<List<Vec>> {
   if not @has_seam { return [] }

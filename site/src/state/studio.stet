@@ -42,11 +42,12 @@ pub live can_saw = @verdict.can_be_sawn()
 tested claim @patterns == @job.patterns()
 tested claim @can_saw == @job.can_be_sawn()
 
-// Only the pieces that fit are sawn. The offcut isn't measured again unless it changes.
+// Only the pieces that fit are sawn. Nothing is measured again unless it changes.
 pub live offcut = @job.offcut
+live sheet = @job.sheet
 live offcut_area = @offcut.area()
 live sawn = List.filled_by(@patterns.size, i => i).filter(i => @verdict.troubles[i] is none)
-pub live weights = weigh(@offcut_area, @sawn.map(i => @patterns[i]), @job.sheet)
+pub live weights = weigh(@offcut_area, @sawn.map(i => @patterns[i]), @sheet)
 
 // Neither Undo nor the end of a drag may erase what another tab has done.
 fn follow_other_tab() {
