@@ -102,8 +102,34 @@ fn Design.tightest_radius(self) -> F64 {
   }
 }
 
+spec fn is_in_range(design: Design, measure: Measure) -> Bool {
+  measure.allows(design.size(measure))
+}
+
+pub proof fn a_bezel_is_in_range(design: Design) {
+  require design.kind == :bezel, design.refusal() is none
+  claim is_in_range(design, :height) and is_in_range(design, :ease)
+  claim match design.cut {
+    :round => is_in_range(design, :stone_diameter)
+    :oval | :cushion => is_in_range(design, :stone_length) and is_in_range(design, :stone_width)
+    :freeform => is_in_range(design, :girth)
+  }
+
+  claim if design.cut == :cushion { is_in_range(design, :corner) }
+
+  measures = design.measures()
+  prove is_in_range(design, measures[0]) and is_in_range(design, measures[1])
+  prove is_in_range(design, measures[2])
+  prove is_in_range(design, measures[measures.size - 2])
+  prove is_in_range(design, measures[measures.size - 1])
+}
+
 // Why the piece couldn't be formed, if it couldn't.
 pub fn Design.refusal(self) -> Refusal? {
+  claim if result is none {
+    every measure in @measures() { is_in_range(self, measure) }
+  }
+
   for measure in @measures() {
     if not measure.allows(@size(measure)) { return measure.refusal() }
   }
@@ -129,6 +155,10 @@ fn Design.conflict(self) -> Text? {
 }
 
 pub fn Design.resized(self, measure: Measure, value: F64) -> Design {
+  claim if succeeds {
+    (result.size(measure) - value).abs() <= 1e-9 and result.refusal() is none
+  }
+
   measure.check(value)
   var changed = self
   match measure {

@@ -1,8 +1,10 @@
 // A wall that's been unrolled, which is the shape to saw out.
+import math { pi }
 import ../geometry/polygon
 import ../geometry/vec { Bounds, Vec }
-import ./design { Design }
-import ./wall { Wall, inside_rim, seam_mark }
+import ./design { Design, a_bezel_is_in_range }
+import ./measure { Measure }
+import ./wall { Wall, inside_girth, inside_rim, seam_mark }
 
 // Both edges run from left to right, and the origin is the middle of the metal.
 pub data Pattern {
@@ -15,10 +17,68 @@ pub data Pattern {
   allowance: F64,  // This much of each length is there because the sheet is thick.
 }
 
-// Corners that matter less than this many millimeters are dropped, so a strip has just four.
+// Corners that matter less than this many millimeters are dropped.
 const tolerance = 0.002
 
+// Whether these corners make a strip that rolls up to this girth inside. Its length goes round the
+// middle of the sheet, which is further than round the inside by π times the thickness.
+spec fn rolls_up_to(corners: [Vec], girth: F64, width: F64, thickness: F64) -> Bool {
+  [a, b, c, d] = corners else return false
+  a.y == b.y
+    and b.x == c.x
+    and c.y == d.y
+    and d.x == a.x
+    and (b.x - a.x - pi * thickness - girth).abs() <= 1e-9
+    and (d.y - a.y - width).abs() <= 1e-9
+}
+
 pub fn unroll(design: Design, thickness: F64) -> Pattern {
+  spec is_allowed = design.refusal() is none and Measure.thickness.allows(thickness)
+  spec ease = design.size(:ease)
+  spec height = design.size(:height)
+  claim if is_allowed and design.kind == :band {
+    rolls_up_to(result.outline(), pi * design.size(:finger), design.size(:band_width), thickness)
+  }
+
+  claim if is_allowed and design.kind == :bezel and design.cut == :round {
+    rolls_up_to(result.outline(), pi * (design.size(:stone_diameter) + ease), height, thickness)
+  }
+
+  claim if is_allowed and design.kind == :bezel and design.cut == :freeform {
+    rolls_up_to(result.outline(), design.size(:girth) + pi * ease, height, thickness)
+  }
+
+  claim if is_allowed and design.kind == :bezel and design.cut == :cushion {
+    corner = design.size(:corner)
+    sides = 2.0 * (design.size(:stone_length) - 2.0 * corner)
+      + 2.0 * (design.size(:stone_width) - 2.0 * corner)
+    rolls_up_to(result.outline(), sides + pi * (2.0 * corner + ease), height, thickness)
+  }
+
+  proof if is_allowed and design.kind == :bezel { a_bezel_is_in_range(design) }
+  match design.kind {
+    :band => strip(inside_girth(design), design.size(:band_width), thickness)
+    :bezel => strip(inside_girth(design), design.size(:height), thickness)
+    :collet | :cuff => unroll_by_ribs(design, thickness)
+  }
+}
+
+// An upright wall of even height is a plain rectangle, which takes no trigonometry.
+fn strip(girth: F64, width: F64, thickness: F64) -> Pattern {
+  length = girth + pi * thickness
+  (x, y) = (length / 2.0, width / 2.0)
+  Pattern {
+    top: [Vec(-x, -y), Vec(x, -y)],
+    bottom: [Vec(-x, y), Vec(x, y)],
+    has_seam: true,
+    top_length: length,
+    bottom_length: length,
+    width,
+    allowance: pi * thickness,
+  }
+}
+
+fn unroll_by_ribs(design: Design, thickness: F64) -> Pattern {
   wall = Wall(design, thickness)
   bend = wall.lean.sin()
   middle = wall.curve.pose(wall.curve.length() / 2.0, bend)

@@ -52,6 +52,20 @@ test "a bezel wraps its stone with the ease to spare" (
   expect strip.height().is_near(bezel.size(:height), 1e-6)
 }
 
+test "a strip is what its wall, as it's sketched, would unroll to" (
+  cut: Cut,
+  shares: [Percent; 6],
+  tenths: Tenths,
+) {
+  (design, thickness) = (entered(each(Kind.band, Kind.bezel), cut, shares), F64(tenths) / 10.0)
+  (quick, slow) = (unroll(design, thickness), unroll_by_ribs(design, thickness))
+  expect quick.outline().size == slow.outline().size and quick.has_seam == slow.has_seam
+  for i, corner in quick.outline() { expect corner.distance_to(slow.outline()[i]) < 1e-6 }
+  expect quick.top_length.is_near(slow.top_length, 1e-6)
+  expect quick.bottom_length.is_near(slow.bottom_length, 1e-6)
+  expect quick.width.is_near(slow.width, 1e-6) and quick.allowance.is_near(slow.allowance, 1e-6)
+}
+
 test "a collet closes into a cone that meets its stone at the lip" (
   cut: Cut,
   shares: [Percent; 6],

@@ -37,6 +37,19 @@ pub fn inside_rim(design: Design) -> Curve {
   }
 }
 
+// The length of the inside rim of a band or a bezel. Only an oval's has no formula.
+pub fn inside_girth(design: Design) -> F64 {
+  if design.kind == :band { return pi * design.size(:finger) }
+  (length, width) = design.stone_size()
+  stone = match design.cut {
+    :round | :freeform => pi * length
+    :cushion => 2.0 * (length + width) - (8.0 - 2.0 * pi) * design.size(:corner)
+    :oval => girdle(design).length()
+  }
+
+  stone + pi * design.size(:ease)
+}
+
 // The line round the widest part of a setting's stone.
 pub fn girdle(design: Design) -> Curve {
   (length, width) = design.stone_size()
