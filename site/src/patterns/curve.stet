@@ -10,23 +10,30 @@ pub type Curve { heading: F64 = 0.0, stretches: List<Stretch> }
 pub data Pose { position: Vec, heading: F64 }
 
 const stretches_a_lap = 96
+const sharpest_arc = 0.2
 
 // The part of an oval that's left when a gap is cut in the middle of a side that runs `across`.
 pub fn Curve.oval(across: F64, deep: F64, gap: F64 = 0.0) -> Curve {
   start = (gap / across).asin()
   step = (tau - 2.0 * start) / F64(stretches_a_lap)
-  stretches = List.filled_by(stretches_a_lap, i => {
-    angle = start + step * F64(i)
-    from = oval_velocity(across, deep, angle)
-    middle = oval_velocity(across, deep, angle + step / 2.0)
-    to = oval_velocity(across, deep, angle + step)
-
-    // The length is by Simpson's rule.
-    length = step * (from.length() + 4.0 * middle.length() + to.length()) / 6.0
-    Stretch { length, turn: from.cross(to).atan2(from.dot(to)) }
-  })
-
+  var stretches = List<Stretch>()
+  for i in 0..stretches_a_lap { stretches += oval_arcs(across, deep, start + step * F64(i), step) }
   Curve { heading: oval_velocity(across, deep, start).angle(), stretches }
+}
+
+// The tight end of a long, thin oval is too unlike a circle for one arc to follow.
+fn oval_arcs(across: F64, deep: F64, angle: F64, step: F64) -> List<Stretch> {
+  from = oval_velocity(across, deep, angle)
+  middle = oval_velocity(across, deep, angle + step / 2.0)
+  to = oval_velocity(across, deep, angle + step)
+  turn = from.cross(to).atan2(from.dot(to))
+  if turn > sharpest_arc {
+    half = step / 2.0
+    return oval_arcs(across, deep, angle, half) + oval_arcs(across, deep, angle + half, half)
+  }
+
+  // The length is by Simpson's rule.
+  [Stretch { length: step * (from.length() + 4.0 * middle.length() + to.length()) / 6.0, turn }]
 }
 
 fn oval_velocity(across: F64, deep: F64, angle: F64) -> Vec {

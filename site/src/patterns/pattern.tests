@@ -92,6 +92,112 @@ test "a round collet is the sector that compasses would draw" {
   expect fan.bottom.all(spot => spot.distance_to(center).is_near(8.866 - 4.619, 0.001))
 }
 
+// Spots round the stone from the middle of a long side, each with the way that points outward.
+fn round_the_stone(stone: Design) -> List<(Vec, Vec)> {
+  half = if stone.cut == :round {
+    Vec(stone.size(:stone_diameter), stone.size(:stone_diameter)) / 2.0
+  } else {
+    Vec(stone.size(:stone_length), stone.size(:stone_width)) / 2.0
+  }
+
+  if stone.cut != :cushion {
+    return List.filled_by(801, i => {
+      way = Vec.toward(tau * (F64(i) / 800.0 - 0.25))
+      (Vec(half.x * way.x, half.y * way.y), Vec.toward(Vec(way.x / half.x, way.y / half.y).angle()))
+    })
+  }
+
+  seam = (Vec(0.0, -half.y), Vec(0.0, -1.0))
+  radius = stone.size(:corner)
+  var spots: List<(Vec, Vec)> = [seam]
+  for quarter, (x, y) in [(1.0, -1.0), (1.0, 1.0), (-1.0, 1.0), (-1.0, -1.0)] {
+    for i in 0..=100 {
+      way = Vec.toward(tau * (F64(100 * quarter + i) / 400.0 - 0.25))
+      spots.push((Vec(x * (half.x - radius), y * (half.y - radius)) + way * radius, way))
+    }
+  }
+
+  spots + [seam]
+}
+
+fn is_beside(line: [Vec], spot: Vec) -> Bool {
+  for i in 1..line.size {
+    if spot.distance_to(spot.nearest_between(line[i - 1], line[i])) <= 0.02 { return true }
+  }
+
+  false
+}
+
+// The girth alone wouldn't tell a long stone from a wide one. This builds the cone from flat
+// facets, as a tinsmith would, and lays them down one after another.
+fn matches_its_cone(collet: Design, thickness: F64) -> Bool {
+  (lean, height) = ((collet.size(:taper) / 2.0).to_radians(), collet.size(:height))
+  standoff = collet.size(:lip) * lean.tan() + thickness / 2.0 * lean.cos()
+  rim = round_the_stone(collet).map(((spot, out)) => spot + out * standoff)
+  base = round_the_stone(collet).map(((spot, out)) => spot + out * (standoff - height * lean.tan()))
+
+  fan = unroll(collet, thickness)
+  var top = fan.top[0], rib = fan.bottom[0] - fan.top[0]
+  for i in 1..rim.size {
+    // A facet's two ribs, measured along its top edge and down its slope.
+    edge = rim[i] - rim[i - 1]
+    ribs = [i - 1, i].map(at => {
+      from_above = (base[at] - rim[at]).turned(-edge.angle())
+      Vec(from_above.x, from_above.y.hypot(height))
+    })
+
+    heading = rib.angle() - ribs[0].angle()
+    top = top + Vec.toward(heading) * edge.length()
+    rib = ribs[1].turned(heading)
+    if not is_beside(fan.top, top) or not is_beside(fan.bottom, top + rib) { return false }
+  }
+
+  top.distance_to(fan.top[fan.top.size - 1]) <= 0.02
+    and (top + rib).distance_to(fan.bottom[fan.bottom.size - 1]) <= 0.02
+}
+
+test "a collet is its stone's cone, laid flat facet by facet" (
+  cut: Cut,
+  shares: [Percent; 6],
+  tenths: Tenths,
+) {
+  expect matches_its_cone(entered(:collet, cut, shares), F64(tenths) / 10.0)
+}
+
+test "so is that of a needle of a stone, 45 by 2 mm" {
+  expect matches_its_cone(entered(:collet, :oval, [90, 0, 3, 91, 47, 0]), 0.9)
+}
+
+test "the sizes that the template says to file to are the pattern's own" (
+  kind: Kind,
+  cut: Cut,
+  shares: [Percent; 6],
+  tenths: Tenths,
+) {
+  design = entered(kind, cut, shares)
+  pattern = unroll(design, F64(tenths) / 10.0)
+  if kind == :cuff {
+    expect pattern.top_length.is_near(pattern.bounds().width(), 1e-6)
+    expect pattern.bottom_length == pattern.top_length
+    expect pattern.width.is_near(design.size(:middle_width), 1e-6)
+  } else {
+    expect pattern.top_length.is_near(run_of(pattern.top), 0.02)
+    expect pattern.bottom_length.is_near(run_of(pattern.bottom), 0.02)
+    expect pattern.width.is_near(pattern.top[0].distance_to(pattern.bottom[0]), 1e-6)
+  }
+}
+
+test "a cuff's width runs from that of its middle to that of its ends" (shares: [Percent; 6]) {
+  cuff = entered(:cuff, :oval, shares)
+  (pattern, middle, end) = (unroll(cuff, 0.8), cuff.size(:middle_width), cuff.size(:end_width))
+
+  // The rounded tips begin beyond these.
+  for share in [-0.75, -0.4, 0.0, 0.4, 0.75] {
+    spot = Vec(share * pattern.top_length, middle + (end - middle) * share * share) / 2.0
+    expect is_beside(pattern.bottom, spot) and is_beside(pattern.top, Vec(spot.x, -spot.y))
+  }
+}
+
 test "a cuff is as long as its oval, less the opening" (shares: [Percent; 6], tenths: Tenths) {
   (cuff, thickness) = (entered(:cuff, :oval, shares), F64(tenths) / 10.0)
   (across, deep) = (cuff.size(:wrist_width), cuff.size(:wrist_depth))
