@@ -74,3 +74,10 @@ pub fn Weights.percent(self, fate: Fate) -> Int {
     else return if fate == :leftover { 100 } else { 0 }
   shares[Int(fate)].units
 }
+
+// The chart asks for each figure by its fate, so these are about the figures that it gets.
+pub proof fn the_chart_adds_up(weights: Weights) {
+  claim weights.of_fate(:jewelry) + weights.of_fate(:dust) + weights.of_fate(:leftover)
+    == weights.offcut
+  claim weights.percent(:jewelry) + weights.percent(:dust) + weights.percent(:leftover) == 100
+}

@@ -17,7 +17,10 @@ pub fn Curve.oval(across: F64, deep: F64, gap: F64 = 0.0) -> Curve {
   start = (gap / across).asin()
   step = (tau - 2.0 * start) / F64(stretches_a_lap)
   var stretches = List<Stretch>()
-  for i in 0..stretches_a_lap { stretches += oval_arcs(across, deep, start + step * F64(i), step) }
+  for i in 0..stretches_a_lap {
+    stretches += oval_arcs(across, deep, start + step * F64(i), step)
+  }
+
   Curve { heading: oval_velocity(across, deep, start).angle(), stretches }
 }
 
