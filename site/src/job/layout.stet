@@ -5,7 +5,7 @@ import ../geometry/shape { Shape }
 import ../geometry/shape_proofs {
   apart_means_every_spot, two_margins_apart_means_no_shared_spot, within_means_every_spot,
 }
-import ../geometry/spot { Spot, is_outside, is_well_inside, keeps_out_of, share_nothing, takes }
+import ../geometry/spot { Spot, is_outside, is_well_inside, keeps_out_of, keeps_within, share_nothing, takes }
 
 // The width of metal round each piece that the saw and the file turn to dust, in microns.
 pub type Margin = Int where 1 <= it <= 5000
@@ -30,6 +30,15 @@ pub spec fn fits(layout: Layout, index: Int) -> Bool {
   }
 }
 
+spec fn is_true_of(layout: Layout, index: Int, trouble: Trouble) -> Bool {
+  (piece, margin) = (layout.pieces[index], layout.margin)
+  match trouble {
+    :off_the_metal => not keeps_within(piece, layout.metal, margin)
+    :over_a_hole => any hole in layout.holes { not keeps_out_of(piece, hole, margin) }
+    :crowds(other) => layout.pieces.get(other) is some(neighbor) and not share_nothing(piece, neighbor, margin)
+  }
+}
+
 // Each piece has a margin of its own, so two pieces have to be two margins apart.
 spec fn passes_the_checks(layout: Layout, index: Int) -> Bool {
   piece = layout.pieces[index]
@@ -42,27 +51,26 @@ spec fn passes_the_checks(layout: Layout, index: Int) -> Bool {
 
 proof fn the_checks_are_the_rule(layout: Layout, index: Int) {
   require 0 <= index < layout.pieces.size
-  claim passes_the_checks(layout, index) == fits(layout, index)
 
-  (piece, margin) = (layout.pieces[index], layout.margin)
-  within_means_every_spot(piece, layout.metal, margin)
-  prove every hole in layout.holes {
+  spec piece = layout.pieces[index]
+  spec margin = layout.margin
+  claim piece.is_within(layout.metal, margin) == keeps_within(piece, layout.metal, margin) by {
+    within_means_every_spot(piece, layout.metal, margin)
+  }
+  claim every hole in layout.holes {
     piece.is_apart_from(hole, margin) == keeps_out_of(piece, hole, margin)
-  } by {
-    apart_means_every_spot(piece, hole, margin)
-  }
-
-  prove every other in layout.pieces {
+  } by { apart_means_every_spot(piece, hole, margin) }
+  claim every other in layout.pieces {
     piece.is_apart_from(other, 2 * margin) == share_nothing(piece, other, margin)
-  } by {
-    two_margins_apart_means_no_shared_spot(piece, other, margin, 2 * margin)
-  }
+  } by { two_margins_apart_means_no_shared_spot(piece, other, margin, 2 * margin) }
+  claim passes_the_checks(layout, index) == fits(layout, index)
 }
 
 pub fn Layout.trouble(self, index: Int) -> Trouble? {
   require 0 <= index < @pieces.size
   claim (result is none) == fits(self, index)
   claim if result is some(:crowds(other)) { 0 <= other < @pieces.size and other != index }
+  claim if result is some(trouble) { is_true_of(self, index, trouble) }
 
   proof the_checks_are_the_rule(self, index)
   piece = @pieces[index]

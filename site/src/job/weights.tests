@@ -1,4 +1,5 @@
 import math { pi }
+import ./job { Alloy }
 import ../patterns/design { Cut, Design, Kind }
 import ../patterns/examples { Percent, entered, share_of }
 import ../patterns/pattern { unroll }
@@ -32,6 +33,11 @@ test "a margin is a strip along each edge and a circle's worth of corners, less 
 test "with nothing sawn, it's all left over" {
   weights = weigh(1000.0, [], Sheet { alloy: :fine, thickness: 1.0 })
   expect weights.offcut == 10.49 and weights.leftover == 10.49
+}
+
+test "a cubic centimeter of each alloy weighs its density" {
+  weights = Alloy.all.map(alloy => weigh(500.0, [], Sheet { alloy, thickness: 2.0 }).offcut)
+  expect weights == [10.36, 10.49, 10.30]
 }
 
 test "the percentages add up to 100" (offcut: u16, jewelry: u16, dust: u16) {

@@ -58,6 +58,18 @@ test "the lanes are as wide as the saw and the file need" {
     == ["A Ring band for a finger, 17.3 mm. File to 56.86 × 4 mm."]
 }
 
+test "a collet's rim, base and side are each given to file to" {
+  // At mid-thickness this cone is 8.69 mm across its rim, and 4.62 mm less across its base.
+  design = Design { kind: :collet, cut: :round }.resized(:taper, 60.0).resized(:lip, 0.0)
+  pieces: List<Piece> = [
+    Piece { id: 0, design: Design { kind: :band }, placement: Placement(Vec(40.0, 5.0)) },
+    Piece { id: 2, design, placement: Placement(Vec(40.0, 25.0)) },
+  ]
+  tab = open_with(Job { offcut: Offcut.rectangle(80.0, 50.0), pieces })
+  expect tab.texts(css(".template li"))[1]
+    == "C Round collet for a stone, 8 mm. File to rim 27.31, base 12.8, side 4.62 mm."
+}
+
 test "the sample's template has every hole, piece and seam mark" {
   tab = open_tab("/")
   expect [".brink", ".blank", ".seam-mark"].map(it => tab.count(css(".template {it}"))) == [5, 4, 6]

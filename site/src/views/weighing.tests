@@ -50,4 +50,8 @@ test "each piece has its own weight, and they add up to the jewelry" {
   expect tab.texts(css("tbody tr"))
     == ["A Ring band finger, 17.3 mm 1.89 g", "B Oval bezel stone, 12 × 9 mm 1.19 g"]
   expect tab.texts(figures)[1] == "3.08 g"
+
+  tab.click("A Ring band")
+  enter(tab, "Down", "90")
+  expect tab.texts(figures)[1] == "1.19 g"
 }
