@@ -2,7 +2,6 @@
 // or out of no other outline.
 import ./inside_proofs { sign_of_product }
 import ./segment { Segment }
-import ./segment_proofs { scaling_keeps_order }
 import ./shape { Shape }
 import ./spot { Spot, across, at, blend, down, is_inside, is_on, is_on_outline, is_right_of, side }
 import ./spot_proofs { edges_are_straight }
@@ -21,28 +20,12 @@ spec fn comes_first(a: Segment, b: Segment, spot: Spot) -> Bool {
 proof fn has_a_lead(edge: Segment, spot: Spot) {
   require spot.per > 0
   claim if is_right_of(edge, spot) { rise(edge) > 0 and lead(edge, spot) > 0 }
-
-  sign_of_product(spot.per, edge.dy())
-}
-
-proof fn fractions_keep_order(a: Int, per_a: Int, b: Int, per_b: Int, c: Int, per_c: Int) {
-  require per_a > 0, per_b > 0, per_c > 0, a * per_b <= b * per_a, b * per_c <= c * per_b
-  claim a * per_c <= c * per_a
-
-  mul_monotonic(a * per_b, b * per_a, per_c)
-  mul_monotonic(b * per_c, c * per_b, per_a)
-  scaling_keeps_order(c * per_a, a * per_c, per_b)
 }
 
 proof fn comes_first_of_three(a: Segment, b: Segment, c: Segment, spot: Spot) {
   require spot.per > 0, is_right_of(a, spot), is_right_of(b, spot), is_right_of(c, spot)
   require comes_first(a, b, spot), comes_first(b, c, spot)
   claim comes_first(a, c, spot)
-
-  has_a_lead(a, spot)
-  has_a_lead(b, spot)
-  has_a_lead(c, spot)
-  fractions_keep_order(lead(a, spot), rise(a), lead(b, spot), rise(b), lead(c, spot), rise(c))
 }
 
 pub spec fn is_first(first: Segment, edges: [Segment], spot: Spot) -> Bool {
@@ -65,13 +48,7 @@ pub proof fn some_edge_is_first(edges: [Segment], spot: Spot) {
       } by {
         comes_first_of_three(last, best, edge, spot)
       }
-
-      prove is_first(last, edges, spot)
-    } else {
-      prove is_first(best, edges, spot)
     }
-  } else {
-    prove is_right_of(last, spot) and is_first(last, edges, spot)
   }
 }
 
@@ -89,7 +66,6 @@ pub proof fn the_hit_is_on_the_edge(edge: Segment, spot: Spot) {
   claim is_on(edge, hit(edge, spot))
 
   (from, to) = (down(spot, at(edge.from)), down(spot, at(edge.to)))
-  sign_of_product(spot.per, edge.dy())
   if edge.dy() > 0 {
     prove hit(edge, spot) == blend(at(edge.from), to, at(edge.to), -from)
     edges_are_straight(edge, at(edge.from), to, at(edge.to), -from)
@@ -107,8 +83,6 @@ proof fn level_and_in_line_is_on(edge: Segment, spot: Spot) {
   (a, b) = (at(edge.from), at(edge.to))
   prove across(spot, a) * down(spot, b) - across(spot, b) * down(spot, a)
     == spot.per * side(edge, spot)
-  sign_of_product(across(spot, a), down(spot, b))
-  sign_of_product(across(spot, b), down(spot, a))
 }
 
 proof fn passes_no_edge(first: Segment, edge: Segment, spot: Spot) {
@@ -118,7 +92,6 @@ proof fn passes_no_edge(first: Segment, edge: Segment, spot: Spot) {
 
   end = hit(first, spot)
   has_a_lead(first, spot)
-  sign_of_product(rise(first), spot.per)
   stays_level(spot, end, rise(first), at(edge.from))
   stays_level(spot, end, rise(first), at(edge.to))
   if (down(spot, at(edge.from)) > 0) != (down(spot, at(edge.to)) > 0) {
@@ -126,7 +99,6 @@ proof fn passes_no_edge(first: Segment, edge: Segment, spot: Spot) {
     closes_the_lead(edge, spot, end, lead(first, spot), rise(first))
     sign_of_product(spot.per, edge.dy())
     sign_of_product(lead(edge, spot), rise(first))
-    sign_of_product(lead(first, spot), rise(edge))
   }
 }
 
@@ -138,8 +110,6 @@ proof fn closes_the_lead(edge: Segment, spot: Spot, end: Spot, step: Int, factor
 proof fn stays_level(spot: Spot, end: Spot, factor: Int, corner: Spot) {
   require factor > 0, end.y == factor * spot.y, end.per == factor * spot.per
   claim (down(end, corner) > 0) == (down(spot, corner) > 0)
-
-  sign_of_product(factor, down(spot, corner))
 }
 
 pub proof fn the_hit_keeps_its_side(first: Segment, shape: Shape, spot: Spot) {

@@ -28,10 +28,6 @@ pub spec fn meets(walk: Walk, edge: Segment) -> Bool {
 pub proof fn nothing_below_an_outline_is_inside(shape: Shape, spot: Spot) {
   require every edge in shape.edges { down(spot, at(edge.from)) <= 0 }
   claim not is_inside(shape, spot)
-
-  prove every i, edge in shape.edges { not is_right_of(edge, spot) } by {
-    prove edge.to == shape.edges[if i + 1 == shape.edges.size { 0 } else { i + 1 }].from
-  }
 }
 
 // A walk that grazes a corner, or ends on an edge, has no clear count of crossings.
@@ -77,14 +73,10 @@ proof fn along_an_edge(edge: Segment, walk: Walk) {
   // Only the signs of these numbers matter, and the identities rule out the wrong ones.
   (a, b, p, q) = (at(edge.from), at(edge.to), walk.from, walk.to)
   (sp, sq, sa, sb) = (turn(a, b, p), turn(a, b, q), turn(p, q, a), turn(p, q, b))
-  cancel_out(sq, down(p, a), -sp, down(q, a), sa, down(a, b))
-  cancel_out(sq, down(p, b), -sp, down(q, b), sb, down(a, b))
   cancel_out(sp, down(p, q), sa, down(p, b), -sb, down(p, a))
   cancel_out(sq, down(p, q), sa, down(q, b), -sb, down(q, a))
   cancel_out(q.per, down(p, a), -p.per, down(q, a), -1, down(p, q))
   cancel_out(q.per, down(p, b), -p.per, down(q, b), -1, down(p, q))
-  cancel_out(1, down(p, a), -1, down(p, b), p.per, down(a, b))
-  cancel_out(1, down(q, a), -1, down(q, b), q.per, down(a, b))
 }
 
 spec fn are_alike(a: Int, b: Int) -> Bool { (a > 0 and b > 0) or (a < 0 and b < 0) }
@@ -94,10 +86,6 @@ proof fn cancel_out(a: Int, b: Int, c: Int, d: Int, e: Int, f: Int) {
   require a * b + c * d + e * f == 0
   claim (are_alike(a, b) or are_alike(c, d) or are_alike(e, f))
     == (are_opposite(a, b) or are_opposite(c, d) or are_opposite(e, f))
-
-  sign_of_product(a, b)
-  sign_of_product(c, d)
-  sign_of_product(e, f)
 }
 
 pub proof fn sign_of_product(a: Int, b: Int) {

@@ -1,4 +1,4 @@
-// `are_clear` looks only at a few points. The first two theorems here show that it answers for
+// `are_clear` looks only at a few points. The two public theorems here show that it answers for
 // all of them: it's true exactly when no point of one segment is too close to a point of the other.
 import ./point { Gap, Point }
 import ./segment { Segment, are_clear, are_far_apart, cross, do_cross, dot, ends_miss, meeting }
@@ -89,7 +89,7 @@ proof fn positive_product(a: Int, b: Int) {
   claim a * b > 0
 }
 
-pub proof fn scaling_keeps_order(a: Int, b: Int, factor: Int) {
+proof fn scaling_keeps_order(a: Int, b: Int, factor: Int) {
   require factor > 0
   claim (a < b) == (a * factor < b * factor)
 }
@@ -99,7 +99,7 @@ proof fn squares_are_positive(x: Int, y: Int) {
   claim (square(x, y) == 0) == (x == 0 and y == 0)
 }
 
-pub proof fn squaring_keeps_order(low: Int, high: Int) {
+proof fn squaring_keeps_order(low: Int, high: Int) {
   claim if 0 <= low and (low <= high or low <= -high) { low * low <= high * high }
 }
 

@@ -10,12 +10,12 @@ import ./point { Gap }
 import ./segment { Segment, are_clear }
 import ./shape { Shape, outlines_are_clear }
 import ./spot {
-  Spot, across, are_closer, at, down, is_in_margin, is_inside, is_on, is_on_outline, is_outside,
-  is_right_of, is_well_inside, keeps_out_of, keeps_within, share_nothing, takes,
+  Spot, are_closer, at, is_in_margin, is_inside, is_on, is_on_outline, is_outside, is_right_of,
+  is_well_inside, keeps_out_of, keeps_within, share_nothing, takes,
 }
 import ./spot_proofs {
   a_walk_falls_short, clear_edges_have_no_close_spots, close_spots, is_close_to_itself, midway,
-  midway_is_half_as_far, other_edges_have_close_spots, shorter_still, triangle_inequality,
+  midway_is_half_as_far, other_edges_have_close_spots, triangle_inequality,
 }
 
 pub proof fn within_means_every_spot(piece: Shape, outer: Shape, margin: Gap) {
@@ -31,8 +31,8 @@ pub proof fn within_means_every_spot(piece: Shape, outer: Shape, margin: Gap) {
   } else if outlines_are_clear(piece, outer, margin) {
     takes_its_corner(piece, margin)
   } else {
-    prove takes(piece, margin, clash(piece, outer, margin).1) by { clashes(piece, outer, margin) }
     clashes(piece, outer, margin)
+    prove takes(piece, margin, clash(piece, outer, margin).1)
   }
 }
 
@@ -48,7 +48,6 @@ pub proof fn apart_means_every_spot(piece: Shape, hole: Shape, margin: Gap) {
   } else if outlines_are_clear(piece, hole, margin) {
     takes_its_corner(piece, margin)
     takes_its_corner(hole, margin)
-    prove if piece.contains(hole.first_corner()) { takes(piece, margin, at(hole.first_corner())) }
   } else {
     clashes(piece, hole, margin)
     prove takes(piece, margin, clash(piece, hole, margin).1)
@@ -60,16 +59,15 @@ pub proof fn two_margins_apart_means_no_shared_spot(a: Shape, b: Shape, margin: 
   claim a.is_apart_from(b, gap) == share_nothing(a, b, margin)
 
   if a.is_apart_from(b, gap) {
-    clear_both_ways(a, b, gap)
     prove every spot: Spot {
       if takes(a, margin, spot) { not takes(b, margin, spot) }
     } by {
       share_no_spot(a, b, margin, gap, spot)
     }
   } else if outlines_are_clear(a, b, gap) {
+    // One has a corner inside the other, and both take that spot.
     takes_its_corner(a, margin)
-    takes_its_corner(b, margin)
-    prove takes(a, margin, at(b.first_corner())) or takes(b, margin, at(a.first_corner()))
+    takes_its_corner(b, margin)  // It may be either's.
   } else {
     clashes(a, b, gap)
     (on_a, on_b) = clash(a, b, gap)
@@ -83,9 +81,6 @@ pub proof fn two_margins_apart_means_no_shared_spot(a: Shape, b: Shape, margin: 
 proof fn takes_its_corner(shape: Shape, margin: Gap) {
   spec corner = at(shape.first_corner())
   claim is_on_outline(shape, corner) and takes(shape, margin, corner)
-
-  prove is_on(shape.edges[0], corner)
-  is_close_to_itself(corner, margin)
 }
 
 // A spot on each outline, closer together than the gap.
@@ -180,7 +175,6 @@ proof fn an_outline_keeps_its_side(a: Shape, b: Shape, gap: Gap, spot: Spot) {
   require outlines_are_clear(a, b, gap), is_on_outline(a, spot)
   claim is_inside(b, spot) == b.contains(a.first_corner()) and not is_on_outline(b, spot)
 
-  is_close_to_itself(spot, gap)
   near_spots_keep_their_side(a, b, gap, spot, spot)
 }
 
@@ -195,7 +189,7 @@ proof fn only_one_is_inside(a: Shape, b: Shape, gap: Gap) {
     nothing_below_an_outline_is_inside(b, at(a.edges[ours].from))
   } else {
     clear_both_ways(a, b, gap)
-    corners_keep_their_side(b, a, gap, theirs)
+    corners_keep_their_side(b, a, gap, theirs)  // This mirrors the case above.
     nothing_below_an_outline_is_inside(a, at(b.edges[theirs].from))
   }
 }
@@ -220,7 +214,6 @@ proof fn the_inside_keeps_its_side(a: Shape, b: Shape, gap: Gap, spot: Spot) {
   clear_both_ways(a, b, gap)
   if is_on_outline(b, spot) { an_outline_keeps_its_side(b, a, gap, spot) }
   edges = a.edges + b.edges
-  prove any edge in a.edges { is_right_of(edge, spot) }
   some_edge_is_first(edges, spot)
   if edges.first_where(edge => is_right_of(edge, spot) and is_first(edge, edges, spot))
       is some(first) {
@@ -250,19 +243,9 @@ proof fn one_corner_answers(a: Shape, margin: Gap, b: Shape, gap: Gap, spot: Spo
         is_inside(b, spot) == b.contains(a.first_corner()) and not is_on_outline(b, spot)
       }
     } by {
-      closer_than_more(near, spot, margin, gap)
       near_spots_keep_their_side(a, b, gap, near, spot)
     }
   }
-}
-
-proof fn closer_than_more(a: Spot, b: Spot, distance: Int, more: Int) {
-  require a.per > 0, b.per > 0, 0 <= distance <= more, are_closer(a, b, distance)
-  claim are_closer(a, b, more)
-
-  mul_monotonic(0, distance, a.per * b.per)
-  mul_monotonic(distance, more, a.per * b.per)
-  shorter_still(across(a, b), down(a, b), distance * a.per * b.per, more * a.per * b.per)
 }
 
 proof fn share_no_spot(a: Shape, b: Shape, margin: Gap, gap: Gap, spot: Spot) {
@@ -272,7 +255,7 @@ proof fn share_no_spot(a: Shape, b: Shape, margin: Gap, gap: Gap, spot: Spot) {
   if takes(b, margin, spot) {
     clear_both_ways(a, b, gap)
     one_corner_answers(a, margin, b, gap, spot)
-    one_corner_answers(b, margin, a, gap, spot)
+    one_corner_answers(b, margin, a, gap, spot)  // It's inside neither, so it's in both margins.
     prove every on_a: Spot {
       if is_on_outline(a, on_a) and are_closer(on_a, spot, margin) {
         not is_in_margin(b, margin, spot)

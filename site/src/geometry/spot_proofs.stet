@@ -4,7 +4,7 @@ import ./point { Gap }
 import ./segment { Segment, are_clear }
 import ./segment_proofs {
   Pair, clear_segments_are_nowhere_too_close, culprit, is_too_close,
-  other_segments_are_too_close_somewhere, scaling_keeps_order, squaring_keeps_order,
+  other_segments_are_too_close_somewhere,
 }
 import ./spot { Spot, across, are_closer, at, blend, down, is_on, is_shorter, side, straddle }
 
@@ -57,23 +57,17 @@ pub proof fn other_edges_have_close_spots(a: Segment, b: Segment, gap: Gap) {
 proof fn stretching(x: Int, y: Int, length: Int, factor: Int) {
   require factor > 0
   claim is_shorter(factor * x, factor * y, factor * length) == is_shorter(x, y, length)
-
-  scaling_keeps_order(x * x + y * y, length * length, factor * factor)
 }
 
 proof fn in_proportion(a: Spot, b: Spot, distance: Int, x: Int, y: Int, length: Int, factor: Int) {
   require factor > 0, across(a, b) == factor * x, down(a, b) == factor * y
   require distance * a.per * b.per == factor * length
   claim are_closer(a, b, distance) == is_shorter(x, y, length)
-
-  stretching(x, y, length, factor)
 }
 
-pub proof fn shorter_still(x: Int, y: Int, length: Int, longer: Int) {
+proof fn shorter_still(x: Int, y: Int, length: Int, longer: Int) {
   require is_shorter(x, y, length), 0 <= length <= longer
   claim is_shorter(x, y, longer)
-
-  squaring_keeps_order(length, longer)
 }
 
 spec fn scaled(spot: Spot, factor: Int) -> Spot {
@@ -99,9 +93,6 @@ proof fn scaling_moves_nothing(a: Spot, of_a: Int, b: Spot, of_b: Int, distance:
 pub proof fn is_close_to_itself(spot: Spot, distance: Int) {
   require spot.per > 0, distance > 0
   claim are_closer(spot, spot, distance)
-
-  sign_of_product(distance * spot.per, spot.per)
-  sign_of_product(distance * spot.per * spot.per, distance * spot.per * spot.per)
 }
 
 pub proof fn the_way_there_is_closer(a: Spot, of_a: Int, b: Spot, of_b: Int, distance: Int) {
@@ -116,8 +107,6 @@ pub proof fn the_way_there_is_closer(a: Spot, of_a: Int, b: Spot, of_b: Int, dis
     length = distance * a.per * b.per
     stretching(across(a, b), down(a, b), length, of_b)
     met = blend(a, of_a, b, of_b)
-    prove across(a, met) == of_b * across(a, b) and down(a, met) == of_b * down(a, b)
-    mul_nonnegative(distance * a.per, of_a * a.per)
     shorter_still(across(a, met), down(a, met), of_b * length, distance * a.per * met.per)
   }
 }
@@ -125,9 +114,6 @@ pub proof fn the_way_there_is_closer(a: Spot, of_a: Int, b: Spot, of_b: Int, dis
 proof fn two_short_steps(x: Int, y: Int, dx: Int, dy: Int, length: Int) {
   require is_shorter(x, y, length), is_shorter(dx, dy, length)
   claim is_shorter(x - dx, y - dy, 2 * length)
-
-  squaring_keeps_order(0, x + dx)
-  squaring_keeps_order(0, y + dy)
 }
 
 pub proof fn triangle_inequality(a: Spot, b: Spot, between: Spot, distance: Int) {
@@ -196,8 +182,6 @@ proof fn in_smaller_steps(edge: Segment, spot: Spot, part: Int, factor: Int, ste
 
   claim factor * steps > 0 and whole * steps > 0 and 0 <= part * steps <= whole * steps
   claim along(edge, part * steps, whole * steps) == scaled(spot, factor * steps)
-
-  prove along(edge, part * steps, whole * steps) == scaled(along(edge, part, whole), steps)
 }
 
 proof fn a_pair_is_two_spots(a: Segment, b: Segment, gap: Gap, pair: Pair) {
@@ -217,20 +201,11 @@ proof fn stays_straddled(from: Int, to: Int, a: (Int, Int), of_a: Int, b: (Int, 
   spec position = of_a * a.0 + of_b * b.0
   spec per = of_a * a.1 + of_b * b.1
   claim straddle(from * per - position, to * per - position)
-
-  sign_of_product(a.1, to - from)
-  sign_of_product(b.1, to - from)
-  sign_of_product(of_a, from * a.1 - a.0)
-  sign_of_product(of_a, to * a.1 - a.0)
-  sign_of_product(of_b, from * b.1 - b.0)
-  sign_of_product(of_b, to * b.1 - b.0)
 }
 
 pub proof fn edges_are_straight(edge: Segment, a: Spot, of_a: Int, b: Spot, of_b: Int) {
   require is_on(edge, a), is_on(edge, b), of_a >= 0, of_b >= 0, of_a + of_b > 0
   claim is_on(edge, blend(a, of_a, b, of_b))
-
-  prove side(edge, blend(a, of_a, b, of_b)) == of_a * side(edge, a) + of_b * side(edge, b)
 
   stays_straddled(edge.from.x, edge.to.x, (a.x, a.per), of_a, (b.x, b.per), of_b)
   stays_straddled(edge.from.y, edge.to.y, (a.y, a.per), of_a, (b.y, b.per), of_b)

@@ -5,7 +5,9 @@ import ../geometry/shape { Shape }
 import ../geometry/shape_proofs {
   apart_means_every_spot, two_margins_apart_means_no_shared_spot, within_means_every_spot,
 }
-import ../geometry/spot { Spot, is_outside, is_well_inside, keeps_out_of, keeps_within, share_nothing, takes }
+import ../geometry/spot {
+  Spot, is_outside, is_well_inside, keeps_out_of, keeps_within, share_nothing, takes,
+}
 
 // The width of metal round each piece that the saw and the file turn to dust, in microns.
 pub type Margin = Int where 1 <= it <= 5000
@@ -35,7 +37,8 @@ spec fn is_true_of(layout: Layout, index: Int, trouble: Trouble) -> Bool {
   match trouble {
     :off_the_metal => not keeps_within(piece, layout.metal, margin)
     :over_a_hole => any hole in layout.holes { not keeps_out_of(piece, hole, margin) }
-    :crowds(other) => layout.pieces.get(other) is some(neighbor) and not share_nothing(piece, neighbor, margin)
+    :crowds(other) =>
+      layout.pieces.get(other) is some(neighbor) and not share_nothing(piece, neighbor, margin)
   }
 }
 
@@ -57,12 +60,19 @@ proof fn the_checks_are_the_rule(layout: Layout, index: Int) {
   claim piece.is_within(layout.metal, margin) == keeps_within(piece, layout.metal, margin) by {
     within_means_every_spot(piece, layout.metal, margin)
   }
+
   claim every hole in layout.holes {
     piece.is_apart_from(hole, margin) == keeps_out_of(piece, hole, margin)
-  } by { apart_means_every_spot(piece, hole, margin) }
+  } by {
+    apart_means_every_spot(piece, hole, margin)
+  }
+
   claim every other in layout.pieces {
     piece.is_apart_from(other, 2 * margin) == share_nothing(piece, other, margin)
-  } by { two_margins_apart_means_no_shared_spot(piece, other, margin, 2 * margin) }
+  } by {
+    two_margins_apart_means_no_shared_spot(piece, other, margin, 2 * margin)
+  }
+
   claim passes_the_checks(layout, index) == fits(layout, index)
 }
 

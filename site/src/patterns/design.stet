@@ -116,12 +116,6 @@ pub proof fn a_bezel_is_in_range(design: Design) {
   }
 
   claim if design.cut == :cushion { is_in_range(design, :corner) }
-
-  measures = design.measures()
-  prove is_in_range(design, measures[0]) and is_in_range(design, measures[1])
-  prove is_in_range(design, measures[2])
-  prove is_in_range(design, measures[measures.size - 2])
-  prove is_in_range(design, measures[measures.size - 1])
 }
 
 // Why the piece couldn't be formed, if it couldn't.
