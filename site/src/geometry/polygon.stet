@@ -40,6 +40,7 @@ pub fn grown(corners: [Vec], distance: F64) -> List<Vec> {
 // A grown outline loops over itself in any hollow that's tighter than the distance. This cuts off
 // each loop where it crosses. The first corner mustn't be in one.
 pub fn without_loops(corners: [Vec]) -> List<Vec> {
+  if not doubles_back(corners) { return corners }
   var kept: List<Vec> = [corners[0]], next = 1
   while next < corners.size {
     from = kept[kept.size - 1]
@@ -56,6 +57,16 @@ pub fn without_loops(corners: [Vec]) -> List<Vec> {
   }
 
   kept
+}
+
+// Such a loop always has an edge that runs backward. Most outlines have none, which is far quicker
+// to see than that no two edges cross.
+fn doubles_back(corners: [Vec]) -> Bool {
+  for i in 2..corners.size {
+    if (corners[i - 1] - corners[i - 2]).dot(corners[i] - corners[i - 1]) <= 0.0 { return true }
+  }
+
+  false
 }
 
 // Where the line from `a` to `b` crosses the one from `c` to `d`.
