@@ -59,4 +59,9 @@ pub fn click_each(tab: BrowserTab, spots: [(F64, F64)]) {
   for spot in spots { drag(tab, [spot]) }
 }
 
+pub fn touch(tab: BrowserTab, x: F64, y: F64) {
+  tab.finger_down(bench, x, y)
+  tab.finger_up()
+}
+
 pub fn drawn_outline(tab: BrowserTab) -> Text? { tab.attribute(css("#bench .outline"), "d") }
