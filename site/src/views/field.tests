@@ -1,5 +1,6 @@
-import test_tabs
-import ./visits { open_with_band, touch, verdict }
+import test_tabs { BrowserTab, css }
+import ../job/samples { Sample }
+import ./visits { bench, open_with, open_with_band, touch, verdict }
 
 with test_tabs
 
@@ -12,4 +13,54 @@ test "a hole keeps the diameter that was typed for it, when a finger taps out th
   touch(tab, 60.0, 42.0)
   expect tab.texts(verdict) == ["Not ready", "With its margin, A runs into an old hole."]
   expect tab.value("Hole diameter") == "6"
+}
+
+// What a jeweler might do next, with a number still in its field. The spots are in millimeters.
+type Move = tap(F64, F64) | slide(F64, F64) | tap_on(Text) | key(Text) | browser_print
+
+fn make(tab: BrowserTab, move: Move) {
+  match move {
+    :tap(x, y) => touch(tab, x, y)
+    :slide(x, y) => {
+      tab.finger_down(bench, x, y)
+      tab.finger_move(bench, x, y + 9.0)
+      tab.finger_up()
+    }
+    :tap_on(target) => tab.tap(target)
+    :key(key) => tab.press(key)
+    :browser_print => tab.set_printing(true)
+  }
+}
+
+data Typing { first: List<Move> = [], field: Text, number: Text, next: Move }
+
+// The job that's saved, and what its template says.
+fn outcome(typing: Typing, presses_enter: Bool) -> (Text?, List<Text>) {
+  tab = open_with(Sample.suite.job())
+  for move in typing.first { make(tab, move) }
+  tab.type(typing.field, typing.number)
+  if presses_enter { tab.press("enter") }
+  expect tab.value(typing.field) == typing.number
+  make(tab, typing.next)
+  found = (tab.stored(:local, "job"), tab.texts(css(".template li")))
+  tab.close()
+  found
+}
+
+test "whatever comes next, a number that's typed counts as if Enter had been pressed" {
+  set_time_limit(300s)
+  corner: List<Move> = [:tap_on("Reshape"), :tap(148.0, 0.0)]
+  hole: List<Move> = [:tap_on("Round hole"), :tap(23.0, 44.0)]
+  typing = each(
+    Typing { field: "Stone length", number: "13", next: :tap(74.0, 12.0) },
+    Typing { field: "Stone length", number: "13", next: :tap_on("C Cushion bezel") },
+    Typing { field: "Stone length", number: "13", next: :key("up") },
+    Typing { field: "Turn", number: "40", next: :key("down") },
+    Typing { field: "Saw cut", number: "0.2", next: :slide(60.0, 12.0) },
+    Typing { field: "Sheet thickness", number: "1.2", next: :browser_print },
+    Typing { first: corner, field: "Across", number: "150", next: :tap(148.0, 31.0) },
+    Typing { first: corner, field: "Across", number: "150", next: :tap(135.0, 60.0) },
+    Typing { first: hole, field: "Hole diameter", number: "25", next: :tap_on("Move patterns") },
+  )
+  expect outcome(typing, false) == outcome(typing, true)
 }
