@@ -1,4 +1,5 @@
 // Step 2: the offcut, and where the patterns lie on it.
+import browser
 import icons { Icon }
 import extra/zoomable/buttons { Buttons }
 import ../bench/camera { narrowest }
@@ -9,7 +10,7 @@ import ../state/studio
 import ../state/tools
 import ../state/viewport
 import ./bench_drawing { BenchDrawing }
-import ./field { Field }
+import ./field { Field, end_entries_before_use }
 import ./photo { Underlay }
 import ./tool_bar { ToolBar, hint_for }
 import ./tool_fields { ToolFields }
@@ -20,7 +21,7 @@ pub view Arranging() {
     <figure>
       <ToolBar/>
       <p class="note" id="bench-hint">{hint_for(tools.tool)}</p>
-      <div class="bench-frame">
+      <div class="bench-frame" on.mount={end_entries_before_use(element)}>
         <Underlay/>
         <BenchDrawing/>
         <Buttons

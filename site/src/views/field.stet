@@ -1,3 +1,4 @@
+import browser
 import ../patterns/measure { Measure, brief }
 import ../state/notices { refuse }
 
@@ -9,11 +10,30 @@ table step_for(measure: Measure) -> F64 {
   else                                    => 0.1
 }
 
+// A field hands over its number when it loses the focus. A finger on the bench and the browser's
+// own Print would both act before that, so they take the focus away first.
+pub fn end_entries_before_use(bench: Element) {
+  bench.on_pointerdown(_ => end_entry(), capture: true)
+  window.on_beforeprint(_ => end_entry())
+}
+
+fn end_entry() {
+  if document.active_element?.as<HTMLInputElement>() is some(field) { field.blur() }
+}
+
+fn number_in(typed: Str) -> F64 { typed.trim().replace(",", ".").to_float() else F64.nan() }
+
 // A number to enter. One that's out of range is turned down, and the field goes back to the value
 // that's in use, so that what's printed never differs from what's shown.
 pub view Field(measure: Measure, amount: F64, on.enter: F64) {
+  // The arrow keys go on from what's typed, unless that would be turned down.
+  fn step(typed: Str, way: F64) {
+    from = if measure.allows(number_in(typed)) { number_in(typed) } else { amount }
+    enter(brief(from + way * step_for(measure)))
+  }
+
   fn enter(typed: Str) {
-    number = typed.trim().replace(",", ".").to_float() else F64.nan()
+    number = number_in(typed)
     if measure.allows(number) { on.enter(number) } else { refuse(measure.refusal()) }
   }
 
@@ -26,8 +46,8 @@ pub view Field(measure: Measure, amount: F64, on.enter: F64) {
         autocomplete="off"
         value={brief(amount)}
         on.change={enter(value)}
-        on.keydown.up.prevent={enter(brief(amount + step_for(measure)))}
-        on.keydown.down.prevent={enter(brief(amount - step_for(measure)))}
+        on.keydown.up.prevent={step(value, 1.0)}
+        on.keydown.down.prevent={step(value, -1.0)}
       />
       <span class="unit">{measure.unit}</span>
     </span>

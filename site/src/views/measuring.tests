@@ -19,6 +19,14 @@ test "an entry that's turned down is explained, and doesn't stay in its field" {
   expect tab.value("Stone length") == "12.4" and tab.is_disabled("Undo")
 }
 
+test "an arrow key goes on from what's typed, or from the old value if that won't do" {
+  (typed, stepped) = each(("13", "13.1"), ("", "12.5"), ("51", "12.5"))
+  tab = open_tab("/")
+  tab.type("Stone length", typed)
+  tab.press("up")
+  expect tab.value("Stone length") == stepped
+}
+
 test "a collet that couldn't be formed is turned down" {
   tab = open_tab("/")
   enter(tab, "Wall height", "18")
