@@ -53,3 +53,13 @@ test "pieces keep their letters, and a new one takes the first that's free" {
   expect tab.texts(role(:tab)) == ["A Oval collet", "B Freeform bezel", "C Cushion bezel", "D Cuff"]
   expect tab.value("Stone girth") == "45"
 }
+
+test "a stone keeps its length and width when it's called a cushion" {
+  tab = open_blank()
+  tab.click("Straight bezel")
+  enter(tab, "Stone length", "6")
+  enter(tab, "Stone width", "4")
+  tab.type("Stone shape", "Cushion")
+  expect ["Stone length", "Stone width", "Corner radius"].map(it => tab.value(it))
+    == ["6", "4", "2"]
+}
