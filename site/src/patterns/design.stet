@@ -148,9 +148,20 @@ fn Design.conflict(self) -> Text? {
   }
 }
 
+spec fn is_of_finger(measure: Measure) -> Bool { measure is :finger | :finger_girth | :us_size }
+
 pub fn Design.resized(self, measure: Measure, value: F64) -> Design {
   claim if succeeds {
     (result.size(measure) - value).abs() <= 1e-9 and result.refusal() is none
+  }
+
+  claim if succeeds { result.kind == @kind and result.cut == @cut }
+  claim if succeeds {
+    every other in Measure.all {
+      other == measure
+        or (is_of_finger(other) and is_of_finger(measure))
+        or identical(result.size(other), @size(other))
+    }
   }
 
   measure.check(value)
@@ -168,6 +179,15 @@ pub fn Design.resized(self, measure: Measure, value: F64) -> Design {
 // The new cut's fields are hidden until it's chosen, so they mustn't stand in its way. If they
 // don't suit the wall, it starts as a circle round the old stone, which always does.
 pub fn Design.recut(self, cut: Cut) -> Design {
+  claim result.kind == @kind and result.cut == cut
+
+  // What she has entered, or can see, stays as it is. Only a cushion's corners may give way.
+  claim every measure in Measure.all {
+    if measure != :corner and (@sizes.has(measure) or @measures().has(measure)) {
+      identical(result.size(measure), @size(measure))
+    }
+  }
+
   var changed = Design { ..self, cut }
   if changed.refusal() is none { return changed }
 
