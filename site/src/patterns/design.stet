@@ -176,15 +176,28 @@ pub fn Design.resized(self, measure: Measure, value: F64) -> Design {
   changed
 }
 
-// The new cut's fields are hidden until it's chosen, so they mustn't stand in its way. If they
-// don't suit the wall, it starts as a circle round the old stone, which always does.
-pub fn Design.recut(self, cut: Cut) -> Design {
-  claim result.kind == @kind and result.cut == cut
+// Whether the jeweler has entered this measure, or can see it.
+fn Design.is_given(self, measure: Measure) -> Bool {
+  @sizes.has(measure) or @measures().has(measure)
+}
 
-  // What she has entered, or can see, stays as it is. Only a cushion's corners may give way.
-  claim every measure in Measure.all {
-    if measure != :corner and (@sizes.has(measure) or @measures().has(measure)) {
-      identical(result.size(measure), @size(measure))
+// The new cut's fields are hidden until it's chosen, so their usual values mustn't stand in its
+// way. If they don't suit the wall, they start from a circle round the old stone. Of what she has
+// given, only a cushion's corner radius may change.
+pub fn Design.recut(self, cut: Cut) -> Design {
+  claim if Design { ..self, cut }.refusal() is none {
+    succeeds and identical(result, Design { ..self, cut })
+  }
+
+  claim if succeeds {
+    result.kind == @kind and result.cut == cut and result.refusal() is none
+  }
+
+  claim if succeeds {
+    every measure in Measure.all {
+      if measure != :corner and (@sizes.has(measure) or @measures().has(measure)) {
+        identical(result.size(measure), @size(measure))
+      }
     }
   }
 
@@ -193,9 +206,16 @@ pub fn Design.recut(self, cut: Cut) -> Design {
 
   across =
     max(@stone_size().0, @stone_size().1).clamp(Measure.stone_length.low, Measure.stone_length.high)
-  for measure in stone_measures(cut) {
-    changed.sizes[measure] = if measure == :corner { across / 2.0 } else { across }
+  if not @is_given(:stone_diameter) and cut == :round { changed.sizes[:stone_diameter] = across }
+  if cut is :oval | :cushion {
+    if not @is_given(:stone_length) { changed.sizes[:stone_length] = across }
+    if not @is_given(:stone_width) { changed.sizes[:stone_width] = across }
   }
 
+  if cut == :cushion {
+    changed.sizes[:corner] = min(changed.stone_size().0, changed.stone_size().1) / 2.0
+  }
+
+  if changed.refusal() is some(refusal) { fail refusal }
   changed
 }

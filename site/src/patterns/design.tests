@@ -30,8 +30,16 @@ test "measurements that contradict each other are refused" {
   }
 }
 
-test "a setting can always be given another cut" (kind: Kind, cut: Cut, shares: [Percent; 6]) {
+// An oval is more pointed than a cushion of its size, so a collet's wall may pinch shut on it.
+test "a setting can be given another cut, unless a cushion collet would pinch as an oval" (
+  kind: Kind,
+  cut: Cut,
+  shares: [Percent; 6],
+) {
+  design = entered(kind, cut, shares)
   for other in cuts_for(kind) {
-    expect entered(kind, cut, shares).recut(other).refusal() is none
+    pinches = (kind, design.cut, other) == (:collet, :cushion, :oval)
+      and Design { ..design, cut: other }.refusal() is not none
+    expect pinches or design.recut(other).refusal() is none
   }
 }

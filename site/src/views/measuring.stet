@@ -3,7 +3,7 @@ import icons { Icon }
 import widgets/menus
 import widgets/tabs
 import ../job/job { Alloy, Piece, Sheet, letter }
-import ../patterns/design { Design, Kind, cuts_for }
+import ../patterns/design { Cut, Design, Kind, cuts_for }
 import ../patterns/measure { Measure }
 import ../state/notices { refuse }
 import ../state/studio
@@ -92,6 +92,10 @@ fn resize(design: Design, measure: Measure, size: F64) {
   studio.redesign_chosen(design.resized(measure, size)) catch refusal { refuse(refusal) }
 }
 
+fn recut(design: Design, cut: Cut) {
+  studio.redesign_chosen(design.recut(cut)) catch refusal { refuse(refusal) }
+}
+
 view PieceFields(piece: Piece) {
   live design = piece.design
 
@@ -99,11 +103,7 @@ view PieceFields(piece: Piece) {
     if @design.has_stone() {
       <div class="field">
         <label for="cut">"Stone shape"</label>
-        <select
-          id="cut"
-          value={@design.cut}
-          on.change={studio.redesign_chosen(@design.recut(value))}
-        >
+        <select id="cut" value={@design.cut} on.change={recut(@design, value)}>
           for cut in cuts_for(@design.kind) { <option value={cut.name}>{cut.title}</option> }
         </select>
       </div>

@@ -63,3 +63,13 @@ test "a stone keeps its length and width when it's called a cushion" {
   expect ["Stone length", "Stone width", "Corner radius"].map(it => tab.value(it))
     == ["6", "4", "2"]
 }
+
+test "a shape that the stone's size doesn't allow is turned down" {
+  tab = open_tab("/")
+  tab.type("Stone shape", "Cushion")
+  enter(tab, "Stone length", "40")
+  tab.type("Stone shape", "Oval")
+  expect tab.has_text(css(".toast"), "The wall would pinch shut")
+  expect ["Stone shape", "Stone length", "Stone width"].map(it => tab.value(it))
+    == ["cushion", "40", "9.1"]
+}
