@@ -70,3 +70,15 @@ test "a piece still follows the pointer after a zoom and a pan" {
   drag(tab, [(30.0, 25.0), (32.0, 20.0)])
   expect position(tab) == ["42", "20", "0"]
 }
+
+test "a piece can still be brought back after an arrow key has been held for some seconds" {
+  set_time_limit(120s)
+  tab = open_tab("/")
+  tab.click("Remove piece A")
+  tab.focus(bench)
+  tab.key_down("right")
+  for _ in 0..210 { tab.key_repeat("right") }
+  tab.key_up("right")
+  while tab.is_enabled("Undo") { tab.press("ctrl+z") }
+  expect tab.count(css(".laid")) == 4
+}
