@@ -82,3 +82,26 @@ test "a piece can still be brought back after an arrow key has been held for som
   while tab.is_enabled("Undo") { tab.press("ctrl+z") }
   expect tab.count(css(".laid")) == 4
 }
+
+test "whatever a key does while it's held is one step to undo" {
+  set_time_limit(120s)
+  (target, key) = each(
+    (bench, "down"),
+    (bench, "]"),
+    (bench, "delete"),
+    (css("#field-stone_length"), "up"),
+    (css("#field-turn"), "down"),
+  )
+  tab = open_tab("/")
+  untouched = tab.screen()
+  tab.focus(target)
+  for _ in 0..2 {
+    tab.key_down(key)
+    tab.key_repeat(key)
+    tab.key_up(key)
+  }
+
+  for _ in 0..2 { tab.click("Undo") }
+  expect tab.is_disabled("Undo") and position(tab) == ["46", "30", "10"]
+  expect tab.screen() == untouched
+}
