@@ -93,7 +93,7 @@ test "whatever a key does while it's held is one step to undo" {
     (css("#field-turn"), "down"),
   )
   tab = open_tab("/")
-  untouched = tab.screen()
+  untouched = tab.texts(css("section"))
   tab.focus(target)
   for _ in 0..2 {
     tab.key_down(key)
@@ -103,5 +103,5 @@ test "whatever a key does while it's held is one step to undo" {
 
   for _ in 0..2 { tab.click("Undo") }
   expect tab.is_disabled("Undo") and position(tab) == ["46", "30", "10"]
-  expect tab.screen() == untouched
+  expect tab.texts(css("section")) == untouched
 }

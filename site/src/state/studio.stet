@@ -13,6 +13,7 @@ import ../patterns/pattern { unroll }
 import ./viewport
 
 var history = undo.History<Job>.new(max_steps: 200)
+var is_repeating = false
 var chosen_id: PieceId = 0
 
 // A drag shows its job as it goes, and only saves that when it ends.
@@ -59,8 +60,15 @@ fn follow_other_tab() {
 pub fn commit(take next: Job) {
   cancel_drag()
   if next == @saved.value { return }
-  @history.record(@saved.value)
+  if not @is_repeating { @history.record(@saved.value) }
   @saved.set(next)
+}
+
+// A key that's held down makes one step, or its repeats would push all the others out.
+pub fn answer_key(event: KeyEvent, work: fn()) {
+  @is_repeating = event.repeat
+  work()
+  @is_repeating = false
 }
 
 // A change that may put things out of view.

@@ -1,6 +1,7 @@
 import browser
 import ../patterns/measure { Measure, brief }
 import ../state/notices { refuse }
+import ../state/studio
 
 // How much the up and down arrows add and take away.
 table step_for(measure: Measure) -> F64 {
@@ -27,9 +28,9 @@ fn number_in(typed: Str) -> F64 { typed.trim().replace(",", ".").to_float() else
 // that's in use, so that what's printed never differs from what's shown.
 pub view Field(measure: Measure, amount: F64, on.enter: F64) {
   // The arrow keys go on from what's typed, unless that would be turned down.
-  fn step(typed: Str, way: F64) {
+  fn step(key: KeyEvent, typed: Str, way: F64) {
     from = if measure.allows(number_in(typed)) { number_in(typed) } else { amount }
-    enter(brief(from + way * step_for(measure)))
+    studio.answer_key(key, () => enter(brief(from + way * step_for(measure))))
   }
 
   fn enter(typed: Str) {
@@ -46,8 +47,8 @@ pub view Field(measure: Measure, amount: F64, on.enter: F64) {
         autocomplete="off"
         value={brief(amount)}
         on.change={enter(value)}
-        on.keydown.up.prevent={step(value, 1.0)}
-        on.keydown.down.prevent={step(value, -1.0)}
+        on.keydown.up.prevent={step(event, value, 1.0)}
+        on.keydown.down.prevent={step(event, value, -1.0)}
       />
       <span class="unit">{measure.unit}</span>
     </span>
