@@ -21,6 +21,13 @@ test "the job outlasts a reload" {
   expect tab.texts(role(:tab)) == ["A Cuff"]
 }
 
+// No page test can kill the browser. Of its areas, only :unsent is on disk at once.
+test "the job is kept where a crash can't take it" {
+  tab = open_blank()
+  tab.click("Cuff")
+  expect (tab.stored(:unsent, "job") else "").contains("cuff")
+}
+
 test "a second tab's work shows in the first, whose Undo can't erase it" {
   first = open_blank()
   open_tab("/").click("Cuff")
