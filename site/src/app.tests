@@ -1,5 +1,6 @@
 import test_tabs { css, open_blank_tab, open_tab, role }
-import ./views/visits { open_blank }
+import ./job/samples { Sample }
+import ./views/visits { open_blank, open_with }
 
 with test_tabs
 
@@ -28,6 +29,13 @@ test "the job is kept where a crash can't take it" {
   expect (tab.stored(:unsent, "job") else "").contains("cuff")
 }
 
+test "a job that an earlier version saved is opened, and doesn't come back over later work" {
+  tab = open_with(Sample.wedding.job())
+  tab.click("Remove piece A")
+  tab.reload()
+  expect tab.texts(role(:tab)) == ["B Ring band"]
+}
+
 test "a second tab's work shows in the first, whose Undo can't erase it" {
   first = open_blank()
   open_tab("/").click("Cuff")
@@ -44,9 +52,9 @@ test "a saved job that's damaged gives way to the sample" {
 test "so does one with two pieces of one letter, or a piece that can't be formed" {
   tab = open_tab("/")
   tab.click("Remove piece A")
-  saved = tab.stored(:local, "job") else panic("a change is saved at once")
+  saved = tab.stored(:unsent, "job") else panic("a change is saved at once")
   (sound, damaged) = each((`"id":2`, `"id":1`), ("17.32", "-4"))
-  tab.store(:local, "job", saved.replace(sound, damaged))
+  tab.store(:unsent, "job", saved.replace(sound, damaged))
   tab.reload()
   expect tab.texts(role(:tab)) == sample_tabs
 }

@@ -20,7 +20,9 @@ var chosen_id: PieceId = 0
 var drag: Drag? = none
 var dragged: Job? = none
 
-live saved = storage.slot("job", Sample.suite.job(), on.outside_change: follow_other_tab())
+// Only :unsent outlasts a crash. A job that an earlier version left in :local is still opened.
+live saved_earlier = storage.slot("job", Sample.suite.job())
+live saved = storage.slot("job", @saved_earlier.value, area: :unsent, on.outside_change: follow_other_tab())
 
 pub live job = @dragged else @saved.value
 pub live is_dragging = @drag is not none

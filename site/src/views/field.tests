@@ -42,7 +42,7 @@ fn outcome(typing: Typing, presses_enter: Bool) -> (Text?, List<Text>) {
   if presses_enter { tab.press("enter") }
   expect tab.value(typing.field) == typing.number
   make(tab, typing.next)
-  found = (tab.stored(:local, "job"), tab.texts(css(".template li")))
+  found = (tab.stored(:unsent, "job"), tab.texts(css(".template li")))
   tab.set_printing(false)
   tab.close()
   found

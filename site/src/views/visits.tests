@@ -3,7 +3,7 @@ import json
 import test_tabs { BrowserTab, css, open_blank_tab, open_tab }
 import ../job/job { Job }
 
-// As if this job had been saved on an earlier visit.
+// As if this job had been saved by an earlier version. A test can't fill :unsent before a visit.
 pub fn open_with(job: Job) -> BrowserTab {
   tab = open_blank_tab()
   tab.store(:local, "job", json.encode(job))
