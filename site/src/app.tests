@@ -5,6 +5,7 @@ import ./views/visits { open_blank, open_with }
 with test_tabs
 
 const sample_tabs: List<Text> = ["A Oval collet", "B Ring band", "C Cushion bezel", "D Cuff"]
+const unreadable = "Your saved job couldn't be read, so this is a sample."
 
 test "starting a new job can be undone and redone" {
   tab = open_blank()
@@ -42,21 +43,23 @@ test "a second tab's work shows in the first, whose Undo can't erase it" {
   expect first.texts(role(:tab)) == ["A Cuff"] and first.is_disabled("Undo")
 }
 
-test "a saved job that's damaged gives way to the sample" {
+test "a saved job that's damaged gives way to the sample, and the page says so" {
   tab = open_blank_tab()
   tab.store(:local, "job", `{"offcut":{"outline":[]}}`)
   tab.visit("/")
-  expect tab.texts(role(:tab)) == sample_tabs
+  expect tab.texts(role(:tab)) == sample_tabs and tab.is_visible(unreadable)
+  tab.click("Remove piece A")
+  expect not tab.is_visible(unreadable)
 }
 
-test "so does one with two pieces of one letter, or a piece that can't be formed" {
+test "so does one with two pieces of one letter, a piece that can't be formed, or broken text" {
   tab = open_tab("/")
   tab.click("Remove piece A")
   saved = tab.stored(:unsent, "job") else panic("a change is saved at once")
-  (sound, damaged) = each((`"id":2`, `"id":1`), ("17.32", "-4"))
+  (sound, damaged) = each((`"id":2`, `"id":1`), ("17.32", "-4"), ("cuff", "bangle"), ("]", ""))
   tab.store(:unsent, "job", saved.replace(sound, damaged))
   tab.reload()
-  expect tab.texts(role(:tab)) == sample_tabs
+  expect tab.texts(role(:tab)) == sample_tabs and tab.is_visible(unreadable)
 }
 
 test "work goes on when the browser can't save it" {
