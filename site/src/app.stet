@@ -2,6 +2,7 @@ import widgets/shortcuts
 import widgets/toasts
 import ./job/job { Job }
 import ./job/leftover { leftover }
+import ./state/studio
 import ./views/arranging { Arranging }
 import ./views/job_bar { JobBar }
 import ./views/keys
@@ -23,6 +24,11 @@ view Page() {
     <main>
       <JobBar/>
       <Masthead/>
+      if studio.is_unreadable {
+        <p class="verdict troubled" role="alert">
+          "Your saved job couldn't be read, so this is a sample."
+        </p>
+      }
       <Step
         number={1}
         title="Measure, and unroll"

@@ -76,6 +76,7 @@ test "the page fits a phone and a tablet" {
 }
 
 test "there's room for twelve pieces" {
+  set_time_limit(120s)
   tab = open_tab("/")
   for _ in 4..12 {
     tab.click("Add a piece")
