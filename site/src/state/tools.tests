@@ -105,3 +105,13 @@ test "undoing a new hole takes its fields away" {
   tab.click("Undo")
   expect not tab.is_visible("Hole diameter")
 }
+
+test "half an outline is still there after a look at the photo" {
+  set_time_limit(120s)
+  tab = open_blank()
+  tab.click("Draw offcut")
+  click_each(tab, [(10.0, 10.0), (50.0, 10.0), (50.0, 40.0)])
+  tab.click("Photo")
+  tab.click("Draw offcut")
+  expect tab.is_enabled("Finish")
+}
