@@ -115,3 +115,34 @@ test "half an outline is still there after a look at the photo" {
   tab.click("Draw offcut")
   expect tab.is_enabled("Finish")
 }
+
+test "an unfinished outline outlasts the other tools and a new job" {
+  set_time_limit(120s)
+  (drawing, drawn) =
+    each((Tool.outline, css("#bench .outline")), (Tool.sawn_hole, css("#bench .hole")))
+  tab = open_blank()
+  tab.click(drawing.title)
+  click_each(tab, [(10.0, 10.0), (50.0, 10.0)])
+  for other in Tool.all.filter(it => it != drawing) {
+    tab.click(other.title)
+    if other.draws { click_each(tab, [(20.0, 30.0)]) }
+  }
+
+  tab.click("New job")
+  tab.click("Blank sheet")
+  tab.click(drawing.title)
+  click_each(tab, [(50.0, 40.0)])
+  tab.click("Finish")
+  expect tab.attribute(drawn, "d") == "M10 10L50 10L50 40Z"
+}
+
+test "the browser asks before leaving just while an outline is unfinished" {
+  set_time_limit(120s)
+  (next, questions) = each(("Photo", 1), ("Back one", 1), ("Finish", 0), ("Cancel", 0))
+  tab = open_blank()
+  tab.click(each("Draw offcut", "Sawn hole"))
+  click_each(tab, [(10.0, 10.0), (50.0, 10.0), (50.0, 40.0)])
+  tab.click(next)
+  tab.reload()
+  expect tab.browser_messages().count(it => it == "Leave site?") == questions
+}
