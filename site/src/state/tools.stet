@@ -1,4 +1,5 @@
 // The tool in hand, and what it's drawing or has picked.
+import router
 import ../bench/parts { Part }
 import ../bench/trail { Trail }
 import ../geometry/vec { Vec }
@@ -19,6 +20,16 @@ pub table Tool | title: Str      | draws: Bool {
 pub var tool = Tool.arrange
 pub var trail = Trail {}
 
+// The unfinished outlines of the tools that aren't in hand. No outline is saved until it's
+// finished.
+var set_aside = Map<Tool, List<Vec>>()
+
+task guard_unfinished_outlines {
+  run while not @trail.corners.is_empty() or not @set_aside.is_empty()
+
+  await router.ask_before_leaving("Leave without finishing the outline?")
+}
+
 // Where the next corner would go.
 pub var aim: Vec? = none
 
@@ -31,8 +42,16 @@ pub live picked: Part? = if @last_picked?.position(studio.job.offcut) is none {
 }
 
 pub fn take_up(next: Tool) {
-  (@tool, @trail, @aim, @last_picked) = (next, Trail {}, none, none)
+  if not @trail.corners.is_empty() { @set_aside[@tool] = @trail.corners }
+  corners = @set_aside.swap_remove(next) else []
+  (@tool, @trail, @aim, @last_picked) = (next, Trail { corners }, none, none)
   studio.cancel_drag()
+}
+
+// The tool in hand is done with, and so is what it was drawing.
+pub fn put_down() {
+  @trail = Trail {}
+  take_up(:arrange)
 }
 
 pub fn start_job(job: Job) {
@@ -40,7 +59,10 @@ pub fn start_job(job: Job) {
   studio.commit_and_show(job)
 }
 
-pub fn use_offcut(offcut: Offcut) { start_job(Job { ..studio.job, offcut }) }
+pub fn use_offcut(offcut: Offcut) {
+  put_down()
+  studio.commit_and_show(Job { ..studio.job, offcut })
+}
 
 pub fn aim_at(spot: Vec?) { @aim = spot }
 pub fn extend_stroke(spot: Vec) { @trail.stroke.push(spot) }
@@ -60,7 +82,7 @@ pub fn finish_trail() {
 fn use_trail(take corners: List<Vec>) {
   if @tool == :outline { return use_offcut(Offcut(corners)) }
   studio.commit(studio.job.with_hole(Hole.through(corners)))
-  take_up(:arrange)
+  put_down()
 }
 
 pub fn pick(part: Part?) { @last_picked = part }

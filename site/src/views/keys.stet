@@ -40,7 +40,7 @@ pub fn run(action: Action) {
     :undo | :remove if not tools.trail.corners.is_empty() => tools.drop_corner()
     :undo => studio.step_back()
     :redo => studio.step_forward()
-    :let_go => if studio.is_dragging { studio.cancel_drag() } else { tools.take_up(:arrange) }
+    :let_go => if studio.is_dragging { studio.cancel_drag() } else { tools.put_down() }
     :finish => tools.finish_trail()
     :remove => if tools.tool == :arrange { studio.remove_chosen() } else { tools.remove_picked() }
     :nudge(step, degrees) => nudge(step, degrees)

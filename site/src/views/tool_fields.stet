@@ -51,7 +51,7 @@ view TrailButtons() {
       <button class="small" disabled={@count == 0} on.click={tools.drop_corner()}>
         "Back one"
       </button>
-      <button class="ghost small" on.click={tools.take_up(:arrange)}>"Cancel"</button>
+      <button class="ghost small" on.click={tools.put_down()}>"Cancel"</button>
     </div>
   </div>
 }
