@@ -16,6 +16,15 @@ test "starting a new job can be undone and redone" {
   expect tab.count(role(:tab)) == 0 and tab.is_disabled("Redo")
 }
 
+test "a look at a sample doesn't cost her the job that she has made" {
+  tab = open_blank()
+  tab.click("Cuff")
+  tab.click("New job")
+  tab.click("Wedding bands")
+  tab.reload()
+  expect tab.texts(role(:tab)) == ["A Cuff"]
+}
+
 test "the job outlasts a reload" {
   tab = open_blank()
   tab.click("Cuff")
