@@ -1,8 +1,11 @@
+import widgets/dialog
 import widgets/shortcuts
 import widgets/toasts
 import ./job/job { Job }
 import ./job/leftover { leftover }
+import ./job/samples { is_a_sample }
 import ./state/studio
+import ./state/tools { start_job }
 import ./views/arranging { Arranging }
 import ./views/job_bar { JobBar }
 import ./views/keys
@@ -13,6 +16,11 @@ import ./views/weighing { Weighing }
 // Whichever button or key leads to them, these two are only for a job that's ready to saw.
 claim before Window.print() { Job.can_be_sawn(_) returned true }
 claim before leftover(sawn) { Job.can_be_sawn(sawn) returned true }
+
+// Only one job is kept, so her own gives way only to its leftover, or when she has agreed.
+claim before start_job(_) {
+  is_a_sample(_) returned true or leftover(_) returned _ or dialog.confirm returned true
+}
 
 view Page() {
   var listener = shortcuts.Listener()

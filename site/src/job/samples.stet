@@ -21,6 +21,9 @@ pub fn Sample.job(self) -> Job {
   }
 }
 
+// Whether there's nothing of the jeweler's own in this job.
+pub fn is_a_sample(job: Job) -> Bool { Sample.all.any(sample => sample.job() == job) }
+
 fn suite() -> Job {
   offcut = Offcut {
     outline: outline([

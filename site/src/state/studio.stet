@@ -22,9 +22,12 @@ var dragged: Job? = none
 
 // Only :unsent outlasts a crash. A job that an earlier version left in :local is still opened.
 live saved_earlier = storage.slot("job", Sample.suite.job())
-live saved = storage.slot("job", @saved_earlier.value, area: :unsent, on.outside_change: follow_other_tab())
 
-pub live is_unreadable = @saved.is_unreadable or (@saved.found is none and @saved_earlier.is_unreadable)
+live saved =
+  storage.slot("job", @saved_earlier.value, area: :unsent, on.outside_change: follow_other_tab())
+
+pub live is_unreadable =
+  @saved.is_unreadable or (@saved.found is none and @saved_earlier.is_unreadable)
 
 pub live job = @dragged else @saved.value
 pub live is_dragging = @drag is not none

@@ -41,7 +41,11 @@ pub view BenchDrawing() {
     on.pointercancel={hands.cancel(event)}
     on.pointerleave={tools.aim_at(none)}
     on.wheel={turn_wheel(event)}
-    on.keydown={if @listener.press(event, keys.on_the_bench()) is some(action) { studio.answer_key(event, () => keys.run(action)) }}
+    on.keydown={
+      if @listener.press(event, keys.on_the_bench()) is some(action) {
+        studio.answer_key(event, () => keys.run(action))
+      }
+    }
   >
     <GraphPaper frame={@frame}/>
     <Metal metal={studio.layout.metal} holes={studio.layout.holes}/>
