@@ -67,6 +67,7 @@ view Page() {
       </Step>
     </main>
     <toasts.ToastList/>
+    <dialog.ConfirmDialog/>
   </div>
 }
 

@@ -25,6 +25,16 @@ test "a look at a sample doesn't cost her the job that she has made" {
   expect tab.texts(role(:tab)) == ["A Cuff"]
 }
 
+test "her job is replaced only if she agrees" {
+  (answer, pieces) = each(("Keep mine", 1), ("Replace it", 2))
+  tab = open_blank()
+  tab.click("Cuff")
+  tab.click("New job")
+  tab.click("Wedding bands")
+  tab.click(answer)
+  expect tab.count(role(:tab)) == pieces
+}
+
 test "the job outlasts a reload" {
   tab = open_blank()
   tab.click("Cuff")

@@ -1,9 +1,25 @@
 import icons { Icon }
+import widgets/dialog
 import widgets/menus
-import ../job/samples { Sample }
+import ../job/samples { Sample, is_a_sample }
 import ../state/studio
 import ../state/tools
 import ./keys
+
+action start_from(sample: Sample) {
+  skip if running
+
+  if is_a_sample(studio.job)
+      or await dialog.confirm(
+        "Replace your job?",
+        detail: "Only one job is kept. Undo brings yours back, but not once you've left this page.",
+        accept: "Replace it",
+        decline: "Keep mine",
+        is_destructive: true,
+      ) {
+    tools.start_job(sample.job())
+  }
+}
 
 pub view JobBar() {
   <div class="job-bar">
@@ -11,7 +27,7 @@ pub view JobBar() {
     <menus.Menu class="ghost small">
       view label() { "New job" <Icon name={icons.chevron_down}/> }
       for sample in Sample.all {
-        <menus.MenuItem on.click={tools.start_job(sample.job())}>{sample.title}</menus.MenuItem>
+        <menus.MenuItem on.click={start_from(sample)}>{sample.title}</menus.MenuItem>
       }
     </menus.Menu>
     <button
