@@ -1,5 +1,6 @@
-import test_tabs { BrowserTab }
-import ./visits { bench, drawn_outline, open_blank }
+import test_tabs { BrowserTab, css }
+import ../state/tools { Tool }
+import ./visits { bench, click_each, drawn_outline, open_blank, open_with_photo }
 
 with test_tabs
 
@@ -23,4 +24,34 @@ test "an offcut can be drawn with the keyboard alone" {
   for (across, down) in [(0, 0), (12, 0), (0, 9)] { click_by_keys(tab, across, down) }
   tab.press("enter")
   expect drawn_outline(tab) == "M40 25L52 25L52 34Z"
+}
+
+// Two clicks leave something to see in every tool. The second is on the middle of an edge.
+fn after_two_clicks(tool: Tool, by_keys: Bool) -> (Text?, List<Text>, List<Text?>) {
+  tab = open_with_photo()
+  tab.click(tool.title)
+  if by_keys {
+    click_by_keys(tab, 0, -15)
+    if tool == :round_hole { tab.press("space") }
+    click_by_keys(tab, 0, -10)
+  } else {
+    click_each(tab, [(40.0, 10.0), (40.0, 0.0)])
+  }
+
+  marks =
+    [css("#bench .trail"), css("#bench .picked:last-of-type")].filter(it => tab.count(it) == 1)
+  found = (
+    tab.stored(:unsent, "job"),
+    tab.texts(css(".workbench aside")),
+    marks.flat_map(mark => ["d", "cx", "cy"].map(name => tab.attribute(mark, name))),
+  )
+  tab.store(:unsent, "job", none)
+  tab.close()
+  found
+}
+
+test "in every tool that takes clicks, Space at the crosshair does what a click does" {
+  set_time_limit(180s)
+  tool = Tool.all[each(1..Tool.all.size)]
+  expect after_two_clicks(tool, true) == after_two_clicks(tool, false)
 }

@@ -1,22 +1,10 @@
-import codec
-import test_tabs { BrowserTab, becomes_true, css }
-import ./visits { bench, click_each, enter, open_blank }
+import test_tabs { becomes_true, css }
+import ./visits { bench, click_each, enter, open_with_file, open_with_photo }
 
 with test_tabs
 
-const one_pixel =
-  "iVBORw0KGgoAAAANSUhEUgAAAAEAAAABCAYAAAAfFcSJAAAADUlEQVR42mNk+M9QDwADhgGAWjR9awAAAABJRU5ErkJggg=="
-
-fn open_with_file(format: Str, contents: [u8]) -> BrowserTab {
-  tab = open_blank()
-  tab.click("Photo")
-  tab.add_file("scrap", format, contents)
-  tab.type(css("input[type=file]"), "scrap")
-  tab
-}
-
 test "two marks and their real distance set the photo's scale" {
-  tab = open_with_file("image/png", codec.from_base64(one_pixel) else panic("it's base64"))
+  tab = open_with_photo()
   click_each(tab, [(10.0, 10.0), (10.0, 10.0), (40.0, 50.0)])
   expect tab.value("Real distance") == "50"
   (photo, card) = (tab.bounding_box(css(".underlay")), tab.bounding_box(css("#bench .outline")))

@@ -1,4 +1,5 @@
 // Ways to open the page, which the page tests share.
+import codec
 import json
 import test_tabs { BrowserTab, css, open_blank_tab, open_tab }
 import ../job/job { Job }
@@ -17,6 +18,21 @@ pub fn open_blank() -> BrowserTab {
   tab.click("New job")
   tab.click("Blank sheet")
   tab
+}
+
+const one_pixel =
+  "iVBORw0KGgoAAAANSUhEUgAAAAEAAAABCAYAAAAfFcSJAAAADUlEQVR42mNk+M9QDwADhgGAWjR9awAAAABJRU5ErkJggg=="
+
+pub fn open_with_file(format: Str, contents: [u8]) -> BrowserTab {
+  tab = open_blank()
+  tab.click("Photo")
+  tab.add_file("scrap", format, contents)
+  tab.type(css("input[type=file]"), "scrap")
+  tab
+}
+
+pub fn open_with_photo() -> BrowserTab {
+  open_with_file("image/png", codec.from_base64(one_pixel) else panic("it's base64"))
 }
 
 pub fn enter(tab: BrowserTab, field: Str, text: Str) {
