@@ -44,6 +44,7 @@ fn outcome(typing: Typing, presses_enter: Bool) -> (Text?, List<Text>) {
   make(tab, typing.next)
   found = (tab.stored(:unsent, "job"), tab.texts(css(".template li")))
   tab.set_printing(false)
+  tab.store(:unsent, "job", none)
   tab.close()
   found
 }
