@@ -115,7 +115,7 @@ svg .detail { fill: var(--soft-ink) }
 .bench-frame { position: relative; overflow: hidden; border: 1px solid var(--ink); background: #fffefb }
 .bench-frame:has(#bench:focus-visible) { outline: 2px solid var(--jewelry) }
 #bench { position: relative; outline: none; display: block; width: 100%; font: 13px var(--font-sans); user-select: none; touch-action: none }
-#bench .leader text, .length { paint-order: stroke; stroke: #fffefb; stroke-width: 4; stroke-linejoin: round }
+#bench .leader text, .length, .crosshair text { paint-order: stroke; stroke: #fffefb; stroke-width: 4; stroke-linejoin: round }
 .graph { fill: none; stroke: #e2dccd }
 .metal path { stroke: #4b5157; stroke-width: 2.2; vector-effect: non-scaling-stroke }
 .margin { fill: none; stroke: var(--dust); stroke-linejoin: round }
@@ -133,7 +133,7 @@ svg .detail { fill: var(--soft-ink) }
 .underlay + #bench:is(.tool-outline, .tool-photo) :is(.laid, .metal) { opacity: 0 }
 .trail { fill: #c5cacf66; stroke: var(--ink); stroke-width: 1.5; stroke-linejoin: round }
 .tool-sawn_hole .trail { fill: #fffefbaa }
-.length { font-size: 11px; text-anchor: middle; pointer-events: none }
+.length, .crosshair { font-size: 11px; text-anchor: middle; pointer-events: none }
 .laid, .turner { cursor: grab }
 .tag, .tether { pointer-events: none }
 .tether { stroke: var(--jewelry); stroke-dasharray: 2 3 }

@@ -35,6 +35,16 @@ pub fn Camera.moved(self, position: Vec, shift: Vec, zoom: F64) -> Camera {
   Camera { center: on_the_bench(center), width }
 }
 
+// Slides just far enough that the spot is a little inside the frame.
+pub fn Camera.including(self, spot: Vec) -> Camera {
+  slack = Vec(@width, @width * aspect) * 0.45
+  center = Vec(
+    @center.x.clamp(spot.x - slack.x, spot.x + slack.x),
+    @center.y.clamp(spot.y - slack.y, spot.y + slack.y),
+  )
+  Camera { ..self, center }
+}
+
 test "what's under the pointer stays under it" {
   (camera, position, shift) =
     (Camera { center: Vec(30.0, 20.0), width: 100.0 }, Vec(0.2, 0.1), Vec(0.1, 0.3))

@@ -2,6 +2,7 @@
 import extra/gestures
 import ../bench/drag { Grip, grip_on, shape_at, snapped, turning_handle }
 import ../geometry/vec { Vec }
+import ../job/job { on_the_bench }
 import ../patterns/measure { Measure }
 import ./studio
 import ./tools
@@ -11,8 +12,8 @@ import ./viewport
 var pointers = gestures.Pointers.new()
 
 // How near a press has to be to take hold of something, in millimeters.
-fn reach(event: PointerEvent) -> F64 {
-  viewport.pixel * if event.touch { 18.0 } else { 10.0 }
+fn reach(by_finger: Bool) -> F64 {
+  viewport.pixel * if by_finger { 18.0 } else { 10.0 }
 }
 
 pub fn press(event: PointerEvent) {
@@ -21,13 +22,16 @@ pub fn press(event: PointerEvent) {
   viewport.hold_still()
   if @pointers.count() > 1 { return interrupt() }
 
-  spot = viewport.spot_under(event)
+  press_at(viewport.spot_under(event), reach(event.touch), event.shift)
+}
+
+fn press_at(spot: Vec, within: F64, snaps: Bool) {
   match tools.tool {
-    :arrange => if take_piece(spot, reach(event)) is some(grip) { studio.begin_drag(grip, spot) }
-    :reshape => take_part(spot, reach(event))
-    :round_hole => punch(spot, event.shift)
+    :arrange => if take_piece(spot, within) is some(grip) { studio.begin_drag(grip, spot) }
+    :reshape => take_part(spot, within)
+    :round_hole => punch(spot, snaps)
     :photo => {}
-    :outline | :sawn_hole => tools.extend_stroke(snapped(spot, event.shift))
+    :outline | :sawn_hole => tools.extend_stroke(snapped(spot, snaps))
   }
 }
 
@@ -47,9 +51,39 @@ pub fn move(event: PointerEvent) {
 
 pub fn lift(event: PointerEvent) {
   is_tap = @pointers.lift(event)
-  if is_tap and tools.tool == :photo { tracing.mark(viewport.spot_under(event), reach(event)) }
+  lift_at(viewport.spot_under(event), reach(event.touch), is_tap)
+}
+
+fn lift_at(spot: Vec, within: F64, is_tap: Bool) {
+  if is_tap and tools.tool == :photo { tracing.mark(spot, within) }
   studio.end_drag()
-  tools.end_stroke(reach(event))
+  tools.end_stroke(within)
+}
+
+// The keyboard points with a crosshair, which starts in the middle of the view.
+fn crosshair() -> Vec { tools.aim else snapped(viewport.camera.center, true) }
+
+fn put_crosshair(spot: Vec) {
+  tools.aim_at(spot)
+  viewport.keep_in_view(spot)
+}
+
+pub fn move_crosshair(step: Vec) {
+  put_crosshair(snapped(on_the_bench(crosshair() + step), false))
+}
+
+// The arrow keys belong to a part while it's picked, so then this only lets go of it.
+pub fn click_at_crosshair() {
+  if @pointers.count() > 0 { return }
+  if tools.picked?.position(studio.job.offcut) is some(at) {
+    tools.pick(none)
+    return put_crosshair(at)
+  }
+
+  spot = crosshair()
+  put_crosshair(spot)
+  press_at(spot, reach(false), false)
+  lift_at(spot, reach(false), true)
 }
 
 pub fn cancel(event: PointerEvent) {

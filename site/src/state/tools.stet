@@ -30,7 +30,7 @@ task guard_unfinished_outlines {
   await router.ask_before_leaving("Leave without finishing the outline?")
 }
 
-// Where the next corner would go.
+// Where the next click would land, if a drawing tool's pointer or the keyboard is aiming one.
 pub var aim: Vec? = none
 
 var last_picked: Part? = none

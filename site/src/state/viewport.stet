@@ -27,6 +27,8 @@ pub live pixel = @camera.width / @frame_width
 pub fn hold_still() { @held = @camera }
 pub fn show_all() { @held = none }
 
+pub fn keep_in_view(spot: Vec) { @held = @camera.including(spot) }
+
 pub fn spot_under(event: PointerEvent) -> Vec {
   @camera.spot_at(Vec(event.x, event.y) / event.width)
 }

@@ -32,6 +32,9 @@ pub view Arranging() {
       </div>
       <figcaption class="note">
         "Large squares are 10 mm. Pinch, or scroll with Ctrl held, to zoom."
+        if tools.tool != :arrange {
+          " With a keyboard, the arrows move a crosshair, and Space clicks there or lets go."
+        }
       </figcaption>
     </figure>
     <aside>

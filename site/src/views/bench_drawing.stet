@@ -10,7 +10,7 @@ import ../state/studio
 import ../state/tools
 import ../state/viewport
 import ./bench_labels { OverallSize, PieceLabels }
-import ./handles { CornerHandles, PickedMark, TrailInProgress, TurningHandle }
+import ./handles { CornerHandles, Crosshair, PickedMark, TrailInProgress, TurningHandle }
 import ./ink { Blank, Leader, outline_path, transform_for }
 import ./keys
 import ./photo { ScaleMarks }
@@ -74,6 +74,7 @@ pub view BenchDrawing() {
         :outline | :sawn_hole => <TrailInProgress/>
         :photo => <ScaleMarks/>
       }
+      <Crosshair/>
     </g>
   </svg>
 }

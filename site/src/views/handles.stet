@@ -71,3 +71,13 @@ pub view PickedMark() {
 
   <circle class="picked" cx={at.x} cy={at.y} r="6"/>
 }
+
+pub view Crosshair() {
+  aim = tools.aim else return
+  at = aim / viewport.pixel
+
+  <g class="crosshair" transform="translate({at.x} {at.y})">
+    <path class="hairline" d="M-12 0H12M0-12V12"/>
+    <text y="24">"{brief(aim.x)}, {brief(aim.y)}"</text>
+  </g>
+}

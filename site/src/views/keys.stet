@@ -2,10 +2,11 @@
 import widgets/shortcuts { Command }
 import ../geometry/vec { Vec }
 import ../job/job { Placement }
+import ../state/hands
 import ../state/studio
 import ../state/tools
 
-pub type Action = undo | redo | let_go | finish | nudge(step: Vec, degrees: F64) | remove
+pub type Action = undo | redo | let_go | finish | click | nudge(step: Vec, degrees: F64) | remove
 
 // These work anywhere on the page.
 pub const everywhere: List<Command<Action>> = [
@@ -32,6 +33,10 @@ pub fn on_the_bench() -> List<Command<Action>> {
     commands.push(Command { id: :nudge(way, 0.0), label: "Slide {arrow}", keys: "shift+{arrow}" })
   }
 
+  if tools.tool != :arrange {
+    commands.push(Command { id: :click, label: "Click", keys: "space" })
+  }
+
   commands
 }
 
@@ -42,14 +47,15 @@ pub fn run(action: Action) {
     :redo => studio.step_forward()
     :let_go => if studio.is_dragging { studio.cancel_drag() } else { tools.put_down() }
     :finish => tools.finish_trail()
+    :click => hands.click_at_crosshair()
     :remove => if tools.tool == :arrange { studio.remove_chosen() } else { tools.remove_picked() }
     :nudge(step, degrees) => nudge(step, degrees)
   }
 }
 
 fn nudge(step: Vec, degrees: F64) {
-  if tools.picked?.position(studio.job.offcut) is some(at) { tools.move_picked(at + step) }
-  if tools.tool != :arrange { return }
+  if tools.picked?.position(studio.job.offcut) is some(at) { return tools.move_picked(at + step) }
+  if tools.tool != :arrange { return hands.move_crosshair(step) }
   placement = studio.job.pieces[studio.chosen else return].placement
   studio.place_chosen(Placement(Vec.at(placement.at) + step, placement.degrees + degrees))
 }

@@ -27,7 +27,7 @@ test "an offcut can be drawn with the keyboard alone" {
 }
 
 // Two clicks leave something to see in every tool. The second is on the middle of an edge.
-fn after_two_clicks(tool: Tool, by_keys: Bool) -> (Text?, List<Text>, List<Text?>) {
+fn after_two_clicks(tool: Tool, by_keys: Bool) -> (Text?, List<Text>, Text?, List<F64?>) {
   tab = open_with_photo()
   tab.click(tool.title)
   if by_keys {
@@ -38,12 +38,14 @@ fn after_two_clicks(tool: Tool, by_keys: Bool) -> (Text?, List<Text>, List<Text?
     click_each(tab, [(40.0, 10.0), (40.0, 0.0)])
   }
 
-  marks =
-    [css("#bench .trail"), css("#bench .picked:last-of-type")].filter(it => tab.count(it) == 1)
+  // A photo's marks aren't snapped, and the browser rounds where the mouse is by 0.003 px or so.
+  mark = css("#bench .picked:last-of-type")
+  place: List<Text> = if tab.count(mark) == 1 { ["cx", "cy"] } else { [] }
   found = (
     tab.stored(:unsent, "job"),
     tab.texts(css(".workbench aside")),
-    marks.flat_map(mark => ["d", "cx", "cy"].map(name => tab.attribute(mark, name))),
+    if tool.draws { tab.attribute(css("#bench .trail"), "d") } else { none },
+    place.map(name => tab.attribute(mark, name)?.to_float()?.round_to(1)),
   )
   tab.store(:unsent, "job", none)
   tab.close()
@@ -54,4 +56,12 @@ test "in every tool that takes clicks, Space at the crosshair does what a click 
   set_time_limit(180s)
   tool = Tool.all[each(1..Tool.all.size)]
   expect after_two_clicks(tool, true) == after_two_clicks(tool, false)
+}
+
+test "the view follows the crosshair, which says where it is" {
+  tab = open_blank()
+  tab.click("Draw offcut")
+  click_by_keys(tab, 0, -40)
+  frame = (tab.attribute(bench, "viewBox") else "").split(' ').list()
+  expect tab.texts(css(".crosshair")) == ["40, -15"] and (frame[1].to_float() else 0.0) < -15.0
 }
