@@ -61,7 +61,7 @@ view Page() {
       <Step
         number={4}
         title="Print, glue and saw"
-        summary="The template prints at true size on one sheet of A4 or Letter."
+        summary="The drawing prints at true size on one upright sheet of A4 or Letter."
       >
         <Printing/>
       </Step>
