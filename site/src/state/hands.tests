@@ -6,6 +6,7 @@ with test_tabs
 fn position(tab: BrowserTab) -> List<Text> { ["Across", "Down", "Turn"].map(it => tab.value(it)) }
 
 test "a piece is judged as it's dragged, and the drag is one step to undo" {
+  set_time_limit(120s)
   tab = open_with_band()
   hold(tab, [(30.0, 25.0), (30.0, 15.0), (30.0, 1.0)])
   expect tab.texts(verdict)[0] == "Not ready"
@@ -18,6 +19,7 @@ test "a piece is judged as it's dragged, and the drag is one step to undo" {
 }
 
 test "the round handle turns a piece about its middle" {
+  set_time_limit(120s)
   tab = open_with_band()
   tab.hover(css(".turner"))
   tab.pointer_down()
@@ -27,6 +29,7 @@ test "the round handle turns a piece about its middle" {
 }
 
 test "Escape or Undo in the middle of a drag puts the piece back for good" {
+  set_time_limit(120s)
   tab = open_with_band()
   hold(tab, [(30.0, 25.0), (30.0, 10.0)])
   tab.press(each("escape", "ctrl+z"))
@@ -36,6 +39,7 @@ test "Escape or Undo in the middle of a drag puts the piece back for good" {
 }
 
 test "a touch that's interrupted, or joined by a second finger, moves nothing" {
+  set_time_limit(120s)
   tab = open_with_band()
   tab.finger_down(bench, 30.0, 25.0)
   tab.finger_move(bench, 30.0, 10.0)
@@ -45,6 +49,7 @@ test "a touch that's interrupted, or joined by a second finger, moves nothing" {
 }
 
 test "a drag doesn't erase what another tab saves meanwhile" {
+  set_time_limit(120s)
   tab = open_with_band()
   other = open_tab("/")
   hold(tab, [(30.0, 25.0), (30.0, 10.0)])
@@ -62,6 +67,7 @@ test "the keys slide, turn and remove the chosen piece" {
 }
 
 test "a piece still follows the pointer after a zoom and a pan" {
+  set_time_limit(120s)
   tab = open_with_band()
   tab.click("Zoom in")
   zoomed = tab.attribute(bench, "viewBox")

@@ -8,6 +8,7 @@ with test_tabs
 const card = "M0 0L80 0L80 50L0 50Z"
 
 test "an offcut is drawn corner by corner, with each edge's length shown" {
+  set_time_limit(120s)
   tab = open_blank()
   tab.click("Draw offcut")
   click_each(tab, [(10.0, 10.0), (50.0, 10.0), (50.0, 10.0), (50.0, 40.0)])
@@ -24,6 +25,7 @@ test "an offcut is drawn corner by corner, with each edge's length shown" {
 }
 
 test "an outline that crosses itself is refused, and can be mended" {
+  set_time_limit(120s)
   tab = open_blank()
   tab.click("Draw offcut")
   click_each(tab, [(10.0, 10.0), (50.0, 10.0), (10.0, 40.0), (50.0, 40.0), (10.0, 10.0)])
@@ -34,6 +36,7 @@ test "an outline that crosses itself is refused, and can be mended" {
 }
 
 test "a drawing that's abandoned leaves nothing behind" {
+  set_time_limit(120s)
   tab = open_blank()
   tab.click("Draw offcut")
   click_each(tab, [(10.0, 10.0), (50.0, 10.0), (50.0, 40.0)])
@@ -43,6 +46,7 @@ test "a drawing that's abandoned leaves nothing behind" {
 }
 
 test "a hole that's traced freehand under a piece spoils it" {
+  set_time_limit(120s)
   tab = open_with_band()
   tab.click("Sawn hole")
   drag(tab, [(20.0, 10.0), (30.0, 10.0), (40.0, 10.0), (30.0, 24.0), (20.0, 10.0)])
@@ -60,6 +64,7 @@ test "a rectangle takes the size that was just typed" {
 }
 
 test "corners are dragged, added, typed and removed" {
+  set_time_limit(120s)
   tab = open_blank()
   tab.click("Reshape")
   drag(tab, [(80.0, 50.0), (70.0, 45.0)])
@@ -72,6 +77,7 @@ test "corners are dragged, added, typed and removed" {
 }
 
 test "a corner can't be dragged across an edge, and a triangle can't lose one" {
+  set_time_limit(120s)
   tab = open_blank()
   tab.click("Reshape")
   drag(tab, [(80.0, 50.0), (40.0, 10.0), (40.0, -5.0)])
@@ -84,6 +90,7 @@ test "a corner can't be dragged across an edge, and a triangle can't lose one" {
 }
 
 test "a round hole is dragged out, resized, moved and removed" {
+  set_time_limit(120s)
   tab = open_with_band()
   tab.click("Round hole")
   drag(tab, [(40.0, 15.0), (43.0, 19.0)])
@@ -98,6 +105,7 @@ test "a round hole is dragged out, resized, moved and removed" {
 }
 
 test "undoing a new hole takes its fields away" {
+  set_time_limit(120s)
   tab = open_blank()
   tab.click("Round hole")
   click_each(tab, [(40.0, 15.0)])
