@@ -3,7 +3,7 @@ import ../geometry/vec { Bounds }
 import ../job/job { Job, Placement }
 import ../job/offcut { Hole, Offcut }
 import ../patterns/design { Design, Kind }
-import ./visits { click_each, enter, open_blank, open_with, open_with_band, place }
+import ./visits { click_each, enter, on_paper, open_blank, open_with, open_with_band, place }
 
 with test_tabs
 
@@ -194,4 +194,42 @@ test "a hole that bites the edge is trimmed to the metal, so it can't cover a ru
   tab = open_with(job)
   expect tab.attribute(css(".template .old-hole"), "clip-path") == "url(#on-metal)"
   expect tab.count(css("#on-metal > [d='M0 0L200 0L200 50L0 50Z']")) == 1
+}
+
+const heading = "Sawing template · Sterling silver, 0.8 mm thick"
+
+// Their margins overlap by 0.1 mm.
+fn open_with_crowded_bands() -> BrowserTab {
+  tab = open_with_band()
+  place(tab, "40", "10")
+  tab.click("Add a piece")
+  tab.click("Ring band")
+  place(tab, "40", "15.1")
+  tab
+}
+
+test "crowded bands are in the preview, but the browser's own Print leaves them off the paper" {
+  set_time_limit(120s)
+  tab = open_with_crowded_bands()
+  expect on_paper(tab)
+    == "{heading} Not ready. With its margin, A is too close to B, and 1 other piece needs room."
+  expect tab.texts(css(".template svg .title")) == ["A", "B"]
+  expect tab.has_text(css(".template"), "File to")
+}
+
+test "with no pieces, the paper only says to add one" {
+  set_time_limit(120s)
+  expect on_paper(open_blank()) == "{heading} Nothing to saw yet. Add a piece in step 1."
+}
+
+test "a number that makes room counts for the browser's own Print, without Enter" {
+  set_time_limit(120s)
+  tab = open_with_crowded_bands()
+  tab.type("Down", "15.2")
+  tab.set_printing(true)
+  expect printed_size(tab, ".across")[0] == "100.00" and printed_size(tab, ".down")[1] == "50.00"
+  expect printed_size(tab, ".edge") == ["80.00", "50.00"]
+  expect printed(tab, ".blank").map(strip => "{brief(strip.width())} × {brief(strip.height())}")
+    == ["56.86 × 4", "56.86 × 4"]
+  expect tab.count(css(".template li"), showing: "File to 56.86 × 4 mm.") == 2
 }

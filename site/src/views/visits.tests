@@ -81,3 +81,11 @@ pub fn touch(tab: BrowserTab, x: F64, y: F64) {
 }
 
 pub fn drawn_outline(tab: BrowserTab) -> Text? { tab.attribute(css("#bench .outline"), "d") }
+
+// All that the browser's own Print puts on paper, with the name of any drawing.
+pub fn on_paper(tab: BrowserTab) -> Text {
+  tab.set_printing(true)
+  shown = tab.screen()
+  tab.set_printing(false)
+  shown.lines()[1..].join(" ")
+}
