@@ -2,7 +2,7 @@ import test_tabs { BrowserTab, css }
 import ../job/job { Job, Piece, Placement }
 import ../job/offcut { Hole, Offcut }
 import ../patterns/design { Design }
-import ./visits { enter, open_with, open_with_band, place, verdict }
+import ./visits { enter, on_paper, open_with, open_with_band, place, verdict }
 
 with test_tabs
 
@@ -70,4 +70,35 @@ test "neither is offered once the last piece has gone" {
   tab = open_with_band()
   tab.click(each("Remove piece A", "All sawn? Start again from the leftover"))
   expect offers(tab) == [false, false, false]
+}
+
+fn warning_sheet(trouble: Str) -> Text {
+  "Sawing template · Sterling silver, 0.8 mm thick Not ready. With its margin, {trouble}."
+}
+
+test "whatever the trouble, it's all that the paper has, even while it's still being typed" {
+  set_time_limit(180s)
+  (field, text, trouble) = each(
+    ("Down", "40", "B runs off the metal"),
+    ("Across", "105", "B runs into an old hole"),
+    ("Saw cut", "0.71", "A is too close to B, and 1 other piece needs room"),
+  )
+  tab = open_with_two_bands()
+  tab.resize(each(390, 1280), 800)
+  template = on_paper(tab)
+  expect template.contains("(The offcut and its patterns") and template.contains("File to")
+  tab.type(field, text)
+  expect on_paper(tab) == warning_sheet(trouble)
+  tab.click("Undo")
+  expect on_paper(tab) == template
+}
+
+test "no menu, question or notice that's open gets on to the paper" {
+  set_time_limit(120s)
+  tab = open_with_two_bands()
+  enter(tab, "Down", "40")
+  enter(tab, "Band width", "99")
+  tab.click("New job")
+  if each(false, true) { tab.click("Wedding bands") }
+  expect on_paper(tab) == warning_sheet("B runs off the metal")
 }
