@@ -193,7 +193,9 @@ svg .badge-letter { fill: white; font-size: 11px; font-weight: 700; text-anchor:
 
 @media print {
   html, body, .light { background: white }
-  main > :not(:has(.template)), .step > hgroup, .printing aside, .toasts { display: none }
+  main > :not(:has(.template)), .step > hgroup, .printing aside, .toasts, dialog[open] { display: none }
+  /* A warning could be trimmed off, so nothing that could be sawn from is printed with it. */
+  .template:has(.stop) > :not(h3, .stop) { display: none }
   main, .step:has(.template), .printing, .paper { display: block; margin: 0; padding: 0; border: 0; box-shadow: none; overflow: visible }
 }
 
