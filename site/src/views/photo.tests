@@ -1,5 +1,5 @@
-import test_tabs { becomes_true, css }
-import ./visits { bench, click_each, enter, open_with_file, open_with_photo }
+import test_tabs { BrowserTab, becomes_true, css }
+import ./visits { bench, choose_photo, click_each, enter, open_with_file, open_with_photo }
 
 with test_tabs
 
@@ -22,4 +22,68 @@ test "a file that isn't a picture is turned down" {
   tab.point_at(bench, 10.0, 10.0)
   expect becomes_true(2s, () => tab.is_visible("That file isn't a JPEG, PNG or WebP photo."))
   expect tab.count(css(".underlay")) == 0
+}
+
+const underlay = css(".underlay")
+const reminder = "Scale your photo before you trace it."
+
+// Clicks these pixels of the photo, wherever it lies on the screen.
+fn click_pixels(tab: BrowserTab, pixels: [(F64, F64)]) {
+  (photo, frame) = (tab.bounding_box(underlay), tab.bounding_box(bench))
+  view_box = tab.attribute(bench, "viewBox") else panic("the bench has one")
+  [left, top, width, _] = view_box.split(' ').list().filter_map(it => it.to_float())
+    else panic("a viewBox is four numbers")
+  click_each(
+    tab,
+    pixels.map(
+      ((x, y)) => (
+        left + (photo.x - frame.x + x * photo.width / 400.0) * width / frame.width,
+        top + (photo.y - frame.y + y * photo.width / 400.0) * width / frame.width,
+      )
+    ),
+  )
+}
+
+fn mark_ruler(tab: BrowserTab) { click_pixels(tab, [(100.0, 80.0), (300.0, 80.0)]) }
+
+test "a photo can't be traced before its distance is given" {
+  set_time_limit(120s)
+  tab = open_with_photo()
+  mark_ruler(tab)
+  expect tab.value("Real distance") == "" and tab.is_disabled("Start tracing")
+  enter(tab, "Real distance", "0.5")
+  expect tab.is_visible("Real distance has to be from 1 to 300 mm.")
+  expect tab.value("Real distance") == "" and tab.is_disabled("Start tracing")
+  for tool in ["Draw offcut", "Reshape", "Round hole", "Sawn hole"] {
+    tab.click(tool)
+    expect not tab.is_visible(underlay) and tab.is_visible(reminder)
+  }
+
+  for button in ["Photo", "Put it away", "Draw offcut"] { tab.click(button) }
+  expect not tab.is_visible(reminder)
+}
+
+test "a scaled photo is traced at its real size, and the next one is unscaled" {
+  set_time_limit(120s)
+  tab = open_with_photo()
+  mark_ruler(tab)
+  tab.type("Real distance", "60")
+  match each(0..4) {
+    0 => {
+      tab.press("enter")
+      tab.click("Start tracing")
+    }
+    1 => tab.click("Start tracing")
+    2 => tab.tap("Start tracing")
+    else => for key in ["tab", "enter"] { tab.press(key) }
+  }
+
+  expect tab.is_visible(underlay) and not tab.is_visible(reminder)
+  click_pixels(tab, [(100.0, 80.0), (300.0, 80.0), (300.0, 200.0), (100.0, 200.0)])
+  tab.click("Finish")
+  expect tab.texts(css("#bench .length")) == ["60 mm", "36 mm"]
+
+  choose_photo(tab)
+  mark_ruler(tab)
+  expect tab.value("Real distance") == "" and tab.is_disabled("Start tracing")
 }

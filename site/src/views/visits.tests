@@ -20,19 +20,30 @@ pub fn open_blank() -> BrowserTab {
   tab
 }
 
-const one_pixel =
-  "iVBORw0KGgoAAAANSUhEUgAAAAEAAAABCAYAAAAfFcSJAAAADUlEQVR42mNk+M9QDwADhgGAWjR9awAAAABJRU5ErkJggg=="
+// A plain picture of 400 by 260 pixels.
+const plain_png =
+  "iVBORw0KGgoAAAANSUhEUgAAAZAAAAEEAQMAAAA8hvDaAAAAA1BMVEWwmHCLubLkAAAAJElEQVR42u3BMQEAAADCoPVPbQsvoAAAAAAAAAAAAAAAAICHATPMAAHisM7gAAAAAElFTkSuQmCC"
 
-pub fn open_with_file(format: Str, contents: [u8]) -> BrowserTab {
-  tab = open_blank()
+fn choose_file(tab: BrowserTab, format: Str, contents: [u8]) {
   tab.click("Photo")
   tab.add_file("scrap", format, contents)
   tab.type(css("input[type=file]"), "scrap")
+}
+
+pub fn choose_photo(tab: BrowserTab) {
+  choose_file(tab, "image/png", codec.from_base64(plain_png) else panic("it's base64"))
+}
+
+pub fn open_with_file(format: Str, contents: [u8]) -> BrowserTab {
+  tab = open_blank()
+  choose_file(tab, format, contents)
   tab
 }
 
 pub fn open_with_photo() -> BrowserTab {
-  open_with_file("image/png", codec.from_base64(one_pixel) else panic("it's base64"))
+  tab = open_blank()
+  choose_photo(tab)
+  tab
 }
 
 pub fn enter(tab: BrowserTab, field: Str, text: Str) {
