@@ -1,5 +1,8 @@
 import test_tabs { BrowserTab, becomes_true, css }
-import ./visits { bench, choose_photo, click_each, enter, open_with_file, open_with_photo }
+import ../state/tools { Tool }
+import ./visits {
+  bench, choose_photo, click_each, drag, drawn_outline, enter, open_with_file, open_with_photo,
+}
 
 with test_tabs
 
@@ -86,4 +89,73 @@ test "a scaled photo is traced at its real size, and the next one is unscaled" {
   choose_photo(tab)
   mark_ruler(tab)
   expect tab.value("Real distance") == "" and tab.is_disabled("Start tracing")
+}
+
+// All that she can do once the photo has two marks.
+type Move = accepted | refused | blank | arrow_key | one_mark | new_marks | new_photo | put_away
+
+// What she has told the page.
+type Told = no_photo | unscaled | scaled
+
+table told_after(told: Told, move: Move) -> Told {
+  _ | :accepted  => :scaled
+  _ | :new_photo => :unscaled
+  _ | :put_away  => :no_photo
+  _ | _          => told
+}
+
+fn make(tab: BrowserTab, move: Move) {
+  match move {
+    :accepted => enter(tab, "Real distance", "60")
+    :refused => enter(tab, "Real distance", "301")
+    :blank => enter(tab, "Real distance", "")
+    :arrow_key => tab.press_in("Real distance", "up")
+    :one_mark => click_pixels(tab, [(100.0, 200.0)])
+    :new_marks => click_pixels(tab, [(100.0, 200.0), (200.0, 200.0)])
+    :new_photo => choose_photo(tab)
+    :put_away => tab.click("Put it away")
+  }
+}
+
+test "whatever she does, no tool draws over a photo until she has given its scale" {
+  set_time_limit(300s)
+  (start, move) = (each(Told.unscaled, Told.scaled), Move.all[each(0..Move.all.size)])
+  tab = open_with_photo()
+  mark_ruler(tab)
+  if start == :scaled { make(tab, :accepted) }
+  make(tab, move)
+  told = told_after(start, move)
+  for tool in Tool.all {
+    tab.click(tool.title)
+    expect (tab.is_visible(underlay), tab.is_visible(reminder)) == match tool {
+      :arrange => (false, false)
+      :photo => (told != :no_photo, false)
+      else => (told == :scaled, told == :unscaled)
+    }
+  }
+}
+
+test "new marks keep the scale until another distance is typed" {
+  set_time_limit(120s)
+  tab = open_with_photo()
+  mark_ruler(tab)
+  for move in [Move.accepted, :new_marks] { make(tab, move) }
+  expect tab.value("Real distance") == "30" and tab.is_enabled("Start tracing")
+  enter(tab, "Real distance", "20")
+  mark_ruler(tab)
+  expect tab.value("Real distance") == "40"
+}
+
+test "the tools still work while the photo is unscaled" {
+  set_time_limit(120s)
+  tab = open_with_photo()
+  tab.click("Draw offcut")
+  click_each(tab, [(10.0, 10.0), (50.0, 10.0), (50.0, 40.0), (10.0, 10.0)])
+  tab.click("Reshape")
+  drag(tab, [(50.0, 40.0), (48.0, 38.0)])
+  tab.click("Round hole")
+  click_each(tab, [(42.0, 25.0)])
+  tab.click("Sawn hole")
+  click_each(tab, [(30.0, 12.0), (40.0, 12.0), (40.0, 18.0), (30.0, 12.0)])
+  expect drawn_outline(tab) == "M10 10L50 10L48 38Z" and tab.count(css("#bench .hole")) == 2
 }
