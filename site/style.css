@@ -125,7 +125,8 @@ svg .detail { fill: var(--soft-ink) }
 .laid.troubled .blank { fill: #f6d5cf; stroke: var(--trouble) }
 .laid.troubled .margin { stroke: #e0857a }
 .tool-bar { flex-wrap: wrap; margin-bottom: 0.5rem }
-#bench-hint { margin-bottom: 0.5rem }
+#bench-hint, .reminder { margin-bottom: 0.5rem }
+.reminder { font-weight: 700; color: var(--trouble) }
 #bench:not(.tool-arrange) { cursor: crosshair }
 #bench:not(.tool-arrange) .laid { opacity: 0.4; pointer-events: none }
 #bench.tool-outline :is(.laid, .metal) { opacity: 0.12 }

@@ -8,13 +8,13 @@ import ../job/offcut { Hole, Offcut }
 import ./notices { refuse }
 import ./studio
 
-pub table Tool | title: Str      | draws: Bool {
-  arrange      | "Move patterns" | false
-  outline      | "Draw offcut"   | true
-  reshape      | "Reshape"       | false
-  round_hole   | "Round hole"    | false
-  sawn_hole    | "Sawn hole"     | true
-  photo        | "Photo"         | false
+pub table Tool | title: Str      | draws: Bool | traces: Bool {
+  arrange      | "Move patterns" | false       | false
+  outline      | "Draw offcut"   | true        | true
+  reshape      | "Reshape"       | false       | true
+  round_hole   | "Round hole"    | false       | true
+  sawn_hole    | "Sawn hole"     | true        | true
+  photo        | "Photo"         | false       | false
 }
 
 pub var tool = Tool.arrange

@@ -6,10 +6,12 @@ import ./viewport
 
 pub const formats: List<Text> = ["image/jpeg", "image/png", "image/webp"]
 
-// Its top left corner and its width are in the bench's millimeters.
-pub data Photo { file: File, corner: Vec, width: F64 }
+// Its top left corner and its width are in the bench's millimeters. Until it's scaled, they
+// only make it fit the view.
+pub data Photo { file: File, corner: Vec, width: F64, is_scaled: Bool = false }
 
 pub var photo: Photo? = none
+pub live needs_scale = @photo is some(laid) and not laid.is_scaled
 
 // Up to two spots on the photo, whose real distance apart sets its scale.
 pub var marks = List<Vec>()
@@ -49,6 +51,7 @@ pub fn set_distance(real: F64) {
     ..laid,
     corner: center + (laid.corner - center) * factor,
     width: laid.width * factor,
+    is_scaled: true,
   }
 
   @marks = @marks.map(spot => center + (spot - center) * factor)

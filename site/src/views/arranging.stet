@@ -11,7 +11,7 @@ import ../state/tools
 import ../state/viewport
 import ./bench_drawing { BenchDrawing }
 import ./field { Field, end_entries_before_use }
-import ./photo { Underlay }
+import ./photo { ScaleReminder, Underlay }
 import ./tool_bar { ToolBar, hint_for }
 import ./tool_fields { ToolFields }
 import ./wording { explanation, headline }
@@ -21,6 +21,7 @@ pub view Arranging() {
     <figure>
       <ToolBar/>
       <p class="note" id="bench-hint">{hint_for(tools.tool)}</p>
+      <ScaleReminder/>
       <div class="bench-frame" on.mount={end_entries_before_use(element)}>
         <Underlay/>
         <BenchDrawing/>

@@ -18,18 +18,21 @@ pub fn end_entries_before_use(bench: Element) {
   window.on_beforeprint(_ => end_entry())
 }
 
+fn focused_field() -> HTMLInputElement? { document.active_element?.as<HTMLInputElement>() }
+
 fn end_entry() {
-  if document.active_element?.as<HTMLInputElement>() is some(field) { field.blur() }
+  if focused_field() is some(field) { field.blur() }
 }
 
 fn number_in(typed: Str) -> F64 { typed.trim().replace(",", ".").to_float() else F64.nan() }
 
 // A number to enter. One that's out of range is turned down, and the field goes back to the value
-// that's in use, so that what's printed never differs from what's shown.
-pub view Field(measure: Measure, amount: F64, on.enter: F64) {
+// that's in use, so that what's printed never differs from what's shown. With no amount, it's
+// empty. At each keystroke, `on.draft` says whether the number so far is in range.
+pub view Field(measure: Measure, amount: F64?, on.enter: F64, on.draft: Bool) {
   // The arrow keys go on from what's typed, unless that would be turned down.
   fn step(key: KeyEvent, typed: Str, way: F64) {
-    from = if measure.allows(number_in(typed)) { number_in(typed) } else { amount }
+    from = if measure.allows(number_in(typed)) { number_in(typed) } else { amount else return }
     studio.answer_key(key, () => enter(brief(from + way * step_for(measure))))
   }
 
@@ -38,14 +41,20 @@ pub view Field(measure: Measure, amount: F64, on.enter: F64) {
     if measure.allows(number) { on.enter(number) } else { refuse(measure.refusal()) }
   }
 
-  <div class="field">
+  // On the input itself, on.input would put the amount back after every keystroke.
+  <div
+    class="field"
+    on.input={
+      if focused_field() is some(field) { on.draft(measure.allows(number_in(field.value))) }
+    }
+  >
     <label for="field-{measure.name}">{measure.label}</label>
     <span class="input">
       <input
         id="field-{measure.name}"
         inputmode={if measure.low < 0.0 { "text" } else { "decimal" }}
         autocomplete="off"
-        value={brief(amount)}
+        value={amount.map(brief) else ""}
         on.change={enter(value)}
         on.keydown.up.prevent={step(event, value, 1.0)}
         on.keydown.down.prevent={step(event, value, -1.0)}

@@ -8,6 +8,9 @@ import ./ink { line_path }
 
 pub view Underlay() {
   photo = tracing.photo else return
+
+  if tracing.needs_scale and tools.tool != :photo { return }
+
   frame = viewport.camera.bounds()
 
   <img
@@ -20,6 +23,12 @@ pub view Underlay() {
     style.width="{100.0 * photo.width / frame.width()}%"
     on.error={tracing.give_up()}
   />
+}
+
+pub view ScaleReminder() {
+  if tracing.needs_scale and tools.tool.traces {
+    <p class="note reminder" role="status">"Scale your photo before you trace it."</p>
+  }
 }
 
 // Its coordinates are pixels.
@@ -47,17 +56,30 @@ pub view PhotoFields() {
       }
     </div>
     if tracing.marks is [first, second] {
-      <Field
-        measure={:distance}
-        amount={first.distance_to(second)}
-        on.enter={tracing.set_distance(value)}
-      />
-      <p class="note">
-        "Type how far apart the two marks really are, or the tracing will be the wrong size."
-      </p>
-      <button class="small" on.click={tools.take_up(:outline)}>"Start tracing"</button>
+      <ScaleFields distance={if tracing.needs_scale { none } else { first.distance_to(second) }}/>
     } else if tracing.photo is not none {
       <p class="note">"Now click two marks on the ruler in your photo."</p>
     }
   </div>
+}
+
+view ScaleFields(distance: F64?) {
+  // A distance is handed over as the focus leaves its field, so the button has to be able to take
+  // it.
+  var is_draft_in_range = false
+
+  <Field
+    measure={:distance}
+    amount={distance}
+    on.enter={tracing.set_distance(value)}
+    on.draft={@is_draft_in_range = value}
+  />
+  <p class="note">"Type how far apart the two marks really are."</p>
+  <button
+    class="small"
+    disabled={distance is none and not @is_draft_in_range}
+    on.click={tools.take_up(:outline)}
+  >
+    "Start tracing"
+  </button>
 }

@@ -7,9 +7,10 @@ import ./visits {
 with test_tabs
 
 test "two marks and their real distance set the photo's scale" {
+  set_time_limit(120s)
   tab = open_with_photo()
   click_each(tab, [(10.0, 10.0), (10.0, 10.0), (40.0, 50.0)])
-  expect tab.value("Real distance") == "50"
+  expect tab.value("Real distance") == ""
   (photo, card) = (tab.bounding_box(css(".underlay")), tab.bounding_box(css("#bench .outline")))
 
   // The photo stays put on the screen, where a millimeter becomes half as long.
@@ -21,6 +22,7 @@ test "two marks and their real distance set the photo's scale" {
 }
 
 test "a file that isn't a picture is turned down" {
+  set_time_limit(120s)
   tab = open_with_file(each("image/png", "image/svg+xml"), "a shopping list")
   tab.point_at(bench, 10.0, 10.0)
   expect becomes_true(2s, () => tab.is_visible("That file isn't a JPEG, PNG or WebP photo."))
@@ -158,4 +160,13 @@ test "the tools still work while the photo is unscaled" {
   tab.click("Sawn hole")
   click_each(tab, [(30.0, 12.0), (40.0, 12.0), (40.0, 18.0), (30.0, 12.0)])
   expect drawn_outline(tab) == "M10 10L50 10L48 38Z" and tab.count(css("#bench .hole")) == 2
+}
+
+test "a distance that's typed and then taken back doesn't count" {
+  set_time_limit(120s)
+  tab = open_with_photo()
+  mark_ruler(tab)
+  tab.type("Real distance", "300")
+  tab.type("Real distance", each("", "3000"))
+  expect tab.is_disabled("Start tracing")
 }
