@@ -1,6 +1,8 @@
-import test_tabs { css }
+import test_tabs { BrowserTab, css }
+import ../job/job { Piece, Placement }
+import ../patterns/design { Design }
 import ../views/visits {
-  bench, click_each, drag, drawn_outline, enter, open_blank, open_with_band, verdict,
+  bench, click_each, drag, drawn_outline, enter, open_blank, open_with, open_with_band, verdict,
 }
 
 with test_tabs
@@ -153,4 +155,43 @@ test "the browser asks before leaving just while an outline is unfinished" {
   tab.click(next)
   tab.reload()
   expect tab.browser_messages().count(it => it == "Leave site?") == questions
+}
+
+const weights = css(".sum dd")
+
+fn open_with_band_across_hole() -> BrowserTab {
+  band = Piece { id: 0, design: Design { kind: :band }, placement: Placement(Vec(40.0, 25.0)) }
+  job = Job { offcut: Offcut.rectangle(80.0, 50.0), pieces: [band] }
+  open_with(job.with_hole(Hole.punched(Vec(40.0, 25.0), 10.0)))
+}
+
+fn use_rectangle(tab: BrowserTab, width: Str) {
+  tab.click("Draw offcut")
+  enter(tab, "Width", width)
+  tab.click("Use this rectangle")
+}
+
+test "correcting the outline doesn't hide the hole under a band" {
+  tab = open_with_band_across_hole()
+  expect tab.texts(weights)[0] == "32.50 g"
+  use_rectangle(tab, "82")
+  expect tab.texts(verdict)[0] == "Not ready"
+  if each(true, false) { tab.click("Keep the holes") } else { tab.press("escape") }
+  expect tab.texts(weights)[0] == "33.33 g"
+  expect tab.texts(verdict)[1] == "With its margin, A runs into an old hole."
+  tab.click("Undo")
+  expect tab.texts(weights)[0] == "32.50 g"
+}
+
+test "the holes can be cleared along with the outline, and with none nothing is asked" {
+  tab = open_with_band_across_hole()
+  use_rectangle(tab, "82")
+  tab.click("Clear them")
+  expect tab.texts(verdict)[0] == "Ready to saw"
+  expect tab.texts(weights) == ["33.98 g", "1.89 g", "0.61 g", "31.48 g"]
+  tab.click("Undo")
+  expect drawn_outline(tab) == card and tab.count(css("#bench .hole")) == 1
+  tab.click("Redo")
+  use_rectangle(tab, "80")
+  expect drawn_outline(tab) == card and not tab.is_visible("Clear them")
 }
