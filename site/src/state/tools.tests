@@ -1,8 +1,12 @@
-import test_tabs { BrowserTab, css }
+import json
+import test_tabs { BrowserTab, css, open_tab }
 import ../job/job { Piece, Placement }
+import ../job/offcut { Outline }
+import ../job/samples { Sample }
 import ../patterns/design { Design }
 import ../views/visits {
-  bench, click_each, drag, drawn_outline, enter, open_blank, open_with, open_with_band, verdict,
+  bench, click_each, drag, drawn_outline, enter, open_blank, open_with, open_with_band, touch,
+  verdict,
 }
 
 with test_tabs
@@ -194,4 +198,87 @@ test "the holes can be cleared along with the outline, and with none nothing is 
   tab.click("Redo")
   use_rectangle(tab, "80")
   expect drawn_outline(tab) == card and not tab.is_visible("Clear them")
+}
+
+type Way = rectangle | same_rectangle | button | enter_key | space_key | click | tap | freehand
+
+// Gives the 80 by 50 mm offcut a new outline, and returns that.
+fn redraw(tab: BrowserTab, way: Way) -> Outline {
+  corners: List<(F64, F64)> = [(40.0, 25.0), (70.0, 25.0), (70.0, 45.0)]
+  tab.click("Draw offcut")
+  if way is :button | :enter_key | :space_key | :click { click_each(tab, corners) }
+  match way {
+    :rectangle | :same_rectangle => {
+      width = if way == :rectangle { 30.0 } else { 80.0 }
+      use_rectangle(tab, "{width}")
+      return Offcut.rectangle(width, 50.0).outline
+    }
+    :button => tab.click("Finish")
+    :enter_key => tab.press("enter")
+    :space_key => {
+      tab.point_at(bench, 40.0, 25.0)
+      tab.press("space")
+    }
+    :click => click_each(tab, [corners[0]])
+    :tap => for (x, y) in corners + [corners[0]] { touch(tab, x, y) }
+    :freehand => drag(tab, corners + [corners[0]])
+  }
+
+  corners.map(((x, y)) => Vec(x, y).point())
+}
+
+// The first hole covers all of the triangle that `redraw` draws, and the others are off it.
+fn holed_job() -> Job {
+  holes = [
+    Hole.punched(Vec(55.0, 35.0), 40.0),
+    Hole.punched(Vec(0.0, 40.0), 6.0),
+    Hole.through([Vec(5.0, 5.0), Vec(35.0, 5.0), Vec(5.0, 15.0)]),
+  ]
+  Job { ..Sample.wedding.job(), offcut: Offcut { ..Offcut.rectangle(80.0, 50.0), holes } }
+}
+
+test "however an outline is given, the holes stay put unless she clears them, and it's one step" {
+  set_time_limit(400s)
+  (way, answer) = (Way.all[each(0..Way.all.size)], each("Keep the holes", "Clear them", "escape"))
+  before = holed_job()
+  tab = open_with(before)
+  outline = redraw(tab, way)
+  expect tab.is_visible("Clear them")
+  if answer == "escape" { tab.press(answer) } else { tab.click(answer) }
+
+  holes = if answer == "Clear them" { [] } else { before.offcut.holes }
+  after = Job { ..before, offcut: Offcut { outline, holes } }
+  if after != before {
+    expect tab.stored(:unsent, "job") == json.encode(after)
+    tab.click("Undo")
+    expect tab.stored(:unsent, "job") == json.encode(before)
+  }
+
+  expect tab.is_disabled("Undo") and tab.count(css("#bench .hole")) == 3
+}
+
+test "nothing is asked about an outline that's refused" {
+  set_time_limit(120s)
+  tab = open_with(holed_job())
+  tab.click("Draw offcut")
+  click_each(tab, [(10.0, 10.0), (50.0, 10.0), (10.0, 40.0), (50.0, 40.0), (10.0, 10.0)])
+  expect tab.is_visible("An outline can't cross or touch itself.")
+    and not tab.is_visible("Clear them")
+  expect drawn_outline(tab) == card and tab.count(css("#bench .hole")) == 3
+}
+
+test "leaving without an answer keeps both the new outline and the holes" {
+  tab = open_with(holed_job())
+  use_rectangle(tab, "82")
+  tab.reload()
+  expect drawn_outline(tab) == "M0 0L82 0L82 50L0 50Z" and tab.count(css("#bench .hole")) == 3
+}
+
+test "her answer doesn't clear the holes of a job that another tab has started meanwhile" {
+  tab = open_with(holed_job())
+  use_rectangle(tab, "82")
+  other = open_tab("/")
+  for button in ["New job", "Odd cabochons", "Replace it"] { other.click(button) }
+  tab.click("Clear them")
+  expect tab.count(css("#bench .hole")) == 5 and tab.has_text(css(".toast"), "holes were kept")
 }

@@ -21,8 +21,7 @@ pub fn open_blank() -> BrowserTab {
 }
 
 // A plain picture of 400 by 260 pixels.
-const plain_png =
-  "iVBORw0KGgoAAAANSUhEUgAAAZAAAAEEAQMAAAA8hvDaAAAAA1BMVEWwmHCLubLkAAAAJElEQVR42u3BMQEAAADCoPVPbQsvoAAAAAAAAAAAAAAAAICHATPMAAHisM7gAAAAAElFTkSuQmCC"
+const plain_png = "iVBORw0KGgoAAAANSUhEUgAAAZAAAAEEAQMAAAA8hvDaAAAAA1BMVEWwmHCLubLkAAAAJElEQVR42u3BMQEAAADCoPVPbQsvoAAAAAAAAAAAAAAAAICHATPMAAHisM7gAAAAAElFTkSuQmCC"
 
 fn choose_file(tab: BrowserTab, format: Str, contents: [u8]) {
   tab.click("Photo")
