@@ -129,6 +129,8 @@ svg .detail { fill: var(--soft-ink) }
 .reminder { font-weight: 700; color: var(--trouble) }
 #bench:not(.tool-arrange) { cursor: crosshair }
 #bench:not(.tool-arrange) .laid { opacity: 0.4; pointer-events: none }
+/* The bench wouldn't hear the end of a touch on the trail, which is gone once it's finished. */
+#bench.tool-outline * { pointer-events: none }
 #bench.tool-outline :is(.laid, .metal) { opacity: 0.12 }
 .underlay + #bench:not(.tool-arrange) .metal { fill-opacity: 0.25 }
 .underlay + #bench:is(.tool-outline, .tool-photo) :is(.laid, .metal) { opacity: 0 }

@@ -22,6 +22,9 @@ claim before start_job(_) {
   is_a_sample(_) returned true or leftover(_) returned _ or dialog.confirm returned true
 }
 
+// The old holes are cleared only when she says so.
+claim before Job.without_holes(_) { dialog.confirm(accept: "Clear them") returned true }
+
 view Page() {
   var listener = shortcuts.Listener()
 

@@ -82,6 +82,19 @@ pub fn Job.with_hole(take self, take hole: Hole) -> Job {
   self
 }
 
+// The holes stay where they were on the bench, even if that's now off the metal.
+pub fn Job.with_outline_of(self, drawn: Offcut) -> Job {
+  claim result.offcut.outline == drawn.outline and identical(result.offcut.holes, @offcut.holes)
+  claim identical(result.sheet, @sheet) and identical(result.pieces, @pieces)
+
+  Job { ..self, offcut: Offcut { ..drawn, holes: @offcut.holes } }
+}
+
+pub fn Job.without_holes(take self) -> Job {
+  @offcut.holes.clear()
+  self
+}
+
 pub fn Job.pattern(self, index: Int) -> Pattern { unroll(@pieces[index].design, @sheet.thickness) }
 
 pub fn Job.patterns(self) -> List<Pattern> {

@@ -63,11 +63,11 @@ fn follow_other_tab() {
   cancel_drag()
 }
 
-// Makes this the job, as one step that can be undone.
-pub fn commit(take next: Job) {
+// Makes this the job, as one step that can be undone, or as the rest of the last one.
+pub fn commit(take next: Job, joins_last_step: Bool = false) {
   cancel_drag()
   if next == @saved.value { return }
-  if not @is_repeating { @history.record(@saved.value) }
+  if not @is_repeating and not joins_last_step { @history.record(@saved.value) }
   @saved.set(next)
 }
 

@@ -1,5 +1,7 @@
 // The tool in hand, and what it's drawing or has picked.
 import router
+import widgets/dialog
+import widgets/toasts
 import ../bench/parts { Part }
 import ../bench/trail { Trail }
 import ../geometry/vec { Vec }
@@ -59,9 +61,33 @@ pub fn start_job(job: Job) {
   studio.commit_and_show(job)
 }
 
-pub fn use_offcut(offcut: Offcut) {
+// The new outline is used at once, with the old holes, in case the question is never answered.
+pub fn use_outline_of(drawn: Offcut) {
+  before = studio.job
+  redrawn = before.with_outline_of(drawn)
   put_down()
-  studio.commit_and_show(Job { ..studio.job, offcut })
+  studio.commit_and_show(redrawn)
+  if not redrawn.offcut.holes.is_empty() { ask_about_holes(before, redrawn) }
+}
+
+// Only she can tell a correction from a different scrap.
+pub action ask_about_holes(before: Job, redrawn: Job) {
+  restart if running
+
+  clears = await dialog.confirm(
+    "Keep the old holes?",
+    detail: "Keep them if you've corrected the same scrap, and they stay where they were. Clear them if it's a different one.",
+    accept: "Clear them",
+    decline: "Keep the holes",
+    is_destructive: true,
+  )
+  if not clears { return }
+  if studio.job != redrawn {
+    return toasts.show("The job changed meanwhile, so its holes were kept.")
+  }
+
+  // An outline that's just like the old one made no step for this to join.
+  studio.commit(redrawn.without_holes(), joins_last_step: redrawn != before)
 }
 
 pub fn aim_at(spot: Vec?) { @aim = spot }
@@ -80,7 +106,7 @@ pub fn finish_trail() {
 }
 
 fn use_trail(take corners: List<Vec>) {
-  if @tool == :outline { return use_offcut(Offcut(corners)) }
+  if @tool == :outline { return use_outline_of(Offcut(corners)) }
   studio.commit(studio.job.with_hole(Hole.through(corners)))
   put_down()
 }

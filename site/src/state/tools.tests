@@ -1,12 +1,12 @@
 import json
-import test_tabs { BrowserTab, css, open_tab }
+import test_tabs { BrowserTab, css, open_tab, wait }
 import ../job/job { Piece, Placement }
 import ../job/offcut { Outline }
 import ../job/samples { Sample }
 import ../patterns/design { Design }
 import ../views/visits {
-  bench, click_each, drag, drawn_outline, enter, open_blank, open_with, open_with_band, touch,
-  verdict,
+  bench, click_each, drag, drawn_outline, enter, open_blank, open_with, open_with_band, spot_under,
+  touch, verdict,
 }
 
 with test_tabs
@@ -281,4 +281,20 @@ test "her answer doesn't clear the holes of a job that another tab has started m
   for button in ["New job", "Odd cabochons", "Replace it"] { other.click(button) }
   tab.click("Clear them")
   expect tab.count(css("#bench .hole")) == 5 and tab.has_text(css(".toast"), "holes were kept")
+}
+
+test "the tap that finishes an outline doesn't press the button that appears under it" {
+  set_time_limit(120s)
+  tab = open_with(holed_job())
+  _ = redraw(tab, :tap)
+  wait(1s)
+  button = tab.bounding_box("Clear them")
+  tab.press("escape")
+  tab.click("Draw offcut")
+  (x, y) = spot_under(tab, button.x + button.width / 2.0, button.y + button.height / 2.0)
+  for (across, down) in [(x, y), (x - 20.0, y), (x - 20.0, y + 10.0), (x, y)] {
+    touch(tab, across, down)
+  }
+
+  expect tab.count(css("#bench .hole")) == 3 and tab.is_visible("Clear them")
 }

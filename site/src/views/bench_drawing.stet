@@ -1,4 +1,5 @@
 // The offcut with the patterns on it. Its coordinates are millimeters.
+import browser
 import extra/gestures
 import widgets/shortcuts
 import ../geometry/shape { Shape }
@@ -15,6 +16,13 @@ import ./ink { Blank, Leader, outline_path, transform_for }
 import ./keys
 import ./photo { ScaleMarks }
 import ./wording { fit_of }
+
+// A browser follows a tap with a click, on whatever is under the finger by then. After the tap that
+// finishes an outline, that could be "Clear them". So could the second half of a double click.
+fn ignore_stray_answers(bench: Element) {
+  bench.on_touchend(touch => if tools.ask_about_holes.running { touch.prevent_default() })
+  window.on_click(click => if tools.ask_about_holes.running and click.detail > 1 { click.stop_propagation() }, capture: true)
+}
 
 pub view BenchDrawing() {
   live frame = viewport.camera.bounds()
@@ -35,6 +43,7 @@ pub view BenchDrawing() {
     aria-label="The offcut, with the patterns on it"
     aria-describedby="bench-hint"
     tabindex="0"
+    on.mount={ignore_stray_answers(element)}
     on.pointerdown={hands.press(event)}
     on.pointermove={hands.move(event)}
     on.pointerup={hands.lift(event)}

@@ -2,6 +2,7 @@ import test_tabs { BrowserTab, becomes_true, css }
 import ../state/tools { Tool }
 import ./visits {
   bench, choose_photo, click_each, drag, drawn_outline, enter, open_with_file, open_with_photo,
+  spot_under,
 }
 
 with test_tabs
@@ -34,19 +35,9 @@ const reminder = "Scale your photo before you trace it."
 
 // Clicks these pixels of the photo, wherever it lies on the screen.
 fn click_pixels(tab: BrowserTab, pixels: [(F64, F64)]) {
-  (photo, frame) = (tab.bounding_box(underlay), tab.bounding_box(bench))
-  view_box = tab.attribute(bench, "viewBox") else panic("the bench has one")
-  [left, top, width, _] = view_box.split(' ').list().filter_map(it => it.to_float())
-    else panic("a viewBox is four numbers")
-  click_each(
-    tab,
-    pixels.map(
-      ((x, y)) => (
-        left + (photo.x - frame.x + x * photo.width / 400.0) * width / frame.width,
-        top + (photo.y - frame.y + y * photo.width / 400.0) * width / frame.width,
-      )
-    ),
-  )
+  photo = tab.bounding_box(underlay)
+  size = photo.width / 400.0
+  click_each(tab, pixels.map(((x, y)) => spot_under(tab, photo.x + x * size, photo.y + y * size)))
 }
 
 fn mark_ruler(tab: BrowserTab) { click_pixels(tab, [(100.0, 80.0), (300.0, 80.0)]) }

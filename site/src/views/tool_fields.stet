@@ -61,7 +61,7 @@ view RectangleFields() {
   var height = Measure.sheet_height.usual
 
   fn use_rectangle() {
-    tools.use_offcut(Offcut.rectangle(@width, @height)) catch refusal { refuse(refusal) }
+    tools.use_outline_of(Offcut.rectangle(@width, @height)) catch refusal { refuse(refusal) }
   }
 
   <div class="fields">

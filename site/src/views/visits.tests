@@ -85,6 +85,15 @@ pub fn click_each(tab: BrowserTab, spots: [(F64, F64)]) {
   for spot in spots { drag(tab, [spot]) }
 }
 
+// The spot of the bench that's at these pixels of the screen.
+pub fn spot_under(tab: BrowserTab, x: F64, y: F64) -> (F64, F64) {
+  frame = tab.bounding_box(bench)
+  view_box = tab.attribute(bench, "viewBox") else panic("the bench has one")
+  [left, top, width, _] = view_box.split(' ').list().filter_map(it => it.to_float())
+    else panic("a viewBox is four numbers")
+  (left + (x - frame.x) * width / frame.width, top + (y - frame.y) * width / frame.width)
+}
+
 pub fn touch(tab: BrowserTab, x: F64, y: F64) {
   tab.finger_down(bench, x, y)
   tab.finger_up()
