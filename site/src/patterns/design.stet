@@ -118,11 +118,25 @@ pub proof fn a_bezel_is_in_range(design: Design) {
   claim if design.cut == :cushion { is_in_range(design, :corner) }
 }
 
+// All that a piece needs, once its measurements are in range.
+spec fn can_be_formed(design: Design) -> Bool {
+  (length, width) = design.stone_size()
+  corners_fit = design.cut != :cushion or design.size(:corner) <= min(length, width) / 2.0
+  match design.kind {
+    :band => true
+    :cuff => design.size(:opening) < design.size(:wrist_width)
+    :bezel => corners_fit
+    :collet => corners_fit
+      and design.cut != :freeform
+      and design.size(:lip) < design.size(:height)
+      and not (-design.clearance(design.size(:height)) >= design.tightest_radius())
+  }
+}
+
 // Why the piece couldn't be formed, if it couldn't.
 pub fn Design.refusal(self) -> Refusal? {
-  claim if result is none {
-    every measure in @measures() { is_in_range(self, measure) }
-  }
+  spec are_in_range = every measure in @measures() { is_in_range(self, measure) }
+  claim (result is none) == (are_in_range and can_be_formed(self))
 
   for measure in @measures() {
     if not measure.allows(@size(measure)) { return measure.refusal() }
@@ -150,7 +164,19 @@ fn Design.conflict(self) -> Text? {
 
 spec fn is_of_finger(measure: Measure) -> Bool { measure is :finger | :finger_girth | :us_size }
 
+fn Design.with_size(take self, measure: Measure, value: F64) -> Design {
+  match measure {
+    :finger_girth => @sizes[:finger] = value / pi
+    :us_size => @sizes[:finger] = us_size_zero + value * us_size_step
+    else => @sizes[measure] = value
+  }
+
+  self
+}
+
 pub fn Design.resized(self, measure: Measure, value: F64) -> Design {
+  claim succeeds
+    == (measure.low <= value <= measure.high and @with_size(measure, value).refusal() is none)
   claim if succeeds {
     (result.size(measure) - value).abs() <= 1e-9 and result.refusal() is none
   }
@@ -165,13 +191,7 @@ pub fn Design.resized(self, measure: Measure, value: F64) -> Design {
   }
 
   measure.check(value)
-  var changed = self
-  match measure {
-    :finger_girth => changed.sizes[:finger] = value / pi
-    :us_size => changed.sizes[:finger] = us_size_zero + value * us_size_step
-    else => changed.sizes[measure] = value
-  }
-
+  changed = @with_size(measure, value)
   if changed.refusal() is some(refusal) { fail refusal }
   changed
 }

@@ -22,6 +22,23 @@ test "a collet is refused once its wall would pinch shut" {
   expect cone.resized(:height, 4.0) fails Refusal { .. }
 }
 
+test "an entry that only just lets the piece be formed is accepted, and one just past it isn't" {
+  // At 28°, a wall closes in by 0.2493 mm for each one below its lip of 0.6. The oval's tightest
+  // radius is 4.5² / 6, the cushion's is 2.5, and the circle's is 4.
+  (design, measure, last, past) = each<(Design, Measure, F64, F64)>(
+    (designed(:collet, :oval, []), :height, 14.13, 14.14),
+    (designed(:collet, :cushion, []), :height, 10.62, 10.63),
+    (designed(:collet, :round, []), :height, 16.64, 16.65),
+    (designed(:collet, :cushion, []), :corner, 0.85, 0.84),
+    (designed(:collet, :cushion, [(:taper, 1.0), (:height, 1.0)]), :corner, 0.01, 0.0),
+    (designed(:collet, :round, [(:height, 2.0)]), :lip, 1.99, 2.0),
+    (designed(:bezel, :cushion, []), :corner, 4.5, 4.51),
+    (designed(:cuff, :oval, [(:wrist_width, 40.0)]), :opening, 39.99, 40.0),
+  )
+  expect design.resized(measure, last).size(measure) == last
+  expect design.resized(measure, past) fails Refusal { .. }
+}
+
 test "measurements that contradict each other are refused" {
   expect Design { kind: :bezel, cut: :cushion }.resized(:corner, 4.6) fails Refusal { .. }
   expect Design { kind: :collet }.resized(:height, 2.0).resized(:lip, 2.0) fails Refusal { .. }

@@ -1,5 +1,10 @@
 import test_tabs { css, open_tab, role }
-import ./visits { enter, open_blank }
+import ../geometry/vec { Vec }
+import ../job/job { Job, Placement }
+import ../job/offcut { Offcut }
+import ../patterns/examples { designed }
+import ../patterns/measure { brief }
+import ./visits { enter, open_blank, open_with, open_with_band }
 
 with test_tabs
 
@@ -72,4 +77,66 @@ test "a shape that the stone's size doesn't allow is turned down" {
   expect tab.has_text(css(".toast"), "The wall would pinch shut")
   expect ["Stone shape", "Stone length", "Stone width"].map(it => tab.value(it))
     == ["cushion", "40", "9.1"]
+}
+
+test "a band can be 25 mm wide, and no wider" {
+  tab = open_with_band()
+  for width in ["25", "25.01"] {
+    enter(tab, "Band width", width)
+    expect tab.has_text(css(".template li"), "File to 56.86 × 25 mm.")
+    expect tab.texts(css(".sum dd")) == ["33.15 g", "11.78 g", "0.82 g", "20.55 g"]
+    expect tab.is_visible("Band width has to be from 1 to 25 mm.") == (width == "25.01")
+  }
+}
+
+// These are written out, so that a slip in Measure's own table shows.
+table limits(measure: Measure) -> (F64, F64) {
+  :stone_diameter or :stone_length or :stone_width => (2.0, 50.0)
+  :corner                     => (0.0, 25.0)
+  :girth                      => (6.0, 180.0)
+  :ease                       => (0.0, 1.0)
+  :lip                        => (0.0, 3.0)
+  :height                     => (1.0, 20.0)
+  :taper                      => (1.0, 60.0)
+  :finger                     => (10.0, 30.0)
+  :finger_girth               => (32.0, 94.0)
+  :us_size                    => (0.0, 22.0)
+  :band_width                 => (1.0, 25.0)
+  :wrist_width                => (35.0, 80.0)
+  :wrist_depth                => (25.0, 65.0)
+  :opening                    => (10.0, 50.0)
+  :middle_width or :end_width => (3.0, 50.0)
+  else                        => panic("no piece has this measure")
+}
+
+// Other measurements with which a piece can be formed over all of this one's range.
+table room_for(measure: Measure) -> List<(Measure, F64)> {
+  :stone_diameter or :stone_length or :stone_width or :height => [(:taper, 1.0), (:corner, 1.0)]
+  :corner => [(:stone_length, 50.0), (:stone_width, 50.0)]
+  else    => []
+}
+
+test "every field of every piece takes all of its range, and nothing beyond" {
+  set_time_limit(300s)
+  kind = Kind.all[each(0..Kind.all.size)]
+  cuts: List<Cut> = if cuts_for(kind).is_empty() { [:oval] } else { cuts_for(kind) }
+  cut = cuts[each(0..cuts.size)]
+  fields = Design { kind, cut }.fields()
+  measure = fields[each(0..fields.size)]
+  piece = Piece {
+    id: 0,
+    design: designed(kind, cut, room_for(measure)),
+    placement: Placement(Vec {}),
+  }
+
+  tab = open_with(Job { offcut: Offcut.rectangle(80.0, 50.0), pieces: [piece] })
+
+  (low, high) = limits(measure)
+  for size in [low - 0.01, low, (low + high) / 2.0, high, high + 0.01] {
+    is_sharp_collet = kind == :collet and measure == :corner and size == 0.0
+    kept = tab.value(measure.label)
+    enter(tab, measure.label, brief(size))
+    expect tab.value(measure.label)
+      == if low <= size <= high and not is_sharp_collet { brief(size) } else { kept }
+  }
 }
