@@ -19,7 +19,9 @@ claim before leftover(sawn) { Job.can_be_sawn(sawn) returned true }
 
 // Only one job is kept, so her own gives way only to its leftover, or when she has agreed.
 claim before start_job(_) {
-  is_a_sample(_) returned true or leftover(_) returned _ or dialog.confirm returned true
+  is_a_sample(_) returned true
+    or leftover(_) returned _
+    or dialog.confirm(accept: "Replace it") returned true
 }
 
 // The old holes are cleared only when she says so.

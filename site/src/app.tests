@@ -1,6 +1,6 @@
-import test_tabs { css, open_blank_tab, open_tab, role }
+import test_tabs { BrowserTab, css, open_blank_tab, open_tab, role }
 import ./job/samples { Sample }
-import ./views/visits { open_blank, open_with }
+import ./views/visits { bench, drawn_outline, enter, open_blank, open_with }
 
 with test_tabs
 
@@ -33,6 +33,70 @@ test "her job is replaced only if she agrees" {
   tab.click("Wedding bands")
   tab.click(answer)
   expect tab.count(role(:tab)) == pieces
+}
+
+test "an offcut with no pieces yet is her job too" {
+  tab = open_blank()
+  change(tab, :outline)
+  tab.click("New job")
+  tab.click("Wedding bands")
+  expect tab.is_visible("Replace your job?")
+  tab.click("Keep mine")
+  expect drawn_outline(tab) == "M0 0L70 0L70 50L0 50Z"
+}
+
+// Each changes just one thing about a job.
+type Change =
+  | alloy
+  | thickness
+  | kerf
+  | filing
+  | outline
+  | holes
+  | size
+  | cut
+  | place
+  | turn
+  | pieces
+
+fn change(tab: BrowserTab, what: Change) {
+  match what {
+    :alloy => tab.type("Metal", "Argentium silver")
+    :thickness => enter(tab, "Sheet thickness", "0.81")
+    :kerf => enter(tab, "Saw cut", "0.31")
+    :filing => enter(tab, "Filing allowance", "0.31")
+    :outline => {
+      tab.click("Draw offcut")
+      enter(tab, "Width", "70")
+      tab.click("Use this rectangle")
+      if tab.is_visible("Keep the holes") { tab.click("Keep the holes") }
+    }
+    // This adds a hole to the blank sheet, and nudges the one in the middle of the suite.
+    :holes => {
+      tab.click("Round hole")
+      tab.press_in(bench, "space")
+      if tab.count(css("#bench .hole")) > 1 { tab.press("right") }
+    }
+    :size => enter(tab, "Stone length", "12.41")
+    :cut => tab.type("Stone shape", "Cushion")
+    :place => tab.press_in(bench, "right")
+    :turn => tab.press_in(bench, "]")
+    :pieces => tab.click("Remove piece A")
+  }
+}
+
+test "any one change makes a sample her own, until it's undone" {
+  set_time_limit(300s)
+  what = Change.all[each(0..Change.all.size)]
+  needs_a_piece = what is :size | :cut | :place | :turn | :pieces
+  tab = if needs_a_piece or each(true, false) { open_tab("/") } else { open_blank() }
+  change(tab, what)
+  hers = tab.stored(:unsent, "job")
+  for button in ["New job", "Wedding bands", "Keep mine"] { tab.click(button) }
+  expect tab.stored(:unsent, "job") == hers
+
+  for button in ["Undo", "New job", "Wedding bands"] { tab.click(button) }
+  expect tab.texts(role(:tab)) == ["A Ring band", "B Ring band"]
 }
 
 test "the job outlasts a reload" {
