@@ -25,7 +25,10 @@ pub fn Sample.job(self) -> Job {
 pub fn is_a_sample(job: Job) -> Bool {
   claim result == any sample in Sample.all {
     given = sample.job()
-    job.sheet == given.sheet and job.offcut.outline == given.offcut.outline and job.offcut.holes == given.offcut.holes and job.pieces == given.pieces
+    job.sheet == given.sheet
+      and job.offcut.outline == given.offcut.outline
+      and job.offcut.holes == given.offcut.holes
+      and job.pieces == given.pieces
   }
 
   Sample.all.any(sample => sample.job() == job)

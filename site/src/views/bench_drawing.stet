@@ -21,7 +21,10 @@ import ./wording { fit_of }
 // finishes an outline, that could be "Clear them". So could the second half of a double click.
 fn ignore_stray_answers(bench: Element) {
   bench.on_touchend(touch => if tools.ask_about_holes.running { touch.prevent_default() })
-  window.on_click(click => if tools.ask_about_holes.running and click.detail > 1 { click.stop_propagation() }, capture: true)
+  window.on_click(
+    click => if tools.ask_about_holes.running and click.detail > 1 { click.stop_propagation() },
+    capture: true,
+  )
 }
 
 pub view BenchDrawing() {

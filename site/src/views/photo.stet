@@ -64,8 +64,7 @@ pub view PhotoFields() {
 }
 
 view ScaleFields(distance: F64?) {
-  // A distance is handed over as the focus leaves its field, so the button has to be able to take
-  // it.
+  // A distance counts once the focus leaves its field, and a disabled button can't take the focus.
   var is_draft_in_range = false
 
   <Field
