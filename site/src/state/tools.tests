@@ -200,13 +200,22 @@ test "the holes can be cleared along with the outline, and with none nothing is 
   expect drawn_outline(tab) == card and not tab.is_visible("Clear them")
 }
 
-type Way = rectangle | same_rectangle | button | enter_key | space_key | click | tap | freehand
+type Way =
+  | rectangle
+  | same_rectangle
+  | button
+  | enter_key
+  | space_key
+  | held_space
+  | click
+  | tap
+  | freehand
 
 // Gives the 80 by 50 mm offcut a new outline, and returns that.
 fn redraw(tab: BrowserTab, way: Way) -> Outline {
   corners: List<(F64, F64)> = [(40.0, 25.0), (70.0, 25.0), (70.0, 45.0)]
   tab.click("Draw offcut")
-  if way is :button | :enter_key | :space_key | :click { click_each(tab, corners) }
+  if way is :button | :enter_key | :space_key | :held_space | :click { click_each(tab, corners) }
   match way {
     :rectangle | :same_rectangle => {
       width = if way == :rectangle { 30.0 } else { 80.0 }
@@ -218,6 +227,12 @@ fn redraw(tab: BrowserTab, way: Way) -> Outline {
     :space_key => {
       tab.point_at(bench, 40.0, 25.0)
       tab.press("space")
+    }
+    :held_space => {
+      tab.key_down("space")
+      tab.point_at(bench, 40.0, 25.0)
+      tab.key_repeat("space")
+      tab.key_up("space")
     }
     :click => click_each(tab, [corners[0]])
     :tap => for (x, y) in corners + [corners[0]] { touch(tab, x, y) }
