@@ -14,6 +14,7 @@ import ./viewport
 
 var history = undo.History<Job>.new(max_steps: 200)
 var is_repeating = false
+var has_key_made_step = false
 var chosen_id: PieceId = 0
 
 // A drag shows its job as it goes, and only saves that when it ends.
@@ -73,8 +74,10 @@ pub fn commit(take next: Job, joins_last_step: Bool = false) {
 
 // A key that's held down makes one step, or its repeats would push all the others out.
 pub fn answer_key(event: KeyEvent, work: fn()) {
-  @is_repeating = event.repeat
+  before = copy @saved.value
+  @is_repeating = event.repeat and @has_key_made_step
   work()
+  @has_key_made_step = @is_repeating or @saved.value != before
   @is_repeating = false
 }
 
