@@ -4,6 +4,7 @@ import ../geometry/segment { dot }
 import ../geometry/shape { Shape }
 import ../geometry/vec { Bounds, Vec, mm }
 import ../job/job { Job, Placement }
+import ../patterns/measure { Measure }
 import ./room { Room, Stencil }
 
 // This much is added to each margin, in millimeters, so that rounding can't spoil a place.
@@ -30,7 +31,7 @@ pub fn fit_all(job: Job) -> Job {
     round = pushes.map(push => attempt(room, blanks, push))
     missed = best_of(round).missed
     attempts += round
-    if missed.is_empty() { break }
+    if missed.is_empty() or missed.size == blanks.size { break }
 
     // Whatever missed out gets first pick next time.
     blanks.sort_by(blank => not missed.has(blank.index))
@@ -46,8 +47,10 @@ pub fn fit_all(job: Job) -> Job {
   fitted
 }
 
-// A place for one piece that leaves the others where they are.
+// A place for one piece that leaves the others where they are. With no others, the first place
+// that's found could spoil the whole sheet, so it gets every try.
 pub fn place_for(job: Job, index: Int) -> Placement {
+  if job.pieces.size == 1 { return fit_all(job).pieces[index].placement }
   var room = Room(job.offcut.shape(), job.offcut.hole_shapes())
   for i, piece in job.pieces {
     if i != index { room.use_up(piece.placement.shape_of(with_margin(job, i))) }
@@ -121,15 +124,20 @@ fn best_place(room: Room, blank: Blank, push: Vec) -> Placement? {
   best
 }
 
-// A place below the offcut, and below every piece but those that are still `waiting` for one.
-fn aside(job: Job, index: Int, waiting: [Int]) -> Placement {
+// A place below the offcut, and below every piece but those that are still `waiting` for one. If
+// the bench ends too soon to keep it off the metal there, it goes above them all.
+pub fn aside(job: Job, index: Int, waiting: [Int]) -> Placement {
   metal = job.offcut.shape().bounds()
-  var floor = metal.high.y
+  var floor = metal.high.y, ceiling = metal.low.y
   for i, piece in job.pieces {
     if not waiting.has(i) {
-      floor = max(floor, piece.placement.shape_of(with_margin(job, i)).bounds().high.y)
+      other = piece.placement.shape_of(with_margin(job, i)).bounds()
+      (floor, ceiling) = (max(floor, other.high.y), min(ceiling, other.low.y))
     }
   }
 
-  Placement(Vec(metal.center().x, floor + 2.0 - Bounds.around(with_margin(job, index)).low.y))
+  own = Bounds.around(with_margin(job, index))
+  goes_below = Measure.down.high + own.low.y > metal.high.y
+  down = if goes_below { floor + 2.0 - own.low.y } else { ceiling - 2.0 - own.high.y }
+  Placement(Vec(metal.center().x, down))
 }

@@ -2,9 +2,9 @@
 import storage
 import extra/undo
 import ../bench/drag { Drag, Grip }
-import ../fitting/fitting { place_for }
+import ../fitting/arrival { arrival }
 import ../geometry/vec { Vec }
-import ../job/job { Job, Piece, PieceId, Placement, Sheet }
+import ../job/job { Job, PieceId, Placement, Sheet }
 import ../job/samples { Sample }
 import ../job/weights { weigh }
 import ../patterns/design { Design, Kind }
@@ -103,14 +103,9 @@ pub fn choose(id: PieceId) { @chosen_id = id }
 pub fn set_sheet(sheet: Sheet) { commit(Job { ..@job, sheet }) }
 
 pub fn add_piece(kind: Kind) {
-  id = @job.free_id() else return
-  var next = copy @job
-  next.pieces.push(Piece { id, design: Design { kind }, placement: Placement(Vec {}) })
-  last = next.pieces.size - 1
-  next.pieces[last].placement = place_for(next, last)
-  next.pieces.sort_by(piece => piece.id)
-  commit_and_show(next)
-  choose(id)
+  added = arrival(@job, Design { kind }) else return
+  commit_and_show(added.job)
+  choose(added.id())
 }
 
 pub fn remove_chosen() {
