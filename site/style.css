@@ -37,7 +37,9 @@ main { max-width: 76rem; margin: 0 auto; padding: 0 1.5rem 4rem }
   border-bottom: 1px solid var(--ink);
 }
 .kicker { font: 700 0.7rem var(--font-sans); letter-spacing: 0.09em; text-transform: uppercase }
-.job-bar .kicker { margin-right: auto }
+.job-bar > * { flex: none }
+.job-bar .kicker { margin-right: 0.4rem }
+.job-bar .scrap-name { flex: 1; min-width: 0; overflow: hidden; text-overflow: ellipsis; white-space: pre; font-family: var(--font-serif) }
 
 .masthead { padding: 1.6rem 0 1.3rem; text-align: center }
 .masthead h1 { margin: 0; font: 700 clamp(2rem, 5vw, 3.4rem) / 1.05 var(--font-serif); letter-spacing: -0.02em }
@@ -179,7 +181,7 @@ svg .badge-letter { fill: white; font-size: 11px; font-weight: 700; text-anchor:
 .printing ol { display: grid; gap: 0.4rem; margin: 0; padding-left: 1.2rem; font: 1rem / 1.35 var(--font-serif) }
 .paper { overflow-x: auto; padding: 10mm; background: white; box-shadow: 0 0 0 1px var(--hairline), 0 6px 18px #0000001a }
 .template { width: 182mm; color: black; font: 9pt / 1.35 var(--font-sans); --ink: black }
-.template h3 { margin: 0; font: 700 12pt / 1.2 var(--font-serif) }
+.template h3 { margin: 0; font: 700 12pt / 1.2 var(--font-serif); overflow-wrap: anywhere }
 .template p { margin: 0 0 2mm }
 .template .stop { font-weight: 700; color: var(--trouble) }
 .template svg { display: block; max-width: none; font-size: 2.5px }

@@ -3,7 +3,6 @@ import widgets/shortcuts
 import widgets/toasts
 import ./job/job { Job }
 import ./job/leftover { leftover }
-import ./job/samples { is_a_sample }
 import ./state/studio
 import ./state/tools { start_job }
 import ./views/arranging { Arranging }
@@ -17,12 +16,8 @@ import ./views/weighing { Weighing }
 claim before Window.print() { Job.can_be_sawn(_) returned true }
 claim before leftover(sawn) { Job.can_be_sawn(sawn) returned true }
 
-// Only one job is kept, so her own gives way only to its leftover, or when she has agreed.
-claim before start_job(_) {
-  is_a_sample(_) returned true
-    or leftover(_) returned _
-    or dialog.confirm(accept: "Replace it") returned true
-}
+// An offcut's job gives way only to its leftover.
+claim before start_job(_) { leftover(_) returned _ }
 
 // The old holes are cleared only when she says so.
 claim before Job.without_holes(_) { dialog.confirm(accept: "Clear them") returned true }
@@ -37,9 +32,9 @@ view Page() {
     <main>
       <JobBar/>
       <Masthead/>
-      if studio.is_unreadable {
+      if studio.unreadable is some(what) {
         <p class="verdict troubled" role="alert">
-          "Your saved job couldn't be read, so this is a sample."
+          "Your saved {what} couldn't be read, so this is a sample."
         </p>
       }
       <Step

@@ -1,13 +1,18 @@
+import json
 import test_tabs { BrowserTab, css, open_blank_tab, open_tab, role }
+import ./box/box { ScrapBox }
 import ./job/samples { Sample }
-import ./views/visits { bench, drawn_outline, enter, open_blank, open_with }
+import ./views/visits { add_offcut, bench, enter, open_blank, open_with, saved_box }
 
 with test_tabs
 
 const sample_tabs: List<Text> = ["A Oval collet", "B Ring band", "C Cushion bezel", "D Cuff"]
 const unreadable = "Your saved job couldn't be read, so this is a sample."
 
-test "starting a new job can be undone and redone" {
+// The blank sheet, with a round hole of 10 mm at (40, 25) and a band at (40, 10).
+const last_version_job = `{"sheet":{"alloy":"sterling","thickness":0.8,"kerf":0.3,"filing":0.3},"offcut":{"outline":[{"x":0,"y":0},{"x":80000,"y":0},{"x":80000,"y":50000},{"x":0,"y":50000}],"holes":[{"round":[{"x":40000,"y":25000},10]}]},"pieces":[{"id":0,"design":{"kind":"band","cut":"oval","sizes":[]},"placement":{"at":{"x":40000,"y":10000},"degrees":0}}]}`
+
+test "adding an offcut can be undone and redone" {
   tab = open_blank()
   expect tab.count(role(:tab)) == 0
   tab.click("Undo")
@@ -19,30 +24,9 @@ test "starting a new job can be undone and redone" {
 test "a look at a sample doesn't cost her the job that she has made" {
   tab = open_blank()
   tab.click("Cuff")
-  tab.click("New job")
-  tab.click("Wedding bands")
+  add_offcut(tab, "Wedding bands")
   tab.reload()
-  expect tab.texts(role(:tab)) == ["A Cuff"]
-}
-
-test "her job is replaced only if she agrees" {
-  (answer, pieces) = each(("Keep mine", 1), ("Replace it", 2))
-  tab = open_blank()
-  tab.click("Cuff")
-  tab.click("New job")
-  tab.click("Wedding bands")
-  tab.click(answer)
-  expect tab.count(role(:tab)) == pieces
-}
-
-test "an offcut with no pieces yet is her job too" {
-  tab = open_blank()
-  change(tab, :outline)
-  tab.click("New job")
-  tab.click("Wedding bands")
-  expect tab.is_visible("Replace your job?")
-  tab.click("Keep mine")
-  expect drawn_outline(tab) == "M0 0L70 0L70 50L0 50Z"
+  expect saved_box(tab).scraps.map(it => it.job.pieces.size) == [4, 1, 2]
 }
 
 // Each changes just one thing about a job.
@@ -85,17 +69,22 @@ fn change(tab: BrowserTab, what: Change) {
   }
 }
 
-test "any one change makes a sample her own, until it's undone" {
+test "no change reaches another offcut, and a new offcut leaves hers as it is" {
   set_time_limit(300s)
   what = Change.all[each(0..Change.all.size)]
   needs_a_piece = what is :size | :cut | :place | :turn | :pieces
-  tab = if needs_a_piece or each(true, false) { open_tab("/") } else { open_blank() }
+  tab = open_blank()
+  add_offcut(
+    tab,
+    if needs_a_piece or each(true, false) { Sample.suite.title } else { "Blank sheet" },
+  )
+  before = saved_box(tab).scraps
   change(tab, what)
-  hers = tab.stored(:unsent, "job")
-  for button in ["New job", "Wedding bands", "Keep mine"] { tab.click(button) }
-  expect tab.stored(:unsent, "job") == hers
+  hers = saved_box(tab).scraps
+  expect hers[..2] == before[..2] and hers[2] != before[2]
 
-  for button in ["Undo", "New job", "Wedding bands"] { tab.click(button) }
+  add_offcut(tab, "Wedding bands")
+  expect saved_box(tab).scraps[..3] == hers
   expect tab.texts(role(:tab)) == ["A Ring band", "B Ring band"]
 }
 
@@ -110,7 +99,7 @@ test "the job outlasts a reload" {
 test "the job is kept where a crash can't take it" {
   tab = open_blank()
   tab.click("Cuff")
-  expect (tab.stored(:unsent, "job") else "").contains("cuff")
+  expect (tab.stored(:unsent, "box") else "").contains("cuff")
 }
 
 test "a job that an earlier version saved is opened, and doesn't come back over later work" {
@@ -118,6 +107,21 @@ test "a job that an earlier version saved is opened, and doesn't come back over 
   tab.click("Remove piece A")
   tab.reload()
   expect tab.texts(role(:tab)) == ["B Ring band"]
+}
+
+test "the job that the last version saved opens as Offcut 1, with no warning" {
+  tab = open_tab("/")
+  tab.store(:local, "job", json.encode(Sample.wedding.job()))
+  tab.store(:unsent, "job", last_version_job)
+  tab.reload()
+  expect tab.count(role(:alert)) == 0 and tab.texts(css(".job-bar .scrap-name")) == ["Offcut 1"]
+  expect tab.texts(css(".sum dd"))[0] == "32.50 g" and tab.is_enabled("Print the template")
+  expect [tab.value("Across"), tab.value("Down")] == ["40", "10"]
+
+  add_offcut(tab, "Blank sheet")
+  expect saved_box(tab).scraps.map(it => json.encode(it.job))[0] == last_version_job
+  tab.reload()
+  expect tab.texts(css(".job-bar .scrap-name")) == ["Offcut 2"]
 }
 
 test "a second tab's work shows in the first, whose Undo can't erase it" {
@@ -137,12 +141,15 @@ test "a saved job that's damaged gives way to the sample, and the page says so" 
 
 test "so does one with two pieces of one letter, a piece that can't be formed, or broken text" {
   tab = open_tab("/")
-  tab.click("Remove piece A")
-  saved = tab.stored(:unsent, "job") else panic("a change is saved at once")
+  (key, saved) = each(
+    ("job", json.encode(Sample.suite.job())),
+    ("box", json.encode(ScrapBox(Sample.suite.job()))),
+  )
   (sound, damaged) = each((`"id":2`, `"id":1`), ("17.32", "-4"), ("cuff", "bangle"), ("]", ""))
-  tab.store(:unsent, "job", saved.replace(sound, damaged))
+  tab.store(:local, "job", if key == "box" { json.encode(Sample.wedding.job()) } else { none })
+  tab.store(:unsent, key, saved.replace(sound, damaged))
   tab.reload()
-  expect tab.texts(role(:tab)) == sample_tabs and tab.is_visible(unreadable)
+  expect tab.texts(role(:tab)) == sample_tabs and tab.is_visible(unreadable.replace("job", key))
 }
 
 test "work goes on when the browser can't save it" {

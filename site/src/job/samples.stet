@@ -21,19 +21,6 @@ pub fn Sample.job(self) -> Job {
   }
 }
 
-// Whether there's nothing of the jeweler's own in this job.
-pub fn is_a_sample(job: Job) -> Bool {
-  claim result == any sample in Sample.all {
-    given = sample.job()
-    job.sheet == given.sheet
-      and job.offcut.outline == given.offcut.outline
-      and job.offcut.holes == given.offcut.holes
-      and job.pieces == given.pieces
-  }
-
-  Sample.all.any(sample => sample.job() == job)
-}
-
 fn suite() -> Job {
   offcut = Offcut {
     outline: outline([

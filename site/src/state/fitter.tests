@@ -5,7 +5,7 @@ with test_tabs
 
 test "a heap is fitted in one step" {
   tab = open_tab("/")
-  tab.click("New job")
+  tab.click("New offcut")
   tab.click("Odd cabochons")
   heaped = tab.texts(verdict)
   expect heaped

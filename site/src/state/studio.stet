@@ -1,7 +1,9 @@
-// The job on the bench, which is saved at every change, and all that follows from it.
+// The scrap box, which is saved at every change, and all that follows from the job on the bench.
+import page
 import storage
-import extra/undo
 import ../bench/drag { Drag, Grip }
+import ../box/box { ScrapBox }
+import ../box/steps { Steps }
 import ../fitting/arrival { arrival }
 import ../geometry/vec { Vec }
 import ../job/job { Job, PieceId, Placement, Sheet }
@@ -12,7 +14,6 @@ import ../patterns/measure { Refusal }
 import ../patterns/pattern { unroll }
 import ./viewport
 
-var history = undo.History<Job>.new(max_steps: 200)
 var is_repeating = false
 var has_key_made_step = false
 var chosen_id: PieceId = 0
@@ -21,19 +22,40 @@ var chosen_id: PieceId = 0
 var drag: Drag? = none
 var dragged: Job? = none
 
-// Only :unsent outlasts a crash. A job that an earlier version left in :local is still opened.
-live saved_earlier = storage.slot("job", Sample.suite.job())
+// Earlier versions saved just one job, at first in :local. Only :unsent outlasts a crash.
+live oldest_job = storage.slot("job", Sample.suite.job())
 
-live saved =
-  storage.slot("job", @saved_earlier.value, area: :unsent, on.outside_change: follow_other_tab())
+live old_job =
+  storage.slot("job", @oldest_job.value, area: :unsent, on.outside_change: follow_other_tab())
 
-pub live is_unreadable =
-  @saved.is_unreadable or (@saved.found is none and @saved_earlier.is_unreadable)
+live saved = storage.slot(
+  "box",
+  ScrapBox(Sample.suite.job()),
+  area: :unsent,
+  on.outside_change: follow_other_tab(),
+)
 
-pub live job = @dragged else @saved.value
+live has_no_box = @saved.found is none and not @saved.is_unreadable
+pub live box = if @has_no_box { ScrapBox(@old_job.value) } else { @saved.value }
+var steps = Steps(@box)
+
+// What was saved and has given way to a sample, if anything.
+pub live unreadable: Text? = if @saved.is_unreadable {
+  "box"
+} else if @has_no_box
+    and (@old_job.is_unreadable or (@old_job.found is none and @oldest_job.is_unreadable)) {
+  "job"
+} else {
+  none
+}
+
+pub live scrap = @box.benched()
+pub live scrap_id = @scrap.id
+pub live name = @scrap.name
+pub live job = @dragged else @scrap.job
 pub live is_dragging = @drag is not none
-pub live can_undo = @history.can_undo()
-pub live can_redo = @history.can_redo()
+pub live can_undo = @steps.can_undo()
+pub live can_redo = @steps.can_redo()
 
 // The position of the piece that's being worked on. It's none only if there are no pieces.
 pub live chosen: Int? = if @job.pieces.is_empty() { none } else { @job.index_of(@chosen_id) else 0 }
@@ -60,24 +82,33 @@ pub live weights = weigh(@offcut_area, @sawn.map(i => @patterns[i]), @sheet)
 
 // Neither Undo nor the end of a drag may erase what another tab has done.
 fn follow_other_tab() {
-  @history.clear()
+  if not @steps.lead_to(@box) { @steps = Steps(@box) }
   cancel_drag()
 }
 
-// Makes this the job, as one step that can be undone, or as the rest of the last one.
-pub fn commit(take next: Job, joins_last_step: Bool = false) {
+fn save(next: ScrapBox) {
   cancel_drag()
-  if next == @saved.value { return }
-  if not @is_repeating and not joins_last_step { @history.record(@saved.value) }
   @saved.set(next)
+}
+
+// Makes this the box, as one step that can be undone, or as the rest of the last one.
+fn commit_box(next: ScrapBox, joins_last_step: Bool = false) {
+  if next == @box { return cancel_drag() }
+  @steps.record(@box, next, joins_last_step: @is_repeating or joins_last_step)
+  save(next)
+}
+
+// Makes this the job on the bench.
+pub fn commit(next: Job, joins_last_step: Bool = false) {
+  commit_box(@box.with_job(next), joins_last_step: joins_last_step)
 }
 
 // A key that's held down makes one step, or its repeats would push all the others out.
 pub fn answer_key(event: KeyEvent, work: fn()) {
-  before = copy @saved.value
+  before = copy @scrap
   @is_repeating = event.repeat and @has_key_made_step
   work()
-  @has_key_made_step = @is_repeating or @saved.value != before
+  @has_key_made_step = @is_repeating or @scrap != before
   @is_repeating = false
 }
 
@@ -89,14 +120,18 @@ pub fn commit_and_show(next: Job) {
 
 pub fn step_back() {
   if @is_dragging { return cancel_drag() }
-  var restored = copy @saved.value
-  if @history.undo(edit restored) { @saved.set(restored) }
+  if @steps.back() is some(restored) { save(restored) }
 }
 
 pub fn step_forward() {
   cancel_drag()
-  var restored = copy @saved.value
-  if @history.redo(edit restored) { @saved.set(restored) }
+  if @steps.forward() is some(restored) { save(restored) }
+}
+
+pub fn add_scrap(job: Job) {
+  if @box.is_full() { return }
+  commit_box(@box.with_scrap(page.uuid(), job))
+  viewport.show_all()
 }
 
 pub fn choose(id: PieceId) { @chosen_id = id }

@@ -1,12 +1,11 @@
-import json
 import test_tabs { BrowserTab, css, open_tab, wait }
 import ../job/job { Piece, Placement }
 import ../job/offcut { Outline }
 import ../job/samples { Sample }
 import ../patterns/design { Design }
 import ../views/visits {
-  bench, click_each, drag, drawn_outline, enter, open_blank, open_with, open_with_band, spot_under,
-  touch, verdict,
+  bench, click_each, drag, drawn_outline, enter, open_blank, open_with, open_with_band, saved_job,
+  spot_under, touch, verdict,
 }
 
 with test_tabs
@@ -142,7 +141,7 @@ test "an unfinished outline outlasts the other tools and a new job" {
     if other.draws { click_each(tab, [(20.0, 30.0)]) }
   }
 
-  tab.click("New job")
+  tab.click("New offcut")
   tab.click("Blank sheet")
   tab.click(drawing.title)
   click_each(tab, [(50.0, 40.0)])
@@ -264,9 +263,9 @@ test "however an outline is given, the holes stay put unless she clears them, an
   holes = if answer == "Clear them" { [] } else { before.offcut.holes }
   after = Job { ..before, offcut: Offcut { outline, holes } }
   if after != before {
-    expect tab.stored(:unsent, "job") == json.encode(after)
+    expect saved_job(tab) == after
     tab.click("Undo")
-    expect tab.stored(:unsent, "job") == json.encode(before)
+    expect saved_job(tab) == before
   }
 
   expect tab.is_disabled("Undo") and tab.count(css("#bench .hole")) == 3
@@ -293,7 +292,7 @@ test "her answer doesn't clear the holes of a job that another tab has started m
   tab = open_with(holed_job())
   use_rectangle(tab, "82")
   other = open_tab("/")
-  for button in ["New job", "Odd cabochons", "Replace it"] { other.click(button) }
+  for button in ["New offcut", "Odd cabochons"] { other.click(button) }
   tab.click("Clear them")
   expect tab.count(css("#bench .hole")) == 5 and tab.has_text(css(".toast"), "holes were kept")
 }

@@ -1,6 +1,7 @@
 import test_tabs { BrowserTab, css }
+import ../job/job { Job }
 import ../job/samples { Sample }
-import ./visits { bench, open_with, open_with_band, touch, verdict }
+import ./visits { bench, open_with, open_with_band, saved_job, touch, verdict }
 
 with test_tabs
 
@@ -35,16 +36,16 @@ fn make(tab: BrowserTab, move: Move) {
 data Typing { first: List<Move> = [], field: Text, number: Text, next: Move }
 
 // The job that's saved, and what its template says.
-fn outcome(typing: Typing, presses_enter: Bool) -> (Text?, List<Text>) {
+fn outcome(typing: Typing, presses_enter: Bool) -> (Job, List<Text>) {
   tab = open_with(Sample.suite.job())
   for move in typing.first { make(tab, move) }
   tab.type(typing.field, typing.number)
   if presses_enter { tab.press("enter") }
   expect tab.value(typing.field) == typing.number
   make(tab, typing.next)
-  found = (tab.stored(:unsent, "job"), tab.texts(css(".template li")))
+  found = (saved_job(tab), tab.texts(css(".template li")))
   tab.set_printing(false)
-  tab.store(:unsent, "job", none)
+  tab.store(:unsent, "box", none)
   tab.close()
   found
 }

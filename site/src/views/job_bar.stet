@@ -1,33 +1,23 @@
 import icons { Icon }
-import widgets/dialog
 import widgets/menus
-import ../job/samples { Sample, is_a_sample }
+import ../job/samples { Sample }
 import ../state/studio
 import ../state/tools
 import ./keys
 
-action start_from(sample: Sample) {
-  skip if running
-
-  if is_a_sample(studio.job)
-      or await dialog.confirm(
-        "Replace your job?",
-        detail: "Only one job is kept. Undo brings yours back, but not once you've left this page.",
-        accept: "Replace it",
-        decline: "Keep mine",
-        is_destructive: true,
-      ) {
-    tools.start_job(sample.job())
-  }
+fn add_offcut(sample: Sample) {
+  tools.take_up(:arrange)
+  studio.add_scrap(sample.job())
 }
 
 pub view JobBar() {
   <div class="job-bar">
-    <span class="kicker">"At the bench"</span>
-    <menus.Menu class="ghost small">
-      view label() { "New job" <Icon name={icons.chevron_down}/> }
+    <span class="kicker wide-only">"At the bench"</span>
+    <b class="scrap-name">{studio.name}</b>
+    <menus.Menu class="ghost small" disabled={studio.box.is_full()}>
+      view label() { "New offcut" <Icon name={icons.chevron_down}/> }
       for sample in Sample.all {
-        <menus.MenuItem on.click={start_from(sample)}>{sample.title}</menus.MenuItem>
+        <menus.MenuItem on.click={add_offcut(sample)}>{sample.title}</menus.MenuItem>
       }
     </menus.Menu>
     <button

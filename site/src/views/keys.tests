@@ -1,6 +1,7 @@
 import test_tabs { BrowserTab, css }
+import ../job/job { Job }
 import ../state/tools { Tool }
-import ./visits { bench, click_each, drawn_outline, open_blank, open_with_photo }
+import ./visits { bench, click_each, drawn_outline, open_blank, open_with_photo, saved_job }
 
 with test_tabs
 
@@ -27,7 +28,7 @@ test "an offcut can be drawn with the keyboard alone" {
 }
 
 // Two clicks leave something to see in every tool. The second is on the middle of an edge.
-fn after_two_clicks(tool: Tool, by_keys: Bool) -> (Text?, List<Text>, Text?, List<F64?>) {
+fn after_two_clicks(tool: Tool, by_keys: Bool) -> (Job, List<Text>, Text?, List<F64?>) {
   tab = open_with_photo()
   tab.click(tool.title)
   if by_keys {
@@ -42,12 +43,12 @@ fn after_two_clicks(tool: Tool, by_keys: Bool) -> (Text?, List<Text>, Text?, Lis
   mark = css("#bench .picked:last-of-type")
   place: List<Text> = if tab.count(mark) == 1 { ["cx", "cy"] } else { [] }
   found = (
-    tab.stored(:unsent, "job"),
+    saved_job(tab),
     tab.texts(css(".workbench aside")),
     if tool.draws { tab.attribute(css("#bench .trail"), "d") } else { none },
     place.map(name => tab.attribute(mark, name)?.to_float()?.round_to(1)),
   )
-  tab.store(:unsent, "job", none)
+  tab.store(:unsent, "box", none)
   tab.close()
   found
 }

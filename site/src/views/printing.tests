@@ -73,7 +73,7 @@ test "neither is offered once the last piece has gone" {
 }
 
 fn warning_sheet(trouble: Str) -> Text {
-  "Sawing template · Sterling silver, 0.8 mm thick Not ready. With its margin, {trouble}."
+  "Sawing template · Offcut 1 · Sterling silver, 0.8 mm thick Not ready. With its margin, {trouble}."
 }
 
 test "whatever the trouble, it's all that the paper has, even while it's still being typed" {
@@ -98,7 +98,14 @@ test "no menu, question or notice that's open gets on to the paper" {
   tab = open_with_two_bands()
   enter(tab, "Down", "40")
   enter(tab, "Band width", "99")
-  tab.click("New job")
-  if each(false, true) { tab.click("Wedding bands") }
+  if each(false, true) {
+    tab.click("Draw offcut")
+    enter(tab, "Height", "30")
+    tab.click("Use this rectangle")
+    expect tab.is_visible("Keep the old holes?")
+  } else {
+    tab.click("New offcut")
+  }
+
   expect on_paper(tab) == warning_sheet("B runs off the metal")
 }

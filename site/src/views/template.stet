@@ -14,7 +14,9 @@ pub view Template() {
   live sheet = studio.job.sheet
 
   <article class="template" aria-label="The template">
-    <h3>"Sawing template · {@sheet.alloy.title}, {brief(@sheet.thickness)} mm thick"</h3>
+    <h3>
+      "Sawing template · {studio.name} · {@sheet.alloy.title}, {brief(@sheet.thickness)} mm thick"
+    </h3>
     if studio.can_saw {
       <p>
         "Print at 100%, and check both directions against a steel rule before you glue this down."

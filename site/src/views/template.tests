@@ -44,7 +44,8 @@ test "the largest offcut is turned to fit the page, which has nothing else on it
   drawing = tab.bounding_box(css(".template svg"))
   expect drawing.width / pixels_per_mm < 190.0
     and (drawing.y + drawing.height) / pixels_per_mm < 259.0
-  expect tab.texts(css("h1, h2, h3, button")) == ["Sawing template · Sterling silver, 0.8 mm thick"]
+  expect tab.texts(css("h1, h2, h3, button"))
+    == ["Sawing template · Offcut 2 · Sterling silver, 0.8 mm thick"]
 }
 
 test "the lanes are as wide as the saw and the file need" {
@@ -196,7 +197,7 @@ test "a hole that bites the edge is trimmed to the metal, so it can't cover a ru
   expect tab.count(css("#on-metal > [d='M0 0L200 0L200 50L0 50Z']")) == 1
 }
 
-const heading = "Sawing template · Sterling silver, 0.8 mm thick"
+const heading = "Sawing template · Offcut 2 · Sterling silver, 0.8 mm thick"
 
 // Their margins overlap by 0.1 mm.
 fn open_with_crowded_bands() -> BrowserTab {

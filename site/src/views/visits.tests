@@ -2,6 +2,7 @@
 import codec
 import json
 import test_tabs { BrowserTab, css, open_blank_tab, open_tab }
+import ../box/box { ScrapBox }
 import ../job/job { Job }
 
 // As if this job had been saved by an earlier version. A test can't fill :unsent before a visit.
@@ -12,11 +13,28 @@ pub fn open_with(job: Job) -> BrowserTab {
   tab
 }
 
-// A bare offcut of 80 by 50 mm, in 0.8 mm sterling, with a margin of 0.6 mm.
+pub fn open_with_box(box: ScrapBox) -> BrowserTab {
+  tab = open_tab("/")
+  tab.store(:unsent, "box", json.encode(box))
+  tab.reload()
+  tab
+}
+
+pub fn saved_box(tab: BrowserTab) -> ScrapBox {
+  json.try_decode<ScrapBox>(tab.stored(:unsent, "box") else "") else panic("no box is saved")
+}
+
+pub fn saved_job(tab: BrowserTab) -> Job { saved_box(tab).benched().job }
+
+pub fn add_offcut(tab: BrowserTab, sample: Str) {
+  tab.click("New offcut")
+  tab.click(sample)
+}
+
+// A bare offcut of 80 by 50 mm, in 0.8 mm sterling, with a margin of 0.6 mm. It's Offcut 2.
 pub fn open_blank() -> BrowserTab {
   tab = open_tab("/")
-  tab.click("New job")
-  tab.click("Blank sheet")
+  add_offcut(tab, "Blank sheet")
   tab
 }
 
