@@ -61,6 +61,47 @@ main { max-width: 76rem; margin: 0 auto; padding: 0 1.5rem 4rem }
 .step > hgroup p { max-width: 50rem; margin-top: 0.2rem; font: 1.05rem / 1.4 var(--font-serif); color: var(--soft-ink) }
 .note { font-size: 0.8rem; line-height: 1.45; color: var(--soft-ink) }
 
+/* The scrap box */
+
+.scrap-box { display: grid; gap: 0.75rem; margin-bottom: 1.75rem; padding-top: 0.9rem; border-top: 3px double var(--ink) }
+.scrap-box > header { display: flex; flex-wrap: wrap; align-items: end; justify-content: space-between; gap: 0.5rem 2rem }
+.scrap-box h2 { margin: 0; font: 700 1.6rem / 1.2 var(--font-serif) }
+.totals { display: flex; flex-wrap: wrap; gap: 0.25rem 1.25rem; margin: 0 }
+.totals dt { font: 600 0.78rem var(--font-sans); color: var(--ink) }
+.totals dd { margin: 0; font: 700 1.15rem var(--font-serif) }
+.scraps { display: grid; grid-template-columns: repeat(auto-fill, minmax(11rem, 1fr)); gap: 0.6rem; margin: 0; padding: 0; list-style: none }
+.scraps li { display: grid; min-width: 0; margin: 0 }
+.scrap {
+  display: grid;
+  grid-template-columns: auto minmax(0, 1fr);
+  grid-template-rows: auto 1fr;
+  gap: 0.1rem 0.4rem;
+  min-width: 0;
+  height: auto;
+  padding: 0.55rem 0.6rem;
+  border: 1px solid var(--hairline);
+  border-radius: var(--radius);
+  background: #fffefb;
+  font-size: 0.78rem;
+  line-height: 1.3;
+  text-align: start;
+  contain: content;
+}
+.scrap:hover { border-color: var(--soft-ink) }
+.scrap[aria-pressed=true] { border-color: var(--jewelry); box-shadow: inset 0 0 0 2px var(--jewelry) }
+.scrap > :is(svg, .scrap-name, .stock) { grid-column: 1 / -1 }
+.scrap svg { box-sizing: border-box; width: 100%; height: 3.6rem; margin-bottom: 0.25rem; overflow: hidden }
+.scrap .scrap-name { font: 700 1rem / 1.2 var(--font-serif); white-space: pre-wrap; overflow-wrap: anywhere }
+.scrap .weight { font-weight: 700 }
+.scrap :is(.stock, .state) { color: var(--soft-ink) }
+.scrap .state { text-align: end }
+.scrap .state.ready { font-weight: 700; color: var(--ready) }
+.scrap .state.troubled { font-weight: 700; color: var(--trouble) }
+.small-metal { fill: var(--leftover) }
+.small-hole { fill: #fffefb }
+.small-piece { fill: var(--jewelry) }
+.small-piece.troubled { fill: var(--trouble); opacity: 0.75 }
+
 /* Fields */
 
 .fields { display: grid; grid-template-columns: 1fr 1fr; gap: 0.7rem 0.75rem; align-content: start }
@@ -213,6 +254,9 @@ svg .badge-letter { fill: white; font-size: 11px; font-weight: 700; text-anchor:
 
 @media screen and (max-width: 44rem) {
   main { padding-inline: 1rem }
+  .scraps { grid-template-columns: repeat(auto-fill, minmax(9.5rem, 1fr)); gap: 0.4rem }
+  .scrap { padding: 0.45rem; font-size: 0.72rem }
+  .scrap svg { height: 2.4rem }
   .piece-bar { flex-wrap: wrap; gap: 0.5rem }
   .piece-bar [role=tablist] { flex-basis: 100% }
   .piece-panel figure { padding: 0.6rem 0 0; border-left: 0; border-top: 1px solid var(--hairline) }

@@ -10,6 +10,7 @@ import ./views/job_bar { JobBar }
 import ./views/keys
 import ./views/measuring { Measuring }
 import ./views/printing { Printing }
+import ./views/scrap_box { ScrapBoxSection }
 import ./views/weighing { Weighing }
 
 // Whichever button or key leads to them, these two are only for a job that's ready to saw.
@@ -37,6 +38,7 @@ view Page() {
           "Your saved {what} couldn't be read, so this is a sample."
         </p>
       }
+      <ScrapBoxSection/>
       <Step
         number={1}
         title="Measure, and unroll"

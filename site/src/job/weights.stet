@@ -35,7 +35,7 @@ fn Weights.new(offcut: Grams, jewelry: Grams, dust: Grams) -> Weights {
 }
 
 // The weight of this many square millimeters of the sheet.
-fn weight_of(area: F64, sheet: Sheet) -> Grams {
+pub fn weight_of(area: F64, sheet: Sheet) -> Grams {
   milligrams = area * sheet.thickness * sheet.alloy.grams_per_cc
   Grams.units((milligrams / 10.0).round().to_int() else panic("an area is finite"))
 }

@@ -4,6 +4,7 @@ import storage
 import ../bench/drag { Drag, Grip }
 import ../box/box { ScrapBox }
 import ../box/steps { Steps }
+import ../box/totals { Weighed, weigh_all }
 import ../fitting/arrival { arrival }
 import ../geometry/vec { Vec }
 import ../job/job { Job, PieceId, Placement, Sheet }
@@ -47,6 +48,15 @@ pub live unreadable: Text? = if @saved.is_unreadable {
   "job"
 } else {
   none
+}
+
+var weighed_earlier = List<Weighed>()
+pub live weighed = weigh_all(@box, @weighed_earlier)
+
+task remember_weights {
+  restart on @weighed
+
+  @weighed_earlier = @weighed
 }
 
 pub live scrap = @box.benched()
@@ -127,6 +137,8 @@ pub fn step_forward() {
   cancel_drag()
   if @steps.forward() is some(restored) { save(restored) }
 }
+
+pub fn put_on_bench(index: Int) { save(@box.with_bench(index)) }
 
 pub fn add_scrap(job: Job) {
   if @box.is_full() { return }

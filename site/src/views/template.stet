@@ -6,16 +6,14 @@ import ../patterns/measure { brief }
 import ../patterns/pattern { Pattern }
 import ../state/studio
 import ./ink { Blank, line_path, outline_path, transform_for }
-import ./wording { explanation, headline, made_for }
+import ./wording { explanation, headline, made_for, stock }
 
 const mm_per_inch = 25.4
 
 pub view Template() {
-  live sheet = studio.job.sheet
-
   <article class="template" aria-label="The template">
     <h3>
-      "Sawing template · {studio.name} · {@sheet.alloy.title}, {brief(@sheet.thickness)} mm thick"
+      "Sawing template · {studio.name} · {stock(studio.job.sheet)} thick"
     </h3>
     if studio.can_saw {
       <p>

@@ -31,6 +31,15 @@ pub fn add_offcut(tab: BrowserTab, sample: Str) {
   tab.click(sample)
 }
 
+pub const names = css(".scrap .scrap-name")
+pub const totals = css(".totals > div")
+
+pub fn choose(tab: BrowserTab, name: Str) { tab.click(css(".scrap .scrap-name", text: name)) }
+
+pub fn benched(tab: BrowserTab) -> Text {
+  tab.texts(css(".scrap[aria-pressed=true] .scrap-name")).join(" and ")
+}
+
 // A bare offcut of 80 by 50 mm, in 0.8 mm sterling, with a margin of 0.6 mm. It's Offcut 2.
 pub fn open_blank() -> BrowserTab {
   tab = open_tab("/")

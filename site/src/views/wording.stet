@@ -1,9 +1,11 @@
 // What the page says about pieces, and how they fit.
 import math
-import ../job/job { Job }
+import ../job/job { Job, Sheet }
 import ../job/layout { Trouble, Verdict }
 import ../patterns/design { Design }
 import ../patterns/measure { brief }
+
+pub fn stock(sheet: Sheet) -> Text { "{sheet.alloy.title}, {brief(sheet.thickness)} mm" }
 
 // The size of an outline that stands this far out from the stone.
 pub fn stone_size(design: Design, clearance: F64) -> Text {

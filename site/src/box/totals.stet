@@ -1,0 +1,43 @@
+// What each offcut in the box weighs, and how much there is of each metal.
+import ../job/job { Alloy, Job, Sheet }
+import ../job/offcut { Offcut }
+import ../job/weights { Grams, weight_of }
+import ./box { ScrapBox }
+
+pub type Weighed { pub readonly sheet: Sheet, offcut: Offcut, area: F64 }
+  claim identical(@area, @offcut.area())
+
+pub fn Weighed.grams(self) -> Grams { weight_of(@area, @sheet) }
+
+// An offcut with many holes is slow to measure, so one that was weighed earlier keeps its area.
+pub fn weigh_all(box: ScrapBox, earlier: [Weighed]) -> List<Weighed> {
+  claim result.size == box.scraps.size
+  claim every i, scrap in box.scraps {
+    identical(result[i].sheet, scrap.job.sheet)
+      and result[i].grams() == weight_of(scrap.job.offcut.area(), scrap.job.sheet)
+  }
+
+  box.scraps.map(scrap => Weighed(scrap.job, earlier))
+}
+
+fn Weighed.new(job: Job, earlier: [Weighed]) -> Weighed {
+  claim identical(result.sheet, job.sheet) and identical(result.area, job.offcut.area())
+
+  area = earlier.first_where(it => it.offcut == job.offcut)?.area else job.offcut.area()
+  Weighed { sheet: job.sheet, offcut: job.offcut, area }
+}
+
+// It's none if the box has none of this metal.
+pub fn total_of(alloy: Alloy, weighed: [Weighed]) -> Grams? {
+  claim (result is none) == every it in weighed { it.sheet.alloy != alloy }
+  claim if result is some(total) {
+    total.units == weighed.sum(it => if it.sheet.alloy == alloy { it.grams().units } else { 0 })
+  }
+
+  var total: Grams? = none
+  for it in weighed {
+    if it.sheet.alloy == alloy { total = (total else 0) + it.grams() }
+  }
+
+  total
+}

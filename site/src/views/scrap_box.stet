@@ -1,0 +1,86 @@
+// Above step 1: every offcut in the box, and how much there is of each metal.
+import ../box/box { Scrap }
+import ../box/totals { total_of }
+import ../job/job { Alloy, Job }
+import ../job/layout { Layout, Verdict }
+import ../job/weights { Grams }
+import ../patterns/pattern { unroll }
+import ../state/studio
+import ./ink { outline_path }
+import ./wording { headline, stock }
+
+pub view ScrapBoxSection() {
+  <section class="scrap-box" aria-label="The scrap box">
+    <header>
+      <h2>"The scrap box"</h2>
+      <Totals/>
+    </header>
+    <ul class="scraps">
+      for i, scrap in studio.box.scraps {
+        <li>
+          <Card
+            scrap={scrap}
+            weight={studio.weighed[i].grams()}
+            is_benched={i == studio.box.bench}
+            on.choose={studio.put_on_bench(i)}
+          />
+        </li>
+      }
+    </ul>
+  </section>
+}
+
+view Totals() {
+  <dl class="totals">
+    for alloy in Alloy.all {
+      total = total_of(alloy, studio.weighed) else continue
+      <div><dt>{alloy.title}</dt><dd>"{total} g"</dd></div>
+    }
+  </dl>
+}
+
+// It shows the job as it's saved, so it does no work during a drag.
+view Card(scrap: Scrap, weight: Grams, is_benched: Bool, on.choose) {
+  live job = scrap.job
+  live designs = @job.pieces.map(piece => piece.design)
+  live thickness = @job.sheet.thickness
+  live patterns = @designs.map(design => unroll(design, @thickness))
+  live layout = @job.layout(@patterns)
+  live verdict = @layout.verdict()
+
+  <button class="plain scrap" aria-pressed={is_benched} on.click={on.choose()}>
+    <Thumbnail layout={@layout} verdict={@verdict}/>
+    <b class="scrap-name">{scrap.name}</b>
+    <span class="stock">{stock(@job.sheet)}</span>
+    <span class="weight">"{weight} g"</span>
+    <span
+      class="state"
+      class.ready={@verdict.can_be_sawn()}
+      class.troubled={not @verdict.is_ready()}
+    >
+      {headline(@verdict)}
+    </span>
+  </button>
+}
+
+// The holes are painted over the metal in the paper's color.
+view Thumbnail(layout: Layout, verdict: Verdict) {
+  live frame = layout.metal.bounds()
+
+  <svg
+    viewBox="{@frame.low.x} {@frame.low.y} {@frame.width()} {@frame.height()}"
+    aria-hidden="true"
+  >
+    <path class="small-metal" d={outline_path(layout.metal.corners())}/>
+    for i, hole in layout.holes key i {
+      <path class="small-hole" d={outline_path(hole.corners())}/>
+    }
+    for i, piece in layout.pieces key i {
+      <path
+        class="small-piece"
+        class.troubled={verdict.troubles[i] is not none}
+        d={outline_path(piece.corners())}
+      />
+    }
+  </svg>
+}

@@ -1,0 +1,75 @@
+import test_tabs { BrowserTab, css, open_tab, role }
+import ../box/examples { four_offcuts }
+import ./visits { add_offcut, benched, choose, enter, names, open_with_box, totals }
+
+with test_tabs
+
+const cards = css(".scrap")
+
+test "each offcut is shown in order, and each metal's total is the sum of what's shown" {
+  tab = open_with_box(four_offcuts())
+  expect tab.texts(cards) == [
+    "Thin fine Fine silver, 0.4 mm 7.55 g Ready to saw",
+    "Big sheet Sterling silver, 0.8 mm 33.15 g Nothing to saw yet",
+    "Short strip Sterling silver, 1.5 mm 7.21 g Nothing to saw yet",
+    "Heavy strip Sterling silver, 1.5 mm 13.05 g Nothing to saw yet",
+  ]
+  expect tab.texts(totals) == ["Sterling silver 53.41 g", "Fine silver 7.55 g"]
+  expect tab.has_text(css(".template li:last-child"), "File to 55.61 × 4 mm.")
+}
+
+test "a card and the totals follow the work on the bench, and its undoing" {
+  tab = open_with_box(four_offcuts())
+  before = tab.texts(css(".scrap-box"))
+  tab.type("Metal", "Argentium silver")
+  tab.click("Draw offcut")
+  enter(tab, "Height", "10")
+  tab.click("Use this rectangle")
+  expect tab.texts(cards)[0] == "Thin fine Argentium silver, 0.4 mm 3.30 g Not ready"
+  expect tab.attribute(css("[aria-pressed=true] .small-metal"), "d") == "M0 0L80 0L80 10L0 10Z"
+  expect tab.count(css(".small-piece.troubled")) == 2
+  expect tab.texts(totals) == ["Sterling silver 53.41 g", "Argentium silver 3.30 g"]
+  for _ in 0..2 { tab.click("Undo") }
+  expect tab.texts(css(".scrap-box")) == before
+}
+
+test "choosing an offcut puts it on the bench, isn't a step, and outlasts a reload" {
+  tab = open_with_box(four_offcuts())
+  choose(tab, "Short strip")
+  expect tab.is_disabled("Undo")
+  tab.reload()
+  expect benched(tab) == "Short strip" and tab.count(role(:tab)) == 0
+  expect tab.value("Sheet thickness") == "1.5" and tab.texts(css(".sum dd"))[0] == "7.21 g"
+}
+
+test "a number that's typed just before choosing goes to its own offcut" {
+  tab = open_with_box(four_offcuts())
+  tab.type("Sheet thickness", "0.8")
+  choose(tab, "Short strip")
+  expect tab.texts(css(".scrap .weight")) == ["15.11 g", "33.15 g", "7.21 g", "13.05 g"]
+}
+
+test "a choice in another tab is followed, and leaves Undo as it was" {
+  tab = open_with_box(four_offcuts())
+  tab.click("Remove piece A")
+  choose(open_tab("/"), "Big sheet")
+  expect benched(tab) == "Big sheet"
+  tab.click("Undo")
+  expect benched(tab) == "Thin fine" and tab.count(role(:tab)) == 2
+}
+
+test "new offcuts come last until there are 24, which outlast a reload" {
+  set_time_limit(180s)
+  tab = open_with_box(four_offcuts())
+  add_offcut(tab, "Blank sheet")
+  expect tab.count(role(:dialog)) == 0 and tab.texts(names)[4..] == ["Offcut 1"]
+  expect benched(tab) == "Offcut 1" and tab.texts(totals)[0] == "Sterling silver 86.56 g"
+  for _ in 5..24 { add_offcut(tab, "Blank sheet") }
+  choose(tab, "Offcut 7")
+  expect tab.is_disabled("New offcut")
+  tab.reload()
+  expect tab.texts(names)[4..] == List.filled_by(20, i => "Offcut {i + 1}")
+  expect benched(tab) == "Offcut 7" and tab.is_disabled("New offcut")
+  tab.resize(each(360, 800), 800)
+  expect not tab.overflows_horizontally(css("html"))
+}
