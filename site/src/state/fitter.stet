@@ -9,9 +9,9 @@ fn misfits(job: Job) -> Int { job.layout(job.patterns()).verdict().misfits() }
 pub action fit() {
   skip if running
 
-  before = studio.job
+  (id, before) = (studio.scrap_id, studio.job)
   fitted = await worker.run(() => fit_all(before)) else fit_all(before)
-  if studio.job != before {
+  if studio.scrap_id != id or studio.job != before {
     return toasts.show("The job changed while it was being fitted, so nothing was moved.")
   }
 

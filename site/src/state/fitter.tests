@@ -1,5 +1,5 @@
 import test_tabs { css, open_tab, wait }
-import ../views/visits { enter, open_with_band, verdict }
+import ../views/visits { add_offcut, choose, enter, open_with_band, saved_box, verdict }
 
 with test_tabs
 
@@ -44,4 +44,14 @@ test "a layout that's tighter than the fitter can manage is left alone" {
   tab.click("Fit them for me")
   wait(1s)
   expect tab.texts(verdict)[0] == "Ready to saw" and tab.has_text(css(".toast"), "so it stays")
+}
+
+test "a fit that ends after she has chosen a twin offcut moves nothing there" {
+  tab = open_tab("/")
+  for _ in 0..2 { add_offcut(tab, "Odd cabochons") }
+  before = saved_box(tab).scraps
+  tab.click("Fit them for me")
+  choose(tab, "Offcut 2")
+  wait(1s)
+  expect saved_box(tab).scraps == before and tab.has_text(css(".toast"), "nothing was moved")
 }

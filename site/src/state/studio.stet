@@ -2,7 +2,7 @@
 import page
 import storage
 import ../bench/drag { Drag, Grip }
-import ../box/box { ScrapBox }
+import ../box/box { ScrapBox, ScrapId }
 import ../box/steps { Steps }
 import ../box/totals { Weighed, weigh_all }
 import ../fitting/arrival { arrival }
@@ -17,7 +17,7 @@ import ./viewport
 
 var is_repeating = false
 var has_key_made_step = false
-var chosen_id: PieceId = 0
+var chosen_ids = Map<ScrapId, PieceId>()
 
 // A drag shows its job as it goes, and only saves that when it ends.
 var drag: Drag? = none
@@ -69,6 +69,7 @@ pub live can_redo = @steps.can_redo()
 
 // The position of the piece that's being worked on. It's none only if there are no pieces.
 pub live chosen: Int? = if @job.pieces.is_empty() { none } else { @job.index_of(@chosen_id) else 0 }
+live chosen_id = @chosen_ids.get(@scrap_id) else 0
 
 // These two stay the same while a piece is moved, so nothing is unrolled again.
 live designs = @job.pieces.map(piece => piece.design)
@@ -141,12 +142,10 @@ pub fn step_forward() {
 pub fn put_on_bench(index: Int) { save(@box.with_bench(index)) }
 
 pub fn add_scrap(job: Job) {
-  if @box.is_full() { return }
-  commit_box(@box.with_scrap(page.uuid(), job))
-  viewport.show_all()
+  if not @box.is_full() { commit_box(@box.with_scrap(page.uuid(), job)) }
 }
 
-pub fn choose(id: PieceId) { @chosen_id = id }
+pub fn choose(id: PieceId) { @chosen_ids[@scrap_id] = id }
 pub fn set_sheet(sheet: Sheet) { commit(Job { ..@job, sheet }) }
 
 pub fn add_piece(kind: Kind) {

@@ -4,6 +4,7 @@ import widgets/dialog
 import widgets/toasts
 import ../bench/parts { Part }
 import ../bench/trail { Trail }
+import ../box/box { ScrapId }
 import ../geometry/vec { Vec }
 import ../job/job { Job }
 import ../job/offcut { Hole, Offcut }
@@ -20,14 +21,19 @@ pub table Tool | title: Str      | draws: Bool | traces: Bool {
 }
 
 pub var tool = Tool.arrange
-pub var trail = Trail {}
 
-// The unfinished outlines of the tools that aren't in hand. No outline is saved until it's
-// finished.
-var set_aside = Map<Tool, List<Vec>>()
+// The corners of each unfinished outline, which stay with their offcut and their tool. No outline
+// is saved until it's finished.
+var unfinished = Map<(ScrapId, Tool), List<Vec>>()
+var stroke = List<Vec>()
+
+pub live trail = Trail {
+  corners: @unfinished.get((studio.scrap_id, @tool)) else [],
+  stroke: @stroke,
+}
 
 task guard_unfinished_outlines {
-  run while not @trail.corners.is_empty() or not @set_aside.is_empty()
+  run while @unfinished.any(((id, _), _) => studio.box.scraps.any(scrap => scrap.id == id))
 
   await router.ask_before_leaving("Leave without finishing the outline?")
 }
@@ -43,16 +49,29 @@ pub live picked: Part? = if @last_picked?.position(studio.job.offcut) is none {
   @last_picked
 }
 
+// However another offcut comes to the bench, the hand starts afresh there.
+task follow_the_bench {
+  restart on studio.scrap_id
+
+  empty_the_hand()
+}
+
+fn empty_the_hand() { (@stroke, @aim, @last_picked) = ([], none, none) }
+
 pub fn take_up(next: Tool) {
-  if not @trail.corners.is_empty() { @set_aside[@tool] = @trail.corners }
-  corners = @set_aside.swap_remove(next) else []
-  (@tool, @trail, @aim, @last_picked) = (next, Trail { corners }, none, none)
+  @tool = next
+  empty_the_hand()
   studio.cancel_drag()
+}
+
+fn set_corners(take corners: List<Vec>) {
+  key = (studio.scrap_id, @tool)
+  if corners.is_empty() { _ = @unfinished.swap_remove(key) } else { @unfinished[key] = corners }
 }
 
 // The tool in hand is done with, and so is what it was drawing.
 pub fn put_down() {
-  @trail = Trail {}
+  set_corners([])
   take_up(:arrange)
 }
 
@@ -74,6 +93,7 @@ pub fn use_outline_of(drawn: Offcut) {
 pub action ask_about_holes(before: Job, redrawn: Job) {
   restart if running
 
+  asked_of = studio.scrap_id
   clears = await dialog.confirm(
     "Keep the old holes?",
     detail: "Keep them if you've corrected the same scrap, and they stay where they were. Clear them if it's a different one.",
@@ -82,7 +102,7 @@ pub action ask_about_holes(before: Job, redrawn: Job) {
     is_destructive: true,
   )
   if not clears { return }
-  if studio.job != redrawn {
+  if studio.scrap_id != asked_of or studio.job != redrawn {
     return toasts.show("The job changed meanwhile, so its holes were kept.")
   }
 
@@ -91,12 +111,21 @@ pub action ask_about_holes(before: Job, redrawn: Job) {
 }
 
 pub fn aim_at(spot: Vec?) { @aim = spot }
-pub fn extend_stroke(spot: Vec) { @trail.stroke.push(spot) }
-pub fn drop_stroke() { @trail.stroke.clear() }
-pub fn drop_corner() { _ = @trail.corners.pop() }
+pub fn extend_stroke(spot: Vec) { @stroke.push(spot) }
+pub fn drop_stroke() { @stroke.clear() }
+
+pub fn drop_corner() {
+  var corners = @trail.corners
+  _ = corners.pop()
+  set_corners(corners)
+}
 
 pub fn end_stroke(reach: F64) {
-  if @trail.end_stroke(reach) { finish_trail() }
+  var drawn = copy @trail
+  is_closed = drawn.end_stroke(reach)
+  drop_stroke()
+  set_corners(drawn.corners)
+  if is_closed { finish_trail() }
 }
 
 // A trail that's refused is kept, so that its last corners can be taken back.

@@ -4,8 +4,8 @@ import ../job/offcut { Outline }
 import ../job/samples { Sample }
 import ../patterns/design { Design }
 import ../views/visits {
-  bench, click_each, drag, drawn_outline, enter, open_blank, open_with, open_with_band, saved_job,
-  spot_under, touch, verdict,
+  add_offcut, bench, choose, click_each, drag, drawn_outline, enter, open_blank, open_with,
+  open_with_band, saved_box, saved_job, spot_under, touch, verdict,
 }
 
 with test_tabs
@@ -129,7 +129,7 @@ test "half an outline is still there after a look at the photo" {
   expect tab.is_enabled("Finish")
 }
 
-test "an unfinished outline outlasts the other tools and a new job" {
+test "an unfinished outline outlasts the other tools and a new offcut" {
   set_time_limit(120s)
   (drawing, drawn) =
     each((Tool.outline, css("#bench .outline")), (Tool.sawn_hole, css("#bench .hole")))
@@ -141,9 +141,11 @@ test "an unfinished outline outlasts the other tools and a new job" {
     if other.draws { click_each(tab, [(20.0, 30.0)]) }
   }
 
-  tab.click("New offcut")
-  tab.click("Blank sheet")
+  add_offcut(tab, "Blank sheet")
   tab.click(drawing.title)
+  expect tab.is_visible("0 corners drawn")
+  click_each(tab, [(20.0, 30.0)])
+  choose(tab, "Offcut 2")
   click_each(tab, [(50.0, 40.0)])
   tab.click("Finish")
   expect tab.attribute(drawn, "d") == "M10 10L50 10L50 40Z"
@@ -311,4 +313,27 @@ test "the tap that finishes an outline doesn't press the button that appears und
   }
 
   expect tab.count(css("#bench .hole")) == 3 and tab.is_visible("Clear them")
+}
+
+test "her answer doesn't clear the holes of a twin that another tab has put on the bench" {
+  tab = open_with(Sample.blank.job().with_hole(Hole.punched(Vec(40.0, 25.0), 6.0)))
+  add_offcut(tab, "Blank sheet")
+  tab.click("Round hole")
+  tab.press_in(bench, "space")
+  use_rectangle(tab, "80")
+  box = saved_box(tab)
+  expect box.scraps[0].job == box.scraps[1].job
+  choose(open_tab("/"), "Offcut 1")
+  tab.click("Clear them")
+  expect saved_box(tab).scraps == box.scraps and tab.has_text(css(".toast"), "holes were kept")
+}
+
+test "a hole that's picked on one offcut isn't picked on the next" {
+  tab = open_with(holed_job())
+  add_offcut(tab, "Blank sheet")
+  tab.click("Round hole")
+  tab.press_in(bench, "space")
+  expect tab.is_visible("Remove hole")
+  choose(tab, "Offcut 1")
+  expect not tab.is_visible("Remove hole")
 }

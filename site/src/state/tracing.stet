@@ -1,35 +1,41 @@
-// A photo of the offcut, which lies under the bench to be traced. It isn't saved.
+// A photo of an offcut, which lies under the bench to be traced. It isn't saved.
+import ../box/box { ScrapId }
 import ../geometry/vec { Vec }
 import ../patterns/measure { Refusal }
 import ./notices { refuse }
+import ./studio
 import ./viewport
 
 pub const formats: List<Text> = ["image/jpeg", "image/png", "image/webp"]
 
 // Its top left corner and its width are in the bench's millimeters. Until it's scaled, they
-// only make it fit the view.
-pub data Photo { file: File, corner: Vec, width: F64, is_scaled: Bool = false }
+// only make it fit the view. The real distance between its two marks sets its scale.
+pub data Photo {
+  file: File,
+  corner: Vec,
+  width: F64,
+  is_scaled: Bool = false,
+  marks: List<Vec> = [],
+}
 
-pub var photo: Photo? = none
+var photos = Map<ScrapId, Photo>()
+
+pub live photo = @photos.get(studio.scrap_id)
 pub live needs_scale = @photo is some(laid) and not laid.is_scaled
-
-// Up to two spots on the photo, whose real distance apart sets its scale.
-pub var marks = List<Vec>()
+pub live marks: List<Vec> = @photo?.marks else []
 
 pub fn lay_down(file: File) {
   if not formats.has(Files.content_type(file)) { return give_up() }
   frame = viewport.camera.bounds()
   viewport.hold_still()
-  @photo = Photo {
+  @photos[studio.scrap_id] = Photo {
     file,
     corner: frame.low + Vec(0.1 * frame.width(), 0.0),
     width: 0.8 * frame.width(),
   }
-
-  @marks = []
 }
 
-pub fn put_away() { (@photo, @marks) = (none, []) }
+pub fn put_away() { _ = @photos.swap_remove(studio.scrap_id) }
 
 pub fn give_up() {
   put_away()
@@ -37,8 +43,10 @@ pub fn give_up() {
 }
 
 pub fn mark(spot: Vec, reach: F64) {
-  if @marks.size == 2 { @marks.clear() }
-  if @photo is not none and @marks.all(it => it.distance_to(spot) > reach) { @marks.push(spot) }
+  var laid = @photo else return
+  if laid.marks.size == 2 { laid.marks.clear() }
+  if laid.marks.all(it => it.distance_to(spot) > reach) { laid.marks.push(spot) }
+  @photos[studio.scrap_id] = laid
 }
 
 // The view is stretched along with the photo, so that only the graph paper seems to change.
@@ -47,13 +55,13 @@ pub fn set_distance(real: F64) {
   laid = @photo else return
   factor = real / first.distance_to(second)
   center = viewport.camera.center
-  @photo = Photo {
+  @photos[studio.scrap_id] = Photo {
     ..laid,
     corner: center + (laid.corner - center) * factor,
     width: laid.width * factor,
     is_scaled: true,
+    marks: laid.marks.map(spot => center + (spot - center) * factor),
   }
 
-  @marks = @marks.map(spot => center + (spot - center) * factor)
   viewport.zoom(1.0 / factor)
 }

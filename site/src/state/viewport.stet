@@ -1,6 +1,7 @@
 // How the bench is being looked at.
 import extra/gestures
 import ../bench/camera { Camera, middle }
+import ../box/box { ScrapId }
 import ../geometry/vec { Vec }
 import ./studio
 
@@ -14,8 +15,9 @@ task follow_window {
 }
 
 // The camera shows everything until the bench is touched. From then on it mustn't move by itself.
-var held: Camera? = none
-pub live camera = @held else Camera.showing(studio.layout)
+// Each offcut has its own.
+var held = Map<ScrapId, Camera>()
+pub live camera = @held.get(studio.scrap_id) else Camera.showing(studio.layout)
 
 // About how wide the bench is on the screen, in pixels. It only sets the size of labels and
 // handles.
@@ -24,18 +26,20 @@ pub live frame_width = F64((@window_width - 32).clamp(280, 880))
 // The millimeters in one such pixel.
 pub live pixel = @camera.width / @frame_width
 
-pub fn hold_still() { @held = @camera }
-pub fn show_all() { @held = none }
+fn hold(take camera: Camera) { @held[studio.scrap_id] = camera }
 
-pub fn keep_in_view(spot: Vec) { @held = @camera.including(spot) }
+pub fn hold_still() { hold(@camera) }
+pub fn show_all() { _ = @held.swap_remove(studio.scrap_id) }
+
+pub fn keep_in_view(spot: Vec) { hold(@camera.including(spot)) }
 
 pub fn spot_under(event: PointerEvent) -> Vec {
   @camera.spot_at(Vec(event.x, event.y) / event.width)
 }
 
 pub fn follow(motion: gestures.Motion, width: F64) {
-  @held =
-    @camera.moved(Vec(motion.x, motion.y) / width, Vec(motion.dx, motion.dy) / width, motion.scale)
+  (position, shift) = (Vec(motion.x, motion.y) / width, Vec(motion.dx, motion.dy) / width)
+  hold(@camera.moved(position, shift, motion.scale))
 }
 
-pub fn zoom(factor: F64) { @held = @camera.moved(middle, Vec {}, factor) }
+pub fn zoom(factor: F64) { hold(@camera.moved(middle, Vec {}, factor)) }

@@ -47,8 +47,8 @@ pub view Arranging() {
       >
         <Icon name={icons.puzzle}/>"Fit them for me"
       </button>
-      <ToolFields/>
-      <MarginFields sheet={studio.job.sheet}/>
+      <ToolFields key={studio.scrap_id}/>
+      <MarginFields key={studio.scrap_id} sheet={studio.job.sheet}/>
     </aside>
   </div>
 }

@@ -19,7 +19,7 @@ table advice(kind: Kind) -> Str {
 }
 
 pub view Measuring() {
-  <SheetFields sheet={studio.job.sheet}/>
+  <SheetFields key={studio.scrap_id} sheet={studio.job.sheet}/>
   if studio.chosen is some(index) {
     piece = studio.job.pieces[index]
     <div class="piece-bar">
@@ -39,7 +39,7 @@ pub view Measuring() {
       <AddMenu/>
     </div>
     <tabs.Panel id="pieces" class="piece-panel">
-      <PieceFields key={piece.id} piece={piece}/>
+      <PieceFields key={(studio.scrap_id, piece.id)} piece={piece}/>
       <SketchFigure design={piece.design} thickness={studio.job.sheet.thickness}/>
       <PatternFigure piece={piece} pattern={studio.patterns[index]}/>
     </tabs.Panel>

@@ -1,8 +1,9 @@
 import test_tabs { BrowserTab, becomes_true, css }
+import ../box/examples { four_offcuts }
 import ../state/tools { Tool }
 import ./visits {
-  bench, choose_photo, click_each, drag, drawn_outline, enter, open_with_file, open_with_photo,
-  spot_under,
+  bench, choose, choose_photo, click_each, drag, drawn_outline, enter, open_with_box,
+  open_with_file, open_with_photo, spot_under,
 }
 
 with test_tabs
@@ -160,4 +161,34 @@ test "a distance that's typed and then taken back doesn't count" {
   tab.type("Real distance", "300")
   tab.type("Real distance", each("", "3000"))
   expect tab.is_disabled("Start tracing")
+}
+
+// Where the photo lies on the bench, and the outline so far.
+fn tracing_of(tab: BrowserTab) -> (List<F64>, Text?) {
+  (photo, frame) = (tab.bounding_box(underlay), tab.bounding_box(bench))
+  place = [photo.x - frame.x, photo.y - frame.y, photo.width].map(it => it.round_to(2))
+  (place, tab.attribute(css("#bench .trail"), "d"))
+}
+
+test "a photo and an unfinished outline stay with their own offcut" {
+  set_time_limit(120s)
+  tab = open_with_box(four_offcuts())
+  choose_photo(tab)
+  mark_ruler(tab)
+  make(tab, :accepted)
+  tab.click("Draw offcut")
+  click_each(tab, [(10.0, 10.0), (40.0, 10.0)])
+  tab.hover("Draw offcut")
+  traced = tracing_of(tab)
+
+  choose(tab, "Big sheet")
+  for tool in Tool.all {
+    tab.click(tool.title)
+    expect tab.count(css(".underlay, #bench .trail, #bench .picked, .reminder")) == 0
+  }
+
+  choose(tab, "Thin fine")
+  tab.click("Draw offcut")
+  expect tab.is_visible(underlay) and tab.is_visible("2 corners drawn")
+  expect tracing_of(tab) == traced
 }

@@ -12,9 +12,7 @@ const mm_per_inch = 25.4
 
 pub view Template() {
   <article class="template" aria-label="The template">
-    <h3>
-      "Sawing template · {studio.name} · {stock(studio.job.sheet)} thick"
-    </h3>
+    <h3>"Sawing template · {studio.name} · {stock(studio.job.sheet)} thick"</h3>
     if studio.can_saw {
       <p>
         "Print at 100%, and check both directions against a steel rule before you glue this down."
