@@ -97,6 +97,9 @@ main { max-width: 76rem; margin: 0 auto; padding: 0 1.5rem 4rem }
 .scrap .state { text-align: end }
 .scrap .state.ready { font-weight: 700; color: var(--ready) }
 .scrap .state.troubled { font-weight: 700; color: var(--trouble) }
+.scrap-box > footer { display: flex; flex-wrap: wrap; align-items: end; gap: 0.4rem 0.5rem }
+.scrap-box > footer .field { flex: 0 1 18rem }
+dialog.confirm, .toast { overflow-wrap: anywhere }
 .small-metal { fill: var(--leftover) }
 .small-hole { fill: #fffefb }
 .small-piece { fill: var(--jewelry) }

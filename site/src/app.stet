@@ -1,6 +1,7 @@
 import widgets/dialog
 import widgets/shortcuts
 import widgets/toasts
+import ./box/box { ScrapBox }
 import ./job/job { Job }
 import ./job/leftover { leftover }
 import ./state/studio
@@ -19,6 +20,9 @@ claim before leftover(sawn) { Job.can_be_sawn(sawn) returned true }
 
 // An offcut's job gives way only to its leftover.
 claim before start_job(_) { leftover(_) returned _ }
+
+// An offcut is removed only when she has agreed.
+claim before ScrapBox.without_benched(_) { dialog.confirm(accept: "Remove it") returned true }
 
 // The old holes are cleared only when she says so.
 claim before Job.without_holes(_) { dialog.confirm(accept: "Clear them") returned true }

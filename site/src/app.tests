@@ -1,6 +1,5 @@
 import json
 import test_tabs { BrowserTab, css, open_blank_tab, open_tab, role }
-import ./box/box { ScrapBox }
 import ./job/samples { Sample }
 import ./views/visits { add_offcut, bench, enter, open_blank, open_with, saved_box }
 

@@ -145,6 +145,10 @@ pub fn add_scrap(job: Job) {
   if not @box.is_full() { commit_box(@box.with_scrap(page.uuid(), job)) }
 }
 
+pub fn rename(typed: Str) { commit_box(@box.renamed(typed)) }
+
+pub fn remove_scrap() { commit_box(@box.without_benched()) }
+
 pub fn choose(id: PieceId) { @chosen_ids[@scrap_id] = id }
 pub fn set_sheet(sheet: Sheet) { commit(Job { ..@job, sheet }) }
 

@@ -1,10 +1,14 @@
 // Above step 1: every offcut in the box, and how much there is of each metal.
+import icons { Icon }
+import widgets/dialog
+import widgets/toasts
 import ../box/box { Scrap }
 import ../box/totals { total_of }
 import ../job/job { Alloy, Job }
 import ../job/layout { Layout, Verdict }
 import ../job/weights { Grams }
 import ../patterns/pattern { unroll }
+import ../state/notices { refuse }
 import ../state/studio
 import ./ink { outline_path }
 import ./wording { headline, stock }
@@ -27,7 +31,46 @@ pub view ScrapBoxSection() {
         </li>
       }
     </ul>
+    <footer>
+      <NameField key={studio.scrap_id}/>
+      <button class="ghost small" disabled={studio.box.scraps.size == 1} on.click={ask_to_remove()}>
+        <Icon name={icons.trash_2}/>"Remove offcut"
+      </button>
+    </footer>
   </section>
+}
+
+// A name that's turned down gives way to the one that's in use.
+view NameField() {
+  <div class="field">
+    <label for="scrap-name">"Name"</label>
+    <input
+      id="scrap-name"
+      autocomplete="off"
+      value={"{studio.name}"}
+      on.change={studio.rename(value) catch refusal { refuse(refusal) }}
+    />
+  </div>
+}
+
+action ask_to_remove() {
+  skip if running
+
+  asked_of = studio.scrap
+  pieces = asked_of.job.pieces.size.with_noun("piece", "pieces")
+  agrees = await dialog.confirm(
+    "Remove {asked_of.name}?",
+    detail: "It has {pieces}. Undo brings it back, but not once you've left this page.",
+    accept: "Remove it",
+    decline: "Keep it",
+    is_destructive: true,
+  )
+  if not agrees { return }
+  if studio.scrap != asked_of or studio.box.scraps.size == 1 {
+    return toasts.show("The box changed meanwhile, so nothing was removed.")
+  }
+
+  studio.remove_scrap()
 }
 
 view Totals() {

@@ -1,6 +1,9 @@
 import test_tabs { BrowserTab, css, open_tab, role }
 import ../box/examples { four_offcuts }
-import ./visits { add_offcut, benched, choose, enter, names, open_with_box, totals }
+import ../job/samples { Sample }
+import ./visits {
+  add_offcut, bench, benched, choose, enter, names, open_with, open_with_box, saved_box, totals,
+}
 
 with test_tabs
 
@@ -72,4 +75,75 @@ test "new offcuts come last until there are 24, which outlast a reload" {
   expect benched(tab) == "Offcut 7" and tab.is_disabled("New offcut")
   tab.resize(each(360, 800), 800)
   expect not tab.overflows_horizontally(css("html"))
+}
+
+test "a name that's refused is explained, and doesn't stay in its field" {
+  (typed, reason) = each<(Text, Text)>(
+    (" thin FINE ", "Another offcut is already called “Thin fine”."),
+    ("   ", "A name has to be 1 to 40 characters."),
+    ("x".repeat(41), "A name has to be 1 to 40 characters."),
+  )
+  tab = open_with_box(four_offcuts())
+  add_offcut(tab, "Blank sheet")
+  enter(tab, "Name", typed)
+  expect tab.is_visible(reason) and tab.value("Name") == "Offcut 1" and benched(tab) == "Offcut 1"
+}
+
+test "renaming is one step, and a new offcut steers clear of the name in any case" {
+  tab = open_with_box(four_offcuts())
+  add_offcut(tab, "Blank sheet")
+  tab.type("Name", " OFFCUT 1 ")
+  add_offcut(tab, "Blank sheet")
+  expect tab.texts(names)[4..] == ["OFFCUT 1", "Offcut 2"]
+  tab.click("Undo")
+  expect tab.value("Name") == "OFFCUT 1" and tab.has_text(css(".template h3"), "· OFFCUT 1 ·")
+  tab.click("Undo")
+  expect tab.texts(names)[4..] == ["Offcut 1"]
+}
+
+test "an offcut is removed only if she agrees, and one Undo puts it back in its place" {
+  tab = open_with_box(four_offcuts())
+  tab.click("Remove offcut")
+  expect tab.is_visible("Remove Thin fine?") and tab.has_text(role(:dialog), "It has 2 pieces.")
+  if each(true, false) { tab.press("escape") } else { tab.click("Keep it") }
+  expect saved_box(tab) == four_offcuts() and tab.is_disabled("Undo")
+
+  for button in ["Remove offcut", "Remove it"] { tab.click(button) }
+  expect benched(tab) == "Big sheet" and tab.texts(totals) == ["Sterling silver 53.41 g"]
+  tab.click("Undo")
+  expect saved_box(tab) == four_offcuts() and benched(tab) == "Thin fine"
+}
+
+test "an unfinished outline leaves and comes back with its offcut, and passes to no other" {
+  tab = open_with_box(four_offcuts())
+  add_offcut(tab, "Blank sheet")
+  tab.click("Draw offcut")
+  tab.press_in(bench, "space")
+  for button in ["Remove offcut", "Remove it"] { tab.click(button) }
+  add_offcut(tab, "Blank sheet")
+  tab.click("Draw offcut")
+  expect benched(tab) == "Offcut 1" and tab.is_visible("0 corners drawn")
+  for _ in 0..2 { tab.click("Undo") }
+  expect benched(tab) == "Offcut 1" and tab.is_visible("1 corner drawn")
+}
+
+test "the only offcut can't be removed" {
+  expect open_with(Sample.blank.job()).is_disabled("Remove offcut")
+}
+
+test "her answer removes nothing that another tab has chosen, changed or left alone in the box" {
+  tab = open_with(Sample.blank.job())
+  add_offcut(tab, "Blank sheet")
+  choose(tab, "Offcut 1")
+  tab.click("Remove offcut")
+  other = open_tab("/")
+  what = each("chosen", "changed", "alone")
+  if what == "changed" { other.click("Cuff") } else { choose(other, "Offcut 2") }
+  if what == "alone" {
+    for button in ["Remove offcut", "Remove it"] { other.click(button) }
+  }
+
+  theirs = saved_box(other)
+  tab.click("Remove it")
+  expect saved_box(tab) == theirs and tab.has_text(css(".toast"), "nothing was removed")
 }
