@@ -1,0 +1,72 @@
+import ../geometry/vec { Vec }
+import ../job/job { Sheet }
+import ../job/offcut { Hole }
+import ./examples { band_at, box_of, four_offcuts, strip }
+
+const band = Design { kind: :band }
+
+fn listed(box: ScrapBox) -> List<Text> {
+  destinations(box, band).map(it => "{box.scraps[it.place].name}: {it.prospect.title}")
+}
+
+test "offcuts are grouped by room, then by the weight that's shown, then in box order" {
+  twelve = List.filled_by(12, id => band_at(id, 0.0, 0.0))
+  box = box_of([
+    ("Full", Job { ..strip(:sterling, 0.4, 20.0, 10.0), pieces: twelve }),
+    ("Heavier", strip(:sterling, 0.8, 70.0, 12.0)),
+    ("Home", strip(:sterling, 0.8, 70.0, 6.0)),
+    ("Small", strip(:sterling, 0.8, 30.0, 10.0)),
+    ("A hair heavier", strip(:sterling, 0.8, 70.001, 10.0)),
+    ("Tied", strip(:sterling, 0.8, 70.0, 10.0)),
+    ("Tiny", strip(:sterling, 0.8, 10.0, 10.0)),
+  ])
+  expect listed(box.with_bench(2)) == [
+    "A hair heavier: Room found", "Tied: Room found", "Heavier: Room found", "Tiny: No room found",
+    "Small: No room found", "Full: Full",
+  ]
+}
+
+test "room is judged with the other offcut's own thickness, margin, holes and pieces" {
+  roomy = strip(:sterling, 0.4, 58.0, 8.0)
+  box = box_of([
+    ("Home", roomy),
+    ("Roomy", roomy),
+    ("Thick", Job { ..roomy, sheet: Sheet { thickness: 1.5 } }),
+    ("Wide margin", Job { ..roomy, sheet: Sheet { thickness: 0.4, filing: 1.2 } }),
+    ("Holed", roomy.with_hole(Hole.punched(Vec(29.0, 4.0), 1.0))),
+    ("Taken", Job { ..roomy, pieces: [band_at(0, 29.0, 4.0)] }),
+  ])
+  expect listed(box).filter(it => it.ends_with(": Room found")) == ["Roomy: Room found"]
+}
+
+fn fitting(job: Job) -> List<Bool> {
+  job.layout(job.patterns()).verdict().troubles.map(trouble => trouble is none)
+}
+
+test "moves lose no piece, disturb no other, and fit just where room was found" (
+  moves: [(u8, u8); 2],
+) {
+  set_time_limit(240s)
+  var box = four_offcuts()
+  for (which, where_to) in moves {
+    from = copy box.benched().job
+    index = Int(which) % from.pieces.size
+    offered = destinations(box, from.pieces[index].design)[Int(where_to) % 3]
+    to = copy box.scraps[offered.place].job
+    move = try move_piece(box, index, offered.place)
+
+    (left, joined) = (move.box.scraps[box.bench].job, move.box.benched().job)
+    expect move.box.bench == offered.place
+    expect left == Job { ..from, pieces: from.pieces[..index] + from.pieces[index + 1..] }
+    expect Job { ..joined, pieces: joined.pieces.filter(it => it.id != move.id()) } == to
+    expect joined.pieces[move.index].design == from.pieces[index].design
+    var fit = fitting(joined)
+    expect fit.remove(move.index) == (offered.prospect == :room_found)
+    expect fit == fitting(to)
+    for place, scrap in box.scraps {
+      expect place == box.bench or place == offered.place or move.box.scraps[place] == scrap
+    }
+
+    box = move.box
+  }
+}
