@@ -91,14 +91,14 @@ main { max-width: 76rem; margin: 0 auto; padding: 0 1.5rem 4rem }
 .scrap[aria-pressed=true] { border-color: var(--jewelry); box-shadow: inset 0 0 0 2px var(--jewelry) }
 .scrap > :is(svg, .scrap-name, .stock) { grid-column: 1 / -1 }
 .scrap svg { box-sizing: border-box; width: 100%; height: 3.6rem; margin-bottom: 0.25rem; overflow: hidden }
-.scrap .scrap-name { font: 700 1rem / 1.2 var(--font-serif); white-space: pre-wrap; overflow-wrap: anywhere }
+.scrap .scrap-name { font: 700 1rem / 1.2 var(--font-serif); white-space: pre-wrap; overflow-wrap: anywhere; align-self: start }
 .scrap .weight { font-weight: 700 }
 .scrap :is(.stock, .state) { color: var(--soft-ink) }
 .scrap .state { text-align: end }
 .scrap .state.ready { font-weight: 700; color: var(--ready) }
 .scrap .state.troubled { font-weight: 700; color: var(--trouble) }
 .scrap-box > footer { display: flex; flex-wrap: wrap; align-items: end; gap: 0.4rem 0.5rem }
-.scrap-box > footer .field { flex: 0 1 18rem }
+.scrap-box > footer .field { flex: 1 1 10rem; max-width: 20rem }
 dialog.confirm, .toast { overflow-wrap: anywhere }
 .small-metal { fill: var(--leftover) }
 .small-hole { fill: #fffefb }
@@ -132,6 +132,15 @@ dialog.confirm, .toast { overflow-wrap: anywhere }
 .piece-bar { display: flex; align-items: center; gap: 1rem }
 .piece-bar [role=tablist] { flex: 1; flex-wrap: wrap; row-gap: 0; min-width: 0 }
 .piece-panel { display: grid; grid-template-columns: 16rem 4fr 5fr; gap: 1.25rem; margin: 0; padding: 0 }
+.piece-buttons { --gap: 0 }
+.destinations { width: min(23rem, 100vw - 1rem) }
+.destinations .note { padding: 0.5rem }
+.destination { display: grid; grid-template-columns: minmax(0, 1fr) auto; gap: 0 0.75rem; height: auto; padding-block: 0.35rem; white-space: normal }
+.destination > :is(b, small) { grid-column: 1; overflow-wrap: anywhere }
+.destination small { color: var(--soft-ink) }
+.prospect { grid-area: 1 / 2 / 3; font-size: 0.8rem }
+.room_found .prospect { font-weight: 700; color: var(--ready) }
+.no_room_found .prospect { color: var(--trouble) }
 
 /* Drawings and their annotations */
 

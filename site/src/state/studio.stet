@@ -3,6 +3,7 @@ import page
 import storage
 import ../bench/drag { Drag, Grip }
 import ../box/box { ScrapBox, ScrapId }
+import ../box/moving { Move, move_piece }
 import ../box/steps { Steps }
 import ../box/totals { Weighed, weigh_all }
 import ../fitting/arrival { arrival }
@@ -162,6 +163,15 @@ pub fn remove_chosen() {
   var next = copy @job
   next.pieces.remove(@chosen else return)
   commit(next)
+}
+
+// The bench follows the piece, which is still the chosen one there.
+pub fn move_chosen(place: Int) -> Move? {
+  move = try move_piece(@box, try @chosen, place)
+  commit_box(move.box)
+  choose(move.id())
+  viewport.show_all()
+  move
 }
 
 pub fn redesign_chosen(design: Design) {

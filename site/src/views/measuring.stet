@@ -8,6 +8,7 @@ import ../patterns/measure { Measure }
 import ../state/notices { refuse }
 import ../state/studio
 import ./field { Field }
+import ./move_menu { MoveMenu }
 import ./pattern_figure { PatternFigure }
 import ./sketch_figure { SketchFigure }
 
@@ -116,8 +117,11 @@ view PieceFields(piece: Piece) {
       />
     }
     <p class="note">{advice(@design.kind)}</p>
-    <button class="ghost small" on.click={studio.remove_chosen()}>
-      <Icon name={icons.trash_2}/>"Remove piece {piece.letter()}"
-    </button>
+    <div class="row piece-buttons">
+      <MoveMenu design={@design}/>
+      <button class="ghost small" on.click={studio.remove_chosen()}>
+        <Icon name={icons.trash_2}/>"Remove piece {piece.letter()}"
+      </button>
+    </div>
   </div>
 }

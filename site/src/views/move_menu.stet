@@ -1,0 +1,67 @@
+// Move to…, which takes the chosen piece to another offcut.
+import icons { Icon }
+import worker
+import widgets/menus
+import widgets/toasts
+import ../box/box { ScrapBox }
+import ../box/moving { Destination, destinations }
+import ../job/job { letter }
+import ../patterns/design { Design }
+import ../state/studio
+import ../state/tools
+import ./wording { stock }
+
+pub view MoveMenu(design: Design) {
+  <menus.Menu class="ghost small" popup_class="destinations" disabled={studio.box.scraps.size == 1}>
+    view label() { <Icon name={icons.arrow_right_left}/>"Move to…" }
+    <Destinations design={design}/>
+  </menus.Menu>
+}
+
+data Search { box: ScrapBox, design: Design, found: List<Destination> }
+
+// The search begins when the menu opens. What it found is only shown for the box that it searched.
+view Destinations(design: Design) {
+  var search: Search? = none
+  live found = if @search is some(it) and it.box == studio.box and it.design == design {
+    some(it.found)
+  } else {
+    none
+  }
+
+  task look_for_room {
+    restart on studio.box, design
+
+    (box, wanted) = (studio.box, design)
+    ranked = await worker.run(() => destinations(box, wanted)) else destinations(box, wanted)
+    @search = Search { box, design: wanted, found: ranked }
+  }
+
+  if @found is some(found) {
+    for destination in found {
+      scrap = studio.box.scraps[destination.place]
+      <menus.MenuItem
+        class="destination {destination.prospect.name}"
+        disabled={destination.prospect == :full}
+        on.click={move_to(destination.place)}
+      >
+        <b>{scrap.name}</b>
+        <small>"{stock(scrap.job.sheet)} · {destination.weight} g"</small>
+        <span class="prospect">{destination.prospect.title}</span>
+      </menus.MenuItem>
+    }
+  } else {
+    <p class="note" role="status">"Looking for room…"</p>
+  }
+}
+
+fn move_to(place: Int) {
+  tools.take_up(:arrange)
+  move = studio.move_chosen(place) else return
+  news = "It's now piece {letter(move.id())} on {studio.name}."
+  if move.has_room {
+    toasts.show(news)
+  } else {
+    toasts.show("{news} No room was found, so it's off the metal.", kind: :warning)
+  }
+}
