@@ -8,7 +8,7 @@ pub const most_scraps = 24
 
 pub type Name = Text
   where 1 <= it.char_count() <= 40 and unicode.trim(it) == it,
-    "A name has to be 1 to 40 characters, not counting spaces at either end."
+    "A name has to be 1 to 40 characters, with no space at either end."
 
 // No id is ever used again, so what's kept under one, such as a photo, can't pass to a stranger.
 pub type ScrapId = Text
@@ -31,6 +31,29 @@ fn are_alike(one: Str, other: Str) -> Bool { unicode.name_key(one) == unicode.na
 
 pub fn ScrapBox.new(job: Job) -> ScrapBox {
   ScrapBox { scraps: [Scrap { id: "first", name: "Offcut 1", job }], bench: 0 }
+}
+
+// A box from outside the page, which is refused if it breaks a rule.
+pub fn ScrapBox.holding(scraps: [Scrap], bench: Int) -> ScrapBox {
+  proved require every i, one in scraps {
+    every j, other in scraps { i == j or one.id != other.id }
+  }
+
+  if not (1 <= scraps.size <= most_scraps) {
+    fail Refusal { reason: "A box holds 1 to {most_scraps} offcuts, and it has {scraps.size}." }
+  }
+
+  for i, scrap in scraps {
+    if scraps[..i].any(other => are_alike(other.name, scrap.name)) {
+      fail Refusal { reason: "Two offcuts are called “{scrap.name}”." }
+    }
+  }
+
+  if not (0 <= bench < scraps.size) {
+    fail Refusal { reason: "The offcut that it puts on the bench isn't in it." }
+  }
+
+  ScrapBox { scraps, bench }
 }
 
 pub fn ScrapBox.benched(self) -> read Scrap { @scraps[@bench] }

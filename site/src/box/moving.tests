@@ -1,7 +1,7 @@
 import ../geometry/vec { Vec }
 import ../job/job { Sheet }
 import ../job/offcut { Hole }
-import ./examples { band_at, box_of, four_offcuts, strip }
+import ./boxes { band_at, box_of, four_offcuts, strip }
 
 const band = Design { kind: :band }
 

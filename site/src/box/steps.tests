@@ -1,5 +1,5 @@
 import ../job/samples { Sample }
-import ./examples { four_offcuts }
+import ./boxes { four_offcuts }
 
 type Move = choose(u8) | add | rename | remove | undo | redo
 

@@ -23,9 +23,9 @@ pub data Sheet is Json {
   kerf: F64 = 0.3,
   filing: F64 = 0.3,
 }
-  where Measure.thickness.allows(thickness)
-    and Measure.kerf.allows(kerf)
-    and Measure.filing.allows(filing)
+  where Measure.thickness.allows(thickness), "Sheet thickness has to be from 0.1 to 3 mm.",
+    Measure.kerf.allows(kerf), "Saw cut has to be from 0.1 to 1 mm.",
+    Measure.filing.allows(filing), "Filing allowance has to be from 0 to 1.5 mm."
 
 pub fn Sheet.margin(self) -> Margin { microns(@kerf + @filing) }
 
@@ -58,13 +58,15 @@ pub const most_pieces = 12
 pub type PieceId = Int where 0 <= it < most_pieces
 
 pub data Piece is Json { key id: PieceId, design: Design, placement: Placement }
-  where design.refusal() is none
+  where design.refusal() is none,
+    "A piece has a measurement that's out of range, or couldn't be formed."
 
 pub fn letter(id: PieceId) -> Text { "{Char(u8(65 + id))}" }
 pub fn Piece.letter(self) -> Text { letter(@id) }
 
 pub data Job is Json { sheet: Sheet = Sheet {}, offcut: Offcut, pieces: List<Piece> = [] }
-  where Set.of(pieces.map(piece => piece.id)).size == pieces.size
+  where Set.of(pieces.map(piece => piece.id)).size == pieces.size,
+    "Two pieces on one offcut can't have the same letter."
 
 pub fn Job.index_of(self, id: PieceId) -> Int? { @pieces.find_where(piece => piece.id == id) }
 

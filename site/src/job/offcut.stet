@@ -7,14 +7,17 @@ import ../geometry/shape { Shape, is_simple }
 import ../geometry/vec { Vec, microns }
 import ../patterns/measure { Measure, Refusal, brief }
 
-pub type Outline = List<Point> where is_simple(it), "must not cross itself"
-type Diameter = F64 where Measure.hole.allows(it)
+pub type Outline = List<Point>
+  where is_simple(it), "An outline needs at least three corners, and can't cross or touch itself."
+
+type Diameter = F64 where Measure.hole.allows(it), "Hole diameter has to be from 0.5 to 100 mm."
 
 // A hole may overlap another, or the offcut's edge, where it takes a bite out.
 pub type Hole = round(center: Point, diameter: Diameter) | sawn(corners: Outline)
 pub Hole is Json
 
-pub data Offcut is Json { outline: Outline, holes: List<Hole> = [] } where fits_on_paper(outline)
+pub data Offcut is Json { outline: Outline, holes: List<Hole> = [] }
+  where fits_on_paper(outline), "An offcut can be up to 210 × 160 mm."
 
 const long_side = microns(Measure.sheet_width.high)
 pub const short_side = microns(Measure.sheet_height.high)

@@ -1,6 +1,6 @@
 import json
 import test_tabs { BrowserTab, becomes_true, css, role, wait }
-import ../box/examples { band_at, box_of, four_offcuts }
+import ../box/boxes { band_at, box_of, four_offcuts }
 import ../job/job { Job }
 import ../job/samples { Sample }
 import ./visits {

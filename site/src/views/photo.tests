@@ -1,5 +1,5 @@
 import test_tabs { BrowserTab, becomes_true, css }
-import ../box/examples { four_offcuts }
+import ../box/boxes { four_offcuts }
 import ../state/tools { Tool }
 import ./visits {
   bench, choose, choose_photo, click_each, drag, drawn_outline, enter, open_with_box,

@@ -1,5 +1,5 @@
 import test_tabs { BrowserTab, css, open_tab, role }
-import ../box/examples { four_offcuts }
+import ../box/boxes { four_offcuts }
 import ../job/samples { Sample }
 import ./visits {
   add_offcut, bench, benched, choose, enter, names, open_with, open_with_box, saved_box, totals,
