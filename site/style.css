@@ -100,6 +100,7 @@ main { max-width: 76rem; margin: 0 auto; padding: 0 1.5rem 4rem }
 .scrap-box > footer { display: flex; flex-wrap: wrap; align-items: end; gap: 0.4rem 0.5rem }
 .scrap-box > footer .field { flex: 1 1 10rem; max-width: 20rem }
 dialog.confirm, .toast { overflow-wrap: anywhere }
+.backup { --gap: 0; margin-left: auto }
 .small-metal { fill: var(--leftover) }
 .small-hole { fill: #fffefb }
 .small-piece { fill: var(--jewelry) }
@@ -269,6 +270,7 @@ svg .badge-letter { fill: white; font-size: 11px; font-weight: 700; text-anchor:
   .scraps { grid-template-columns: repeat(auto-fill, minmax(9.5rem, 1fr)); gap: 0.4rem }
   .scrap { padding: 0.45rem; font-size: 0.72rem }
   .scrap svg { height: 2.4rem }
+  .backup { margin-left: 0 }
   .piece-bar { flex-wrap: wrap; gap: 0.5rem }
   .piece-bar [role=tablist] { flex-basis: 100% }
   .piece-panel figure { padding: 0.6rem 0 0; border-left: 0; border-top: 1px solid var(--hairline) }

@@ -21,8 +21,9 @@ claim before leftover(sawn) { Job.can_be_sawn(sawn) returned true }
 // An offcut's job gives way only to its leftover.
 claim before start_job(_) { leftover(_) returned _ }
 
-// An offcut is removed only when she has agreed.
+// An offcut is removed, or the box replaced, only when she has agreed.
 claim before ScrapBox.without_benched(_) { dialog.confirm(accept: "Remove it") returned true }
+claim before studio.replace_box(_) { dialog.confirm(accept: "Replace it") returned true }
 
 // The old holes are cleared only when she says so.
 claim before Job.without_holes(_) { dialog.confirm(accept: "Clear them") returned true }

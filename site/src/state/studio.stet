@@ -150,6 +150,8 @@ pub fn rename(typed: Str) { commit_box(@box.renamed(typed)) }
 
 pub fn remove_scrap() { commit_box(@box.without_benched()) }
 
+pub fn replace_box(opened: ScrapBox) { commit_box(opened) }
+
 pub fn choose(id: PieceId) { @chosen_ids[@scrap_id] = id }
 pub fn set_sheet(sheet: Sheet) { commit(Job { ..@job, sheet }) }
 

@@ -10,6 +10,7 @@ import ../job/weights { Grams }
 import ../patterns/pattern { unroll }
 import ../state/notices { refuse }
 import ../state/studio
+import ./backup_buttons { BackupButtons }
 import ./ink { outline_path }
 import ./wording { headline, stock }
 
@@ -36,6 +37,7 @@ pub view ScrapBoxSection() {
       <button class="ghost small" disabled={studio.box.scraps.size == 1} on.click={ask_to_remove()}>
         <Icon name={icons.trash_2}/>"Remove offcut"
       </button>
+      <BackupButtons/>
     </footer>
   </section>
 }

@@ -53,7 +53,7 @@ const plain_png = "iVBORw0KGgoAAAANSUhEUgAAAZAAAAEEAQMAAAA8hvDaAAAAA1BMVEWwmHCLu
 fn choose_file(tab: BrowserTab, format: Str, contents: [u8]) {
   tab.click("Photo")
   tab.add_file("scrap", format, contents)
-  tab.type(css("input[type=file]"), "scrap")
+  tab.type(css(".workbench input[type=file]"), "scrap")
 }
 
 pub fn choose_photo(tab: BrowserTab) {
