@@ -202,6 +202,11 @@ svg .detail { fill: var(--soft-ink) }
 .badge-disc { fill: var(--jewelry) }
 svg .badge-letter { fill: white; font-size: 11px; font-weight: 700; text-anchor: middle }
 .tag.troubled .badge-disc, .tag.troubled .detail { fill: var(--trouble) }
+.piece-key { display: flex; flex-wrap: wrap; gap: 0.25rem 1.1rem; margin: 0; padding: 0; list-style: none; font-size: 13px }
+.piece-key li { margin: 0.4rem 0 0 }
+.piece-key .detail { color: var(--soft-ink) }
+.piece-key .troubled .detail { color: var(--trouble) }
+.piece-key .troubled .letter { background: var(--trouble) }
 
 /* Its height is fixed, so that the controls below it stay put while a piece is dragged. */
 .verdict { min-height: 5.6rem; padding-top: 0.5rem; border-top: 4px solid; color: var(--soft-ink) }

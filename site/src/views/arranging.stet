@@ -10,6 +10,7 @@ import ../state/studio
 import ../state/tools
 import ../state/viewport
 import ./bench_drawing { BenchDrawing }
+import ./bench_labels { PieceKey }
 import ./field { Field, end_entries_before_use }
 import ./photo { ScaleReminder, Underlay }
 import ./tool_bar { ToolBar, hint_for }
@@ -31,6 +32,7 @@ pub view Arranging() {
           on.zoom={if value == 0.0 { viewport.show_all() } else { viewport.zoom(value.sqrt()) }}
         />
       </div>
+      if tools.tool == :arrange { <PieceKey/> }
       <figcaption class="note">
         "Large squares are 10 mm. Pinch, or scroll with Ctrl held, to zoom."
         if tools.tool != :arrange {

@@ -76,7 +76,7 @@ pub view BenchDrawing() {
         :arrange => {
           <OverallSize metal={studio.layout.metal.bounds()}/>
           <TurningHandle/>
-          <PieceLabels frame={@frame}/>
+          <PieceLabels/>
         }
         :reshape => {
           <CornerHandles/>

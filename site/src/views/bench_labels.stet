@@ -1,5 +1,5 @@
 // The annotations on the bench. Their coordinates are pixels.
-import ../bench/labels { label_places }
+import ../bench/labels { label_places, label_width }
 import ../geometry/vec { Bounds, Vec }
 import ../patterns/measure { brief }
 import ../state/studio
@@ -7,25 +7,29 @@ import ../state/viewport
 import ./ink { Arrows, Leader }
 import ./wording { fit_of }
 
-const label_width = 124.0
 const zoom_buttons_width = 118.0
 
-pub view PieceLabels(frame: Bounds) {
-  live targets = studio.job.pieces.map(piece => Vec.at(piece.placement.at) / viewport.pixel)
-  live inset = Bounds {
-    low: frame.low / viewport.pixel + Vec(4.0, 42.0),
-    high: frame.high / viewport.pixel - Vec(zoom_buttons_width, 42.0),
-  }
+live targets = studio.job.pieces.map(piece => Vec.at(piece.placement.at) / viewport.pixel)
 
-  live places = label_places(@targets, @inset, label_width)
-  live has_room = F64(max(3, @targets.size.ceil_div(2))) * label_width <= @inset.width()
+live inset = Bounds {
+  low: viewport.camera.bounds().low / viewport.pixel + Vec(4.0, 42.0),
+  high: viewport.camera.bounds().high / viewport.pixel - Vec(zoom_buttons_width, 42.0),
+}
 
+// A narrow bench has no room for labels.
+live places: List<Vec?> = if @inset.width() < 3.0 * label_width {
+  List.filled(@targets.size, none)
+} else {
+  label_places(@targets, studio.layout.pieces, @inset, viewport.pixel)
+}
+
+pub view PieceLabels() {
   for i, piece in studio.job.pieces {
     (target, trouble) = (@targets[i], studio.verdict.troubles[i])
     <g class="tag" class.troubled={trouble is not none}>
-      if @has_room and @inset.holds(target) {
+      if @places[i] is some(place) {
         <Leader
-          from={@places[i]}
+          from={place}
           to={[target]}
           title={piece.design.title()}
           detail={fit_of(trouble, studio.job)}
@@ -35,6 +39,23 @@ pub view PieceLabels(frame: Bounds) {
       <text class="badge-letter" x={target.x} y={target.y} dy="0.36em">{piece.letter()}</text>
     </g>
   }
+}
+
+// Under the bench, this names each piece that has no label.
+pub view PieceKey() {
+  <ul class="piece-key" aria-label="Key">
+    for i, piece in studio.job.pieces {
+      if @places[i] is not none { continue }
+      trouble = studio.verdict.troubles[i]
+      <li class="tag" class.troubled={trouble is not none}>
+        <b class="letter">{piece.letter()}</b>
+        " "
+        <b>{piece.design.title()}</b>
+        " "
+        <span class="detail">{fit_of(trouble, studio.job)}</span>
+      </li>
+    }
+  </ul>
 }
 
 pub view OverallSize(metal: Bounds) {

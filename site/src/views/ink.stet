@@ -1,4 +1,5 @@
 // The lines and labels that every drawing shares.
+import ../bench/labels { leader_drop }
 import ../geometry/vec { Bounds, Vec, mm }
 import ../job/job { Placement }
 import ../patterns/pattern { Pattern }
@@ -33,7 +34,7 @@ pub view Blank(pattern: Pattern) {
 // A label of two lines at `from`, with a fine line to each thing that it names.
 pub view Leader(from: Vec, to: [Vec], title: Str, detail: Str) {
   live is_above = to.all(target => from.y < target.y)
-  live elbow = from + Vec(0.0, if @is_above { 8.0 } else { -8.0 })
+  live elbow = from + Vec(0.0, if @is_above { leader_drop } else { -leader_drop })
 
   <g class="leader">
     for i, target in to key i {
