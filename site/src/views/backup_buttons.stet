@@ -12,6 +12,18 @@ import ../state/studio
 import ../state/tools
 
 pub view BackupButtons() {
+  var chosen: File? = none
+
+  // FileButton replaces its field after each choice, and a question that came from that field's
+  // handler would then be declined for her. Only a real browser reads a file slowly enough to show
+  // it.
+  task open_chosen {
+    loop {
+      await until @chosen is not none
+      if @chosen.take() is some(file) { await ask_to_open(file) }
+    }
+  }
+
   <div class="row backup">
     <button
       class="ghost small"
@@ -25,7 +37,7 @@ pub view BackupButtons() {
       class="ghost small"
       accept=".json,application/json"
       multiple={false}
-      on.files={for file in value { ask_to_open(file) }}
+      on.files={@chosen = value.first()}
     >
       <Icon name={icons.folder_open}/>"Open a box"
     </uploads.FileButton>
@@ -38,9 +50,7 @@ fn turn_down(reason: Str) {
 
 fn count_of(box: ScrapBox) -> Text { box.scraps.size.with_noun("offcut", "offcuts") }
 
-action ask_to_open(file: File) {
-  restart if running
-
+fn ask_to_open(file: File) {
   text = await Files.read_text(file) else return turn_down("It can't be read as text.")
   opened = box_in(text, page.uuid()) catch refusal { return turn_down(refusal.reason) }
   asked_of = studio.box
