@@ -1,7 +1,7 @@
 // Moving a piece from the offcut on the bench to another.
 import ../fitting/arrival { arrival }
 import ../job/job { Job, PieceId }
-import ../job/weights { Grams, weight_of }
+import ../job/weights { Grams }
 import ../patterns/design { Design }
 import ./box { ScrapBox }
 
@@ -14,25 +14,14 @@ pub table Prospect | title: Str {
 // An offcut is given by its place in the box.
 pub data Destination { key place: Int, prospect: Prospect, weight: Grams }
 
-fn prospect(job: Job, design: Design) -> Prospect {
+// This is slow, so the page asks it of each offcut in a worker.
+pub fn prospect(job: Job, design: Design) -> Prospect {
   tried = arrival(job, design) else return :full
   if tried.has_room { :room_found } else { :no_room_found }
 }
 
-// Every offcut but the one on the bench, with the best home for this design first.
-pub fn destinations(box: ScrapBox, design: Design) -> List<Destination> {
-  var found = List<Destination>()
-  for place, scrap in box.scraps {
-    if place == box.bench { continue }
-    found.push(Destination {
-      place,
-      prospect: prospect(scrap.job, design),
-      weight: weight_of(scrap.job.offcut.area(), scrap.job.sheet),
-    })
-  }
-
-  found.sort_by(it => (Int(it.prospect), it.weight.units, it.place))
-  found
+pub fn ranked(found: [Destination]) -> List<Destination> {
+  found.sorted_by(it => (Int(it.prospect), it.weight.units, it.place))
 }
 
 // The box after a move, and where the piece is among those of its new offcut.

@@ -2,8 +2,19 @@ import ../geometry/vec { Vec }
 import ../job/job { Sheet }
 import ../job/offcut { Hole }
 import ./boxes { band_at, box_of, four_offcuts, strip }
+import ./totals { weigh_all }
 
 const band = Design { kind: :band }
+
+fn destinations(box: ScrapBox, design: Design) -> List<Destination> {
+  weighed = weigh_all(box, [])
+  places = List.filled_by(box.scraps.size, place => place).filter(place => place != box.bench)
+  ranked(places.reversed().map(place => Destination {
+    place,
+    prospect: prospect(box.scraps[place].job, design),
+    weight: weighed[place].grams(),
+  }))
+}
 
 fn listed(box: ScrapBox) -> List<Text> {
   destinations(box, band).map(it => "{box.scraps[it.place].name}: {it.prospect.title}")

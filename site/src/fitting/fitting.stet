@@ -28,7 +28,9 @@ pub fn fit_all(job: Job) -> Job {
 
   var attempts = List<Attempt>()
   for _ in 0..4 {
-    round = pushes.map(push => attempt(room, blanks, push))
+    // The first piece has the same openings whichever way it's pushed.
+    first = if blanks.is_empty() { [] } else { openings_for(room, blanks[0]) }
+    round = pushes.map(push => attempt(room, blanks, first, push))
     missed = best_of(round).missed
     attempts += round
     if missed.is_empty() or missed.size == blanks.size { break }
@@ -56,7 +58,8 @@ pub fn place_for(job: Job, index: Int) -> Placement {
     if i != index { room.use_up(piece.placement.shape_of(with_margin(job, i))) }
   }
 
-  best_place(room, blank_for(job, index, room), pushes[0]) else aside(job, index, [index])
+  blank = blank_for(job, index, room)
+  best_place(blank, openings_for(room, blank), pushes[0]) else aside(job, index, [index])
 }
 
 fn with_margin(job: Job, index: Int) -> List<Vec> {
@@ -86,10 +89,11 @@ fn angles(metal: Shape) -> List<F64> {
   found
 }
 
-fn attempt(take room: Room, blanks: [Blank], push: Vec) -> Attempt {
+fn attempt(take room: Room, blanks: [Blank], first: List<List<Vec>>, push: Vec) -> Attempt {
   var outcome = Attempt {}, corners = List<Vec>()
-  for blank in blanks {
-    placement = best_place(room, blank, push) else {
+  for i, blank in blanks {
+    openings = if i == 0 { copy first } else { openings_for(room, blank) }
+    placement = best_place(blank, openings, push) else {
       outcome.missed.push(blank.index)
       continue
     }
@@ -110,12 +114,16 @@ fn best_of(attempts: [Attempt]) -> Attempt {
   attempts.min_by(it => (it.missed.size, it.spread)) else panic("there's always an attempt")
 }
 
-fn best_place(room: Room, blank: Blank, push: Vec) -> Placement? {
+fn openings_for(room: Room, blank: Blank) -> List<List<Vec>> {
+  blank.stencils.map(((_, stencil)) => room.openings(stencil))
+}
+
+fn best_place(blank: Blank, openings: [List<Vec>], push: Vec) -> Placement? {
   var best: Placement? = none, least = F64.infinity()
-  for (degrees, stencil) in blank.stencils {
+  for i, (degrees, _) in blank.stencils {
     way = push.turned(-degrees.to_radians())
     jut = blank.outline.map(spot => spot.dot(way)).max() else 0.0
-    for shift in room.openings(stencil) {
+    for shift in openings[i] {
       reach = shift.dot(push) + jut
       if reach < least - slack { (best, least) = (Placement(shift, degrees), reach) }
     }

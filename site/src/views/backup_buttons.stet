@@ -15,8 +15,7 @@ pub view BackupButtons() {
   var chosen: File? = none
 
   // FileButton replaces its field after each choice, and a question that came from that field's
-  // handler would then be declined for her. Only a real browser reads a file slowly enough to show
-  // it.
+  // handler would then be declined for her. No page test shows that, but the built site does.
   task open_chosen {
     loop {
       await until @chosen is not none

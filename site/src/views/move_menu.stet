@@ -4,7 +4,7 @@ import worker
 import widgets/menus
 import widgets/toasts
 import ../box/box { ScrapBox }
-import ../box/moving { Destination, destinations }
+import ../box/moving { Destination, prospect, ranked }
 import ../job/job { letter }
 import ../patterns/design { Design }
 import ../state/studio
@@ -32,9 +32,18 @@ view Destinations(design: Design) {
   task look_for_room {
     restart on studio.box, design
 
-    (box, wanted) = (studio.box, design)
-    ranked = await worker.run(() => destinations(box, wanted)) else destinations(box, wanted)
-    @search = Search { box, design: wanted, found: ranked }
+    (box, weighed, wanted) = (studio.box, studio.weighed, design)
+    places = List.filled_by(box.scraps.size, place => place).filter(place => place != box.bench)
+    judged = await all_of(places, place => {
+      job = box.scraps[place].job
+      Destination {
+        place,
+        prospect: await worker.run(() => prospect(job, wanted)) else prospect(job, wanted),
+        weight: weighed[place].grams(),
+      }
+    })
+
+    @search = Search { box, design: wanted, found: ranked(judged) }
   }
 
   if @found is some(found) {
