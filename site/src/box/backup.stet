@@ -1,58 +1,128 @@
 // The whole box as one file.
 import json { Json }
 import ../geometry/vec { mm }
-import ../job/job { Job, Piece }
+import ../job/job { Job, Piece, Placement }
 import ../patterns/measure { Measure, Refusal }
-import ./box { Name, Scrap, ScrapBox, ScrapId }
+import ./box { Name, Scrap, ScrapBox, ScrapId, are_alike }
 
 // A file has no ids, so an offcut that's opened never takes over another's photo.
 data Entry { name: Name, job: Job }
 data Backup { offcuts: List<Entry>, bench: Int }
 Backup is Json { is_saved = true }
 
-pub fn backup_of(box: ScrapBox) -> Text {
-  offcuts = box.scraps.map(scrap => Entry { name: scrap.name, job: scrap.job })
-  json.encode(Backup { offcuts, bench: box.bench })
-}
+pub fn backup_of(box: ScrapBox) -> Text { json.encode(packed(box)) }
 
 // The offcuts get new ids, which begin with `batch`.
-pub fn box_in(file: Str, batch: ScrapId) -> ScrapBox {
-  Backup { offcuts, bench } = json.decode_saved<Backup>(file) catch error {
-    fail Refusal { reason: reason_for(error) }
-  }
+pub fn box_in(file: Str, batch: ScrapId) -> ScrapBox { unpacked(decoded(file), batch) }
 
-  for entry in offcuts {
-    for piece in entry.job.pieces {
-      if stray_measure(piece) is some(measure) {
-        fail Refusal { reason: "{measure.refusal().reason} See {piece.letter()} on {entry.name}." }
-      }
+spec fn have_the_same_contents(box: ScrapBox, backup: Backup) -> Bool {
+  box.bench == backup.bench
+    and box.scraps.size == backup.offcuts.size
+    and every i, scrap in box.scraps {
+      scrap.name == backup.offcuts[i].name and identical(scrap.job, backup.offcuts[i].job)
     }
+}
+
+fn packed(box: ScrapBox) -> Backup {
+  claim have_the_same_contents(box, result)
+
+  offcuts = box.scraps.map(scrap => Entry { name: scrap.name, job: scrap.job })
+  Backup { offcuts, bench: box.bench }
+}
+
+fn decoded(file: Str) -> Backup {
+  json.decode_saved<Backup>(file) catch error { fail Refusal { reason: reason_for(error) } }
+}
+
+// What reading a Backup doesn't check by itself.
+spec fn keeps_the_rules(backup: Backup) -> Bool {
+  1 <= backup.offcuts.size <= 24
+    and 0 <= backup.bench < backup.offcuts.size
+    and every i, one in backup.offcuts {
+      (every piece in one.job.pieces { stray_measure(piece) is none })
+        and every j, other in backup.offcuts { i == j or not are_alike(one.name, other.name) }
+    }
+}
+
+fn unpacked(backup: Backup, batch: ScrapId) -> ScrapBox {
+  claim succeeds == keeps_the_rules(backup)
+  claim if succeeds { have_the_same_contents(result, backup) }
+
+  for done, entry in backup.offcuts {
+    invariant every i in 0..done {
+      every piece in backup.offcuts[i].job.pieces { stray_measure(piece) is none }
+    }
+
+    check_pieces(entry)
   }
 
-  scraps = List.filled_by(offcuts.size, i => Scrap {
+  scraps = List.filled_by(backup.offcuts.size, i => Scrap {
     id: "{batch}/{i}",
-    name: offcuts[i].name,
-    job: offcuts[i].job,
+    name: backup.offcuts[i].name,
+    job: backup.offcuts[i].job,
   })
 
-  ScrapBox.holding(scraps, bench)
+  ScrapBox.holding(scraps, backup.bench)
+}
+
+fn check_pieces(entry: Entry) {
+  claim succeeds == every piece in entry.job.pieces { stray_measure(piece) is none }
+
+  for piece in entry.job.pieces {
+    if stray_measure(piece) is some(measure) {
+      fail Refusal { reason: "{measure.refusal().reason} See {piece.letter()} on {entry.name}." }
+    }
+  }
 }
 
 // A Piece's own rule leaves out its place, and the measurements of stone shapes that aren't on
 // show.
 fn stray_measure(piece: Piece) -> Measure? {
-  if not Measure.across.allows(mm(piece.placement.at.x)) { return :across }
-  if not Measure.down.allows(mm(piece.placement.at.y)) { return :down }
-  if not Measure.turn.allows(piece.placement.degrees) { return :turn }
-  for measure, size in piece.design.sizes {
-    if not measure.allows(size) { return measure }
-  }
-
-  none
+  Placement { at, degrees } = piece.placement
+  if not Measure.across.allows(mm(at.x)) { return :across }
+  if not Measure.down.allows(mm(at.y)) { return :down }
+  if not Measure.turn.allows(degrees) { return :turn }
+  Measure.all.first_where(it => piece.design.sizes.get(it) is some(size) and not it.allows(size))
 }
 
 fn reason_for(error: json.Error) -> Text {
   if error.has_own_message() { return "{error.reason} See {error.path}." }
   if error.path.starts_with("offcuts[") { return "It has a mistake at {error}." }
   "It isn't a saved box, or it has been cut short."
+}
+
+proof fn a_copy_is_the_same_job(again: Job, given: Job) {
+  require json.is_copy(again, given)
+  claim identical(again, given)
+
+  maps_go_by_entries()
+  prove identical(again.offcut, given.offcut)
+  prove every i, piece in given.pieces { identical(again.pieces[i], piece) }
+}
+
+proof fn a_backup_reads_back(backup: Backup) {
+  claim decoded(json.encode(backup)) returns again and identical(again, backup)
+
+  if decoded(json.encode(backup)) returns again {
+    prove every i, entry in backup.offcuts { identical(again.offcuts[i], entry) } by {
+      a_copy_is_the_same_job(again.offcuts[i].job, entry.job)
+    }
+  }
+}
+
+// That the page itself never makes a stray measure is only tested.
+pub proof fn a_box_opens_as_it_was_saved(box: ScrapBox, batch: ScrapId) {
+  require every scrap in box.scraps {
+    every piece in scrap.job.pieces { stray_measure(piece) is none }
+  }
+
+  claim box_in(backup_of(box), batch) returns opened
+    and opened.bench == box.bench
+    and opened.scraps.size == box.scraps.size
+    and every i, scrap in box.scraps {
+      opened.scraps[i].name == scrap.name and identical(opened.scraps[i].job, scrap.job)
+    }
+
+  a_backup_reads_back(packed(box))
+  prove unpacked(packed(box), batch) succeeds
 }

@@ -16,18 +16,19 @@ pub type ScrapId = Text
 pub data Scrap is Json { key id: ScrapId, name: Name, job: Job }
 
 pub type ScrapBox { pub readonly scraps: List<Scrap>, pub readonly bench: Int }
-  claim 1 <= @scraps.size <= most_scraps
-  claim 0 <= @bench < @scraps.size
-  // allow(slow-guard): a reader has already refused more than 24.
-  claim every i, one in @scraps {
-    every j, other in @scraps {
-      i == j or (one.id != other.id and not are_alike(one.name, other.name))
-    }
-  }
+  where 1 <= scraps.size <= most_scraps, 0 <= bench < scraps.size, are_distinct(scraps)
 
 pub ScrapBox is Json
 
-fn are_alike(one: Str, other: Str) -> Bool { unicode.name_key(one) == unicode.name_key(other) }
+pub fn are_alike(one: Str, other: Str) -> Bool { unicode.name_key(one) == unicode.name_key(other) }
+
+fn are_distinct(scraps: [Scrap]) -> Bool {
+  every i, one in scraps {
+    every j, other in scraps {
+      i == j or (one.id != other.id and not are_alike(one.name, other.name))
+    }
+  }
+}
 
 pub fn ScrapBox.new(job: Job) -> ScrapBox {
   ScrapBox { scraps: [Scrap { id: "first", name: "Offcut 1", job }], bench: 0 }
@@ -38,6 +39,13 @@ pub fn ScrapBox.holding(scraps: [Scrap], bench: Int) -> ScrapBox {
   proved require every i, one in scraps {
     every j, other in scraps { i == j or one.id != other.id }
   }
+
+  spec are_unlike = every i, one in scraps {
+    every j, other in scraps { i == j or not are_alike(one.name, other.name) }
+  }
+
+  claim succeeds == (1 <= scraps.size <= 24 and are_unlike and 0 <= bench < scraps.size)
+  claim if succeeds { identical(result.scraps, scraps) and result.bench == bench }
 
   if not (1 <= scraps.size <= most_scraps) {
     fail Refusal { reason: "A box holds 1 to {most_scraps} offcuts, and it has {scraps.size}." }

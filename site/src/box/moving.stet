@@ -1,6 +1,7 @@
 // Moving a piece from the offcut on the bench to another.
-import ../fitting/arrival { arrival }
+import ../fitting/arrival { arrival, has_one_more }
 import ../job/job { Job, PieceId }
+import ../job/layout { fits }
 import ../job/weights { Grams }
 import ../patterns/design { Design }
 import ./box { ScrapBox }
@@ -16,11 +17,24 @@ pub data Destination { key place: Int, prospect: Prospect, weight: Grams }
 
 // This is slow, so the page asks it of each offcut in a worker.
 pub fn prospect(job: Job, design: Design) -> Prospect {
+  claim (result == :full) == (job.free_id() is none)
+
   tried = arrival(job, design) else return :full
   if tried.has_room { :room_found } else { :no_room_found }
 }
 
+spec fn may_precede(one: Destination, other: Destination) -> Bool {
+  if one.prospect != other.prospect {
+    return one.prospect == :room_found or other.prospect == :full
+  }
+
+  if one.weight != other.weight { one.weight < other.weight } else { one.place <= other.place }
+}
+
 pub fn ranked(found: [Destination]) -> List<Destination> {
+  claim is_permutation(result, found)
+  claim every i in 1..result.size { may_precede(result[i - 1], result[i]) }
+
   found.sorted_by(it => (Int(it.prospect), it.weight.units, it.place))
 }
 
@@ -33,6 +47,34 @@ pub fn Move.id(self) -> PieceId { @box.benched().job.pieces[@index].id }
 pub fn move_piece(box: ScrapBox, index: Int, place: Int) -> Move? {
   require 0 <= index < box.benched().job.pieces.size
   require 0 <= place < box.scraps.size, place != box.bench
+  spec from = box.benched().job
+  spec to = box.scraps[place].job
+  claim (result is none) == (to.free_id() is none)
+  claim if result is some(move) {
+    move.box.bench == place
+      and move.box.scraps.size == box.scraps.size
+      and every i, scrap in box.scraps {
+        after = move.box.scraps[i]
+        after.id == scrap.id
+          and after.name == scrap.name
+          and (i == box.bench or i == place or identical(after.job, scrap.job))
+      }
+  }
+
+  // One offcut has just that piece less, and the other has just one more, with its measurements.
+  claim if result is some(move) {
+    joined = move.box.benched().job
+    has_one_more(from, move.box.scraps[box.bench].job, index)
+      and has_one_more(joined, to, move.index)
+      and identical(joined.pieces[move.index].design, from.pieces[index].design)
+      and joined.pieces[move.index].id == to.free_id()
+  }
+
+  // "Room found" is never wrong.
+  claim if result is some(move) and prospect(to, from.pieces[index].design) == :room_found {
+    joined = move.box.benched().job
+    fits(joined.layout(joined.patterns()), move.index)
+  }
 
   var left = copy box.benched().job
   piece = left.pieces.remove(index)

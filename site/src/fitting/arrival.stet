@@ -1,7 +1,7 @@
 // A piece that's new to an offcut, whether it has just been added or comes from another one.
 import ../geometry/vec { Vec }
 import ../job/job { Job, Piece, PieceId, Placement }
-import ../job/layout { fits }
+import ../job/layout { a_piece_that_fits_spoils_no_other, fits }
 import ../patterns/design { Design }
 import ./fitting { aside, place_for }
 
@@ -41,4 +41,22 @@ pub fn arrival(job: Job, design: Design) -> Arrival? {
   has_room = next.layout(next.patterns()).trouble(index) is none
   if not has_room { next.pieces[index].placement = aside(next, index, [index]) }
   Arrival { job: next, index, has_room }
+}
+
+// A piece that has found room takes none from the others.
+pub proof fn no_other_stops_fitting(job: Job, more: Job, index: Int, other: Int) {
+  require has_one_more(more, job, index), 0 <= other < job.pieces.size
+
+  spec before = job.layout(job.patterns())
+  spec after = more.layout(more.patterns())
+
+  require fits(after, index), fits(before, other)
+
+  claim fits(after, if other < index { other } else { other + 1 })
+
+  prove every i, shape in before.pieces {
+    identical(after.pieces[if i < index { i } else { i + 1 }], shape)
+  }
+
+  a_piece_that_fits_spoils_no_other(before, after, index, other)
 }

@@ -72,6 +72,14 @@ pub fn Job.index_of(self, id: PieceId) -> Int? { @pieces.find_where(piece => pie
 
 // The first letter that no piece has.
 pub fn Job.free_id(self) -> PieceId? {
+  claim if result is some(id) {
+    every piece in @pieces { piece.id != id }
+  }
+
+  claim every taken in 0..(result else most_pieces) {
+    any piece in @pieces { piece.id == taken }
+  }
+
   for id in 0..most_pieces {
     if @index_of(id) is none { return id }
   }

@@ -142,3 +142,32 @@ pub proof fn margins_never_overlap(
   the_checks_are_the_rule(layout, one)
   clear_segments_are_nowhere_too_close(ours, theirs, 2 * layout.margin, pair)
 }
+
+pub proof fn a_piece_that_fits_spoils_no_other(
+  before: Layout,
+  after: Layout,
+  added: Int,
+  other: Int,
+) {
+  require identical(after, Layout { ..before, pieces: after.pieces })
+  require after.pieces.size == before.pieces.size + 1
+  require 0 <= added < after.pieces.size, 0 <= other < before.pieces.size
+  require every i, shape in before.pieces {
+    identical(after.pieces[if i < added { i } else { i + 1 }], shape)
+  }
+
+  require fits(after, added), fits(before, other)
+
+  spec now_at = if other < added { other } else { other + 1 }
+  claim fits(after, now_at)
+
+  prove every i, shape in after.pieces {
+    i == added or identical(before.pieces[if i < added { i } else { i - 1 }], shape)
+  }
+
+  prove every spot: Spot {
+    if takes(after.pieces[now_at], after.margin, spot) {
+      not takes(after.pieces[added], after.margin, spot)
+    }
+  }
+}

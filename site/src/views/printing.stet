@@ -17,8 +17,9 @@ fn print_template() {
 }
 
 fn keep_leftover() {
-  if not studio.job.can_be_sawn() { return }
-  tools.start_job(leftover(studio.job)) catch refusal { return refuse(refusal) }
+  job = studio.job
+  if not job.can_be_sawn() { return }
+  tools.start_job(leftover(job)) catch refusal { return refuse(refusal) }
   toasts.show("The pieces are now old holes in the offcut. Undo brings them back.")
 }
 
