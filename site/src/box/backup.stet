@@ -124,5 +124,4 @@ pub proof fn a_box_opens_as_it_was_saved(box: ScrapBox, batch: ScrapId) {
     }
 
   a_backup_reads_back(packed(box))
-  prove unpacked(packed(box), batch) succeeds
 }

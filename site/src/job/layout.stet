@@ -165,6 +165,7 @@ pub proof fn a_piece_that_fits_spoils_no_other(
     i == added or identical(before.pieces[if i < added { i } else { i - 1 }], shape)
   }
 
+  // The new piece is clear of the others, so they're clear of it.
   prove every spot: Spot {
     if takes(after.pieces[now_at], after.margin, spot) {
       not takes(after.pieces[added], after.margin, spot)
