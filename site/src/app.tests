@@ -158,6 +158,13 @@ test "work goes on when the browser can't save it" {
   expect tab.texts(role(:tab)) == ["A Cuff"]
 }
 
+test "an old job's box grows even if it can never be saved" {
+  tab = open_with(Sample.wedding.job())
+  tab.set_storage_full(true)
+  add_offcut(tab, "Blank sheet")
+  expect tab.texts(css(".scrap .weight")) == ["31.88 g", "33.15 g"]
+}
+
 test "the page fits a phone and a tablet" {
   tab = open_tab("/")
   tab.resize(each(360, 800), 800)

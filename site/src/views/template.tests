@@ -48,6 +48,22 @@ test "the largest offcut is turned to fit the page, which has nothing else on it
     == ["Sawing template · Offcut 2 · Sterling silver, 0.8 mm thick"]
 }
 
+test "the longest name fits a phone, and leaves the largest drawing on one sheet" {
+  set_time_limit(120s)
+  tab = open_with_band()
+  tab.click("Draw offcut")
+  enter(tab, "Width", "210")
+  enter(tab, "Height", "160")
+  tab.click("Use this rectangle")
+  enter(tab, "Name", "W".repeat(40))
+  tab.resize(360, 800)
+  expect not tab.overflows_horizontally(css("html"))
+  tab.set_printing(true)
+  drawing = tab.bounding_box(css(".template svg"))
+  expect (drawing.y + drawing.height) / pixels_per_mm < 259.0
+  expect not tab.overflows_horizontally(css(".template h3"))
+}
+
 test "the lanes are as wide as the saw and the file need" {
   tab = open_with_band()
   enter(tab, "Saw cut", "0.25")
