@@ -2,7 +2,7 @@
 import ../fitting/arrival { arrival, has_one_more }
 import ../job/job { Job, PieceId }
 import ../job/layout { fits }
-import ../job/weights { Grams }
+import ../job/units { Grams }
 import ../patterns/design { Design }
 import ./box { ScrapBox }
 

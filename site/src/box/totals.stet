@@ -1,7 +1,8 @@
 // What each offcut in the box weighs, and how much there is of each metal.
 import ../job/job { Alloy, Job, Sheet }
 import ../job/offcut { Offcut }
-import ../job/weights { Grams, weight_of }
+import ../job/units { Grams }
+import ../job/weights { weight_of }
 import ./box { ScrapBox }
 
 pub type Weighed { pub readonly sheet: Sheet, offcut: Offcut, area: F64 }

@@ -4,8 +4,7 @@ import ../geometry/polygon
 import ../geometry/vec { mm }
 import ../patterns/pattern { Pattern }
 import ./job { Sheet }
-
-pub type Grams = Decimal(2)
+import ./units { Grams }
 
 pub table Fate | title: Str {
   jewelry      | "Jewelry"

@@ -6,7 +6,7 @@ import ../box/box { Scrap }
 import ../box/totals { total_of }
 import ../job/job { Alloy, Job }
 import ../job/layout { Layout, Verdict }
-import ../job/weights { Grams }
+import ../job/units { Grams }
 import ../patterns/pattern { unroll }
 import ../state/notices { refuse }
 import ../state/studio
