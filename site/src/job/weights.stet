@@ -1,10 +1,10 @@
-// Where an offcut's silver goes. Weights are whole hundredths of a gram, as on a jeweler's scale,
-// so the figures that are shown are the very ones that add up.
+// Where an offcut's silver goes. Weights are whole hundredths of their unit, as on a jeweler's
+// scale, so the figures that are shown are the very ones that add up.
 import ../geometry/polygon
 import ../geometry/vec { mm }
 import ../patterns/pattern { Pattern }
 import ./job { Sheet }
-import ./units { Grams }
+import ./units { Grams, Reading, Unit }
 
 pub table Fate | title: Str {
   jewelry      | "Jewelry"
@@ -12,25 +12,29 @@ pub table Fate | title: Str {
   leftover     | "Leftover"
 }
 
-pub type Weights {
-  pub readonly offcut: Grams,
-  pub readonly jewelry: Grams,
-  pub readonly dust: Grams,
-  pub readonly leftover: Grams,
+// W is Grams as they're weighed, and Reading as they're shown.
+pub type Weights<W: Decimal> {
+  pub readonly offcut: W,
+  pub readonly jewelry: W,
+  pub readonly dust: W,
+  pub readonly leftover: W,
+  pieces: List<W>,
 }
   claim @jewelry + @dust + @leftover == @offcut
   claim @jewelry >= 0 and @dust >= 0 and @leftover >= 0
+  claim @jewelry == min(@pieces.sum(), @offcut)
 
 // On an offcut that's all but used up, rounding could ask for more silver than there is. The dust
 // gives way first, since it's the roughest figure.
-fn Weights.new(offcut: Grams, jewelry: Grams, dust: Grams) -> Weights {
-  require offcut >= 0, jewelry >= 0, dust >= 0
+fn Weights.new<W: Decimal>(offcut: W, pieces: [W], dust: W) -> Weights<W> {
+  require offcut >= 0, pieces.all(piece => piece >= 0), dust >= 0
+  spec jewelry = pieces.sum()
   claim result.offcut == offcut
   claim if jewelry + dust <= offcut { result.jewelry == jewelry and result.dust == dust }
 
-  kept = min(jewelry, offcut)
+  kept = min(pieces.sum(), offcut)
   lost = min(dust, offcut - kept)
-  Weights { offcut, jewelry: kept, dust: lost, leftover: offcut - kept - lost }
+  Weights { offcut, jewelry: kept, dust: lost, leftover: offcut - kept - lost, pieces }
 }
 
 // The weight of this many square millimeters of the sheet.
@@ -48,15 +52,43 @@ fn margin_area(pattern: Pattern, margin: F64) -> F64 {
   polygon.area(pattern.hole_left(margin)) - polygon.area(pattern.outline())
 }
 
-pub fn weigh(offcut_area: F64, sawn: [Pattern], sheet: Sheet) -> Weights {
+pub fn weigh(offcut_area: F64, sawn: [Pattern], sheet: Sheet) -> Weights<Grams> {
   claim result.jewelry + result.dust + result.leftover == weight_of(offcut_area, sheet)
 
-  jewelry = sawn.sum(pattern => piece_weight(pattern, sheet))
+  pieces = sawn.map(pattern => piece_weight(pattern, sheet))
   dust = weight_of(sawn.sum(pattern => margin_area(pattern, mm(sheet.margin()))), sheet)
-  Weights(weight_of(offcut_area, sheet), jewelry, dust)
+  Weights(weight_of(offcut_area, sheet), pieces, dust)
 }
 
-pub fn Weights.of_fate(self, fate: Fate) -> Grams {
+// Converting all four figures would round each its own way, and they might no longer add up. So the
+// jewelry is still the sum of its pieces, and the leftover is still the rest.
+pub fn in_unit(weights: Weights<Grams>, unit: Unit) -> Weights<Reading> {
+  spec jewelry = weights.pieces.sum(piece => unit.reading(piece))
+  claim result.offcut == unit.reading(weights.offcut)
+  claim if jewelry + unit.reading(weights.dust) <= result.offcut {
+    result.jewelry == jewelry and result.dust == unit.reading(weights.dust)
+  }
+
+  claim if unit == :grams {
+    every fate: Fate { result.of_fate(fate).units == weights.of_fate(fate).units }
+  }
+
+  // No figure strays from its grams by more than half a hundredth for each one that was rounded.
+  claim every fate: Fate {
+    2 * error(result.of_fate(fate).units, weights.of_fate(fate).units, unit).abs()
+      <= (weights.pieces.size + 2) * unit.nanograms
+  }
+
+  pieces = weights.pieces.map(piece => unit.reading(piece))
+  Weights(unit.reading(weights.offcut), pieces, unit.reading(weights.dust))
+}
+
+// How much too heavy a reading is, in hundredths of a nanogram.
+spec fn error(reading: Int, grams: Int, unit: Unit) -> Int {
+  reading * unit.nanograms - grams * 1_000_000_000
+}
+
+pub fn Weights.of_fate(self, fate: Fate) -> W {
   match fate {
     :jewelry => @jewelry
     :dust => @dust
@@ -75,7 +107,7 @@ pub fn Weights.percent(self, fate: Fate) -> Int {
 }
 
 // The chart asks for each figure by its fate, so these are about the figures that it gets.
-pub proof fn the_chart_adds_up(weights: Weights) {
+pub proof fn the_chart_adds_up<W: Decimal>(weights: Weights<W>) {
   claim weights.of_fate(:jewelry) + weights.of_fate(:dust) + weights.of_fate(:leftover)
     == weights.offcut
   claim weights.percent(:jewelry) + weights.percent(:dust) + weights.percent(:leftover) == 100

@@ -41,6 +41,26 @@ test "a cubic centimeter of each alloy weighs its density" {
 }
 
 test "the percentages add up to 100" (offcut: u16, jewelry: u16, dust: u16) {
-  weights = Weights(Grams.units(offcut), Grams.units(jewelry), Grams.units(dust))
+  weights = Weights(Grams.units(offcut), [Grams.units(jewelry)], Grams.units(dust))
   expect Fate.all.sum(fate => weights.percent(fate)) == 100
+}
+
+fn in_pennyweights(offcut: Grams, pieces: [Grams], dust: Grams) -> List<Reading> {
+  shown = in_unit(Weights(offcut, pieces, dust), :pennyweights)
+  [shown.offcut, shown.jewelry, shown.dust, shown.leftover]
+}
+
+test "in pennyweights, the leftover is the rest of the offcut" {
+  // By itself, the leftover's 8.19 g would be 5.27 dwt, which is more than there is.
+  expect in_pennyweights(13.05, [3.67], 1.19) == [8.39, 2.36, 0.77, 5.26]
+}
+
+test "in pennyweights, the jewelry is the sum of its pieces" {
+  // The pieces are 1.22 and 0.77 dwt. By itself, their 3.08 g would be 1.98 dwt.
+  expect in_pennyweights(33.15, [1.89, 1.19], 1.01) == [21.32, 1.99, 0.65, 18.68]
+}
+
+test "in pennyweights, an offcut that's used up has no less than nothing left" {
+  expect in_pennyweights(3.08, [1.89], 1.19) == [1.98, 1.22, 0.76, 0]
+  expect in_pennyweights(3.08, [1.89, 1.19], 0) == [1.98, 1.98, 0, 0]
 }

@@ -2,6 +2,7 @@
 import fields
 import extra/data_table
 import ../geometry/vec { Vec }
+import ../job/units { Grams }
 import ../job/weights { Fate, Weights, piece_weight }
 import ../state/studio
 import ./ink { Leader }
@@ -25,7 +26,7 @@ pub view Weighing() {
   </div>
 }
 
-view Sum(weights: Weights) {
+view Sum(weights: Weights<Grams>) {
   <dl class="sum">
     <div><dt>"The offcut"</dt><dd>"{weights.offcut} g"</dd></div>
     for fate in Fate.all {
@@ -61,7 +62,7 @@ table remark(fate: Fate) -> Str {
   :leftover => "goes back in the scrap box"
 }
 
-view Waffle(weights: Weights) {
+view Waffle(weights: Weights<Grams>) {
   live squares = Fate.all.flat_map(fate => List.filled(weights.percent(fate), fate))
 
   <svg
