@@ -65,7 +65,7 @@ main { max-width: 76rem; margin: 0 auto; padding: 0 1.5rem 4rem }
 
 .scrap-box { display: grid; gap: 0.75rem; margin-bottom: 1.75rem; padding-top: 0.9rem; border-top: 3px double var(--ink) }
 .scrap-box > header { display: flex; flex-wrap: wrap; align-items: end; justify-content: space-between; gap: 0.5rem 2rem }
-.scrap-box h2 { margin: 0; font: 700 1.6rem / 1.2 var(--font-serif) }
+.scrap-box h2 { flex: auto; margin: 0; font: 700 1.6rem / 1.2 var(--font-serif) }
 .totals { display: flex; flex-wrap: wrap; gap: 0.25rem 1.25rem; margin: 0 }
 .totals dt { font: 600 0.78rem var(--font-sans); color: var(--ink) }
 .totals dd { margin: 0; font: 700 1.15rem var(--font-serif) }

@@ -2,7 +2,7 @@
 import ../fitting/arrival { arrival, has_one_more }
 import ../job/job { Job, PieceId }
 import ../job/layout { fits }
-import ../job/units { Grams }
+import ../job/units { Grams, Unit }
 import ../patterns/design { Design }
 import ./box { ScrapBox }
 
@@ -23,19 +23,21 @@ pub fn prospect(job: Job, design: Design) -> Prospect {
   if tried.has_room { :room_found } else { :no_room_found }
 }
 
-spec fn may_precede(one: Destination, other: Destination) -> Bool {
+spec fn may_precede(one: Destination, other: Destination, unit: Unit) -> Bool {
   if one.prospect != other.prospect {
     return one.prospect == :room_found or other.prospect == :full
   }
 
-  if one.weight != other.weight { one.weight < other.weight } else { one.place <= other.place }
+  (first, second) = (unit.reading(one.weight), unit.reading(other.weight))
+  if first != second { first < second } else { one.place <= other.place }
 }
 
-pub fn ranked(found: [Destination]) -> List<Destination> {
+// Two weights that differ in grams can be a tie in pennyweights.
+pub fn ranked(found: [Destination], unit: Unit) -> List<Destination> {
   claim is_permutation(result, found)
-  claim every i in 1..result.size { may_precede(result[i - 1], result[i]) }
+  claim every i in 1..result.size { may_precede(result[i - 1], result[i], unit) }
 
-  found.sorted_by(it => (Int(it.prospect), it.weight.units, it.place))
+  found.sorted_by(it => (Int(it.prospect), unit.reading(it.weight).units, it.place))
 }
 
 // The box after a move, and where the piece is among those of its new offcut.

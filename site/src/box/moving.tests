@@ -6,14 +6,16 @@ import ./totals { weigh_all }
 
 const band = Design { kind: :band }
 
-fn destinations(box: ScrapBox, design: Design) -> List<Destination> {
+fn destinations(box: ScrapBox, design: Design, unit: Unit = :grams) -> List<Destination> {
   weighed = weigh_all(box, [])
   places = List.filled_by(box.scraps.size, place => place).filter(place => place != box.bench)
-  ranked(places.reversed().map(place => Destination {
+  found = places.reversed().map(place => Destination {
     place,
     prospect: prospect(box.scraps[place].job, design),
     weight: weighed[place].grams(),
-  }))
+  })
+
+  ranked(found, unit)
 }
 
 fn listed(box: ScrapBox) -> List<Text> {
@@ -35,6 +37,17 @@ test "offcuts are grouped by room, then by the weight that's shown, then in box 
     "A hair heavier: Room found", "Tied: Room found", "Heavier: Room found", "Tiny: No room found",
     "Small: No room found", "Full: Full",
   ]
+}
+
+test "offcuts that show the same pennyweights are in box order, though their grams differ" {
+  // The last two weigh 7.25 and 7.24 g, and both are 4.66 dwt.
+  box = box_of([
+    ("Home", strip(:sterling, 1.0, 70.0, 6.0)),
+    ("Heavier", strip(:sterling, 1.0, 70.0, 10.0)),
+    ("Lighter", strip(:sterling, 1.0, 69.9, 10.0)),
+  ])
+  expect destinations(box, band, unit: :grams).map(it => it.place) == [2, 1]
+  expect destinations(box, band, unit: :pennyweights).map(it => it.place) == [1, 2]
 }
 
 test "room is judged with the other offcut's own thickness, margin, holes and pieces" {

@@ -1,7 +1,7 @@
 // What each offcut in the box weighs, and how much there is of each metal.
 import ../job/job { Alloy, Job, Sheet }
 import ../job/offcut { Offcut }
-import ../job/units { Grams }
+import ../job/units { Grams, Reading, Unit }
 import ../job/weights { weight_of }
 import ./box { ScrapBox }
 
@@ -28,16 +28,16 @@ fn Weighed.new(job: Job, earlier: [Weighed]) -> Weighed {
   Weighed { sheet: job.sheet, offcut: job.offcut, area }
 }
 
-// It's none if the box has none of this metal.
-pub fn total_of(alloy: Alloy, weighed: [Weighed]) -> Grams? {
+// It's the sum of the weights that are shown, or none if the box has none of this metal.
+pub fn total_of(alloy: Alloy, weighed: [Weighed], unit: Unit) -> Reading? {
   claim (result is none) == every it in weighed { it.sheet.alloy != alloy }
   claim if result is some(total) {
-    total.units == weighed.sum(it => if it.sheet.alloy == alloy { it.grams().units } else { 0 })
+    total.units == weighed.sum(it => if it.sheet.alloy == alloy { unit.reading(it.grams()).units } else { 0 })
   }
 
-  var total: Grams? = none
+  var total: Reading? = none
   for it in weighed {
-    if it.sheet.alloy == alloy { total = (total else 0) + it.grams() }
+    if it.sheet.alloy == alloy { total = (total else 0) + unit.reading(it.grams()) }
   }
 
   total

@@ -7,9 +7,10 @@ import ../box/box { ScrapBox }
 import ../box/moving { Destination, prospect, ranked }
 import ../job/job { letter }
 import ../patterns/design { Design }
+import ../state/scale
 import ../state/studio
 import ../state/tools
-import ./wording { stock }
+import ./wording { stock, weight_text }
 
 pub view MoveMenu(design: Design) {
   <menus.Menu class="ghost small" popup_class="destinations" disabled={studio.box.scraps.size == 1}>
@@ -24,7 +25,7 @@ data Search { box: ScrapBox, design: Design, found: List<Destination> }
 view Destinations(design: Design) {
   var search: Search? = none
   live found = if @search is some(it) and it.box == studio.box and it.design == design {
-    some(it.found)
+    some(ranked(it.found, scale.unit))
   } else {
     none
   }
@@ -43,7 +44,7 @@ view Destinations(design: Design) {
       }
     })
 
-    @search = Search { box, design: wanted, found: ranked(judged) }
+    @search = Search { box, design: wanted, found: judged }
   }
 
   if @found is some(found) {
@@ -55,7 +56,7 @@ view Destinations(design: Design) {
         on.click={move_to(destination.place)}
       >
         <b>{scrap.name}</b>
-        <small>"{stock(scrap.job.sheet)} · {destination.weight} g"</small>
+        <small>"{stock(scrap.job.sheet)} · {weight_text(destination.weight)}"</small>
         <span class="prospect">{destination.prospect.title}</span>
       </menus.MenuItem>
     }

@@ -6,19 +6,21 @@ import ../box/box { Scrap }
 import ../box/totals { total_of }
 import ../job/job { Alloy, Job }
 import ../job/layout { Layout, Verdict }
-import ../job/units { Grams }
+import ../job/units { Grams, Unit }
 import ../patterns/pattern { unroll }
 import ../state/notices { refuse }
+import ../state/scale
 import ../state/studio
 import ./backup_buttons { BackupButtons }
 import ./ink { outline_path }
-import ./wording { headline, stock }
+import ./wording { headline, stock, weight_text }
 
 pub view ScrapBoxSection() {
   <section class="scrap-box" aria-label="The scrap box">
     <header>
       <h2>"The scrap box"</h2>
       <Totals/>
+      <UnitField/>
     </header>
     <ul class="scraps">
       for i, scrap in studio.box.scraps {
@@ -78,10 +80,19 @@ action ask_to_remove() {
 view Totals() {
   <dl class="totals">
     for alloy in Alloy.all {
-      total = total_of(alloy, studio.weighed) else continue
-      <div><dt>{alloy.title}</dt><dd>"{total} g"</dd></div>
+      total = total_of(alloy, studio.weighed, scale.unit) else continue
+      <div><dt>{alloy.title}</dt><dd>{scale.unit.text(total)}</dd></div>
     }
   </dl>
+}
+
+view UnitField() {
+  <div class="field">
+    <label for="weigh-in">"Weigh in"</label>
+    <select id="weigh-in" value={scale.unit} on.change={scale.weigh_in(value)}>
+      for unit in Unit.all { <option value={unit.name}>{unit.title}</option> }
+    </select>
+  </div>
 }
 
 // It shows the job as it's saved, so it does no work during a drag.
@@ -97,7 +108,7 @@ view Card(scrap: Scrap, weight: Grams, is_benched: Bool, on.choose) {
     <Thumbnail layout={@layout} verdict={@verdict}/>
     <b class="scrap-name">{scrap.name}</b>
     <span class="stock">{stock(@job.sheet)}</span>
-    <span class="weight">"{weight} g"</span>
+    <span class="weight">{weight_text(weight)}</span>
     <span
       class="state"
       class.ready={@verdict.can_be_sawn()}

@@ -2,18 +2,19 @@
 import fields
 import extra/data_table
 import ../geometry/vec { Vec }
-import ../job/units { Grams }
-import ../job/weights { Fate, Weights, piece_weight }
+import ../job/units { Grams, Unit }
+import ../job/weights { Fate, Weights, in_unit, piece_weight }
+import ../state/scale
 import ../state/studio
 import ./ink { Leader }
-import ./wording { fit_of, made_for }
+import ./wording { fit_of, made_for, weight_text }
 
 pub view Weighing() {
   live misfits = studio.verdict.misfits()
 
   <div class="weighing">
     <figure>
-      <Sum weights={studio.weights}/>
+      <Sum weights={studio.weights} unit={scale.unit}/>
       <Waffle weights={studio.weights}/>
       <figcaption class="note">
         "Each square is one percent of the offcut."
@@ -26,13 +27,15 @@ pub view Weighing() {
   </div>
 }
 
-view Sum(weights: Weights<Grams>) {
+view Sum(weights: Weights<Grams>, unit: Unit) {
+  live shown = in_unit(weights, unit)
+
   <dl class="sum">
-    <div><dt>"The offcut"</dt><dd>"{weights.offcut} g"</dd></div>
+    <div><dt>"The offcut"</dt><dd>{unit.text(@shown.offcut)}</dd></div>
     for fate in Fate.all {
       <div class="fate-{fate.name}">
         <dt><span class="swatch"></span>{fate.title}</dt>
-        <dd>"{weights.of_fate(fate)} g"</dd>
+        <dd>{unit.text(@shown.of_fate(fate))}</dd>
       </div>
     }
   </dl>
@@ -62,6 +65,7 @@ table remark(fate: Fate) -> Str {
   :leftover => "goes back in the scrap box"
 }
 
+// It's drawn from the grams, so that it's the same in either unit.
 view Waffle(weights: Weights<Grams>) {
   live squares = Fate.all.flat_map(fate => List.filled(weights.percent(fate), fate))
 
@@ -110,7 +114,7 @@ Entry is fields.Fields
 fn entry(index: Int) -> Entry {
   (piece, trouble) = (studio.job.pieces[index], studio.verdict.troubles[index])
   weight = if trouble is none {
-    "{piece_weight(studio.patterns[index], studio.job.sheet)} g"
+    weight_text(piece_weight(studio.patterns[index], studio.job.sheet))
   } else {
     fit_of(trouble, studio.job)
   }

@@ -2,10 +2,14 @@
 import math
 import ../job/job { Job, Sheet }
 import ../job/layout { Trouble, Verdict }
+import ../job/units { Grams }
 import ../patterns/design { Design }
 import ../patterns/measure { brief }
+import ../state/scale
 
 pub fn stock(sheet: Sheet) -> Text { "{sheet.alloy.title}, {brief(sheet.thickness)} mm" }
+
+pub fn weight_text(weight: Grams) -> Text { scale.unit.text(scale.unit.reading(weight)) }
 
 // The size of an outline that stands this far out from the stone.
 pub fn stone_size(design: Design, clearance: F64) -> Text {

@@ -1,0 +1,118 @@
+// Weigh in, which concerns several of the page's sections.
+import test_tabs { BrowserTab, becomes_true, css, open_tab }
+import ../box/box { ScrapBox }
+import ../box/boxes { band_at, box_of, strip }
+import ../job/job { Job }
+import ./visits { choose, enter, on_paper, open_with_box, saved_box, totals, verdict }
+
+with test_tabs
+
+const cards = css(".scrap .weight")
+const figures = css(".sum dd")
+const offered = css(".destination")
+
+fn three_offcuts() -> ScrapBox {
+  box_of([
+    ("Strip", Job { ..strip(:sterling, 1.0, 70.0, 10.0), pieces: [band_at(0, 35.0, 5.0)] }),
+    ("Big sheet", strip(:sterling, 1.0, 100.0, 50.0)),
+    ("Thin fine", strip(:fine, 0.4, 60.0, 20.0)),
+  ])
+}
+
+fn open_in_pennyweights(box: ScrapBox) -> BrowserTab {
+  tab = open_with_box(box)
+  tab.type("Weigh in", "Pennyweights")
+  tab
+}
+
+fn open_move_menu(tab: BrowserTab) {
+  tab.click("Move to…")
+  expect becomes_true(10s, () => tab.count(offered) > 0)
+}
+
+// How many weights the whole page gives in grams, and how many in pennyweights.
+fn units_shown(tab: BrowserTab) -> (Int, Int) {
+  words = tab.texts(css("body")).join(" ").words().list()
+  (words.count(word => word == "g"), words.count(word => word == "dwt"))
+}
+
+test "a saved box opens in grams, and pennyweights change every weight and nothing in the box" {
+  tab = open_with_box(three_offcuts())
+  (shown, stored) = (tab.texts(css("section")), tab.stored(:unsent, "box"))
+  expect tab.value("Weigh in") == "grams" and units_shown(tab) == (10, 0)
+  expect tab.texts(totals) == ["Sterling silver 59.05 g", "Fine silver 5.04 g"]
+  expect tab.texts(figures) == ["7.25 g", "2.38 g", "0.78 g", "4.09 g"]
+
+  tab.type("Weigh in", "Pennyweights")
+  expect tab.texts(cards) == ["4.66 dwt", "33.31 dwt", "3.24 dwt"]
+  expect tab.texts(totals) == ["Sterling silver 37.97 dwt", "Fine silver 3.24 dwt"]
+  expect units_shown(tab) == (0, 10)
+  expect tab.is_disabled("Undo") and tab.stored(:unsent, "box") == stored
+
+  tab.type("Weigh in", "Grams")
+  expect tab.texts(css("section")) == shown and tab.stored(:unsent, "box") == stored
+}
+
+test "step 3 is in pennyweights, and the chart, the verdict and the template are as they were" {
+  tab = open_with_box(three_offcuts())
+  (said, paper) = (tab.texts(verdict), on_paper(tab))
+  tab.type("Weigh in", "Pennyweights")
+  expect tab.texts(figures) == ["4.66 dwt", "1.53 dwt", "0.50 dwt", "2.63 dwt"]
+  expect tab.texts(css("tbody tr")) == ["A Ring band finger, 17.3 mm 1.53 dwt"]
+  expect tab.texts(css(".waffle .title")) == ["33% jewelry", "11% dust", "56% leftover"]
+  expect tab.texts(verdict) == said
+  expect on_paper(tab) == paper and paper.ends_with("File to 57.49 × 4 mm.")
+}
+
+test "Move to… is in pennyweights, and so is the offcut that a piece is moved to" {
+  set_time_limit(120s)
+  tab = open_in_pennyweights(three_offcuts())
+  open_move_menu(tab)
+  expect tab.texts(offered) == [
+    "Thin fine Fine silver, 0.4 mm · 3.24 dwt Room found",
+    "Big sheet Sterling silver, 1 mm · 33.31 dwt Room found",
+  ]
+  expect units_shown(tab) == (0, 12)
+  tab.click(css(".destination b", text: "Big sheet"))
+  expect tab.texts(figures) == ["33.31 dwt", "1.53 dwt", "0.50 dwt", "31.28 dwt"]
+}
+
+test "the leftover is in pennyweights, and still is after a reload" {
+  tab = open_in_pennyweights(three_offcuts())
+  tab.click("All sawn? Start again from the leftover")
+  if each(false, true) { tab.reload() }
+  expect tab.texts(cards)[0] == "2.63 dwt" and tab.texts(totals)[0] == "Sterling silver 35.94 dwt"
+  expect tab.value("Weigh in") == "pennyweights"
+}
+
+test "Undo and Redo never change the unit, and choosing one doesn't clear them" {
+  tab = open_in_pennyweights(three_offcuts())
+  choose(tab, "Big sheet")
+  enter(tab, "Sheet thickness", "1.2")
+  expect tab.texts(cards)[1] == "39.97 dwt" and tab.texts(totals)[0] == "Sterling silver 44.63 dwt"
+  tab.type("Weigh in", "Grams")
+  expect tab.texts(cards)[1] == "62.16 g"
+  if each(true, false) { tab.click("Undo") } else { tab.press_in("Weigh in", "control+z") }
+  expect tab.texts(cards)[1] == "51.80 g" and tab.is_disabled("Undo")
+  tab.type("Weigh in", "Pennyweights")
+  tab.click("Redo")
+  expect tab.texts(cards)[1] == "39.97 dwt"
+}
+
+test "the unit isn't in the box's file, and opening one leaves it alone" {
+  set_time_limit(120s)
+  tab = open_in_pennyweights(three_offcuts())
+  tab.click("Save the box")
+  tab.type("Weigh in", "Grams")
+  tab.click("Save the box")
+  [first, second] = tab.downloads() else panic("two files were saved")
+  expect first.text() == second.text()
+
+  (unit, weight) = each<(Text, Text)>(("Grams", "7.25 g"), ("Pennyweights", "4.66 dwt"))
+  tab.type("Weigh in", unit)
+  enter(tab, "Sheet thickness", "2")
+  tab.add_file("box.json", "application/json", first.text())
+  tab.type(css(".backup input[type=file]"), "box.json")
+  tab.click("Replace it")
+  expect tab.texts(cards)[0] == weight
+}
