@@ -92,7 +92,7 @@ main { max-width: 76rem; margin: 0 auto; padding: 0 1.5rem 4rem }
 .scrap > :is(svg, .scrap-name, .stock) { grid-column: 1 / -1 }
 .scrap svg { box-sizing: border-box; width: 100%; height: 3.6rem; margin-bottom: 0.25rem; overflow: hidden }
 .scrap .scrap-name { font: 700 1rem / 1.2 var(--font-serif); white-space: pre-wrap; overflow-wrap: anywhere; align-self: start }
-.scrap .weight { font-weight: 700 }
+.scrap .weight { align-self: start; font-weight: 700 }
 .scrap :is(.stock, .state) { color: var(--soft-ink) }
 .scrap .state { text-align: end }
 .scrap .state.ready { font-weight: 700; color: var(--ready) }
@@ -225,7 +225,8 @@ svg .badge-letter { fill: white; font-size: 11px; font-weight: 700; text-anchor:
 .swatch { display: inline-block; width: 0.8em; height: 0.8em; margin-right: 0.4em; background: var(--fate) }
 .waffle rect { fill: var(--fate) }
 .waffle circle { r: 2.6px; stroke: white }
-.sum { display: flex; justify-content: space-between; margin: 0 0 0.5rem; font: 700 clamp(0.95rem, 2.6vw, 1.9rem) var(--font-serif) }
+.sum { display: flex; flex-wrap: wrap; justify-content: space-between; margin: 0 0 0.5rem; font: 700 clamp(0.95rem, 2.6vw, 1.9rem) var(--font-serif) }
+.sum.in-pennyweights { font-size: clamp(0.85rem, 2.2vw, 1.65rem) }
 .sum > div { display: grid; flex: auto; grid-template-columns: 1fr auto; white-space: nowrap }
 .sum > div:first-child { flex: none }
 .sum > div + div::before { content: "+"; grid-area: 2 / 1; text-align: center; font-weight: 400; color: var(--soft-ink) }
@@ -235,7 +236,7 @@ svg .badge-letter { fill: white; font-size: 11px; font-weight: 700; text-anchor:
 
 /* The template. Inside its drawing, a px is one unit of the viewBox, which is a millimeter. */
 
-.printing { display: grid; grid-template-columns: minmax(0, 202mm) minmax(16rem, 1fr); gap: 2.5rem; align-items: start }
+.printing { display: grid; grid-template-columns: minmax(0, 202mm) minmax(min-content, 1fr); gap: 2.5rem; align-items: start }
 .printing aside { display: grid; gap: 1rem; max-width: 26rem }
 .printing ol { display: grid; gap: 0.4rem; margin: 0; padding-left: 1.2rem; font: 1rem / 1.35 var(--font-serif) }
 .paper { overflow-x: auto; padding: 10mm; background: white; box-shadow: 0 0 0 1px var(--hairline), 0 6px 18px #0000001a }
@@ -272,6 +273,8 @@ svg .badge-letter { fill: white; font-size: 11px; font-weight: 700; text-anchor:
 
 @media screen and (max-width: 44rem) {
   main { padding-inline: 1rem }
+  .scrap-box > header { display: grid; grid-template-columns: minmax(0, 1fr) auto; align-items: start; column-gap: 0.5rem }
+  .scrap-box h2 { grid-column: 1 / -1 }
   .scraps { grid-template-columns: repeat(auto-fill, minmax(9.5rem, 1fr)); gap: 0.4rem }
   .scrap { padding: 0.45rem; font-size: 0.72rem }
   .scrap svg { height: 2.4rem }

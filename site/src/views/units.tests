@@ -3,7 +3,7 @@ import test_tabs { BrowserTab, becomes_true, css, open_tab }
 import ../box/box { ScrapBox }
 import ../box/boxes { band_at, box_of, strip }
 import ../job/job { Job }
-import ./visits { choose, enter, on_paper, open_with_box, saved_box, totals, verdict }
+import ./visits { choose, enter, on_paper, open_with_box, totals, verdict }
 
 with test_tabs
 
@@ -115,4 +115,64 @@ test "the unit isn't in the box's file, and opening one leaves it alone" {
   tab.type(css(".backup input[type=file]"), "box.json")
   tab.click("Replace it")
   expect tab.texts(cards)[0] == weight
+}
+
+test "the pennyweights that are shown add up, where converting each figure wouldn't" {
+  // By themselves, sterling's 66.30 g would be 42.63 dwt, and the jewelry's 3.78 g 2.43 dwt.
+  sheet = strip(:sterling, 0.8, 80.0, 50.0)
+  pieces = [band_at(0, 40.0, 10.0), band_at(1, 40.0, 25.0)]
+  tab = open_in_pennyweights(box_of([("Two bands", Job { ..sheet, pieces }), ("Bare", sheet)]))
+  expect tab.texts(cards) == ["21.32 dwt", "21.32 dwt"]
+  expect tab.texts(totals) == ["Sterling silver 42.64 dwt"]
+  expect tab.texts(css("tbody tr > :last-child")) == ["1.22 dwt", "1.22 dwt"]
+  expect tab.texts(figures) == ["21.32 dwt", "2.44 dwt", "0.79 dwt", "18.09 dwt"]
+}
+
+test "a choice in another tab is followed, even by an open list, and leaves Undo as it was" {
+  set_time_limit(120s)
+  tab = open_with_box(three_offcuts())
+  enter(tab, "Across", "36")
+  open_move_menu(tab)
+  open_tab("/").type("Weigh in", "Pennyweights")
+  expect units_shown(tab) == (0, 12) and not tab.is_disabled("Undo")
+}
+
+test "the unit can be chosen even if it can't be saved" {
+  tab = open_with_box(three_offcuts())
+  tab.set_storage_full(true)
+  tab.type("Weigh in", "Pennyweights")
+  expect units_shown(tab) == (0, 10)
+}
+
+test "a saved unit that can't be read gives way to grams" {
+  tab = open_in_pennyweights(three_offcuts())
+  tab.store(:local, "unit", `"ounces"`)
+  tab.reload()
+  expect units_shown(tab) == (10, 0) and tab.value("Weigh in") == "grams"
+}
+
+test "the unit can be chosen with the keyboard alone" {
+  tab = open_with_box(three_offcuts())
+  tab.press_in(css(".scrap[aria-pressed=true]"), "shift+tab")
+  expect tab.is_focused("Weigh in")
+  tab.press("down")
+  expect units_shown(tab) == (0, 10) and tab.is_focused("Weigh in")
+}
+
+fn heaviest_box() -> ScrapBox {
+  pieces = List.filled_by(12, id => band_at(id, 105.0, 10.0 + 12.0 * F64(id)))
+  box_of([
+    ("Fine", Job { ..strip(:fine, 3.0, 210.0, 160.0), pieces }),
+    ("Sterling", strip(:sterling, 3.0, 210.0, 160.0)),
+    ("Argentium", strip(:argentium, 3.0, 210.0, 160.0)),
+  ])
+}
+
+test "the heaviest offcuts fit a phone and a tablet in pennyweights" {
+  set_time_limit(120s)
+  tab = open_in_pennyweights(heaviest_box())
+  tab.resize(each(320, 360, 800, 1000), 800)
+  for part in [css("html"), css(".sum"), css(".scrap-box > header")] {
+    expect not tab.overflows_horizontally(part)
+  }
 }

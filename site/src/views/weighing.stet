@@ -30,7 +30,7 @@ pub view Weighing() {
 view Sum(weights: Weights<Grams>, unit: Unit) {
   live shown = in_unit(weights, unit)
 
-  <dl class="sum">
+  <dl class="sum in-{unit.name}">
     <div><dt>"The offcut"</dt><dd>{unit.text(@shown.offcut)}</dd></div>
     for fate in Fate.all {
       <div class="fate-{fate.name}">
