@@ -77,6 +77,20 @@ test "Move to… is in pennyweights, and so is the offcut that a piece is moved 
   expect tab.texts(figures) == ["33.31 dwt", "1.53 dwt", "0.50 dwt", "31.28 dwt"]
 }
 
+test "Move to… goes by the weights that are shown, so a tie in pennyweights is in box order" {
+  set_time_limit(120s)
+  tab = open_in_pennyweights(box_of([
+    ("Home", three_offcuts().benched().job),
+    ("Heavier", strip(:sterling, 1.0, 70.0, 10.0)),
+    ("Lighter", strip(:sterling, 1.0, 69.9, 10.0)),
+  ]))
+  open_move_menu(tab)
+  expect tab.texts(offered) == [
+    "Heavier Sterling silver, 1 mm · 4.66 dwt Room found",
+    "Lighter Sterling silver, 1 mm · 4.66 dwt Room found",
+  ]
+}
+
 test "the leftover is in pennyweights, and still is after a reload" {
   tab = open_in_pennyweights(three_offcuts())
   tab.click("All sawn? Start again from the leftover")
