@@ -32,11 +32,18 @@ fn Weighed.new(job: Job, earlier: [Weighed]) -> Weighed {
 pub fn total_of(alloy: Alloy, weighed: [Weighed], unit: Unit) -> Reading? {
   claim (result is none) == every it in weighed { it.sheet.alloy != alloy }
   claim if result is some(total) {
-    total.units == weighed.sum(it => if it.sheet.alloy == alloy { unit.reading(it.grams()).units } else { 0 })
+    total.units
+      == weighed.sum(it => if it.sheet.alloy == alloy { unit.reading(it.grams()).units } else { 0 })
   }
 
   var total: Reading? = none
-  for it in weighed {
+  for at, it in weighed {
+    invariant (total else 0).units == weighed[..at].sum(other => if other.sheet.alloy == alloy {
+      unit.reading(other.grams()).units
+    } else {
+      0
+    })
+
     if it.sheet.alloy == alloy { total = (total else 0) + unit.reading(it.grams()) }
   }
 

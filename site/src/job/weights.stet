@@ -20,19 +20,21 @@ pub type Weights<W: Decimal> {
   pub readonly leftover: W,
   pieces: List<W>,
 }
-  claim @jewelry + @dust + @leftover == @offcut
+  claim @jewelry.units + @dust.units + @leftover.units == @offcut.units
   claim @jewelry >= 0 and @dust >= 0 and @leftover >= 0
-  claim @jewelry == min(@pieces.sum(), @offcut)
+  claim @jewelry.units == min(@pieces.sum(piece => piece.units), @offcut.units)
 
 // On an offcut that's all but used up, rounding could ask for more silver than there is. The dust
 // gives way first, since it's the roughest figure.
 fn Weights.new<W: Decimal>(offcut: W, pieces: [W], dust: W) -> Weights<W> {
   require offcut >= 0, pieces.all(piece => piece >= 0), dust >= 0
-  spec jewelry = pieces.sum()
+  spec jewelry = pieces.sum(piece => piece.units)
   claim result.offcut == offcut
-  claim if jewelry + dust <= offcut { result.jewelry == jewelry and result.dust == dust }
+  claim if jewelry + dust.units <= offcut.units {
+    result.jewelry.units == jewelry and result.dust == dust
+  }
 
-  kept = min(pieces.sum(), offcut)
+  kept = min(W.units(pieces.sum(piece => piece.units)), offcut)
   lost = min(dust, offcut - kept)
   Weights { offcut, jewelry: kept, dust: lost, leftover: offcut - kept - lost, pieces }
 }
@@ -63,10 +65,10 @@ pub fn weigh(offcut_area: F64, sawn: [Pattern], sheet: Sheet) -> Weights<Grams> 
 // Converting all four figures would round each its own way, and they might no longer add up. So the
 // jewelry is still the sum of its pieces, and the leftover is still the rest.
 pub fn in_unit(weights: Weights<Grams>, unit: Unit) -> Weights<Reading> {
-  spec jewelry = weights.pieces.sum(piece => unit.reading(piece))
+  spec jewelry = weights.pieces.sum(piece => unit.reading(piece).units)
   claim result.offcut == unit.reading(weights.offcut)
-  claim if jewelry + unit.reading(weights.dust) <= result.offcut {
-    result.jewelry == jewelry and result.dust == unit.reading(weights.dust)
+  claim if jewelry + unit.reading(weights.dust).units <= result.offcut.units {
+    result.jewelry.units == jewelry and result.dust == unit.reading(weights.dust)
   }
 
   claim if unit == :grams {
@@ -80,12 +82,25 @@ pub fn in_unit(weights: Weights<Grams>, unit: Unit) -> Weights<Reading> {
   }
 
   pieces = weights.pieces.map(piece => unit.reading(piece))
+  proof errors_add_up(pieces, weights.pieces, unit)
   Weights(unit.reading(weights.offcut), pieces, unit.reading(weights.dust))
 }
 
 // How much too heavy a reading is, in hundredths of a nanogram.
 spec fn error(reading: Int, grams: Int, unit: Unit) -> Int {
   reading * unit.nanograms - grams * 1_000_000_000
+}
+
+proof fn errors_add_up(readings: [Reading], pieces: [Grams], unit: Unit) {
+  require readings.size == pieces.size
+  require every i, piece in pieces {
+    2 * error(readings[i].units, piece.units, unit).abs() <= unit.nanograms
+  }
+
+  claim 2 * error(readings.sum(it => it.units), pieces.sum(it => it.units), unit).abs()
+    <= pieces.size * unit.nanograms
+
+  if pieces.size > 0 { errors_add_up(readings[1..], pieces[1..], unit) }
 }
 
 pub fn Weights.of_fate(self, fate: Fate) -> W {
@@ -107,8 +122,9 @@ pub fn Weights.percent(self, fate: Fate) -> Int {
 }
 
 // The chart asks for each figure by its fate, so these are about the figures that it gets.
-pub proof fn the_chart_adds_up<W: Decimal>(weights: Weights<W>) {
+pub proof fn the_chart_adds_up(weights: Weights<Grams>, shown: Weights<Reading>) {
   claim weights.of_fate(:jewelry) + weights.of_fate(:dust) + weights.of_fate(:leftover)
     == weights.offcut
+  claim shown.of_fate(:jewelry) + shown.of_fate(:dust) + shown.of_fate(:leftover) == shown.offcut
   claim weights.percent(:jewelry) + weights.percent(:dust) + weights.percent(:leftover) == 100
 }
