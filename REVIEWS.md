@@ -42,3 +42,35 @@ Each of these was seen, and may be what's wanted.
 - **Pennyweights that are sums drift from their grams.** 24 blank sheets total 511.68 dwt, where their 795.60 g is 511.58. Twelve bands on 80 × 70 × 1 mm leave 12.96 dwt in step 3, and 12.93 dwt on the card after *All sawn?*.
 - **"No room found" can be said of an exact fit.** A band 4 mm wide is "Ready to saw" when placed by hand on a 70 × 5.2 mm strip, but neither *Move to…* nor *Fit them for me* finds that place.
 - **Offcuts with many sawn collets are slow, and can fill the browser's storage.** With 60 such holes, dragging out a new hole takes about a second for each move. 24 offcuts load in 3 s with 12 each, and in 12 s with 36 each. With 60 each, the page says that it couldn't save, and a reload brings back the box from before.
+
+## 2027-01-08, a second review, of 629e86a
+
+One more bug was found. It gave no wrong pattern, verdict or weight. The code hasn't changed since the review above, so its three bugs still stand.
+
+### What was tried
+
+The built site was driven in Chromium, with touch and tablets emulated, where the review above hadn't looked.
+
+- 850 random collets, bezels and cuffs, read from the template and checked against separate formulas. Every size to file to was right to its last digit. 432 more, at their limits, were all sketched without a fault.
+- About 900 leader lines in random layouts, at two zooms. None crossed another piece.
+- 51 runs of 150 random clicks, drags, pinches, keys and entries, with keys pressed during drags. None panicked. Undo always led back to the start and Redo to the end, and a reload showed the same.
+- Tracing a photo of a known scrap: on a phone, turned by EXIF, at either end of the zoom, and after a mistyped distance was corrected. Each came out at its true size.
+- Printing with a menu, a question or a notice open, in dark mode, and with a number still being typed. Plain HTTP, blocked storage, and Back without the browser's cache.
+- Fitting on narrow strips, across diagonals, and with 12 collets on an outline of 800 corners, which took 8 s.
+
+### Bugs
+
+**4. Taking hold of a piece can throw it several millimeters from where she put it.**
+- Input: open the page afresh on a touch screen of 1024 × 768. Scroll until the top of the bench is 340 px down, so that the foot of step 1 still shows. Drag band B 20 px straight to the right.
+- Right answer: *Across* grows and *Down* stays at 51, so the layout is still ready. That's what happens once step 1 is scrolled out of sight.
+- What happened: the bench jumps up 30 px under her finger. *Down* becomes 58.45, and the page says "Not ready", since B runs off the metal. Undo mends it.
+- With a mouse at that size, first make A's stone a *Cushion*. A click on cuff D that slips by one pixel then moves it 13.7 mm down, onto A and two holes.
+- It was also seen at 1100 and 1180 px with the cushion, and at 390 px, where tapping B and then dragging D sideways drops D by 4.7 mm. It wasn't seen at 820 px, or from 1280 px up.
+
+### For the owner to decide
+
+Each of these was seen, and may be what's wanted.
+
+- **On a phone, a narrow strip that's drawn by its four corners becomes a triangle.** At 390 px, on a blank sheet, take *Sawn hole* and tap the corners of a 60 × 4 mm slot, long side first. The fourth tap counts as coming back to the start, so the hole is accepted with three corners, and half of the slot counts as metal. Nothing is said, though the triangle is drawn. Over the opening sample, the same happens to a 60 × 8 mm outline in *Draw offcut*, and with a mouse to a slot 1.8 mm wide.
+- **"No room found" can be said where there's plenty, and not only of an exact fit.** Add the usual cuff to a bare 120 × 100 mm sheet, 0.8 mm thick. It's set off the metal, and neither *Fit them for me* nor *Move to…* finds room. At 60 across, 50 down and turned 39° it's "Ready to saw", and at that angle it even fits on 112 × 92 mm. README.md says that the search can miss, but she might buy silver that she doesn't need.
+- **Redo doesn't bring back a corner that Undo took from an unfinished outline.** Click three corners and press Undo. Two are left, and Redo is disabled.
