@@ -4,8 +4,8 @@ import ../job/offcut { Outline }
 import ../job/samples { Sample }
 import ../patterns/design { Design }
 import ../views/visits {
-  add_offcut, bench, choose, click_each, drag, drawn_outline, enter, open_blank, open_with,
-  open_with_band, saved_box, saved_job, spot_under, touch, verdict,
+  add_offcut, bench, choose, click_each, drag, drawn_outline, enter, open_blank, open_touch_screen,
+  open_with, open_with_band, place, saved_box, saved_job, spot_under, touch, verdict,
 }
 
 with test_tabs
@@ -163,6 +163,43 @@ test "the browser asks before leaving just while an outline is unfinished" {
 }
 
 const weights = css(".sum dd")
+
+// Its last corner is 14 pixels from its first, which a fingertip covers.
+fn tap_out_strip_on_phone(tool: Tool) -> BrowserTab {
+  tab = open_touch_screen(390, 800)
+  add_offcut(tab, "Blank sheet")
+  tab.click(tool.title)
+  for (x, y) in [(10.0, 20.0), (70.0, 20.0), (70.0, 24.0), (10.0, 24.0)] { touch(tab, x, y) }
+  tab
+}
+
+test "a narrow slot that's tapped out on a phone has four corners, and spoils a band across it" {
+  set_time_limit(120s)
+  tab = tap_out_strip_on_phone(:sawn_hole)
+  expect tab.is_visible("4 corners drawn")
+  tab.tap("Finish")
+  expect tab.texts(weights)[0] == "31.16 g"
+  tab.click("Ring band")
+  place(tab, "40", "25")
+  enter(tab, "Turn", "4")
+  expect tab.texts(verdict) == ["Not ready", "With its margin, A runs into an old hole."]
+}
+
+test "a narrow strip is finished by a fifth tap, on its first corner" {
+  set_time_limit(120s)
+  tab = tap_out_strip_on_phone(:outline)
+  expect drawn_outline(tab) == card
+  touch(tab, 10.0, 20.0)
+  expect drawn_outline(tab) == "M10 20L70 20L70 24L10 24Z" and tab.texts(weights)[0] == "1.99 g"
+}
+
+test "three clicks and one on the first corner give a triangle" {
+  set_time_limit(120s)
+  tab = open_blank()
+  tab.click("Draw offcut")
+  click_each(tab, [(10.0, 10.0), (40.0, 10.0), (40.0, 30.0), (10.0, 10.0)])
+  expect drawn_outline(tab) == "M10 10L40 10L40 30Z"
+}
 
 fn open_with_band_across_hole() -> BrowserTab {
   band = Piece { id: 0, design: Design { kind: :band }, placement: Placement(Vec(40.0, 25.0)) }

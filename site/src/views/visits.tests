@@ -135,3 +135,11 @@ pub fn on_paper(tab: BrowserTab) -> Text {
   tab.set_printing(false)
   shown.lines()[1..].join(" ")
 }
+
+pub fn open_touch_screen(width: Int, height: Int) -> BrowserTab {
+  tab = open_blank_tab()
+  tab.add_touch_screen()
+  tab.resize(width, height)
+  tab.visit("/")
+  tab
+}
