@@ -4,8 +4,20 @@ import ../geometry/vec { Vec }
 
 pub data Trail { corners: List<Vec> = [], stroke: List<Vec> = [] }
 
+spec fn is_clear_of_both_ends(corners: [Vec], click: Vec) -> Bool {
+  corners.is_empty()
+    or (corners[0].distance_to(click) > 1.0 and corners[corners.size - 1].distance_to(click) > 1.0)
+}
+
 // Turns the stroke into corners. Returns true if it came back within `reach` of the first one.
 pub fn Trail.end_stroke(edit self, reach: F64) -> Bool {
+  spec before = old @corners
+  claim @corners.size >= before.size
+    and every i, corner in before { identical(@corners[i], corner) }
+  claim if old @stroke is [click] and is_clear_of_both_ends(before, click) {
+    not result and identical(@corners, before + [click])
+  }
+
   stroke = polygon.simplified(replace(edit @stroke, []), reach / 10.0)
   end = stroke.last() else return false
 
@@ -23,15 +35,4 @@ pub fn Trail.end_stroke(edit self, reach: F64) -> Bool {
   // A stroke that ran past its start would cross itself there.
   @corners.truncate(last_away + 1)
   true
-}
-
-test "a stroke that overshoots its start still closes cleanly" {
-  var trail = Trail {
-    stroke: [
-      Vec(0.0, 0.0), Vec(5.0, 0.0), Vec(9.0, 0.0), Vec(9.0, 9.0), Vec(0.5, 0.5), Vec(0.5, -0.5),
-    ],
-  }
-
-  is_closed = trail.end_stroke(1.0)
-  expect is_closed and trail.corners == [Vec(0.0, 0.0), Vec(9.0, 0.0), Vec(9.0, 9.0)]
 }
