@@ -2,6 +2,10 @@
 import ../geometry/polygon
 import ../geometry/vec { Vec }
 
+// However much a fingertip covers, a click has to be under 1 mm from a corner to be on it. One
+// that's farther off may be the last corner of a narrow strip.
+const longest_miss = 0.999
+
 pub data Trail { corners: List<Vec> = [], stroke: List<Vec> = [] }
 
 spec fn is_clear_of_both_ends(corners: [Vec], click: Vec) -> Bool {
@@ -9,7 +13,8 @@ spec fn is_clear_of_both_ends(corners: [Vec], click: Vec) -> Bool {
     or (corners[0].distance_to(click) > 1.0 and corners[corners.size - 1].distance_to(click) > 1.0)
 }
 
-// Turns the stroke into corners. Returns true if it came back within `reach` of the first one.
+// Turns the stroke into corners. Returns true if it came back to the first one. `reach` is how much
+// the pointer covers.
 pub fn Trail.end_stroke(edit self, reach: F64) -> Bool {
   spec before = old @corners
   claim @corners.size >= before.size
@@ -18,21 +23,33 @@ pub fn Trail.end_stroke(edit self, reach: F64) -> Bool {
     not result and identical(@corners, before + [click])
   }
 
-  stroke = polygon.simplified(replace(edit @stroke, []), reach / 10.0)
+  stroke = replace(edit @stroke, [])
+  if stroke is [click] { return @click(click, reach) }
   end = stroke.last() else return false
-
-  // A double click or a trembling hand would otherwise put two corners in one place.
-  for spot in stroke {
-    if @corners.last() is some(last) and last.distance_to(spot) < reach / 4.0 { continue }
-    @corners.push(spot)
-  }
-
-  start = @corners[0]
-  last_away =
-    @corners.find_last_where(corner => corner.distance_to(start) > reach) else return false
-  if end.distance_to(start) > reach or last_away < 2 { return false }
+  kept = @corners.size
+  for spot in polygon.simplified(stroke, reach / 10.0) { @add(spot, reach / 4.0) }
+  last_away = @closing_corner(end, reach) else return false
 
   // A stroke that ran past its start would cross itself there.
-  @corners.truncate(last_away + 1)
+  @corners.truncate(max(kept, last_away + 1))
   true
+}
+
+fn Trail.click(edit self, spot: Vec, reach: F64) -> Bool {
+  if @closing_corner(spot, min(reach, longest_miss)) is not none { return true }
+  @add(spot, min(reach / 4.0, longest_miss))
+  false
+}
+
+// A double click or a trembling hand would otherwise put two corners in one place.
+fn Trail.add(edit self, spot: Vec, tremble: F64) {
+  if @corners.last() is some(last) and last.distance_to(spot) < tremble { return }
+  @corners.push(spot)
+}
+
+// If the trail has gone round and `end` is back at its start, this is the last corner on the way.
+fn Trail.closing_corner(self, end: Vec, reach: F64) -> Int? {
+  start = try @corners.first()
+  last_away = try @corners.find_last_where(corner => corner.distance_to(start) > reach)
+  if start.distance_to(end) > reach or last_away < 2 { none } else { last_away }
 }

@@ -44,3 +44,17 @@ test "at any zoom, an outline has every corner that was clicked, however it's cl
     expect is_closed and trail.corners == clicked
   }
 }
+
+test "a slot of 1 mm can be clicked out at any zoom, and a narrower one from close up" {
+  (width, reach) = each((1.0, 400), (1.0, 1), (0.5, 2))
+  corners = [Vec(10.0, 31.3), Vec(70.0, 31.3), Vec(70.0, 31.3 + width), Vec(10.0, 31.3 + width)]
+  var trail = Trail {}
+  for corner in corners { _ = draw(edit trail, [corner], reach) }
+  expect trail.corners == corners
+}
+
+test "a double tap adds one corner, and one just beside the first corner finishes" {
+  var trail = Trail { corners: [Vec(0.0, 0.0), Vec(60.0, 0.0), Vec(60.0, 4.0), Vec(0.0, 4.0)] }
+  closed = [Vec(0.0, 3.1), Vec(0.0, 0.9)].map(spot => draw(edit trail, [spot], 50))
+  expect closed == [false, true] and trail.corners.size == 4
+}

@@ -169,6 +169,7 @@ fn tap_out_strip_on_phone(tool: Tool) -> BrowserTab {
   tab = open_touch_screen(390, 800)
   add_offcut(tab, "Blank sheet")
   tab.click(tool.title)
+  expect tab.has_text(css("#bench-hint"), "Finish")
   for (x, y) in [(10.0, 20.0), (70.0, 20.0), (70.0, 24.0), (10.0, 24.0)] { touch(tab, x, y) }
   tab
 }
