@@ -192,3 +192,48 @@ test "a photo and an unfinished outline stay with their own offcut" {
   expect tab.is_visible(underlay) and tab.is_visible("2 corners drawn")
   expect tracing_of(tab) == traced
 }
+
+const notice =
+  "Finished outlines and holes keep their size. Trace them again if they came from this photo."
+
+const weight = css(".sum > div:first-child dd")
+
+// The scrap in the photo, whose top edge `mark_ruler` marks.
+const scrap: List<(F64, F64)> = [(100.0, 80.0), (300.0, 80.0), (300.0, 200.0), (100.0, 200.0)]
+
+fn start_tracing_at(distance: Str) -> BrowserTab {
+  tab = open_with_photo()
+  mark_ruler(tab)
+  tab.type("Real distance", distance)
+  tab.click("Start tracing")
+  tab
+}
+
+test "a scale that's corrected after three corners still gives a rectangle" {
+  set_time_limit(120s)
+  tab = start_tracing_at(each("50", "5"))
+  click_pixels(tab, scrap[..3])
+  tab.click("Photo")
+  tab.type("Real distance", "60")
+  tab.click("Start tracing")
+  says_so = tab.is_visible(notice)
+  click_pixels(tab, scrap[3..])
+  tab.click("Finish")
+  expect tab.texts(weight) == ["17.90 g"] and says_so
+  expect tab.texts(css("#bench .length")) == ["60 mm", "36 mm"]
+}
+
+test "a finished outline keeps its size when the scale is corrected, and the page says so" {
+  set_time_limit(120s)
+  tab = start_tracing_at("50")
+  expect not tab.is_visible(notice)
+  click_pixels(tab, scrap)
+  tab.click("Finish")
+  tab.click("Photo")
+  enter(tab, "Real distance", "50.0")
+  expect not tab.is_visible(notice)
+  enter(tab, "Real distance", "60")
+  expect tab.is_visible(notice) and tab.texts(weight) == ["12.43 g"]
+  tab.click("Move patterns")
+  expect tab.texts(css("#bench .length")) == ["50 mm", "30 mm"]
+}
