@@ -1,9 +1,11 @@
 import test_tabs { BrowserTab, becomes_true, css }
 import ../box/boxes { four_offcuts }
+import ../geometry/point { Point }
+import ../geometry/vec { Vec }
 import ../state/tools { Tool }
 import ./visits {
   bench, choose, choose_photo, click_each, drag, drawn_outline, enter, open_with_box,
-  open_with_file, open_with_photo, spot_under,
+  open_with_file, open_with_photo, saved_job, spot_under,
 }
 
 with test_tabs
@@ -34,12 +36,14 @@ test "a file that isn't a picture is turned down" {
 const underlay = css(".underlay")
 const reminder = "Scale your photo before you trace it."
 
-// Clicks these pixels of the photo, wherever it lies on the screen.
-fn click_pixels(tab: BrowserTab, pixels: [(F64, F64)]) {
+// The spots of the bench where these pixels of the photo are shown.
+fn spots_at(tab: BrowserTab, pixels: [(F64, F64)]) -> List<(F64, F64)> {
   photo = tab.bounding_box(underlay)
   size = photo.width / 400.0
-  click_each(tab, pixels.map(((x, y)) => spot_under(tab, photo.x + x * size, photo.y + y * size)))
+  pixels.map(((x, y)) => spot_under(tab, photo.x + x * size, photo.y + y * size))
 }
+
+fn click_pixels(tab: BrowserTab, pixels: [(F64, F64)]) { click_each(tab, spots_at(tab, pixels)) }
 
 fn mark_ruler(tab: BrowserTab) { click_pixels(tab, [(100.0, 80.0), (300.0, 80.0)]) }
 
@@ -236,4 +240,63 @@ test "a finished outline keeps its size when the scale is corrected, and the pag
   expect tab.is_visible(notice) and tab.texts(weight) == ["12.43 g"]
   tab.click("Move patterns")
   expect tab.texts(css("#bench .length")) == ["50 mm", "30 mm"]
+}
+
+// Every way to change a scale.
+type Correction = larger | far_larger | smaller | there_and_back | arrow_keys | new_marks
+
+fn correct(tab: BrowserTab, correction: Correction) {
+  match correction {
+    :larger => enter(tab, "Real distance", "61.7")
+    :far_larger => enter(tab, "Real distance", "200")
+    :smaller => enter(tab, "Real distance", "7")
+    :there_and_back => for distance in ["1", "50"] { enter(tab, "Real distance", distance) }
+    :arrow_keys => for _ in 0..12 { tab.press_in("Real distance", "up") }
+    :new_marks => for move in [Move.new_marks, :accepted] { make(tab, move) }
+  }
+}
+
+// A corner is rounded to 0.1 mm each way, which moves it by up to 0.071 mm.
+fn are_at(corners: [Point], spots: [(F64, F64)]) -> Bool {
+  corners.size == spots.size
+    and every i, (x, y) in spots { Vec.at(corners[i]).distance_to(Vec(x, y)) < 0.08 }
+}
+
+test "however a scale is changed, all that's unfinished stays on the same spots of the photo" {
+  set_time_limit(300s)
+  hole = [(150.0, 110.0), (230.0, 120.0), (170.0, 170.0)]
+  tab = start_tracing_at("50")
+  click_pixels(tab, scrap)
+  tab.click("Sawn hole")
+  click_pixels(tab, hole)
+  tab.click("Photo")
+  correct(tab, Correction.all[each(0..Correction.all.size)])
+  (outline_spots, hole_spots) = (spots_at(tab, scrap), spots_at(tab, hole))
+  says_so = tab.is_visible(notice)
+
+  for button in ["Draw offcut", "Finish", "Sawn hole", "Finish"] { tab.click(button) }
+  offcut = saved_job(tab).offcut
+  expect are_at(offcut.outline, outline_spots) and says_so
+  expect offcut.holes is [:sawn(corners)] and are_at(corners, hole_spots)
+}
+
+test "a photo's first scale moves no corners, and no scale moves another offcut's" {
+  set_time_limit(120s)
+  corners = [(10.0, 10.0), (50.0, 10.0), (50.0, 40.0)]
+  tab = open_with_photo()
+  tab.click("Draw offcut")
+  click_each(tab, corners)
+  tab.click("Photo")
+  mark_ruler(tab)
+  make(tab, :accepted)
+  expect not tab.is_visible(notice)
+
+  choose(tab, "Offcut 1")
+  choose_photo(tab)
+  mark_ruler(tab)
+  make(tab, :accepted)
+  correct(tab, :larger)
+  choose(tab, "Offcut 2")
+  for button in ["Draw offcut", "Finish"] { tab.click(button) }
+  expect drawn_outline(tab) == "M10 10L50 10L50 40Z"
 }
