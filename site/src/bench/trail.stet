@@ -1,12 +1,24 @@
 // An outline that's being drawn. A click adds one corner, and a drag adds a freehand stroke.
 import ../geometry/polygon
 import ../geometry/vec { Vec }
+import ./drag { snapped }
 
 // However much a fingertip covers, a click has to be under 1 mm from a corner to be on it. One
 // that's farther off may be the last corner of a narrow strip.
 const longest_miss = 0.999
 
+// Its spots are just where she pointed, since a photo's new scale would magnify any rounding.
 pub data Trail { corners: List<Vec> = [], stroke: List<Vec> = [] }
+
+// The corners as they're shown and used. Neighbors that round to one spot are one corner.
+pub fn Trail.rounded(self) -> List<Vec> {
+  var spots = List<Vec>()
+  for spot in @corners.map(corner => snapped(corner, false)) {
+    if spots.last() != spot { spots.push(spot) }
+  }
+
+  spots
+}
 
 spec fn is_clear_of_both_ends(corners: [Vec], click: Vec) -> Bool {
   corners.is_empty()

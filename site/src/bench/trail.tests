@@ -58,3 +58,6 @@ test "a double tap adds one corner, and one just beside the first corner finishe
   closed = [Vec(0.0, 3.1), Vec(0.0, 0.9)].map(spot => draw(edit trail, [spot], 50))
   expect closed == [false, true] and trail.corners.size == 4
 }
+
+expect Trail { corners: [Vec(0.04, 0.0), Vec(5.06, 0.0), Vec(5.14, 0.02), Vec(0.0, 3.0)] }.rounded()
+  == [Vec(0.0, 0.0), Vec(5.1, 0.0), Vec(0.0, 3.0)]

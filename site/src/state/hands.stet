@@ -31,7 +31,7 @@ fn press_at(spot: Vec, within: F64, snaps: Bool) {
     :reshape => take_part(spot, within)
     :round_hole => punch(spot, snaps)
     :photo => {}
-    :outline | :sawn_hole => tools.extend_stroke(snapped(spot, snaps))
+    :outline | :sawn_hole => tools.extend_stroke(spot, snaps)
   }
 }
 
@@ -43,7 +43,7 @@ pub fn move(event: PointerEvent) {
   if studio.is_dragging {
     studio.drag_to(spot, event.shift)
   } else if not tools.trail.stroke.is_empty() {
-    tools.extend_stroke(snapped(spot, event.shift))
+    tools.extend_stroke(spot, event.shift)
   } else {
     viewport.follow(motion, event.width)
   }

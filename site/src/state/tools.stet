@@ -2,6 +2,7 @@
 import router
 import widgets/dialog
 import widgets/toasts
+import ../bench/drag { snapped }
 import ../bench/parts { Part }
 import ../bench/trail { Trail }
 import ../box/box { ScrapId }
@@ -69,6 +70,14 @@ fn set_corners(take corners: List<Vec>) {
   if corners.is_empty() { _ = @unfinished.swap_remove(key) } else { @unfinished[key] = corners }
 }
 
+// Moves the corners that are waiting on this offcut, in every tool.
+pub fn move_unfinished(to: fn(Vec) -> Vec) {
+  for tool in Tool.all {
+    key = (studio.scrap_id, tool)
+    if @unfinished.get(key) is some(corners) { @unfinished[key] = corners.map(to) }
+  }
+}
+
 // The tool in hand is done with, and so is what it was drawing.
 pub fn put_down() {
   set_corners([])
@@ -111,7 +120,11 @@ pub action ask_about_holes(before: Job, redrawn: Job) {
 }
 
 pub fn aim_at(spot: Vec?) { @aim = spot }
-pub fn extend_stroke(spot: Vec) { @stroke.push(spot) }
+
+pub fn extend_stroke(spot: Vec, snaps: Bool) {
+  @stroke.push(if snaps { snapped(spot, true) } else { spot })
+}
+
 pub fn drop_stroke() { @stroke.clear() }
 
 pub fn drop_corner() {
@@ -131,7 +144,7 @@ pub fn end_stroke(reach: F64) {
 // A trail that's refused is kept, so that its last corners can be taken back.
 pub fn finish_trail() {
   if not @tool.draws { return }
-  use_trail(@trail.corners) catch refusal { refuse(refusal) }
+  use_trail(@trail.rounded()) catch refusal { refuse(refusal) }
 }
 
 fn use_trail(take corners: List<Vec>) {

@@ -1,9 +1,11 @@
 // A photo of an offcut, which lies under the bench to be traced. It isn't saved.
+import widgets/toasts
 import ../box/box { ScrapId }
 import ../geometry/vec { Vec }
 import ../patterns/measure { Refusal }
 import ./notices { refuse }
 import ./studio
+import ./tools
 import ./viewport
 
 pub const formats: List<Text> = ["image/jpeg", "image/png", "image/webp"]
@@ -54,14 +56,26 @@ pub fn set_distance(real: F64) {
   [first, second] = @marks else return
   laid = @photo else return
   factor = real / first.distance_to(second)
-  center = viewport.camera.center
   @photos[studio.scrap_id] = Photo {
     ..laid,
-    corner: center + (laid.corner - center) * factor,
+    corner: stretched(laid.corner, factor),
     width: laid.width * factor,
     is_scaled: true,
-    marks: laid.marks.map(spot => center + (spot - center) * factor),
+    marks: laid.marks.map(spot => stretched(spot, factor)),
+  }
+
+  // Nothing can have been traced from a photo before its first scale.
+  if laid.is_scaled and not factor.is_near(1.0, 1e-9) {
+    tools.move_unfinished(spot => stretched(spot, factor))
+    toasts.show(
+      "Finished outlines and holes keep their size. Trace them again if they came from this photo.",
+      duration: 8s,
+    )
   }
 
   viewport.zoom(1.0 / factor)
+}
+
+fn stretched(spot: Vec, factor: F64) -> Vec {
+  viewport.camera.center + (spot - viewport.camera.center) * factor
 }

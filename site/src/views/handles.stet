@@ -22,8 +22,9 @@ pub view TurningHandle() {
 }
 
 pub view TrailInProgress() {
-  live spots = tools.trail.corners + tools.trail.stroke
-  live measured = tools.trail.corners
+  live corners = tools.trail.rounded()
+  live spots = @corners + tools.trail.stroke
+  live measured = @corners
     + if tools.aim is some(aim) and tools.trail.stroke.is_empty() { [aim] } else { [] }
 
   start = (@spots.first() else return) / viewport.pixel
