@@ -2,7 +2,8 @@ import test_tabs { BrowserTab, css, open_tab, role }
 import ../box/boxes { four_offcuts }
 import ../job/samples { Sample }
 import ./visits {
-  add_offcut, bench, benched, choose, enter, names, open_with, open_with_box, saved_box, totals,
+  add_offcut, bench, benched, choose, click_slowly, enter, names, open_blank, open_with,
+  open_with_box, saved_box, totals,
 }
 
 with test_tabs
@@ -146,4 +147,19 @@ test "her answer removes nothing that another tab has chosen, changed or left al
   theirs = saved_box(other)
   tab.click("Remove it")
   expect saved_box(tab) == theirs and tab.has_text(css(".toast"), "nothing was removed")
+}
+
+test "one click or tap both accepts a name that makes its card taller, and works the button" {
+  set_time_limit(300s)
+  (name, button) = ("Sterling strip from Mary", each("Save the box", "Remove offcut"))
+  tab = open_blank()
+  tab.resize(each(390, 1280, 1920), 900)
+  enter(tab, "Name", "Strip")
+  tab.type("Name", name)
+  if each(true, false) { click_slowly(tab, button) } else { tab.tap(button) }
+  if button == "Save the box" {
+    expect tab.downloads().map(file => file.text().contains(name)) == [true]
+  } else {
+    expect tab.is_visible("Remove {name}?")
+  }
 }

@@ -1,7 +1,7 @@
 // Ways to open the page, which the page tests share.
 import codec
 import json
-import test_tabs { BrowserTab, css, open_blank_tab, open_tab }
+import test_tabs { BrowserTab, css, open_blank_tab, open_tab, wait }
 import ../box/box { ScrapBox }
 import ../job/job { Job }
 
@@ -142,4 +142,12 @@ pub fn open_touch_screen(width: Int, height: Int) -> BrowserTab {
   tab.resize(width, height)
   tab.visit("/")
   tab
+}
+
+// As a hand does it, which leaves the page time to move before the button comes up.
+pub fn click_slowly(tab: BrowserTab, target: Str) {
+  tab.hover(target)
+  tab.pointer_down()
+  wait(100ms)
+  tab.pointer_up()
 }
