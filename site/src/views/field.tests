@@ -1,7 +1,10 @@
-import test_tabs { BrowserTab, css }
+import test_tabs { BrowserTab, css, wait }
+import ../box/boxes { four_offcuts }
 import ../job/job { Job }
 import ../job/samples { Sample }
-import ./visits { bench, open_with, open_with_band, saved_job, touch, verdict }
+import ./visits {
+  bench, click_slowly, open_with, open_with_band, open_with_box, saved_job, touch, verdict,
+}
 
 with test_tabs
 
@@ -66,4 +69,40 @@ test "whatever comes next, a number that's typed counts as if Enter had been pre
     Typing { first: hole, field: "Hole diameter", number: "25", next: :tap_on("Move patterns") },
   )
   expect outcome(typing, false) == outcome(typing, true)
+}
+
+type Press = after_enter | mouse | finger
+
+// All that the page shows after a press on the control, and whether that took the focus. The name
+// pushes everything below it down, and the window is too tall for scrolling to make up for that.
+fn after_pressing(control: Str, press: Press) -> (Text, Text?, Bool) {
+  tab = open_with_box(four_offcuts())
+  tab.resize(390, 7000)
+  tab.type("Name", "W".repeat(40))
+  if press == :after_enter { tab.press("enter") }
+  if press == :finger { tab.tap(control) } else { click_slowly(tab, control) }
+  wait(1s)
+  has_focus = tab.count(control) == 1 and tab.is_focused(control)
+  found = (tab.screen(), tab.attribute(bench, "viewBox"), has_focus)
+  tab.close()
+  found
+}
+
+test "every kind of control takes the click that ends an entry, as it would after Enter" {
+  set_time_limit(300s)
+  control = each(
+    css(".scraps li:last-child button"),
+    css("[role=tab]:last-child"),
+    css("label[for=field-thickness]"),
+    "Sheet thickness",
+    "Add a piece",
+    "Move to…",
+    "Remove piece A",
+    "Sawn hole",
+    "Zoom in",
+    "All sawn? Start again from the leftover",
+  )
+  expected = after_pressing(control, :after_enter)
+  expect after_pressing(control, :mouse) == expected
+  expect after_pressing(control, :finger) == expected
 }
