@@ -1,3 +1,4 @@
+import browser
 import widgets/dialog
 import widgets/shortcuts
 import widgets/toasts
@@ -7,6 +8,7 @@ import ./job/leftover { leftover }
 import ./state/studio
 import ./state/tools { start_job }
 import ./views/arranging { Arranging }
+import ./views/field { end_entries_before_use }
 import ./views/job_bar { JobBar }
 import ./views/keys
 import ./views/measuring { Measuring }
@@ -33,6 +35,7 @@ view Page() {
 
   <div
     class="light"
+    on.mount={end_entries_before_use(element)}
     on.keydown={if @listener.press(event, keys.everywhere) is some(action) { keys.run(action) }}
   >
     <main>

@@ -1,5 +1,4 @@
 // Step 2: the offcut, and where the patterns lie on it.
-import browser
 import icons { Icon }
 import extra/zoomable/buttons { Buttons }
 import ../bench/camera { narrowest }
@@ -11,7 +10,7 @@ import ../state/tools
 import ../state/viewport
 import ./bench_drawing { BenchDrawing }
 import ./bench_labels { PieceKey }
-import ./field { Field, end_entries_before_use }
+import ./field { Field }
 import ./photo { ScaleReminder, Underlay }
 import ./tool_bar { ToolBar, hint_for }
 import ./tool_fields { ToolFields }
@@ -23,7 +22,7 @@ pub view Arranging() {
       <ToolBar/>
       <p class="note" id="bench-hint">{hint_for(tools.tool)}</p>
       <ScaleReminder/>
-      <div class="bench-frame" on.mount={end_entries_before_use(element)}>
+      <div class="bench-frame">
         <Underlay/>
         <BenchDrawing/>
         <Buttons

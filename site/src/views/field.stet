@@ -11,16 +11,32 @@ table step_for(measure: Measure) -> F64 {
   else                                    => 0.1
 }
 
-// A field hands over its number when it loses the focus. A finger on the bench and the browser's
-// own Print would both act before that, so they take the focus away first.
-pub fn end_entries_before_use(bench: Element) {
-  bench.on_pointerdown(_ => end_entry(), capture: true)
+// A field hands over its entry when it loses the focus, which can move anything on the page. So a
+// control that's pressed doesn't take the focus until its click has arrived. The browser's own
+// Print wouldn't take it at all.
+pub fn end_entries_before_use(page: Element) {
+  page.on_mousedown(
+    press => if control_ending_entry(press) is not none { press.prevent_default() },
+    capture: true,
+  )
+  page.on_click(
+    click => if control_ending_entry(click) is some(control) {
+      end_entry()
+      control.focus(focus_visible: false, prevent_scroll: true)
+    },
+    capture: true,
+  )
   window.on_beforeprint(_ => end_entry())
+}
+
+fn control_ending_entry(event: MouseEvent) -> Element? {
+  if focused_field() is none { return none }
+  (try event.target?.as<Element>()).closest("button, label, [role=tab]")
 }
 
 fn focused_field() -> HTMLInputElement? { document.active_element?.as<HTMLInputElement>() }
 
-fn end_entry() {
+pub fn end_entry() {
   if focused_field() is some(field) { field.blur() }
 }
 
