@@ -1,5 +1,7 @@
-import test_tabs { BrowserTab, css, open_tab }
-import ../views/visits { bench, drag, enter, hold, open_with_band, verdict }
+import test_tabs { BrowserTab, css, open_tab, wait }
+import ../views/visits {
+  bench, drag, enter, hold, open_touch_screen, open_with_band, spot_under, verdict,
+}
 
 with test_tabs
 
@@ -110,4 +112,54 @@ test "whatever a key does while it's held is one step to undo" {
   for _ in 0..2 { tab.click("Undo") }
   expect tab.is_disabled("Undo") and position(tab) == ["46", "30", "10"]
   expect tab.texts(css("section")) == untouched
+}
+
+// It stays at the top of the window, so a place on the screen can be given from its corner.
+const job_bar = css(".job-bar")
+
+fn scroll_bench_to(tab: BrowserTab, top: F64) {
+  tab.scroll_by(job_bar, 0.0, tab.bounding_box(bench).y - top)
+  wait(1s)
+  expect tab.bounding_box(bench).y.is_near(top, 1.0)
+}
+
+type Hand = mouse | finger
+
+// Presses on the middle of the target, and moves right across the screen, whatever the page does.
+fn pull(tab: BrowserTab, hand: Hand, target: Str, pixels: F64) {
+  (box, bar) = (tab.bounding_box(target), tab.bounding_box(job_bar))
+  (x, y) = (box.x + box.width / 2.0 - bar.x, box.y + box.height / 2.0 - bar.y)
+  (across, down) = spot_under(tab, bar.x + x, bar.y + y)
+  if hand == :finger {
+    tab.finger_down(bench, across, down)
+    wait(100ms)
+    if pixels > 0.0 { tab.finger_move(job_bar, x + pixels, y) }
+    tab.finger_up()
+  } else {
+    hold(tab, [(across, down)])
+    wait(100ms)
+    tab.point_at(job_bar, x + pixels, y)
+    tab.pointer_up()
+  }
+}
+
+fn badge(letter: Str) -> Text { css("#bench .badge-letter", text: letter) }
+
+test "a band that's dragged sideways doesn't drop, though step 1 gets shorter above it" {
+  set_time_limit(120s)
+  tab = open_touch_screen(1024, 768)
+  scroll_bench_to(tab, 340.0)
+  pull(tab, :finger, badge("B"), 20.0)
+  expect tab.value("Down") == "51" and tab.texts(verdict)[0] == "Ready to saw"
+  expect tab.value("Across").to_float() is some(across) and across.is_near(84.0, 0.3)
+}
+
+test "a click on a cuff that slips by a pixel doesn't move it" {
+  set_time_limit(120s)
+  tab = open_tab("/")
+  tab.resize(1024, 768)
+  tab.type("Stone shape", "Cushion")
+  scroll_bench_to(tab, 340.0)
+  pull(tab, :mouse, badge("D"), 1.0)
+  expect tab.is_visible("Remove piece D") and position(tab) == ["74", "12", "0"]
 }
