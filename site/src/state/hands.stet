@@ -11,31 +11,61 @@ import ./viewport
 
 var pointers = gestures.Pointers.new()
 
+// Where the bench was in the window at the latest press.
+pub var frame_corner = Vec {}
+
+data Press { spot: Vec, grip: Grip?, snaps: Bool }
+
+var landed: Press? = none
+
 // How near a press has to be to take hold of something, in millimeters.
 fn reach(by_finger: Bool) -> F64 {
   viewport.pixel * if by_finger { 18.0 } else { 10.0 }
 }
 
+// Call this while the page is still as she saw it, and then `take_hold`. Ending an entry comes in
+// between, and may move the bench or what's on it.
 pub fn press(event: PointerEvent) {
-  if event.button != 0 { return }
+  @frame_corner = Vec(event.client_x - event.x, event.client_y - event.y)
   @pointers.press(event)
   viewport.hold_still()
   if @pointers.count() > 1 { return interrupt() }
 
-  press_at(viewport.spot_under(event), reach(event.touch), event.shift)
+  spot = viewport.spot_under(event)
+  @landed = Press { spot, grip: grip_at(spot, reach(event.touch)), snaps: event.shift }
 }
 
-fn press_at(spot: Vec, within: F64, snaps: Bool) {
-  match tools.tool {
-    :arrange => if take_piece(spot, within) is some(grip) { studio.begin_drag(grip, spot) }
-    :reshape => take_part(spot, within)
-    :round_hole => punch(spot, snaps)
-    :photo => {}
-    :outline | :sawn_hole => tools.extend_stroke(spot, snaps)
+pub fn take_hold() {
+  if @landed.take() is some(found) { act_on(found) }
+}
+
+// Until it's let go, a pointer is measured from where the bench was when it pressed.
+fn steadied(event: PointerEvent) -> PointerEvent {
+  if @pointers.count() == 0 { return event }
+  PointerEvent { ..event, x: event.client_x - @frame_corner.x, y: event.client_y - @frame_corner.y }
+}
+
+fn act_on(pressed: Press) {
+  (spot, snaps) = (pressed.spot, pressed.snaps)
+  if tools.tool.draws { return tools.extend_stroke(spot, snaps) }
+  grip = pressed.grip else return tools.pick(none)
+  studio.begin_drag(grip, if grip == :punch { snapped(spot, snaps) } else { spot })
+  match grip {
+    :slide(piece) | :turn(piece) => studio.choose(studio.job.pieces[piece].id)
+    :move(part) => tools.pick(part)
+    :split(rim, index) => {
+      studio.drag_to(spot, false)
+      tools.pick(:corner(rim, index))
+    }
+    :punch => {
+      tools.pick(:hole(studio.job.offcut.holes.size))
+      studio.drag_to(snapped(spot, snaps) + Vec(Measure.hole.usual / 2.0, 0.0), snaps)
+    }
   }
 }
 
-pub fn move(event: PointerEvent) {
+pub fn move(raw: PointerEvent) {
+  event = steadied(raw)
   spot = viewport.spot_under(event)
   if tools.tool.draws and not event.touch { tools.aim_at(snapped(spot, event.shift)) }
 
@@ -49,7 +79,8 @@ pub fn move(event: PointerEvent) {
   }
 }
 
-pub fn lift(event: PointerEvent) {
+pub fn lift(raw: PointerEvent) {
+  event = steadied(raw)
   is_tap = @pointers.lift(event)
   lift_at(viewport.spot_under(event), reach(event.touch), is_tap)
 }
@@ -82,7 +113,7 @@ pub fn click_at_crosshair() {
 
   spot = crosshair()
   put_crosshair(spot)
-  press_at(spot, reach(false), false)
+  act_on(Press { spot, grip: grip_at(spot, reach(false)), snaps: false })
   lift_at(spot, reach(false), true)
 }
 
@@ -96,35 +127,21 @@ fn interrupt() {
   tools.drop_stroke()
 }
 
-fn take_piece(spot: Vec, within: F64) -> Grip? {
+fn grip_at(spot: Vec, within: F64) -> Grip? {
+  match tools.tool {
+    :arrange => piece_at(spot, within)
+    :reshape => grip_on(studio.job.offcut, spot, within, viewport.pixel)
+    // A press on a hole that's already there takes hold of it, and doesn't make a second.
+    :round_hole => :move(:hole(shape_at(studio.layout.holes, spot, 0.0) else return :punch))
+    :outline | :sawn_hole | :photo => none
+  }
+}
+
+fn piece_at(spot: Vec, within: F64) -> Grip? {
   chosen = try studio.chosen
   handle =
     turning_handle(studio.job.pieces[chosen].placement, studio.patterns[chosen], viewport.pixel)
   if handle.distance_to(spot) <= within { return :turn(chosen) }
 
-  piece = try shape_at(studio.layout.pieces, spot, within)
-  studio.choose(studio.job.pieces[piece].id)
-  :slide(piece)
-}
-
-fn take_part(spot: Vec, within: F64) {
-  grip = grip_on(studio.job.offcut, spot, within, viewport.pixel) else return tools.pick(none)
-  studio.begin_drag(grip, spot)
-  if grip is :move(part) { tools.pick(part) }
-  if grip is :split(rim, index) {
-    studio.drag_to(spot, false)
-    tools.pick(:corner(rim, index))
-  }
-}
-
-// A press on a hole that's already there takes hold of it, and doesn't make a second.
-fn punch(spot: Vec, snaps: Bool) {
-  if shape_at(studio.layout.holes, spot, 0.0) is some(hole) {
-    tools.pick(:hole(hole))
-    return studio.begin_drag(:move(:hole(hole)), spot)
-  }
-
-  tools.pick(:hole(studio.job.offcut.holes.size))
-  studio.begin_drag(:punch, snapped(spot, snaps))
-  studio.drag_to(snapped(spot, snaps) + Vec(Measure.hole.usual / 2.0, 0.0), snaps)
+  :slide(try shape_at(studio.layout.pieces, spot, within))
 }

@@ -128,20 +128,24 @@ fn scroll_bench_to(tab: BrowserTab, top: F64) {
 
 type Hand = mouse | finger
 
+// A step on the bench itself would first scroll all of it into view.
+const whole_page = css("html")
+
 // Presses on the middle of the target, and moves right across the screen, whatever the page does.
 fn pull(tab: BrowserTab, hand: Hand, target: Str, pixels: F64) {
   (box, bar) = (tab.bounding_box(target), tab.bounding_box(job_bar))
-  (x, y) = (box.x + box.width / 2.0 - bar.x, box.y + box.height / 2.0 - bar.y)
-  (across, down) = spot_under(tab, bar.x + x, bar.y + y)
+  (x, y) = (box.x + box.width / 2.0, box.y + box.height / 2.0)
+  scrolled = -tab.bounding_box(whole_page).y
   if hand == :finger {
-    tab.finger_down(bench, across, down)
+    tab.finger_down(whole_page, x, y + scrolled)
     wait(100ms)
-    if pixels > 0.0 { tab.finger_move(job_bar, x + pixels, y) }
+    if pixels > 0.0 { tab.finger_move(job_bar, x + pixels - bar.x, y - bar.y) }
     tab.finger_up()
   } else {
-    hold(tab, [(across, down)])
+    tab.point_at(whole_page, x, y + scrolled)
+    tab.pointer_down()
     wait(100ms)
-    tab.point_at(job_bar, x + pixels, y)
+    tab.point_at(job_bar, x + pixels - bar.x, y - bar.y)
     tab.pointer_up()
   }
 }
@@ -233,4 +237,16 @@ test "the other tools act on the spot that was pressed too, though the bench mov
   set_time_limit(300s)
   (tool, hand) = (each("Sawn hole", "Reshape", "Round hole"), each(Hand.mouse, Hand.finger))
   expect after_renaming(tool, hand, false) == after_renaming(tool, hand, true)
+}
+
+test "a tap on the bench doesn't press the button that slides under it" {
+  set_time_limit(120s)
+  tab = open_touch_screen(390, 3200)
+  (button, view_box) = (tab.bounding_box("Zoom in"), tab.attribute(bench, "viewBox"))
+  enter(tab, "Name", "W".repeat(40))
+  expect not tab.bounding_box("Zoom in").overlaps(button)
+  tab.type("Name", "Offcut 1")
+  tab.finger_down(whole_page, button.x + button.width / 2.0, button.y + button.height / 2.0)
+  tab.finger_up()
+  expect tab.bounding_box("Zoom in") == button and tab.attribute(bench, "viewBox") == view_box
 }

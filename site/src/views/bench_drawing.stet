@@ -11,27 +11,12 @@ import ../state/studio
 import ../state/tools
 import ../state/viewport
 import ./bench_labels { OverallSize, PieceLabels }
-import ./field { end_entry }
 import ./handles { CornerHandles, Crosshair, PickedMark, TrailInProgress, TurningHandle }
 import ./ink { Blank, Leader, outline_path, transform_for }
 import ./keys
 import ./photo { ScaleMarks }
+import ./presses { hear_presses }
 import ./wording { fit_of }
-
-// The bench acts on a press at once, before the browser would take the focus from a field.
-fn end_entries_before_presses(bench: Element) {
-  bench.on_pointerdown(_ => end_entry(), capture: true)
-}
-
-// A browser follows a tap with a click, on whatever is under the finger by then. After the tap that
-// finishes an outline, that could be "Clear them". So could the second half of a double click.
-fn ignore_stray_answers(bench: Element) {
-  bench.on_touchend(touch => if tools.ask_about_holes.running { touch.prevent_default() })
-  window.on_click(
-    click => if tools.ask_about_holes.running and click.detail > 1 { click.stop_propagation() },
-    capture: true,
-  )
-}
 
 pub view BenchDrawing() {
   live frame = viewport.camera.bounds()
@@ -52,11 +37,7 @@ pub view BenchDrawing() {
     aria-label="The offcut, with the patterns on it"
     aria-describedby="bench-hint"
     tabindex="0"
-    on.mount={
-      end_entries_before_presses(element)
-      ignore_stray_answers(element)
-    }
-    on.pointerdown={hands.press(event)}
+    on.mount={hear_presses(element)}
     on.pointermove={hands.move(event)}
     on.pointerup={hands.lift(event)}
     on.pointercancel={hands.cancel(event)}
