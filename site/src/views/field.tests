@@ -3,7 +3,7 @@ import ../box/boxes { four_offcuts }
 import ../job/job { Job }
 import ../job/samples { Sample }
 import ./visits {
-  bench, click_slowly, open_with, open_with_band, open_with_box, saved_job, touch, verdict,
+  bench, benched, click_slowly, open_with, open_with_band, open_with_box, saved_job, touch, verdict,
 }
 
 with test_tabs
@@ -105,4 +105,19 @@ test "every kind of control takes the click that ends an entry, as it would afte
   expected = after_pressing(control, :after_enter)
   expect after_pressing(control, :mouse) == expected
   expect after_pressing(control, :finger) == expected
+}
+
+test "a number or a name that's still in its field outlasts a reload, unless it's refused" {
+  set_time_limit(120s)
+  tab = open_with_band()
+  for typed in ["19.5", "195"] {
+    tab.type("Inside diameter", typed)
+    tab.reload()
+    expect tab.value("Inside diameter") == "19.5"
+    expect tab.has_text(css(".template li"), "File to 63.77 × 4 mm.")
+  }
+
+  tab.type("Name", "Mary")
+  tab.reload()
+  expect benched(tab) == "Mary"
 }
