@@ -1,9 +1,11 @@
 import test_tabs { BrowserTab, css, wait }
+import ../box/box { ScrapBox }
 import ../box/boxes { four_offcuts }
 import ../job/job { Job }
 import ../job/samples { Sample }
 import ./visits {
-  bench, benched, click_slowly, open_with, open_with_band, open_with_box, saved_job, touch, verdict,
+  bench, benched, click_slowly, open_with, open_with_band, open_with_box, saved_box, saved_job,
+  touch, verdict,
 }
 
 with test_tabs
@@ -120,4 +122,36 @@ test "a number or a name that's still in its field outlasts a reload, unless it'
   tab.type("Name", "Mary")
   tab.reload()
   expect benched(tab) == "Mary"
+}
+
+type Leaving = reload | visit | away_and_back
+
+// The box that she finds when she comes back.
+fn box_after(leaving: Leaving, field: Str, text: Str, presses_enter: Bool) -> ScrapBox {
+  tab = open_with_box(ScrapBox(Sample.suite.job()))
+  tab.type(field, text)
+  if presses_enter { tab.press("enter") }
+  if leaving == :reload { tab.reload() } else { tab.visit("/?elsewhere") }
+  if leaving == :away_and_back { tab.back() }
+  found = saved_box(tab)
+  tab.close()
+  found
+}
+
+test "however she leaves, what's typed in any kind of field is kept just as Enter would keep it" {
+  set_time_limit(300s)
+  (field, text, is_accepted) = each(
+    ("Name", " Mary ", true),
+    ("Name", " ", false),
+    ("Sheet thickness", "1,2", true),
+    ("Stone length", "13", true),
+    ("Stone length", "130", false),
+    ("Wall height", "20", false),
+    ("Saw cut", "0.2", true),
+    ("Across", "-3", true),
+  )
+  leaving = Leaving.all[each(0..Leaving.all.size)]
+  found = box_after(leaving, field, text, false)
+  expect found == box_after(leaving, field, text, true)
+  expect (found != ScrapBox(Sample.suite.job())) == is_accepted
 }
