@@ -13,7 +13,7 @@ table step_for(measure: Measure) -> F64 {
 
 // A field hands over its entry when it loses the focus, which can move anything on the page. So a
 // control that's pressed doesn't take the focus until its click has arrived. The browser's own
-// Print wouldn't take it at all.
+// Print wouldn't take it at all, and nor would leaving the page.
 pub fn end_entries_before_use(page: Element) {
   page.on_mousedown(
     press => if control_ending_entry(press) is not none { press.prevent_default() },
@@ -27,6 +27,7 @@ pub fn end_entries_before_use(page: Element) {
     capture: true,
   )
   window.on_beforeprint(_ => end_entry())
+  window.on_pagehide(_ => end_entry())
 }
 
 fn control_ending_entry(event: MouseEvent) -> Element? {
