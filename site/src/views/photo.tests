@@ -25,6 +25,23 @@ test "two marks and their real distance set the photo's scale" {
   expect tab.bounding_box(css("#bench .outline")).width.is_near(card.width / 2.0, 0.1)
 }
 
+test "a tap that rolls a little marks the spot where it landed" {
+  set_time_limit(120s)
+  tab = open_with_photo()
+  mark_ruler(tab)
+  make(tab, :accepted)
+  click_each(tab, [(10.0, 10.0)])
+  if each(true, false) {
+    drag(tab, [(50.0, 10.0), (50.3, 10.0)])
+  } else {
+    tab.finger_down(bench, 50.0, 10.0)
+    tab.finger_move(bench, 50.6, 10.0)
+    tab.finger_up()
+  }
+
+  expect tab.value("Real distance") == "40"
+}
+
 test "a file that isn't a picture is turned down" {
   set_time_limit(120s)
   tab = open_with_file(each("image/png", "image/svg+xml"), "a shopping list")
