@@ -11,8 +11,10 @@ import ./viewport
 
 var pointers = gestures.Pointers.new()
 
+var last_press = PointerEvent {}
+
 // Where the bench was in the window at the latest press.
-pub var frame_corner = Vec {}
+pub live frame_corner = Vec(@last_press.client_x - @last_press.x, @last_press.client_y - @last_press.y)
 
 data Press { spot: Vec, grip: Grip?, snaps: Bool }
 
@@ -26,7 +28,7 @@ fn reach(by_finger: Bool) -> F64 {
 // Call this while the page is still as she saw it, and then `take_hold`. Ending an entry comes in
 // between, and may move the bench or what's on it.
 pub fn press(event: PointerEvent) {
-  @frame_corner = Vec(event.client_x - event.x, event.client_y - event.y)
+  @last_press = event
   @pointers.press(event)
   viewport.hold_still()
   if @pointers.count() > 1 { return interrupt() }
@@ -79,10 +81,10 @@ pub fn move(raw: PointerEvent) {
   }
 }
 
-pub fn lift(raw: PointerEvent) {
-  event = steadied(raw)
-  is_tap = @pointers.lift(event)
-  lift_at(viewport.spot_under(event), reach(event.touch), is_tap)
+// A tap may have rolled a little, and counts where it landed.
+pub fn lift(event: PointerEvent) {
+  is_tap = @pointers.lift(steadied(event))
+  lift_at(viewport.spot_under(@last_press), reach(event.touch), is_tap)
 }
 
 fn lift_at(spot: Vec, within: F64, is_tap: Bool) {
