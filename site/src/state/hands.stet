@@ -14,7 +14,8 @@ var pointers = gestures.Pointers.new()
 var last_press = PointerEvent {}
 
 // Where the bench was in the window at the latest press.
-pub live frame_corner = Vec(@last_press.client_x - @last_press.x, @last_press.client_y - @last_press.y)
+pub live frame_corner =
+  Vec(@last_press.client_x - @last_press.x, @last_press.client_y - @last_press.y)
 
 data Press { spot: Vec, grip: Grip?, snaps: Bool }
 
