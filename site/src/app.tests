@@ -1,7 +1,9 @@
 import json
 import test_tabs { BrowserTab, css, open_blank_tab, open_tab, role }
 import ./job/samples { Sample }
-import ./views/visits { add_offcut, bench, enter, open_blank, open_with, saved_box }
+import ./testing/controls { add_offcut, enter }
+import ./testing/screen { bench }
+import ./testing/visits { open_blank, open_with, saved_box }
 
 with test_tabs
 

@@ -1,5 +1,7 @@
 import test_tabs { css, open_tab, wait }
-import ../views/visits { add_offcut, choose, enter, open_with_band, saved_box, verdict }
+import ../testing/controls { add_offcut, choose, enter }
+import ../testing/screen { verdict }
+import ../testing/visits { open_with_band, saved_box }
 
 with test_tabs
 

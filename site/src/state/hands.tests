@@ -2,9 +2,10 @@ import test_tabs { BrowserTab, css, open_tab, wait }
 import ../geometry/vec { Vec }
 import ../job/job { Job }
 import ../job/samples { Sample }
-import ../views/visits {
-  bench, drag, enter, hold, open_touch_screen, open_with_band, saved_job, spot_under, verdict,
-}
+import ../testing/controls { enter }
+import ../testing/pointers { drag, hold, spot_under }
+import ../testing/screen { bench, verdict }
+import ../testing/visits { open_touch_screen, open_with_band, saved_job }
 
 with test_tabs
 

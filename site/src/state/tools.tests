@@ -3,9 +3,11 @@ import ../job/job { Piece, Placement }
 import ../job/offcut { Outline }
 import ../job/samples { Sample }
 import ../patterns/design { Design }
-import ../views/visits {
-  add_offcut, bench, choose, click_each, drag, drawn_outline, enter, open_blank, open_touch_screen,
-  open_with, open_with_band, place, saved_box, saved_job, spot_under, touch, verdict,
+import ../testing/controls { add_offcut, choose, enter, place }
+import ../testing/pointers { click_each, drag, spot_under, touch }
+import ../testing/screen { bench, drawn_outline, verdict }
+import ../testing/visits {
+  open_blank, open_touch_screen, open_with, open_with_band, saved_box, saved_job,
 }
 
 with test_tabs

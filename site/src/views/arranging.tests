@@ -4,8 +4,10 @@ import ../geometry/shape { Shape }
 import ../geometry/vec { Vec }
 import ../job/job { Job }
 import ../job/samples { Sample }
+import ../testing/controls { enter }
+import ../testing/screen { verdict }
+import ../testing/visits { open_blank, open_with }
 import ./ink { outline_path }
-import ./visits { enter, open_blank, open_with, verdict }
 
 with test_tabs
 

@@ -2,7 +2,9 @@ import json
 import test_tabs { BrowserTab, css, open_tab, role }
 import ../box/boxes { four_offcuts }
 import ../job/samples { Sample }
-import ./visits { add_offcut, bench, benched, choose, names, open_with_box, saved_box }
+import ../testing/controls { add_offcut, choose }
+import ../testing/screen { bench, benched, names }
+import ../testing/visits { open_with_box, saved_box }
 
 with test_tabs
 

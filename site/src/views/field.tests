@@ -3,10 +3,9 @@ import ../box/box { ScrapBox }
 import ../box/boxes { four_offcuts }
 import ../job/job { Job }
 import ../job/samples { Sample }
-import ./visits {
-  bench, benched, click_slowly, open_with, open_with_band, open_with_box, saved_box, saved_job,
-  touch, verdict,
-}
+import ../testing/pointers { click_slowly, touch }
+import ../testing/screen { bench, benched, verdict }
+import ../testing/visits { open_with, open_with_band, open_with_box, saved_box, saved_job }
 
 with test_tabs
 

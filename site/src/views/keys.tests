@@ -1,7 +1,10 @@
 import test_tabs { BrowserTab, css }
 import ../job/job { Job }
 import ../state/tools { Tool }
-import ./visits { bench, click_each, drawn_outline, open_blank, open_with_photo, saved_job }
+import ../testing/photos { open_with_photo }
+import ../testing/pointers { click_each }
+import ../testing/screen { bench, drawn_outline }
+import ../testing/visits { open_blank, saved_job }
 
 with test_tabs
 

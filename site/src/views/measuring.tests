@@ -4,7 +4,8 @@ import ../job/job { Job, Placement }
 import ../job/offcut { Offcut }
 import ../patterns/examples { designed }
 import ../patterns/measure { brief }
-import ./visits { enter, open_blank, open_with, open_with_band }
+import ../testing/controls { enter }
+import ../testing/visits { open_blank, open_with, open_with_band }
 
 with test_tabs
 

@@ -3,10 +3,9 @@ import test_tabs { BrowserTab, becomes_true, css, role, wait }
 import ../box/boxes { band_at, box_of, four_offcuts }
 import ../job/job { Job }
 import ../job/samples { Sample }
-import ./visits {
-  add_offcut, benched, choose, enter, on_paper, open_with, open_with_box, saved_box, saved_job,
-  totals, verdict,
-}
+import ../testing/controls { add_offcut, choose, enter }
+import ../testing/screen { benched, on_paper, totals, verdict }
+import ../testing/visits { open_with, open_with_box, saved_box, saved_job }
 
 with test_tabs
 

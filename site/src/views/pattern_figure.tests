@@ -1,5 +1,6 @@
 import test_tabs { css, open_tab }
-import ./visits { enter, open_blank }
+import ../testing/controls { enter }
+import ../testing/visits { open_blank }
 
 with test_tabs
 

@@ -3,10 +3,11 @@ import ../box/boxes { four_offcuts }
 import ../geometry/point { Point }
 import ../geometry/vec { Vec }
 import ../state/tools { Tool }
-import ./visits {
-  bench, choose, choose_photo, click_each, drag, drawn_outline, enter, open_with_box,
-  open_with_file, open_with_photo, saved_job, spot_under,
-}
+import ../testing/controls { choose, enter, place }
+import ../testing/photos { choose_photo, open_with_file, open_with_photo }
+import ../testing/pointers { click_each, drag, spot_under }
+import ../testing/screen { bench, drawn_outline }
+import ../testing/visits { open_with_box, saved_job }
 
 with test_tabs
 

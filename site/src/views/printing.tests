@@ -2,7 +2,9 @@ import test_tabs { BrowserTab, css }
 import ../job/job { Job, Piece, Placement }
 import ../job/offcut { Hole, Offcut }
 import ../patterns/design { Design }
-import ./visits { enter, on_paper, open_with, open_with_band, place, verdict }
+import ../testing/controls { enter, place }
+import ../testing/screen { on_paper, verdict }
+import ../testing/visits { open_with, open_with_band }
 
 with test_tabs
 

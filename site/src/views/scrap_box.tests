@@ -1,10 +1,10 @@
-import test_tabs { BrowserTab, css, open_tab, role }
+import test_tabs { css, open_tab, role }
 import ../box/boxes { four_offcuts }
 import ../job/samples { Sample }
-import ./visits {
-  add_offcut, bench, benched, choose, click_slowly, enter, names, open_blank, open_with,
-  open_with_box, saved_box, totals,
-}
+import ../testing/controls { add_offcut, choose, enter }
+import ../testing/pointers { click_slowly }
+import ../testing/screen { bench, benched, names, totals }
+import ../testing/visits { open_blank, open_with, open_with_box, saved_box }
 
 with test_tabs
 

@@ -3,7 +3,10 @@ import ../geometry/vec { Bounds }
 import ../job/job { Job, Placement }
 import ../job/offcut { Hole, Offcut }
 import ../patterns/design { Design, Kind }
-import ./visits { click_each, enter, on_paper, open_blank, open_with, open_with_band, place }
+import ../testing/controls { enter, place }
+import ../testing/pointers { click_each }
+import ../testing/screen { on_paper }
+import ../testing/visits { open_blank, open_with, open_with_band }
 
 with test_tabs
 

@@ -3,7 +3,9 @@ import test_tabs { BrowserTab, becomes_true, css, open_tab }
 import ../box/box { ScrapBox }
 import ../box/boxes { band_at, box_of, strip }
 import ../job/job { Job }
-import ./visits { choose, enter, on_paper, open_with_box, totals, verdict }
+import ../testing/controls { choose, enter }
+import ../testing/screen { on_paper, totals, verdict }
+import ../testing/visits { open_with_box }
 
 with test_tabs
 

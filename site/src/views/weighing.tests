@@ -1,5 +1,7 @@
 import test_tabs { BrowserTab, css }
-import ./visits { drag, enter, open_blank, open_with_band }
+import ../testing/controls { enter }
+import ../testing/pointers { drag }
+import ../testing/visits { open_blank, open_with_band }
 
 with test_tabs
 

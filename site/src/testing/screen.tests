@@ -1,0 +1,23 @@
+// Names for the parts of the page, and ways to read what it shows.
+import test_tabs { BrowserTab, css }
+
+pub const names = css(".scrap .scrap-name")
+pub const totals = css(".totals > div")
+
+// Its coordinates are millimeters.
+pub const bench = css("#bench")
+pub const verdict = css(".verdict > *")
+
+pub fn benched(tab: BrowserTab) -> Text {
+  tab.texts(css(".scrap[aria-pressed=true] .scrap-name")).join(" and ")
+}
+
+pub fn drawn_outline(tab: BrowserTab) -> Text? { tab.attribute(css("#bench .outline"), "d") }
+
+// All that the browser's own Print puts on paper, with the name of any drawing.
+pub fn on_paper(tab: BrowserTab) -> Text {
+  tab.set_printing(true)
+  shown = tab.screen()
+  tab.set_printing(false)
+  shown.lines()[1..].join(" ")
+}
