@@ -3,7 +3,7 @@ import test_tabs { BrowserTab, css, open_blank_tab, open_tab, role }
 import ./job/samples { Sample }
 import ./testing/controls { add_offcut, enter }
 import ./testing/screen { bench }
-import ./testing/visits { open_blank, open_with, saved_box }
+import ./testing/visits { open_blank, saved_box }
 
 with test_tabs
 
@@ -103,8 +103,24 @@ test "the job is kept where a crash can't take it" {
   expect (tab.stored(:unsent, "box") else "").contains("cuff")
 }
 
+// The first version kept just one job, in :local.
+fn open_with_oldest_job(saved: Str) -> BrowserTab {
+  tab = open_blank_tab()
+  tab.store(:local, "job", saved)
+  tab.visit("/")
+  tab
+}
+
+test "a job that the first version saved opens whole, as Offcut 1" {
+  job = Sample.all[each(0..Sample.all.size)].job()
+  tab = open_with_oldest_job(json.encode(job))
+  expect tab.count(role(:alert)) == 0
+  add_offcut(tab, "Blank sheet")
+  expect saved_box(tab).scraps[0] == ScrapBox(job).benched()
+}
+
 test "a job that an earlier version saved is opened, and doesn't come back over later work" {
-  tab = open_with(Sample.wedding.job())
+  tab = open_with_oldest_job(json.encode(Sample.wedding.job()))
   tab.click("Remove piece A")
   tab.reload()
   expect tab.texts(role(:tab)) == ["B Ring band"]
@@ -132,9 +148,7 @@ test "a second tab's work shows in the first, whose Undo can't erase it" {
 }
 
 test "a saved job that's damaged gives way to the sample, and the page says so" {
-  tab = open_blank_tab()
-  tab.store(:local, "job", `{"offcut":{"outline":[]}}`)
-  tab.visit("/")
+  tab = open_with_oldest_job(`{"offcut":{"outline":[]}}`)
   expect tab.texts(role(:tab)) == sample_tabs and tab.is_visible(unreadable)
   tab.click("Remove piece A")
   expect not tab.is_visible(unreadable)
@@ -161,7 +175,7 @@ test "work goes on when the browser can't save it" {
 }
 
 test "an old job's box grows even if it can never be saved" {
-  tab = open_with(Sample.wedding.job())
+  tab = open_with_oldest_job(json.encode(Sample.wedding.job()))
   tab.set_storage_full(true)
   add_offcut(tab, "Blank sheet")
   expect tab.texts(css(".scrap .weight")) == ["31.88 g", "33.15 g"]

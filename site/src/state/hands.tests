@@ -5,7 +5,7 @@ import ../job/samples { Sample }
 import ../testing/controls { enter }
 import ../testing/pointers { drag, hold, spot_under }
 import ../testing/screen { bench, verdict }
-import ../testing/visits { open_touch_screen, open_with_band, saved_job }
+import ../testing/visits { end_visit, open_touch_screen, open_with_band, saved_job }
 
 with test_tabs
 
@@ -229,8 +229,7 @@ fn after_renaming(tool: Str, hand: Hand, presses_enter: Bool) -> (Job, List<Text
   pull(tab, hand, css("#bench .hole:nth-of-type(2)"), if hand == :mouse { 20.0 } else { 0.0 })
   trail = if tool == "Sawn hole" { tab.attribute(css("#bench .trail"), "d") } else { none }
   found = (saved_job(tab), tab.texts(css(".workbench aside")), trail)
-  tab.store(:unsent, "box", none)
-  tab.close()
+  end_visit(tab)
   found
 }
 

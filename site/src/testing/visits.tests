@@ -5,20 +5,16 @@ import ../box/box { ScrapBox }
 import ../job/job { Job }
 import ./controls { add_offcut, place }
 
-// As if this job had been saved by an earlier version. A test can't fill :unsent before a visit.
-pub fn open_with(job: Job) -> BrowserTab {
-  tab = open_blank_tab()
-  tab.store(:local, "job", json.encode(job))
-  tab.visit("/")
-  tab
-}
-
+// A test can't fill :unsent before a visit, so this opens the page and then reloads it.
 pub fn open_with_box(box: ScrapBox) -> BrowserTab {
   tab = open_tab("/")
   tab.store(:unsent, "box", json.encode(box))
   tab.reload()
   tab
 }
+
+// It's Offcut 1, and the only one in the box.
+pub fn open_with(job: Job) -> BrowserTab { open_with_box(ScrapBox(job)) }
 
 // A bare offcut of 80 by 50 mm, in 0.8 mm sterling, with a margin of 0.6 mm. It's Offcut 2.
 pub fn open_blank() -> BrowserTab {
@@ -48,3 +44,10 @@ pub fn saved_box(tab: BrowserTab) -> ScrapBox {
 }
 
 pub fn saved_job(tab: BrowserTab) -> Job { saved_box(tab).benched().job }
+
+// For a test that goes through the page twice, and compares. A test's tabs share their storage, so
+// the second visit would find the first one's box, and an open tab would go on following it.
+pub fn end_visit(tab: BrowserTab) {
+  tab.store(:unsent, "box", none)
+  tab.close()
+}

@@ -5,7 +5,9 @@ import ../job/job { Job }
 import ../job/samples { Sample }
 import ../testing/pointers { click_slowly, touch }
 import ../testing/screen { bench, benched, verdict }
-import ../testing/visits { open_with, open_with_band, open_with_box, saved_box, saved_job }
+import ../testing/visits {
+  end_visit, open_with, open_with_band, open_with_box, saved_box, saved_job,
+}
 
 with test_tabs
 
@@ -49,8 +51,7 @@ fn outcome(typing: Typing, presses_enter: Bool) -> (Job, List<Text>) {
   make(tab, typing.next)
   found = (saved_job(tab), tab.texts(css(".template li")))
   tab.set_printing(false)
-  tab.store(:unsent, "box", none)
-  tab.close()
+  end_visit(tab)
   found
 }
 
@@ -85,7 +86,7 @@ fn after_pressing(control: Str, press: Press) -> (Text, Text?, Bool) {
   wait(1s)
   has_focus = tab.count(control) == 1 and tab.is_focused(control)
   found = (tab.screen(), tab.attribute(bench, "viewBox"), has_focus)
-  tab.close()
+  end_visit(tab)
   found
 }
 
@@ -133,7 +134,7 @@ fn box_after(leaving: Leaving, field: Str, text: Str, presses_enter: Bool) -> Sc
   if leaving == :reload { tab.reload() } else { tab.visit("/?elsewhere") }
   if leaving == :away_and_back { tab.back() }
   found = saved_box(tab)
-  tab.close()
+  end_visit(tab)
   found
 }
 

@@ -4,7 +4,7 @@ import ../state/tools { Tool }
 import ../testing/photos { open_with_photo }
 import ../testing/pointers { click_each }
 import ../testing/screen { bench, drawn_outline }
-import ../testing/visits { open_blank, saved_job }
+import ../testing/visits { end_visit, open_blank, saved_job }
 
 with test_tabs
 
@@ -51,8 +51,7 @@ fn after_two_clicks(tool: Tool, by_keys: Bool) -> (Job, List<Text>, Text?, List<
     if tool.draws { tab.attribute(css("#bench .trail"), "d") } else { none },
     place.map(name => tab.attribute(mark, name)?.to_float()?.round_to(1)),
   )
-  tab.store(:unsent, "box", none)
-  tab.close()
+  end_visit(tab)
   found
 }
 
