@@ -2,7 +2,7 @@ import json
 import test_tabs { BrowserTab, css, open_blank_tab, open_tab, role }
 import ./job/samples { Sample }
 import ./testing/controls { add_offcut, enter }
-import ./testing/screen { bench }
+import ./testing/screen { bench, card_weights, sum_weights }
 import ./testing/visits { open_blank, saved_box }
 
 with test_tabs
@@ -132,7 +132,7 @@ test "the job that the last version saved opens as Offcut 1, with no warning" {
   tab.store(:unsent, "job", last_version_job)
   tab.reload()
   expect tab.count(role(:alert)) == 0 and tab.texts(css(".job-bar .scrap-name")) == ["Offcut 1"]
-  expect tab.texts(css(".sum dd"))[0] == "32.50 g" and tab.is_enabled("Print the template")
+  expect tab.texts(sum_weights)[0] == "32.50 g" and tab.is_enabled("Print the template")
   expect [tab.value("Across"), tab.value("Down")] == ["40", "10"]
 
   add_offcut(tab, "Blank sheet")
@@ -178,7 +178,7 @@ test "an old job's box grows even if it can never be saved" {
   tab = open_with_oldest_job(json.encode(Sample.wedding.job()))
   tab.set_storage_full(true)
   add_offcut(tab, "Blank sheet")
-  expect tab.texts(css(".scrap .weight")) == ["31.88 g", "33.15 g"]
+  expect tab.texts(card_weights) == ["31.88 g", "33.15 g"]
 }
 
 test "the page fits a phone and a tablet" {

@@ -1,11 +1,11 @@
-import ../job/job { Piece, Placement, Sheet }
 import ../geometry/vec { Vec }
+import ../job/job { Piece, Placement, Sheet }
 import ../job/leftover { leftover }
 import ../job/samples { Sample }
 import ../patterns/design { Cut, Kind }
-import ../patterns/examples { Percent, entered, share_of }
 import ../patterns/measure { Measure }
-import ./boxes { box_of, four_offcuts }
+import ../testing/boxes { box_of, four_offcuts }
+import ../testing/designs { Percent, entered, share_of }
 
 fn contents(box: ScrapBox) -> (List<(Name, Job)>, Int) {
   (box.scraps.map(scrap => (scrap.name, scrap.job)), box.bench)

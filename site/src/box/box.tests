@@ -1,5 +1,5 @@
 import ../job/samples { Sample }
-import ./boxes { four_offcuts }
+import ../testing/boxes { four_offcuts }
 
 fn names(box: ScrapBox) -> List<Text> { box.scraps.map(scrap => "{scrap.name}") }
 fn with_blank(box: ScrapBox, id: Text) -> ScrapBox { box.with_scrap(id, Sample.blank.job()) }

@@ -1,10 +1,9 @@
 import ../geometry/vec { Vec }
 import ../job/job { Sheet }
 import ../job/offcut { Hole }
-import ./boxes { band_at, box_of, four_offcuts, strip }
+import ../testing/boxes { band_at, box_of, four_offcuts, strip, which_fit }
+import ../testing/designs { plain_band }
 import ./totals { weigh_all }
-
-const band = Design { kind: :band }
 
 fn destinations(box: ScrapBox, design: Design, unit: Unit = :grams) -> List<Destination> {
   weighed = weigh_all(box, [])
@@ -19,7 +18,7 @@ fn destinations(box: ScrapBox, design: Design, unit: Unit = :grams) -> List<Dest
 }
 
 fn listed(box: ScrapBox) -> List<Text> {
-  destinations(box, band).map(it => "{box.scraps[it.place].name}: {it.prospect.title}")
+  destinations(box, plain_band).map(it => "{box.scraps[it.place].name}: {it.prospect.title}")
 }
 
 test "offcuts are grouped by room, then by the weight that's shown, then in box order" {
@@ -46,8 +45,8 @@ test "offcuts that show the same pennyweights are in box order, though their gra
     ("Heavier", strip(:sterling, 1.0, 70.0, 10.0)),
     ("Lighter", strip(:sterling, 1.0, 69.9, 10.0)),
   ])
-  expect destinations(box, band, unit: :grams).map(it => it.place) == [2, 1]
-  expect destinations(box, band, unit: :pennyweights).map(it => it.place) == [1, 2]
+  expect destinations(box, plain_band, unit: :grams).map(it => it.place) == [2, 1]
+  expect destinations(box, plain_band, unit: :pennyweights).map(it => it.place) == [1, 2]
 }
 
 test "room is judged with the other offcut's own thickness, margin, holes and pieces" {
@@ -61,10 +60,6 @@ test "room is judged with the other offcut's own thickness, margin, holes and pi
     ("Taken", Job { ..roomy, pieces: [band_at(0, 29.0, 4.0)] }),
   ])
   expect listed(box).filter(it => it.ends_with(": Room found")) == ["Roomy: Room found"]
-}
-
-fn fitting(job: Job) -> List<Bool> {
-  job.layout(job.patterns()).verdict().troubles.map(trouble => trouble is none)
 }
 
 test "moves lose no piece, disturb no other, and fit just where room was found" (
@@ -84,9 +79,9 @@ test "moves lose no piece, disturb no other, and fit just where room was found" 
     expect left == Job { ..from, pieces: from.pieces[..index] + from.pieces[index + 1..] }
     expect Job { ..joined, pieces: joined.pieces.filter(it => it.id != move.id()) } == to
     expect joined.pieces[move.index].design == from.pieces[index].design
-    var fit = fitting(joined)
+    var fit = which_fit(joined)
     expect fit.remove(move.index) == (offered.prospect == :room_found)
-    expect fit == fitting(to)
+    expect fit == which_fit(to)
     for place, scrap in box.scraps {
       expect place == box.bench or place == offered.place or move.box.scraps[place] == scrap
     }

@@ -1,5 +1,5 @@
 import ../job/samples { Sample }
-import ./boxes { four_offcuts }
+import ../testing/boxes { four_offcuts }
 
 type Move = choose(u8) | add | rename | remove | undo | redo
 

@@ -1,19 +1,15 @@
 import ../job/offcut { Hole, Offcut }
 import ../job/samples { Sample }
 import ../patterns/design { Cut, Kind }
-import ../patterns/examples { Percent, entered }
+import ../testing/boxes { which_fit }
+import ../testing/designs { Percent, entered, plain_band }
 import ./fitting { fit_all }
-
-const band = Design { kind: :band }
 
 fn arrived(job: Job, design: Design) -> Arrival { arrival(job, design) else panic("it isn't full") }
 
-fn fitting(job: Job) -> List<Bool> {
-  job.layout(job.patterns()).verdict().troubles.map(trouble => trouble is none)
-}
-
 test "a first band lies along the blank sheet" {
-  expect arrived(Sample.blank.job(), band).job.pieces[0].placement.degrees.floor_mod(180.0) == 0.0
+  expect arrived(Sample.blank.job(), plain_band).job.pieces[0].placement.degrees.floor_mod(180.0)
+    == 0.0
 }
 
 test "a first piece lands where fitting would put it, with room or without" {
@@ -25,17 +21,17 @@ test "a first piece lands where fitting would put it, with room or without" {
 
 test "a piece takes the first free letter, and none is left after twelve" {
   var job = Job { offcut: Offcut.rectangle(20.0, 5.0) }
-  for _ in 0..12 { job = arrived(job, band).job }
-  expect arrival(job, band) is none
+  for _ in 0..12 { job = arrived(job, plain_band).job }
+  expect arrival(job, plain_band) is none
   job.pieces.retain(piece => piece.id != 3 and piece.id != 7)
-  expect arrived(job, band).job.pieces.map(piece => piece.letter()).join("") == "ABCDEFGIJKL"
+  expect arrived(job, plain_band).job.pieces.map(piece => piece.letter()).join("") == "ABCDEFGIJKL"
 }
 
 test "at the foot of the bench, a piece with no room goes above the offcut, and spoils no other" {
   corners = [Vec(0.0, 494.0), Vec(60.0, 494.0), Vec(60.0, 500.0), Vec(0.0, 500.0)]
   var job = Job { offcut: Offcut(corners) }
-  for _ in 0..3 { job = arrived(job, band).job }
-  expect fitting(job) == [true, false, false]
+  for _ in 0..3 { job = arrived(job, plain_band).job }
+  expect which_fit(job) == [true, false, false]
   expect job.pieces[1].placement.at.y < 490_000
   expect job.pieces[1].placement.at.y - job.pieces[2].placement.at.y > 5200
 }
@@ -57,6 +53,6 @@ test "a new piece fits or lies below the metal, and the others fit just as they 
   before = Job { offcut: Offcut(corners, [Hole.punched(Vec(12.0, 20.0), 12.0)]), pieces }
   Arrival { job, index, has_room } = arrived(before, entered(kind, cut, shares))
   expect index == 1 and [job.pieces[0], job.pieces[2]] == pieces
-  expect fitting(job) == [fitting(before)[0], has_room, fitting(before)[1]]
+  expect which_fit(job) == [which_fit(before)[0], has_room, which_fit(before)[1]]
   expect has_room or job.layout(job.patterns()).pieces[1].bounds().low.y > 50.0
 }

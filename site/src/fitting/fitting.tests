@@ -2,7 +2,7 @@ import ../job/job { Piece }
 import ../job/layout { Trouble }
 import ../job/offcut { Hole, Offcut }
 import ../patterns/design { Cut, Design, Kind }
-import ../patterns/examples { Percent, entered }
+import ../testing/designs { Percent, entered, plain_band }
 
 fn heaped(offcut: Offcut, designs: [Design]) -> Job {
   pieces = List.filled_by(designs.size, id => Piece {
@@ -16,22 +16,19 @@ fn heaped(offcut: Offcut, designs: [Design]) -> Job {
 
 fn troubles(job: Job) -> List<Trouble?> { job.layout(job.patterns()).verdict().troubles }
 
-// With its margin, this is 58.06 by 5.2 mm.
-const band = Design { kind: :band }
-
 test "a card with room for three bands takes three, and the rest are set aside" {
-  fitted = fit_all(heaped(Offcut.rectangle(58.3, 16.0), List.filled(5, band)))
+  fitted = fit_all(heaped(Offcut.rectangle(58.3, 16.0), List.filled(5, plain_band)))
   expect troubles(fitted) == [none, none, none, :off_the_metal, :off_the_metal]
   expect fitted.pieces[4].placement.at.y - fitted.pieces[3].placement.at.y > 5200
 }
 
 test "a band is turned to lie along a slanting sliver" {
   sliver = Offcut(Offcut.rectangle(60.0, 6.0).shape().corners().map(spot => spot.turned(0.4)))
-  expect troubles(fit_all(heaped(sliver, [band]))) == [none]
+  expect troubles(fit_all(heaped(sliver, [plain_band]))) == [none]
 }
 
 test "one piece is placed without moving the others" {
-  var job = heaped(Offcut.rectangle(60.0, 12.0), [band, band])
+  var job = heaped(Offcut.rectangle(60.0, 12.0), [plain_band, plain_band])
   job.pieces[0].placement = Placement(Vec(30.0, 3.0))
   job.pieces[1].placement = place_for(job, 1)
   expect troubles(job) == [none, none]

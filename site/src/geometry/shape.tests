@@ -1,4 +1,4 @@
-import ./mazes { Growth, Maze, Stroke }
+import ../testing/mazes { Growth, Maze, Stroke }
 
 type Small = Int where 0 <= it <= 14
 type Side = Int where 1 <= it <= 14

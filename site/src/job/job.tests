@@ -1,42 +1,33 @@
+import ../testing/boxes { band_at }
 import ./layout { Trouble }
 import ./offcut { Hole }
 
 // Each band is a strip of 56.86 by 4 mm with a margin of 0.6 mm, on an offcut of 80 by 50 mm.
-fn troubles(placements: [Placement], holes: [Hole] = []) -> List<Trouble?> {
-  job = Job {
-    offcut: Offcut { ..Offcut.rectangle(80.0, 50.0), holes },
-    pieces: List.filled_by(placements.size, id => Piece {
-      id,
-      design: Design { kind: :band },
-      placement: placements[id],
-    }),
-  }
-
+fn troubles(bands: [Piece], holes: [Hole] = []) -> List<Trouble?> {
+  job = Job { offcut: Offcut { ..Offcut.rectangle(80.0, 50.0), holes }, pieces: bands }
   job.layout(job.patterns()).verdict().troubles
 }
 
-fn at(x: F64, y: F64, degrees: F64 = 0.0) -> Placement { Placement(Vec(x, y), degrees) }
-
 test "a margin may reach the edge, but not pass it by a micron" {
-  expect troubles([at(40.0, 2.6)]) == [none]
-  expect troubles([at(40.0, 2.599)]) == [:off_the_metal]
+  expect troubles([band_at(0, 40.0, 2.6)]) == [none]
+  expect troubles([band_at(0, 40.0, 2.599)]) == [:off_the_metal]
 }
 
 test "a piece that's turned or moved off the metal doesn't fit" {
-  expect troubles([at(40.0, 25.0, 45.0)]) == [none]
-  expect troubles([at(40.0, 25.0, 90.0)]) == [:off_the_metal]
-  expect troubles([at(40.0, 90.0)]) == [:off_the_metal]
+  expect troubles([band_at(0, 40.0, 25.0, degrees: 45.0)]) == [none]
+  expect troubles([band_at(0, 40.0, 25.0, degrees: 90.0)]) == [:off_the_metal]
+  expect troubles([band_at(0, 40.0, 90.0)]) == [:off_the_metal]
 }
 
 test "two margins may touch, but not overlap" {
-  expect troubles([at(40.0, 10.0), at(40.0, 15.2)]) == [none, none]
-  expect troubles([at(40.0, 10.0), at(40.0, 15.199), at(40.0, 30.0)])
+  expect troubles([band_at(0, 40.0, 10.0), band_at(1, 40.0, 15.2)]) == [none, none]
+  expect troubles([band_at(0, 40.0, 10.0), band_at(1, 40.0, 15.199), band_at(2, 40.0, 30.0)])
     == [:crowds(1), :crowds(0), none]
-  expect troubles([at(40.0, 10.0), at(40.0, 10.0)]) == [:crowds(1), :crowds(0)]
+  expect troubles([band_at(0, 40.0, 10.0), band_at(1, 40.0, 10.0)]) == [:crowds(1), :crowds(0)]
 }
 
 test "a hole spoils a piece from inside it, from round it, or from its margin" {
-  middle = [at(40.0, 25.0)]
+  middle = [band_at(0, 40.0, 25.0)]
   expect troubles(middle, [Hole.punched(Vec(40.0, 25.0), each(1.0, 70.0))]) == [:over_a_hole]
   expect troubles(middle, [Hole.punched(Vec(40.0, 30.599), 6.0)]) == [:over_a_hole]
   expect troubles(middle, [Hole.punched(Vec(40.0, 30.6), 6.0)]) == [none]
@@ -51,7 +42,7 @@ test "a placed pattern keeps its size, and is turned clockwise about its middle"
   (middle, angle) = (Vec(F64(x), F64(y)), F64(degrees).to_radians())
   (along, below) = (Vec(angle.cos(), angle.sin()), Vec(-angle.sin(), angle.cos()))
   flag = [Vec {}, Vec(90.0, 0.0), Vec(0.0, 30.0)]
-  placed = at(middle.x, middle.y, F64(degrees)).shape_of(flag).corners()
+  placed = Placement(middle, F64(degrees)).shape_of(flag).corners()
   for i, wanted in [middle, middle + along * 90.0, middle + below * 30.0] {
     expect placed[i].distance_to(wanted) < 0.001
   }

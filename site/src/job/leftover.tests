@@ -1,7 +1,7 @@
 import ../geometry/vec { Vec }
 import ../patterns/design { Cut, Design, Kind }
-import ../patterns/examples { Percent, designed, entered, share_of }
 import ../patterns/measure { Measure, Refusal }
+import ../testing/designs { Percent, designed, entered, share_of }
 import ./job { Alloy, Piece, Placement, Sheet }
 import ./offcut { Offcut }
 import ./samples { Sample }

@@ -1,4 +1,4 @@
-import ../geometry/mazes { Growth, Maze, Stroke }
+import ../testing/mazes { Growth, Maze, Stroke }
 
 type Small = Int where -3 <= it <= 12
 type Side = Int where 1 <= it <= 9

@@ -1,12 +1,12 @@
 import math { pi }
-import ./job { Alloy }
 import ../patterns/design { Cut, Design, Kind }
-import ../patterns/examples { Percent, entered, share_of }
 import ../patterns/pattern { unroll }
+import ../testing/designs { Percent, entered, plain_band, share_of }
+import ./job { Alloy }
 
 test "a band from a card of sterling weighs what it does by hand" {
   // The sheet is 8.288 mg a square millimeter. The band is 56.86 by 4, and its margin is 74.17.
-  weights = weigh(80.0 * 50.0, [unroll(Design { kind: :band }, 0.8)], Sheet {})
+  weights = weigh(80.0 * 50.0, [unroll(plain_band, 0.8)], Sheet {})
   expect [weights.offcut, weights.jewelry, weights.dust, weights.leftover]
     == [33.15, 1.89, 0.61, 30.65]
   expect Fate.all.map(fate => weights.percent(fate)) == [6, 2, 92]

@@ -1,4 +1,4 @@
-import ./examples { Percent, designed, entered }
+import ../testing/designs { Percent, designed, entered }
 
 test "a finger can be given as a diameter, a circumference or a US size" {
   band = Design { kind: :band }

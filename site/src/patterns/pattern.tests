@@ -1,8 +1,8 @@
 // These tests measure the flat pattern, and work out by their own formulas what it would form.
 import math { pi, tau }
-import ./design { Cut, Kind }
-import ./examples { Percent, entered }
 import ../geometry/shape { Shape, is_simple }
+import ../testing/designs { Percent, entered }
+import ./design { Cut, Kind }
 
 type Tenths = Int where 1 <= it <= 30
 

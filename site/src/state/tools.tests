@@ -2,17 +2,17 @@ import test_tabs { BrowserTab, css, open_tab, wait }
 import ../job/job { Piece, Placement }
 import ../job/offcut { Outline }
 import ../job/samples { Sample }
-import ../patterns/design { Design }
+import ../testing/boxes { band_at }
 import ../testing/controls { add_offcut, choose, enter, place }
 import ../testing/pointers { click_each, drag, spot_under, touch }
-import ../testing/screen { bench, drawn_outline, verdict }
+import ../testing/screen { bench, drawn_outline, sum_weights, verdict }
 import ../testing/visits {
   open_blank, open_touch_screen, open_with, open_with_band, saved_box, saved_job,
 }
 
 with test_tabs
 
-const card = "M0 0L80 0L80 50L0 50Z"
+const blank_outline = "M0 0L80 0L80 50L0 50Z"
 
 test "an offcut is drawn corner by corner, with each edge's length shown" {
   set_time_limit(120s)
@@ -36,7 +36,8 @@ test "an outline that crosses itself is refused, and can be mended" {
   tab = open_blank()
   tab.click("Draw offcut")
   click_each(tab, [(10.0, 10.0), (50.0, 10.0), (10.0, 40.0), (50.0, 40.0), (10.0, 10.0)])
-  expect tab.is_visible("An outline can't cross or touch itself.") and drawn_outline(tab) == card
+  expect tab.is_visible("An outline can't cross or touch itself.")
+    and drawn_outline(tab) == blank_outline
   tab.press(each("backspace", "ctrl+z"))
   tab.press("enter")
   expect drawn_outline(tab) == "M10 10L50 10L10 40Z"
@@ -49,7 +50,7 @@ test "a drawing that's abandoned leaves nothing behind" {
   click_each(tab, [(10.0, 10.0), (50.0, 10.0), (50.0, 40.0)])
   tab.press("escape")
   tab.click("Sawn hole")
-  expect drawn_outline(tab) == card and tab.is_disabled("Back one")
+  expect drawn_outline(tab) == blank_outline and tab.is_disabled("Back one")
 }
 
 test "a hole that's traced freehand under a piece spoils it" {
@@ -164,8 +165,6 @@ test "the browser asks before leaving just while an outline is unfinished" {
   expect tab.browser_messages().count(it => it == "Leave site?") == questions
 }
 
-const weights = css(".sum dd")
-
 // Its last corner is 14 pixels from its first, which a fingertip covers.
 fn tap_out_strip_on_phone(tool: Tool) -> BrowserTab {
   tab = open_touch_screen(390, 800)
@@ -181,7 +180,7 @@ test "a narrow slot that's tapped out on a phone has four corners, and spoils a 
   tab = tap_out_strip_on_phone(:sawn_hole)
   expect tab.is_visible("4 corners drawn")
   tab.tap("Finish")
-  expect tab.texts(weights)[0] == "31.16 g"
+  expect tab.texts(sum_weights)[0] == "31.16 g"
   tab.click("Ring band")
   place(tab, "40", "25")
   enter(tab, "Turn", "4")
@@ -191,9 +190,9 @@ test "a narrow slot that's tapped out on a phone has four corners, and spoils a 
 test "a narrow strip is finished by a fifth tap, on its first corner" {
   set_time_limit(120s)
   tab = tap_out_strip_on_phone(:outline)
-  expect drawn_outline(tab) == card
+  expect drawn_outline(tab) == blank_outline
   touch(tab, 10.0, 20.0)
-  expect drawn_outline(tab) == "M10 20L70 20L70 24L10 24Z" and tab.texts(weights)[0] == "1.99 g"
+  expect drawn_outline(tab) == "M10 20L70 20L70 24L10 24Z" and tab.texts(sum_weights)[0] == "1.99 g"
 }
 
 test "three clicks and one on the first corner give a triangle" {
@@ -205,8 +204,7 @@ test "three clicks and one on the first corner give a triangle" {
 }
 
 fn open_with_band_across_hole() -> BrowserTab {
-  band = Piece { id: 0, design: Design { kind: :band }, placement: Placement(Vec(40.0, 25.0)) }
-  job = Job { offcut: Offcut.rectangle(80.0, 50.0), pieces: [band] }
+  job = Job { offcut: Offcut.rectangle(80.0, 50.0), pieces: [band_at(0, 40.0, 25.0)] }
   open_with(job.with_hole(Hole.punched(Vec(40.0, 25.0), 10.0)))
 }
 
@@ -218,14 +216,14 @@ fn use_rectangle(tab: BrowserTab, width: Str) {
 
 test "correcting the outline doesn't hide the hole under a band" {
   tab = open_with_band_across_hole()
-  expect tab.texts(weights)[0] == "32.50 g"
+  expect tab.texts(sum_weights)[0] == "32.50 g"
   use_rectangle(tab, "82")
   expect tab.texts(verdict)[0] == "Not ready"
   if each(true, false) { tab.click("Keep the holes") } else { tab.press("escape") }
-  expect tab.texts(weights)[0] == "33.33 g"
+  expect tab.texts(sum_weights)[0] == "33.33 g"
   expect tab.texts(verdict)[1] == "With its margin, A runs into an old hole."
   tab.click("Undo")
-  expect tab.texts(weights)[0] == "32.50 g"
+  expect tab.texts(sum_weights)[0] == "32.50 g"
 }
 
 test "the holes can be cleared along with the outline, and with none nothing is asked" {
@@ -233,12 +231,12 @@ test "the holes can be cleared along with the outline, and with none nothing is 
   use_rectangle(tab, "82")
   tab.click("Clear them")
   expect tab.texts(verdict)[0] == "Ready to saw"
-  expect tab.texts(weights) == ["33.98 g", "1.89 g", "0.61 g", "31.48 g"]
+  expect tab.texts(sum_weights) == ["33.98 g", "1.89 g", "0.61 g", "31.48 g"]
   tab.click("Undo")
-  expect drawn_outline(tab) == card and tab.count(css("#bench .hole")) == 1
+  expect drawn_outline(tab) == blank_outline and tab.count(css("#bench .hole")) == 1
   tab.click("Redo")
   use_rectangle(tab, "80")
-  expect drawn_outline(tab) == card and not tab.is_visible("Clear them")
+  expect drawn_outline(tab) == blank_outline and not tab.is_visible("Clear them")
 }
 
 type Way =
@@ -320,7 +318,7 @@ test "nothing is asked about an outline that's refused" {
   click_each(tab, [(10.0, 10.0), (50.0, 10.0), (10.0, 40.0), (50.0, 40.0), (10.0, 10.0)])
   expect tab.is_visible("An outline can't cross or touch itself.")
     and not tab.is_visible("Clear them")
-  expect drawn_outline(tab) == card and tab.count(css("#bench .hole")) == 3
+  expect drawn_outline(tab) == blank_outline and tab.count(css("#bench .hole")) == 3
 }
 
 test "leaving without an answer keeps both the new outline and the holes" {

@@ -1,8 +1,17 @@
 // Names for the parts of the page, and ways to read what it shows.
 import test_tabs { BrowserTab, css }
 
-pub const names = css(".scrap .scrap-name")
+// The scrap box has a card for each offcut, and a total for each metal.
+pub const cards = css(".scrap")
+pub const card_names = css(".scrap .scrap-name")
+pub const card_weights = css(".scrap .weight")
 pub const totals = css(".totals > div")
+
+// The rows of Move to…
+pub const destinations_offered = css(".destination")
+
+// Step 3's weights: the offcut, the jewelry, the dust and the leftover.
+pub const sum_weights = css(".sum dd")
 
 // Its coordinates are millimeters.
 pub const bench = css("#bench")

@@ -1,9 +1,9 @@
 import test_tabs { BrowserTab, css, open_tab }
-import ../box/boxes { band_at, strip }
 import ../geometry/shape { Shape }
 import ../geometry/vec { Vec }
 import ../job/job { Job }
 import ../job/samples { Sample }
+import ../testing/boxes { band_at, strip }
 import ../testing/controls { enter }
 import ../testing/screen { verdict }
 import ../testing/visits { open_blank, open_with }

@@ -1,9 +1,9 @@
 import json
 import test_tabs { BrowserTab, css, open_tab, role }
-import ../box/boxes { four_offcuts }
 import ../job/samples { Sample }
-import ../testing/controls { add_offcut, choose }
-import ../testing/screen { bench, benched, names }
+import ../testing/boxes { four_offcuts }
+import ../testing/controls { add_offcut, choose, open_box_file }
+import ../testing/screen { bench, benched, card_names }
 import ../testing/visits { open_with_box, saved_box }
 
 with test_tabs
@@ -13,11 +13,6 @@ fn save(tab: BrowserTab) -> Text {
   file = tab.downloads().last() else panic("nothing was downloaded")
   expect file.name == "scrap-box.json"
   file.text()
-}
-
-fn open_file(tab: BrowserTab, contents: [u8]) {
-  tab.add_file("box.json", "application/json", contents)
-  tab.type(css(".backup input[type=file]"), "box.json")
 }
 
 test "a saved box replaces hers only if she agrees, and that's one step" {
@@ -30,12 +25,12 @@ test "a saved box replaces hers only if she agrees, and that's one step" {
   }
 
   two = saved_box(tab)
-  open_file(tab, file)
+  open_box_file(tab, file)
   expect tab.has_text(role(:dialog), "Yours has 2 offcuts, and the file has 4 offcuts.")
   if each(true, false) { tab.press("escape") } else { tab.click("Keep mine") }
-  expect tab.texts(names) == ["Thin fine", "Heavy strip"] and saved_box(tab) == two
+  expect tab.texts(card_names) == ["Thin fine", "Heavy strip"] and saved_box(tab) == two
 
-  open_file(tab, file)
+  open_box_file(tab, file)
   tab.click("Replace it")
   expect tab.texts(css("section")) == shown and save(tab) == file
   tab.click("Undo")
@@ -65,7 +60,7 @@ test "a file that's refused is explained, with no question and no change" {
     (concat([`{"offcuts":[],"bench":0}`]), "A box holds 1 to 24 offcuts, and it has 0."),
     (concat([with_twenty_five(file)]), "A box holds 1 to 24 offcuts, and it has 25."),
   )
-  open_file(tab, contents)
+  open_box_file(tab, contents)
   expect tab.is_visible("That file can't be opened. {reason}") and tab.count(role(:dialog)) == 0
   expect saved_box(tab) == four_offcuts() and tab.is_disabled("Undo")
 }
@@ -76,7 +71,7 @@ test "a box opens in another browser with the same offcut on the bench, and none
   tab = open_tab("/", browser: "phone")
   tab.click("Draw offcut")
   tab.press_in(bench, "space")
-  open_file(tab, save(hers))
+  open_box_file(tab, save(hers))
   tab.click("Replace it")
   expect benched(tab) == "Short strip"
   choose(tab, "Thin fine")
@@ -86,8 +81,8 @@ test "a box opens in another browser with the same offcut on the bench, and none
 
 test "her answer doesn't cost the offcut that another tab has added meanwhile" {
   tab = open_with_box(four_offcuts())
-  open_file(tab, save(tab))
+  open_box_file(tab, save(tab))
   add_offcut(open_tab("/"), "Blank sheet")
   tab.click("Replace it")
-  expect tab.count(names) == 5 and tab.has_text(css(".toast"), "it wasn't replaced")
+  expect tab.count(card_names) == 5 and tab.has_text(css(".toast"), "it wasn't replaced")
 }

@@ -1,8 +1,8 @@
 import test_tabs { BrowserTab, css, wait }
 import ../box/box { ScrapBox }
-import ../box/boxes { four_offcuts }
 import ../job/job { Job }
 import ../job/samples { Sample }
+import ../testing/boxes { four_offcuts }
 import ../testing/pointers { click_slowly, touch }
 import ../testing/screen { bench, benched, verdict }
 import ../testing/visits {

@@ -2,9 +2,10 @@ import test_tabs { css, open_tab, role }
 import ../geometry/vec { Vec }
 import ../job/job { Job, Placement }
 import ../job/offcut { Offcut }
-import ../patterns/examples { designed }
 import ../patterns/measure { brief }
 import ../testing/controls { enter }
+import ../testing/designs { designed }
+import ../testing/screen { sum_weights }
 import ../testing/visits { open_blank, open_with, open_with_band }
 
 with test_tabs
@@ -85,7 +86,7 @@ test "a band can be 25 mm wide, and no wider" {
   for width in ["25", "25.01"] {
     enter(tab, "Band width", width)
     expect tab.has_text(css(".template li"), "File to 56.86 × 25 mm.")
-    expect tab.texts(css(".sum dd")) == ["33.15 g", "11.78 g", "0.82 g", "20.55 g"]
+    expect tab.texts(sum_weights) == ["33.15 g", "11.78 g", "0.82 g", "20.55 g"]
     expect tab.is_visible("Band width has to be from 1 to 25 mm.") == (width == "25.01")
   }
 }

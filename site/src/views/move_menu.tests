@@ -1,33 +1,31 @@
 import json
 import test_tabs { BrowserTab, becomes_true, css, role, wait }
-import ../box/boxes { band_at, box_of, four_offcuts }
 import ../job/job { Job }
 import ../job/samples { Sample }
-import ../testing/controls { add_offcut, choose, enter }
-import ../testing/screen { benched, on_paper, totals, verdict }
+import ../testing/boxes { band_at, box_of, four_offcuts }
+import ../testing/controls { add_offcut, choose, enter, open_move_menu }
+import ../testing/screen {
+  benched, cards, destinations_offered, on_paper, sum_weights, totals, verdict,
+}
 import ../testing/visits { open_with, open_with_box, saved_box, saved_job }
 
 with test_tabs
 
-const offered = css(".destination")
-const figures = css(".sum dd")
-
-fn open_move_menu(tab: BrowserTab) {
+fn offer_to_move_band(tab: BrowserTab) {
   tab.click("B Ring band")
-  tab.click("Move to…")
-  expect becomes_true(10s, () => tab.count(offered) > 0)
+  open_move_menu(tab)
 }
 
 fn move_band_to(tab: BrowserTab, name: Str) {
-  open_move_menu(tab)
+  offer_to_move_band(tab)
   tab.click(css(".destination b", text: name))
 }
 
 test "the other offcuts are listed with room first, and then lightest first" {
   set_time_limit(120s)
   tab = open_with_box(four_offcuts())
-  open_move_menu(tab)
-  expect tab.texts(offered) == [
+  offer_to_move_band(tab)
+  expect tab.texts(destinations_offered) == [
     "Heavy strip Sterling silver, 1.5 mm · 13.05 g Room found",
     "Big sheet Sterling silver, 0.8 mm · 33.15 g Room found",
     "Short strip Sterling silver, 1.5 mm · 7.21 g No room found",
@@ -36,8 +34,9 @@ test "the other offcuts are listed with room first, and then lightest first" {
   choose(tab, "Short strip")
   enter(tab, "Sheet thickness", "0.4")
   choose(tab, "Thin fine")
-  open_move_menu(tab)
-  expect tab.texts(offered)[0] == "Short strip Sterling silver, 0.4 mm · 1.92 g Room found"
+  offer_to_move_band(tab)
+  expect tab.texts(destinations_offered)[0]
+    == "Short strip Sterling silver, 0.4 mm · 1.92 g Room found"
 }
 
 test "a moved band is cut for its new sheet, and Undo and Redo take the bench with them" {
@@ -49,11 +48,11 @@ test "a moved band is cut for its new sheet, and Undo and Redo take the bench wi
     "Sawing template · Heavy strip · Sterling silver, 1.5 mm thick",
     "A Ring band for a finger, 17.3 mm. File to 59.06 × 4 mm.",
   ]
-  expect tab.texts(figures) == ["13.05 g", "3.67 g", "1.19 g", "8.19 g"]
+  expect tab.texts(sum_weights) == ["13.05 g", "3.67 g", "1.19 g", "8.19 g"]
   choose(tab, "Thin fine")
   expect tab.texts(role(:tab)) == ["A Round bezel"]
   expect [tab.value("Across"), tab.value("Down")] == ["30", "8"]
-  expect tab.texts(figures) == ["7.55 g", "0.55 g", "0.19 g", "6.81 g"]
+  expect tab.texts(sum_weights) == ["7.55 g", "0.55 g", "0.19 g", "6.81 g"]
 
   choose(tab, "Big sheet")
   tab.click("Undo")
@@ -64,8 +63,7 @@ test "a moved band is cut for its new sheet, and Undo and Redo take the bench wi
 
   others = saved_box(tab).scraps[..3].list()
   tab.click("All sawn? Start again from the leftover")
-  expect tab.texts(css(".scrap"))[3]
-    == "Heavy strip Sterling silver, 1.5 mm 8.19 g Nothing to saw yet"
+  expect tab.texts(cards)[3] == "Heavy strip Sterling silver, 1.5 mm 8.19 g Nothing to saw yet"
   expect tab.texts(totals) == ["Sterling silver 48.55 g", "Fine silver 7.55 g"]
   expect saved_box(tab).scraps[..3] == others
 }
@@ -107,7 +105,7 @@ test "a full offcut comes last and can't be chosen, and a piece with no room dis
   named[1].1.pieces = List.filled_by(12, id => band_at(id, 40.0, 4.0 * F64(id)))
   named[3].1.pieces = [band_at(0, 35.0, 6.0)]
   tab = open_with_box(box_of(named))
-  open_move_menu(tab)
+  offer_to_move_band(tab)
   expect tab.texts(css(".destination :is(b, .prospect)"))
     == ["Short strip", "No room found", "Heavy strip", "No room found", "Big sheet", "Full"]
   expect tab.is_disabled(css(".destination.full"))
@@ -122,11 +120,11 @@ test "a full offcut comes last and can't be chosen, and a piece with no room dis
 test "an open list is searched again when another tab takes the room" {
   set_time_limit(120s)
   tab = open_with_box(four_offcuts())
-  open_move_menu(tab)
+  offer_to_move_band(tab)
   taken = four_offcuts().with_bench(3)
   job = Job { ..taken.benched().job, pieces: [band_at(0, 35.0, 6.0)] }
   tab.store(:unsent, "box", json.encode(taken.with_job(job).with_bench(0)))
-  expect becomes_true(10s, () => tab.count(offered) > 0)
+  expect becomes_true(10s, () => tab.count(destinations_offered) > 0)
   expect tab.texts(css(".destination.room_found b")) == ["Big sheet"]
 }
 
@@ -134,7 +132,7 @@ test "a piece can be moved with the keyboard alone" {
   set_time_limit(120s)
   tab = open_with_box(four_offcuts())
   tab.press_in("Move to…", "enter")
-  expect becomes_true(10s, () => tab.count(offered) > 0)
+  expect becomes_true(10s, () => tab.count(destinations_offered) > 0)
   for key in ["down", "enter"] { tab.press(key) }
   expect benched(tab) == "Short strip" and tab.texts(role(:tab)) == ["A Round bezel"]
 }

@@ -1,12 +1,12 @@
 import test_tabs { BrowserTab, becomes_true, css }
-import ../box/boxes { four_offcuts }
 import ../geometry/point { Point }
 import ../geometry/vec { Vec }
 import ../state/tools { Tool }
+import ../testing/boxes { four_offcuts }
 import ../testing/controls { choose, enter, place }
 import ../testing/photos { choose_photo, open_with_file, open_with_photo }
 import ../testing/pointers { click_each, drag, spot_under }
-import ../testing/screen { bench, drawn_outline }
+import ../testing/screen { bench, drawn_outline, sum_weights }
 import ../testing/visits { open_with_box, saved_job }
 
 with test_tabs
@@ -218,8 +218,6 @@ test "a photo and an unfinished outline stay with their own offcut" {
 const notice =
   "Finished outlines and holes keep their size. Trace them again if they came from this photo."
 
-const weight = css(".sum > div:first-child dd")
-
 // The scrap in the photo, whose top edge `mark_ruler` marks.
 const scrap: List<(F64, F64)> = [(100.0, 80.0), (300.0, 80.0), (300.0, 200.0), (100.0, 200.0)]
 
@@ -241,7 +239,7 @@ test "a scale that's corrected after three corners still gives a rectangle" {
   says_so = tab.is_visible(notice)
   click_pixels(tab, scrap[3..])
   tab.click("Finish")
-  expect tab.texts(weight) == ["17.90 g"] and says_so
+  expect tab.texts(sum_weights)[0] == "17.90 g" and says_so
   expect tab.texts(css("#bench .length")) == ["60 mm", "36 mm"]
 }
 
@@ -255,7 +253,7 @@ test "a finished outline keeps its size when the scale is corrected, and the pag
   enter(tab, "Real distance", "50.0")
   expect not tab.is_visible(notice)
   enter(tab, "Real distance", "60")
-  expect tab.is_visible(notice) and tab.texts(weight) == ["12.43 g"]
+  expect tab.is_visible(notice) and tab.texts(sum_weights)[0] == "12.43 g"
   tab.click("Move patterns")
   expect tab.texts(css("#bench .length")) == ["50 mm", "30 mm"]
 }

@@ -1,9 +1,9 @@
 import test_tabs { BrowserTab, css }
 import ../job/job { Job, Piece, Placement }
 import ../job/offcut { Hole, Offcut }
-import ../patterns/design { Design }
+import ../testing/boxes { band_at }
 import ../testing/controls { enter, place }
-import ../testing/screen { on_paper, verdict }
+import ../testing/screen { on_paper, sum_weights, verdict }
 import ../testing/visits { open_with, open_with_band }
 
 with test_tabs
@@ -11,7 +11,7 @@ with test_tabs
 test "the leftover becomes the next job's offcut" {
   tab = open_with_band()
   tab.click("All sawn? Start again from the leftover")
-  expect tab.texts(css(".sum dd")) == ["30.65 g", "0.00 g", "0.00 g", "30.65 g"]
+  expect tab.texts(sum_weights) == ["30.65 g", "0.00 g", "0.00 g", "30.65 g"]
   tab.click("Ring band")
   expect tab.texts(verdict)[0] == "Ready to saw"
   place(tab, "40", "25")
@@ -34,12 +34,7 @@ fn open_with_two_bands() -> BrowserTab {
     Hole.punched(Vec(105.0, 15.0), 2.0),
     Hole.through([Vec(5.0, 60.0), Vec(75.0, 60.0), Vec(75.0, 80.0), Vec(5.0, 80.0)]),
   ]
-  pieces = List.filled_by(2, id => Piece {
-    id,
-    design: Design { kind: :band },
-    placement: Placement(Vec(31.0 - F64(id), 10.0 + 6.0 * F64(id))),
-  })
-
+  pieces = [band_at(0, 31.0, 10.0), band_at(1, 30.0, 16.0)]
   tab = open_with(Job {
     offcut: Offcut(corners.map(((x, y)) => Vec(F64(x), F64(y))), holes),
     pieces,

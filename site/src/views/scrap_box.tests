@@ -1,14 +1,12 @@
 import test_tabs { css, open_tab, role }
-import ../box/boxes { four_offcuts }
 import ../job/samples { Sample }
+import ../testing/boxes { four_offcuts }
 import ../testing/controls { add_offcut, choose, enter }
 import ../testing/pointers { click_slowly }
-import ../testing/screen { bench, benched, names, totals }
+import ../testing/screen { bench, benched, card_names, card_weights, cards, sum_weights, totals }
 import ../testing/visits { open_blank, open_with, open_with_box, saved_box }
 
 with test_tabs
-
-const cards = css(".scrap")
 
 test "each offcut is shown in order, and each metal's total is the sum of what's shown" {
   tab = open_with_box(four_offcuts())
@@ -43,14 +41,14 @@ test "choosing an offcut puts it on the bench, isn't a step, and outlasts a relo
   expect tab.is_disabled("Undo")
   tab.reload()
   expect benched(tab) == "Short strip" and tab.count(role(:tab)) == 0
-  expect tab.value("Sheet thickness") == "1.5" and tab.texts(css(".sum dd"))[0] == "7.21 g"
+  expect tab.value("Sheet thickness") == "1.5" and tab.texts(sum_weights)[0] == "7.21 g"
 }
 
 test "a number that's typed just before choosing goes to its own offcut" {
   tab = open_with_box(four_offcuts())
   tab.type("Sheet thickness", "0.8")
   choose(tab, "Short strip")
-  expect tab.texts(css(".scrap .weight")) == ["15.11 g", "33.15 g", "7.21 g", "13.05 g"]
+  expect tab.texts(card_weights) == ["15.11 g", "33.15 g", "7.21 g", "13.05 g"]
 }
 
 test "a choice in another tab is followed, and leaves Undo as it was" {
@@ -66,13 +64,13 @@ test "new offcuts come last until there are 24, which outlast a reload" {
   set_time_limit(180s)
   tab = open_with_box(four_offcuts())
   add_offcut(tab, "Blank sheet")
-  expect tab.count(role(:dialog)) == 0 and tab.texts(names)[4..] == ["Offcut 1"]
+  expect tab.count(role(:dialog)) == 0 and tab.texts(card_names)[4..] == ["Offcut 1"]
   expect benched(tab) == "Offcut 1" and tab.texts(totals)[0] == "Sterling silver 86.56 g"
   for _ in 5..24 { add_offcut(tab, "Blank sheet") }
   choose(tab, "Offcut 7")
   expect tab.is_disabled("New offcut")
   tab.reload()
-  expect tab.texts(names)[4..] == List.filled_by(20, i => "Offcut {i + 1}")
+  expect tab.texts(card_names)[4..] == List.filled_by(20, i => "Offcut {i + 1}")
   expect benched(tab) == "Offcut 7" and tab.is_disabled("New offcut")
   tab.resize(each(360, 800), 800)
   expect not tab.overflows_horizontally(css("html"))
@@ -95,11 +93,11 @@ test "renaming is one step, and a new offcut steers clear of the name in any cas
   add_offcut(tab, "Blank sheet")
   tab.type("Name", " OFFCUT 1 ")
   add_offcut(tab, "Blank sheet")
-  expect tab.texts(names)[4..] == ["OFFCUT 1", "Offcut 2"]
+  expect tab.texts(card_names)[4..] == ["OFFCUT 1", "Offcut 2"]
   tab.click("Undo")
   expect tab.value("Name") == "OFFCUT 1" and tab.has_text(css(".template h3"), "· OFFCUT 1 ·")
   tab.click("Undo")
-  expect tab.texts(names)[4..] == ["Offcut 1"]
+  expect tab.texts(card_names)[4..] == ["Offcut 1"]
 }
 
 test "an offcut is removed only if she agrees, and one Undo puts it back in its place" {

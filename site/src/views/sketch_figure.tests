@@ -1,6 +1,6 @@
 import test_tabs { css, open_tab }
 import ../patterns/design { Cut, Kind }
-import ../patterns/examples { Percent, entered }
+import ../testing/designs { Percent, entered, plain_band }
 
 test "each sketch is labeled with its own measurements" with test_tabs {
   tab = open_tab("/")
@@ -15,7 +15,7 @@ test "each sketch is labeled with its own measurements" with test_tabs {
 }
 
 test "a band is drawn as wide as its finger and two thicknesses" {
-  expect bounds_of(Sketch(Design { kind: :band }, 2.0).metal).width().is_near(21.3, 0.02)
+  expect bounds_of(Sketch(plain_band, 2.0).metal).width().is_near(21.3, 0.02)
 }
 
 test "any piece can be sketched" (kind: Kind, cut: Cut, shares: [Percent; 6]) {

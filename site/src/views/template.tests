@@ -3,6 +3,7 @@ import ../geometry/vec { Bounds }
 import ../job/job { Job, Placement }
 import ../job/offcut { Hole, Offcut }
 import ../patterns/design { Design, Kind }
+import ../testing/boxes { band_at }
 import ../testing/controls { enter, place }
 import ../testing/pointers { click_each }
 import ../testing/screen { on_paper }
@@ -82,7 +83,7 @@ test "a collet's rim, base and side are each given to file to" {
   // At mid-thickness this cone is 8.69 mm across its rim, and 4.62 mm less across its base.
   design = Design { kind: :collet, cut: :round }.resized(:taper, 60.0).resized(:lip, 0.0)
   pieces: List<Piece> = [
-    Piece { id: 0, design: Design { kind: :band }, placement: Placement(Vec(40.0, 5.0)) },
+    band_at(0, 40.0, 5.0),
     Piece { id: 2, design, placement: Placement(Vec(40.0, 25.0)) },
   ]
   tab = open_with(Job { offcut: Offcut.rectangle(80.0, 50.0), pieces })

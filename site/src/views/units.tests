@@ -1,17 +1,15 @@
 // Weigh in, which concerns several of the page's sections.
-import test_tabs { BrowserTab, becomes_true, css, open_tab }
+import test_tabs { BrowserTab, css, open_tab }
 import ../box/box { ScrapBox }
-import ../box/boxes { band_at, box_of, strip }
 import ../job/job { Job }
-import ../testing/controls { choose, enter }
-import ../testing/screen { on_paper, totals, verdict }
+import ../testing/boxes { band_at, box_of, strip }
+import ../testing/controls { choose, enter, open_box_file, open_move_menu }
+import ../testing/screen {
+  card_weights, destinations_offered, on_paper, sum_weights, totals, verdict,
+}
 import ../testing/visits { open_with_box }
 
 with test_tabs
-
-const cards = css(".scrap .weight")
-const figures = css(".sum dd")
-const offered = css(".destination")
 
 fn three_offcuts() -> ScrapBox {
   box_of([
@@ -27,11 +25,6 @@ fn open_in_pennyweights(box: ScrapBox) -> BrowserTab {
   tab
 }
 
-fn open_move_menu(tab: BrowserTab) {
-  tab.click("Move to…")
-  expect becomes_true(10s, () => tab.count(offered) > 0)
-}
-
 // How many weights the whole page gives in grams, and how many in pennyweights.
 fn units_shown(tab: BrowserTab) -> (Int, Int) {
   words = tab.texts(css("body")).join(" ").words().list()
@@ -43,10 +36,10 @@ test "a saved box opens in grams, and pennyweights change every weight and nothi
   (shown, stored) = (tab.texts(css("section")), tab.stored(:unsent, "box"))
   expect tab.value("Weigh in") == "grams" and units_shown(tab) == (10, 0)
   expect tab.texts(totals) == ["Sterling silver 59.05 g", "Fine silver 5.04 g"]
-  expect tab.texts(figures) == ["7.25 g", "2.38 g", "0.78 g", "4.09 g"]
+  expect tab.texts(sum_weights) == ["7.25 g", "2.38 g", "0.78 g", "4.09 g"]
 
   tab.type("Weigh in", "Pennyweights")
-  expect tab.texts(cards) == ["4.66 dwt", "33.31 dwt", "3.24 dwt"]
+  expect tab.texts(card_weights) == ["4.66 dwt", "33.31 dwt", "3.24 dwt"]
   expect tab.texts(totals) == ["Sterling silver 37.97 dwt", "Fine silver 3.24 dwt"]
   expect units_shown(tab) == (0, 10)
   expect tab.is_disabled("Undo") and tab.stored(:unsent, "box") == stored
@@ -59,7 +52,7 @@ test "step 3 is in pennyweights, and the chart, the verdict and the template are
   tab = open_with_box(three_offcuts())
   (said, paper) = (tab.texts(verdict), on_paper(tab))
   tab.type("Weigh in", "Pennyweights")
-  expect tab.texts(figures) == ["4.66 dwt", "1.53 dwt", "0.50 dwt", "2.63 dwt"]
+  expect tab.texts(sum_weights) == ["4.66 dwt", "1.53 dwt", "0.50 dwt", "2.63 dwt"]
   expect tab.texts(css("tbody tr")) == ["A Ring band finger, 17.3 mm 1.53 dwt"]
   expect tab.texts(css(".waffle .title")) == ["33% jewelry", "11% dust", "56% leftover"]
   expect tab.texts(verdict) == said
@@ -70,13 +63,13 @@ test "Move to… is in pennyweights, and so is the offcut that a piece is moved 
   set_time_limit(120s)
   tab = open_in_pennyweights(three_offcuts())
   open_move_menu(tab)
-  expect tab.texts(offered) == [
+  expect tab.texts(destinations_offered) == [
     "Thin fine Fine silver, 0.4 mm · 3.24 dwt Room found",
     "Big sheet Sterling silver, 1 mm · 33.31 dwt Room found",
   ]
   expect units_shown(tab) == (0, 12)
   tab.click(css(".destination b", text: "Big sheet"))
-  expect tab.texts(figures) == ["33.31 dwt", "1.53 dwt", "0.50 dwt", "31.28 dwt"]
+  expect tab.texts(sum_weights) == ["33.31 dwt", "1.53 dwt", "0.50 dwt", "31.28 dwt"]
 }
 
 test "Move to… goes by the weights that are shown, so a tie in pennyweights is in box order" {
@@ -87,7 +80,7 @@ test "Move to… goes by the weights that are shown, so a tie in pennyweights is
     ("Lighter", strip(:sterling, 1.0, 69.9, 10.0)),
   ]))
   open_move_menu(tab)
-  expect tab.texts(offered) == [
+  expect tab.texts(destinations_offered) == [
     "Heavier Sterling silver, 1 mm · 4.66 dwt Room found",
     "Lighter Sterling silver, 1 mm · 4.66 dwt Room found",
   ]
@@ -97,7 +90,8 @@ test "the leftover is in pennyweights, and still is after a reload" {
   tab = open_in_pennyweights(three_offcuts())
   tab.click("All sawn? Start again from the leftover")
   if each(false, true) { tab.reload() }
-  expect tab.texts(cards)[0] == "2.63 dwt" and tab.texts(totals)[0] == "Sterling silver 35.94 dwt"
+  expect tab.texts(card_weights)[0] == "2.63 dwt"
+    and tab.texts(totals)[0] == "Sterling silver 35.94 dwt"
   expect tab.value("Weigh in") == "pennyweights"
 }
 
@@ -105,14 +99,15 @@ test "Undo and Redo never change the unit, and choosing one doesn't clear them" 
   tab = open_in_pennyweights(three_offcuts())
   choose(tab, "Big sheet")
   enter(tab, "Sheet thickness", "1.2")
-  expect tab.texts(cards)[1] == "39.97 dwt" and tab.texts(totals)[0] == "Sterling silver 44.63 dwt"
+  expect tab.texts(card_weights)[1] == "39.97 dwt"
+    and tab.texts(totals)[0] == "Sterling silver 44.63 dwt"
   tab.type("Weigh in", "Grams")
-  expect tab.texts(cards)[1] == "62.16 g"
+  expect tab.texts(card_weights)[1] == "62.16 g"
   if each(true, false) { tab.click("Undo") } else { tab.press_in("Weigh in", "control+z") }
-  expect tab.texts(cards)[1] == "51.80 g" and tab.is_disabled("Undo")
+  expect tab.texts(card_weights)[1] == "51.80 g" and tab.is_disabled("Undo")
   tab.type("Weigh in", "Pennyweights")
   tab.click("Redo")
-  expect tab.texts(cards)[1] == "39.97 dwt"
+  expect tab.texts(card_weights)[1] == "39.97 dwt"
 }
 
 test "the unit isn't in the box's file, and opening one leaves it alone" {
@@ -127,10 +122,9 @@ test "the unit isn't in the box's file, and opening one leaves it alone" {
   (unit, weight) = each<(Text, Text)>(("Grams", "7.25 g"), ("Pennyweights", "4.66 dwt"))
   tab.type("Weigh in", unit)
   enter(tab, "Sheet thickness", "2")
-  tab.add_file("box.json", "application/json", first.text())
-  tab.type(css(".backup input[type=file]"), "box.json")
+  open_box_file(tab, first.text())
   tab.click("Replace it")
-  expect tab.texts(cards)[0] == weight
+  expect tab.texts(card_weights)[0] == weight
 }
 
 test "the pennyweights that are shown add up, where converting each figure wouldn't" {
@@ -138,10 +132,10 @@ test "the pennyweights that are shown add up, where converting each figure would
   sheet = strip(:sterling, 0.8, 80.0, 50.0)
   pieces = [band_at(0, 40.0, 10.0), band_at(1, 40.0, 25.0)]
   tab = open_in_pennyweights(box_of([("Two bands", Job { ..sheet, pieces }), ("Bare", sheet)]))
-  expect tab.texts(cards) == ["21.32 dwt", "21.32 dwt"]
+  expect tab.texts(card_weights) == ["21.32 dwt", "21.32 dwt"]
   expect tab.texts(totals) == ["Sterling silver 42.64 dwt"]
   expect tab.texts(css("tbody tr > :last-child")) == ["1.22 dwt", "1.22 dwt"]
-  expect tab.texts(figures) == ["21.32 dwt", "2.44 dwt", "0.79 dwt", "18.09 dwt"]
+  expect tab.texts(sum_weights) == ["21.32 dwt", "2.44 dwt", "0.79 dwt", "18.09 dwt"]
 }
 
 test "a choice in another tab is followed, even by an open list, and leaves Undo as it was" {

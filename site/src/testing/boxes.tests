@@ -1,17 +1,20 @@
-// Boxes for the other tests to use.
+// Pieces, jobs and boxes for the other tests to use.
+import ../box/box { ScrapBox }
 import ../geometry/vec { Vec }
 import ../job/job { Alloy, Job, Piece, PieceId, Placement, Sheet }
 import ../job/offcut { Offcut }
-import ../patterns/design { Design }
-import ../patterns/examples { designed }
-import ./box { ScrapBox }
+import ./designs { designed, plain_band }
 
-pub fn band_at(id: PieceId, across: F64, down: F64) -> Piece {
-  Piece { id, design: Design { kind: :band }, placement: Placement(Vec(across, down)) }
+pub fn band_at(id: PieceId, across: F64, down: F64, degrees: F64 = 0.0) -> Piece {
+  Piece { id, design: plain_band, placement: Placement(Vec(across, down), degrees) }
 }
 
 pub fn strip(alloy: Alloy, thickness: F64, width: F64, height: F64) -> Job {
   Job { sheet: Sheet { alloy, thickness }, offcut: Offcut.rectangle(width, height) }
+}
+
+pub fn which_fit(job: Job) -> List<Bool> {
+  job.layout(job.patterns()).verdict().troubles.map(trouble => trouble is none)
 }
 
 // The first is on the bench.

@@ -1,8 +1,11 @@
 // Designs for the other tests to use.
-import ./design { Cut, Design, Kind, cuts_for }
-import ./measure { Measure, Refusal }
+import ../patterns/design { Cut, Design, Kind, cuts_for }
+import ../patterns/measure { Measure, Refusal }
 
 pub type Percent = Int where 0 <= it <= 100
+
+// On 0.8 mm sheet it's a strip of 56.86 by 4 mm, or 58.06 by 5.2 mm with the usual margin.
+pub const plain_band = Design { kind: :band }
 
 pub fn designed(kind: Kind, cut: Cut, sizes: [(Measure, F64)]) -> Design {
   Design { kind, cut, sizes: Map.of(sizes, size => size) }
