@@ -1,8 +1,8 @@
 import json
-import test_tabs { BrowserTab, css, open_blank_tab, open_tab, role }
+import test_tabs { BrowserTab, css, open_blank_tab, open_tab, role, wait }
 import ./job/samples { Sample }
 import ./testing/controls { add_offcut, enter }
-import ./testing/screen { bench, card_weights, sum_weights }
+import ./testing/screen { bench, card_weights, sum_weights, verdict }
 import ./testing/visits { open_blank, saved_box }
 
 with test_tabs
@@ -12,6 +12,19 @@ const unreadable = "Your saved job couldn't be read, so this is a sample."
 
 // The blank sheet, with a round hole of 10 mm at (40, 25) and a band at (40, 10).
 const last_version_job = `{"sheet":{"alloy":"sterling","thickness":0.8,"kerf":0.3,"filing":0.3},"offcut":{"outline":[{"x":0,"y":0},{"x":80000,"y":0},{"x":80000,"y":50000},{"x":0,"y":50000}],"holes":[{"round":[{"x":40000,"y":25000},10]}]},"pieces":[{"id":0,"design":{"kind":"band","cut":"oval","sizes":[]},"placement":{"at":{"x":40000,"y":10000},"degrees":0}}]}`
+
+test "the README's example runs as it's shown" {
+  tab = open_tab("/")
+  for button in ["New offcut", "Blank sheet", "Ring band"] { tab.click(button) }
+  tab.type("Sheet thickness", "1")
+  tab.type("US ring size", "7")
+  tab.click("Fit them for me")
+  wait(1s)
+  expect tab.texts(verdict)[0] == "Ready to saw" and tab.is_enabled("Print the template")
+  expect tab.texts(sum_weights) == ["41.44 g", "2.38 g", "0.78 g", "38.28 g"]
+  expect tab.texts(css(".template li"))
+    == ["A Ring band for a finger, 17.32 mm. File to 57.55 × 4 mm."]
+}
 
 test "adding an offcut can be undone and redone" {
   tab = open_blank()

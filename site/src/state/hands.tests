@@ -34,6 +34,18 @@ test "the round handle turns a piece about its middle" {
   expect position(tab) == ["40", "25", "45"]
 }
 
+test "a turn is to the nearest half degree, or to the nearest 15 with Shift held" {
+  set_time_limit(120s)
+  (holds_shift, turn) = each((false, "20"), (true, "15"))
+  tab = open_with_band()
+  if holds_shift { tab.key_down("shift") }
+  tab.hover(css(".turner"))
+  tab.pointer_down()
+  tab.point_at(bench, 70.0, 36.0)
+  tab.pointer_up()
+  expect position(tab) == ["40", "25", turn]
+}
+
 test "Escape or Undo in the middle of a drag puts the piece back for good" {
   set_time_limit(120s)
   tab = open_with_band()

@@ -2,12 +2,12 @@ import test_tabs { BrowserTab, css, open_tab, wait }
 import ../job/job { Piece, Placement }
 import ../job/offcut { Outline }
 import ../job/samples { Sample }
-import ../testing/boxes { band_at }
-import ../testing/controls { add_offcut, choose, enter, place }
+import ../testing/boxes { band_at, four_offcuts }
+import ../testing/controls { add_offcut, choose, enter, open_box_file, open_move_menu, place }
 import ../testing/pointers { click_each, drag, spot_under, touch }
 import ../testing/screen { bench, drawn_outline, sum_weights, verdict }
 import ../testing/visits {
-  open_blank, open_touch_screen, open_with, open_with_band, saved_box, saved_job,
+  open_blank, open_touch_screen, open_with, open_with_band, open_with_box, saved_box, saved_job,
 }
 
 with test_tabs
@@ -29,6 +29,17 @@ test "an offcut is drawn corner by corner, with each edge's length shown" {
 
   expect drawn_outline(tab) == "M10 10L50 10L50 40Z"
   expect tab.texts(css("#bench .length")) == ["40 mm", "30 mm"]
+}
+
+test "with Shift held, corners snap to whole millimeters" {
+  set_time_limit(120s)
+  tab = open_blank()
+  tab.click("Draw offcut")
+  tab.key_down("shift")
+  click_each(tab, [(10.3, 9.8), (49.6, 10.4), (50.2, 39.7)])
+  tab.key_up("shift")
+  tab.click("Finish")
+  expect drawn_outline(tab) == "M10 10L50 10L50 40Z" and tab.texts(sum_weights)[0] == "4.97 g"
 }
 
 test "an outline that crosses itself is refused, and can be mended" {
@@ -95,6 +106,39 @@ test "a corner can't be dragged across an edge, and a triangle can't lose one" {
   tab.click("Remove corner")
   expect tab.is_visible("An outline needs at least three corners.")
   expect drawn_outline(tab) == "M0 0L80 0L0 50Z"
+}
+
+test "a corner can be typed as far as a page allows, and no farther" {
+  set_time_limit(120s)
+  tab = open_with(Sample.blank.job())
+  tab.click("Reshape")
+  click_each(tab, [(80.0, 0.0)])
+  enter(tab, "Across", "210.1")
+  expect tab.is_visible("An offcut can be up to 210 × 160 mm, so that it prints on one page.")
+  expect tab.value("Across") == "80" and tab.is_disabled("Undo")
+  enter(tab, "Across", "210")
+  expect tab.value("Across") == "210" and tab.texts(sum_weights)[0] == "60.09 g"
+}
+
+// The offcut's only hole, and what the offcut weighs.
+fn hole_and_weight(tab: BrowserTab) -> (Text, Text) {
+  (tab.attribute(css("#bench .hole"), "d") else "no hole", tab.texts(sum_weights)[0])
+}
+
+test "a sawn hole is dragged whole or by a corner, and each drag is one step" {
+  set_time_limit(120s)
+  tab = open_blank()
+  tab.click("Sawn hole")
+  click_each(tab, [(10.0, 10.0), (30.0, 10.0), (30.0, 20.0), (10.0, 20.0)])
+  tab.click("Finish")
+  expect hole_and_weight(tab) == ("M10 10L30 10L30 20L10 20Z", "31.49 g")
+  tab.click("Reshape")
+  drag(tab, [(20.0, 15.0), (50.0, 35.0)])
+  expect hole_and_weight(tab) == ("M40 30L60 30L60 40L40 40Z", "31.49 g")
+  drag(tab, [(60.0, 40.0), (70.0, 40.0)])
+  expect hole_and_weight(tab) == ("M40 30L60 30L70 40L40 40Z", "31.08 g")
+  tab.click("Undo")
+  expect hole_and_weight(tab) == ("M40 30L60 30L60 40L40 40Z", "31.49 g")
 }
 
 test "a round hole is dragged out, resized, moved and removed" {
@@ -374,4 +418,36 @@ test "a hole that's picked on one offcut isn't picked on the next" {
   expect tab.is_visible("Remove hole")
   choose(tab, "Offcut 1")
   expect not tab.is_visible("Remove hole")
+}
+
+// The ways in which other work comes to the bench.
+type Switch = choosing | removing | new_offcut | moving | all_sawn | opening
+
+fn switch_work(tab: BrowserTab, switch: Switch) {
+  match switch {
+    :choosing => choose(tab, "Big sheet")
+    :removing => for button in ["Remove offcut", "Remove it"] { tab.click(button) }
+    :new_offcut => add_offcut(tab, "Blank sheet")
+    :moving => {
+      open_move_menu(tab)
+      tab.click(css(".destination b", text: "Big sheet"))
+    }
+    :all_sawn => tab.click("All sawn? Start again from the leftover")
+    :opening => {
+      tab.click("Save the box")
+      open_box_file(tab, tab.downloads()[0].body)
+      tab.click("Replace it")
+    }
+  }
+}
+
+test "new work starts with Move patterns, but choosing or removing an offcut keeps the tool" {
+  set_time_limit(180s)
+  switch = Switch.all[each(0..Switch.all.size)]
+  tab = open_with_box(four_offcuts())
+  tab.click("Round hole")
+  switch_work(tab, switch)
+  expect saved_box(tab) != four_offcuts()
+  expect tab.texts(css(".tool-bar [aria-pressed=true]"))
+    == [if switch is :choosing | :removing { "Round hole" } else { "Move patterns" }]
 }

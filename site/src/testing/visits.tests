@@ -3,6 +3,7 @@ import json
 import test_tabs { BrowserTab, open_blank_tab, open_tab }
 import ../box/box { ScrapBox }
 import ../job/job { Job }
+import ./boxes { band_at, strip }
 import ./controls { add_offcut, place }
 
 // A test can't fill :unsent before a visit, so this opens the page and then reloads it.
@@ -29,6 +30,11 @@ pub fn open_with_band() -> BrowserTab {
   tab.click("Ring band")
   place(tab, "40", "25")
   tab
+}
+
+// The same, but alone in the box and with nothing to undo.
+pub fn open_with_saved_band() -> BrowserTab {
+  open_with(Job { ..strip(:sterling, 0.8, 80.0, 50.0), pieces: [band_at(0, 40.0, 25.0)] })
 }
 
 pub fn open_touch_screen(width: Int, height: Int) -> BrowserTab {

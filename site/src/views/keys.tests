@@ -4,7 +4,7 @@ import ../state/tools { Tool }
 import ../testing/photos { open_with_photo }
 import ../testing/pointers { click_each }
 import ../testing/screen { bench, drawn_outline }
-import ../testing/visits { end_visit, open_blank, saved_job }
+import ../testing/visits { end_visit, open_blank, open_with_saved_band, saved_job }
 
 with test_tabs
 
@@ -67,4 +67,18 @@ test "the view follows the crosshair, which says where it is" {
   click_by_keys(tab, 0, -40)
   frame = (tab.attribute(bench, "viewBox") else "").split(' ').list()
   expect tab.texts(css(".crosshair")) == ["40, -15"] and (frame[1].to_float() else 0.0) < -15.0
+}
+
+test "Undo goes back 200 steps, and no further" {
+  set_time_limit(300s)
+  tab = open_with_saved_band()
+  tab.focus(bench)
+  for _ in 0..205 { tab.press("]") }
+  expect tab.value("Turn") == "205"
+  for _ in 0..199 { tab.press("ctrl+z") }
+  expect tab.value("Turn") == "6" and tab.is_enabled("Undo")
+  tab.press("ctrl+z")
+  expect tab.value("Turn") == "5" and tab.is_disabled("Undo")
+  tab.press("ctrl+shift+z")
+  expect tab.value("Turn") == "6"
 }
