@@ -5,6 +5,7 @@ import widgets/toasts
 import ./box/box { ScrapBox }
 import ./job/job { Job }
 import ./job/leftover { leftover }
+import ./state/history
 import ./state/studio
 import ./state/tools { start_job }
 import ./views/arranging { Arranging }
@@ -27,6 +28,9 @@ claim before start_job(_) { leftover(_) returned _ }
 claim before ScrapBox.without_benched(_) { dialog.confirm(accept: "Remove it") returned true }
 claim before studio.replace_box(_) { dialog.confirm(accept: "Replace it") returned true }
 
+// No other file can put a whole box in its place, and so go round that question.
+claim never uses history.make_step except [studio.commit_box]
+
 // The old holes are cleared only when she says so.
 claim before Job.without_holes(_) { dialog.confirm(accept: "Clear them") returned true }
 
@@ -41,7 +45,7 @@ view Page() {
     <main>
       <JobBar/>
       <Masthead/>
-      if studio.unreadable is some(what) {
+      if history.unreadable is some(what) {
         <p class="verdict troubled" role="alert">
           "Your saved {what} couldn't be read, so this is a sample."
         </p>

@@ -1,9 +1,10 @@
 // Turns presses and moves on the bench into changes to the job.
 import extra/gestures
-import ../bench/drag { Grip, grip_on, shape_at, snapped, turning_handle }
+import ../bench/drag { Drag, Grip, grip_on, shape_at, snapped, turning_handle }
 import ../geometry/vec { Vec }
 import ../job/job { on_the_bench }
 import ../patterns/measure { Measure }
+import ./dragging
 import ./studio
 import ./tools
 import ./tracing
@@ -52,17 +53,18 @@ fn act_on(pressed: Press) {
   (spot, snaps) = (pressed.spot, pressed.snaps)
   if tools.tool.draws { return tools.extend_stroke(spot, snaps) }
   grip = pressed.grip else return tools.pick(none)
-  studio.begin_drag(grip, if grip == :punch { snapped(spot, snaps) } else { spot })
+  from = if grip == :punch { snapped(spot, snaps) } else { spot }
+  dragging.begin(Drag { grip, from, before: studio.job })
   match grip {
     :slide(piece) | :turn(piece) => studio.choose(studio.job.pieces[piece].id)
     :move(part) => tools.pick(part)
     :split(rim, index) => {
-      studio.drag_to(spot, false)
+      dragging.move_to(spot, false)
       tools.pick(:corner(rim, index))
     }
     :punch => {
       tools.pick(:hole(studio.job.offcut.holes.size))
-      studio.drag_to(snapped(spot, snaps) + Vec(Measure.hole.usual / 2.0, 0.0), snaps)
+      dragging.move_to(snapped(spot, snaps) + Vec(Measure.hole.usual / 2.0, 0.0), snaps)
     }
   }
 }
@@ -73,8 +75,8 @@ pub fn move(raw: PointerEvent) {
   if tools.tool.draws and not event.touch { tools.aim_at(snapped(spot, event.shift)) }
 
   motion = @pointers.move(event) else return
-  if studio.is_dragging {
-    studio.drag_to(spot, event.shift)
+  if dragging.is_under_way {
+    dragging.move_to(spot, event.shift)
   } else if not tools.trail.stroke.is_empty() {
     tools.extend_stroke(spot, event.shift)
   } else {
@@ -90,7 +92,7 @@ pub fn lift(event: PointerEvent) {
 
 fn lift_at(spot: Vec, within: F64, is_tap: Bool) {
   if is_tap and tools.tool == :photo { tracing.mark(spot, within) }
-  studio.end_drag()
+  studio.commit(studio.job)  // This saves what a drag has done, and ends it.
   tools.end_stroke(within)
 }
 
@@ -126,7 +128,7 @@ pub fn cancel(event: PointerEvent) {
 }
 
 fn interrupt() {
-  studio.cancel_drag()
+  dragging.cancel()
   tools.drop_stroke()
 }
 

@@ -9,6 +9,7 @@ import ../box/box { ScrapId }
 import ../geometry/vec { Vec }
 import ../job/job { Job }
 import ../job/offcut { Hole, Offcut }
+import ./dragging
 import ./notices { refuse }
 import ./studio
 
@@ -62,7 +63,7 @@ fn empty_the_hand() { (@stroke, @aim, @last_picked) = ([], none, none) }
 pub fn take_up(next: Tool) {
   @tool = next
   empty_the_hand()
-  studio.cancel_drag()
+  dragging.cancel()
 }
 
 fn set_corners(take corners: List<Vec>) {

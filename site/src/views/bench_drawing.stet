@@ -7,6 +7,7 @@ import ../geometry/vec { Bounds, Vec, mm }
 import ../job/job { Piece, Placement }
 import ../patterns/pattern { Pattern }
 import ../state/hands
+import ../state/history
 import ../state/studio
 import ../state/tools
 import ../state/viewport
@@ -45,7 +46,7 @@ pub view BenchDrawing() {
     on.wheel={turn_wheel(event)}
     on.keydown={
       if @listener.press(event, keys.on_the_bench()) is some(action) {
-        studio.answer_key(event, () => keys.run(action))
+        history.answer_key(event, () => keys.run(action))
       }
     }
   >

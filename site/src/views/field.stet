@@ -1,7 +1,7 @@
 import browser
 import ../patterns/measure { Measure, brief }
+import ../state/history
 import ../state/notices { refuse }
-import ../state/studio
 
 // How much the up and down arrows add and take away.
 table step_for(measure: Measure) -> F64 {
@@ -50,7 +50,7 @@ pub view Field(measure: Measure, amount: F64?, on.enter: F64, on.draft: Bool) {
   // The arrow keys go on from what's typed, unless that would be turned down.
   fn step(key: KeyEvent, typed: Str, way: F64) {
     from = if measure.allows(number_in(typed)) { number_in(typed) } else { amount else return }
-    studio.answer_key(key, () => enter(brief(from + way * step_for(measure))))
+    history.answer_key(key, () => enter(brief(from + way * step_for(measure))))
   }
 
   fn enter(typed: Str) {

@@ -5,9 +5,9 @@ import ../geometry/polygon { is_clockwise }
 import ../geometry/vec { Vec }
 import ../patterns/measure { brief }
 import ../state/studio
+import ../state/tools
 import ../state/viewport
 import ./ink { line_path }
-import ../state/tools
 
 pub view TurningHandle() {
   chosen = studio.chosen else return

@@ -3,7 +3,7 @@ import widgets/menus
 import ../job/samples { Sample }
 import ../state/studio
 import ../state/tools
-import ./keys
+import ../state/undoing
 
 fn add_offcut(sample: Sample) {
   tools.take_up(:arrange)
@@ -23,16 +23,16 @@ pub view JobBar() {
     <button
       class="ghost small"
       aria-label="Undo"
-      disabled={not studio.can_undo and tools.trail.corners.is_empty()}
-      on.click={keys.run(:undo)}
+      disabled={not undoing.can_undo}
+      on.click={undoing.undo()}
     >
       <Icon name={icons.undo_2}/><span class="wide-only">"Undo"</span>
     </button>
     <button
       class="ghost small"
       aria-label="Redo"
-      disabled={not studio.can_redo}
-      on.click={keys.run(:redo)}
+      disabled={not undoing.can_redo}
+      on.click={undoing.redo()}
     >
       <Icon name={icons.redo_2}/><span class="wide-only">"Redo"</span>
     </button>

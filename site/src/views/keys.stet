@@ -2,9 +2,11 @@
 import widgets/shortcuts { Command }
 import ../geometry/vec { Vec }
 import ../job/job { Placement }
+import ../state/dragging
 import ../state/hands
 import ../state/studio
 import ../state/tools
+import ../state/undoing
 
 pub type Action = undo | redo | let_go | finish | click | nudge(step: Vec, degrees: F64) | remove
 
@@ -42,12 +44,12 @@ pub fn on_the_bench() -> List<Command<Action>> {
 
 pub fn run(action: Action) {
   match action {
-    :undo | :remove if not tools.trail.corners.is_empty() => tools.drop_corner()
-    :undo => studio.step_back()
-    :redo => studio.step_forward()
-    :let_go => if studio.is_dragging { studio.cancel_drag() } else { tools.put_down() }
+    :undo => undoing.undo()
+    :redo => undoing.redo()
+    :let_go => if dragging.is_under_way { dragging.cancel() } else { tools.put_down() }
     :finish => tools.finish_trail()
     :click => hands.click_at_crosshair()
+    :remove if not tools.trail.corners.is_empty() => tools.drop_corner()
     :remove => if tools.tool == :arrange { studio.remove_chosen() } else { tools.remove_picked() }
     :nudge(step, degrees) => nudge(step, degrees)
   }

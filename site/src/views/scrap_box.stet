@@ -8,6 +8,7 @@ import ../job/job { Alloy, Job }
 import ../job/layout { Layout, Verdict }
 import ../job/units { Grams, Unit }
 import ../patterns/pattern { unroll }
+import ../state/history
 import ../state/notices { refuse }
 import ../state/scale
 import ../state/studio
@@ -29,7 +30,7 @@ pub view ScrapBoxSection() {
             scrap={scrap}
             weight={studio.weighed[i].grams()}
             is_benched={i == studio.box.bench}
-            on.choose={studio.put_on_bench(i)}
+            on.choose={history.put_on_bench(i)}
           />
         </li>
       }
