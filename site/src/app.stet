@@ -5,6 +5,7 @@ import widgets/toasts
 import ./box/box { ScrapBox }
 import ./job/job { Job }
 import ./job/leftover { leftover }
+import ./state/box_changes
 import ./state/history
 import ./state/studio
 import ./state/tools { start_job }
@@ -26,10 +27,10 @@ claim before start_job(_) { leftover(_) returned _ }
 
 // An offcut is removed, or the box replaced, only when she has agreed.
 claim before ScrapBox.without_benched(_) { dialog.confirm(accept: "Remove it") returned true }
-claim before studio.replace_box(_) { dialog.confirm(accept: "Replace it") returned true }
+claim before box_changes.replace_box(_) { dialog.confirm(accept: "Replace it") returned true }
 
 // No other file can put a whole box in its place, and so go round that question.
-claim never uses history.make_step except [studio.commit_box]
+claim never uses history.make_step except [studio.commit, box_changes.commit_box]
 
 // The old holes are cleared only when she says so.
 claim before Job.without_holes(_) { dialog.confirm(accept: "Clear them") returned true }

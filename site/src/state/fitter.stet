@@ -3,6 +3,7 @@ import widgets/toasts
 import ../fitting/fitting { fit_all }
 import ../job/job { Job }
 import ./studio
+import ./viewport
 
 fn misfits(job: Job) -> Int { job.layout(job.patterns()).verdict().misfits() }
 
@@ -20,7 +21,8 @@ pub action fit() {
     return toasts.show("Your layout beats any that was found, so it stays.")
   }
 
-  studio.commit_and_show(fitted)
+  studio.commit(fitted)
+  viewport.show_all()
   if left_out > 0 {
     toasts.show(
       "No room was found for {left_out.with_noun("piece", "pieces")}. Look below the offcut.",

@@ -5,6 +5,8 @@ import ../geometry/vec { Vec }
 import ../job/job { on_the_bench }
 import ../patterns/measure { Measure }
 import ./dragging
+import ./pieces
+import ./plan
 import ./studio
 import ./tools
 import ./tracing
@@ -56,7 +58,7 @@ fn act_on(pressed: Press) {
   from = if grip == :punch { snapped(spot, snaps) } else { spot }
   dragging.begin(Drag { grip, from, before: studio.job })
   match grip {
-    :slide(piece) | :turn(piece) => studio.choose(studio.job.pieces[piece].id)
+    :slide(piece) | :turn(piece) => pieces.choose(studio.job.pieces[piece].id)
     :move(part) => tools.pick(part)
     :split(rim, index) => {
       dragging.move_to(spot, false)
@@ -137,16 +139,16 @@ fn grip_at(spot: Vec, within: F64) -> Grip? {
     :arrange => piece_at(spot, within)
     :reshape => grip_on(studio.job.offcut, spot, within, viewport.pixel)
     // A press on a hole that's already there takes hold of it, and doesn't make a second.
-    :round_hole => :move(:hole(shape_at(studio.layout.holes, spot, 0.0) else return :punch))
+    :round_hole => :move(:hole(shape_at(plan.layout.holes, spot, 0.0) else return :punch))
     :outline | :sawn_hole | :photo => none
   }
 }
 
 fn piece_at(spot: Vec, within: F64) -> Grip? {
-  chosen = try studio.chosen
+  chosen = try pieces.chosen
   handle =
-    turning_handle(studio.job.pieces[chosen].placement, studio.patterns[chosen], viewport.pixel)
+    turning_handle(studio.job.pieces[chosen].placement, plan.patterns[chosen], viewport.pixel)
   if handle.distance_to(spot) <= within { return :turn(chosen) }
 
-  :slide(try shape_at(studio.layout.pieces, spot, within))
+  :slide(try shape_at(plan.layout.pieces, spot, within))
 }

@@ -28,9 +28,9 @@ fn save(next: ScrapBox) {
   @stored.save(next)
 }
 
-// Makes this the box, as one step that can be undone, or as the rest of the last one. Only
-// studio.stet may call it, as app.stet claims.
-pub fn make_step(next: ScrapBox, joins_last_step: Bool) {
+// Makes this the box, as one step that can be undone, or as the rest of the last one. A claim in
+// app.stet says who may call it.
+pub fn make_step(next: ScrapBox, joins_last_step: Bool = false) {
   if next == @box { return dragging.cancel() }
   @steps.record(@box, next, joins_last_step: joins_last_step or @latest_key == :repeating)
   save(next)

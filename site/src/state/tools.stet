@@ -12,6 +12,7 @@ import ../job/offcut { Hole, Offcut }
 import ./dragging
 import ./notices { refuse }
 import ./studio
+import ./viewport
 
 pub table Tool | title: Str      | draws: Bool | traces: Bool {
   arrange      | "Move patterns" | false       | false
@@ -87,7 +88,8 @@ pub fn put_down() {
 
 pub fn start_job(job: Job) {
   take_up(:arrange)
-  studio.commit_and_show(job)
+  studio.commit(job)
+  viewport.show_all()
 }
 
 // The new outline is used at once, with the old holes, in case the question is never answered.
@@ -95,7 +97,8 @@ pub fn use_outline_of(drawn: Offcut) {
   before = studio.job
   redrawn = before.with_outline_of(drawn)
   put_down()
-  studio.commit_and_show(redrawn)
+  studio.commit(redrawn)
+  viewport.show_all()
   if not redrawn.offcut.holes.is_empty() { ask_about_holes(before, redrawn) }
 }
 

@@ -3,6 +3,7 @@ import extra/gestures
 import ../bench/camera { Camera, middle }
 import ../box/box { ScrapId }
 import ../geometry/vec { Vec }
+import ./plan
 import ./studio
 
 var window_width = Window.size().0
@@ -17,7 +18,7 @@ task follow_window {
 // The camera shows everything until the bench is touched. From then on it mustn't move by itself.
 // Each offcut has its own.
 var held = Map<ScrapId, Camera>()
-pub live camera = @held.get(studio.scrap_id) else Camera.showing(studio.layout)
+pub live camera = @held.get(studio.scrap_id) else Camera.showing(plan.layout)
 
 // About how wide the bench is on the screen, in pixels. It only sets the size of labels and
 // handles.

@@ -5,6 +5,7 @@ import ../bench/camera { narrowest }
 import ../job/job { Sheet }
 import ../patterns/measure { brief }
 import ../state/fitter
+import ../state/plan
 import ../state/studio
 import ../state/tools
 import ../state/viewport
@@ -57,19 +58,19 @@ pub view Arranging() {
 view Readiness() {
   <div
     class="verdict"
-    class.ready={studio.can_saw}
-    class.troubled={not studio.verdict.is_ready()}
+    class.ready={plan.can_saw}
+    class.troubled={not plan.verdict.is_ready()}
     role="status"
   >
     <h3>
-      if studio.can_saw {
+      if plan.can_saw {
         <Icon name={icons.check}/>
-      } else if not studio.verdict.is_ready() {
+      } else if not plan.verdict.is_ready() {
         <Icon name={icons.triangle_alert}/>
       }
-      {headline(studio.verdict)}
+      {headline(plan.verdict)}
     </h3>
-    <p>{explanation(studio.verdict, studio.job)}</p>
+    <p>{explanation(plan.verdict, studio.job)}</p>
   </div>
 }
 

@@ -7,6 +7,7 @@ import widgets/toasts
 import ../box/backup { backup_of, box_in }
 import ../box/box { ScrapBox }
 import ../patterns/measure { Refusal }
+import ../state/box_changes
 import ../state/notices { refuse }
 import ../state/studio
 import ../state/tools
@@ -66,5 +67,5 @@ fn ask_to_open(file: File) {
   }
 
   tools.take_up(:arrange)
-  studio.replace_box(opened)
+  box_changes.replace_box(opened)
 }

@@ -8,6 +8,8 @@ import ../job/job { Piece, Placement }
 import ../patterns/pattern { Pattern }
 import ../state/hands
 import ../state/history
+import ../state/pieces
+import ../state/plan
 import ../state/studio
 import ../state/tools
 import ../state/viewport
@@ -51,21 +53,21 @@ pub view BenchDrawing() {
     }
   >
     <GraphPaper frame={@frame}/>
-    <Metal metal={studio.layout.metal} holes={studio.layout.holes}/>
+    <Metal metal={plan.layout.metal} holes={plan.layout.holes}/>
     for i, piece in studio.job.pieces {
       <g
         class="laid"
-        class.troubled={studio.verdict.troubles[i] is not none}
-        class.chosen={studio.chosen == i}
+        class.troubled={plan.verdict.troubles[i] is not none}
+        class.chosen={pieces.chosen == i}
       >
-        <LaidPiece piece={piece} pattern={studio.patterns[i]} margin={mm(studio.layout.margin)}/>
+        <LaidPiece piece={piece} pattern={plan.patterns[i]} margin={mm(plan.layout.margin)}/>
       </g>
     }
     // Annotations are laid out in pixels, so that they keep their size at any zoom.
     <g transform="scale({viewport.pixel})">
       match tools.tool {
         :arrange => {
-          <OverallSize metal={studio.layout.metal.bounds()}/>
+          <OverallSize metal={plan.layout.metal.bounds()}/>
           <TurningHandle/>
           <PieceLabels/>
         }

@@ -2,6 +2,7 @@
 import ../bench/labels { label_places, label_width }
 import ../geometry/vec { Bounds, Vec }
 import ../patterns/measure { brief }
+import ../state/plan
 import ../state/studio
 import ../state/viewport
 import ./ink { Arrows, Leader }
@@ -20,12 +21,12 @@ live inset = Bounds {
 live places: List<Vec?> = if @inset.width() < 3.0 * label_width {
   List.filled(@targets.size, none)
 } else {
-  label_places(@targets, studio.layout.pieces, @inset, viewport.pixel)
+  label_places(@targets, plan.layout.pieces, @inset, viewport.pixel)
 }
 
 pub view PieceLabels() {
   for i, piece in studio.job.pieces {
-    (target, trouble) = (@targets[i], studio.verdict.troubles[i])
+    (target, trouble) = (@targets[i], plan.verdict.troubles[i])
     <g class="tag" class.troubled={trouble is not none}>
       if @places[i] is some(place) {
         <Leader
@@ -46,7 +47,7 @@ pub view PieceKey() {
   <ul class="piece-key" aria-label="Key">
     for i, piece in studio.job.pieces {
       if @places[i] is not none { continue }
-      trouble = studio.verdict.troubles[i]
+      trouble = plan.verdict.troubles[i]
       <li class="tag" class.troubled={trouble is not none}>
         <b class="letter">{piece.letter()}</b>
         " "

@@ -4,15 +4,17 @@ import ../bench/parts { corners_of, midpoints, rims }
 import ../geometry/polygon { is_clockwise }
 import ../geometry/vec { Vec }
 import ../patterns/measure { brief }
+import ../state/pieces
+import ../state/plan
 import ../state/studio
 import ../state/tools
 import ../state/viewport
 import ./ink { line_path }
 
 pub view TurningHandle() {
-  chosen = studio.chosen else return
+  chosen = pieces.chosen else return
   placement = studio.job.pieces[chosen].placement
-  handle = turning_handle(placement, studio.patterns[chosen], viewport.pixel) / viewport.pixel
+  handle = turning_handle(placement, plan.patterns[chosen], viewport.pixel) / viewport.pixel
 
   <path class="hairline tether" d={line_path([Vec.at(placement.at) / viewport.pixel, handle])}/>
   <g class="turner" transform="translate({handle.x} {handle.y})">

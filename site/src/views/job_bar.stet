@@ -1,13 +1,14 @@
 import icons { Icon }
 import widgets/menus
 import ../job/samples { Sample }
+import ../state/box_changes
 import ../state/studio
 import ../state/tools
 import ../state/undoing
 
 fn add_offcut(sample: Sample) {
   tools.take_up(:arrange)
-  studio.add_scrap(sample.job())
+  box_changes.add_scrap(sample.job())
 }
 
 pub view JobBar() {

@@ -4,6 +4,7 @@ import ../geometry/vec { Vec }
 import ../job/job { Placement }
 import ../state/dragging
 import ../state/hands
+import ../state/pieces
 import ../state/studio
 import ../state/tools
 import ../state/undoing
@@ -50,7 +51,7 @@ pub fn run(action: Action) {
     :finish => tools.finish_trail()
     :click => hands.click_at_crosshair()
     :remove if not tools.trail.corners.is_empty() => tools.drop_corner()
-    :remove => if tools.tool == :arrange { studio.remove_chosen() } else { tools.remove_picked() }
+    :remove => if tools.tool == :arrange { pieces.remove_chosen() } else { tools.remove_picked() }
     :nudge(step, degrees) => nudge(step, degrees)
   }
 }
@@ -58,6 +59,6 @@ pub fn run(action: Action) {
 fn nudge(step: Vec, degrees: F64) {
   if tools.picked?.position(studio.job.offcut) is some(at) { return tools.move_picked(at + step) }
   if tools.tool != :arrange { return hands.move_crosshair(step) }
-  placement = studio.job.pieces[studio.chosen else return].placement
-  studio.place_chosen(Placement(Vec.at(placement.at) + step, placement.degrees + degrees))
+  placement = studio.job.pieces[pieces.chosen else return].placement
+  pieces.place_chosen(Placement(Vec.at(placement.at) + step, placement.degrees + degrees))
 }

@@ -6,6 +6,8 @@ import ../job/job { Alloy, Piece, Sheet, letter }
 import ../patterns/design { Cut, Design, Kind, cuts_for }
 import ../patterns/measure { Measure }
 import ../state/notices { refuse }
+import ../state/pieces
+import ../state/plan
 import ../state/studio
 import ./field { Field }
 import ./move_menu { MoveMenu }
@@ -21,7 +23,7 @@ table advice(kind: Kind) -> Str {
 
 pub view Measuring() {
   <SheetFields key={studio.scrap_id} sheet={studio.job.sheet}/>
-  if studio.chosen is some(index) {
+  if pieces.chosen is some(index) {
     piece = studio.job.pieces[index]
     <div class="piece-bar">
       <tabs.Tabs
@@ -29,7 +31,7 @@ pub view Measuring() {
         aria-label="Pieces"
         items={studio.job.pieces.map(it => it.id)}
         selected={piece.id}
-        on.select={studio.choose(value)}
+        on.select={pieces.choose(value)}
       >
         view label(id) {
           at = studio.job.index_of(id) else return
@@ -42,14 +44,14 @@ pub view Measuring() {
     <tabs.Panel id="pieces" class="piece-panel">
       <PieceFields key={(studio.scrap_id, piece.id)} piece={piece}/>
       <SketchFigure design={piece.design} thickness={studio.job.sheet.thickness}/>
-      <PatternFigure piece={piece} pattern={studio.patterns[index]}/>
+      <PatternFigure piece={piece} pattern={plan.patterns[index]}/>
     </tabs.Panel>
   } else {
     <div class="empty">
       <p>"What are you making? Choose a first piece, and its pattern is drawn here."</p>
       <div class="row">
         for kind in Kind.all {
-          <button on.click={studio.add_piece(kind)}>{kind.title}</button>
+          <button on.click={pieces.add(kind)}>{kind.title}</button>
         }
       </div>
     </div>
@@ -64,7 +66,7 @@ view AddMenu() {
       if @is_full { "No more pieces" } else { <Icon name={icons.plus}/> "Add a piece" }
     }
     for kind in Kind.all {
-      <menus.MenuItem on.click={studio.add_piece(kind)}>{kind.title}</menus.MenuItem>
+      <menus.MenuItem on.click={pieces.add(kind)}>{kind.title}</menus.MenuItem>
     }
   </menus.Menu>
 }
@@ -90,11 +92,11 @@ view SheetFields(sheet: Sheet) {
 }
 
 fn resize(design: Design, measure: Measure, size: F64) {
-  studio.redesign_chosen(design.resized(measure, size)) catch refusal { refuse(refusal) }
+  pieces.redesign_chosen(design.resized(measure, size)) catch refusal { refuse(refusal) }
 }
 
 fn recut(design: Design, cut: Cut) {
-  studio.redesign_chosen(design.recut(cut)) catch refusal { refuse(refusal) }
+  pieces.redesign_chosen(design.recut(cut)) catch refusal { refuse(refusal) }
 }
 
 view PieceFields(piece: Piece) {
@@ -119,7 +121,7 @@ view PieceFields(piece: Piece) {
     <p class="note">{advice(@design.kind)}</p>
     <div class="row piece-buttons">
       <MoveMenu design={@design}/>
-      <button class="ghost small" on.click={studio.remove_chosen()}>
+      <button class="ghost small" on.click={pieces.remove_chosen()}>
         <Icon name={icons.trash_2}/>"Remove piece {piece.letter()}"
       </button>
     </div>

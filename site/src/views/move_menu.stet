@@ -7,7 +7,9 @@ import ../box/box { ScrapBox }
 import ../box/moving { Destination, prospect, ranked }
 import ../job/job { letter }
 import ../patterns/design { Design }
+import ../state/pieces
 import ../state/scale
+import ../state/silver
 import ../state/studio
 import ../state/tools
 import ./wording { stock, weight_text }
@@ -33,7 +35,7 @@ view Destinations(design: Design) {
   task look_for_room {
     restart on studio.box, design
 
-    (box, weighed, wanted) = (studio.box, studio.weighed, design)
+    (box, weighed, wanted) = (studio.box, silver.weighed, design)
     places = List.filled_by(box.scraps.size, place => place).filter(place => place != box.bench)
     judged = await all_of(places, place => {
       job = box.scraps[place].job
@@ -67,7 +69,7 @@ view Destinations(design: Design) {
 
 fn move_to(place: Int) {
   tools.take_up(:arrange)
-  move = studio.move_chosen(place) else return
+  move = pieces.move_chosen(place) else return
   news = "It's now piece {letter(move.id())} on {studio.name}."
   if move.has_room {
     toasts.show(news)

@@ -6,6 +6,7 @@ import ../job/job { Sheet }
 import ../job/leftover { leftover }
 import ../patterns/measure { brief }
 import ../state/notices { refuse }
+import ../state/plan
 import ../state/studio
 import ../state/tools
 import ./ink { Leader }
@@ -27,10 +28,10 @@ pub view Printing() {
   <div class="printing">
     <div class="paper" tabindex="0" role="group" aria-label="Preview"><Template/></div>
     <aside>
-      <button class="primary" disabled={not studio.can_saw} on.click={print_template()}>
+      <button class="primary" disabled={not plan.can_saw} on.click={print_template()}>
         <Icon name={icons.printer}/>"Print the template"
       </button>
-      if not studio.can_saw {
+      if not plan.can_saw {
         <p class="note">"You can print once step 2 says that it's ready to saw."</p>
       }
       <EdgeCloseUp sheet={studio.job.sheet}/>
@@ -42,7 +43,7 @@ pub view Printing() {
         <li><b>"Saw."</b>" Keep the blade in the gray lane, then file back to the black line."</li>
         <li><b>"Form."</b>" Bend each piece until its two seam marks make a diamond."</li>
       </ol>
-      <button disabled={not studio.can_saw} on.click={keep_leftover()}>
+      <button disabled={not plan.can_saw} on.click={keep_leftover()}>
         <Icon name={icons.recycle}/>"All sawn? Start again from the leftover"
       </button>
     </aside>

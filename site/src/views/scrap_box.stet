@@ -8,9 +8,12 @@ import ../job/job { Alloy, Job }
 import ../job/layout { Layout, Verdict }
 import ../job/units { Grams, Unit }
 import ../patterns/pattern { unroll }
+import ../state/box_changes
 import ../state/history
 import ../state/notices { refuse }
+import ../state/plan { plan_for }
 import ../state/scale
+import ../state/silver
 import ../state/studio
 import ./backup_buttons { BackupButtons }
 import ./ink { outline_path }
@@ -28,7 +31,7 @@ pub view ScrapBoxSection() {
         <li>
           <Card
             scrap={scrap}
-            weight={studio.weighed[i].grams()}
+            weight={silver.weighed[i].grams()}
             is_benched={i == studio.box.bench}
             on.choose={history.put_on_bench(i)}
           />
@@ -53,7 +56,7 @@ view NameField() {
       id="scrap-name"
       autocomplete="off"
       value={"{studio.name}"}
-      on.change={studio.rename(value) catch refusal { refuse(refusal) }}
+      on.change={box_changes.rename(value) catch refusal { refuse(refusal) }}
     />
   </div>
 }
@@ -75,13 +78,13 @@ action ask_to_remove() {
     return toasts.show("The box changed meanwhile, so nothing was removed.")
   }
 
-  studio.remove_scrap()
+  box_changes.remove_scrap()
 }
 
 view Totals() {
   <dl class="totals">
     for alloy in Alloy.all {
-      total = total_of(alloy, studio.weighed, scale.unit) else continue
+      total = total_of(alloy, silver.weighed, scale.unit) else continue
       <div><dt>{alloy.title}</dt><dd>{scale.unit.text(total)}</dd></div>
     }
   </dl>
@@ -99,14 +102,11 @@ view UnitField() {
 // It shows the job as it's saved, so it does no work during a drag.
 view Card(scrap: Scrap, weight: Grams, is_benched: Bool, on.choose) {
   live job = scrap.job
-  live designs = @job.pieces.map(piece => piece.design)
-  live thickness = @job.sheet.thickness
-  live patterns = @designs.map(design => unroll(design, @thickness))
-  live layout = @job.layout(@patterns)
-  live verdict = @layout.verdict()
+  live its_plan = plan_for(@job)
+  live verdict = @its_plan.verdict
 
   <button class="plain scrap" aria-pressed={is_benched} on.click={on.choose()}>
-    <Thumbnail layout={@layout} verdict={@verdict}/>
+    <Thumbnail layout={@its_plan.layout} verdict={@verdict}/>
     <b class="scrap-name">{scrap.name}</b>
     <span class="stock">{stock(@job.sheet)}</span>
     <span class="weight">{weight_text(weight)}</span>

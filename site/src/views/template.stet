@@ -4,6 +4,7 @@ import ../job/job { Piece, Sheet }
 import ../job/paper { Paper, paper_width }
 import ../patterns/measure { brief }
 import ../patterns/pattern { Pattern }
+import ../state/plan
 import ../state/studio
 import ./ink { Blank, line_path, outline_path, transform_for }
 import ./wording { explanation, headline, made_for, stock }
@@ -13,17 +14,17 @@ const mm_per_inch = 25.4
 pub view Template() {
   <article class="template" aria-label="The template">
     <h3>"Sawing template · {studio.name} · {stock(studio.job.sheet)} thick"</h3>
-    if studio.can_saw {
+    if plan.can_saw {
       <p>
         "Print at 100%, and check both directions against a steel rule before you glue this down."
       </p>
     } else {
-      <p class="stop">"{headline(studio.verdict)}. {explanation(studio.verdict, studio.job)}"</p>
+      <p class="stop">"{headline(plan.verdict)}. {explanation(plan.verdict, studio.job)}"</p>
     }
     <Drawing/>
     <ul>
       for i, piece in studio.job.pieces {
-        pattern = studio.patterns[i]
+        pattern = plan.patterns[i]
         <li>
           <b>"{piece.letter()} {piece.design.title()}"</b>
           " for a {made_for(piece.design)}. File to {blank_size(pattern)} mm."
@@ -47,7 +48,7 @@ fn matrix(paper: Paper) -> Text {
 view Drawing() {
   live paper = Paper(studio.offcut)
   live (width, height) = (mm(paper_width), mm(@paper.height))
-  live outline = outline_path(studio.layout.metal.corners())
+  live outline = outline_path(plan.layout.metal.corners())
 
   <svg
     width="{@width}mm"
@@ -60,11 +61,11 @@ view Drawing() {
     <g transform={matrix(@paper)}>
       <clipPath id="on-metal"><path d={@outline}/></clipPath>
       <path class="brink edge" d={@outline}/>
-      for i, hole in studio.layout.holes key i {
+      for i, hole in plan.layout.holes key i {
         <path class="brink old-hole" d={outline_path(hole.corners())} clip-path="url(#on-metal)"/>
       }
       for i, piece in studio.job.pieces {
-        <SawLines piece={piece} pattern={studio.patterns[i]} sheet={studio.job.sheet}/>
+        <SawLines piece={piece} pattern={plan.patterns[i]} sheet={studio.job.sheet}/>
       }
     </g>
   </svg>

@@ -6,6 +6,7 @@ import ../job/job { Placement }
 import ../job/offcut { Offcut }
 import ../patterns/measure { Measure }
 import ../state/notices { refuse }
+import ../state/pieces
 import ../state/studio
 import ../state/tools
 import ./field { Field }
@@ -25,14 +26,14 @@ pub view ToolFields() {
 }
 
 view PlacementFields() {
-  chosen = studio.chosen else return
+  chosen = pieces.chosen else return
   piece = studio.job.pieces[chosen]
   (at, degrees) = (Vec.at(piece.placement.at), piece.placement.degrees)
 
   <div class="fields" key={piece.id}>
     <h3 class="kicker">"{piece.letter()} · {piece.design.title()}"</h3>
-    <PositionFields at={at} on.move={studio.place_chosen(Placement(value, degrees))}/>
-    <Field measure={:turn} amount={degrees} on.enter={studio.place_chosen(Placement(at, value))}/>
+    <PositionFields at={at} on.move={pieces.place_chosen(Placement(value, degrees))}/>
+    <Field measure={:turn} amount={degrees} on.enter={pieces.place_chosen(Placement(at, value))}/>
   </div>
 }
 

@@ -4,18 +4,20 @@ import extra/data_table
 import ../geometry/vec { Vec }
 import ../job/units { Grams, Unit }
 import ../job/weights { Fate, Weights, in_unit, piece_weight }
+import ../state/plan
 import ../state/scale
+import ../state/silver
 import ../state/studio
 import ./ink { Leader }
 import ./wording { fit_of, made_for, weight_text }
 
 pub view Weighing() {
-  live misfits = studio.verdict.misfits()
+  live misfits = plan.verdict.misfits()
 
   <div class="weighing">
     <figure>
-      <Sum weights={studio.weights} unit={scale.unit}/>
-      <Waffle weights={studio.weights}/>
+      <Sum weights={silver.weights} unit={scale.unit}/>
+      <Waffle weights={silver.weights}/>
       <figcaption class="note">
         "Each square is one percent of the offcut."
         if @misfits > 0 {
@@ -112,9 +114,9 @@ data Entry { letter: Text, piece: Text, purpose: Text, weight: Text }
 Entry is fields.Fields
 
 fn entry(index: Int) -> Entry {
-  (piece, trouble) = (studio.job.pieces[index], studio.verdict.troubles[index])
+  (piece, trouble) = (studio.job.pieces[index], plan.verdict.troubles[index])
   weight = if trouble is none {
-    weight_text(piece_weight(studio.patterns[index], studio.job.sheet))
+    weight_text(piece_weight(plan.patterns[index], studio.job.sheet))
   } else {
     fit_of(trouble, studio.job)
   }
