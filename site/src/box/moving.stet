@@ -75,7 +75,7 @@ pub fn move_piece(box: ScrapBox, index: Int, place: Int) -> Move? {
   // "Room found" is never wrong.
   claim if result is some(move) and prospect(to, from.pieces[index].design) == :room_found {
     joined = move.box.benched().job
-    fits(joined.layout(joined.patterns()), move.index)
+    fits(joined.fresh_layout(), move.index)
   }
 
   var left = copy box.benched().job

@@ -31,14 +31,14 @@ pub fn arrival(job: Job, design: Design) -> Arrival? {
       and identical(it.job.pieces[it.index].design, design)
   }
 
-  claim if result is some(it) and it.has_room { fits(it.job.layout(it.job.patterns()), it.index) }
+  claim if result is some(it) and it.has_room { fits(it.job.fresh_layout(), it.index) }
 
   id = try job.free_id()
   index = job.pieces.count(piece => piece.id < id)
   var next = job
   next.pieces.insert(index, Piece { id, design, placement: Placement(Vec {}) })
   next.pieces[index].placement = place_for(next, index)
-  has_room = next.layout(next.patterns()).trouble(index) is none
+  has_room = next.fresh_layout().trouble(index) is none
   if not has_room { next.pieces[index].placement = aside(next, index, [index]) }
   Arrival { job: next, index, has_room }
 }
@@ -47,8 +47,8 @@ pub fn arrival(job: Job, design: Design) -> Arrival? {
 pub proof fn no_other_stops_fitting(job: Job, more: Job, index: Int, other: Int) {
   require has_one_more(more, job, index), 0 <= other < job.pieces.size
 
-  spec before = job.layout(job.patterns())
-  spec after = more.layout(more.patterns())
+  spec before = job.fresh_layout()
+  spec after = more.fresh_layout()
 
   require fits(after, index), fits(before, other)
 

@@ -54,5 +54,5 @@ test "a new piece fits or lies below the metal, and the others fit just as they 
   Arrival { job, index, has_room } = arrived(before, entered(kind, cut, shares))
   expect index == 1 and [job.pieces[0], job.pieces[2]] == pieces
   expect which_fit(job) == [which_fit(before)[0], has_room, which_fit(before)[1]]
-  expect has_room or job.layout(job.patterns()).pieces[1].bounds().low.y > 50.0
+  expect has_room or job.fresh_layout().pieces[1].bounds().low.y > 50.0
 }

@@ -14,7 +14,7 @@ fn heaped(offcut: Offcut, designs: [Design]) -> Job {
   Job { offcut, pieces }
 }
 
-fn troubles(job: Job) -> List<Trouble?> { job.layout(job.patterns()).verdict().troubles }
+fn troubles(job: Job) -> List<Trouble?> { job.fresh_layout().verdict().troubles }
 
 test "a card with room for three bands takes three, and the rest are set aside" {
   fitted = fit_all(heaped(Offcut.rectangle(58.3, 16.0), List.filled(5, plain_band)))
@@ -48,7 +48,7 @@ test "a piece is either well placed or right off the metal" (
   corners = [Vec(0.0, 3.0), Vec(90.0, 0.0), Vec(60.0, 30.0), Vec(100.0, 50.0), Vec(4.0, 45.0)]
   offcut = Offcut(corners, [Hole.punched(Vec(F64(x), F64(y) / 2.0), 12.0)])
   fitted = fit_all(heaped(offcut, pieces.map(((kind, cut, shares)) => entered(kind, cut, shares))))
-  layout = fitted.layout(fitted.patterns())
+  layout = fitted.fresh_layout()
   for i, shape in layout.pieces {
     expect layout.trouble(i) is none or shape.bounds().low.y > 50.0
   }

@@ -149,6 +149,13 @@ pub fn Job.layout(self, patterns: [Pattern]) -> Layout {
   }
 }
 
+// For a caller that hasn't kept the patterns.
+pub fn Job.fresh_layout(self) -> Layout {
+  claim identical(result, @layout(@patterns()))
+
+  @layout(@patterns())
+}
+
 // This works everything out afresh, so it doesn't rest on anything that the page has kept.
 pub fn Job.can_be_sawn(self) -> Bool {
   spec laid_out = @layout(@patterns())

@@ -5,7 +5,7 @@ import ./offcut { Hole }
 // Each band is a strip of 56.86 by 4 mm with a margin of 0.6 mm, on an offcut of 80 by 50 mm.
 fn troubles(bands: [Piece], holes: [Hole] = []) -> List<Trouble?> {
   job = Job { offcut: Offcut { ..Offcut.rectangle(80.0, 50.0), holes }, pieces: bands }
-  job.layout(job.patterns()).verdict().troubles
+  job.fresh_layout().verdict().troubles
 }
 
 test "a margin may reach the edge, but not pass it by a micron" {

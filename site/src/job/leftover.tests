@@ -73,7 +73,7 @@ fn hole_is_the_margin(design: Design, filing: F64) -> Bool {
     pieces: [piece],
   }
 
-  sawn = job.layout(job.patterns()).pieces[0]
+  sawn = job.fresh_layout().pieces[0]
   hole = leftover(job).offcut.holes[0].shape()
   farthest = job.sheet.margin() * 102 / 100 + 3
   sawn.is_within(hole, job.sheet.margin() - 4)

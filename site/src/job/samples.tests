@@ -1,6 +1,6 @@
 import ../fitting/fitting { fit_all }
 
-fn is_ready(job: Job) -> Bool { job.layout(job.patterns()).verdict().is_ready() }
+fn is_ready(job: Job) -> Bool { job.fresh_layout().verdict().is_ready() }
 
 test "every sample can be fitted, and only the cabochons need to be" {
   for sample in Sample.all {

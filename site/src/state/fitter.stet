@@ -5,7 +5,7 @@ import ../job/job { Job }
 import ./studio
 import ./viewport
 
-fn misfits(job: Job) -> Int { job.layout(job.patterns()).verdict().misfits() }
+fn misfits(job: Job) -> Int { job.fresh_layout().verdict().misfits() }
 
 pub action fit() {
   skip if running

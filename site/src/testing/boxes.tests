@@ -14,7 +14,7 @@ pub fn strip(alloy: Alloy, thickness: F64, width: F64, height: F64) -> Job {
 }
 
 pub fn which_fit(job: Job) -> List<Bool> {
-  job.layout(job.patterns()).verdict().troubles.map(trouble => trouble is none)
+  job.fresh_layout().verdict().troubles.map(trouble => trouble is none)
 }
 
 // The first is on the bench.

@@ -79,7 +79,7 @@ test "each piece has a leader that crosses no other piece, or else is named in t
     (stacked_bands(), ["B", "C", "D"]),
   )
   tab = open_with(job)
-  pieces = job.layout(job.patterns()).pieces
+  pieces = job.fresh_layout().pieces
   var without_one = List<Text>()
   for i, piece in job.pieces {
     leader = drawn_leader(tab, i) else {

@@ -190,7 +190,7 @@ test "turned or not, everything is printed where it was checked, and clear of th
     expect ruler.high.x < edge.low.x or ruler.high.y < edge.low.y
   }
 
-  layout = job.layout(job.patterns())
+  layout = job.fresh_layout()
   var pieces = List<List<Vec>>(), marks = List<List<Vec>>()
   for i, piece in job.pieces {
     pieces.push(placed_box(job.pattern(i).outline(), piece.placement))
