@@ -8,7 +8,6 @@ import ./job/leftover { leftover }
 import ./state/box_changes
 import ./state/history
 import ./state/studio
-import ./state/tools { start_job }
 import ./views/arranging { Arranging }
 import ./views/field { end_entries_before_use }
 import ./views/job_bar { JobBar }
@@ -23,7 +22,7 @@ claim before Window.print() { Job.can_be_sawn(_) returned true }
 claim before leftover(sawn) { Job.can_be_sawn(sawn) returned true }
 
 // An offcut's job gives way only to its leftover.
-claim before start_job(_) { leftover(_) returned _ }
+claim before box_changes.start_job(_) { leftover(_) returned _ }
 
 // An offcut is removed, or the box replaced, only when she has agreed.
 claim before ScrapBox.without_benched(_) { dialog.confirm(accept: "Remove it") returned true }

@@ -50,6 +50,5 @@ pub fn place_chosen(placement: Placement) {
 pub fn move_chosen(place: Int) -> Move? {
   move = try box_changes.send_piece(try @chosen, place)
   choose(move.id())
-  viewport.show_all()
   move
 }

@@ -1,7 +1,5 @@
 // The tool in hand, and what it's drawing or has picked.
 import router
-import widgets/dialog
-import widgets/toasts
 import ../bench/drag { snapped }
 import ../bench/parts { Part }
 import ../bench/trail { Trail }
@@ -11,6 +9,7 @@ import ../job/job { Job }
 import ../job/offcut { Hole, Offcut }
 import ./dragging
 import ./notices { refuse }
+import ./questions
 import ./studio
 import ./viewport
 
@@ -52,7 +51,8 @@ pub live picked: Part? = if @last_picked?.position(studio.job.offcut) is none {
   @last_picked
 }
 
-// However another offcut comes to the bench, the hand starts afresh there.
+// Whatever was aimed at or picked belonged to the last offcut. The tool stays in hand, unless it's
+// new work that has come to the bench, as box_changes.stet decides.
 task follow_the_bench {
   restart on studio.scrap_id
 
@@ -86,12 +86,6 @@ pub fn put_down() {
   take_up(:arrange)
 }
 
-pub fn start_job(job: Job) {
-  take_up(:arrange)
-  studio.commit(job)
-  viewport.show_all()
-}
-
 // The new outline is used at once, with the old holes, in case the question is never answered.
 pub fn use_outline_of(drawn: Offcut) {
   before = studio.job
@@ -99,28 +93,7 @@ pub fn use_outline_of(drawn: Offcut) {
   put_down()
   studio.commit(redrawn)
   viewport.show_all()
-  if not redrawn.offcut.holes.is_empty() { ask_about_holes(before, redrawn) }
-}
-
-// Only she can tell a correction from a different scrap.
-pub action ask_about_holes(before: Job, redrawn: Job) {
-  restart if running
-
-  asked_of = studio.scrap_id
-  clears = await dialog.confirm(
-    "Keep the old holes?",
-    detail: "Keep them if you've corrected the same scrap, and they stay where they were. Clear them if it's a different one.",
-    accept: "Clear them",
-    decline: "Keep the holes",
-    is_destructive: true,
-  )
-  if not clears { return }
-  if studio.scrap_id != asked_of or studio.job != redrawn {
-    return toasts.show("The job changed meanwhile, so its holes were kept.")
-  }
-
-  // An outline that's just like the old one made no step for this to join.
-  studio.commit(redrawn.without_holes(), joins_last_step: redrawn != before)
+  if not redrawn.offcut.holes.is_empty() { questions.ask_about_holes(before, redrawn) }
 }
 
 pub fn aim_at(spot: Vec?) { @aim = spot }

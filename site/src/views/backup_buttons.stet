@@ -2,15 +2,12 @@
 import icons { Icon }
 import page
 import uploads
-import widgets/dialog
-import widgets/toasts
 import ../box/backup { backup_of, box_in }
 import ../box/box { ScrapBox }
 import ../patterns/measure { Refusal }
-import ../state/box_changes
 import ../state/notices { refuse }
+import ../state/questions
 import ../state/studio
-import ../state/tools
 
 pub view BackupButtons() {
   var chosen: File? = none
@@ -20,7 +17,7 @@ pub view BackupButtons() {
   task open_chosen {
     loop {
       await until @chosen is not none
-      if @chosen.take() is some(file) { await ask_to_open(file) }
+      if @chosen.take() is some(file) { await open_box(file) }
     }
   }
 
@@ -48,24 +45,8 @@ fn turn_down(reason: Str) {
   refuse(Refusal { reason: "That file can't be opened. {reason}" })
 }
 
-fn count_of(box: ScrapBox) -> Text { box.scraps.size.with_noun("offcut", "offcuts") }
-
-fn ask_to_open(file: File) {
+fn open_box(file: File) {
   text = await Files.read_text(file) else return turn_down("It can't be read as text.")
   opened = box_in(text, page.uuid()) catch refusal { return turn_down(refusal.reason) }
-  asked_of = studio.box
-  agrees = await dialog.confirm(
-    "Replace the whole box?",
-    detail: "Yours has {count_of(asked_of)}, and the file has {count_of(opened)}. Undo brings yours back, but not once you've left this page.",
-    accept: "Replace it",
-    decline: "Keep mine",
-    is_destructive: true,
-  )
-  if not agrees { return }
-  if studio.box.scraps != asked_of.scraps {
-    return toasts.show("The box changed meanwhile, so it wasn't replaced.")
-  }
-
-  tools.take_up(:arrange)
-  box_changes.replace_box(opened)
+  await questions.ask_to_replace_box(opened)
 }

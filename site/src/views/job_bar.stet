@@ -3,13 +3,7 @@ import widgets/menus
 import ../job/samples { Sample }
 import ../state/box_changes
 import ../state/studio
-import ../state/tools
 import ../state/undoing
-
-fn add_offcut(sample: Sample) {
-  tools.take_up(:arrange)
-  box_changes.add_scrap(sample.job())
-}
 
 pub view JobBar() {
   <div class="job-bar">
@@ -18,7 +12,9 @@ pub view JobBar() {
     <menus.Menu class="ghost small" disabled={studio.box.is_full()}>
       view label() { "New offcut" <Icon name={icons.chevron_down}/> }
       for sample in Sample.all {
-        <menus.MenuItem on.click={add_offcut(sample)}>{sample.title}</menus.MenuItem>
+        <menus.MenuItem on.click={box_changes.add_scrap(sample.job())}>
+          {sample.title}
+        </menus.MenuItem>
       }
     </menus.Menu>
     <button

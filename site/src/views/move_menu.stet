@@ -11,7 +11,6 @@ import ../state/pieces
 import ../state/scale
 import ../state/silver
 import ../state/studio
-import ../state/tools
 import ./wording { stock, weight_text }
 
 pub view MoveMenu(design: Design) {
@@ -68,7 +67,6 @@ view Destinations(design: Design) {
 }
 
 fn move_to(place: Int) {
-  tools.take_up(:arrange)
   move = pieces.move_chosen(place) else return
   news = "It's now piece {letter(move.id())} on {studio.name}."
   if move.has_room {

@@ -1,7 +1,7 @@
 // A press on the bench may end an entry or choose a piece, and either can move the bench.
 import browser
 import ../state/hands
-import ../state/tools
+import ../state/questions
 import ./field { end_entry }
 
 // The page is drawn again after each of these listeners. With on.pointerdown in the markup, a
@@ -49,11 +49,11 @@ fn drift_of(bench: Element) -> F64 { bench.get_bounding_client_rect().top - hand
 // The second half of a double click could answer the question too.
 fn ignore_stray_clicks(bench: Element) {
   bench.on_touchend(touch => {
-    if tools.ask_about_holes.running or drift_of(bench).abs() > 1.0 { touch.prevent_default() }
+    if questions.ask_about_holes.running or drift_of(bench).abs() > 1.0 { touch.prevent_default() }
   })
 
   window.on_click(
-    click => if tools.ask_about_holes.running and click.detail > 1 { click.stop_propagation() },
+    click => if questions.ask_about_holes.running and click.detail > 1 { click.stop_propagation() },
     capture: true,
   )
 }

@@ -5,10 +5,10 @@ import ../geometry/vec { Vec }
 import ../job/job { Sheet }
 import ../job/leftover { leftover }
 import ../patterns/measure { brief }
+import ../state/box_changes
 import ../state/notices { refuse }
 import ../state/plan
 import ../state/studio
-import ../state/tools
 import ./ink { Leader }
 import ./template { Template }
 
@@ -20,7 +20,7 @@ fn print_template() {
 fn keep_leftover() {
   job = studio.job
   if not job.can_be_sawn() { return }
-  tools.start_job(leftover(job)) catch refusal { return refuse(refusal) }
+  box_changes.start_job(leftover(job)) catch refusal { return refuse(refusal) }
   toasts.show("The pieces are now old holes in the offcut. Undo brings them back.")
 }
 

@@ -1,7 +1,5 @@
 // Above step 1: every offcut in the box, and how much there is of each metal.
 import icons { Icon }
-import widgets/dialog
-import widgets/toasts
 import ../box/box { Scrap }
 import ../box/totals { total_of }
 import ../job/job { Alloy, Job }
@@ -12,6 +10,7 @@ import ../state/box_changes
 import ../state/history
 import ../state/notices { refuse }
 import ../state/plan { plan_for }
+import ../state/questions
 import ../state/scale
 import ../state/silver
 import ../state/studio
@@ -40,7 +39,11 @@ pub view ScrapBoxSection() {
     </ul>
     <footer>
       <NameField key={studio.scrap_id}/>
-      <button class="ghost small" disabled={studio.box.scraps.size == 1} on.click={ask_to_remove()}>
+      <button
+        class="ghost small"
+        disabled={studio.box.scraps.size == 1}
+        on.click={questions.ask_to_remove()}
+      >
         <Icon name={icons.trash_2}/>"Remove offcut"
       </button>
       <BackupButtons/>
@@ -59,26 +62,6 @@ view NameField() {
       on.change={box_changes.rename(value) catch refusal { refuse(refusal) }}
     />
   </div>
-}
-
-action ask_to_remove() {
-  skip if running
-
-  asked_of = studio.scrap
-  pieces = asked_of.job.pieces.size.with_noun("piece", "pieces")
-  agrees = await dialog.confirm(
-    "Remove {asked_of.name}?",
-    detail: "It has {pieces}. Undo brings it back, but not once you've left this page.",
-    accept: "Remove it",
-    decline: "Keep it",
-    is_destructive: true,
-  )
-  if not agrees { return }
-  if studio.scrap != asked_of or studio.box.scraps.size == 1 {
-    return toasts.show("The box changed meanwhile, so nothing was removed.")
-  }
-
-  box_changes.remove_scrap()
 }
 
 view Totals() {
