@@ -6,10 +6,10 @@ import ./box/box { ScrapBox }
 import ./job/job { Job }
 import ./job/leftover { leftover }
 import ./state/box_changes
+import ./state/entries { end_entries_before_use }
 import ./state/history
 import ./state/studio
 import ./views/arranging { Arranging }
-import ./views/field { end_entries_before_use }
 import ./views/job_bar { JobBar }
 import ./views/keys
 import ./views/measuring { Measuring }

@@ -21,6 +21,11 @@ pub fn benched(tab: BrowserTab) -> Text {
   tab.texts(css(".scrap[aria-pressed=true] .scrap-name")).join(" and ")
 }
 
+// The chosen piece's.
+pub fn position(tab: BrowserTab) -> List<Text> {
+  ["Across", "Down", "Turn"].map(it => tab.value(it))
+}
+
 pub fn drawn_outline(tab: BrowserTab) -> Text? { tab.attribute(css("#bench .outline"), "d") }
 
 // All that the browser's own Print puts on paper, with the name of any drawing.

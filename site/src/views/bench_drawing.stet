@@ -6,10 +6,10 @@ import ../geometry/shape { Shape }
 import ../geometry/vec { Bounds, Vec, mm }
 import ../job/job { Piece, Placement }
 import ../patterns/pattern { Pattern }
-import ../state/hands
 import ../state/history
 import ../state/pieces
 import ../state/plan
+import ../state/presses
 import ../state/studio
 import ../state/tools
 import ../state/viewport
@@ -18,7 +18,6 @@ import ./handles { CornerHandles, Crosshair, PickedMark, TrailInProgress, Turnin
 import ./ink { Blank, Leader, outline_path, transform_for }
 import ./keys
 import ./photo { ScaleMarks }
-import ./presses { hear_presses }
 import ./wording { fit_of }
 
 pub view BenchDrawing() {
@@ -40,10 +39,10 @@ pub view BenchDrawing() {
     aria-label="The offcut, with the patterns on it"
     aria-describedby="bench-hint"
     tabindex="0"
-    on.mount={hear_presses(element)}
-    on.pointermove={hands.move(event)}
-    on.pointerup={hands.lift(event)}
-    on.pointercancel={hands.cancel(event)}
+    on.mount={presses.listen_to(element)}
+    on.pointermove={presses.move(event)}
+    on.pointerup={presses.lift(event)}
+    on.pointercancel={presses.cancel(event)}
     on.pointerleave={tools.aim_at(none)}
     on.wheel={turn_wheel(event)}
     on.keydown={

@@ -1,5 +1,6 @@
-import browser
+// The field that every number is entered in.
 import ../patterns/measure { Measure, brief }
+import ../state/entries { entry_so_far }
 import ../state/history
 import ../state/notices { refuse }
 
@@ -9,36 +10,6 @@ table step_for(measure: Measure) -> F64 {
   :us_size                                => 0.25
   :thickness or :kerf or :filing or :ease => 0.05
   else                                    => 0.1
-}
-
-// A field hands over its entry when it loses the focus, which can move anything on the page. So a
-// control that's pressed doesn't take the focus until its click has arrived. The browser's own
-// Print wouldn't take it at all, and nor would leaving the page.
-pub fn end_entries_before_use(page: Element) {
-  page.on_mousedown(
-    press => if control_ending_entry(press) is not none { press.prevent_default() },
-    capture: true,
-  )
-  page.on_click(
-    click => if control_ending_entry(click) is some(control) {
-      end_entry()
-      control.focus(focus_visible: false, prevent_scroll: true)
-    },
-    capture: true,
-  )
-  window.on_beforeprint(_ => end_entry())
-  window.on_pagehide(_ => end_entry())
-}
-
-fn control_ending_entry(event: MouseEvent) -> Element? {
-  if focused_field() is none { return none }
-  (try event.target?.as<Element>()).closest("button, label, [role=tab]")
-}
-
-fn focused_field() -> HTMLInputElement? { document.active_element?.as<HTMLInputElement>() }
-
-pub fn end_entry() {
-  if focused_field() is some(field) { field.blur() }
 }
 
 fn number_in(typed: Str) -> F64 { typed.trim().replace(",", ".").to_float() else F64.nan() }
@@ -61,9 +32,7 @@ pub view Field(measure: Measure, amount: F64?, on.enter: F64, on.draft: Bool) {
   // On the input itself, on.input would put the amount back after every keystroke.
   <div
     class="field"
-    on.input={
-      if focused_field() is some(field) { on.draft(measure.allows(number_in(field.value))) }
-    }
+    on.input={if entry_so_far() is some(typed) { on.draft(measure.allows(number_in(typed))) }}
   >
     <label for="field-{measure.name}">{measure.label}</label>
     <span class="input">

@@ -2,8 +2,8 @@
 import widgets/shortcuts { Command }
 import ../geometry/vec { Vec }
 import ../job/job { Placement }
+import ../state/crosshair
 import ../state/dragging
-import ../state/hands
 import ../state/pieces
 import ../state/studio
 import ../state/tools
@@ -49,7 +49,7 @@ pub fn run(action: Action) {
     :redo => undoing.redo()
     :let_go => if dragging.is_under_way { dragging.cancel() } else { tools.put_down() }
     :finish => tools.finish_trail()
-    :click => hands.click_at_crosshair()
+    :click => crosshair.click()
     :remove if not tools.trail.corners.is_empty() => tools.drop_corner()
     :remove => if tools.tool == :arrange { pieces.remove_chosen() } else { tools.remove_picked() }
     :nudge(step, degrees) => nudge(step, degrees)
@@ -58,7 +58,7 @@ pub fn run(action: Action) {
 
 fn nudge(step: Vec, degrees: F64) {
   if tools.picked?.position(studio.job.offcut) is some(at) { return tools.move_picked(at + step) }
-  if tools.tool != :arrange { return hands.move_crosshair(step) }
+  if tools.tool != :arrange { return crosshair.move_by(step) }
   placement = studio.job.pieces[pieces.chosen else return].placement
   pieces.place_chosen(Placement(Vec.at(placement.at) + step, placement.degrees + degrees))
 }
