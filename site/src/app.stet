@@ -51,34 +51,34 @@ view Page() {
         </p>
       }
       <ScrapBoxSection/>
-      <Step
+      <NumberedSection
         number={1}
         title="Measure, and unroll"
         summary="Bent sheet stretches outside and crowds inside. Only its middle keeps its length, so patterns are measured there."
       >
         <Measuring/>
-      </Step>
-      <Step
+      </NumberedSection>
+      <NumberedSection
         number={2}
         title="Fit them on your offcut"
         summary="Draw the scrap as it really is, old holes and all. Then slide and turn the patterns until each one has room."
       >
         <Arranging/>
-      </Step>
-      <Step
+      </NumberedSection>
+      <NumberedSection
         number={3}
         title="See where the silver goes"
         summary="All of the offcut ends up in one of three places. Weights are worked out from its area, thickness and alloy."
       >
         <Weighing/>
-      </Step>
-      <Step
+      </NumberedSection>
+      <NumberedSection
         number={4}
         title="Print, glue and saw"
         summary="The drawing prints at true size on one upright sheet of A4 or Letter."
       >
         <Printing/>
-      </Step>
+      </NumberedSection>
     </main>
     <toasts.ToastList/>
     <dialog.ConfirmDialog/>
@@ -94,7 +94,7 @@ view Masthead() {
   </header>
 }
 
-view Step(number: Int, title: Str, summary: Str, children: view()) {
+view NumberedSection(number: Int, title: Str, summary: Str, children: view()) {
   <section class="step" aria-label={title}>
     <hgroup>
       <h2><span class="step-number">"{number}"</span>" {title}"</h2>

@@ -1,13 +1,14 @@
 // The whole box as one file.
 import json { Json }
+import ../common/refusal { Refusal }
 import ../geometry/vec { mm }
 import ../job/job { Job, Piece, Placement }
-import ../patterns/measure { Measure, Refusal }
+import ../patterns/measure { Measure }
 import ./box { Name, Scrap, ScrapBox, ScrapId, are_alike }
 
 // A file has no ids, so an offcut that's opened never takes over another's photo.
-data Entry { name: Name, job: Job }
-data Backup { offcuts: List<Entry>, bench: Int }
+data SavedOffcut { name: Name, job: Job }
+data Backup { offcuts: List<SavedOffcut>, bench: Int }
 Backup is Json { is_saved = true }
 
 pub fn backup_of(box: ScrapBox) -> Text { json.encode(packed(box)) }
@@ -26,7 +27,7 @@ spec fn have_the_same_contents(box: ScrapBox, backup: Backup) -> Bool {
 fn packed(box: ScrapBox) -> Backup {
   claim have_the_same_contents(box, result)
 
-  offcuts = box.scraps.map(scrap => Entry { name: scrap.name, job: scrap.job })
+  offcuts = box.scraps.map(scrap => SavedOffcut { name: scrap.name, job: scrap.job })
   Backup { offcuts, bench: box.bench }
 }
 
@@ -48,12 +49,12 @@ fn unpacked(backup: Backup, batch: ScrapId) -> ScrapBox {
   claim succeeds == keeps_the_rules(backup)
   claim if succeeds { have_the_same_contents(result, backup) }
 
-  for done, entry in backup.offcuts {
+  for done, saved in backup.offcuts {
     invariant every i in 0..done {
       every piece in backup.offcuts[i].job.pieces { stray_measure(piece) is none }
     }
 
-    check_pieces(entry)
+    check_pieces(saved)
   }
 
   scraps = List.filled_by(backup.offcuts.size, i => Scrap {
@@ -65,12 +66,12 @@ fn unpacked(backup: Backup, batch: ScrapId) -> ScrapBox {
   ScrapBox.holding(scraps, backup.bench)
 }
 
-fn check_pieces(entry: Entry) {
-  claim succeeds == every piece in entry.job.pieces { stray_measure(piece) is none }
+fn check_pieces(saved: SavedOffcut) {
+  claim succeeds == every piece in saved.job.pieces { stray_measure(piece) is none }
 
-  for piece in entry.job.pieces {
+  for piece in saved.job.pieces {
     if stray_measure(piece) is some(measure) {
-      fail Refusal { reason: "{measure.refusal().reason} See {piece.letter()} on {entry.name}." }
+      fail Refusal { reason: "{measure.refusal().reason} See {piece.letter()} on {saved.name}." }
     }
   }
 }
@@ -104,8 +105,8 @@ proof fn a_backup_reads_back(backup: Backup) {
   claim decoded(json.encode(backup)) returns again and identical(again, backup)
 
   if decoded(json.encode(backup)) returns again {
-    prove every i, entry in backup.offcuts { identical(again.offcuts[i], entry) } by {
-      a_copy_is_the_same_job(again.offcuts[i].job, entry.job)
+    prove every i, saved in backup.offcuts { identical(again.offcuts[i], saved) } by {
+      a_copy_is_the_same_job(again.offcuts[i].job, saved.job)
     }
   }
 }

@@ -56,7 +56,7 @@ test "a file that isn't a box is refused" {
 
 test "a box of 1 to 24 offcuts opens, and no other" {
   count = each(0, 1, 24, 25)
-  offcuts = List.filled_by(count, i => Entry { name: "Scrap {i}", job: Sample.blank.job() })
+  offcuts = List.filled_by(count, i => SavedOffcut { name: "Scrap {i}", job: Sample.blank.job() })
   expect refusal_of(json.encode(Backup { offcuts, bench: 0 }))
     == if count is 1 | 24 {
       "It opened."

@@ -1,8 +1,8 @@
 // The scrap box: every offcut that the jeweler keeps, each with its job, and which is on the bench.
 import json { Json }
 import unicode
+import ../common/refusal { Refusal }
 import ../job/job { Job }
-import ../patterns/measure { Refusal }
 
 pub const most_scraps = 24
 

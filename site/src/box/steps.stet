@@ -5,21 +5,26 @@ import ./box { ScrapBox }
 
 data Version { box: ScrapBox, arrived_on: Int }
 
-pub type Steps { history: undo.History<Version>, present: Version }
+pub type UndoSteps { history: undo.History<Version>, present: Version }
 
 fn Version.new(box: ScrapBox) -> Version { Version { box, arrived_on: box.bench } }
 
-pub fn Steps.new(box: ScrapBox) -> Steps {
-  Steps { history: undo.History<Version>.new(max_steps: 200), present: Version(box) }
+pub fn UndoSteps.new(box: ScrapBox) -> UndoSteps {
+  UndoSteps { history: undo.History<Version>.new(max_steps: 200), present: Version(box) }
 }
 
-pub fn Steps.can_undo(self) -> Bool { @history.can_undo() }
-pub fn Steps.can_redo(self) -> Bool { @history.can_redo() }
+pub fn UndoSteps.can_undo(self) -> Bool { @history.can_undo() }
+pub fn UndoSteps.can_redo(self) -> Bool { @history.can_redo() }
 
 // Whether these steps led to the box, whichever offcut has been chosen since.
-pub fn Steps.lead_to(self, box: ScrapBox) -> Bool { @present.box.scraps == box.scraps }
+pub fn UndoSteps.lead_to(self, box: ScrapBox) -> Bool { @present.box.scraps == box.scraps }
 
-pub fn Steps.record(edit self, before: ScrapBox, after: ScrapBox, joins_last_step: Bool = false) {
+pub fn UndoSteps.record(
+  edit self,
+  before: ScrapBox,
+  after: ScrapBox,
+  joins_last_step: Bool = false,
+) {
   if not joins_last_step {
     @history.record(Version { box: before, arrived_on: @present.arrived_on })
   }
@@ -27,10 +32,10 @@ pub fn Steps.record(edit self, before: ScrapBox, after: ScrapBox, joins_last_ste
   @present = Version(after)
 }
 
-pub fn Steps.back(edit self) -> ScrapBox? {
+pub fn UndoSteps.back(edit self) -> ScrapBox? {
   if @history.undo(edit @present) { @present.box } else { none }
 }
 
-pub fn Steps.forward(edit self) -> ScrapBox? {
+pub fn UndoSteps.forward(edit self) -> ScrapBox? {
   if @history.redo(edit @present) { @present.box.with_bench(@present.arrived_on) } else { none }
 }

@@ -5,7 +5,9 @@ type Move = choose(u8) | add | rename | remove | undo | redo
 
 test "Undo gives the box as its step found it, and Redo as it left it" (moves: [Move; 24]) {
   var box = four_offcuts()
-  var steps = Steps(box), done = List<(ScrapBox, ScrapBox)>(), undone = List<(ScrapBox, ScrapBox)>()
+  var steps = UndoSteps(box)
+  var done = List<(ScrapBox, ScrapBox)>()
+  var undone = List<(ScrapBox, ScrapBox)>()
   for i, move in moves {
     before = copy box
     match move {

@@ -16,27 +16,27 @@ const pushes = [
 ]
 
 // A piece with its margin, and its stencil at each angle that's worth trying.
-data Blank { index: Int, outline: List<Vec>, stencils: List<(F64, Stencil)> }
+data Candidate { index: Int, outline: List<Vec>, stencils: List<(F64, Stencil)> }
 
 data Attempt { placed: List<(Int, Placement)> = [], missed: List<Int> = [], spread: F64 = 0.0 }
 
 // Lays out every piece afresh. Those that find no room are set down below the offcut.
 pub fn fit_all(job: Job) -> Job {
   room = Room(job.offcut.shape(), job.offcut.hole_shapes())
-  var blanks = List.filled_by(job.pieces.size, index => blank_for(job, index, room))
-  blanks.sort_by(blank => -Bounds.around(blank.outline).width())
+  var candidates = List.filled_by(job.pieces.size, index => candidate_for(job, index, room))
+  candidates.sort_by(candidate => -Bounds.around(candidate.outline).width())
 
   var attempts = List<Attempt>()
   for _ in 0..4 {
     // The first piece has the same openings whichever way it's pushed.
-    first = if blanks.is_empty() { [] } else { openings_for(room, blanks[0]) }
-    round = pushes.map(push => attempt(room, blanks, first, push))
+    first = if candidates.is_empty() { [] } else { openings_for(room, candidates[0]) }
+    round = pushes.map(push => attempt(room, candidates, first, push))
     missed = best_of(round).missed
     attempts += round
-    if missed.is_empty() or missed.size == blanks.size { break }
+    if missed.is_empty() or missed.size == candidates.size { break }
 
     // Whatever missed out gets first pick next time.
-    blanks.sort_by(blank => not missed.has(blank.index))
+    candidates.sort_by(candidate => not missed.has(candidate.index))
   }
 
   best = best_of(attempts)
@@ -58,19 +58,19 @@ pub fn place_for(job: Job, index: Int) -> Placement {
     if i != index { room.use_up(piece.placement.shape_of(with_margin(job, i))) }
   }
 
-  blank = blank_for(job, index, room)
-  best_place(blank, openings_for(room, blank), pushes[0]) else aside(job, index, [index])
+  candidate = candidate_for(job, index, room)
+  best_place(candidate, openings_for(room, candidate), pushes[0]) else aside(job, index, [index])
 }
 
 fn with_margin(job: Job, index: Int) -> List<Vec> {
   polygon.grown(job.pattern(index).outline(), mm(job.sheet.margin()) + slack)
 }
 
-fn blank_for(job: Job, index: Int, room: Room) -> Blank {
+fn candidate_for(job: Job, index: Int, room: Room) -> Candidate {
   outline = with_margin(job, index)
   stencils = angles(job.offcut.shape())
     .map(degrees => (degrees, room.stencil(Placement(Vec {}, degrees).shape_of(outline))))
-  Blank { index, outline, stencils }
+  Candidate { index, outline, stencils }
 }
 
 // Every 15°, and both ways along each of the offcut's longest edges.
@@ -89,19 +89,19 @@ fn angles(metal: Shape) -> List<F64> {
   found
 }
 
-fn attempt(take room: Room, blanks: [Blank], first: List<List<Vec>>, push: Vec) -> Attempt {
+fn attempt(take room: Room, candidates: [Candidate], first: List<List<Vec>>, push: Vec) -> Attempt {
   var outcome = Attempt {}, corners = List<Vec>()
-  for i, blank in blanks {
-    openings = if i == 0 { copy first } else { openings_for(room, blank) }
-    placement = best_place(blank, openings, push) else {
-      outcome.missed.push(blank.index)
+  for i, candidate in candidates {
+    openings = if i == 0 { copy first } else { openings_for(room, candidate) }
+    placement = best_place(candidate, openings, push) else {
+      outcome.missed.push(candidate.index)
       continue
     }
 
-    shape = placement.shape_of(blank.outline)
+    shape = placement.shape_of(candidate.outline)
     room.use_up(shape)
     corners += shape.corners()
-    outcome.placed.push((blank.index, placement))
+    outcome.placed.push((candidate.index, placement))
     used = Bounds.around(corners)
     outcome.spread = used.width() * used.height()
   }
@@ -114,18 +114,18 @@ fn best_of(attempts: [Attempt]) -> Attempt {
   attempts.min_by(it => (it.missed.size, it.spread)) else panic("there's always an attempt")
 }
 
-fn openings_for(room: Room, blank: Blank) -> List<List<Vec>> {
-  blank.stencils.map(((_, stencil)) => room.openings(stencil))
+fn openings_for(room: Room, candidate: Candidate) -> List<List<Vec>> {
+  candidate.stencils.map(((_, stencil)) => room.openings(stencil))
 }
 
-fn best_place(blank: Blank, openings: [List<Vec>], push: Vec) -> Placement? {
+fn best_place(candidate: Candidate, openings: [List<Vec>], push: Vec) -> Placement? {
   var best: Placement? = none, least = F64.infinity()
-  for i, (degrees, _) in blank.stencils {
+  for i, (degrees, _) in candidate.stencils {
     way = push.turned(-degrees.to_radians())
-    jut = blank.outline.map(spot => spot.dot(way)).max() else 0.0
+    jut = candidate.outline.map(spot => spot.dot(way)).max() else 0.0
     for shift in openings[i] {
-      reach = shift.dot(push) + jut
-      if reach < least - slack { (best, least) = (Placement(shift, degrees), reach) }
+      extent = shift.dot(push) + jut
+      if extent < least - slack { (best, least) = (Placement(shift, degrees), extent) }
     }
   }
 

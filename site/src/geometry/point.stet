@@ -3,9 +3,9 @@
 import json { Json }
 
 // Two meters each way is far beyond the bench, and keeps products of coordinates from overflowing.
-pub const reach = 2_000_000
+pub const max_coordinate = 2_000_000
 
-pub type Coordinate = Int where -reach <= it <= reach
+pub type Coordinate = Int where -max_coordinate <= it <= max_coordinate
 
 // The distance that two things have to keep between them, in microns.
 pub type Gap = Int where 1 <= it <= 10_000

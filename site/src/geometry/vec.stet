@@ -1,4 +1,4 @@
-import ./point { Point, reach }
+import ./point { Point, max_coordinate }
 
 // A position or a step in millimeters, with y pointing down. Angles are in radians, clockwise.
 pub data Vec { x: F64 = 0.0, y: F64 = 0.0 }
@@ -35,7 +35,10 @@ pub fn Vec.point(self) -> Point {
 }
 
 pub fn mm(microns: Int) -> F64 { F64(microns) / 1000.0 }
-pub fn microns(mm: F64) -> Int { (mm * 1000.0).round().to_int_clamped(-reach, reach) }
+
+pub fn microns(mm: F64) -> Int {
+  (mm * 1000.0).round().to_int_clamped(-max_coordinate, max_coordinate)
+}
 
 // An upright rectangle.
 pub data Bounds { low: Vec, high: Vec }

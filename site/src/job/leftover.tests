@@ -1,6 +1,7 @@
+import ../common/refusal { Refusal }
 import ../geometry/vec { Vec }
 import ../patterns/design { Cut, Design, Kind }
-import ../patterns/measure { Measure, Refusal }
+import ../patterns/measure { Measure }
 import ../testing/designs { Percent, designed, entered, share_of }
 import ./job { Alloy, Piece, Placement, Sheet }
 import ./offcut { Offcut }

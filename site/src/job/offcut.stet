@@ -1,11 +1,13 @@
 // The scrap of sheet that the jeweler has.
 import json { Json }
 import math { pi, tau }
+import ../common/numbers { brief }
+import ../common/refusal { Refusal }
 import ../geometry/point { Point }
 import ../geometry/region
 import ../geometry/shape { Shape, is_simple }
 import ../geometry/vec { Vec, microns }
-import ../patterns/measure { Measure, Refusal, brief }
+import ../patterns/measure { Measure }
 
 pub type Outline = List<Point>
   where is_simple(it), "An outline needs at least three corners, and can't cross or touch itself."

@@ -11,12 +11,12 @@ const ruler_room = 16_000
 const ruler_depth = 52_000
 const foot = 2000
 
-// A step on the paper.
-pub data Step { x: Int, y: Int }
+// A move across and down the paper.
+pub data Offset { x: Int, y: Int }
 
-// `across` and `down` are what a step each way on the bench becomes, and `origin` is where the
+// `across` and `down` are what a micron each way on the bench becomes, and `origin` is where the
 // bench's origin lands. They're the six numbers of an SVG matrix.
-pub data Paper { across: Step, down: Step, origin: Step, height: Int }
+pub data Paper { across: Offset, down: Offset, origin: Offset, height: Int }
 
 spec fn is_clear_of_rulers_and_edges(paper: Paper, point: Point) -> Bool {
   x = paper.origin.x + point.x * paper.across.x + point.y * paper.down.x
@@ -25,7 +25,7 @@ spec fn is_clear_of_rulers_and_edges(paper: Paper, point: Point) -> Bool {
 }
 
 pub fn Paper.new(offcut: Offcut) -> Paper {
-  // A step keeps its length, and down is still a quarter turn clockwise from across. So nothing is
+  // A move keeps its length, and down is still a quarter turn clockwise from across. So nothing is
   // scaled, skewed or mirrored.
   claim result.across.x * result.across.x + result.across.y * result.across.y == 1
   claim result.down.x == -result.across.y and result.down.y == result.across.x
@@ -36,16 +36,16 @@ pub fn Paper.new(offcut: Offcut) -> Paper {
   middle = (paper_width + ruler_room) / 2
   if box.width() > short_side {
     Paper {
-      across: Step { x: 0, y: 1 },
-      down: Step { x: -1, y: 0 },
-      origin: Step { x: middle + (box.top() + box.bottom()) / 2, y: ruler_room - box.left() },
+      across: Offset { x: 0, y: 1 },
+      down: Offset { x: -1, y: 0 },
+      origin: Offset { x: middle + (box.top() + box.bottom()) / 2, y: ruler_room - box.left() },
       height: height_for(box.width()),
     }
   } else {
     Paper {
-      across: Step { x: 1, y: 0 },
-      down: Step { x: 0, y: 1 },
-      origin: Step { x: middle - (box.left() + box.right()) / 2, y: ruler_room - box.top() },
+      across: Offset { x: 1, y: 0 },
+      down: Offset { x: 0, y: 1 },
+      origin: Offset { x: middle - (box.left() + box.right()) / 2, y: ruler_room - box.top() },
       height: height_for(box.height()),
     }
   }

@@ -1,7 +1,8 @@
 // What the jeweler wants to make, as the measurements that she takes.
 import json { Json }
 import math { pi }
-import ./measure { Measure, Refusal }
+import ../common/refusal { Refusal }
+import ./measure { Measure }
 
 pub table Kind | title: Str {
   collet       | "Tapered collet"

@@ -1,5 +1,7 @@
 // Every number that the jeweler can enter, with its limits.
 import json { Json }
+import ../common/numbers { brief }
+import ../common/refusal { Refusal }
 
 pub table Measure | label: Str         | unit: Str | low: F64 | high: F64 | usual: F64 {
   stone_diameter  | "Stone diameter"   | "mm"      | 2.0      | 50.0      | 8.0
@@ -36,9 +38,6 @@ pub Measure is Json
 
 pub fn Measure.allows(self, value: F64) -> Bool { @low <= value <= @high }
 
-// A change that can't be made, and a sentence that tells the jeweler why.
-pub data Refusal { reason: Text }
-
 pub fn Measure.refusal(self) -> Refusal {
   unit = if @unit == "mm" { " mm" } else { @unit }
   Refusal { reason: "{@label} has to be from {brief(@low)} to {brief(@high)}{unit}." }
@@ -48,10 +47,4 @@ pub fn Measure.check(self, value: F64) {
   if not @allows(value) { fail @refusal() }
 }
 
-// A number to the nearest hundredth, which is as fine as calipers read.
-pub fn brief(value: F64) -> Text {
-  (value.round_to(2) + 0.0).to_fixed(2).without_trailing_zeros()
-}
-
-expect [17.3, 20.0, 56.864, -0.001].map(brief) == ["17.3", "20", "56.86", "0"]
 expect Measure.all.all(measure => measure.allows(measure.usual))

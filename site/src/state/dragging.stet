@@ -1,8 +1,8 @@
 // The drag that's under way on the bench. It shows its job as it goes, and saves nothing.
 import ../bench/drag { Drag }
+import ../common/refusal { Refusal }
 import ../geometry/vec { Vec }
 import ../job/job { Job }
-import ../patterns/measure { Refusal }
 
 var drag: Drag? = none
 

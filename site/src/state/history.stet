@@ -1,7 +1,7 @@
 // The scrap box as it's saved, and the steps that led to it. Every change to it ends any drag,
 // which began on a job that's no longer there.
 import ../box/box { ScrapBox }
-import ../box/steps { Steps }
+import ../box/steps { UndoSteps }
 import ./box_storage { stored_box }
 import ./dragging
 
@@ -9,7 +9,7 @@ live stored = stored_box(on.outside_change: follow_other_tab())
 pub live box = @stored.box
 pub live unreadable = @stored.unreadable
 
-var steps = Steps(@box)
+var steps = UndoSteps(@box)
 pub live can_step_back = @steps.can_undo()
 pub live can_step_forward = @steps.can_redo()
 
@@ -19,7 +19,7 @@ var latest_key = LatestKey.made_no_step
 
 // Neither Undo nor the end of a drag may erase what another tab has done.
 fn follow_other_tab() {
-  if not @steps.lead_to(@box) { @steps = Steps(@box) }
+  if not @steps.lead_to(@box) { @steps = UndoSteps(@box) }
   dragging.cancel()
 }
 

@@ -1,4 +1,4 @@
 import widgets/toasts
-import ../patterns/measure { Refusal }
+import ../common/refusal { Refusal }
 
 pub fn refuse(refusal: Refusal) { toasts.show(refusal.reason, kind: :warning, duration: 8s) }

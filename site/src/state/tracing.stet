@@ -1,8 +1,8 @@
 // A photo of an offcut, which lies under the bench to be traced. It isn't saved.
 import widgets/toasts
 import ../box/box { ScrapId }
+import ../common/refusal { Refusal }
 import ../geometry/vec { Vec }
-import ../patterns/measure { Refusal }
 import ./notices { refuse }
 import ./studio
 import ./tools

@@ -1,6 +1,7 @@
 // Designs for the other tests to use.
+import ../common/refusal { Refusal }
 import ../patterns/design { Cut, Design, Kind, cuts_for }
-import ../patterns/measure { Measure, Refusal }
+import ../patterns/measure { Measure }
 
 pub type Percent = Int where 0 <= it <= 100
 

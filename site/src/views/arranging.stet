@@ -2,8 +2,8 @@
 import icons { Icon }
 import extra/zoomable/buttons { Buttons }
 import ../bench/camera { narrowest }
+import ../common/numbers { brief }
 import ../job/job { Sheet }
-import ../patterns/measure { brief }
 import ../state/fitter
 import ../state/plan
 import ../state/studio

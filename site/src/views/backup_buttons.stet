@@ -4,7 +4,7 @@ import page
 import uploads
 import ../box/backup { backup_of, box_in }
 import ../box/box { ScrapBox }
-import ../patterns/measure { Refusal }
+import ../common/refusal { Refusal }
 import ../state/notices { refuse }
 import ../state/questions
 import ../state/studio

@@ -15,7 +15,7 @@ import ../state/tools
 import ../state/viewport
 import ./bench_labels { OverallSize, PieceLabels }
 import ./handles { CornerHandles, Crosshair, PickedMark, TrailInProgress, TurningHandle }
-import ./ink { Blank, Leader, outline_path, transform_for }
+import ./ink { FlatPattern, Leader, outline_path, transform_for }
 import ./keys
 import ./photo { ScaleMarks }
 import ./wording { fit_of }
@@ -120,6 +120,6 @@ view Metal(metal: Shape, holes: [Shape]) {
 view LaidPiece(piece: Piece, pattern: Pattern, margin: F64) {
   <g transform={transform_for(piece.placement)}>
     <path class="margin" d={outline_path(pattern.outline())} stroke-width={2.0 * margin}/>
-    <Blank pattern={pattern}/>
+    <FlatPattern pattern={pattern}/>
   </g>
 }

@@ -1,7 +1,7 @@
 // The annotations on the bench. Their coordinates are pixels.
 import ../bench/labels { label_places, label_width }
+import ../common/numbers { brief }
 import ../geometry/vec { Bounds, Vec }
-import ../patterns/measure { brief }
 import ../state/plan
 import ../state/studio
 import ../state/viewport

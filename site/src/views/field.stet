@@ -1,11 +1,12 @@
 // The field that every number is entered in.
-import ../patterns/measure { Measure, brief }
+import ../common/numbers { brief }
+import ../patterns/measure { Measure }
 import ../state/entries { entry_so_far }
 import ../state/history
 import ../state/notices { refuse }
 
 // How much the up and down arrows add and take away.
-table step_for(measure: Measure) -> F64 {
+table increment_of(measure: Measure) -> F64 {
   :taper or :turn or :wrist_width or :wrist_depth or :opening => 1.0
   :us_size                                => 0.25
   :thickness or :kerf or :filing or :ease => 0.05
@@ -19,9 +20,9 @@ fn number_in(typed: Str) -> F64 { typed.trim().replace(",", ".").to_float() else
 // empty. At each keystroke, `on.draft` says whether the number so far is in range.
 pub view Field(measure: Measure, amount: F64?, on.enter: F64, on.draft: Bool) {
   // The arrow keys go on from what's typed, unless that would be turned down.
-  fn step(key: KeyEvent, typed: Str, way: F64) {
+  fn count_on(key: KeyEvent, typed: Str, way: F64) {
     from = if measure.allows(number_in(typed)) { number_in(typed) } else { amount else return }
-    history.answer_key(key, () => enter(brief(from + way * step_for(measure))))
+    history.answer_key(key, () => enter(brief(from + way * increment_of(measure))))
   }
 
   fn enter(typed: Str) {
@@ -42,8 +43,8 @@ pub view Field(measure: Measure, amount: F64?, on.enter: F64, on.draft: Bool) {
         autocomplete="off"
         value={amount.map(brief) else ""}
         on.change={enter(value)}
-        on.keydown.up.prevent={step(event, value, 1.0)}
-        on.keydown.down.prevent={step(event, value, -1.0)}
+        on.keydown.up.prevent={count_on(event, value, 1.0)}
+        on.keydown.down.prevent={count_on(event, value, -1.0)}
       />
       <span class="unit">{measure.unit}</span>
     </span>

@@ -1,9 +1,9 @@
 // The things on the bench that can be taken hold of. Their coordinates are pixels.
 import ../bench/drag { turning_handle }
 import ../bench/parts { corners_of, midpoints, rims }
+import ../common/numbers { brief }
 import ../geometry/polygon { is_clockwise }
 import ../geometry/vec { Vec }
-import ../patterns/measure { brief }
 import ../state/pieces
 import ../state/plan
 import ../state/studio

@@ -26,7 +26,7 @@ pub fn Framing.show(self, spot: Vec) -> Vec { spot * @scale + @shift }
 pub fn Framing.transform(self) -> Text { "translate({@shift.x} {@shift.y}) scale({@scale})" }
 
 // A pattern in its own millimeters.
-pub view Blank(pattern: Pattern) {
+pub view FlatPattern(pattern: Pattern) {
   <path class="blank" d={outline_path(pattern.outline())}/>
   for i, mark in pattern.seam_marks() key i { <path class="seam-mark" d={outline_path(mark)}/> }
 }

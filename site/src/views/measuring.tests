@@ -1,8 +1,9 @@
 import test_tabs { css, open_tab, role }
+import ../common/numbers { brief }
 import ../geometry/vec { Vec }
 import ../job/job { Job, Placement }
 import ../job/offcut { Offcut }
-import ../patterns/measure { brief }
+import ../patterns/measure
 import ../testing/controls { enter }
 import ../testing/designs { designed }
 import ../testing/screen { sum_weights }

@@ -8,9 +8,9 @@ import ../box/moving { Destination, prospect, ranked }
 import ../job/job { letter }
 import ../patterns/design { Design }
 import ../state/pieces
-import ../state/scale
 import ../state/silver
 import ../state/studio
+import ../state/weight_unit
 import ./wording { stock, weight_text }
 
 pub view MoveMenu(design: Design) {
@@ -26,7 +26,7 @@ data Search { box: ScrapBox, design: Design, found: List<Destination> }
 view Destinations(design: Design) {
   var search: Search? = none
   live found = if @search is some(it) and it.box == studio.box and it.design == design {
-    some(ranked(it.found, scale.unit))
+    some(ranked(it.found, weight_unit.chosen))
   } else {
     none
   }

@@ -1,9 +1,9 @@
 // The flat pattern, enlarged and annotated.
+import ../common/numbers { brief }
 import ../geometry/vec { Bounds, Vec }
 import ../job/job { Piece }
-import ../patterns/measure { brief }
 import ../patterns/pattern { Pattern }
-import ./ink { Arrows, Blank, Framing, Leader, line_path }
+import ./ink { Arrows, FlatPattern, Framing, Leader, line_path }
 
 const stage = Bounds { low: Vec(20.0, 84.0), high: Vec(470.0, 280.0) }
 
@@ -17,7 +17,7 @@ pub view PatternFigure(piece: Piece, pattern: Pattern) {
     <figcaption class="kicker">"Unrolled"</figcaption>
     <svg viewBox="0 0 490 365" role="group" aria-label="The flat pattern">
       <g transform={@framing.transform()}>
-        <Blank pattern={pattern}/>
+        <FlatPattern pattern={pattern}/>
         <rect
           class="allowance"
           x={-pattern.allowance / 2.0}

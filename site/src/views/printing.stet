@@ -1,10 +1,10 @@
 // Step 4: the template, and how to use it.
 import icons { Icon }
 import widgets/toasts
+import ../common/numbers { brief }
 import ../geometry/vec { Vec }
 import ../job/job { Sheet }
 import ../job/leftover { leftover }
-import ../patterns/measure { brief }
 import ../state/box_changes
 import ../state/notices { refuse }
 import ../state/plan

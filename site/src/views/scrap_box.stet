@@ -11,9 +11,9 @@ import ../state/history
 import ../state/notices { refuse }
 import ../state/plan { plan_for }
 import ../state/questions
-import ../state/scale
 import ../state/silver
 import ../state/studio
+import ../state/weight_unit
 import ./backup_buttons { BackupButtons }
 import ./ink { outline_path }
 import ./wording { headline, stock, weight_text }
@@ -67,8 +67,8 @@ view NameField() {
 view Totals() {
   <dl class="totals">
     for alloy in Alloy.all {
-      total = total_of(alloy, silver.weighed, scale.unit) else continue
-      <div><dt>{alloy.title}</dt><dd>{scale.unit.text(total)}</dd></div>
+      total = total_of(alloy, silver.weighed, weight_unit.chosen) else continue
+      <div><dt>{alloy.title}</dt><dd>{weight_unit.chosen.text(total)}</dd></div>
     }
   </dl>
 }
@@ -76,7 +76,7 @@ view Totals() {
 view UnitField() {
   <div class="field">
     <label for="weigh-in">"Weigh in"</label>
-    <select id="weigh-in" value={scale.unit} on.change={scale.weigh_in(value)}>
+    <select id="weigh-in" value={weight_unit.chosen} on.change={weight_unit.choose(value)}>
       for unit in Unit.all { <option value={unit.name}>{unit.title}</option> }
     </select>
   </div>

@@ -1,7 +1,7 @@
 // The formed piece, annotated with the measurements that were asked for.
+import ../common/numbers { brief }
 import ../geometry/vec { Bounds, Vec }
 import ../patterns/design { Design }
-import ../patterns/measure { brief }
 import ../patterns/sketch { Face, Sketch }
 import ./ink { Framing, Leader, line_path, outline_path }
 import ./wording { stone_size, wrist_size }

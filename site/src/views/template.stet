@@ -1,12 +1,12 @@
 // The sheet that's printed. Its drawing has one unit to the millimeter, and is never scaled to fit.
+import ../common/numbers { brief }
 import ../geometry/vec { Vec, mm }
 import ../job/job { Piece, Sheet }
 import ../job/paper { Paper, paper_width }
-import ../patterns/measure { brief }
 import ../patterns/pattern { Pattern }
 import ../state/plan
 import ../state/studio
-import ./ink { Blank, line_path, outline_path, transform_for }
+import ./ink { FlatPattern, line_path, outline_path, transform_for }
 import ./wording { explanation, headline, made_for, stock }
 
 const mm_per_inch = 25.4
@@ -27,14 +27,14 @@ pub view Template() {
         pattern = plan.patterns[i]
         <li>
           <b>"{piece.letter()} {piece.design.title()}"</b>
-          " for a {made_for(piece.design)}. File to {blank_size(pattern)} mm."
+          " for a {made_for(piece.design)}. File to {size_to_file(pattern)} mm."
         </li>
       }
     </ul>
   </article>
 }
 
-fn blank_size(pattern: Pattern) -> Text {
+fn size_to_file(pattern: Pattern) -> Text {
   (top, bottom, width) =
     (brief(pattern.top_length), brief(pattern.bottom_length), brief(pattern.width))
   if top == bottom { "{top} × {width}" } else { "rim {top}, base {bottom}, side {width}" }
@@ -77,7 +77,7 @@ view SawLines(piece: Piece, pattern: Pattern, sheet: Sheet) {
   <g transform={transform_for(piece.placement)}>
     <path class="saw-lane" d={@outline} stroke-width={2.0 * (sheet.kerf + sheet.filing)}/>
     <path class="file-lane" d={@outline} stroke-width={2.0 * sheet.filing}/>
-    <Blank pattern={pattern}/>
+    <FlatPattern pattern={pattern}/>
     <text class="title" dy="0.36em" text-anchor="middle" font-size={min(3.5, 0.8 * pattern.width)}>
       {piece.letter()}
     </text>

@@ -5,9 +5,9 @@ import ../geometry/vec { Vec }
 import ../job/units { Grams, Unit }
 import ../job/weights { Fate, Weights, in_unit, piece_weight }
 import ../state/plan
-import ../state/scale
 import ../state/silver
 import ../state/studio
+import ../state/weight_unit
 import ./ink { Leader }
 import ./wording { fit_of, made_for, weight_text }
 
@@ -16,7 +16,7 @@ pub view Weighing() {
 
   <div class="weighing">
     <figure>
-      <Sum weights={silver.weights} unit={scale.unit}/>
+      <Sum weights={silver.weights} unit={weight_unit.chosen}/>
       <Waffle weights={silver.weights}/>
       <figcaption class="note">
         "Each square is one percent of the offcut."
@@ -110,10 +110,10 @@ fn label_place(fate: Fate, corner: Vec) -> Vec {
   }
 }
 
-data Entry { letter: Text, piece: Text, purpose: Text, weight: Text }
-Entry is fields.Fields
+data PieceRow { letter: Text, piece: Text, purpose: Text, weight: Text }
+PieceRow is fields.Fields
 
-fn entry(index: Int) -> Entry {
+fn row_for(index: Int) -> PieceRow {
   (piece, trouble) = (studio.job.pieces[index], plan.verdict.troubles[index])
   weight = if trouble is none {
     weight_text(piece_weight(plan.patterns[index], studio.job.sheet))
@@ -121,7 +121,7 @@ fn entry(index: Int) -> Entry {
     fit_of(trouble, studio.job)
   }
 
-  Entry {
+  PieceRow {
     letter: piece.letter(),
     piece: piece.design.title(),
     purpose: made_for(piece.design),
@@ -135,8 +135,8 @@ view PieceTable() {
     data_table.column("purpose", "To fit", sortable: false),
     data_table.column("weight", "Weight", sortable: false, numeric: true),
   ]
-  live entries = List.filled_by(studio.job.pieces.size, i => entry(i))
-  live table = data_table.table(@entries, it => it.letter, @columns)
+  live rows = List.filled_by(studio.job.pieces.size, i => row_for(i))
+  live table = data_table.table(@rows, it => it.letter, @columns)
 
   <data_table.Table
     table={@table}

@@ -1,15 +1,17 @@
 // What the page says about pieces, and how they fit.
 import math
+import ../common/numbers { brief }
 import ../job/job { Job, Sheet }
 import ../job/layout { Trouble, Verdict }
 import ../job/units { Grams }
 import ../patterns/design { Design }
-import ../patterns/measure { brief }
-import ../state/scale
+import ../state/weight_unit
 
 pub fn stock(sheet: Sheet) -> Text { "{sheet.alloy.title}, {brief(sheet.thickness)} mm" }
 
-pub fn weight_text(weight: Grams) -> Text { scale.unit.text(scale.unit.reading(weight)) }
+pub fn weight_text(weight: Grams) -> Text {
+  weight_unit.chosen.text(weight_unit.chosen.reading(weight))
+}
 
 // The size of an outline that stands this far out from the stone.
 pub fn stone_size(design: Design, clearance: F64) -> Text {

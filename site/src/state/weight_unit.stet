@@ -3,6 +3,6 @@ import storage
 import ../job/units { Unit }
 
 live saved = storage.slot("unit", Unit.grams)
-pub live unit = @saved.value
+pub live chosen = @saved.value
 
-pub fn weigh_in(chosen: Unit) { @saved.set(chosen) }
+pub fn choose(unit: Unit) { @saved.set(unit) }
