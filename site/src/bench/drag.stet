@@ -2,7 +2,7 @@
 import ../geometry/shape { Shape }
 import ../geometry/vec { Vec }
 import ../job/job { Job, Placement }
-import ../job/offcut { Hole, Offcut }
+import ../job/silhouette { Hole, Silhouette }
 import ../patterns/pattern { Pattern }
 import ./parts { Part, Rim, corners_of, midpoints, rims, with_new_corner }
 
@@ -23,13 +23,14 @@ pub fn Drag.outcome(self, to: Vec, snaps: Bool) -> Job {
     :turn(piece) =>
       job.pieces[piece].placement = swung(job.pieces[piece].placement, @from, to, snaps)
     :move(part) => {
-      start = part.position(job.offcut) else panic("the grip was taken on this very job")
-      job.offcut = part.moved(job.offcut, snapped(start + to - @from, snaps))
+      start = part.position(job.silhouette) else panic("the grip was taken on this very job")
+      job.silhouette = part.moved(job.silhouette, snapped(start + to - @from, snaps))
     }
-    :split(rim, index) => job.offcut = with_new_corner(job.offcut, rim, index, snapped(to, snaps))
+    :split(rim, index) =>
+      job.silhouette = with_new_corner(job.silhouette, rim, index, snapped(to, snaps))
     :punch => {
       diameter = (2.0 * @from.distance_to(to)).round_to(if snaps { 0 } else { 1 })
-      job.offcut.holes.push(Hole.punched(@from, diameter))
+      job.silhouette.holes.push(Hole.punched(@from, diameter))
     }
   }
 
@@ -67,10 +68,10 @@ fn edge_at(shape: Shape, spot: Vec, reach: F64) -> Int? {
 }
 
 // The nearest corner or midpoint that's within reach, or else the hole under the spot.
-pub fn grip_on(offcut: Offcut, spot: Vec, reach: F64, pixel: F64) -> Grip? {
+pub fn grip_on(silhouette: Silhouette, spot: Vec, reach: F64, pixel: F64) -> Grip? {
   var handles = List<(F64, Grip)>()
-  for rim in rims(offcut) {
-    corners = corners_of(offcut, rim)
+  for rim in rims(silhouette) {
+    corners = corners_of(silhouette, rim)
     for i, corner in corners {
       handles.push((corner.distance_to(spot), :move(:corner(rim, i))))
     }
@@ -84,5 +85,5 @@ pub fn grip_on(offcut: Offcut, spot: Vec, reach: F64, pixel: F64) -> Grip? {
     return grip
   }
 
-  :move(:hole(try shape_at(offcut.hole_shapes(), spot, reach)))
+  :move(:hole(try shape_at(silhouette.hole_shapes(), spot, reach)))
 }

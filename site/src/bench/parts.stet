@@ -1,19 +1,19 @@
 // The corners and holes of an offcut, which can each be moved or removed.
 import ../geometry/vec { Vec }
-import ../job/offcut { Hole, Offcut }
+import ../job/silhouette { Hole, Silhouette }
 
 // A rim is either the offcut's own edge, or the edge of one of its holes.
 pub type Rim = edge | hole(Int)
 pub type Part = corner(rim: Rim, index: Int) | hole(Int)
 
-pub fn rims(offcut: Offcut) -> List<Rim> {
-  [Rim.edge] + List.filled_by(offcut.holes.size, i => Rim.hole(i))
+pub fn rims(silhouette: Silhouette) -> List<Rim> {
+  [Rim.edge] + List.filled_by(silhouette.holes.size, i => Rim.hole(i))
 }
 
 // A round hole has none.
-pub fn corners_of(offcut: Offcut, rim: Rim) -> List<Vec> {
-  :hole(hole) = rim else return offcut.shape().corners()
-  some(:sawn(corners)) = offcut.holes.get(hole) else return []
+pub fn corners_of(silhouette: Silhouette, rim: Rim) -> List<Vec> {
+  :hole(hole) = rim else return silhouette.shape().corners()
+  some(:sawn(corners)) = silhouette.holes.get(hole) else return []
   corners.map(corner => Vec.at(corner))
 }
 
@@ -28,53 +28,53 @@ pub fn midpoints(corners: [Vec], pixel: F64) -> List<(Int, Vec)> {
   found
 }
 
-fn with_corners(take offcut: Offcut, rim: Rim, corners: [Vec]) -> Offcut {
-  :hole(hole) = rim else return Offcut(corners, offcut.holes)
-  offcut.holes[hole] = Hole.through(corners)
-  offcut
+fn with_corners(take silhouette: Silhouette, rim: Rim, corners: [Vec]) -> Silhouette {
+  :hole(hole) = rim else return Silhouette(corners, silhouette.holes)
+  silhouette.holes[hole] = Hole.through(corners)
+  silhouette
 }
 
-pub fn with_new_corner(offcut: Offcut, rim: Rim, index: Int, at: Vec) -> Offcut {
-  corners = corners_of(offcut, rim)
-  with_corners(offcut, rim, corners[..index] + [at] + corners[index..])
+pub fn with_new_corner(silhouette: Silhouette, rim: Rim, index: Int, at: Vec) -> Silhouette {
+  corners = corners_of(silhouette, rim)
+  with_corners(silhouette, rim, corners[..index] + [at] + corners[index..])
 }
 
 // It's none if the offcut no longer has this part.
-pub fn Part.position(self, offcut: Offcut) -> Vec? {
+pub fn Part.position(self, silhouette: Silhouette) -> Vec? {
   match self {
-    :corner(rim, index) => corners_of(offcut, rim).get(index)
-    :hole(hole) => (try offcut.holes.get(hole)).shape().bounds().center()
+    :corner(rim, index) => corners_of(silhouette, rim).get(index)
+    :hole(hole) => (try silhouette.holes.get(hole)).shape().bounds().center()
   }
 }
 
-pub fn Part.moved(self, take offcut: Offcut, to: Vec) -> Offcut {
+pub fn Part.moved(self, take silhouette: Silhouette, to: Vec) -> Silhouette {
   match self {
     :corner(rim, index) => {
-      corners = corners_of(offcut, rim)
-      with_corners(offcut, rim, corners[..index] + [to] + corners[index + 1..])
+      corners = corners_of(silhouette, rim)
+      with_corners(silhouette, rim, corners[..index] + [to] + corners[index + 1..])
     }
     :hole(hole) => {
-      shape = offcut.holes[hole].shape()
-      offcut.holes[hole] = match offcut.holes[hole] {
+      shape = silhouette.holes[hole].shape()
+      silhouette.holes[hole] = match silhouette.holes[hole] {
         :round(_, diameter) => Hole.punched(to, diameter)
         :sawn(_) =>
           Hole.through(shape.corners().map(corner => corner + to - shape.bounds().center()))
       }
 
-      offcut
+      silhouette
     }
   }
 }
 
-pub fn Part.removed(self, take offcut: Offcut) -> Offcut {
+pub fn Part.removed(self, take silhouette: Silhouette) -> Silhouette {
   match self {
     :corner(rim, index) => {
-      corners = corners_of(offcut, rim)
-      with_corners(offcut, rim, corners[..index] + corners[index + 1..])
+      corners = corners_of(silhouette, rim)
+      with_corners(silhouette, rim, corners[..index] + corners[index + 1..])
     }
     :hole(hole) => {
-      offcut.holes.remove(hole)
-      offcut
+      silhouette.holes.remove(hole)
+      silhouette
     }
   }
 }

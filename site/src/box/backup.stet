@@ -97,7 +97,7 @@ proof fn a_copy_is_the_same_job(again: Job, given: Job) {
   claim identical(again, given)
 
   maps_go_by_entries()
-  prove identical(again.offcut, given.offcut)
+  prove identical(again.silhouette, given.silhouette)
   prove every i, piece in given.pieces { identical(again.pieces[i], piece) }
 }
 

@@ -1,6 +1,6 @@
 import ../geometry/vec { Vec }
 import ../job/job { Sheet }
-import ../job/offcut { Hole }
+import ../job/silhouette { Hole }
 import ../testing/boxes { band_at, box_of, four_offcuts, strip, which_fit }
 import ../testing/designs { plain_band }
 import ./totals { weigh_all }

@@ -1,12 +1,12 @@
 // What each offcut in the box weighs, and how much there is of each metal.
 import ../job/job { Alloy, Job, Sheet }
-import ../job/offcut { Offcut }
+import ../job/silhouette { Silhouette }
 import ../job/units { Grams, Reading, Unit }
 import ../job/weights { weight_of }
 import ./box { ScrapBox }
 
-pub type Weighed { pub readonly sheet: Sheet, offcut: Offcut, area: F64 }
-  claim identical(@area, @offcut.area())
+pub type Weighed { pub readonly sheet: Sheet, silhouette: Silhouette, area: F64 }
+  claim identical(@area, @silhouette.area())
 
 pub fn Weighed.grams(self) -> Grams { weight_of(@area, @sheet) }
 
@@ -15,17 +15,17 @@ pub fn weigh_all(box: ScrapBox, earlier: [Weighed]) -> List<Weighed> {
   claim result.size == box.scraps.size
   claim every i, scrap in box.scraps {
     identical(result[i].sheet, scrap.job.sheet)
-      and result[i].grams() == weight_of(scrap.job.offcut.area(), scrap.job.sheet)
+      and result[i].grams() == weight_of(scrap.job.silhouette.area(), scrap.job.sheet)
   }
 
   box.scraps.map(scrap => Weighed(scrap.job, earlier))
 }
 
 fn Weighed.new(job: Job, earlier: [Weighed]) -> Weighed {
-  claim identical(result.sheet, job.sheet) and identical(result.area, job.offcut.area())
+  claim identical(result.sheet, job.sheet) and identical(result.area, job.silhouette.area())
 
-  area = earlier.first_where(it => it.offcut == job.offcut)?.area else job.offcut.area()
-  Weighed { sheet: job.sheet, offcut: job.offcut, area }
+  area = earlier.first_where(it => it.silhouette == job.silhouette)?.area else job.silhouette.area()
+  Weighed { sheet: job.sheet, silhouette: job.silhouette, area }
 }
 
 // It's the sum of the weights that are shown, or none if the box has none of this metal.

@@ -13,7 +13,7 @@ pub fn Arrival.id(self) -> PieceId { @job.pieces[@index].id }
 // Whether `more` is `job` with one more piece, at this position, and nothing else changed.
 pub spec fn has_one_more(more: Job, job: Job, index: Int) -> Bool {
   identical(more.sheet, job.sheet)
-    and identical(more.offcut, job.offcut)
+    and identical(more.silhouette, job.silhouette)
     and more.pieces.size == job.pieces.size + 1
     and 0 <= index < more.pieces.size
     and every i, piece in job.pieces {

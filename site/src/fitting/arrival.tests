@@ -1,5 +1,5 @@
-import ../job/offcut { Hole, Offcut }
 import ../job/samples { Sample }
+import ../job/silhouette { Hole, Silhouette }
 import ../patterns/design { Cut, Kind }
 import ../testing/boxes { which_fit }
 import ../testing/designs { Percent, entered, plain_band }
@@ -20,7 +20,7 @@ test "a first piece lands where fitting would put it, with room or without" {
 }
 
 test "a piece takes the first free letter, and none is left after twelve" {
-  var job = Job { offcut: Offcut.rectangle(20.0, 5.0) }
+  var job = Job { silhouette: Silhouette.rectangle(20.0, 5.0) }
   for _ in 0..12 { job = arrived(job, plain_band).job }
   expect arrival(job, plain_band) is none
   job.pieces.retain(piece => piece.id != 3 and piece.id != 7)
@@ -29,7 +29,7 @@ test "a piece takes the first free letter, and none is left after twelve" {
 
 test "at the foot of the bench, a piece with no room goes above the offcut, and spoils no other" {
   corners = [Vec(0.0, 494.0), Vec(60.0, 494.0), Vec(60.0, 500.0), Vec(0.0, 500.0)]
-  var job = Job { offcut: Offcut(corners) }
+  var job = Job { silhouette: Silhouette(corners) }
   for _ in 0..3 { job = arrived(job, plain_band).job }
   expect which_fit(job) == [true, false, false]
   expect job.pieces[1].placement.at.y < 490_000
@@ -50,7 +50,7 @@ test "a new piece fits or lies below the metal, and the others fit just as they 
     placement: Placement(Vec(30.0 + F64(laid[i].1) / 2.0, F64(laid[i].2) / 2.0), F64(laid[i].3)),
   })
 
-  before = Job { offcut: Offcut(corners, [Hole.punched(Vec(12.0, 20.0), 12.0)]), pieces }
+  before = Job { silhouette: Silhouette(corners, [Hole.punched(Vec(12.0, 20.0), 12.0)]), pieces }
   Arrival { job, index, has_room } = arrived(before, entered(kind, cut, shares))
   expect index == 1 and [job.pieces[0], job.pieces[2]] == pieces
   expect which_fit(job) == [which_fit(before)[0], has_room, which_fit(before)[1]]

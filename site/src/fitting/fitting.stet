@@ -22,7 +22,7 @@ data Attempt { placed: List<(Int, Placement)> = [], missed: List<Int> = [], spre
 
 // Lays out every piece afresh. Those that find no room are set down below the offcut.
 pub fn fit_all(job: Job) -> Job {
-  room = Room(job.offcut.shape(), job.offcut.hole_shapes())
+  room = Room(job.silhouette.shape(), job.silhouette.hole_shapes())
   var candidates = List.filled_by(job.pieces.size, index => candidate_for(job, index, room))
   candidates.sort_by(candidate => -Bounds.around(candidate.outline).width())
 
@@ -53,7 +53,7 @@ pub fn fit_all(job: Job) -> Job {
 // that's found could spoil the whole sheet, so it gets every try.
 pub fn place_for(job: Job, index: Int) -> Placement {
   if job.pieces.size == 1 { return fit_all(job).pieces[index].placement }
-  var room = Room(job.offcut.shape(), job.offcut.hole_shapes())
+  var room = Room(job.silhouette.shape(), job.silhouette.hole_shapes())
   for i, piece in job.pieces {
     if i != index { room.use_up(piece.placement.shape_of(with_margin(job, i))) }
   }
@@ -68,7 +68,7 @@ fn with_margin(job: Job, index: Int) -> List<Vec> {
 
 fn candidate_for(job: Job, index: Int, room: Room) -> Candidate {
   outline = with_margin(job, index)
-  stencils = angles(job.offcut.shape())
+  stencils = angles(job.silhouette.shape())
     .map(degrees => (degrees, room.stencil(Placement(Vec {}, degrees).shape_of(outline))))
   Candidate { index, outline, stencils }
 }
@@ -135,7 +135,7 @@ fn best_place(candidate: Candidate, openings: [List<Vec>], push: Vec) -> Placeme
 // A place below the offcut, and below every piece but those that are still `waiting` for one. If
 // the bench ends too soon to keep it off the metal there, it goes above them all.
 pub fn aside(job: Job, index: Int, waiting: [Int]) -> Placement {
-  metal = job.offcut.shape().bounds()
+  metal = job.silhouette.shape().bounds()
   var floor = metal.high.y, ceiling = metal.low.y
   for i, piece in job.pieces {
     if not waiting.has(i) {

@@ -1,4 +1,4 @@
-// A job is all that the jeweler has entered: a sheet, an offcut of it, and the pieces to saw.
+// A job is all that the jeweler has entered: a sheet, a silhouette cut from it, and its pieces.
 import json { Json }
 import ../geometry/point { Point }
 import ../geometry/shape { Shape }
@@ -7,7 +7,7 @@ import ../patterns/design { Design }
 import ../patterns/measure { Measure }
 import ../patterns/pattern { Pattern, unroll }
 import ./layout { Layout, Margin, fits }
-import ./offcut { Hole, Offcut }
+import ./silhouette { Hole, Silhouette }
 
 pub table Alloy | title: Str         | grams_per_cc: F64 {
   sterling      | "Sterling silver"  | 10.36
@@ -64,9 +64,12 @@ pub data Piece is Json { key id: PieceId, design: Design, placement: Placement }
 pub fn letter(id: PieceId) -> Text { "{Char(u8(65 + id))}" }
 pub fn Piece.letter(self) -> Text { letter(@id) }
 
-pub data Job is Json { sheet: Sheet = Sheet {}, offcut: Offcut, pieces: List<Piece> = [] }
+pub data Job { sheet: Sheet = Sheet {}, silhouette: Silhouette, pieces: List<Piece> = [] }
   where Set.of(pieces.map(piece => piece.id)).size == pieces.size,
     "Two pieces on one offcut can't have the same letter."
+
+// Boxes and files were saved under the older name.
+pub Job is Json { silhouette as "offcut" }
 
 pub fn Job.index_of(self, id: PieceId) -> Int? { @pieces.find_where(piece => piece.id == id) }
 
@@ -88,20 +91,21 @@ pub fn Job.free_id(self) -> PieceId? {
 }
 
 pub fn Job.with_hole(take self, take hole: Hole) -> Job {
-  @offcut.holes.push(hole)
+  @silhouette.holes.push(hole)
   self
 }
 
 // The holes stay where they were on the bench, even if that's now off the metal.
-pub fn Job.with_outline_of(self, drawn: Offcut) -> Job {
-  claim result.offcut.outline == drawn.outline and identical(result.offcut.holes, @offcut.holes)
+pub fn Job.with_outline_of(self, drawn: Silhouette) -> Job {
+  claim result.silhouette.outline == drawn.outline
+    and identical(result.silhouette.holes, @silhouette.holes)
   claim identical(result.sheet, @sheet) and identical(result.pieces, @pieces)
 
-  Job { ..self, offcut: Offcut { ..drawn, holes: @offcut.holes } }
+  Job { ..self, silhouette: Silhouette { ..drawn, holes: @silhouette.holes } }
 }
 
 pub fn Job.without_holes(take self) -> Job {
-  @offcut.holes.clear()
+  @silhouette.holes.clear()
   self
 }
 
@@ -126,9 +130,9 @@ spec fn is_laid_out(shape: Shape, outline: [Vec], placement: Placement) -> Bool 
 // The caller passes the job's patterns, so that a drag doesn't unroll them all at every step.
 pub fn Job.layout(self, patterns: [Pattern]) -> Layout {
   require patterns.size == @pieces.size
-  claim has_corners(result.metal, @offcut.outline)
-  claim result.holes.size == @offcut.holes.size
-  claim every i, hole in @offcut.holes {
+  claim has_corners(result.metal, @silhouette.outline)
+  claim result.holes.size == @silhouette.holes.size
+  claim every i, hole in @silhouette.holes {
     match hole {
       :sawn(corners) => has_corners(result.holes[i], corners)
       :round(_, _) => result.holes[i] == hole.shape()
@@ -142,8 +146,8 @@ pub fn Job.layout(self, patterns: [Pattern]) -> Layout {
   }
 
   Layout {
-    metal: @offcut.shape(),
-    holes: @offcut.hole_shapes(),
+    metal: @silhouette.shape(),
+    holes: @silhouette.hole_shapes(),
     margin: @sheet.margin(),
     pieces: List.filled_by(@pieces.size, i => @pieces[i].placement.shape_of(patterns[i].outline())),
   }

@@ -1,10 +1,10 @@
 import ../testing/boxes { band_at }
 import ./layout { Trouble }
-import ./offcut { Hole }
+import ./silhouette { Hole }
 
 // Each band is a strip of 56.86 by 4 mm with a margin of 0.6 mm, on an offcut of 80 by 50 mm.
 fn troubles(bands: [Piece], holes: [Hole] = []) -> List<Trouble?> {
-  job = Job { offcut: Offcut { ..Offcut.rectangle(80.0, 50.0), holes }, pieces: bands }
+  job = Job { silhouette: Silhouette { ..Silhouette.rectangle(80.0, 50.0), holes }, pieces: bands }
   job.fresh_layout().verdict().troubles
 }
 

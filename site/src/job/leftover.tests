@@ -4,14 +4,14 @@ import ../patterns/design { Cut, Design, Kind }
 import ../patterns/measure { Measure }
 import ../testing/designs { Percent, designed, entered, share_of }
 import ./job { Alloy, Piece, Placement, Sheet }
-import ./offcut { Offcut }
 import ./samples { Sample }
+import ./silhouette { Silhouette }
 import ./weights { weigh }
 
 test "the leftover, measured afresh, weighs what the chart said that it would" {
   job = each(Sample.suite, Sample.wedding).job()
-  promised = weigh(job.offcut.area(), job.patterns(), job.sheet).leftover
-  expect (weigh(leftover(job).offcut.area(), [], job.sheet).offcut - promised).abs() <= 0.02
+  promised = weigh(job.silhouette.area(), job.patterns(), job.sheet).leftover
+  expect (weigh(leftover(job).silhouette.area(), [], job.sheet).offcut - promised).abs() <= 0.02
 }
 
 data Order { kind: Kind, cut: Cut, shares: [Percent; 6], degrees: u8 }
@@ -29,8 +29,9 @@ fn Stock.sheet(self) -> Sheet {
 // The pieces go down the middle of a large offcut with a bite out of it. Any that don't fit are
 // left out, since the page offers the leftover only when they all do.
 fn ready_job(sheet: Sheet, orders: [(Design, F64)]) -> Job {
-  var job =
-    Job { sheet, offcut: Offcut.rectangle(210.0, 160.0) }.with_hole(Hole.punched(Vec {}, 9.0))
+  var job = Job { sheet, silhouette: Silhouette.rectangle(210.0, 160.0) }.with_hole(
+    Hole.punched(Vec {}, 9.0)
+  )
   for id, (design, degrees) in orders {
     at = Vec(105.0, [80.0, 28.0, 132.0][id])
     job.pieces.push(Piece { id, design, placement: Placement(at, degrees) })
@@ -42,9 +43,9 @@ fn ready_job(sheet: Sheet, orders: [(Design, F64)]) -> Job {
 
 // How much lighter the next job's offcut is than the chart said, in hundredths of a gram.
 fn shortfall(job: Job) -> Int {
-  promised = weigh(job.offcut.area(), job.patterns(), job.sheet).leftover
+  promised = weigh(job.silhouette.area(), job.patterns(), job.sheet).leftover
   next = leftover(job)
-  (promised - weigh(next.offcut.area(), next.patterns(), next.sheet).offcut).units
+  (promised - weigh(next.silhouette.area(), next.patterns(), next.sheet).offcut).units
 }
 
 test "so does the leftover of any job, but for rounding" (stock: Stock, orders: [Order; 3]) {
@@ -70,12 +71,12 @@ fn hole_is_the_margin(design: Design, filing: F64) -> Bool {
   piece = Piece { id: 0, design, placement: Placement(Vec {}, 30.0) }
   job = Job {
     sheet: Sheet { thickness: 0.3, filing },
-    offcut: Offcut.rectangle(9.0, 9.0),
+    silhouette: Silhouette.rectangle(9.0, 9.0),
     pieces: [piece],
   }
 
   sawn = job.fresh_layout().pieces[0]
-  hole = leftover(job).offcut.holes[0].shape()
+  hole = leftover(job).silhouette.holes[0].shape()
   farthest = job.sheet.margin() * 102 / 100 + 3
   sawn.is_within(hole, job.sheet.margin() - 4)
     and hole.edges.all(rim => sawn.edges.any(edge => not edge.misses(rim.from, farthest)))

@@ -1,7 +1,7 @@
 // Where the offcut goes in the template's drawing. It's worked out in whole microns, so that no
 // rounding can turn an offcut that only just fits.
 import ../geometry/point { Point }
-import ./offcut { Offcut, short_side }
+import ./silhouette { Silhouette, short_side }
 
 // This fits A4 and Letter, inside margins of 10 mm.
 pub const paper_width = 182_000
@@ -24,15 +24,15 @@ spec fn is_clear_of_rulers_and_edges(paper: Paper, point: Point) -> Bool {
   16_000 <= x <= 181_000 and 16_000 <= y <= paper.height - 1000
 }
 
-pub fn Paper.new(offcut: Offcut) -> Paper {
+pub fn Paper.new(silhouette: Silhouette) -> Paper {
   // A move keeps its length, and down is still a quarter turn clockwise from across. So nothing is
   // scaled, skewed or mirrored.
   claim result.across.x * result.across.x + result.across.y * result.across.y == 1
   claim result.down.x == -result.across.y and result.down.y == result.across.x
-  claim every corner in offcut.outline { is_clear_of_rulers_and_edges(result, corner) }
+  claim every corner in silhouette.outline { is_clear_of_rulers_and_edges(result, corner) }
   claim 52_000 <= result.height <= 228_000 and 182_000 <= paper_width <= 190_000
 
-  box = offcut.shape().box()
+  box = silhouette.shape().box()
   middle = (paper_width + ruler_room) / 2
   if box.width() > short_side {
     Paper {

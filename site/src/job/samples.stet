@@ -3,7 +3,7 @@ import ../geometry/vec { Vec }
 import ../patterns/design { Cut, Design, Kind }
 import ../patterns/measure { Measure }
 import ./job { Job, Piece, Placement, Sheet }
-import ./offcut { Hole, Offcut, Outline }
+import ./silhouette { Hole, Silhouette, Outline }
 
 pub table Sample | title: Str {
   suite          | "Ring, pendant and cuff"
@@ -17,12 +17,14 @@ pub fn Sample.job(self) -> Job {
     :suite => suite()
     :wedding => wedding()
     :cabochons => cabochons()
-    :blank => Job { offcut: Offcut { outline: outline([(0, 0), (80, 0), (80, 50), (0, 50)]) } }
+    :blank => Job {
+      silhouette: Silhouette { outline: outline([(0, 0), (80, 0), (80, 50), (0, 50)]) },
+    }
   }
 }
 
 fn suite() -> Job {
-  offcut = Offcut {
+  silhouette = Silhouette {
     outline: outline([
       (0, 0), (148, 0), (148, 31), (122, 40), (113, 66), (66, 75), (61, 59), (47, 61), (45, 76),
       (0, 72),
@@ -47,11 +49,11 @@ fn suite() -> Job {
     ),
     (design(:cuff, :oval, [(:middle_width, 18.0)]), at(74.0, 12.0, 0.0)),
   ])
-  Job { offcut, pieces }
+  Job { silhouette, pieces }
 }
 
 fn wedding() -> Job {
-  offcut = Offcut {
+  silhouette = Silhouette {
     outline: outline([(0, 38), (74, 0), (84, 19), (80, 42), (2, 46)]),
     holes: [punched(69, 32, 10.0), punched(54, 39, 3.0)],
   }
@@ -60,12 +62,12 @@ fn wedding() -> Job {
     (design(:band, :oval, [(:finger, 19.76), (:band_width, 6.0)]), at(41.0, 22.0, 332.8)),
     (design(:band, :oval, [(:finger, 16.51), (:band_width, 3.0)]), at(50.0, 25.0, 332.8)),
   ])
-  Job { sheet: Sheet { thickness: 1.5, kerf: 0.35, filing: 0.4 }, offcut, pieces }
+  Job { sheet: Sheet { thickness: 1.5, kerf: 0.35, filing: 0.4 }, silhouette, pieces }
 }
 
 // This one is left in a heap, to be fitted.
 fn cabochons() -> Job {
-  offcut = Offcut {
+  silhouette = Silhouette {
     outline: outline([(0, 0), (92, 0), (92, 30), (78, 56), (0, 56)]),
     holes: [
       punched(16, 15, 22.0), punched(46, 9, 22.0), punched(78, 42, 19.0), punched(42, 49, 16.0),
@@ -79,7 +81,7 @@ fn cabochons() -> Job {
     (design(:bezel, :round, [(:stone_diameter, 7.3), (:height, 3.0)]), at(16.0, 51.0, 0.0)),
     (design(:collet, :round, [(:stone_diameter, 6.2), (:height, 4.5)]), at(68.0, 16.0, 20.0)),
   ])
-  Job { sheet: Sheet { alloy: :fine, thickness: 0.4, kerf: 0.2, filing: 0.2 }, offcut, pieces }
+  Job { sheet: Sheet { alloy: :fine, thickness: 0.4, kerf: 0.2, filing: 0.2 }, silhouette, pieces }
 }
 
 fn outline(corners: [(Int, Int)]) -> Outline {

@@ -20,7 +20,7 @@ pub fn move_by(step: Vec) { put_at(snapped(on_the_bench(place() + step), false))
 // The arrow keys belong to a part while it's picked, so then this only lets go of it.
 pub fn click() {
   if presses.is_pressed { return }
-  if tools.picked?.position(studio.job.offcut) is some(at) {
+  if tools.picked?.position(studio.job.silhouette) is some(at) {
     tools.pick(none)
     return put_at(at)
   }

@@ -19,7 +19,7 @@ pub fn grip_at(spot: Vec, by_finger: Bool) -> Grip? {
   within = reach(by_finger)
   match tools.tool {
     :arrange => piece_at(spot, within)
-    :reshape => grip_on(studio.job.offcut, spot, within, viewport.pixel)
+    :reshape => grip_on(studio.job.silhouette, spot, within, viewport.pixel)
     // A press on a hole that's already there takes hold of it, and doesn't make a second.
     :round_hole => :move(:hole(shape_at(plan.layout.holes, spot, 0.0) else return :punch))
     :outline | :sawn_hole | :photo => none
@@ -48,7 +48,7 @@ pub fn take_hold(spot: Vec, found: Grip?, snaps: Bool) {
       tools.pick(:corner(rim, index))
     }
     :punch => {
-      tools.pick(:hole(studio.job.offcut.holes.size))
+      tools.pick(:hole(studio.job.silhouette.holes.size))
       dragging.move_to(snapped(spot, snaps) + Vec(Measure.hole.usual / 2.0, 0.0), snaps)
     }
   }

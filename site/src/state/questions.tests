@@ -1,6 +1,6 @@
 import test_tabs { BrowserTab, open_tab }
 import ../geometry/vec { Vec }
-import ../job/offcut { Hole }
+import ../job/silhouette { Hole }
 import ../testing/boxes { box_of, strip }
 import ../testing/controls { choose, enter, open_box_file }
 import ../testing/visits { open_with_box, saved_box }

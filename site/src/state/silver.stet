@@ -15,7 +15,7 @@ task remember_weights {
 }
 
 // The job on the bench, even during a drag. Only the pieces that fit are sawn.
-live area = studio.offcut.area()
+live area = studio.silhouette.area()
 live sheet = studio.job.sheet
 live sawn = List.filled_by(plan.patterns.size, i => i).filter(i => plan.verdict.troubles[i] is none)
 pub live weights = weigh(@area, @sawn.map(i => plan.patterns[i]), @sheet)

@@ -12,7 +12,7 @@ pub live name = @scrap.name
 pub live job = dragging.outcome else @scrap.job
 
 // It stays the same while a piece is moved, so what's worked out from it is kept.
-pub live offcut = @job.offcut
+pub live silhouette = @job.silhouette
 
 // Makes this the job on the bench.
 pub fn commit(next: Job, joins_last_step: Bool = false) {

@@ -6,7 +6,7 @@ import ../bench/trail { Trail }
 import ../box/box { ScrapId }
 import ../geometry/vec { Vec }
 import ../job/job { Job }
-import ../job/offcut { Hole, Offcut }
+import ../job/silhouette { Hole, Silhouette }
 import ./dragging
 import ./notices { refuse }
 import ./questions
@@ -45,7 +45,7 @@ pub var aim: Vec? = none
 
 var last_picked: Part? = none
 
-pub live picked: Part? = if @last_picked?.position(studio.job.offcut) is none {
+pub live picked: Part? = if @last_picked?.position(studio.job.silhouette) is none {
   none
 } else {
   @last_picked
@@ -87,13 +87,13 @@ pub fn put_down() {
 }
 
 // The new outline is used at once, with the old holes, in case the question is never answered.
-pub fn use_outline_of(drawn: Offcut) {
+pub fn use_outline_of(drawn: Silhouette) {
   before = studio.job
   redrawn = before.with_outline_of(drawn)
   put_down()
   studio.commit(redrawn)
   viewport.show_all()
-  if not redrawn.offcut.holes.is_empty() { questions.ask_about_holes(before, redrawn) }
+  if not redrawn.silhouette.holes.is_empty() { questions.ask_about_holes(before, redrawn) }
 }
 
 pub fn aim_at(spot: Vec?) { @aim = spot }
@@ -125,7 +125,7 @@ pub fn finish_trail() {
 }
 
 fn use_trail(take corners: List<Vec>) {
-  if @tool == :outline { return use_outline_of(Offcut(corners)) }
+  if @tool == :outline { return use_outline_of(Silhouette(corners)) }
   studio.commit(studio.job.with_hole(Hole.through(corners)))
   put_down()
 }
@@ -134,19 +134,19 @@ pub fn pick(part: Part?) { @last_picked = part }
 
 pub fn move_picked(to: Vec) {
   part = @picked else return
-  reshape(part.moved(studio.job.offcut, to)) catch refusal { refuse(refusal) }
+  reshape(part.moved(studio.job.silhouette, to)) catch refusal { refuse(refusal) }
 }
 
 pub fn remove_picked() {
   part = @picked else return
-  reshape(part.removed(studio.job.offcut)) catch refusal { return refuse(refusal) }
+  reshape(part.removed(studio.job.silhouette)) catch refusal { return refuse(refusal) }
   pick(none)
 }
 
 pub fn replace_hole(index: Int, hole: Hole) {
-  var offcut = copy studio.job.offcut
-  offcut.holes[index] = hole
-  reshape(offcut)
+  var silhouette = copy studio.job.silhouette
+  silhouette.holes[index] = hole
+  reshape(silhouette)
 }
 
-fn reshape(offcut: Offcut) { studio.commit(Job { ..studio.job, offcut }) }
+fn reshape(silhouette: Silhouette) { studio.commit(Job { ..studio.job, silhouette }) }

@@ -1,7 +1,7 @@
 import test_tabs { BrowserTab, css, open_tab, wait }
 import ../job/job { Piece, Placement }
-import ../job/offcut { Outline }
 import ../job/samples { Sample }
+import ../job/silhouette { Outline }
 import ../testing/boxes { band_at, four_offcuts }
 import ../testing/controls { add_offcut, choose, enter, open_box_file, open_move_menu, place }
 import ../testing/pointers { click_each, drag, spot_under, touch }
@@ -248,7 +248,7 @@ test "three clicks and one on the first corner give a triangle" {
 }
 
 fn open_with_band_across_hole() -> BrowserTab {
-  job = Job { offcut: Offcut.rectangle(80.0, 50.0), pieces: [band_at(0, 40.0, 25.0)] }
+  job = Job { silhouette: Silhouette.rectangle(80.0, 50.0), pieces: [band_at(0, 40.0, 25.0)] }
   open_with(job.with_hole(Hole.punched(Vec(40.0, 25.0), 10.0)))
 }
 
@@ -303,7 +303,7 @@ fn redraw(tab: BrowserTab, way: Way) -> Outline {
     :rectangle | :same_rectangle => {
       width = if way == :rectangle { 30.0 } else { 80.0 }
       use_rectangle(tab, "{width}")
-      return Offcut.rectangle(width, 50.0).outline
+      return Silhouette.rectangle(width, 50.0).outline
     }
     :button => tab.click("Finish")
     :enter_key => tab.press("enter")
@@ -332,7 +332,10 @@ fn holed_job() -> Job {
     Hole.punched(Vec(0.0, 40.0), 6.0),
     Hole.through([Vec(5.0, 5.0), Vec(35.0, 5.0), Vec(5.0, 15.0)]),
   ]
-  Job { ..Sample.wedding.job(), offcut: Offcut { ..Offcut.rectangle(80.0, 50.0), holes } }
+  Job {
+    ..Sample.wedding.job(),
+    silhouette: Silhouette { ..Silhouette.rectangle(80.0, 50.0), holes },
+  }
 }
 
 test "however an outline is given, the holes stay put unless she clears them, and it's one step" {
@@ -344,8 +347,8 @@ test "however an outline is given, the holes stay put unless she clears them, an
   expect tab.is_visible("Clear them")
   if answer == "escape" { tab.press(answer) } else { tab.click(answer) }
 
-  holes = if answer == "Clear them" { [] } else { before.offcut.holes }
-  after = Job { ..before, offcut: Offcut { outline, holes } }
+  holes = if answer == "Clear them" { [] } else { before.silhouette.holes }
+  after = Job { ..before, silhouette: Silhouette { outline, holes } }
   if after != before {
     expect saved_job(tab) == after
     tab.click("Undo")

@@ -2,7 +2,7 @@
 import ../box/box { ScrapBox }
 import ../geometry/vec { Vec }
 import ../job/job { Alloy, Job, Piece, PieceId, Placement, Sheet }
-import ../job/offcut { Offcut }
+import ../job/silhouette { Silhouette }
 import ./designs { designed, plain_band }
 
 pub fn band_at(id: PieceId, across: F64, down: F64, degrees: F64 = 0.0) -> Piece {
@@ -10,7 +10,7 @@ pub fn band_at(id: PieceId, across: F64, down: F64, degrees: F64 = 0.0) -> Piece
 }
 
 pub fn strip(alloy: Alloy, thickness: F64, width: F64, height: F64) -> Job {
-  Job { sheet: Sheet { alloy, thickness }, offcut: Offcut.rectangle(width, height) }
+  Job { sheet: Sheet { alloy, thickness }, silhouette: Silhouette.rectangle(width, height) }
 }
 
 pub fn which_fit(job: Job) -> List<Bool> {

@@ -34,7 +34,7 @@ test "a piece that outgrows its place is named" {
 
 test "the bench draws each hole and each piece that was checked" {
   (tab, job) = (open_tab("/"), Sample.suite.job())
-  for hole in job.offcut.hole_shapes() {
+  for hole in job.silhouette.hole_shapes() {
     expect tab.count(css("#solid > [fill=black][d='{outline_path(hole.corners())}']")) == 1
   }
 

@@ -52,8 +52,8 @@ view EdgeLengths(line: [Vec]) {
 }
 
 pub view CornerHandles() {
-  for i, rim in rims(studio.job.offcut) key i {
-    corners = corners_of(studio.job.offcut, rim)
+  for i, rim in rims(studio.job.silhouette) key i {
+    corners = corners_of(studio.job.silhouette, rim)
     if rim == :edge {
       // Lengths go on the left of each edge, which is the outside if the corners run clockwise.
       lap = corners + [corners[0]]
@@ -70,7 +70,7 @@ pub view CornerHandles() {
 
 pub view PickedMark() {
   part = tools.picked else return
-  at = (part.position(studio.job.offcut) else return) / viewport.pixel
+  at = (part.position(studio.job.silhouette) else return) / viewport.pixel
 
   <circle class="picked" cx={at.x} cy={at.y} r="6"/>
 }

@@ -57,7 +57,10 @@ pub fn run(action: Action) {
 }
 
 fn nudge(step: Vec, degrees: F64) {
-  if tools.picked?.position(studio.job.offcut) is some(at) { return tools.move_picked(at + step) }
+  if tools.picked?.position(studio.job.silhouette) is some(at) {
+    return tools.move_picked(at + step)
+  }
+
   if tools.tool != :arrange { return crosshair.move_by(step) }
   placement = studio.job.pieces[pieces.chosen else return].placement
   pieces.place_chosen(Placement(Vec.at(placement.at) + step, placement.degrees + degrees))

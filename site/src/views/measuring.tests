@@ -2,7 +2,7 @@ import test_tabs { css, open_tab, role }
 import ../common/numbers { brief }
 import ../geometry/vec { Vec }
 import ../job/job { Job, Placement }
-import ../job/offcut { Offcut }
+import ../job/silhouette { Silhouette }
 import ../patterns/measure
 import ../testing/controls { enter }
 import ../testing/designs { designed }
@@ -132,7 +132,7 @@ test "every field of every piece takes all of its range, and nothing beyond" {
     placement: Placement(Vec {}),
   }
 
-  tab = open_with(Job { offcut: Offcut.rectangle(80.0, 50.0), pieces: [piece] })
+  tab = open_with(Job { silhouette: Silhouette.rectangle(80.0, 50.0), pieces: [piece] })
 
   (low, high) = limits(measure)
   for size in [low - 0.01, low, (low + high) / 2.0, high, high + 0.01] {

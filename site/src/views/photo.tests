@@ -291,9 +291,9 @@ test "however a scale is changed, all that's unfinished stays on the same spots 
   says_so = tab.is_visible(notice)
 
   for button in ["Draw offcut", "Finish", "Sawn hole", "Finish"] { tab.click(button) }
-  offcut = saved_job(tab).offcut
-  expect are_at(offcut.outline, outline_spots) and says_so
-  expect offcut.holes is [:sawn(corners)] and are_at(corners, hole_spots)
+  silhouette = saved_job(tab).silhouette
+  expect are_at(silhouette.outline, outline_spots) and says_so
+  expect silhouette.holes is [:sawn(corners)] and are_at(corners, hole_spots)
 }
 
 test "a photo's first scale moves no corners, and no scale moves another offcut's" {

@@ -1,6 +1,6 @@
 import test_tabs { BrowserTab, css }
 import ../job/job { Job, Piece, Placement }
-import ../job/offcut { Hole, Offcut }
+import ../job/silhouette { Hole, Silhouette }
 import ../testing/boxes { band_at }
 import ../testing/controls { enter, place }
 import ../testing/screen { on_paper, sum_weights, verdict }
@@ -36,7 +36,7 @@ fn open_with_two_bands() -> BrowserTab {
   ]
   pieces = [band_at(0, 31.0, 10.0), band_at(1, 30.0, 16.0)]
   tab = open_with(Job {
-    offcut: Offcut(corners.map(((x, y)) => Vec(F64(x), F64(y))), holes),
+    silhouette: Silhouette(corners.map(((x, y)) => Vec(F64(x), F64(y))), holes),
     pieces,
   })
 

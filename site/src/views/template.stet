@@ -46,7 +46,7 @@ fn matrix(paper: Paper) -> Text {
 }
 
 view Drawing() {
-  live paper = Paper(studio.offcut)
+  live paper = Paper(studio.silhouette)
   live (width, height) = (mm(paper_width), mm(@paper.height))
   live outline = outline_path(plan.layout.metal.corners())
 

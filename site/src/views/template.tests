@@ -1,7 +1,7 @@
 import test_tabs { BrowserTab, css, open_tab }
 import ../geometry/vec { Bounds }
 import ../job/job { Job, Placement }
-import ../job/offcut { Hole, Offcut }
+import ../job/silhouette { Hole, Silhouette }
 import ../patterns/design { Design, Kind }
 import ../testing/boxes { band_at }
 import ../testing/controls { enter, place }
@@ -86,7 +86,7 @@ test "a collet's rim, base and side are each given to file to" {
     band_at(0, 40.0, 5.0),
     Piece { id: 2, design, placement: Placement(Vec(40.0, 25.0)) },
   ]
-  tab = open_with(Job { offcut: Offcut.rectangle(80.0, 50.0), pieces })
+  tab = open_with(Job { silhouette: Silhouette.rectangle(80.0, 50.0), pieces })
   expect tab.texts(css(".template li"))[1]
     == "C Round collet for a stone, 8 mm. File to rim 27.31, base 12.8, side 4.62 mm."
 }
@@ -132,7 +132,7 @@ fn lopsided_job(origin: Vec, width: F64, height: F64) -> Job {
     placement: Placement(origin + laid[id].1, laid[id].2),
   })
 
-  Job { offcut: Offcut(corners.map(it => origin + it), holes), pieces }
+  Job { silhouette: Silhouette(corners.map(it => origin + it), holes), pieces }
 }
 
 // Where things are on the paper, in millimeters.
@@ -211,7 +211,7 @@ test "turned or not, everything is printed where it was checked, and clear of th
 }
 
 test "a hole that bites the edge is trimmed to the metal, so it can't cover a ruler" {
-  job = Job { offcut: Offcut.rectangle(200.0, 50.0) }.with_hole(Hole.punched(Vec {}, 100.0))
+  job = Job { silhouette: Silhouette.rectangle(200.0, 50.0) }.with_hole(Hole.punched(Vec {}, 100.0))
   tab = open_with(job)
   expect tab.attribute(css(".template .old-hole"), "clip-path") == "url(#on-metal)"
   expect tab.count(css("#on-metal > [d='M0 0L200 0L200 50L0 50Z']")) == 1

@@ -3,7 +3,7 @@ import icons { Icon }
 import ../bench/parts { Part }
 import ../geometry/vec { Vec }
 import ../job/job { Placement }
-import ../job/offcut { Offcut }
+import ../job/silhouette { Silhouette }
 import ../patterns/measure { Measure }
 import ../state/notices { refuse }
 import ../state/pieces
@@ -62,7 +62,7 @@ view RectangleFields() {
   var height = Measure.sheet_height.usual
 
   fn use_rectangle() {
-    tools.use_outline_of(Offcut.rectangle(@width, @height)) catch refusal { refuse(refusal) }
+    tools.use_outline_of(Silhouette.rectangle(@width, @height)) catch refusal { refuse(refusal) }
   }
 
   <div class="fields">
@@ -74,13 +74,13 @@ view RectangleFields() {
 }
 
 view PartFields(part: Part) {
-  at = part.position(studio.job.offcut) else return
+  at = part.position(studio.job.silhouette) else return
   noun = if part is :hole(_) { "hole" } else { "corner" }
 
   <div class="fields">
     <h3 class="kicker">"This {noun}"</h3>
     <PositionFields at={at} on.move={tools.move_picked(value)}/>
-    if part is :hole(index) and studio.job.offcut.holes[index] is :round(center, diameter) {
+    if part is :hole(index) and studio.job.silhouette.holes[index] is :round(center, diameter) {
       <Field
         measure={:hole}
         amount={diameter}

@@ -1,4 +1,4 @@
-// The scrap of sheet that the jeweler has.
+// An offcut's silhouette is its outline and its old holes.
 import json { Json }
 import math { pi, tau }
 import ../common/numbers { brief }
@@ -18,7 +18,7 @@ type Diameter = F64 where Measure.hole.allows(it), "Hole diameter has to be from
 pub type Hole = round(center: Point, diameter: Diameter) | sawn(corners: Outline)
 pub Hole is Json
 
-pub data Offcut is Json { outline: Outline, holes: List<Hole> = [] }
+pub data Silhouette is Json { outline: Outline, holes: List<Hole> = [] }
   where fits_on_paper(outline), "An offcut can be up to 210 × 160 mm."
 
 const long_side = microns(Measure.sheet_width.high)
@@ -65,22 +65,22 @@ pub fn Hole.shape(self) -> Shape {
   }
 }
 
-pub fn Offcut.new(corners: [Vec], take holes: List<Hole> = []) -> Offcut {
+pub fn Silhouette.new(corners: [Vec], take holes: List<Hole> = []) -> Silhouette {
   outline = outline_through(corners)
   if not fits_on_paper(outline) {
     most = "{brief(Measure.sheet_width.high)} × {brief(Measure.sheet_height.high)} mm"
     fail Refusal { reason: "An offcut can be up to {most}, so that it prints on one page." }
   }
 
-  Offcut { outline, holes }
+  Silhouette { outline, holes }
 }
 
-pub fn Offcut.rectangle(width: F64, height: F64) -> Offcut {
-  Offcut([Vec(0.0, 0.0), Vec(width, 0.0), Vec(width, height), Vec(0.0, height)])
+pub fn Silhouette.rectangle(width: F64, height: F64) -> Silhouette {
+  Silhouette([Vec(0.0, 0.0), Vec(width, 0.0), Vec(width, height), Vec(0.0, height)])
 }
 
-pub fn Offcut.shape(self) -> Shape { Shape(@outline) }
-pub fn Offcut.hole_shapes(self) -> List<Shape> { @holes.map(hole => hole.shape()) }
+pub fn Silhouette.shape(self) -> Shape { Shape(@outline) }
+pub fn Silhouette.hole_shapes(self) -> List<Shape> { @holes.map(hole => hole.shape()) }
 
 // In square millimeters.
-pub fn Offcut.area(self) -> F64 { region.area(@shape(), @hole_shapes()) }
+pub fn Silhouette.area(self) -> F64 { region.area(@shape(), @hole_shapes()) }

@@ -20,7 +20,7 @@ test "metal that two holes cover is taken away once" (holes: [(Small, Small, Sid
   }
 
   sawn = holes.map(((x, y, side)) => Hole.through(sheared_square(x, y, side)))
-  expect Offcut(sheared_square(0, 0, 10), sawn).area().is_near(F64(cells), 1e-9)
+  expect Silhouette(sheared_square(0, 0, 10), sawn).area().is_near(F64(cells), 1e-9)
 }
 
 fn sheared_maze(maze: Maze, stroke: Stroke) -> List<Vec> {
@@ -32,8 +32,9 @@ test "a maze with another sawn out of it has the area of the squares that are le
   strokes: [Stroke; 2],
 ) {
   (metal, hole) = (Maze(growths[0]), Maze(growths[1]))
-  offcut = Offcut(sheared_maze(metal, strokes[0]), [Hole.through(sheared_maze(hole, strokes[1]))])
-  expect offcut.area().is_near(F64(metal.squares.count(it => not hole.squares.has(it))), 1e-9)
+  silhouette =
+    Silhouette(sheared_maze(metal, strokes[0]), [Hole.through(sheared_maze(hole, strokes[1]))])
+  expect silhouette.area().is_near(F64(metal.squares.count(it => not hole.squares.has(it))), 1e-9)
 }
 
 test "a round hole's polygon takes in its circle, to the micron" (tenths: u16, x: i16, y: i16) {
@@ -46,24 +47,24 @@ test "a round hole's polygon takes in its circle, to the micron" (tenths: u16, x
 
 test "a round hole on the edge takes only half of its circle" {
   holes = [Hole.punched(Vec(20.0, 10.0), 10.0), Hole.punched(Vec(40.0, 10.0), 10.0)]
-  offcut = Offcut { ..Offcut.rectangle(40.0, 20.0), holes }
-  expect offcut.area().is_near(800.0 - 1.5 * pi * 25.0, 0.15)
+  silhouette = Silhouette { ..Silhouette.rectangle(40.0, 20.0), holes }
+  expect silhouette.area().is_near(800.0 - 1.5 * pi * 25.0, 0.15)
 }
 
 test "an outline that couldn't be a piece of metal is refused" {
-  expect Offcut([Vec(0.0, 0.0), Vec(9.0, 9.0)]) fails Refusal {
+  expect Silhouette([Vec(0.0, 0.0), Vec(9.0, 9.0)]) fails Refusal {
     reason: "An outline needs at least three corners.",
   }
 
-  expect Offcut([Vec(0.0, 0.0), Vec(9.0, 9.0), Vec(9.0, 0.0), Vec(0.0, 9.0)]) fails Refusal {
+  expect Silhouette([Vec(0.0, 0.0), Vec(9.0, 9.0), Vec(9.0, 0.0), Vec(0.0, 9.0)]) fails Refusal {
     reason: "An outline can't cross or touch itself.",
   }
 }
 
 test "an offcut has to fit on a page, one way or the other" {
-  expect Offcut.rectangle(210.0, 160.0).area() == Offcut.rectangle(160.0, 210.0).area()
-  expect Offcut.rectangle(210.1, 20.0) fails Refusal { .. }
-  expect Offcut.rectangle(161.0, 161.0) fails Refusal { .. }
+  expect Silhouette.rectangle(210.0, 160.0).area() == Silhouette.rectangle(160.0, 210.0).area()
+  expect Silhouette.rectangle(210.1, 20.0) fails Refusal { .. }
+  expect Silhouette.rectangle(161.0, 161.0) fails Refusal { .. }
 }
 
 test "the limits are exact to the micron, wherever the offcut is drawn" (x: i16, y: i16) {
@@ -71,5 +72,9 @@ test "the limits are exact to the micron, wherever the offcut is drawn" (x: i16,
   (width, height, fits) =
     each((160.0, 210.0, true), (160.001, 210.0, false), (210.001, 160.0, false))
   corners = [origin, origin + Vec(width, 0.0), origin + Vec(0.0, height)]
-  if fits { expect Offcut(corners) succeeds } else { expect Offcut(corners) fails Refusal { .. } }
+  if fits {
+    expect Silhouette(corners) succeeds
+  } else {
+    expect Silhouette(corners) fails Refusal { .. }
+  }
 }
