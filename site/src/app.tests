@@ -40,7 +40,7 @@ test "a look at a sample doesn't cost her the job that she has made" {
   tab.click("Cuff")
   add_offcut(tab, "Wedding bands")
   tab.reload()
-  expect saved_box(tab).scraps.map(it => it.job.pieces.size) == [4, 1, 2]
+  expect saved_box(tab).offcuts.map(it => it.job.pieces.size) == [4, 1, 2]
 }
 
 // Each changes just one thing about a job.
@@ -92,13 +92,13 @@ test "no change reaches another offcut, and a new offcut leaves hers as it is" {
     tab,
     if needs_a_piece or each(true, false) { Sample.suite.title } else { "Blank sheet" },
   )
-  before = saved_box(tab).scraps
+  before = saved_box(tab).offcuts
   change(tab, what)
-  hers = saved_box(tab).scraps
+  hers = saved_box(tab).offcuts
   expect hers[..2] == before[..2] and hers[2] != before[2]
 
   add_offcut(tab, "Wedding bands")
-  expect saved_box(tab).scraps[..3] == hers
+  expect saved_box(tab).offcuts[..3] == hers
   expect tab.texts(role(:tab)) == ["A Ring band", "B Ring band"]
 }
 
@@ -129,7 +129,7 @@ test "a job that the first version saved opens whole, as Offcut 1" {
   tab = open_with_oldest_job(json.encode(job))
   expect tab.count(role(:alert)) == 0
   add_offcut(tab, "Blank sheet")
-  expect saved_box(tab).scraps[0] == ScrapBox(job).benched()
+  expect saved_box(tab).offcuts[0] == ScrapBox(job).benched()
 }
 
 test "a job that an earlier version saved is opened, and doesn't come back over later work" {
@@ -149,7 +149,7 @@ test "the job that the last version saved opens as Offcut 1, with no warning" {
   expect [tab.value("Across"), tab.value("Down")] == ["40", "10"]
 
   add_offcut(tab, "Blank sheet")
-  expect saved_box(tab).scraps.map(it => json.encode(it.job))[0] == last_version_job
+  expect saved_box(tab).offcuts.map(it => json.encode(it.job))[0] == last_version_job
   tab.reload()
   expect tab.texts(css(".job-bar .scrap-name")) == ["Offcut 2"]
 }

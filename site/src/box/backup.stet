@@ -4,7 +4,7 @@ import ../common/refusal { Refusal }
 import ../geometry/vec { mm }
 import ../job/job { Job, Piece, Placement }
 import ../patterns/measure { Measure }
-import ./box { Name, Scrap, ScrapBox, ScrapId, are_alike }
+import ./box { Name, Offcut, ScrapBox, OffcutId, are_alike }
 
 // A file has no ids, so an offcut that's opened never takes over another's photo.
 data SavedOffcut { name: Name, job: Job }
@@ -14,20 +14,20 @@ Backup is Json { is_saved = true }
 pub fn backup_of(box: ScrapBox) -> Text { json.encode(packed(box)) }
 
 // The offcuts get new ids, which begin with `batch`.
-pub fn box_in(file: Str, batch: ScrapId) -> ScrapBox { unpacked(decoded(file), batch) }
+pub fn box_in(file: Str, batch: OffcutId) -> ScrapBox { unpacked(decoded(file), batch) }
 
 spec fn have_the_same_contents(box: ScrapBox, backup: Backup) -> Bool {
   box.bench == backup.bench
-    and box.scraps.size == backup.offcuts.size
-    and every i, scrap in box.scraps {
-      scrap.name == backup.offcuts[i].name and identical(scrap.job, backup.offcuts[i].job)
+    and box.offcuts.size == backup.offcuts.size
+    and every i, offcut in box.offcuts {
+      offcut.name == backup.offcuts[i].name and identical(offcut.job, backup.offcuts[i].job)
     }
 }
 
 fn packed(box: ScrapBox) -> Backup {
   claim have_the_same_contents(box, result)
 
-  offcuts = box.scraps.map(scrap => SavedOffcut { name: scrap.name, job: scrap.job })
+  offcuts = box.offcuts.map(offcut => SavedOffcut { name: offcut.name, job: offcut.job })
   Backup { offcuts, bench: box.bench }
 }
 
@@ -45,7 +45,7 @@ spec fn keeps_the_rules(backup: Backup) -> Bool {
     }
 }
 
-fn unpacked(backup: Backup, batch: ScrapId) -> ScrapBox {
+fn unpacked(backup: Backup, batch: OffcutId) -> ScrapBox {
   claim succeeds == keeps_the_rules(backup)
   claim if succeeds { have_the_same_contents(result, backup) }
 
@@ -57,13 +57,13 @@ fn unpacked(backup: Backup, batch: ScrapId) -> ScrapBox {
     check_pieces(saved)
   }
 
-  scraps = List.filled_by(backup.offcuts.size, i => Scrap {
+  offcuts = List.filled_by(backup.offcuts.size, i => Offcut {
     id: "{batch}/{i}",
     name: backup.offcuts[i].name,
     job: backup.offcuts[i].job,
   })
 
-  ScrapBox.holding(scraps, backup.bench)
+  ScrapBox.holding(offcuts, backup.bench)
 }
 
 fn check_pieces(saved: SavedOffcut) {
@@ -112,16 +112,16 @@ proof fn a_backup_reads_back(backup: Backup) {
 }
 
 // That the page itself never makes a stray measure is only tested.
-pub proof fn a_box_opens_as_it_was_saved(box: ScrapBox, batch: ScrapId) {
-  require every scrap in box.scraps {
-    every piece in scrap.job.pieces { stray_measure(piece) is none }
+pub proof fn a_box_opens_as_it_was_saved(box: ScrapBox, batch: OffcutId) {
+  require every offcut in box.offcuts {
+    every piece in offcut.job.pieces { stray_measure(piece) is none }
   }
 
   claim box_in(backup_of(box), batch) returns opened
     and opened.bench == box.bench
-    and opened.scraps.size == box.scraps.size
-    and every i, scrap in box.scraps {
-      opened.scraps[i].name == scrap.name and identical(opened.scraps[i].job, scrap.job)
+    and opened.offcuts.size == box.offcuts.size
+    and every i, offcut in box.offcuts {
+      opened.offcuts[i].name == offcut.name and identical(opened.offcuts[i].job, offcut.job)
     }
 
   a_backup_reads_back(packed(box))

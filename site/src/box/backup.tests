@@ -2,13 +2,14 @@ import ../geometry/vec { Vec }
 import ../job/job { Piece, Placement, Sheet }
 import ../job/leftover { leftover }
 import ../job/samples { Sample }
+import ../job/silhouette { Hole }
 import ../patterns/design { Cut, Kind }
 import ../patterns/measure { Measure }
 import ../testing/boxes { box_of, four_offcuts }
 import ../testing/designs { Percent, entered, share_of }
 
 fn contents(box: ScrapBox) -> (List<(Name, Job)>, Int) {
-  (box.scraps.map(scrap => (scrap.name, scrap.job)), box.bench)
+  (box.offcuts.map(offcut => (offcut.name, offcut.job)), box.bench)
 }
 
 test "a box opens as it was saved, and saves again to the same text" (
@@ -34,6 +35,16 @@ test "a box opens as it was saved, and saves again to the same text" (
   box = box.renamed(name) catch Refusal(_) { box }
   opened = box_in(backup_of(box), "new")
   expect contents(opened) == contents(box) and backup_of(opened) == backup_of(box)
+}
+
+// These are written out, so that no renaming in the code can change what she has saved.
+test "a box keeps its form, in the browser and in its file" {
+  job = `{"sheet":{"alloy":"sterling","thickness":0.8,"kerf":0.3,"filing":0.3},"offcut":{"outline":[{"x":0,"y":0},{"x":80000,"y":0},{"x":80000,"y":50000},{"x":0,"y":50000}],"holes":[{"round":[{"x":40000,"y":25000},10]}]},"pieces":[]}`
+  stored = `{"scraps":[{"id":"first","name":"Offcut 1","job":` + job + `}],"bench":0}`
+  file = `{"offcuts":[{"name":"Offcut 1","job":` + job + `}],"bench":0}`
+  box = ScrapBox(Sample.blank.job().with_hole(Hole.punched(Vec(40.0, 25.0), 10.0)))
+  expect json.encode(box) == stored and json.try_decode<ScrapBox>(stored) == box
+  expect backup_of(box) == file and contents(box_in(file, "new")) == contents(box)
 }
 
 fn refusal_of(file: Str) -> Text {

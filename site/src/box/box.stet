@@ -4,72 +4,73 @@ import unicode
 import ../common/refusal { Refusal }
 import ../job/job { Job }
 
-pub const most_scraps = 24
+pub const most_offcuts = 24
 
 pub type Name = Text
   where 1 <= it.char_count() <= 40 and unicode.trim(it) == it,
     "A name has to be 1 to 40 characters, with no space at either end."
 
 // No id is ever used again, so what's kept under one, such as a photo, can't pass to a stranger.
-pub type ScrapId = Text
+pub type OffcutId = Text
 
-pub data Scrap is Json { key id: ScrapId, name: Name, job: Job }
+pub data Offcut is Json { key id: OffcutId, name: Name, job: Job }
 
-pub type ScrapBox { pub readonly scraps: List<Scrap>, pub readonly bench: Int }
-  where 1 <= scraps.size <= most_scraps, 0 <= bench < scraps.size, are_distinct(scraps)
+pub type ScrapBox { pub readonly offcuts: List<Offcut>, pub readonly bench: Int }
+  where 1 <= offcuts.size <= most_offcuts, 0 <= bench < offcuts.size, are_distinct(offcuts)
 
-pub ScrapBox is Json
+// Boxes were saved under the older name.
+pub ScrapBox is Json { offcuts as "scraps" }
 
 pub fn are_alike(one: Str, other: Str) -> Bool { unicode.name_key(one) == unicode.name_key(other) }
 
-fn are_distinct(scraps: [Scrap]) -> Bool {
-  every i, one in scraps {
-    every j, other in scraps {
+fn are_distinct(offcuts: [Offcut]) -> Bool {
+  every i, one in offcuts {
+    every j, other in offcuts {
       i == j or (one.id != other.id and not are_alike(one.name, other.name))
     }
   }
 }
 
 pub fn ScrapBox.new(job: Job) -> ScrapBox {
-  ScrapBox { scraps: [Scrap { id: "first", name: "Offcut 1", job }], bench: 0 }
+  ScrapBox { offcuts: [Offcut { id: "first", name: "Offcut 1", job }], bench: 0 }
 }
 
 // A box from outside the page, which is refused if it breaks a rule.
-pub fn ScrapBox.holding(scraps: [Scrap], bench: Int) -> ScrapBox {
-  proved require every i, one in scraps {
-    every j, other in scraps { i == j or one.id != other.id }
+pub fn ScrapBox.holding(offcuts: [Offcut], bench: Int) -> ScrapBox {
+  proved require every i, one in offcuts {
+    every j, other in offcuts { i == j or one.id != other.id }
   }
 
-  spec are_unlike = every i, one in scraps {
-    every j, other in scraps { i == j or not are_alike(one.name, other.name) }
+  spec are_unlike = every i, one in offcuts {
+    every j, other in offcuts { i == j or not are_alike(one.name, other.name) }
   }
 
-  claim succeeds == (1 <= scraps.size <= 24 and are_unlike and 0 <= bench < scraps.size)
-  claim if succeeds { identical(result.scraps, scraps) and result.bench == bench }
+  claim succeeds == (1 <= offcuts.size <= 24 and are_unlike and 0 <= bench < offcuts.size)
+  claim if succeeds { identical(result.offcuts, offcuts) and result.bench == bench }
 
-  if not (1 <= scraps.size <= most_scraps) {
-    fail Refusal { reason: "A box holds 1 to {most_scraps} offcuts, and it has {scraps.size}." }
+  if not (1 <= offcuts.size <= most_offcuts) {
+    fail Refusal { reason: "A box holds 1 to {most_offcuts} offcuts, and it has {offcuts.size}." }
   }
 
-  for i, scrap in scraps {
-    if scraps[..i].any(other => are_alike(other.name, scrap.name)) {
-      fail Refusal { reason: "Two offcuts are called “{scrap.name}”." }
+  for i, offcut in offcuts {
+    if offcuts[..i].any(other => are_alike(other.name, offcut.name)) {
+      fail Refusal { reason: "Two offcuts are called “{offcut.name}”." }
     }
   }
 
-  if not (0 <= bench < scraps.size) {
+  if not (0 <= bench < offcuts.size) {
     fail Refusal { reason: "The offcut that it puts on the bench isn't in it." }
   }
 
-  ScrapBox { scraps, bench }
+  ScrapBox { offcuts, bench }
 }
 
-pub fn ScrapBox.benched(self) -> read Scrap { @scraps[@bench] }
-pub fn ScrapBox.is_full(self) -> Bool { @scraps.size == most_scraps }
+pub fn ScrapBox.benched(self) -> read Offcut { @offcuts[@bench] }
+pub fn ScrapBox.is_full(self) -> Bool { @offcuts.size == most_offcuts }
 
 pub fn ScrapBox.with_bench(self, bench: Int) -> ScrapBox {
-  require 0 <= bench < @scraps.size
-  claim identical(result.scraps, @scraps) and result.bench == bench
+  require 0 <= bench < @offcuts.size
+  claim identical(result.offcuts, @offcuts) and result.bench == bench
 
   ScrapBox { ..self, bench }
 }
@@ -77,9 +78,10 @@ pub fn ScrapBox.with_bench(self, bench: Int) -> ScrapBox {
 // Whether the same offcuts are in the same order, and only the one on the bench may differ.
 spec fn changes_only_the_benched(after: ScrapBox, before: ScrapBox) -> Bool {
   after.bench == before.bench
-    and after.scraps.size == before.scraps.size
-    and every i, scrap in before.scraps {
-      after.scraps[i].id == scrap.id and (i == before.bench or identical(after.scraps[i], scrap))
+    and after.offcuts.size == before.offcuts.size
+    and every i, offcut in before.offcuts {
+      after.offcuts[i].id == offcut.id
+        and (i == before.bench or identical(after.offcuts[i], offcut))
     }
 }
 
@@ -87,14 +89,14 @@ pub fn ScrapBox.with_job(self, job: Job) -> ScrapBox {
   claim changes_only_the_benched(result, self)
   claim identical(result.benched().job, job) and result.benched().name == @benched().name
 
-  var scraps = @scraps
-  scraps[@bench].job = job
-  ScrapBox { ..self, scraps }
+  var offcuts = @offcuts
+  offcuts[@bench].job = job
+  ScrapBox { ..self, offcuts }
 }
 
 pub fn ScrapBox.renamed(self, typed: Str) -> ScrapBox {
   spec trimmed = unicode.trim(typed)
-  spec is_taken = any i, scrap in @scraps { i != @bench and are_alike(scrap.name, trimmed) }
+  spec is_taken = any i, offcut in @offcuts { i != @bench and are_alike(offcut.name, trimmed) }
   claim succeeds == (1 <= trimmed.char_count() <= 40 and not is_taken)
   claim if succeeds {
     changes_only_the_benched(result, self)
@@ -104,43 +106,43 @@ pub fn ScrapBox.renamed(self, typed: Str) -> ScrapBox {
 
   name = Name.of(unicode.trim(typed))
     else fail Refusal { reason: "A name has to be 1 to 40 characters." }
-  for i, other in @scraps {
+  for i, other in @offcuts {
     if i != @bench and are_alike(other.name, name) {
       fail Refusal { reason: "Another offcut is already called “{other.name}”." }
     }
   }
 
-  var scraps = @scraps
-  scraps[@bench].name = name
-  ScrapBox { ..self, scraps }
+  var offcuts = @offcuts
+  offcuts[@bench].name = name
+  ScrapBox { ..self, offcuts }
 }
 
 fn ScrapBox.free_name(self) -> Name {
-  claim every scrap in @scraps { not are_alike(scrap.name, result) }
+  claim every offcut in @offcuts { not are_alike(offcut.name, result) }
 
   var number = 1
-  while @scraps.any(scrap => are_alike(scrap.name, "Offcut {number}")) { number += 1 }
+  while @offcuts.any(offcut => are_alike(offcut.name, "Offcut {number}")) { number += 1 }
   "Offcut {number}"
 }
 
 // The new offcut comes last, and is on the bench.
-pub fn ScrapBox.with_scrap(self, id: ScrapId, job: Job) -> ScrapBox {
-  require not @is_full(), @scraps.all(scrap => scrap.id != id)
-  claim result.scraps.size == @scraps.size + 1 and result.bench == @scraps.size
-  claim every i, scrap in @scraps { identical(result.scraps[i], scrap) }
+pub fn ScrapBox.with_offcut(self, id: OffcutId, job: Job) -> ScrapBox {
+  require not @is_full(), @offcuts.all(offcut => offcut.id != id)
+  claim result.offcuts.size == @offcuts.size + 1 and result.bench == @offcuts.size
+  claim every i, offcut in @offcuts { identical(result.offcuts[i], offcut) }
   claim identical(result.benched().job, job)
 
-  ScrapBox { scraps: @scraps + [Scrap { id, name: @free_name(), job }], bench: @scraps.size }
+  ScrapBox { offcuts: @offcuts + [Offcut { id, name: @free_name(), job }], bench: @offcuts.size }
 }
 
 pub fn ScrapBox.without_benched(self) -> ScrapBox {
-  require @scraps.size > 1
-  claim result.scraps.size == @scraps.size - 1 and result.bench == 0
-  claim every i, scrap in result.scraps {
-    identical(scrap, @scraps[if i < @bench { i } else { i + 1 }])
+  require @offcuts.size > 1
+  claim result.offcuts.size == @offcuts.size - 1 and result.bench == 0
+  claim every i, offcut in result.offcuts {
+    identical(offcut, @offcuts[if i < @bench { i } else { i + 1 }])
   }
 
-  var scraps = @scraps
-  scraps.remove(@bench)
-  ScrapBox { scraps, bench: 0 }
+  var offcuts = @offcuts
+  offcuts.remove(@bench)
+  ScrapBox { offcuts, bench: 0 }
 }

@@ -1,8 +1,8 @@
 import ../job/samples { Sample }
 import ../testing/boxes { four_offcuts }
 
-fn names(box: ScrapBox) -> List<Text> { box.scraps.map(scrap => "{scrap.name}") }
-fn with_blank(box: ScrapBox, id: Text) -> ScrapBox { box.with_scrap(id, Sample.blank.job()) }
+fn names(box: ScrapBox) -> List<Text> { box.offcuts.map(offcut => "{offcut.name}") }
+fn with_blank(box: ScrapBox, id: Text) -> ScrapBox { box.with_offcut(id, Sample.blank.job()) }
 
 test "a new offcut takes the lowest number that's free, in any case" {
   var box = with_blank(with_blank(ScrapBox(Sample.blank.job()), "b"), "c").renamed("OFFCUT 3")

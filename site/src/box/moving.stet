@@ -48,25 +48,25 @@ pub fn Move.id(self) -> PieceId { @box.benched().job.pieces[@index].id }
 // Moves the piece at this index to the offcut at this place, unless that's full.
 pub fn move_piece(box: ScrapBox, index: Int, place: Int) -> Move? {
   require 0 <= index < box.benched().job.pieces.size
-  require 0 <= place < box.scraps.size, place != box.bench
+  require 0 <= place < box.offcuts.size, place != box.bench
   spec from = box.benched().job
-  spec to = box.scraps[place].job
+  spec to = box.offcuts[place].job
   claim (result is none) == (to.free_id() is none)
   claim if result is some(move) {
     move.box.bench == place
-      and move.box.scraps.size == box.scraps.size
-      and every i, scrap in box.scraps {
-        after = move.box.scraps[i]
-        after.id == scrap.id
-          and after.name == scrap.name
-          and (i == box.bench or i == place or identical(after.job, scrap.job))
+      and move.box.offcuts.size == box.offcuts.size
+      and every i, offcut in box.offcuts {
+        after = move.box.offcuts[i]
+        after.id == offcut.id
+          and after.name == offcut.name
+          and (i == box.bench or i == place or identical(after.job, offcut.job))
       }
   }
 
   // One offcut has just that piece less, and the other has just one more, with its measurements.
   claim if result is some(move) {
     joined = move.box.benched().job
-    has_one_more(from, move.box.scraps[box.bench].job, index)
+    has_one_more(from, move.box.offcuts[box.bench].job, index)
       and has_one_more(joined, to, move.index)
       and identical(joined.pieces[move.index].design, from.pieces[index].design)
       and joined.pieces[move.index].id == to.free_id()
@@ -80,7 +80,7 @@ pub fn move_piece(box: ScrapBox, index: Int, place: Int) -> Move? {
 
   var left = copy box.benched().job
   piece = left.pieces.remove(index)
-  landed = try arrival(box.scraps[place].job, piece.design)
+  landed = try arrival(box.offcuts[place].job, piece.design)
   Move {
     box: box.with_job(left).with_bench(place).with_job(landed.job),
     index: landed.index,

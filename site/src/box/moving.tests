@@ -7,10 +7,10 @@ import ./totals { weigh_all }
 
 fn destinations(box: ScrapBox, design: Design, unit: Unit = :grams) -> List<Destination> {
   weighed = weigh_all(box, [])
-  places = List.filled_by(box.scraps.size, place => place).filter(place => place != box.bench)
+  places = List.filled_by(box.offcuts.size, place => place).filter(place => place != box.bench)
   found = places.reversed().map(place => Destination {
     place,
-    prospect: prospect(box.scraps[place].job, design),
+    prospect: prospect(box.offcuts[place].job, design),
     weight: weighed[place].grams(),
   })
 
@@ -18,7 +18,7 @@ fn destinations(box: ScrapBox, design: Design, unit: Unit = :grams) -> List<Dest
 }
 
 fn listed(box: ScrapBox) -> List<Text> {
-  destinations(box, plain_band).map(it => "{box.scraps[it.place].name}: {it.prospect.title}")
+  destinations(box, plain_band).map(it => "{box.offcuts[it.place].name}: {it.prospect.title}")
 }
 
 test "offcuts are grouped by room, then by the weight that's shown, then in box order" {
@@ -71,10 +71,10 @@ test "moves lose no piece, disturb no other, and fit just where room was found" 
     from = copy box.benched().job
     index = Int(which) % from.pieces.size
     offered = destinations(box, from.pieces[index].design)[Int(where_to) % 3]
-    to = copy box.scraps[offered.place].job
+    to = copy box.offcuts[offered.place].job
     move = try move_piece(box, index, offered.place)
 
-    (left, joined) = (move.box.scraps[box.bench].job, move.box.benched().job)
+    (left, joined) = (move.box.offcuts[box.bench].job, move.box.benched().job)
     expect move.box.bench == offered.place
     expect left == Job { ..from, pieces: from.pieces[..index] + from.pieces[index + 1..] }
     expect Job { ..joined, pieces: joined.pieces.filter(it => it.id != move.id()) } == to
@@ -82,8 +82,8 @@ test "moves lose no piece, disturb no other, and fit just where room was found" 
     var fit = which_fit(joined)
     expect fit.remove(move.index) == (offered.prospect == :room_found)
     expect fit == which_fit(to)
-    for place, scrap in box.scraps {
-      expect place == box.bench or place == offered.place or move.box.scraps[place] == scrap
+    for place, offcut in box.offcuts {
+      expect place == box.bench or place == offered.place or move.box.offcuts[place] == offcut
     }
 
     box = move.box

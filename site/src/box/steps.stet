@@ -17,7 +17,7 @@ pub fn UndoSteps.can_undo(self) -> Bool { @history.can_undo() }
 pub fn UndoSteps.can_redo(self) -> Bool { @history.can_redo() }
 
 // Whether these steps led to the box, whichever offcut has been chosen since.
-pub fn UndoSteps.lead_to(self, box: ScrapBox) -> Bool { @present.box.scraps == box.scraps }
+pub fn UndoSteps.lead_to(self, box: ScrapBox) -> Bool { @present.box.offcuts == box.offcuts }
 
 pub fn UndoSteps.record(
   edit self,

@@ -11,10 +11,10 @@ test "Undo gives the box as its step found it, and Redo as it left it" (moves: [
   for i, move in moves {
     before = copy box
     match move {
-      :choose(place) => box = box.with_bench(Int(place) % box.scraps.size)
-      :add => if not box.is_full() { box = box.with_scrap("{i}", Sample.blank.job()) }
+      :choose(place) => box = box.with_bench(Int(place) % box.offcuts.size)
+      :add => if not box.is_full() { box = box.with_offcut("{i}", Sample.blank.job()) }
       :rename => box = box.renamed("Name {i}")
-      :remove => if box.scraps.size > 1 { box = box.without_benched() }
+      :remove => if box.offcuts.size > 1 { box = box.without_benched() }
       :undo => {
         step = done.pop()
         expect steps.back() == step.map(it => it.0)

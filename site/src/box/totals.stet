@@ -12,13 +12,13 @@ pub fn Weighed.grams(self) -> Grams { weight_of(@area, @sheet) }
 
 // An offcut with many holes is slow to measure, so one that was weighed earlier keeps its area.
 pub fn weigh_all(box: ScrapBox, earlier: [Weighed]) -> List<Weighed> {
-  claim result.size == box.scraps.size
-  claim every i, scrap in box.scraps {
-    identical(result[i].sheet, scrap.job.sheet)
-      and result[i].grams() == weight_of(scrap.job.silhouette.area(), scrap.job.sheet)
+  claim result.size == box.offcuts.size
+  claim every i, offcut in box.offcuts {
+    identical(result[i].sheet, offcut.job.sheet)
+      and result[i].grams() == weight_of(offcut.job.silhouette.area(), offcut.job.sheet)
   }
 
-  box.scraps.map(scrap => Weighed(scrap.job, earlier))
+  box.offcuts.map(offcut => Weighed(offcut.job, earlier))
 }
 
 fn Weighed.new(job: Job, earlier: [Weighed]) -> Weighed {

@@ -11,7 +11,7 @@ import ./viewport
 fn commit_box(next: ScrapBox) { history.make_step(next) }
 
 pub fn rename(typed: Str) { commit_box(studio.box.renamed(typed)) }
-pub fn remove_scrap() { commit_box(studio.box.without_benched()) }
+pub fn remove_offcut() { commit_box(studio.box.without_benched()) }
 
 // New work starts with Move patterns in hand, whatever she was doing to the last.
 fn start_work(next: ScrapBox) {
@@ -20,9 +20,9 @@ fn start_work(next: ScrapBox) {
 }
 
 // Another tab may have filled the box since the menu was opened.
-pub fn add_scrap(job: Job) {
+pub fn add_offcut(job: Job) {
   start_work(
-    if studio.box.is_full() { studio.box } else { studio.box.with_scrap(page.uuid(), job) }
+    if studio.box.is_full() { studio.box } else { studio.box.with_offcut(page.uuid(), job) }
   )
 }
 

@@ -10,9 +10,9 @@ fn misfits(job: Job) -> Int { job.fresh_layout().verdict().misfits() }
 pub action fit() {
   skip if running
 
-  (id, before) = (studio.scrap_id, studio.job)
+  (id, before) = (studio.offcut_id, studio.job)
   fitted = await worker.run(() => fit_all(before)) else fit_all(before)
-  if studio.scrap_id != id or studio.job != before {
+  if studio.offcut_id != id or studio.job != before {
     return toasts.show("The job changed while it was being fitted, so nothing was moved.")
   }
 

@@ -51,9 +51,9 @@ test "a layout that's tighter than the fitter can manage is left alone" {
 test "a fit that ends after she has chosen a twin offcut moves nothing there" {
   tab = open_tab("/")
   for _ in 0..2 { add_offcut(tab, "Odd cabochons") }
-  before = saved_box(tab).scraps
+  before = saved_box(tab).offcuts
   tab.click("Fit them for me")
   choose(tab, "Offcut 2")
   wait(1s)
-  expect saved_box(tab).scraps == before and tab.has_text(css(".toast"), "nothing was moved")
+  expect saved_box(tab).offcuts == before and tab.has_text(css(".toast"), "nothing was moved")
 }

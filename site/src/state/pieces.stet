@@ -1,5 +1,5 @@
 // The piece that's being worked on, and every change to the pieces on the bench.
-import ../box/box { ScrapId }
+import ../box/box { OffcutId }
 import ../box/moving { Move }
 import ../fitting/arrival { arrival }
 import ../job/job { PieceId, Placement }
@@ -9,8 +9,8 @@ import ./studio
 import ./viewport
 
 // Each offcut has its own.
-var chosen_ids = Map<ScrapId, PieceId>()
-live chosen_id = @chosen_ids.get(studio.scrap_id) else 0
+var chosen_ids = Map<OffcutId, PieceId>()
+live chosen_id = @chosen_ids.get(studio.offcut_id) else 0
 
 // Its position among the job's pieces. It's none only if there are no pieces.
 pub live chosen: Int? = if studio.job.pieces.is_empty() {
@@ -19,7 +19,7 @@ pub live chosen: Int? = if studio.job.pieces.is_empty() {
   studio.job.index_of(@chosen_id) else 0
 }
 
-pub fn choose(id: PieceId) { @chosen_ids[studio.scrap_id] = id }
+pub fn choose(id: PieceId) { @chosen_ids[studio.offcut_id] = id }
 
 pub fn add(kind: Kind) {
   added = arrival(studio.job, Design { kind }) else return

@@ -35,17 +35,17 @@ fn she_agrees(
 pub action ask_to_remove() {
   skip if running
 
-  asked_of = studio.scrap
+  asked_of = studio.offcut
   pieces = asked_of.job.pieces.size.with_noun("piece", "pieces")
   agrees = await she_agrees(
     "Remove {asked_of.name}?",
     detail: "It has {pieces}. Undo brings it back, but not once you've left this page.",
     accept: "Remove it",
     decline: "Keep it",
-    is_as_asked: () => studio.scrap == asked_of and studio.box.scraps.size > 1,
+    is_as_asked: () => studio.offcut == asked_of and studio.box.offcuts.size > 1,
     if_changed: "The box changed meanwhile, so nothing was removed.",
   )
-  if agrees { box_changes.remove_scrap() }
+  if agrees { box_changes.remove_offcut() }
 }
 
 // Every offcut goes, so none may change. It doesn't matter which is on the bench.
@@ -56,26 +56,26 @@ pub fn ask_to_replace_box(opened: ScrapBox) {
     detail: "Yours has {count_of(asked_of)}, and the file has {count_of(opened)}. Undo brings yours back, but not once you've left this page.",
     accept: "Replace it",
     decline: "Keep mine",
-    is_as_asked: () => studio.box.scraps == asked_of.scraps,
+    is_as_asked: () => studio.box.offcuts == asked_of.offcuts,
     if_changed: "The box changed meanwhile, so it wasn't replaced.",
   )
   if agrees { box_changes.replace_box(opened) }
 }
 
-fn count_of(box: ScrapBox) -> Text { box.scraps.size.with_noun("offcut", "offcuts") }
+fn count_of(box: ScrapBox) -> Text { box.offcuts.size.with_noun("offcut", "offcuts") }
 
 // Only she can tell a correction from a different scrap. Her answer overwrites the job on the
 // bench, so that has to be the same job, and not a twin on another offcut. Its name may change.
 pub action ask_about_holes(before: Job, redrawn: Job) {
   restart if running
 
-  asked_of = studio.scrap_id
+  asked_of = studio.offcut_id
   agrees = await she_agrees(
     "Keep the old holes?",
     detail: "Keep them if you've corrected the same scrap, and they stay where they were. Clear them if it's a different one.",
     accept: "Clear them",
     decline: "Keep the holes",
-    is_as_asked: () => studio.scrap_id == asked_of and studio.job == redrawn,
+    is_as_asked: () => studio.offcut_id == asked_of and studio.job == redrawn,
     if_changed: "The job changed meanwhile, so its holes were kept.",
   )
 

@@ -4,12 +4,12 @@ import ./dragging
 import ./history
 
 pub live box = history.box
-pub live scrap = @box.benched()
-pub live scrap_id = @scrap.id
-pub live name = @scrap.name
+pub live offcut = @box.benched()
+pub live offcut_id = @offcut.id
+pub live name = @offcut.name
 
 // During a drag, this is ahead of the job that's in the box.
-pub live job = dragging.outcome else @scrap.job
+pub live job = dragging.outcome else @offcut.job
 
 // It stays the same while a piece is moved, so what's worked out from it is kept.
 pub live silhouette = @job.silhouette

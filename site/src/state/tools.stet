@@ -3,7 +3,7 @@ import router
 import ../bench/drag { snapped }
 import ../bench/parts { Part }
 import ../bench/trail { Trail }
-import ../box/box { ScrapId }
+import ../box/box { OffcutId }
 import ../geometry/vec { Vec }
 import ../job/job { Job }
 import ../job/silhouette { Hole, Silhouette }
@@ -26,16 +26,16 @@ pub var tool = Tool.arrange
 
 // The corners of each unfinished outline, which stay with their offcut and their tool. No outline
 // is saved until it's finished.
-var unfinished = Map<(ScrapId, Tool), List<Vec>>()
+var unfinished = Map<(OffcutId, Tool), List<Vec>>()
 var stroke = List<Vec>()
 
 pub live trail = Trail {
-  corners: @unfinished.get((studio.scrap_id, @tool)) else [],
+  corners: @unfinished.get((studio.offcut_id, @tool)) else [],
   stroke: @stroke,
 }
 
 task guard_unfinished_outlines {
-  run while @unfinished.any(((id, _), _) => studio.box.scraps.any(scrap => scrap.id == id))
+  run while @unfinished.any(((id, _), _) => studio.box.offcuts.any(offcut => offcut.id == id))
 
   await router.ask_before_leaving("Leave without finishing the outline?")
 }
@@ -54,7 +54,7 @@ pub live picked: Part? = if @last_picked?.position(studio.job.silhouette) is non
 // Whatever was aimed at or picked belonged to the last offcut. The tool stays in hand, unless it's
 // new work that has come to the bench, as box_changes.stet decides.
 task follow_the_bench {
-  restart on studio.scrap_id
+  restart on studio.offcut_id
 
   empty_the_hand()
 }
@@ -68,14 +68,14 @@ pub fn take_up(next: Tool) {
 }
 
 fn set_corners(take corners: List<Vec>) {
-  key = (studio.scrap_id, @tool)
+  key = (studio.offcut_id, @tool)
   if corners.is_empty() { _ = @unfinished.swap_remove(key) } else { @unfinished[key] = corners }
 }
 
 // Moves the corners that are waiting on this offcut, in every tool.
 pub fn move_unfinished(to: fn(Vec) -> Vec) {
   for tool in Tool.all {
-    key = (studio.scrap_id, tool)
+    key = (studio.offcut_id, tool)
     if @unfinished.get(key) is some(corners) { @unfinished[key] = corners.map(to) }
   }
 }

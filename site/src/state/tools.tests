@@ -407,10 +407,10 @@ test "her answer doesn't clear the holes of a twin that another tab has put on t
   tab.press_in(bench, "space")
   use_rectangle(tab, "80")
   box = saved_box(tab)
-  expect box.scraps[0].job == box.scraps[1].job
+  expect box.offcuts[0].job == box.offcuts[1].job
   choose(open_tab("/"), "Offcut 1")
   tab.click("Clear them")
-  expect saved_box(tab).scraps == box.scraps and tab.has_text(css(".toast"), "holes were kept")
+  expect saved_box(tab).offcuts == box.offcuts and tab.has_text(css(".toast"), "holes were kept")
 }
 
 test "a hole that's picked on one offcut isn't picked on the next" {

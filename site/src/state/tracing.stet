@@ -1,6 +1,6 @@
 // A photo of an offcut, which lies under the bench to be traced. It isn't saved.
 import widgets/toasts
-import ../box/box { ScrapId }
+import ../box/box { OffcutId }
 import ../common/refusal { Refusal }
 import ../geometry/vec { Vec }
 import ./notices { refuse }
@@ -20,9 +20,9 @@ pub data Photo {
   marks: List<Vec> = [],
 }
 
-var photos = Map<ScrapId, Photo>()
+var photos = Map<OffcutId, Photo>()
 
-pub live photo = @photos.get(studio.scrap_id)
+pub live photo = @photos.get(studio.offcut_id)
 pub live needs_scale = @photo is some(laid) and not laid.is_scaled
 pub live marks: List<Vec> = @photo?.marks else []
 
@@ -30,14 +30,14 @@ pub fn lay_down(file: File) {
   if not formats.has(Files.content_type(file)) { return give_up() }
   frame = viewport.camera.bounds()
   viewport.hold_still()
-  @photos[studio.scrap_id] = Photo {
+  @photos[studio.offcut_id] = Photo {
     file,
     corner: frame.low + Vec(0.1 * frame.width(), 0.0),
     width: 0.8 * frame.width(),
   }
 }
 
-pub fn put_away() { _ = @photos.swap_remove(studio.scrap_id) }
+pub fn put_away() { _ = @photos.swap_remove(studio.offcut_id) }
 
 pub fn give_up() {
   put_away()
@@ -48,7 +48,7 @@ pub fn mark(spot: Vec, reach: F64) {
   var laid = @photo else return
   if laid.marks.size == 2 { laid.marks.clear() }
   if laid.marks.all(it => it.distance_to(spot) > reach) { laid.marks.push(spot) }
-  @photos[studio.scrap_id] = laid
+  @photos[studio.offcut_id] = laid
 }
 
 // The view is stretched along with the photo, so that only the graph paper seems to change.
@@ -56,7 +56,7 @@ pub fn set_distance(real: F64) {
   [first, second] = @marks else return
   laid = @photo else return
   factor = real / first.distance_to(second)
-  @photos[studio.scrap_id] = Photo {
+  @photos[studio.offcut_id] = Photo {
     ..laid,
     corner: stretched(laid.corner, factor),
     width: laid.width * factor,

@@ -1,7 +1,7 @@
 // How the bench is being looked at.
 import extra/gestures
 import ../bench/camera { Camera, middle }
-import ../box/box { ScrapId }
+import ../box/box { OffcutId }
 import ../geometry/vec { Vec }
 import ./plan
 import ./studio
@@ -17,8 +17,8 @@ task follow_window {
 
 // The camera shows everything until the bench is touched. From then on it mustn't move by itself.
 // Each offcut has its own.
-var held = Map<ScrapId, Camera>()
-pub live camera = @held.get(studio.scrap_id) else Camera.showing(plan.layout)
+var held = Map<OffcutId, Camera>()
+pub live camera = @held.get(studio.offcut_id) else Camera.showing(plan.layout)
 
 // About how wide the bench is on the screen, in pixels. It only sets the size of labels and
 // handles.
@@ -27,10 +27,10 @@ pub live frame_width = F64((@window_width - 32).clamp(280, 880))
 // The millimeters in one such pixel.
 pub live pixel = @camera.width / @frame_width
 
-fn hold(take camera: Camera) { @held[studio.scrap_id] = camera }
+fn hold(take camera: Camera) { @held[studio.offcut_id] = camera }
 
 pub fn hold_still() { hold(@camera) }
-pub fn show_all() { _ = @held.swap_remove(studio.scrap_id) }
+pub fn show_all() { _ = @held.swap_remove(studio.offcut_id) }
 
 pub fn keep_in_view(spot: Vec) { hold(@camera.including(spot)) }
 

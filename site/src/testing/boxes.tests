@@ -20,7 +20,7 @@ pub fn which_fit(job: Job) -> List<Bool> {
 // The first is on the bench.
 pub fn box_of(named: [(Text, Job)]) -> ScrapBox {
   var made = ScrapBox(named[0].1).renamed(named[0].0)
-  for (name, job) in named[1..] { made = made.with_scrap(name, job).renamed(name) }
+  for (name, job) in named[1..] { made = made.with_offcut(name, job).renamed(name) }
   made.with_bench(0)
 }
 

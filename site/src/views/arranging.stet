@@ -49,8 +49,8 @@ pub view Arranging() {
       >
         <Icon name={icons.puzzle}/>"Fit them for me"
       </button>
-      <ToolFields key={studio.scrap_id}/>
-      <MarginFields key={studio.scrap_id} sheet={studio.job.sheet}/>
+      <ToolFields key={studio.offcut_id}/>
+      <MarginFields key={studio.offcut_id} sheet={studio.job.sheet}/>
     </aside>
   </div>
 }

@@ -12,7 +12,7 @@ pub view JobBar() {
     <menus.Menu class="ghost small" disabled={studio.box.is_full()}>
       view label() { "New offcut" <Icon name={icons.chevron_down}/> }
       for sample in Sample.all {
-        <menus.MenuItem on.click={box_changes.add_scrap(sample.job())}>
+        <menus.MenuItem on.click={box_changes.add_offcut(sample.job())}>
           {sample.title}
         </menus.MenuItem>
       }

@@ -22,7 +22,7 @@ table advice(kind: Kind) -> Str {
 }
 
 pub view Measuring() {
-  <SheetFields key={studio.scrap_id} sheet={studio.job.sheet}/>
+  <SheetFields key={studio.offcut_id} sheet={studio.job.sheet}/>
   if pieces.chosen is some(index) {
     piece = studio.job.pieces[index]
     <div class="piece-bar">
@@ -42,7 +42,7 @@ pub view Measuring() {
       <AddMenu/>
     </div>
     <tabs.Panel id="pieces" class="piece-panel">
-      <PieceFields key={(studio.scrap_id, piece.id)} piece={piece}/>
+      <PieceFields key={(studio.offcut_id, piece.id)} piece={piece}/>
       <SketchFigure design={piece.design} thickness={studio.job.sheet.thickness}/>
       <PatternFigure piece={piece} pattern={plan.patterns[index]}/>
     </tabs.Panel>

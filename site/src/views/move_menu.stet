@@ -14,7 +14,11 @@ import ../state/weight_unit
 import ./wording { stock, weight_text }
 
 pub view MoveMenu(design: Design) {
-  <menus.Menu class="ghost small" popup_class="destinations" disabled={studio.box.scraps.size == 1}>
+  <menus.Menu
+    class="ghost small"
+    popup_class="destinations"
+    disabled={studio.box.offcuts.size == 1}
+  >
     view label() { <Icon name={icons.arrow_right_left}/>"Move to…" }
     <Destinations design={design}/>
   </menus.Menu>
@@ -35,9 +39,9 @@ view Destinations(design: Design) {
     restart on studio.box, design
 
     (box, weighed, wanted) = (studio.box, silver.weighed, design)
-    places = List.filled_by(box.scraps.size, place => place).filter(place => place != box.bench)
+    places = List.filled_by(box.offcuts.size, place => place).filter(place => place != box.bench)
     judged = await all_of(places, place => {
-      job = box.scraps[place].job
+      job = box.offcuts[place].job
       Destination {
         place,
         prospect: await worker.run(() => prospect(job, wanted)) else prospect(job, wanted),
@@ -50,14 +54,14 @@ view Destinations(design: Design) {
 
   if @found is some(found) {
     for destination in found {
-      scrap = studio.box.scraps[destination.place]
+      offcut = studio.box.offcuts[destination.place]
       <menus.MenuItem
         class="destination {destination.prospect.name}"
         disabled={destination.prospect == :full}
         on.click={move_to(destination.place)}
       >
-        <b>{scrap.name}</b>
-        <small>"{stock(scrap.job.sheet)} · {weight_text(destination.weight)}"</small>
+        <b>{offcut.name}</b>
+        <small>"{stock(offcut.job.sheet)} · {weight_text(destination.weight)}"</small>
         <span class="prospect">{destination.prospect.title}</span>
       </menus.MenuItem>
     }

@@ -61,11 +61,11 @@ test "a moved band is cut for its new sheet, and Undo and Redo take the bench wi
   tab.click("Redo")
   expect benched(tab) == "Heavy strip" and tab.texts(role(:tab)) == ["A Ring band"]
 
-  others = saved_box(tab).scraps[..3].list()
+  others = saved_box(tab).offcuts[..3].list()
   tab.click("All sawn? Start again from the leftover")
   expect tab.texts(cards)[3] == "Heavy strip Sterling silver, 1.5 mm 8.19 g Nothing to saw yet"
   expect tab.texts(totals) == ["Sterling silver 48.55 g", "Fine silver 7.55 g"]
-  expect saved_box(tab).scraps[..3] == others
+  expect saved_box(tab).offcuts[..3] == others
 }
 
 test "with no room it lies below the metal, which stops only that offcut from printing" {
@@ -101,7 +101,7 @@ test "a first band lies along the sheet, whether it's moved or added, and fittin
 
 test "a full offcut comes last and can't be chosen, and a piece with no room disturbs no other" {
   set_time_limit(120s)
-  var named: List<(Text, Job)> = four_offcuts().scraps.map(it => ("{it.name}", it.job))
+  var named: List<(Text, Job)> = four_offcuts().offcuts.map(it => ("{it.name}", it.job))
   named[1].1.pieces = List.filled_by(12, id => band_at(id, 40.0, 4.0 * F64(id)))
   named[3].1.pieces = [band_at(0, 35.0, 6.0)]
   tab = open_with_box(box_of(named))

@@ -218,8 +218,8 @@ test "a photo and an unfinished outline stay with their own offcut" {
 const notice =
   "Finished outlines and holes keep their size. Trace them again if they came from this photo."
 
-// The scrap in the photo, whose top edge `mark_ruler` marks.
-const scrap: List<(F64, F64)> = [(100.0, 80.0), (300.0, 80.0), (300.0, 200.0), (100.0, 200.0)]
+// The offcut in the photo, whose top edge `mark_ruler` marks.
+const offcut: List<(F64, F64)> = [(100.0, 80.0), (300.0, 80.0), (300.0, 200.0), (100.0, 200.0)]
 
 fn start_tracing_at(distance: Str) -> BrowserTab {
   tab = open_with_photo()
@@ -232,12 +232,12 @@ fn start_tracing_at(distance: Str) -> BrowserTab {
 test "a scale that's corrected after three corners still gives a rectangle" {
   set_time_limit(120s)
   tab = start_tracing_at(each("50", "5"))
-  click_pixels(tab, scrap[..3])
+  click_pixels(tab, offcut[..3])
   tab.click("Photo")
   tab.type("Real distance", "60")
   tab.click("Start tracing")
   says_so = tab.is_visible(notice)
-  click_pixels(tab, scrap[3..])
+  click_pixels(tab, offcut[3..])
   tab.click("Finish")
   expect tab.texts(sum_weights)[0] == "17.90 g" and says_so
   expect tab.texts(css("#bench .length")) == ["60 mm", "36 mm"]
@@ -247,7 +247,7 @@ test "a finished outline keeps its size when the scale is corrected, and the pag
   set_time_limit(120s)
   tab = start_tracing_at("50")
   expect not tab.is_visible(notice)
-  click_pixels(tab, scrap)
+  click_pixels(tab, offcut)
   tab.click("Finish")
   tab.click("Photo")
   enter(tab, "Real distance", "50.0")
@@ -282,12 +282,12 @@ test "however a scale is changed, all that's unfinished stays on the same spots 
   set_time_limit(300s)
   hole = [(150.0, 110.0), (230.0, 120.0), (170.0, 170.0)]
   tab = start_tracing_at("50")
-  click_pixels(tab, scrap)
+  click_pixels(tab, offcut)
   tab.click("Sawn hole")
   click_pixels(tab, hole)
   tab.click("Photo")
   correct(tab, Correction.all[each(0..Correction.all.size)])
-  (outline_spots, hole_spots) = (spots_at(tab, scrap), spots_at(tab, hole))
+  (outline_spots, hole_spots) = (spots_at(tab, offcut), spots_at(tab, hole))
   says_so = tab.is_visible(notice)
 
   for button in ["Draw offcut", "Finish", "Sawn hole", "Finish"] { tab.click(button) }

@@ -1,6 +1,6 @@
 // Above step 1: every offcut in the box, and how much there is of each metal.
 import icons { Icon }
-import ../box/box { Scrap }
+import ../box/box { Offcut }
 import ../box/totals { total_of }
 import ../job/job { Alloy, Job }
 import ../job/layout { Layout, Verdict }
@@ -26,10 +26,10 @@ pub view ScrapBoxSection() {
       <UnitField/>
     </header>
     <ul class="scraps">
-      for i, scrap in studio.box.scraps {
+      for i, offcut in studio.box.offcuts {
         <li>
           <Card
-            scrap={scrap}
+            offcut={offcut}
             weight={silver.weighed[i].grams()}
             is_benched={i == studio.box.bench}
             on.choose={history.put_on_bench(i)}
@@ -38,10 +38,10 @@ pub view ScrapBoxSection() {
       }
     </ul>
     <footer>
-      <NameField key={studio.scrap_id}/>
+      <NameField key={studio.offcut_id}/>
       <button
         class="ghost small"
-        disabled={studio.box.scraps.size == 1}
+        disabled={studio.box.offcuts.size == 1}
         on.click={questions.ask_to_remove()}
       >
         <Icon name={icons.trash_2}/>"Remove offcut"
@@ -83,14 +83,14 @@ view UnitField() {
 }
 
 // It shows the job as it's saved, so it does no work during a drag.
-view Card(scrap: Scrap, weight: Grams, is_benched: Bool, on.choose) {
-  live job = scrap.job
+view Card(offcut: Offcut, weight: Grams, is_benched: Bool, on.choose) {
+  live job = offcut.job
   live its_plan = plan_for(@job)
   live verdict = @its_plan.verdict
 
   <button class="plain scrap" aria-pressed={is_benched} on.click={on.choose()}>
     <Thumbnail layout={@its_plan.layout} verdict={@verdict}/>
-    <b class="scrap-name">{scrap.name}</b>
+    <b class="scrap-name">{offcut.name}</b>
     <span class="stock">{stock(@job.sheet)}</span>
     <span class="weight">{weight_text(weight)}</span>
     <span
