@@ -1,5 +1,5 @@
 // Closed outlines, and exact tests of how two of them lie.
-import ./point { Coordinate, Gap, Point }
+import ./point { Gap, Point }
 import ./segment { Segment, are_clear, are_far_apart, cross }
 import ./spot { at, is_inside, is_right_of }
 import ./vec { Bounds, Vec }

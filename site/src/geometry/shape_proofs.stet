@@ -14,8 +14,8 @@ import ./spot {
   is_well_inside, keeps_out_of, keeps_within, share_nothing, takes,
 }
 import ./spot_proofs {
-  a_walk_falls_short, clear_edges_have_no_close_spots, close_spots, is_close_to_itself, midway,
-  midway_is_half_as_far, other_edges_have_close_spots, triangle_inequality,
+  a_walk_falls_short, clear_edges_have_no_close_spots, close_spots, midway, midway_is_half_as_far,
+  other_edges_have_close_spots, triangle_inequality,
 }
 
 pub proof fn within_means_every_spot(piece: Shape, outer: Shape, margin: Gap) {

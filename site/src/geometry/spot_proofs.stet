@@ -90,7 +90,7 @@ proof fn scaling_moves_nothing(a: Spot, of_a: Int, b: Spot, of_b: Int, distance:
   )
 }
 
-pub proof fn is_close_to_itself(spot: Spot, distance: Int) {
+proof fn is_close_to_itself(spot: Spot, distance: Int) {
   require spot.per > 0, distance > 0
   claim are_closer(spot, spot, distance)
 }

@@ -62,5 +62,3 @@ pub fn Bounds.center(self) -> Vec { (@low + @high) / 2.0 }
 pub fn Bounds.holds(self, spot: Vec) -> Bool {
   @low.x <= spot.x <= @high.x and @low.y <= spot.y <= @high.y
 }
-
-pub fn Bounds.padded(self, room: F64) -> Bounds { Bounds { low: @low - room, high: @high + room } }

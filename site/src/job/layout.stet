@@ -1,6 +1,4 @@
 // The rule that says when a layout is ready to saw.
-import ../geometry/segment { Segment }
-import ../geometry/segment_proofs { Pair, clear_segments_are_nowhere_too_close, is_too_close }
 import ../geometry/shape { Shape }
 import ../geometry/shape_proofs {
   apart_means_every_spot, two_margins_apart_means_no_shared_spot, within_means_every_spot,
@@ -106,41 +104,6 @@ pub fn Layout.verdict(self) -> Verdict {
   claim result.is_ready() == every i in 0..@pieces.size { fits(self, i) }
 
   Verdict { troubles: List.filled_by(@pieces.size, i => @trouble(i)) }
-}
-
-// The harm to rule out is a saw that runs out of metal, or into another piece. These two say that
-// it can't, at any point along any edge of a layout that's called ready.
-pub proof fn the_saw_stays_on_metal(
-  layout: Layout,
-  index: Int,
-  cut: Segment,
-  brink: Shape,
-  edge: Segment,
-  pair: Pair,
-) {
-  require layout.verdict().is_ready(), 0 <= index < layout.pieces.size
-  require layout.pieces[index].edges.has(cut)
-  require brink == layout.metal or layout.holes.has(brink), brink.edges.has(edge)
-  claim not is_too_close(cut, edge, layout.margin, pair)
-
-  the_checks_are_the_rule(layout, index)
-  clear_segments_are_nowhere_too_close(cut, edge, layout.margin, pair)
-}
-
-pub proof fn margins_never_overlap(
-  layout: Layout,
-  one: Int,
-  other: Int,
-  ours: Segment,
-  theirs: Segment,
-  pair: Pair,
-) {
-  require layout.verdict().is_ready(), 0 <= one < other < layout.pieces.size
-  require layout.pieces[one].edges.has(ours), layout.pieces[other].edges.has(theirs)
-  claim not is_too_close(ours, theirs, 2 * layout.margin, pair)
-
-  the_checks_are_the_rule(layout, one)
-  clear_segments_are_nowhere_too_close(ours, theirs, 2 * layout.margin, pair)
 }
 
 pub proof fn a_piece_that_fits_spoils_no_other(

@@ -1,5 +1,5 @@
 import math { pi }
-import ../patterns/design { Cut, Design, Kind }
+import ../patterns/design { Cut, Kind }
 import ../patterns/pattern { unroll }
 import ../testing/designs { Percent, entered, plain_band, share_of }
 import ./job { Alloy }

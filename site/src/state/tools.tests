@@ -1,5 +1,4 @@
 import test_tabs { BrowserTab, css, open_tab, wait }
-import ../job/job { Piece, Placement }
 import ../job/samples { Sample }
 import ../job/silhouette { Outline }
 import ../testing/boxes { band_at, four_offcuts }

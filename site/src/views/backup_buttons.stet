@@ -3,7 +3,6 @@ import icons { Icon }
 import page
 import uploads
 import ../box/backup { backup_of, box_in }
-import ../box/box { ScrapBox }
 import ../common/refusal { Refusal }
 import ../state/notices { refuse }
 import ../state/questions

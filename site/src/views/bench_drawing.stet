@@ -3,8 +3,8 @@ import browser
 import extra/gestures
 import widgets/shortcuts
 import ../geometry/shape { Shape }
-import ../geometry/vec { Bounds, Vec, mm }
-import ../job/job { Piece, Placement }
+import ../geometry/vec { Bounds, mm }
+import ../job/job { Piece }
 import ../patterns/pattern { Pattern }
 import ../state/history
 import ../state/pieces
@@ -15,10 +15,9 @@ import ../state/tools
 import ../state/viewport
 import ./bench_labels { OverallSize, PieceLabels }
 import ./handles { CornerHandles, Crosshair, PickedMark, TrailInProgress, TurningHandle }
-import ./ink { FlatPattern, Leader, outline_path, transform_for }
+import ./ink { FlatPattern, outline_path, transform_for }
 import ./keys
 import ./photo { ScaleMarks }
-import ./wording { fit_of }
 
 pub view BenchDrawing() {
   live frame = viewport.camera.bounds()

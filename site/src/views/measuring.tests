@@ -3,7 +3,6 @@ import ../common/numbers { brief }
 import ../geometry/vec { Vec }
 import ../job/job { Job, Placement }
 import ../job/silhouette { Silhouette }
-import ../patterns/measure
 import ../testing/controls { enter }
 import ../testing/designs { designed }
 import ../testing/screen { sum_weights }

@@ -1,5 +1,5 @@
 import test_tabs { BrowserTab, css }
-import ../job/job { Job, Piece, Placement }
+import ../job/job { Job }
 import ../job/silhouette { Hole, Silhouette }
 import ../testing/boxes { band_at }
 import ../testing/controls { enter, place }

@@ -2,10 +2,9 @@
 import icons { Icon }
 import ../box/box { Offcut }
 import ../box/totals { total_of }
-import ../job/job { Alloy, Job }
+import ../job/job { Alloy }
 import ../job/layout { Layout, Verdict }
 import ../job/units { Grams, Unit }
-import ../patterns/pattern { unroll }
 import ../state/box_changes
 import ../state/history
 import ../state/notices { refuse }
